@@ -1,0 +1,22 @@
+// Why a call was refused. A call that's refused has changed nothing.
+pub type Problem =
+  | no_room(Shortage)
+  | top_too_high
+  | zero_byte_in_string
+  | reserved_tag(u64)
+  | wider_than_word(u64)
+
+// Both are in bytes, and `needed` is the size of the whole block.
+pub data Shortage { needed: Int, available: Int }
+
+Problem is Shown {
+  fn text(self) -> Text {
+    match self {
+      :no_room(room) => "the block needs {room.needed} bytes, and there's room for {room.available}"
+      :top_too_high => "the top of the stack is beyond what a word can address"
+      :zero_byte_in_string => "a string has a zero byte, which would cut it short"
+      :reserved_tag(tag) => "tag {tag} can't be used for a number"
+      :wider_than_word(tag) => "the system value with tag {tag} doesn't fit in its words"
+    }
+  }
+}

@@ -1,0 +1,53 @@
+// The arithmetic of words, addresses and alignment.
+
+import ./problem { Problem, Shortage }
+
+pub const alignment = 16
+
+pub table Word | size: Size | max_value: u64 {
+  bits32       | 4          | 0xffff_ffff
+  bits64       | 8          | 0xffff_ffff_ffff_ffff
+}
+
+pub data Stack {
+  word: Word,
+  top: u64,  // The address just past the block's last byte. It needn't be aligned.
+}
+
+// Returns how many of the `limit` bytes under the top a block can use, as none lie below address 0.
+pub fn room(stack: Stack, limit: Size) -> Size fails Problem {
+  if stack.word == :bits32 and stack.top > 1 << 32 { fail :top_too_high }
+  Int(min(u64(limit), stack.top))
+}
+
+// Returns the size of a block that holds `size` bytes, once it's padded down to an aligned address.
+pub fn padded_size(stack: Stack, size: Int) -> Int {
+  require size >= 0
+  claim size <= result < size + 16 and (stack.top - result) % 16 == 0
+
+  size + (Int(stack.top % alignment) - size).floor_mod(alignment)
+}
+
+// Returns the padded size, if there's room for it.
+pub fn fit(stack: Stack, size: Int, available: Size) -> Size fails Problem {
+  require size >= 0
+
+  needed = padded_size(stack, size)
+  if needed > available { fail :no_room(Shortage { needed, available }) }
+  needed
+}
+
+pub inline fn store_word(edit memory: [u8], word: Word, at: Int, value: u64) {
+  match word {
+    :bits32 => memory.store_le32(at, u32(value))
+    :bits64 => memory.store_le64(at, value)
+  }
+}
+
+// Writes a string and the zero that ends it, and returns the offset after them.
+pub inline fn store_string(edit memory: [u8], at: Int, string: [u8]) -> Int {
+  end = at + string.size
+  memory[at..end].copy_from(string)
+  memory[end] = 0
+  end + 1
+}

@@ -1,0 +1,58 @@
+// A slow, obvious version of the package, which uses only its types. It pushes each item on a
+// stack, from the top down, where the package measures first and then writes upward.
+
+import startblock { Contents, Stack }
+
+type Pusher { stack: Stack, bytes: List<u8> = [] }
+
+fn Pusher.pointer(self) -> u64 { @stack.top - u64(@bytes.size) }
+
+// Returns the address of what was pushed.
+fn Pusher.push(edit self, bytes: [u8]) -> u64 {
+  @bytes = concat([bytes, @bytes])
+  @pointer()
+}
+
+fn Pusher.push_string(edit self, string: [u8]) -> u64 {
+  _ = @push([0])
+  @push(string)
+}
+
+pub fn encode_words(stack: Stack, words: [u64]) -> List<u8> {
+  var bytes = List<u8>()
+  for word in words {
+    if stack.word == :bits32 { bytes.put_le32(u32(word)) } else { bytes.put_le64(word) }
+  }
+
+  bytes
+}
+
+// Returns the bytes from the stack pointer to the top.
+pub fn block(stack: Stack, contents: Contents) -> List<u8> {
+  var pusher = Pusher { stack }
+  _ = pusher.push(encode_words(stack, [0]))
+
+  var downward: List<u64> = [0, 0]
+  for value in reverse contents.system {
+    (tag, word) = match value {
+      :number(its_tag, number) => (its_tag, number)
+      :platform(name) => (u64(15), pusher.push_string(name))
+      :base_platform(name) => (u64(24), pusher.push_string(name))
+      :random(bytes) => (u64(25), pusher.push(bytes))
+      :executable(path) => (u64(31), pusher.push_string(path))
+    }
+
+    downward.extend([word, tag])
+  }
+
+  downward.push(0)
+  for variable in reverse contents.environment { downward.push(pusher.push_string(variable)) }
+  downward.push(0)
+  for argument in reverse contents.arguments { downward.push(pusher.push_string(argument)) }
+  downward.push(u64(contents.arguments.size))
+
+  tables = encode_words(stack, downward.reversed())
+  while (pusher.pointer() - u64(tables.size)) % 16 != 0 { _ = pusher.push([0]) }
+  _ = pusher.push(tables)
+  pusher.bytes
+}
