@@ -19,6 +19,7 @@ pub module
 
 import ./block/layout { unpadded_size }
 import ./block/problem
+import ./block/tables { scan }
 import ./block/words { fit, padded_size, room }
 import ./block/writing { write_block }
 
@@ -51,4 +52,19 @@ pub fn build(edit memory: [u8], stack: Stack, contents: Contents) -> Block fails
   pointer = stack.top - u64(size)
   write_block(edit memory[memory.size - size..], pointer, stack.word, contents, size - unpadded)
   Block { stack, pointer }
+}
+
+// Takes up a block that's already in `memory`, whoever built it, and checks its addresses.
+pub fn open(memory: [u8], stack: Stack, pointer: u64) -> Block fails Problem {
+  if pointer % words.alignment != 0 { fail :bad_stack_pointer }
+  _ = scan(memory.last_items(room(stack, memory.size)), stack, pointer)
+  Block { stack, pointer }
+}
+
+// Returns what the block holds. The strings are borrowed from `memory`.
+pub fn Block.contents(self, memory: [u8]) -> Contents fails Problem {
+  from memory
+
+  usable = memory.last_items(room(@stack, memory.size))
+  scan(usable, @stack, @pointer).contents(usable)
 }

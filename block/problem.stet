@@ -5,6 +5,9 @@ pub type Problem =
   | zero_byte_in_string
   | reserved_tag(u64)
   | wider_than_word(u64)
+  | bad_stack_pointer
+  | broken_tables
+  | bad_address(u64)
 
 // Both are in bytes, and `needed` is the size of the whole block.
 pub data Shortage { needed: Int, available: Int }
@@ -17,6 +20,9 @@ Problem is Shown {
       :zero_byte_in_string => "a string has a zero byte, which would cut it short"
       :reserved_tag(tag) => "tag {tag} can't be used for a number"
       :wider_than_word(tag) => "the system value with tag {tag} doesn't fit in its words"
+      :bad_stack_pointer => "the stack pointer isn't aligned, or isn't inside the memory"
+      :broken_tables => "the block's tables don't end where they should"
+      :bad_address(address) => "the value at 0x{address.hex(1)} isn't inside the block's data"
     }
   }
 }

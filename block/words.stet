@@ -37,6 +37,13 @@ pub fn fit(stack: Stack, size: Int, available: Size) -> Size fails Problem {
   needed
 }
 
+pub inline fn load_word(memory: [u8], word: Word, at: Int) -> u64 {
+  match word {
+    :bits32 => u64(memory.load_le32(at))
+    :bits64 => memory.load_le64(at)
+  }
+}
+
 pub inline fn store_word(edit memory: [u8], word: Word, at: Int, value: u64) {
   match word {
     :bits32 => memory.store_le32(at, u32(value))
