@@ -17,6 +17,7 @@
 
 pub module
 
+import ./block/editing
 import ./block/layout { unpadded_size }
 import ./block/problem
 import ./block/tables { scan }
@@ -67,4 +68,14 @@ pub fn Block.contents(self, memory: [u8]) -> Contents fails Problem {
 
   usable = memory.last_items(room(@stack, memory.size))
   scan(usable, @stack, @pointer).contents(usable)
+}
+
+// Puts a launcher's arguments before the others, which stay where they are. If `program` is given,
+// it replaces the old first argument, as a script's path does when its interpreter is started.
+pub fn Block.insert_launcher(edit self, edit memory: [u8], launcher: [[u8]], program: [u8]? = none)
+    fails Problem {
+  claim if fails { memory == old memory and self == old self }
+
+  edit usable = memory.last_items(room(@stack, memory.size))
+  @pointer = editing.insert_launcher(edit usable, @stack, @pointer, launcher, program)
 }

@@ -8,6 +8,7 @@ pub type Problem =
   | bad_stack_pointer
   | broken_tables
   | bad_address(u64)
+  | shared_bytes
 
 // Both are in bytes, and `needed` is the size of the whole block.
 pub data Shortage { needed: Int, available: Int }
@@ -23,6 +24,7 @@ Problem is Shown {
       :bad_stack_pointer => "the stack pointer isn't aligned, or isn't inside the memory"
       :broken_tables => "the block's tables don't end where they should"
       :bad_address(address) => "the value at 0x{address.hex(1)} isn't inside the block's data"
+      :shared_bytes => "the edit would change bytes that another of the block's values shares"
     }
   }
 }

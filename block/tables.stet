@@ -107,6 +107,12 @@ pub inline fn Tables.target(self, memory: [u8], index: Int) -> Int {
   Int(@get(memory, index) - @base)
 }
 
+// Returns the offset of the first argument or variable, or where one would go.
+pub fn Tables.strings_start(self, memory: [u8]) -> Int {
+  first = if @arguments_end > 1 { 1 } else { @arguments_end + 1 }
+  if first == @environment_end { @data_start } else { @target(memory, first) }
+}
+
 pub fn Tables.contents(self, memory: [u8]) -> Contents {
   from memory
 

@@ -56,3 +56,12 @@ pub fn block(stack: Stack, contents: Contents) -> List<u8> {
   _ = pusher.push(tables)
   pusher.bytes
 }
+
+pub fn with_launcher(contents: Contents, launcher: [[u8]], program: [u8]?) -> Contents {
+  var arguments = copy contents.arguments
+  if program is some(path) {
+    if arguments.is_empty() { arguments.push(path) } else { arguments[0] = path }
+  }
+
+  Contents { ..contents, arguments: launcher + arguments }
+}

@@ -1,0 +1,74 @@
+// Edits a block in place.
+
+import ./planning { Edit, Insertion, Plan, Replacement, Span, plan }
+import ./problem { Problem }
+import ./tables { Tables, scan }
+import ./words { Stack, store_string, store_word }
+
+// Returns the new stack pointer.
+pub fn insert_launcher(
+  edit memory: [u8],
+  stack: Stack,
+  pointer: u64,
+  launcher: [[u8]],
+  program: [u8]?,
+) -> u64 fails Problem {
+  tables = scan(memory, stack, pointer)
+  count = tables.arguments_end - 1
+  var strings = copy launcher, replacements = List<Replacement>()
+  if program is some(string) {
+    if count == 0 {
+      strings.push(string)
+    } else {
+      replacements.push(Replacement { slot: 1, string })
+    }
+  }
+
+  insertion = Insertion { slot: 1, at: tables.strings_start(memory), strings }
+  planned = plan(memory, stack, tables, Edit { insertion, replacements })
+  carry_out(edit memory, tables, planned)
+  store_word(edit memory, stack.word, planned.start, u64(count + strings.size))
+  tables.base + u64(planned.start)
+}
+
+fn carry_out(edit memory: [u8], tables: Tables, planned: Plan) {
+  for slots in planned.repairs { repair(edit memory, tables, slots) }
+
+  // In this order, nothing lands on bytes that have yet to move.
+  for move in planned.moves {
+    if move.shift < 0 { slide(edit memory, move) }
+  }
+
+  for move in reverse planned.moves {
+    if move.shift > 0 { slide(edit memory, move) }
+  }
+
+  word = tables.word
+  for splice in planned.splices {
+    _ = store_string(edit memory, splice.destination, splice.string)
+    address = tables.base + u64(splice.destination)
+    store_word(edit memory, word, planned.start + splice.slot * word.size, address)
+  }
+
+  // A value that was replaced may be a secret, so none of it stays in the padding or under the
+  // block.
+  memory[planned.tables_end..planned.data_start].fill(0)
+  if tables.start < planned.start { memory[tables.start..planned.start].fill(0) }
+}
+
+fn slide(edit memory: [u8], bytes: Span) {
+  memory.copy_items(bytes.start, bytes.start + bytes.shift, bytes.end - bytes.start)
+}
+
+// A negative shift is added in two's complement, so these sums are meant to wrap.
+fn repair(edit memory: [u8], tables: Tables, slots: Span) {
+  edit bytes = memory[tables.offset(slots.start)..tables.offset(slots.end)]
+  match tables.word {
+    :bits32 => for index in 0..bytes.size / 4 {
+      bytes.store_le32(4 * index, bytes.load_le32(4 * index) +% u32.wrap(slots.shift))
+    }
+    :bits64 => for index in 0..bytes.size / 8 {
+      bytes.store_le64(8 * index, bytes.load_le64(8 * index) +% u64.wrap(slots.shift))
+    }
+  }
+}
