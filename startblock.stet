@@ -79,3 +79,12 @@ pub fn Block.insert_launcher(edit self, edit memory: [u8], launcher: [[u8]], pro
   edit usable = memory.last_items(room(@stack, memory.size))
   @pointer = editing.insert_launcher(edit usable, @stack, @pointer, launcher, program)
 }
+
+// Applies assignments of the form NAME=value, all of them or none. Each replaces the variables of
+// its name, or is added at the end if there are none. A value of the same length moves nothing.
+pub fn Block.set_variables(edit self, edit memory: [u8], assignments: [[u8]]) fails Problem {
+  claim if fails { memory == old memory and self == old self }
+
+  edit usable = memory.last_items(room(@stack, memory.size))
+  @pointer = editing.set_variables(edit usable, @stack, @pointer, assignments)
+}

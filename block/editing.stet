@@ -3,6 +3,7 @@
 import ./planning { Edit, Insertion, Plan, Replacement, Span, plan }
 import ./problem { Problem }
 import ./tables { Tables, scan }
+import ./variables { find_matches }
 import ./words { Stack, store_string, store_word }
 
 // Returns the new stack pointer.
@@ -28,6 +29,22 @@ pub fn insert_launcher(
   planned = plan(memory, stack, tables, Edit { insertion, replacements })
   carry_out(edit memory, tables, planned)
   store_word(edit memory, stack.word, planned.start, u64(count + strings.size))
+  tables.base + u64(planned.start)
+}
+
+// Returns the new stack pointer.
+pub fn set_variables(edit memory: [u8], stack: Stack, pointer: u64, assignments: [[u8]]) -> u64
+    fails Problem {
+  tables = scan(memory, stack, pointer)
+  matches = find_matches(memory, tables, assignments)
+  insertion = Insertion {
+    slot: tables.environment_end,
+    at: tables.strings_end(memory),
+    strings: matches.additions,
+  }
+
+  planned = plan(memory, stack, tables, Edit { insertion, replacements: matches.replacements })
+  carry_out(edit memory, tables, planned)
   tables.base + u64(planned.start)
 }
 

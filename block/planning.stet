@@ -10,7 +10,7 @@ import ./tables { Tables }
 import ./words { Stack, fit }
 
 // Slots are numbered as they are before the edit.
-pub data Edit { insertion: Insertion, replacements: List<Replacement> = [] }
+pub data Edit { insertion: Insertion, replacements: [Replacement] }
 
 // New strings. Their slots go just under `slot`, and their bytes just under the offset `at`.
 pub data Insertion { slot: Size, at: Size, strings: [[u8]] }

@@ -9,6 +9,7 @@ pub type Problem =
   | broken_tables
   | bad_address(u64)
   | shared_bytes
+  | not_an_assignment(Int)
 
 // Both are in bytes, and `needed` is the size of the whole block.
 pub data Shortage { needed: Int, available: Int }
@@ -25,6 +26,7 @@ Problem is Shown {
       :broken_tables => "the block's tables don't end where they should"
       :bad_address(address) => "the value at 0x{address.hex(1)} isn't inside the block's data"
       :shared_bytes => "the edit would change bytes that another of the block's values shares"
+      :not_an_assignment(index) => "the assignment at index {index} isn't of the form NAME=value"
     }
   }
 }

@@ -113,6 +113,13 @@ pub fn Tables.strings_start(self, memory: [u8]) -> Int {
   if first == @environment_end { @data_start } else { @target(memory, first) }
 }
 
+// Returns the offset after the last variable or argument, where another variable would go.
+pub fn Tables.strings_end(self, memory: [u8]) -> Int {
+  has_variables = @environment_end > @arguments_end + 1
+  last = if has_variables { @environment_end - 1 } else { @arguments_end - 1 }
+  if last == 0 { @data_start } else { @target(memory, last) + @string(memory, last).size + 1 }
+}
+
 pub fn Tables.contents(self, memory: [u8]) -> Contents {
   from memory
 

@@ -65,3 +65,14 @@ pub fn with_launcher(contents: Contents, launcher: [[u8]], program: [u8]?) -> Co
 
   Contents { ..contents, arguments: launcher + arguments }
 }
+
+pub fn with_variables(contents: Contents, assignments: [[u8]]) -> Contents {
+  var environment = copy contents.environment
+  for assignment in assignments {
+    prefix = assignment[..assignment.find_or_end('=') + 1]
+    environment = environment.map(each => if each.starts_with(prefix) { assignment } else { each })
+    if not environment.has(assignment) { environment.push(assignment) }
+  }
+
+  Contents { ..contents, environment }
+}

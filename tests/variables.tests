@@ -1,0 +1,57 @@
+import startblock { Contents, Stack, Word, build, size_of }
+import ./plain
+import ./samples { littered, typical }
+
+// Each argument, and the result, is a list of strings with spaces between them.
+fn after_setting(environment: Str, assignments: Str) -> Text {
+  var memory = littered(400)
+  contents = Contents { arguments: ["A=argument"], environment: environment.bytes.words().list() }
+  var block = build(edit memory, Stack { word: :bits64, top: 0x1000 }, contents)
+  block.set_variables(edit memory, assignments.bytes.words().list())
+  found = block.contents(memory)
+  expect found.arguments == contents.arguments
+  found.environment.map(variable => variable.utf8_lossy()).join(" ")
+}
+
+test after_setting {
+  "A=1 B=22 C=3", "C=long B=" => "A=1 B= C=long"
+  "A=1", "C=3 A=x=y B=2"      => "A=x=y C=3 B=2"
+  "", "A=1"                   => "A=1"
+  "A=1", ""                   => "A=1"
+  "A=1 B=2 A=3", "A=44"       => "A=44 B=2 A=44"
+  "A=1", "B=1 A=2 B=3 A=4"    => "A=4 B=3"
+  "AB=1 a=2", "A=3"           => "AB=1 a=2 A=3"
+  "A =1", "A=2"               => "A =1 A=2"
+}
+
+test "if one assignment is refused, none is made" {
+  stack = Stack { word: each(Word.all), top: 0x1000 }
+  var memory = littered(size_of(stack, typical()))
+  var block = build(edit memory, stack, typical())
+  before = (memory, block.pointer)
+  expect block.set_variables(edit memory, ["HOME=/", "LANG={"x".repeat(21)}"]) fails :no_room(_)
+  expect block.set_variables(edit memory, ["HOME=/", "LANG"]) fails :not_an_assignment(1)
+  expect block.set_variables(edit memory, ["HOME=/", "=C"]) fails :not_an_assignment(1)
+  expect block.set_variables(edit memory, ["HOME=\0", "HOME=/"]) fails :zero_byte_in_string
+  expect (memory, block.pointer) == before
+}
+
+test "in a full stack, one variable can grow by what a later one gives up" {
+  stack = Stack { word: each(Word.all), top: 0x1000 }
+  long = "x".repeat(40)
+  (long_a, long_b) = ("A={long}", "B={long}")
+  contents = Contents { environment: ["A=", "KEPT=1", long_b] }
+  var memory = littered(size_of(stack, contents))
+  var block = build(edit memory, stack, contents)
+  block.set_variables(edit memory, [long_a, "B="])
+  expect memory == plain.block(stack, Contents { environment: [long_a, "KEPT=1", "B="] })
+}
+
+test "nothing is left of a value that was replaced" {
+  secret = "TOKEN={"hush".repeat(each(1..20))}"
+  var memory = littered(400)
+  stack = Stack { word: each(Word.all), top: 0x1000 }
+  var block = build(edit memory, stack, Contents { environment: [secret] })
+  block.set_variables(edit memory, ["TOKEN="])
+  expect not memory.contains("hush")
+}
