@@ -66,8 +66,7 @@ pub fn open(memory: [u8], stack: Stack, pointer: u64) -> Block fails Problem {
 pub fn Block.contents(self, memory: [u8]) -> Contents fails Problem {
   from memory
 
-  usable = memory.last_items(room(@stack, memory.size))
-  scan(usable, @stack, @pointer).contents(usable)
+  scan(memory.last_items(room(@stack, memory.size)), @stack, @pointer).contents()
 }
 
 // Puts a launcher's arguments before the others, which stay where they are. If `program` is given,

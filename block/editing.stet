@@ -2,9 +2,9 @@
 
 import ./planning { Edit, Insertion, Plan, Replacement, Span, plan }
 import ./problem { Problem }
-import ./tables { Tables, scan }
+import ./tables { scan }
 import ./variables { find_matches }
-import ./words { Stack, store_string, store_word }
+import ./words { Stack, Word, store_string, store_word }
 
 // Returns the new stack pointer.
 pub fn insert_launcher(
@@ -25,31 +25,33 @@ pub fn insert_launcher(
     }
   }
 
-  insertion = Insertion { slot: 1, at: tables.strings_start(memory), strings }
-  planned = plan(memory, stack, tables, Edit { insertion, replacements })
-  carry_out(edit memory, tables, planned)
+  insertion = Insertion { slot: 1, at: tables.strings_start(), strings }
+  planned = plan(stack, tables, Edit { insertion, replacements })
+  carry_out(edit memory, planned)
   store_word(edit memory, stack.word, planned.start, u64(count + strings.size))
-  tables.base + u64(planned.start)
+  planned.base + u64(planned.start)
 }
 
 // Returns the new stack pointer.
 pub fn set_variables(edit memory: [u8], stack: Stack, pointer: u64, assignments: [[u8]]) -> u64
     fails Problem {
   tables = scan(memory, stack, pointer)
-  matches = find_matches(memory, tables, assignments)
+  matches = find_matches(tables, assignments)
   insertion = Insertion {
     slot: tables.environment_end,
-    at: tables.strings_end(memory),
+    at: tables.strings_end(),
     strings: matches.additions,
   }
 
-  planned = plan(memory, stack, tables, Edit { insertion, replacements: matches.replacements })
-  carry_out(edit memory, tables, planned)
-  tables.base + u64(planned.start)
+  planned = plan(stack, tables, Edit { insertion, replacements: matches.replacements })
+  carry_out(edit memory, planned)
+  planned.base + u64(planned.start)
 }
 
-fn carry_out(edit memory: [u8], tables: Tables, planned: Plan) {
-  for slots in planned.repairs { repair(edit memory, tables, slots) }
+fn carry_out(edit memory: [u8], planned: Plan) {
+  for run in planned.repairs {
+    repair(edit memory[run.start..run.end], planned.word, run.shift)
+  }
 
   // In this order, nothing lands on bytes that have yet to move.
   for move in planned.moves {
@@ -60,17 +62,17 @@ fn carry_out(edit memory: [u8], tables: Tables, planned: Plan) {
     if move.shift > 0 { slide(edit memory, move) }
   }
 
-  word = tables.word
+  word = planned.word
   for splice in planned.splices {
     _ = store_string(edit memory, splice.destination, splice.string)
-    address = tables.base + u64(splice.destination)
+    address = planned.base + u64(splice.destination)
     store_word(edit memory, word, planned.start + splice.slot * word.size, address)
   }
 
   // A value that was replaced may be a secret, so none of it stays in the padding or under the
   // block.
   memory[planned.tables_end..planned.data_start].fill(0)
-  if tables.start < planned.start { memory[tables.start..planned.start].fill(0) }
+  if planned.old_start < planned.start { memory[planned.old_start..planned.start].fill(0) }
 }
 
 fn slide(edit memory: [u8], bytes: Span) {
@@ -78,14 +80,13 @@ fn slide(edit memory: [u8], bytes: Span) {
 }
 
 // A negative shift is added in two's complement, so these sums are meant to wrap.
-fn repair(edit memory: [u8], tables: Tables, slots: Span) {
-  edit bytes = memory[tables.offset(slots.start)..tables.offset(slots.end)]
-  match tables.word {
-    :bits32 => for index in 0..bytes.size / 4 {
-      bytes.store_le32(4 * index, bytes.load_le32(4 * index) +% u32.wrap(slots.shift))
+fn repair(edit slots: [u8], word: Word, shift: Int) {
+  match word {
+    :bits32 => for index in 0..slots.size / 4 {
+      slots.store_le32(4 * index, slots.load_le32(4 * index) +% u32.wrap(shift))
     }
-    :bits64 => for index in 0..bytes.size / 8 {
-      bytes.store_le64(8 * index, bytes.load_le64(8 * index) +% u64.wrap(slots.shift))
+    :bits64 => for index in 0..slots.size / 8 {
+      slots.store_le64(8 * index, slots.load_le64(8 * index) +% u64.wrap(shift))
     }
   }
 }

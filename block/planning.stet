@@ -7,7 +7,7 @@
 import ./layout { holds_address, string_size }
 import ./problem { Problem }
 import ./tables { Tables }
-import ./words { Stack, fit }
+import ./words { Stack, Word, fit }
 
 // Slots are numbered as they are before the edit.
 pub data Edit { insertion: Insertion, replacements: [Replacement] }
@@ -19,10 +19,13 @@ pub data Replacement { slot: Size, string: [u8] }
 // Puts a string in place of the bytes from `start` to `end`. `slot` is its slot after the edit.
 pub data Splice { start: Size, end: Size, string: [u8], slot: Size, destination: Int = 0 }
 
-// A range of bytes that moves by `shift`, or a range of slots whose addresses do.
+// A range of bytes that moves by `shift`, or that holds addresses which do.
 pub data Span { start: Size, end: Size, shift: Int }
 
 pub data Plan {
+  word: Word,
+  base: u64,
+  old_start: Size,
   repairs: List<Span>,
   moves: List<Span>,  // From the lowest to the highest.
   splices: List<Splice>,
@@ -32,12 +35,12 @@ pub data Plan {
   data_start: Size,
 }
 
-pub fn plan(memory: [u8], stack: Stack, tables: Tables, change: Edit) -> Plan fails Problem {
+pub fn plan(stack: Stack, tables: Tables, change: Edit) -> Plan fails Problem {
   from change
 
-  var splices = locate(memory, tables, change)
-  pieces = place(memory, tables, edit splices)
-  repairs = find_repairs(memory, tables, pieces, change.replacements.size)
+  var splices = locate(tables, change)
+  pieces = place(tables, edit splices)
+  repairs = find_repairs(tables, pieces, change.replacements.size)
 
   added = change.insertion.strings.size * stack.word.size
   old_end = tables.offset(tables.system_end + 2)
@@ -48,7 +51,8 @@ pub fn plan(memory: [u8], stack: Stack, tables: Tables, change: Edit) -> Plan fa
   start = if added == 0 and data_start == tables.data_start {
     tables.start
   } else {
-    memory.size - fit(stack, tables_size + memory.size - data_start, memory.size)
+    top = tables.memory.size
+    top - fit(stack, tables_size + top - data_start, top)
   }
 
   split = tables.offset(change.insertion.slot)
@@ -62,18 +66,28 @@ pub fn plan(memory: [u8], stack: Stack, tables: Tables, change: Edit) -> Plan fa
   }
 
   moves.retain(move => move.shift != 0 and move.start < move.end)
-  Plan { repairs, moves, splices, start, tables_end: start + tables_size, data_start }
+  Plan {
+    word: stack.word,
+    base: tables.base,
+    old_start: tables.start,
+    repairs,
+    moves,
+    splices,
+    start,
+    tables_end: start + tables_size,
+    data_start,
+  }
 }
 
 // Returns the edit's splices, from the lowest to the highest.
-fn locate(memory: [u8], tables: Tables, change: Edit) -> List<Splice> fails Problem {
+fn locate(tables: Tables, change: Edit) -> List<Splice> fails Problem {
   from change
 
   Insertion { slot: first_new, at, strings } = change.insertion
   var splices = List<Splice>()
   for Replacement { slot, string } in change.replacements {
     // The old string has at least its zero. The loop below finds where it really ends.
-    start = tables.target(memory, slot)
+    start = tables.target(slot)
     new_slot = if slot < first_new { slot } else { slot + strings.size }
     splices.push(Splice { start, end: start + 1, string, slot: new_slot })
   }
@@ -85,10 +99,10 @@ fn locate(memory: [u8], tables: Tables, change: Edit) -> List<Splice> fails Prob
   splices.sort_by(splice => (splice.start, splice.end))
 
   // Each search stops at the next splice, so slots that share a long string don't each scan it.
-  var limit = memory.size
+  var limit = tables.memory.size
   for edit splice in reverse splices {
     if splice.start < splice.end {
-      splice.end += (memory[splice.start..limit].find(0) else fail :shared_bytes)
+      splice.end += (tables.memory[splice.start..limit].find(0) else fail :shared_bytes)
     }
 
     limit = splice.start
@@ -106,36 +120,35 @@ fn Piece.new(memory: [u8], start: Size, end: Size, shift: Int) -> Piece {
 }
 
 // Sets each splice's destination, and returns the pieces around them, from the lowest.
-fn place(memory: [u8], tables: Tables, edit splices: [Splice]) -> List<Piece> fails Problem {
-  var pieces = List<Piece>(), end = memory.size, shift = 0
+fn place(tables: Tables, edit splices: [Splice]) -> List<Piece> fails Problem {
+  var pieces = List<Piece>(), end = tables.memory.size, shift = 0
   for edit splice in reverse splices {
-    pieces.push(Piece(memory, splice.end, end, shift))
+    pieces.push(Piece(tables.memory, splice.end, end, shift))
     shift += splice.end - splice.start - string_size(splice.string)
     splice.destination = splice.start + shift
     end = splice.start
   }
 
-  pieces.push(Piece(memory, tables.data_start, end, shift))
+  pieces.push(Piece(tables.memory, tables.data_start, end, shift))
   pieces.reverse()
   pieces
 }
 
 // Returns the runs of slots whose addresses change. Only the replaced slots may lose what they
 // point to. Any other shares its bytes with a splice, and would end up with a different value.
-fn find_repairs(memory: [u8], tables: Tables, pieces: [Piece], replaced: Size) -> List<Span>
-    fails Problem {
+fn find_repairs(tables: Tables, pieces: [Piece], replaced: Size) -> List<Span> fails Problem {
   var survey = Survey {}
-  survey.add_strings(memory, tables, pieces, 1, tables.arguments_end)
-  survey.add_strings(memory, tables, pieces, tables.arguments_end + 1, tables.environment_end)
+  survey.add_strings(tables, pieces, 1, tables.arguments_end)
+  survey.add_strings(tables, pieces, tables.arguments_end + 1, tables.environment_end)
   for slot in tables.environment_end + 2..tables.system_end by 2 {
-    tag = tables.get(memory, slot - 1)
+    tag = tables.get(slot - 1)
     if tag == layout.random_tag {
-      at = tables.target(memory, slot)
+      at = tables.target(slot)
       piece = piece_near(pieces, at)
       if at < piece.start or at + layout.random_size > piece.end { fail :shared_bytes }
-      survey.add_run(slot, slot + 1, piece)
+      survey.add_run(tables.offset(slot), tables.offset(slot + 1), piece)
     } else if holds_address(tag) {
-      survey.add_strings(memory, tables, pieces, slot, slot + 1)
+      survey.add_strings(tables, pieces, slot, slot + 1)
     }
   }
 
@@ -146,24 +159,15 @@ fn find_repairs(memory: [u8], tables: Tables, pieces: [Piece], replaced: Size) -
 type Survey { repairs: List<Span> = [], lost: Size = 0 }
 
 // Neighboring slots nearly always point into the same piece, so one search serves a whole run.
-fn Survey.add_strings(
-  edit self,
-  memory: [u8],
-  tables: Tables,
-  pieces: [Piece],
-  first: Size,
-  end: Size,
-) {
+fn Survey.add_strings(edit self, tables: Tables, pieces: [Piece], first: Size, end: Size) {
   var slot = first
   while slot < end {
-    piece = piece_near(pieces, tables.target(memory, slot))
+    piece = piece_near(pieces, tables.target(slot))
     run_start = slot
-    while slot < end and piece.start <= tables.target(memory, slot) < piece.strings_end {
-      slot += 1
-    }
+    while slot < end and piece.start <= tables.target(slot) < piece.strings_end { slot += 1 }
 
     if slot > run_start {
-      @add_run(run_start, slot, piece)
+      @add_run(tables.offset(run_start), tables.offset(slot), piece)
     } else {
       @lost += 1
       slot += 1

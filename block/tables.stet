@@ -7,6 +7,7 @@ import ./words { Stack, Word, load_word }
 
 // The tables as numbered slots of one word each. Slot 0 has the argument count.
 pub data Tables {
+  memory: [u8],  // This is borrowed, so it can't change after it was checked.
   word: Word,
   base: u64,              // The address of the memory's first byte, which offsets are counted from.
   start: Size,            // The offset of slot 0.
@@ -80,7 +81,7 @@ pub fn scan(memory: [u8], stack: Stack, pointer: u64) -> Tables fails Problem {
     max(tables_end, memory.size - word.size)  // The only data is the closing word, if that's there.
   }
 
-  Tables { word, base, start, arguments_end, environment_end, system_end, data_start }
+  Tables { memory, word, base, start, arguments_end, environment_end, system_end, data_start }
 }
 
 // The lowest and highest of some addresses, which are all that need checking.
@@ -98,64 +99,50 @@ inline fn slot(block: [u8], word: Word, index: Int) -> u64 {
 
 pub inline fn Tables.offset(self, index: Int) -> Int { @start + index * @word.size }
 
-pub inline fn Tables.get(self, memory: [u8], index: Int) -> u64 {
-  load_word(memory, @word, @offset(index))
-}
+pub inline fn Tables.get(self, index: Int) -> u64 { load_word(@memory, @word, @offset(index)) }
 
 // Returns the offset that a slot points to.
-pub inline fn Tables.target(self, memory: [u8], index: Int) -> Int {
-  Int(@get(memory, index) - @base)
-}
+pub inline fn Tables.target(self, index: Int) -> Int { Int(@get(index) - @base) }
 
 // Returns the offset of the first argument or variable, or where one would go.
-pub fn Tables.strings_start(self, memory: [u8]) -> Int {
+pub fn Tables.strings_start(self) -> Int {
   first = if @arguments_end > 1 { 1 } else { @arguments_end + 1 }
-  if first == @environment_end { @data_start } else { @target(memory, first) }
+  if first == @environment_end { @data_start } else { @target(first) }
 }
 
 // Returns the offset after the last variable or argument, where another variable would go.
-pub fn Tables.strings_end(self, memory: [u8]) -> Int {
+pub fn Tables.strings_end(self) -> Int {
   has_variables = @environment_end > @arguments_end + 1
   last = if has_variables { @environment_end - 1 } else { @arguments_end - 1 }
-  if last == 0 { @data_start } else { @target(memory, last) + @string(memory, last).size + 1 }
+  if last == 0 { @data_start } else { @target(last) + @string(last).size + 1 }
 }
 
-pub fn Tables.contents(self, memory: [u8]) -> Contents {
-  from memory
-
+pub fn Tables.contents(self) -> Contents {
   var found = Contents {}
-  for index in 1..@arguments_end { found.arguments.push(@string(memory, index)) }
-  for index in @arguments_end + 1..@environment_end {
-    found.environment.push(@string(memory, index))
-  }
+  for index in 1..@arguments_end { found.arguments.push(@string(index)) }
+  for index in @arguments_end + 1..@environment_end { found.environment.push(@string(index)) }
 
-  for index in @environment_end + 1..@system_end by 2 {
-    found.system.push(@system_value(memory, index))
-  }
+  for index in @environment_end + 1..@system_end by 2 { found.system.push(@system_value(index)) }
 
   found
 }
 
-inline fn Tables.string(self, memory: [u8], index: Int) -> [u8] {
-  from memory
-
-  rest = memory[@target(memory, index)..]
+inline fn Tables.string(self, index: Int) -> [u8] {
+  rest = @memory[@target(index)..]
   rest[..rest.find_or_end(0)]
 }
 
-fn Tables.system_value(self, memory: [u8], index: Int) -> SystemValue {
-  from memory
-
-  tag = @get(memory, index)
+fn Tables.system_value(self, index: Int) -> SystemValue {
+  tag = @get(index)
   match tag {
-    layout.platform_tag => :platform(@string(memory, index + 1))
-    layout.base_platform_tag => :base_platform(@string(memory, index + 1))
-    layout.executable_tag => :executable(@string(memory, index + 1))
+    layout.platform_tag => :platform(@string(index + 1))
+    layout.base_platform_tag => :base_platform(@string(index + 1))
+    layout.executable_tag => :executable(@string(index + 1))
     layout.random_tag => {
       var bytes = [u8(0); layout.random_size]
-      bytes.copy_from(memory[@target(memory, index + 1)..][..layout.random_size])
+      bytes.copy_from(@memory[@target(index + 1)..][..layout.random_size])
       :random(bytes)
     }
-    else => :number(tag, @get(memory, index + 1))
+    else => :number(tag, @get(index + 1))
   }
 }

@@ -10,7 +10,7 @@ type Wanted { assignment: [u8], is_found: Bool = false }
 
 // A name that the block has twice is replaced in both places, since programs differ in which they
 // read. If a name is assigned twice, its last value counts.
-pub fn find_matches(memory: [u8], tables: Tables, assignments: [[u8]]) -> Matches fails Problem {
+pub fn find_matches(tables: Tables, assignments: [[u8]]) -> Matches fails Problem {
   from assignments
 
   var by_name = Map<[u8], Wanted>(), longest = 0
@@ -25,7 +25,7 @@ pub fn find_matches(memory: [u8], tables: Tables, assignments: [[u8]]) -> Matche
   var matches = Matches {}
   for slot in tables.arguments_end + 1..tables.environment_end {
     // This may run on into the next string, but then the name has a zero in it and matches nothing.
-    front = memory[tables.target(memory, slot)..].first_items(longest + 1)
+    front = tables.memory[tables.target(slot)..].first_items(longest + 1)
     name_size = front.find('=') else continue
     edit wanted = by_name.get(front[..name_size]) else continue
     wanted.is_found = true
