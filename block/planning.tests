@@ -1,0 +1,45 @@
+import ../startblock { Contents, Word, build }
+import ./tables { scan }
+
+// Returns the data that an edit would move, a piece at a time, with spaces for zeros.
+fn moved_data(launcher: [[u8]], replacements: [Replacement]) -> List<Text> {
+  stack = Stack { word: each(Word.all), top: 0x1000 }
+  contents = Contents {
+    arguments: ["ls", "-l"],                    // These have slots 1 and 2.
+    environment: ["A=1", "B=2", "C=3", "D=4"],  // These have slots 4 to 7.
+    system: [:platform("i686")],
+  }
+
+  var memory = List.filled(400, u8(0))
+  block = build(edit memory, stack, contents)
+  found = scan(memory, stack, block.pointer)
+  insertion = Insertion { slot: 1, at: found.strings_start(), strings: launcher }
+  planned = plan(stack, found, Edit { insertion, replacements })
+
+  // The tables stay put unless the data grows or shrinks.
+  if planned.data_start == found.data_start {
+    expect planned.moves.all(move => move.start >= found.data_start)
+  }
+
+  planned.moves
+    .filter(move => move.start >= found.data_start)
+    .map(move => memory[move.start..move.end].replace("\0", " ").utf8_lossy())
+}
+
+fn put(slot: Size, string: [u8]) -> Replacement { Replacement { slot, string } }
+
+test "a launcher moves no string" {
+  expect moved_data(["nice", "-n", "19"], []) == []
+  expect moved_data(["sh"], [put(1, "/bin/ls")]) == []
+}
+
+test "a value of the same length moves nothing" { expect moved_data([], [put(5, "B=x")]) == [] }
+
+test "a value of another length moves only what's under it, once" {
+  expect moved_data([], [put(5, "B=")]) == ["ls -l A=1 "]
+  expect moved_data([], [put(4, "A=11"), put(6, "C=33")]) == ["ls -l ", "B=2 "]
+}
+
+test "changes that cancel out move only what's between them" {
+  expect moved_data([], [put(4, "A="), put(7, "D=44")]) == ["B=2 C=3 "]
+}
