@@ -17,8 +17,9 @@
 
 pub module
 
+import ./block/batching { divide, joined }
 import ./block/editing
-import ./block/layout { unpadded_size }
+import ./block/layout { contents_size, strings_size, unpadded_size }
 import ./block/problem
 import ./block/tables { scan }
 import ./block/words { fit, padded_size, room }
@@ -40,11 +41,17 @@ pub fn Block.size(self) -> Size { Int(@stack.top - @pointer) }
 
 // Returns the size of the block that `build` would make.
 pub fn size_of(stack: Stack, contents: Contents) -> Int fails Problem {
+  claim if succeeds { result == block_size(stack, contents, []) }
+
   padded_size(stack, unpadded_size(stack.word, contents))
 }
 
 // Writes a block at the end of `memory`, and leaves the bytes under it alone.
 pub fn build(edit memory: [u8], stack: Stack, contents: Contents) -> Block fails Problem {
+  claim if succeeds {
+    stack.top - result.pointer == block_size(stack, contents, [])
+  }
+
   claim if fails { memory == old memory }
 
   available = room(stack, memory.size)
@@ -86,4 +93,49 @@ pub fn Block.set_variables(edit self, edit memory: [u8], assignments: [[u8]]) fa
 
   edit usable = memory.last_items(room(@stack, memory.size))
   @pointer = editing.set_variables(edit usable, @stack, @pointer, assignments)
+}
+
+// Divides `arguments` into batches. A block of the `common` contents, with one batch added to its
+// arguments, takes at most `limit` bytes.
+pub fn batches(stack: Stack, limit: Size, common: Contents, arguments: [[u8]]) -> List<[[u8]]>
+    fails Problem {
+  from arguments
+
+  spec most = min(limit, stack.top)
+
+  // It only fails for want of room if some argument can't fit even by itself.
+  claim if fails :no_room(_) { block_size(stack, common, []) > most }
+  claim if fails :argument_too_long(_) {
+    arguments.any(each => block_size(stack, common, [each]) > most)
+  }
+
+  claim if succeeds { joined(result) == arguments }
+  claim if succeeds {
+    every batch in result { batch.size > 0 and block_size(stack, common, batch) <= most }
+  }
+
+  // No batch has room for the argument that follows it.
+  claim if succeeds {
+    every i in 1..result.size {
+      block_size(stack, common, result[i - 1] + [result[i][0]]) > most
+    }
+  }
+
+  available = room(stack, limit)
+  unpadded = unpadded_size(stack.word, common)
+  padded = fit(stack, unpadded, available)
+
+  // A block can grow into its padding, and after that only by whole steps of the alignment.
+  divide(
+    arguments,
+    stack.word,
+    padded - unpadded + (available - padded).round_down(words.alignment),
+  )
+}
+
+// The distance from the top to the highest aligned address that leaves room for the contents and
+// some more arguments.
+pub spec fn block_size(stack: Stack, contents: Contents, more: [[u8]]) -> Int {
+  lowest = stack.top - contents_size(stack.word, contents) - strings_size(stack.word, more)
+  stack.top - (lowest - lowest.floor_mod(16))
 }

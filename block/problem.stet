@@ -10,6 +10,7 @@ pub type Problem =
   | bad_address(u64)
   | shared_bytes
   | not_an_assignment(Int)
+  | argument_too_long(Int)
 
 // Both are in bytes, and `needed` is the size of the whole block.
 pub data Shortage { needed: Int, available: Int }
@@ -27,6 +28,7 @@ Problem is Shown {
       :bad_address(address) => "the value at 0x{address.hex(1)} isn't inside the block's data"
       :shared_bytes => "the edit would change bytes that another of the block's values shares"
       :not_an_assignment(index) => "the assignment at index {index} isn't of the form NAME=value"
+      :argument_too_long(index) => "the argument at index {index} doesn't fit in a batch by itself"
     }
   }
 }

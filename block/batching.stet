@@ -1,0 +1,52 @@
+// Divides a list of arguments into batches.
+
+import ./layout { string_size, strings_size }
+import ./problem { Problem }
+import ./words { Word }
+
+// The batches' arguments, one batch after another.
+pub spec fn joined(batches: [[[u8]]]) -> [[u8]] {
+  last = batches.last() else return []
+  joined(batches[..batches.size - 1]) + last
+}
+
+// `budget` is how many bytes one batch's strings and addresses may take.
+pub fn divide(arguments: [[u8]], word: Word, budget: Size) -> List<[[u8]]> fails Problem {
+  claim fails == arguments.any(each => each.has(0) or each.size + 1 + word.size > budget)
+  claim if succeeds { joined(result) == arguments }
+  claim if succeeds {
+    every batch in result { batch.size > 0 and strings_size(word, batch) <= budget }
+  }
+
+  claim if succeeds {
+    every i in 1..result.size { strings_size(word, result[i - 1] + [result[i][0]]) > budget }
+  }
+
+  var batches = List<[[u8]]>(), start = 0, used = 0
+  for index, argument in arguments {
+    invariant 0 <= start <= index and (start < index or batches.is_empty())
+    invariant joined(batches) == arguments[..start]
+    invariant used == strings_size(word, arguments[start..index]) and used <= budget
+    invariant every batch in batches { batch.size > 0 and strings_size(word, batch) <= budget }
+    invariant every i in 1..batches.size {
+      strings_size(word, batches[i - 1] + [batches[i][0]]) > budget
+    }
+
+    invariant if batches.last() is some(last) {
+      strings_size(word, last + [arguments[start]]) > budget
+    }
+
+    size = string_size(argument) + word.size
+    if used + size > budget {
+      if size > budget { fail :argument_too_long(index) }
+      batches.push(arguments[start..index])
+      start = index
+      used = 0
+    }
+
+    used += size
+  }
+
+  if start < arguments.size { batches.push(arguments[start..]) }
+  batches
+}
