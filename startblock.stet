@@ -32,8 +32,9 @@ pub type SystemValue = layout.SystemValue
 pub type Problem = problem.Problem
 pub type Shortage = problem.Shortage
 
-// Where a block is. The process starts with `pointer` in its stack register.
-pub type Block { pub readonly stack: Stack, pub readonly pointer: u64 }
+// Where a block is. The process starts with `pointer` in its stack register. It can't be copied,
+// since an edit through one copy would leave the other pointing at the wrong bytes.
+pub unique type Block { pub readonly stack: Stack, pub readonly pointer: u64 }
   claim @pointer % 16 == 0 and @pointer <= @stack.top
 
 // Returns the number of bytes from the stack pointer to the top.
@@ -80,7 +81,7 @@ pub fn Block.contents(self, memory: [u8]) -> Contents fails Problem {
 // it replaces the old first argument, as a script's path does when its interpreter is started.
 pub fn Block.insert_launcher(edit self, edit memory: [u8], launcher: [[u8]], program: [u8]? = none)
     fails Problem {
-  claim if fails { memory == old memory and self == old self }
+  claim if fails { memory == old memory and identical(self, old self) }
 
   edit usable = memory.last_items(room(@stack, memory.size))
   @pointer = editing.insert_launcher(edit usable, @stack, @pointer, launcher, program)
@@ -89,7 +90,7 @@ pub fn Block.insert_launcher(edit self, edit memory: [u8], launcher: [[u8]], pro
 // Applies assignments of the form NAME=value, all of them or none. Each replaces the variables of
 // its name, or is added at the end if there are none. A value of the same length moves nothing.
 pub fn Block.set_variables(edit self, edit memory: [u8], assignments: [[u8]]) fails Problem {
-  claim if fails { memory == old memory and self == old self }
+  claim if fails { memory == old memory and identical(self, old self) }
 
   edit usable = memory.last_items(room(@stack, memory.size))
   @pointer = editing.set_variables(edit usable, @stack, @pointer, assignments)
