@@ -138,7 +138,7 @@ fn place(tables: Tables, edit splices: [Splice]) -> List<Piece> fails Problem {
 // point to. Any other shares its bytes with a splice, and would end up with a different value.
 fn find_repairs(tables: Tables, pieces: [Piece], replaced: Size) -> List<Span> fails Problem {
   var survey = Survey {}
-  survey.add_strings(tables, pieces, 1, tables.arguments_end)
+  survey.add_arguments(tables, pieces)
   survey.add_strings(tables, pieces, tables.arguments_end + 1, tables.environment_end)
   for slot in tables.environment_end + 2..tables.system_end by 2 {
     tag = tables.get(slot - 1)
@@ -157,6 +157,19 @@ fn find_repairs(tables: Tables, pieces: [Piece], replaced: Size) -> List<Span> f
 }
 
 type Survey { repairs: List<Span> = [], lost: Size = 0 }
+
+// Usually one piece has all the arguments, and then their slots needn't be read again.
+fn Survey.add_arguments(edit self, tables: Tables, pieces: [Piece]) {
+  if not tables.arguments.has_any { return }
+  lowest = Int(tables.arguments.lowest - tables.base)
+  highest = Int(tables.arguments.highest - tables.base)
+  piece = piece_near(pieces, lowest)
+  if piece.start <= lowest and highest < piece.strings_end {
+    @add_run(tables.offset(1), tables.offset(tables.arguments_end), piece)
+  } else {
+    @add_strings(tables, pieces, 1, tables.arguments_end)
+  }
+}
 
 // Neighboring slots nearly always point into the same piece, so one search serves a whole run.
 fn Survey.add_strings(edit self, tables: Tables, pieces: [Piece], first: Size, end: Size) {

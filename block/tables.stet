@@ -15,6 +15,7 @@ pub data Tables {
   environment_end: Size,  // The slot of the zero after the variables.
   system_end: Size,       // The first slot of the (0, 0) after the system values.
   data_start: Size,       // The offset of the lowest byte that any slot points to.
+  arguments: Extremes,
 }
 
 // Checks that the tables end inside the memory, and that every address in them leads to a whole
@@ -33,8 +34,8 @@ pub fn scan(memory: [u8], stack: Stack, pointer: u64) -> Tables fails Problem {
   arguments_end = 1 + Int(slot(block, word, 0))
   if slot(block, word, arguments_end) != 0 { fail :broken_tables }
 
-  var strings = Extremes {}, randoms = Extremes {}
-  for index in 1..arguments_end { strings.add(slot(block, word, index)) }
+  arguments = extremes_of(block[word.size..arguments_end * word.size], word)
+  var strings = copy arguments, randoms = Extremes {}
 
   var environment_end = arguments_end + 1
   loop {
@@ -81,16 +82,43 @@ pub fn scan(memory: [u8], stack: Stack, pointer: u64) -> Tables fails Problem {
     max(tables_end, memory.size - word.size)  // The only data is the closing word, if that's there.
   }
 
-  Tables { memory, word, base, start, arguments_end, environment_end, system_end, data_start }
+  Tables {
+    memory,
+    word,
+    base,
+    start,
+    arguments_end,
+    environment_end,
+    system_end,
+    data_start,
+    arguments,
+  }
 }
 
 // The lowest and highest of some addresses, which are all that need checking.
-type Extremes { has_any: Bool = false, lowest: u64 = u64.max_value(), highest: u64 = 0 }
+pub data Extremes { has_any: Bool = false, lowest: u64 = u64.max_value(), highest: u64 = 0 }
 
 inline fn Extremes.add(edit self, address: u64) {
   @has_any = true
   @lowest = min(@lowest, address)
   @highest = max(@highest, address)
+}
+
+// A table of arguments can be very long, so each word size has a loop that can be vectorized.
+simd fn extremes_of(slots: [u8], word: Word) -> Extremes {
+  var lowest = u64.max_value(), highest = u64(0)
+  match word {
+    :bits32 => for index in 0..slots.size / 4 {
+      address = u64(slots.load_le32(4 * index))
+      (lowest, highest) = (min(lowest, address), max(highest, address))
+    }
+    :bits64 => for index in 0..slots.size / 8 {
+      address = slots.load_le64(8 * index)
+      (lowest, highest) = (min(lowest, address), max(highest, address))
+    }
+  }
+
+  Extremes { has_any: not slots.is_empty(), lowest, highest }
 }
 
 inline fn slot(block: [u8], word: Word, index: Int) -> u64 {
