@@ -44,6 +44,7 @@ pub fn Block.size(self) -> Size { Int(@stack.top - @pointer) }
 pub fn size_of(stack: Stack, contents: Contents) -> Int fails Problem {
   claim if succeeds { result == block_size(stack, contents, []) }
 
+  words.check_top(stack)
   padded_size(stack, unpadded_size(stack.word, contents))
 }
 
@@ -51,6 +52,14 @@ pub fn size_of(stack: Stack, contents: Contents) -> Int fails Problem {
 pub fn build(edit memory: [u8], stack: Stack, contents: Contents) -> Block fails Problem {
   claim if succeeds {
     stack.top - result.pointer == block_size(stack, contents, [])
+  }
+
+  claim if succeeds {
+    memory.starts_with((old memory)[..memory.size - result.size()])
+  }
+
+  claim if fails :no_room(_) {
+    block_size(stack, contents, []) > min(memory.size, stack.top)
   }
 
   claim if fails { memory == old memory }

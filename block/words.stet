@@ -14,9 +14,13 @@ pub data Stack {
   top: u64,  // The address just past the block's last byte. It needn't be aligned.
 }
 
+pub fn check_top(stack: Stack) fails Problem {
+  if stack.word == :bits32 and stack.top > 1 << 32 { fail :top_too_high }
+}
+
 // Returns how many of the `limit` bytes under the top a block can use, as none lie below address 0.
 pub fn room(stack: Stack, limit: Size) -> Size fails Problem {
-  if stack.word == :bits32 and stack.top > 1 << 32 { fail :top_too_high }
+  check_top(stack)
   Int(min(u64(limit), stack.top))
 }
 

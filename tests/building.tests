@@ -53,6 +53,7 @@ test "32-bit words refuse what only 64-bit words can hold" {
   var memory = littered(100)
   too_high = Stack { word: :bits32, top: 0x1_0000_0001 }
   expect build(edit memory, too_high, Contents {}) fails :top_too_high
+  expect size_of(too_high, Contents {}) fails :top_too_high
 
   wide = Contents { system: [each(:number(9, 1 << 32), :number(1 << 32, 9))] }
   expect build(edit memory, Stack { word: :bits32, top: 0x1000 }, wide) fails :wider_than_word(_)

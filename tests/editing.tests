@@ -51,6 +51,7 @@ test "each edit gives the plain version's block if that fits, and else changes n
   for string in strings { contents.environment.push(string) }
   var memory = littered(size_of(stack, contents) + 4 * Int(spare))
   var block = build(edit memory, stack, contents), deepest = block.size()
+  expect points_inside(block, memory)
   for step in steps {
     before = (memory, block.pointer)
     expected = plain_step(stack, block.contents(memory), step)
