@@ -1,0 +1,27 @@
+// Runs each call on a million arguments and 200,000 variables, where anything quadratic would hang.
+
+import startblock { Contents, Stack, Word, batches, build, size_of }
+
+fn main() {
+  files = List.filled_by(1_000_000, i => "file{i}")
+  old_values = List.filled_by(200_000, i => "V{i}={"o".repeat(i % 7)}")
+  new_values = List.filled_by(250_000, i => "V{i}={"n".repeat(i % 5)}")
+  before = Contents { arguments: borrowed(files[1000..]), environment: borrowed(old_values) }
+  after = Contents { arguments: borrowed(files), environment: borrowed(new_values) }
+
+  for word in Word.all {
+    stack = Stack { word, top: 0x1_0000_0000 }
+    var memory = List.filled(size_of(stack, after), u8(0)), expected = copy memory
+    var block = build(edit memory, stack, before)
+    block.insert_launcher(edit memory, after.arguments[..1000])
+    block.set_variables(edit memory, after.environment)
+    _ = build(edit expected, stack, after)
+    if memory != expected { panic("the edited block differs from a new one") }
+    if block.contents(memory) != after { panic("the block doesn't read back") }
+
+    rejoined = batches(stack, 1 << 17, Contents {}, after.arguments).flat_map(batch => batch.list())
+    if rejoined != after.arguments { panic("the batches don't add up to the arguments") }
+  }
+}
+
+fn borrowed(strings: [Text]) -> List<[u8]> { strings.map(string => string.bytes) }
