@@ -28,6 +28,8 @@ pub fn divide(arguments: [[u8]], word: Word, budget: Size) -> List<[[u8]]> fails
     invariant joined(batches) == arguments[..start]
     invariant used == strings_size(word, arguments[start..index]) and used <= budget
     invariant every batch in batches { batch.size > 0 and strings_size(word, batch) <= budget }
+
+    // A batch is only closed by an argument that didn't fit, which then begins the next one.
     invariant every i in 1..batches.size {
       strings_size(word, batches[i - 1] + [batches[i][0]]) > budget
     }
