@@ -13,3 +13,15 @@
 5. Every batch fits, and each is as full as the limit allows.
 6. An edit that cannot fit changes nothing, and one that can fit isn't refused for lack of room.
 7. An edit moves nothing that's above the strings it changes, and moves no byte twice.
+
+## Other rules
+- A block never goes below address 0, however large the memory or the limit. With 32-bit words, the top is at most 2^32.
+- A block has just the system values that were given, in their order. It may have no arguments, and `build` accepts an environment string that has no `=`.
+- Tags 15, 24, 25 and 31 hold addresses in the block, and tag 0 ends the table, so `:number` refuses them. It also refuses a tag or a value that's wider than a word. Every other tag is a number.
+- A string can't have a zero byte. An assignment needs a name and an `=`.
+- Setting a variable replaces every copy of that name, in its place. New names go last, in the order that they were first given. If a call assigns a name twice, the last value counts.
+- Editing a block that this package built gives the same bytes as building the new contents. Bytes that an edit frees are set to zero.
+- If there are no arguments, `program:` is added after the launcher's.
+- In another builder's block, the strings may be in any order. Gaps among the data are kept, and count toward the block's size. The bytes between the tables and the lowest stored address are padding, which an edit may clear or use.
+- An edit is refused with `:shared_bytes` if it would replace or split bytes that a second address also leads to.
+- An empty list makes no batches. If the common contents don't fit, or one argument doesn't fit beside them, the whole call is refused.
