@@ -15,6 +15,10 @@ pub fn insert_launcher(
   program: [u8]?,
 ) -> u64 fails Problem {
   tables = scan(memory, stack, pointer)
+  if launcher.any(string => string.has(0)) or (program is some(path) and path.has(0)) {
+    fail :zero_byte_in_string
+  }
+
   count = tables.arguments_end - 1
   var strings = copy launcher, replacements = List<Replacement>()
   if program is some(string) {

@@ -4,12 +4,12 @@
 // The top of the block stays put. Each splice cuts the data in two, and each piece between splices
 // shifts by as much as the splices above it have grown or shrunk.
 
-import ./layout { holds_address, string_size }
+import ./layout { holds_address }
 import ./problem { Problem }
 import ./tables { Tables }
 import ./words { Stack, Word, fit }
 
-// Slots are numbered as they are before the edit.
+// Slots are numbered as they are before the edit. No string has a zero byte.
 pub data Edit { insertion: Insertion, replacements: [Replacement] }
 
 // New strings. Their slots go just under `slot`, and their bytes just under the offset `at`.
@@ -120,11 +120,11 @@ fn Piece.new(memory: [u8], start: Size, end: Size, shift: Int) -> Piece {
 }
 
 // Sets each splice's destination, and returns the pieces around them, from the lowest.
-fn place(tables: Tables, edit splices: [Splice]) -> List<Piece> fails Problem {
+fn place(tables: Tables, edit splices: [Splice]) -> List<Piece> {
   var pieces = List<Piece>(), end = tables.memory.size, shift = 0
   for edit splice in reverse splices {
     pieces.push(Piece(tables.memory, splice.end, end, shift))
-    shift += splice.end - splice.start - string_size(splice.string)
+    shift += splice.end - splice.start - (splice.string.size + 1)
     splice.destination = splice.start + shift
     end = splice.start
   }

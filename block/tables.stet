@@ -3,6 +3,7 @@
 
 import ./layout { Contents, SystemValue, holds_address }
 import ./problem { Problem }
+import ./strings { StringIndex }
 import ./words { Stack, Word, load_word }
 
 // The tables as numbered slots of one word each. Slot 0 has the argument count.
@@ -142,30 +143,39 @@ pub fn Tables.strings_start(self) -> Int {
 pub fn Tables.strings_end(self) -> Int {
   has_variables = @environment_end > @arguments_end + 1
   last = if has_variables { @environment_end - 1 } else { @arguments_end - 1 }
-  if last == 0 { @data_start } else { @target(last) + @string(last).size + 1 }
+  if last == 0 { return @data_start }
+  @target(last) + @memory[@target(last)..].find_or_end(0) + 1
 }
 
 pub fn Tables.contents(self) -> Contents {
+  strings = StringIndex(@memory[@data_start..])
   var found = Contents {}
-  for index in 1..@arguments_end { found.arguments.push(@string(index)) }
-  for index in @arguments_end + 1..@environment_end { found.environment.push(@string(index)) }
+  for index in 1..@arguments_end { found.arguments.push(@string(strings, index)) }
+  for index in @arguments_end + 1..@environment_end {
+    found.environment.push(@string(strings, index))
+  }
 
-  for index in @environment_end + 1..@system_end by 2 { found.system.push(@system_value(index)) }
+  for index in @environment_end + 1..@system_end by 2 {
+    found.system.push(@system_value(strings, index))
+  }
 
   found
 }
 
-inline fn Tables.string(self, index: Int) -> [u8] {
-  rest = @memory[@target(index)..]
-  rest[..rest.find_or_end(0)]
+inline fn Tables.string(self, strings: StringIndex, index: Int) -> [u8] {
+  from strings
+
+  strings.string(@target(index) - @data_start)
 }
 
-fn Tables.system_value(self, index: Int) -> SystemValue {
+fn Tables.system_value(self, strings: StringIndex, index: Int) -> SystemValue {
+  from strings
+
   tag = @get(index)
   match tag {
-    layout.platform_tag => :platform(@string(index + 1))
-    layout.base_platform_tag => :base_platform(@string(index + 1))
-    layout.executable_tag => :executable(@string(index + 1))
+    layout.platform_tag => :platform(@string(strings, index + 1))
+    layout.base_platform_tag => :base_platform(@string(strings, index + 1))
+    layout.executable_tag => :executable(@string(strings, index + 1))
     layout.random_tag => {
       var bytes = [u8(0); layout.random_size]
       bytes.copy_from(@memory[@target(index + 1)..][..layout.random_size])

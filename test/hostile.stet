@@ -1,0 +1,53 @@
+// Reads and edits large blocks that a process has arranged to be slow. Each call takes a fraction
+// of a second, and would take minutes if it scanned a long string once for each address.
+
+import startblock { Contents, Stack, build, open, size_of }
+
+const stack = Stack { word: :bits32, top: 0x1_0000_0000 }
+const count = 2_000_000
+const long_size = 8_000_000
+const time_limit = 20s
+
+fn main() {
+  for stride in [0, 1, -1] {
+    promptly("addresses {stride} apart", () => read_one_long_string(stride))
+  }
+
+  promptly("copies of a variable", () => set_many_copies())
+}
+
+fn promptly<E>(title: Str, work: fn() fails E) {
+  started = Clock.monotonic()
+  work()
+  taken = Clock.monotonic() - started
+  if taken > time_limit { panic("{title} took {taken}") }
+}
+
+// Points each argument into the same string, `stride` bytes after the one before it.
+fn read_one_long_string(stride: Int) {
+  long = "x".repeat(long_size)
+  contents = Contents { arguments: copies(""), environment: ["A=1", long] }
+  var memory = List.filled(size_of(stack, contents) + 64, u8(0))
+  pointer = build(edit memory, stack, contents).pointer
+  long_end = Int(stack.top) - 5
+  for index in 0..count {
+    memory.store_le32(64 + 4 * (1 + index), u32(long_end - long_size / 2 + stride * index))
+  }
+
+  var block = open(memory, stack, pointer)
+  block.set_variables(edit memory, ["A=22", "B=3"])
+  sizes = block.contents(memory).arguments.map(argument => argument.size)
+  if sizes != List.filled_by(count, index => long_size / 2 - stride * index) {
+    panic("an argument has the wrong size")
+  }
+}
+
+fn set_many_copies() {
+  contents = Contents { environment: copies("A=") }
+  var memory = List.filled(size_of(stack, contents), u8(0))
+  var block = build(edit memory, stack, contents)
+  block.set_variables(edit memory, ["A={"x".repeat(long_size)}"]) catch :no_room(_) { return }
+  panic("the edit should have been refused")
+}
+
+fn copies(string: [u8]) -> List<[u8]> { List.filled_by(count, _ => string) }
