@@ -1,0 +1,170 @@
+// Tests of edits to blocks that this package didn't build.
+
+import startblock { Block, Shortage, Stack, Word, build, open }
+import ./editing { Assignment, Step, plain_step, points_inside, spelled, take_step }
+import ./plain
+import ./plain_edit { Outcome }
+import ./samples { AnyStack, borrowed, littered, typical }
+
+fn plain_outcome(block: Block, memory: [u8], step: Step) -> Outcome {
+  parsed = plain_edit.parse(block.stack, memory.last_items(block.size()))
+  match step {
+    :launch(launcher) => parsed.with_launcher(borrowed(launcher), none)
+    :run_script(launcher, path) => parsed.with_launcher(borrowed(launcher), path)
+    :set(assignments) => {
+      strings = spelled(assignments)
+      after = plain.with_variables(block.contents(memory), strings.map(string => string[..]))
+      parsed.with_environment(after.environment, strings)
+    }
+  }
+}
+
+// Takes the step with a byte too little memory, and then with just enough. Returns false if it was
+// refused because of shared bytes.
+fn check_step(edit block: Block, edit memory: List<u8>, step: Step) -> Bool {
+  :edited(expected) = plain_outcome(block, memory, step) else {
+    before = (memory, block.pointer)
+    expect take_step(edit block, edit memory, step) fails :shared_bytes
+    expect (memory, block.pointer) == before
+    return false
+  }
+
+  rebuilt = plain_step(block.stack, block.contents(memory), step)
+  growth = expected.size - block.size()
+  memory = copy memory.last_items(block.size())
+  if growth > 0 {
+    memory = littered(growth - 1) + memory
+    before = (memory, block.pointer)
+    shortage = Shortage { needed: expected.size, available: memory.size }
+    expect take_step(edit block, edit memory, step) fails :no_room(shortage)
+    expect (memory, block.pointer) == before
+    memory = littered(1) + memory
+  }
+
+  take_step(edit block, edit memory, step)
+  expect memory == List.filled(max(-growth, 0), u8(0)) + expected
+  expect block.size() == expected.size
+  expect plain.block(block.stack, block.contents(memory)) == rebuilt
+  expect points_inside(block, memory)
+  true
+}
+
+// A block whose values share no bytes, but lie in any order, with gaps among them.
+type Kind = argument | variable | executable | random
+type Gap = List<u8> where it.size <= 3
+type Item { kind: Kind, text: Assignment, gap: Gap, rank: u8 }
+
+fn scattered(stack: Stack, items: [Item], gap: u8) -> (List<u8>, u64) {
+  var data = List<u8>(), placed = List<(Item, u64)>()
+  for item in items {
+    bytes = if item.kind == :random { littered(16) } else { spelled([item.text])[0] + [0] }
+    data = concat([bytes, item.gap, data])
+    placed.push((item, stack.top - u64(data.size)))
+  }
+
+  var arguments = List<u64>(), variables = List<u64>(), system = List<u64>()
+  for (item, address) in placed.sorted_by(each => each.0.rank) {
+    match item.kind {
+      :argument => arguments.push(address)
+      :variable => variables.push(address)
+      :executable => system.extend([31, address])
+      :random => system.extend([25, address])
+    }
+  }
+
+  var words: List<u64> = [u64(arguments.size)]
+  words += arguments + [0] + variables + [0] + system + [0, 0]
+  with_tables(stack, words, gap, data)
+}
+
+// Returns the memory and the stack pointer.
+fn with_tables(stack: Stack, words: [u64], gap: u8, data: [u8]) -> (List<u8>, u64) {
+  tables = plain.encode_words(stack, words)
+  pointer = (stack.top - u64(data.size + gap + tables.size)).round_down(16)
+  padding = littered(Int(stack.top - pointer) - data.size - tables.size)
+  (concat([tables, padding, data]), pointer)
+}
+
+test "an edit of a scattered block is refused only if it's short of room" (
+  place: AnyStack,
+  items: List<Item>,
+  gap: u8,
+  steps: List<Step>,
+) {
+  (bytes, pointer) = scattered(place.stack(), items, gap)
+  var memory = bytes
+  var block = open(memory, place.stack(), pointer)
+  for step in steps { expect check_step(edit block, edit memory, step) }
+}
+
+// A block whose addresses lead anywhere in this data, in any order, with a gap under it.
+const tangled_data = "a=1\0home=/lab=2\0\0b=lang=C\0plain\0ab=\0sixteen or more bytes\0"
+
+type Spot = Int where 0 <= it < tangled_data.size
+type RandomSpot = Int where 0 <= it <= tangled_data.size - 16
+type Spots = List<Spot> where it.size <= 6
+type Tangle { arguments: Spots, environment: Spots, executable: Spot, random: RandomSpot, gap: u8 }
+
+fn Tangle.laid_out(self, stack: Stack) -> (List<u8>, u64) {
+  data = stack.top - u64(tangled_data.size)
+  var words: List<u64> = [u64(@arguments.size)]
+  for spots in [@arguments, @environment] {
+    words.extend(spots.map(spot => data + u64(spot)))
+    words.push(0)
+  }
+
+  words.extend([31, data + u64(@executable), 9, data, 25, data + u64(@random), 0, 0])
+  with_tables(stack, words, @gap, tangled_data)
+}
+
+test "however tangled a block is, an edit alters only what it names" (
+  place: AnyStack,
+  tangle: Tangle,
+  steps: List<Step>,
+) {
+  (bytes, pointer) = tangle.laid_out(place.stack())
+  var memory = bytes
+  var block = open(memory, place.stack(), pointer)
+  for step in steps { _ = check_step(edit block, edit memory, step) }
+}
+
+test "an edit is refused just when another value shares the bytes that it replaces" {
+  stack = Stack { word: each(Word.all), top: 0x1000 }
+  spot = each(0..24)
+
+  // "ab=2" has the bytes from 11 to 15, and is the end of a string that starts at 4.
+  apart = Tangle { arguments: [26], environment: [11, 0], executable: 40, random: 40, gap: 0 }
+  (tangle, is_shared) = each(
+    (Tangle { ..apart, arguments: [26, spot] }, 4 <= spot <= 15),
+    (Tangle { ..apart, environment: [spot, 11] }, 4 <= spot <= 15),
+    (Tangle { ..apart, executable: spot }, 4 <= spot <= 15),
+    (Tangle { ..apart, random: spot }, spot <= 15),
+    (Tangle { ..apart, environment: [32], random: spot }, spot > 16),
+  )
+
+  (bytes, pointer) = tangle.laid_out(stack)
+  var memory = bytes
+  var block = open(memory, stack, pointer)
+  step = Step.set([Assignment { name: :ab, value: copy "longer".bytes }])
+  expect check_step(edit block, edit memory, step) == not is_shared
+}
+
+test "a process that scribbles on its block can't make an edit go wrong" {
+  stack = Stack { word: each(Word.all), top: 0x1000 }
+  var memory = littered(400)
+  var block = build(edit memory, stack, typical())
+  memory[memory.size - 1 - each(0..block.size())] = each(0, 0xf0)
+  step = each(
+    Step.run_script([copy "sh".bytes], copy "x".bytes),
+    Step.set([Assignment { name: :a, value: [] }]),
+  )
+
+  before = copy memory
+  _ = block.contents(memory) catch _ {
+    expect take_step(edit block, edit memory, step) fails :broken_tables | :bad_address(_)
+    expect memory == before
+    return
+  }
+
+  _ = check_step(edit block, edit memory, step)
+}

@@ -1,0 +1,120 @@
+// A slow, obvious version of the edits for any builder's block, written from the rules in NOTES.md.
+// It copies the data a byte at a time into a new block, where the package moves it in place.
+
+import startblock { Stack }
+import ./plain { encode_words }
+
+// An edited block is its bytes from the stack pointer to the top.
+pub type Outcome = shared_bytes | edited(List<u8>)
+
+// The bytes that a word of the tables leads to, as offsets in the block.
+type Value { slot: Int, start: Int, end: Int }
+
+pub type Parsed {
+  stack: Stack,
+  bytes: [u8],
+  words: List<u64>,
+  strings: List<Value>,  // The arguments, and then the variables.
+  values: List<Value>,   // Those, and then the system values.
+  data_start: Int,
+}
+
+pub fn parse(stack: Stack, bytes: [u8]) -> Parsed {
+  size = stack.word.size
+  var words = bytes.chunks(size).map(chunk => chunk.load_le64_padded())
+  var strings = List<Value>(), slot = 1
+  for _ in ["arguments", "variables"] {
+    while words[slot] != 0 {
+      strings.push(string_at(stack, bytes, slot, words[slot]))
+      slot += 1
+    }
+
+    slot += 1
+  }
+
+  var values = copy strings
+  while words[slot] != 0 {
+    if words[slot] is 15 | 24 | 25 | 31 {
+      value = string_at(stack, bytes, slot + 1, words[slot + 1])
+      values.push(if words[slot] == 25 { Value { ..value, end: value.start + 16 } } else { value })
+    }
+
+    slot += 2
+  }
+
+  words.truncate(slot + 2)
+  data_start = values.map(value => value.start).min() else max(words.size * size, bytes.size - size)
+  Parsed { stack, bytes, words, strings, values, data_start }
+}
+
+fn string_at(stack: Stack, bytes: [u8], slot: Int, address: u64) -> Value {
+  start = bytes.size - Int(stack.top - address)
+  Value { slot, start, end: start + bytes[start..].find_or_end(0) + 1 }
+}
+
+pub fn Parsed.with_launcher(self, launcher: [[u8]], program: [u8]?) -> Outcome {
+  at = @strings.first()?.start else @data_start
+  path = program else return @edited([], 1, at, launcher)
+  if @words[0] == 0 { return @edited([], 1, at, launcher + [path]) }
+  @edited([(@strings[0], path)], 1, at, launcher)
+}
+
+// `environment` is all the variables after the edit.
+pub fn Parsed.with_environment(self, environment: [[u8]], assignments: [List<u8>]) -> Outcome {
+  variables = @strings[Int(@words[0])..]
+  var replaced = List<(Value, [u8])>()
+  for index, value in variables {
+    if assignments.any(each => each == environment[index]) {
+      replaced.push((value, environment[index]))
+    }
+  }
+
+  at = @strings.last()?.end else @data_start
+  @edited(replaced, @strings.size + 2, at, environment[variables.size..])
+}
+
+// Replaces some values, and adds strings at the offset `at`, with their addresses at `slot`.
+fn Parsed.edited(self, replaced: [(Value, [u8])], slot: Int, at: Int, added: [[u8]]) -> Outcome {
+  for value in @values {
+    if not added.is_empty() and value.start < at < value.end { return :shared_bytes }
+    for (other, _) in replaced {
+      if other != value and other.start < value.end and value.start < other.end {
+        return :shared_bytes
+      }
+    }
+  }
+
+  var data = List<u8>(), places = Map<Int, Int>(), added_places = List<Int>()
+  for offset in @data_start..=@bytes.size {
+    if offset == at {
+      for string in added {
+        added_places.push(data.size)
+        data += string + [0]
+      }
+    }
+
+    places[offset] = data.size
+    if replaced.first_where(each => each.0.start <= offset < each.0.end) is some((value, string)) {
+      if offset == value.start { data += string + [0] }
+    } else if offset < @bytes.size {
+      data.push(@bytes[offset])
+    }
+  }
+
+  base = @stack.top - u64(data.size)
+  var words = copy @words
+  for value in @values { words[value.slot] = base + u64(places[value.start]) }
+  words = words[..slot] + added_places.map(place => base + u64(place)) + words[slot..]
+  if slot == 1 { words[0] += u64(added.size) }
+  tables = encode_words(@stack, words)
+
+  // A wide gap over the tables stays if no size changes.
+  is_same_size = added.is_empty() and data.size == @bytes.size - @data_start
+  padding = if is_same_size {
+    @data_start - tables.size
+  } else {
+    Int((base - u64(tables.size)) % 16)
+  }
+
+  :edited(concat([tables, List.filled(padding, u8(0)), data]))
+}
