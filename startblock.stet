@@ -19,7 +19,7 @@ pub module
 
 import ./block/batching { divide, joined }
 import ./block/editing
-import ./block/layout { contents_size, strings_size, unpadded_size }
+import ./block/layout { are_strings, contents_size, is_storable, strings_size, unpadded_size }
 import ./block/problem
 import ./block/tables { scan }
 import ./block/words { fit, padded_size, room }
@@ -42,6 +42,7 @@ pub fn Block.size(self) -> Size { Int(@stack.top - @pointer) }
 
 // Returns the size of the block that `build` would make.
 pub fn size_of(stack: Stack, contents: Contents) -> Int fails Problem {
+  claim succeeds == is_valid(stack, contents)
   claim if succeeds { result == block_size(stack, contents, []) }
 
   words.check_top(stack)
@@ -58,10 +59,9 @@ pub fn build(edit memory: [u8], stack: Stack, contents: Contents) -> Block fails
     memory.starts_with((old memory)[..memory.size - result.size()])
   }
 
-  claim if fails :no_room(_) {
-    block_size(stack, contents, []) > min(memory.size, stack.top)
-  }
-
+  spec fits = block_size(stack, contents, []) <= min(old memory.size, stack.top)
+  claim succeeds == (is_valid(stack, contents) and fits)
+  claim (fails :no_room(_)) == (is_valid(stack, contents) and not fits)
   claim if fails { memory == old memory }
 
   available = room(stack, memory.size)
@@ -113,6 +113,12 @@ pub fn batches(stack: Stack, limit: Size, common: Contents, arguments: [[u8]]) -
 
   spec most = min(limit, stack.top)
 
+  claim succeeds
+    == (is_valid(stack, common)
+      and are_strings(arguments)
+      and block_size(stack, common, []) <= most
+      and every argument in arguments { block_size(stack, common, [argument]) <= most })
+
   // It only fails for want of room if some argument can't fit even by itself.
   claim if fails :no_room(_) { block_size(stack, common, []) > most }
   claim if fails :argument_too_long(_) {
@@ -141,6 +147,11 @@ pub fn batches(stack: Stack, limit: Size, common: Contents, arguments: [[u8]]) -
     stack.word,
     padded - unpadded + (available - padded).round_down(words.alignment),
   )
+}
+
+// The top is within a word's reach, no string has a zero byte, and each number can be stored.
+pub spec fn is_valid(stack: Stack, contents: Contents) -> Bool {
+  stack.is_addressable() and is_storable(stack.word, contents)
 }
 
 // The distance from the top to the highest aligned address that leaves room for the contents and

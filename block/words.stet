@@ -14,6 +14,8 @@ pub data Stack {
   top: u64,  // The address just past the block's last byte. It needn't be aligned.
 }
 
+pub spec fn Stack.is_addressable(self) -> Bool { @word == :bits64 or @top <= 0x1_0000_0000 }
+
 pub fn check_top(stack: Stack) fails Problem {
   if stack.word == :bits32 and stack.top > 1 << 32 { fail :top_too_high }
 }
