@@ -19,11 +19,16 @@ pub module
 
 import ./block/batching { divide, joined }
 import ./block/editing
+import ./block/image { walk }
 import ./block/layout { are_strings, contents_size, is_storable, strings_size, unpadded_size }
 import ./block/problem
 import ./block/tables { scan }
 import ./block/words { fit, padded_size, room }
 import ./block/writing { write_block }
+
+pub type Kind = image.Kind
+
+pub type Image = image.Image
 
 pub type Word = words.Word
 pub type Stack = words.Stack
@@ -74,6 +79,9 @@ pub fn build(edit memory: [u8], stack: Stack, contents: Contents) -> Block fails
 
 // Takes up a block that's already in `memory`, whoever built it, and checks its addresses.
 pub fn open(memory: [u8], stack: Stack, pointer: u64) -> Block fails Problem {
+  claim succeeds == (pointer % 16 == 0 and image_at(memory, stack, pointer).is_sound())
+  claim if succeeds { result.stack == stack and result.pointer == pointer }
+
   if pointer % words.alignment != 0 { fail :bad_stack_pointer }
   _ = scan(memory.last_items(room(stack, memory.size)), stack, pointer)
   Block { stack, pointer }
@@ -147,6 +155,11 @@ pub fn batches(stack: Stack, limit: Size, common: Contents, arguments: [[u8]]) -
     stack.word,
     padded - unpadded + (available - padded).round_down(words.alignment),
   )
+}
+
+// What a process would find, if it started with this stack pointer.
+pub spec fn image_at(memory: [u8], stack: Stack, pointer: Int) -> Image {
+  walk(memory[max(memory.size - stack.top, 0)..], stack, pointer)
 }
 
 // The top is within a word's reach, no string has a zero byte, and each number can be stored.

@@ -14,6 +14,8 @@ pub fn insert_launcher(
   launcher: [[u8]],
   program: [u8]?,
 ) -> u64 fails Problem {
+  proved require stack.is_addressable()
+
   tables = scan(memory, stack, pointer)
   if launcher.any(string => string.has(0)) or (program is some(path) and path.has(0)) {
     fail :zero_byte_in_string
@@ -39,6 +41,8 @@ pub fn insert_launcher(
 // Returns the new stack pointer.
 pub fn set_variables(edit memory: [u8], stack: Stack, pointer: u64, assignments: [[u8]]) -> u64
     fails Problem {
+  proved require stack.is_addressable()
+
   tables = scan(memory, stack, pointer)
   matches = find_matches(tables, assignments)
   insertion = Insertion {

@@ -1,6 +1,15 @@
 // Finds where strings end. Any number of addresses may lead into one long string, and scanning it
 // for each of them would take quadratic time.
 
+import ./bytes { zero_from, zero_within }
+
+// Returns the offset of the first zero from `at` on, or the memory's size if there's none.
+pub inline fn string_end(memory: [u8], at: Int) -> Int {
+  claim result == zero_from(memory, at) by { zero_within(memory, at, memory.size) }
+
+  at + memory[at..].find_or_end(0)
+}
+
 const stretch = 4096
 
 // `ends` has the offset of the first zero from each multiple of `stretch` on, or the bytes' size if

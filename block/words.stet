@@ -1,5 +1,6 @@
 // The arithmetic of words, addresses and alignment.
 
+import ./bytes { word_at }
 import ./problem { Problem, Shortage }
 
 pub const alignment = 16
@@ -7,6 +8,13 @@ pub const alignment = 16
 pub table Word | size: Size | max_value: u64 {
   bits32       | 4          | 0xffff_ffff
   bits64       | 8          | 0xffff_ffff_ffff_ffff
+}
+
+// The size of some words. The prover does better with this than with a product of two unknowns.
+pub spec fn Word.times(self, count: Int) -> Int {
+  claim result == count * @size
+
+  if self == :bits32 { 4 * count } else { 8 * count }
 }
 
 pub data Stack {
@@ -44,6 +52,11 @@ pub fn fit(stack: Stack, size: Int, available: Size) -> Size fails Problem {
 }
 
 pub inline fn load_word(memory: [u8], word: Word, at: Int) -> u64 {
+  claim result == word_at(memory, word, at) by {
+    unfold word_at(memory, word, at)
+    if word == :bits32 { loads_32(memory, at) } else { loads_64(memory, at) }
+  }
+
   match word {
     :bits32 => u64(memory.load_le32(at))
     :bits64 => memory.load_le64(at)

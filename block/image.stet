@@ -1,0 +1,129 @@
+// What a process's startup code finds in its memory. The package's claims are written in these
+// terms. They're taken from the System V layout, and so they don't use the code's constants.
+
+import ./bytes { bytes_at, string_at, word_at, zero_from }
+import ./words { Stack, Word }
+
+// The tables as numbered slots of one word each. Slot 0 has the argument count.
+pub spec data Image {
+  memory: [u8],
+  word: Word,
+  base: Int,             // The address of the memory's first byte, which offsets are counted from.
+  start: Int,            // The offset of slot 0.
+  arguments_end: Int,    // The slot of the zero after the arguments.
+  environment_end: Int,  // The slot of the zero after the variables.
+  system_end: Int,       // The first slot of the (0, 0) after the system values.
+}
+
+// Walks the tables from the stack pointer. `memory` is the bytes just under the top.
+pub spec fn walk(memory: [u8], stack: Stack, pointer: Int) -> Image {
+  opaque
+
+  claim result.memory == memory and result.word == stack.word
+  claim result.base == stack.top - memory.size and result.start == pointer - result.base
+  claim result.has_ends()
+
+  word = stack.word
+  base = stack.top - memory.size
+  start = pointer - base
+  arguments_end = 1 + word_at(memory, word, start)
+  environment_end = zero_slot(memory, word, start, arguments_end + 1, false)
+  system_end = zero_slot(memory, word, start, environment_end + 1, true)
+  Image { memory, word, base, start, arguments_end, environment_end, system_end }
+}
+
+spec fn zero_slot(memory: [u8], word: Word, start: Int, slot: Int, by_pairs: Bool) -> Int {
+  decreases max(memory.size - start - word.times(slot), 0)
+  claim result >= slot and word_at(memory, word, start + word.times(result)) == 0
+  claim if by_pairs { (result - slot) % 2 == 0 }
+  claim every other in slot..result {
+    if not by_pairs or (other - slot) % 2 == 0 {
+      word_at(memory, word, start + word.times(other)) != 0
+    }
+  }
+
+  if word_at(memory, word, start + word.times(slot)) == 0 { return slot }
+  zero_slot(memory, word, start, if by_pairs { slot + 2 } else { slot + 1 }, by_pairs)
+}
+
+pub spec fn Image.offset(self, slot: Int) -> Int { @start + @word.times(slot) }
+pub spec fn Image.tables_end(self) -> Int { @offset(@system_end + 2) }
+pub spec fn Image.get(self, slot: Int) -> Int { word_at(@memory, @word, @offset(slot)) }
+
+// The offset that a slot points to.
+pub spec fn Image.target(self, slot: Int) -> Int { @get(slot) - @base }
+
+// The count is right, and the other two tables end at their first zero.
+pub spec fn Image.has_ends(self) -> Bool {
+  0 < @arguments_end < @environment_end < @system_end
+    and (@system_end - @environment_end) % 2 == 1
+    and @get(0) == @arguments_end - 1
+    and @get(@environment_end) == 0
+    and @get(@system_end) == 0
+    and every slot in @arguments_end + 1..@system_end {
+      if slot < @environment_end or (slot - @environment_end) % 2 == 1 { @get(slot) != 0 }
+    }
+}
+
+pub spec type Kind = number | string | random
+
+// Whether a slot holds an address, and of what.
+pub spec fn Image.kind(self, slot: Int) -> Kind {
+  if 0 < slot < @environment_end and slot != @arguments_end { return :string }
+  if @environment_end < slot < @system_end and (slot - @environment_end) % 2 == 0 {
+    if @get(slot - 1) is 15 | 24 | 31 { return :string }
+    if @get(slot - 1) == 25 { return :random }
+  }
+
+  :number
+}
+
+pub spec fn Image.is_address(self, slot: Int) -> Bool { @kind(slot) != :number }
+
+// The offset after what a slot points to. It's past the top if a string has no zero.
+pub spec fn Image.value_end(self, slot: Int) -> Int {
+  if @kind(slot) == :random { @target(slot) + 16 } else { zero_from(@memory, @target(slot)) + 1 }
+}
+
+// The tables end inside the memory.
+pub spec fn Image.has_tables(self) -> Bool {
+  @has_ends() and @get(@arguments_end) == 0 and 0 <= @start and @tables_end() <= @memory.size
+}
+
+pub spec fn Image.points_inside(self, slot: Int) -> Bool {
+  @tables_end() <= @target(slot) and @value_end(slot) <= @memory.size
+}
+
+// Every stored address leads to a whole value between the tables and the top.
+pub spec fn Image.is_sound(self) -> Bool {
+  @base + @memory.size <= (if @word == :bits32 { 1 << 32 } else { (1 << 64) - 1 })
+    and @base >= 0
+    and @has_tables()
+    and every slot in 0..@system_end {
+      if @is_address(slot) { @points_inside(slot) }
+    }
+}
+
+// The offset of the lowest byte that's pointed to, or else of the closing word if that's there.
+pub spec fn Image.data_start(self) -> Int {
+  lowest = @lowest_address(@system_end)
+  if lowest < u64.max_value() {
+    lowest - @base
+  } else {
+    max(@tables_end(), @memory.size - @word.size)
+  }
+}
+
+pub spec fn Image.lowest_address(self, slots: Int) -> Int {
+  claim 0 <= result <= u64.max_value()
+  claim every slot in 0..slots {
+    if @is_address(slot) { result <= @get(slot) }
+  }
+
+  claim result == u64.max_value()
+    or any slot in 0..slots { @is_address(slot) and result == @get(slot) }
+
+  if slots <= 0 { return u64.max_value() }
+  others = @lowest_address(slots - 1)
+  if @is_address(slots - 1) { min(others, @get(slots - 1)) } else { others }
+}
