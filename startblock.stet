@@ -26,6 +26,8 @@ import ./block/tables { scan }
 import ./block/words { fit, padded_size, room }
 import ./block/writing { write_block }
 
+pub type Entry = image.Entry
+
 pub type Kind = image.Kind
 
 pub type Image = image.Image
@@ -90,6 +92,9 @@ pub fn open(memory: [u8], stack: Stack, pointer: u64) -> Block fails Problem {
 // Returns what the block holds. The strings are borrowed from `memory`.
 pub fn Block.contents(self, memory: [u8]) -> Contents fails Problem {
   from memory
+
+  claim succeeds == @image(memory).is_sound()
+  claim if succeeds { @image(memory).holds(result) }
 
   scan(memory.last_items(room(@stack, memory.size)), @stack, @pointer).contents()
 }
@@ -156,6 +161,8 @@ pub fn batches(stack: Stack, limit: Size, common: Contents, arguments: [[u8]]) -
     padded - unpadded + (available - padded).round_down(words.alignment),
   )
 }
+
+pub spec fn Block.image(self, memory: [u8]) -> Image { image_at(memory, @stack, @pointer) }
 
 // What a process would find, if it started with this stack pointer.
 pub spec fn image_at(memory: [u8], stack: Stack, pointer: Int) -> Image {

@@ -1,7 +1,7 @@
 // Finds where strings end. Any number of addresses may lead into one long string, and scanning it
 // for each of them would take quadratic time.
 
-import ./bytes { zero_from, zero_within }
+import ./bytes { ends_in_order, string_at, zero_from, zero_within }
 
 // Returns the offset of the first zero from `at` on, or the memory's size if there's none.
 pub inline fn string_end(memory: [u8], at: Int) -> Int {
@@ -12,24 +12,40 @@ pub inline fn string_end(memory: [u8], at: Int) -> Int {
 
 const stretch = 4096
 
-// `ends` has the offset of the first zero from each multiple of `stretch` on, or the bytes' size if
-// there's none.
-pub type StringIndex { bytes: [u8], ends: List<Size> }
+// Covers the memory from `start` on. `ends` has a string's end for each `stretch` bytes of that.
+pub type StringIndex { pub readonly memory: [u8], pub readonly start: Size, ends: List<Size> }
+  claim @start <= @memory.size and @ends.size == (@memory.size - @start) / stretch + 1
+  claim every index, end in @ends { end == zero_from(@memory, @start + index * stretch) }
 
-pub fn StringIndex.new(bytes: [u8]) -> StringIndex {
-  var ends = List<Size>(), end = bytes.find_or_end(0)
-  for index in 0..bytes.size / stretch + 1 {
-    start = index * stretch
-    if end < start { end = start + bytes[start..].find_or_end(0) }
+pub fn StringIndex.new(memory: [u8], start: Size) -> StringIndex {
+  require start <= memory.size
+  claim result.memory == memory and result.start == start
+
+  var ends = List<Size>(), end = string_end(memory, start)
+  for index in 0..(memory.size - start) / stretch + 1 {
+    invariant ends.size == index and end == zero_from(memory, start + max(index - 1, 0) * stretch)
+    invariant every other in 0..index { ends[other] == zero_from(memory, start + other * stretch) }
+
+    at = start + index * stretch
+    proof ends_in_order(memory, start + max(index - 1, 0) * stretch, at)
+    if end < at { end = string_end(memory, at) }
     ends.push(end)
   }
 
-  StringIndex { bytes, ends }
+  StringIndex { memory, start, ends }
 }
 
 // Returns the string that starts at `at`, having read at most `stretch` of its bytes.
 pub inline fn StringIndex.string(self, at: Int) -> [u8] {
-  front = @bytes[at..].first_items(stretch)
+  proved require @start <= at <= @memory.size
+  claim result == string_at(@memory, at)
+
+  front = @memory[at..].first_items(stretch)
   size = front.find_or_end(0)
-  if size < stretch { front[..size] } else { @bytes[at..@ends[at / stretch + 1]] }
+  proof zero_within(@memory, at, at + front.size)
+  if size < stretch { return front[..size] }
+
+  next = (at - @start) / stretch + 1
+  proof ends_in_order(@memory, at, @start + next * stretch)
+  @memory[at..@ends[next]]
 }
