@@ -59,6 +59,15 @@ pub fn size_of(stack: Stack, contents: Contents) -> Int fails Problem {
 // Writes a block at the end of `memory`, and leaves the bytes under it alone.
 pub fn build(edit memory: [u8], stack: Stack, contents: Contents) -> Block fails Problem {
   claim if succeeds {
+    result.stack == stack and result.image(memory).holds(contents)
+  }
+
+  claim if succeeds { not result.image(memory).shares_bytes() }
+  claim if succeeds {
+    result.image(memory).used_size() == contents_size(stack.word, contents)
+  }
+
+  claim if succeeds {
     stack.top - result.pointer == block_size(stack, contents, [])
   }
 
@@ -75,7 +84,10 @@ pub fn build(edit memory: [u8], stack: Stack, contents: Contents) -> Block fails
   unpadded = unpadded_size(stack.word, contents)
   size = fit(stack, unpadded, available)
   pointer = stack.top - u64(size)
-  write_block(edit memory[memory.size - size..], pointer, stack.word, contents, size - unpadded)
+  (base, start) = (stack.top - u64(available), available - size)
+  edit usable = memory.last_items(available)
+  write_block(edit usable, base, start, stack.word, contents, size - unpadded)
+  proof image.is_walked(writing.laid_out(usable, stack.word, base, start, contents), stack)
   Block { stack, pointer }
 }
 

@@ -72,3 +72,20 @@ pub proof fn same_word(word: Word, before: [u8], from: Int, after: [u8], to: Int
   unfold word_at(after, word, to)
   unfold word_at(before, word, from)
 }
+
+pub spec fn differs_only(before: [u8], after: [u8], start: Int, end: Int) -> Bool {
+  after.size == before.size
+    and every at in 0..after.size { start <= at < end or after[at] == before[at] }
+}
+
+pub spec fn has_string(memory: [u8], at: Int, string: [u8]) -> Bool {
+  appears_at(memory, string, at) and memory.get(at + string.size) == 0 and not string.has(0)
+}
+
+pub proof fn reads_string(memory: [u8], at: Int, string: [u8]) {
+  require has_string(memory, at, string)
+  claim zero_from(memory, at) == at + string.size and string_at(memory, at) == string
+
+  ends_by(memory, at, at + string.size)
+  prove string.get(zero_from(memory, at) - at) != 0
+}

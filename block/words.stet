@@ -1,6 +1,6 @@
 // The arithmetic of words, addresses and alignment.
 
-import ./bytes { word_at }
+import ./bytes { differs_only, has_string, word_at }
 import ./problem { Problem, Shortage }
 
 pub const alignment = 16
@@ -22,7 +22,12 @@ pub data Stack {
   top: u64,  // The address just past the block's last byte. It needn't be aligned.
 }
 
-pub spec fn Stack.is_addressable(self) -> Bool { @word == :bits64 or @top <= 0x1_0000_0000 }
+// Whether a stack can have this top.
+pub spec fn Word.reaches(self, top: Int) -> Bool {
+  if self == :bits32 { top <= 1 << 32 } else { top < 1 << 64 }
+}
+
+pub spec fn Stack.is_addressable(self) -> Bool { @word.reaches(@top) }
 
 pub fn check_top(stack: Stack) fails Problem {
   if stack.word == :bits32 and stack.top > 1 << 32 { fail :top_too_high }
@@ -64,6 +69,12 @@ pub inline fn load_word(memory: [u8], word: Word, at: Int) -> u64 {
 }
 
 pub inline fn store_word(edit memory: [u8], word: Word, at: Int, value: u64) {
+  claim differs_only(old memory, memory, at, at + word.size)
+  claim word_at(memory, word, at) == value by {
+    unfold word_at(memory, word, at)
+    if word == :bits32 { loads_32(memory, at) } else { loads_64(memory, at) }
+  }
+
   match word {
     :bits32 => memory.store_le32(at, u32(value))
     :bits64 => memory.store_le64(at, value)
@@ -72,6 +83,9 @@ pub inline fn store_word(edit memory: [u8], word: Word, at: Int, value: u64) {
 
 // Writes a string and the zero that ends it, and returns the offset after them.
 pub inline fn store_string(edit memory: [u8], at: Int, string: [u8]) -> Int {
+  claim result == at + string.size + 1 and differs_only(old memory, memory, at, result)
+  claim if not string.has(0) { has_string(memory, at, string) }
+
   end = at + string.size
   memory[at..end].copy_from(string)
   memory[end] = 0

@@ -1,62 +1,151 @@
 // Lays out a new block.
 
-import ./layout { Contents, SystemValue }
+part proofs/writing
+
+import ./bytes { differs_only, is_moved, same_word, word_at }
+import ./cells { Cell, cell_at, cell_moves, number_cell, reads_cell, stores, string_cell }
+import ./image { Image, entry_of }
+import ./layout {
+  Contents, SystemValue, are_strings, contents_size, is_storable, is_storable_value,
+}
 import ./words { Word, store_string, store_word }
 
-// Fills every byte of `block`, whose first byte has the address `base`. Its size has to be the
-// contents' unpadded size plus `padding`.
-pub fn write_block(edit block: [u8], base: u64, word: Word, contents: Contents, padding: Int) {
-  tables_end = layout.tables_size(word, contents)
-  block[tables_end..tables_end + padding].fill(0)
-  store_word(edit block, word, 0, u64(contents.arguments.size))
+// Fills every byte of `memory` from `start` on. The memory's first byte has the address `base`.
+pub fn write_block(
+  edit memory: [u8],
+  base: u64,
+  start: Size,
+  word: Word,
+  contents: Contents,
+  padding: Size,
+) {
+  proved require is_storable(word, contents) and word.reaches(base + memory.size)
+  proved require start + contents_size(word, contents) + padding == memory.size
 
-  var writer = Writer { base, word, next_word: word.size, next_data: tables_end + padding }
-  writer.add_strings(edit block, contents.arguments)
-  writer.add_strings(edit block, contents.environment)
-  for value in contents.system { writer.add_system_value(edit block, value) }
-  writer.add_entry(edit block, layout.end_tag, 0)
-  store_word(edit block, word, writer.next_data, 0)
+  claim is_new_block(laid_out(memory, word, base, start, contents), contents)
+  claim differs_only(old memory, memory, start, memory.size)
+
+  proof sizes_agree(word, contents)
+  tables_end = start + layout.tables_size(word, contents)
+  data_start = tables_end + padding
+  memory[tables_end..data_start].fill(0)
+
+  var writer = Writer { base, word, start, data_start, next_word: start, next_data: data_start }
+  writer.add_number(edit memory, u64(contents.arguments.size))
+  writer.add_strings(edit memory, contents.arguments)
+  writer.add_strings(edit memory, contents.environment)
+  writer.add_system_values(edit memory, contents.system)
+  prove writer.cells == cells_of(contents)
+
+  spec before = memory
+  store_word(edit memory, word, writer.next_data, 0)
+  proof stays_written(writer, before, memory)
+  proof reads_contents(laid_out(memory, word, base, start, contents), contents, data_start)
+}
+
+pub spec fn is_new_block(built: Image, contents: Contents) -> Bool {
+  built.holds(contents)
+    and not built.shares_bytes()
+    and built.used_size() == contents_size(built.word, contents)
 }
 
 // Writes the tables and the data side by side, each upward from its own offset.
-type Writer { base: u64, word: Word, next_word: Int, next_data: Int }
+type Writer {
+  base: u64,
+  word: Word,
+  start: Size,
+  data_start: Int,
+  next_word: Int,
+  next_data: Int,
+  cells: ProofOnly<List<Cell>> = proof_only([]),
+}
 
-fn Writer.data_address(self) -> u64 { @base + u64(@next_data) }
+inline fn Writer.add_number(edit self, edit memory: [u8], number: u64) {
+  proved require @can_add(memory, [number_cell(number)]) and number <= @word.max_value
+  claim @has_added(old self, old memory, memory, [number_cell(number)])
 
-inline fn Writer.add_word(edit self, edit block: [u8], value: u64) {
-  store_word(edit block, @word, @next_word, value)
+  store_word(edit memory, @word, @next_word, number)
   @next_word += @word.size
+  @cells = proof_only(@cells + [number_cell(number)])
+  proof adds_cell(old self, self, old memory, memory, number_cell(number))
 }
 
-inline fn Writer.add_strings(edit self, edit block: [u8], strings: [[u8]]) {
-  for string in strings {
-    @add_word(edit block, @data_address())
-    @next_data = store_string(edit block, @next_data, string)
+inline fn Writer.add_string(edit self, edit memory: [u8], string: [u8]) {
+  proved require @can_add(memory, [string_cell(string)]) and not string.has(0)
+  claim @has_added(old self, old memory, memory, [string_cell(string)])
+
+  address = @base + u64(@next_data)
+  @next_data = store_string(edit memory, @next_data, string)
+  store_word(edit memory, @word, @next_word, address)
+  @next_word += @word.size
+  @cells = proof_only(@cells + [string_cell(string)])
+  proof adds_cell(old self, self, old memory, memory, string_cell(string))
+}
+
+fn Writer.add_random(edit self, edit memory: [u8], random: [u8; layout.random_size]) {
+  spec cell = Cell { kind: :random, bytes: random }
+  proved require @can_add(memory, [cell])
+  claim @has_added(old self, old memory, memory, [cell])
+
+  memory[@next_data..@next_data + random.size].copy_from(random)
+  store_word(edit memory, @word, @next_word, @base + u64(@next_data))
+  @next_data += random.size
+  @next_word += @word.size
+  @cells = proof_only(@cells + [cell])
+  proof adds_cell(old self, self, old memory, memory, cell)
+}
+
+inline fn Writer.add_strings(edit self, edit memory: [u8], strings: [[u8]]) {
+  proved require @can_add(memory, string_table(strings)) and are_strings(strings)
+  claim @has_added(old self, old memory, memory, string_table(strings))
+
+  for index, string in strings {
+    invariant @has_added(old self, old memory, memory, string_table(strings)[..index])
+
+    proof one_more(string_table(strings), index)
+    @add_string(edit memory, string)
   }
 
-  @add_word(edit block, 0)
+  proof one_more(string_table(strings), strings.size)
+  @add_number(edit memory, 0)
 }
 
-fn Writer.add_system_value(edit self, edit block: [u8], value: SystemValue) {
+fn Writer.add_system_values(edit self, edit memory: [u8], values: [SystemValue]) {
+  proved require @can_add(memory, system_table(values))
+  proved require every value in values { is_storable_value(@word, value) }
+  claim @has_added(old self, old memory, memory, system_table(values))
+
+  for index, value in values {
+    invariant @has_added(old self, old memory, memory, system_table(values)[..2 * index])
+
+    proof two_more(system_table(values), 2 * index)
+    @add_system_value(edit memory, value)
+  }
+
+  proof two_more(system_table(values), 2 * values.size)
+  @add_number(edit memory, layout.end_tag)
+  @add_number(edit memory, 0)
+}
+
+fn Writer.add_system_value(edit self, edit memory: [u8], value: SystemValue) {
+  spec pair = [tag_cell(value), value_cell(value)]
+  proved require @can_add(memory, pair) and is_storable_value(@word, value)
+  claim @has_added(old self, old memory, memory, pair)
+
+  @add_number(edit memory, tag_of(value))
   match value {
-    :number(tag, number) => @add_entry(edit block, tag, number)
-    :platform(name) => @add_string_entry(edit block, layout.platform_tag, name)
-    :base_platform(name) => @add_string_entry(edit block, layout.base_platform_tag, name)
-    :executable(path) => @add_string_entry(edit block, layout.executable_tag, path)
-    :random(bytes) => {
-      @add_entry(edit block, layout.random_tag, @data_address())
-      block[@next_data..@next_data + bytes.size].copy_from(bytes)
-      @next_data += bytes.size
-    }
+    :number(_, number) => @add_number(edit memory, number)
+    :platform(name) | :base_platform(name) | :executable(name) => @add_string(edit memory, name)
+    :random(random) => @add_random(edit memory, random)
   }
 }
 
-fn Writer.add_string_entry(edit self, edit block: [u8], tag: u64, string: [u8]) {
-  @add_entry(edit block, tag, @data_address())
-  @next_data = store_string(edit block, @next_data, string)
-}
-
-fn Writer.add_entry(edit self, edit block: [u8], tag: u64, value: u64) {
-  @add_word(edit block, tag)
-  @add_word(edit block, value)
+fn tag_of(value: SystemValue) -> u64 {
+  match value {
+    :number(tag, _) => tag
+    :platform(_) => layout.platform_tag
+    :base_platform(_) => layout.base_platform_tag
+    :random(_) => layout.random_tag
+    :executable(_) => layout.executable_tag
+  }
 }

@@ -1,0 +1,69 @@
+// A cell is what one slot of the tables stands for. The proofs of building and editing both show
+// that each slot stores the right cell, and conclude from that what the process finds.
+
+import ./bytes { bytes_at, has_string, is_moved, reads_string, same_word, word_at }
+import ./image { Image, Kind }
+import ./words { Word }
+
+pub spec data Cell { kind: Kind, number: Int = 0, bytes: [u8] = [] }
+
+pub spec fn number_cell(number: Int) -> Cell { Cell { kind: :number, number } }
+pub spec fn string_cell(string: [u8]) -> Cell { Cell { kind: :string, bytes: string } }
+
+// How many bytes of the data it takes.
+pub spec fn Cell.size(self) -> Int {
+  match @kind {
+    :number => 0
+    :string => @bytes.size + 1
+    :random => 16
+  }
+}
+
+pub spec fn cell_at(found: Image, slot: Int) -> Cell {
+  at = found.target(slot)
+  match found.kind(slot) {
+    :number => number_cell(found.get(slot))
+    :string => string_cell(found.string(slot))
+    :random => Cell { kind: :random, bytes: bytes_at(found.memory, at, at + 16) }
+  }
+}
+
+// The cell's bytes, if it has any, are at the offset `at`.
+pub spec fn Cell.is_at(self, memory: [u8], at: Int) -> Bool {
+  opaque
+
+  match @kind {
+    :number => @bytes == []
+    :string => @number == 0 and has_string(memory, at, @bytes)
+    :random => @number == 0 and @bytes.size == 16 and appears_at(memory, @bytes, at)
+  }
+}
+
+// The word in its slot, if its bytes are at `address`.
+pub spec fn Cell.word(self, address: Int) -> Int {
+  if @kind == :number { @number } else { address }
+}
+
+pub proof fn cell_moves(cell: Cell, before: [u8], after: [u8], at: Int, shift: Int) {
+  require cell.is_at(before, at)
+  require cell.kind == :number or is_moved(before, after, at, at + cell.size(), shift)
+  claim cell.is_at(after, at + shift)
+
+  unfold cell.is_at(before, at)
+  unfold cell.is_at(after, at + shift)
+}
+
+pub spec fn stores(found: Image, slot: Int, cell: Cell, at: Int) -> Bool {
+  found.get(slot) == cell.word(found.base + at) and cell.is_at(found.memory, at)
+}
+
+pub proof fn reads_cell(found: Image, slot: Int, cell: Cell, at: Int) {
+  require stores(found, slot, cell, at), found.kind(slot) == cell.kind
+  claim cell_at(found, slot) == cell
+  claim if found.is_address(slot) {
+    found.target(slot) == at and found.value_end(slot) == at + cell.size() <= found.memory.size
+  }
+
+  unfold cell.is_at(found.memory, at)
+  if cell.kind == :string { reads_string(found.memory, at, cell.bytes) }
+}
