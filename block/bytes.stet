@@ -6,7 +6,7 @@ import ./words { Word }
 pub spec fn word_at(memory: [u8], word: Word, at: Int) -> Int {
   opaque
 
-  claim result >= 0
+  claim 0 <= result <= word.max_value
   claim if at < 0 or at + word.size > memory.size { result == 0 }
 
   if at < 0 or at + word.size > memory.size { 0 } else { little_endian(memory[at..at + word.size]) }
@@ -76,6 +76,13 @@ pub proof fn same_word(word: Word, before: [u8], from: Int, after: [u8], to: Int
 pub spec fn differs_only(before: [u8], after: [u8], start: Int, end: Int) -> Bool {
   after.size == before.size
     and every at in 0..after.size { start <= at < end or after[at] == before[at] }
+}
+
+pub proof fn other_word(word: Word, before: [u8], after: [u8], start: Int, end: Int, at: Int) {
+  require differs_only(before, after, start, end), at + word.size <= start or end <= at
+  claim word_at(after, word, at) == word_at(before, word, at)
+
+  if 0 <= at <= before.size - word.size { same_word(word, before, at, after, at) }
 }
 
 pub spec fn has_string(memory: [u8], at: Int, string: [u8]) -> Bool {

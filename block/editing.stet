@@ -1,6 +1,7 @@
 // Edits a block in place.
 
-import ./planning { Edit, Insertion, Plan, Replacement, Span, plan }
+import ./moving { move_all, repair_all }
+import ./planning { Edit, Insertion, Plan, Replacement, plan }
 import ./problem { Problem }
 import ./tables { scan }
 import ./variables { find_matches }
@@ -57,18 +58,8 @@ pub fn set_variables(edit memory: [u8], stack: Stack, pointer: u64, assignments:
 }
 
 fn carry_out(edit memory: [u8], planned: Plan) {
-  for run in planned.repairs {
-    repair(edit memory[run.start..run.end], planned.word, run.shift)
-  }
-
-  // In this order, nothing lands on bytes that have yet to move.
-  for move in planned.moves {
-    if move.shift < 0 { slide(edit memory, move) }
-  }
-
-  for move in reverse planned.moves {
-    if move.shift > 0 { slide(edit memory, move) }
-  }
+  repair_all(edit memory[planned.old_start..planned.old_end], planned.word, planned.repairs)
+  move_all(edit memory, planned.moves)
 
   word = planned.word
   for splice in planned.splices {
@@ -81,20 +72,4 @@ fn carry_out(edit memory: [u8], planned: Plan) {
   // block.
   memory[planned.tables_end..planned.data_start].fill(0)
   if planned.old_start < planned.start { memory[planned.old_start..planned.start].fill(0) }
-}
-
-fn slide(edit memory: [u8], bytes: Span) {
-  memory.copy_items(bytes.start, bytes.start + bytes.shift, bytes.end - bytes.start)
-}
-
-// A negative shift is added in two's complement, so these sums are meant to wrap.
-fn repair(edit slots: [u8], word: Word, shift: Int) {
-  match word {
-    :bits32 => for index in 0..slots.size / 4 {
-      slots.store_le32(4 * index, slots.load_le32(4 * index) +% u32.wrap(shift))
-    }
-    :bits64 => for index in 0..slots.size / 8 {
-      slots.store_le64(8 * index, slots.load_le64(8 * index) +% u64.wrap(shift))
-    }
-  }
 }

@@ -5,6 +5,7 @@
 // shifts by as much as the splices above it have grown or shrunk.
 
 import ./layout { holds_address }
+import ./moving { Span }
 import ./problem { Problem }
 import ./tables { Tables }
 import ./words { Stack, Word, fit }
@@ -19,13 +20,11 @@ pub data Replacement { slot: Size, string: [u8] }
 // Puts a string in place of the bytes from `start` to `end`. `slot` is its slot after the edit.
 pub data Splice { start: Size, end: Size, string: [u8], slot: Size, destination: Int = 0 }
 
-// A range of bytes that moves by `shift`, or that holds addresses which do.
-pub data Span { start: Size, end: Size, shift: Int }
-
 pub data Plan {
   word: Word,
   base: u64,
   old_start: Size,
+  old_end: Size,
   repairs: List<Span>,
   moves: List<Span>,  // From the lowest to the highest.
   splices: List<Splice>,
@@ -65,11 +64,11 @@ pub fn plan(stack: Stack, tables: Tables, change: Edit) -> Plan fails Problem {
     moves.push(Span { start: piece.start, end: piece.end, shift: piece.shift })
   }
 
-  moves.retain(move => move.shift != 0 and move.start < move.end)
   Plan {
     word: stack.word,
     base: tables.base,
     old_start: tables.start,
+    old_end,
     repairs,
     moves,
     splices,
@@ -146,7 +145,7 @@ fn find_repairs(tables: Tables, pieces: [Piece], replaced: Size) -> List<Span> f
       at = tables.target(slot)
       piece = piece_near(pieces, at)
       if at < piece.start or at + layout.random_size > piece.end { fail :shared_bytes }
-      survey.add_run(tables.offset(slot), tables.offset(slot + 1), piece)
+      survey.add_run(slot, slot + 1, piece)
     } else if holds_address(tag) {
       survey.add_strings(tables, pieces, slot, slot + 1)
     }
@@ -165,7 +164,7 @@ fn Survey.add_arguments(edit self, tables: Tables, pieces: [Piece]) {
   highest = Int(tables.arguments.highest - tables.base)
   piece = piece_near(pieces, lowest)
   if piece.start <= lowest and highest < piece.strings_end {
-    @add_run(tables.offset(1), tables.offset(tables.arguments_end), piece)
+    @add_run(1, tables.arguments_end, piece)
   } else {
     @add_strings(tables, pieces, 1, tables.arguments_end)
   }
@@ -180,7 +179,7 @@ fn Survey.add_strings(edit self, tables: Tables, pieces: [Piece], first: Size, e
     while slot < end and piece.start <= tables.target(slot) < piece.strings_end { slot += 1 }
 
     if slot > run_start {
-      @add_run(tables.offset(run_start), tables.offset(slot), piece)
+      @add_run(run_start, slot, piece)
     } else {
       @lost += 1
       slot += 1

@@ -15,13 +15,14 @@ fn moved_data(launcher: [[u8]], replacements: [Replacement]) -> List<Text> {
   found = scan(memory, stack, block.pointer)
   insertion = Insertion { slot: 1, at: found.strings_start(), strings: launcher }
   planned = plan(stack, found, Edit { insertion, replacements })
+  moves = planned.moves.filter(move => move.shift != 0 and move.start < move.end)
 
   // The tables stay put unless the data grows or shrinks.
   if planned.data_start == found.data_start {
-    expect planned.moves.all(move => move.start >= found.data_start)
+    expect moves.all(move => move.start >= found.data_start)
   }
 
-  planned.moves
+  moves
     .filter(move => move.start >= found.data_start)
     .map(move => memory[move.start..move.end].replace("\0", " ").utf8_lossy())
 }
