@@ -1,8 +1,9 @@
 // Edits a block in place.
 
 import ./moving { move_all, repair_all }
-import ./planning { Edit, Insertion, Plan, Replacement, plan }
+import ./planning { Plan, plan }
 import ./problem { Problem }
+import ./revision { Edit, Insertion, Replacement }
 import ./tables { scan }
 import ./variables { find_matches }
 import ./words { Stack, Word, store_string, store_word }
@@ -62,9 +63,10 @@ fn carry_out(edit memory: [u8], planned: Plan) {
   move_all(edit memory, planned.moves)
 
   word = planned.word
-  for splice in planned.splices {
-    _ = store_string(edit memory, splice.destination, splice.string)
-    address = planned.base + u64(splice.destination)
+  for index, splice in planned.splices {
+    destination = planned.pieces[index].end + planned.pieces[index].shift
+    _ = store_string(edit memory, destination, splice.string)
+    address = planned.base + u64(destination)
     store_word(edit memory, word, planned.start + splice.slot * word.size, address)
   }
 

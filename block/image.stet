@@ -133,6 +133,12 @@ pub spec fn Image.overlaps(self, slot: Int, other: Int) -> Bool {
     and @target(other) < @value_end(slot)
 }
 
+pub proof fn overlap_is_shared(found: Image, slot: Int, other: Int) {
+  claim if found.has_ends() and found.overlaps(slot, other) { found.shares_bytes() }
+
+  unfold found.shares_bytes()
+}
+
 // The size of the tables and the data, without the padding between them.
 pub spec fn Image.used_size(self) -> Int { @tables_end() - @start + @memory.size - @data_start() }
 

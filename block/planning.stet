@@ -7,18 +7,10 @@
 import ./layout { holds_address }
 import ./moving { Span }
 import ./problem { Problem }
+import ./revision { Edit }
+import ./splicing { Splice, locate }
 import ./tables { Tables }
 import ./words { Stack, Word, fit }
-
-// Slots are numbered as they are before the edit. No string has a zero byte.
-pub data Edit { insertion: Insertion, replacements: [Replacement] }
-
-// New strings. Their slots go just under `slot`, and their bytes just under the offset `at`.
-pub data Insertion { slot: Size, at: Size, strings: [[u8]] }
-pub data Replacement { slot: Size, string: [u8] }
-
-// Puts a string in place of the bytes from `start` to `end`. `slot` is its slot after the edit.
-pub data Splice { start: Size, end: Size, string: [u8], slot: Size, destination: Int = 0 }
 
 pub data Plan {
   word: Word,
@@ -28,6 +20,7 @@ pub data Plan {
   repairs: List<Span>,
   moves: List<Span>,  // From the lowest to the highest.
   splices: List<Splice>,
+  pieces: List<Piece>,  // Each splice goes just above the piece with its index.
   // These are offsets after the edit.
   start: Size,
   tables_end: Size,
@@ -37,8 +30,8 @@ pub data Plan {
 pub fn plan(stack: Stack, tables: Tables, change: Edit) -> Plan fails Problem {
   from change
 
-  var splices = locate(tables, change)
-  pieces = place(tables, edit splices)
+  splices = locate(tables, change)
+  pieces = place(tables, splices)
   repairs = find_repairs(tables, pieces, change.replacements.size)
 
   added = change.insertion.strings.size * stack.word.size
@@ -72,59 +65,27 @@ pub fn plan(stack: Stack, tables: Tables, change: Edit) -> Plan fails Problem {
     repairs,
     moves,
     splices,
+    pieces,
     start,
     tables_end: start + tables_size,
     data_start,
   }
 }
 
-// Returns the edit's splices, from the lowest to the highest.
-fn locate(tables: Tables, change: Edit) -> List<Splice> fails Problem {
-  from change
-
-  Insertion { slot: first_new, at, strings } = change.insertion
-  var splices = List<Splice>()
-  for Replacement { slot, string } in change.replacements {
-    // The old string has at least its zero. The loop below finds where it really ends.
-    start = tables.target(slot)
-    new_slot = if slot < first_new { slot } else { slot + strings.size }
-    splices.push(Splice { start, end: start + 1, string, slot: new_slot })
-  }
-
-  for index, string in strings {
-    splices.push(Splice { start: at, end: at, string, slot: first_new + index })
-  }
-
-  splices.sort_by(splice => (splice.start, splice.end))
-
-  // Each search stops at the next splice, so slots that share a long string don't each scan it.
-  var limit = tables.memory.size
-  for edit splice in reverse splices {
-    if splice.start < splice.end {
-      splice.end += (tables.memory[splice.start..limit].find(0) else fail :shared_bytes)
-    }
-
-    limit = splice.start
-  }
-
-  splices
-}
-
 // Data that the edit keeps. A string that begins under `strings_end` also ends in the piece.
-type Piece { start: Size, end: Size, strings_end: Size, shift: Int }
+pub data Piece { start: Size, end: Size, strings_end: Size, shift: Int }
 
 fn Piece.new(memory: [u8], start: Size, end: Size, shift: Int) -> Piece {
   strings_end = if memory[start..end].find_last(0) is some(at) { start + at + 1 } else { start }
   Piece { start, end, strings_end, shift }
 }
 
-// Sets each splice's destination, and returns the pieces around them, from the lowest.
-fn place(tables: Tables, edit splices: [Splice]) -> List<Piece> {
+// Returns the pieces around the splices, from the lowest.
+fn place(tables: Tables, splices: [Splice]) -> List<Piece> {
   var pieces = List<Piece>(), end = tables.memory.size, shift = 0
-  for edit splice in reverse splices {
+  for splice in reverse splices {
     pieces.push(Piece(tables.memory, splice.end, end, shift))
     shift += splice.end - splice.start - (splice.string.size + 1)
-    splice.destination = splice.start + shift
     end = splice.start
   }
 

@@ -1,4 +1,5 @@
 import ../startblock { Contents, Word, build }
+import ./revision { Insertion, Replacement }
 import ./tables { scan }
 
 // Returns the data that an edit would move, a piece at a time, with spaces for zeros.

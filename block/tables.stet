@@ -238,10 +238,18 @@ pub inline fn Tables.offset(self, index: Int) -> Int {
   @start + index * @word.size
 }
 
-pub inline fn Tables.get(self, index: Int) -> u64 { load_word(@memory, @word, @offset(index)) }
+pub inline fn Tables.get(self, index: Int) -> u64 {
+  claim result == @image().get(index)
+
+  load_word(@memory, @word, @offset(index))
+}
 
 // Returns the offset that a slot points to.
-pub inline fn Tables.target(self, index: Int) -> Int { Int(@get(index) - @base) }
+pub inline fn Tables.target(self, index: Int) -> Int {
+  claim result == @image().target(index)
+
+  Int(@get(index) - @base)
+}
 
 // Returns the offset of the first argument or variable, or where one would go.
 pub fn Tables.strings_start(self) -> Int {

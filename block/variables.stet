@@ -1,7 +1,7 @@
 // Matches assignments such as "LANG=C" with the variables of a block.
 
-import ./planning { Replacement }
 import ./problem { Problem }
+import ./revision { Replacement }
 import ./tables { Tables }
 
 pub data Matches { replacements: List<Replacement> = [], additions: List<[u8]> = [] }
