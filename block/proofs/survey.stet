@@ -1,0 +1,199 @@
+part of survey
+
+spec fn can_search(pieces: [Piece], before: Image) -> Bool {
+  pieces.size > 0
+    and pieces[pieces.size - 1].end == before.memory.size
+    and (every piece in pieces {
+      piece.start <= piece.strings_end <= piece.end and piece.has_strings_end(before.memory)
+    })
+    and every j in 0..pieces.size {
+      every i in 0..j { pieces[i].end <= pieces[j].start }
+    }
+}
+
+// The pieces leave out each replaced string, and cut no other value unless it shares its bytes.
+pub spec fn are_cut_for(pieces: [Piece], before: Image, change: Edit) -> Bool {
+  can_search(pieces, before)
+    and (every each in change.replacements { is_lost(before, pieces, each.slot) })
+    and every slot in 0..before.system_end {
+      if is_lost(before, pieces, slot) { change.replaces(slot) or before.shares_bytes() }
+    }
+}
+
+pub spec fn are_cuts(pieces: [Piece], splices: [Splice], before: Image, change: Edit) -> Bool {
+  change.suits(before)
+    and are_wanted(splices, before, change)
+    and are_in_order(splices, before)
+    and are_placed(pieces, splices, before)
+    and are_spaced(pieces, splices)
+}
+
+pub proof fn cuts_what_is_asked(pieces: [Piece], splices: [Splice], before: Image, change: Edit) {
+  require are_cuts(pieces, splices, before, change)
+  claim are_cut_for(pieces, before, change)
+
+  prove can_search(pieces, before)
+  prove every index, each in change.replacements { is_lost(before, pieces, each.slot) } by {
+    replaced_is_lost(pieces, splices, before, change, index)
+  }
+
+  prove every slot in 0..before.system_end {
+    if is_lost(before, pieces, slot) { change.replaces(slot) or before.shares_bytes() }
+  } by {
+    lost_is_shared(pieces, splices, before, change, slot)
+  }
+}
+
+proof fn replaced_is_lost(
+  pieces: [Piece],
+  splices: [Splice],
+  before: Image,
+  change: Edit,
+  index: Int,
+) {
+  require are_cuts(pieces, splices, before, change), 0 <= index < change.replacements.size
+  claim is_lost(before, pieces, change.replacements[index].slot)
+
+  each = change.replacements[index]
+  unfold are_wanted(splices, before, change)
+  if splices.find_where(splice => splice.is_for(before, change, each)) is some(at) {
+    prove pieces[at].end == before.target(each.slot)
+    prove index_near(pieces, before.target(each.slot)) > at
+    unfold is_kept(before, pieces, each.slot)
+  }
+}
+
+proof fn lost_is_shared(
+  pieces: [Piece],
+  splices: [Splice],
+  before: Image,
+  change: Edit,
+  slot: Int,
+) {
+  require are_cuts(pieces, splices, before, change), is_lost(before, pieces, slot)
+  claim change.replaces(slot) or before.shares_bytes()
+
+  // The value either starts in a splice or runs into one.
+  near = index_near(pieces, before.target(slot))
+  prove before.data_start()
+    <= before.target(slot)
+    < before.value_end(slot)
+    <= pieces[splices.size].end
+  prove near < pieces.size
+  unfold is_kept(before, pieces, slot)
+  at = if before.target(slot) < pieces[near].start { near - 1 } else { near }
+  prove 0 <= at < splices.size and pieces[at].end == splices[at].start
+  splice = splices[at]
+  prove before.target(slot) < splice.end and splice.start < before.value_end(slot)
+  unfold are_wanted(splices, before, change)
+  if change.replacements.first_where(each => splice.is_for(before, change, each)) is some(other) {
+    overlap_is_shared(before, slot, other.slot)
+  }
+}
+
+spec fn lost_under(before: Image, pieces: [Piece], end: Int) -> Int {
+  claim 0 <= result <= max(end, 0)
+
+  if end <= 0 { return 0 }
+  lost_under(before, pieces, end - 1) + if is_lost(before, pieces, end - 1) { 1 } else { 0 }
+}
+
+// Each replaced slot is lost, so a count is enough to tell whether any other is.
+proof fn counts_lost(before: Image, pieces: [Piece], change: Edit, end: Int, replaced: Int) {
+  require 0 <= end, 0 <= replaced <= change.replacements.size
+  require revision.are_replacements(before, change.replacements)
+  require every index, each in change.replacements {
+    is_lost(before, pieces, each.slot) and (each.slot < end) == (index < replaced)
+  }
+
+  decreases end
+  claim lost_under(before, pieces, end) >= replaced
+  claim (lost_under(before, pieces, end) == replaced) == every slot in 0..end {
+    if is_lost(before, pieces, slot) { change.replaces(slot) }
+  }
+
+  if end > 0 {
+    is_replaced = replaced > 0 and change.replacements[replaced - 1].slot == end - 1
+    prove is_replaced == change.replaces(end - 1)
+    counts_lost(before, pieces, change, end - 1, if is_replaced { replaced - 1 } else { replaced })
+  } else {
+    prove replaced == 0 or change.replacements[0].slot < 0
+  }
+}
+
+// The survey has dealt with the slots under `end`.
+spec fn Survey.covers(self, before: Image, pieces: [Piece], end: Int) -> Bool {
+  are_repairs(@repairs, before, pieces, end) and @lost == lost_under(before, pieces, end)
+}
+
+spec fn Survey.has_added(self, was: Survey, start: Size, end: Size, shift: Int) -> Bool {
+  @lost == was.lost
+    and @repairs
+      == if shift == 0 { was.repairs } else { was.repairs + [Span { start, end, shift }] }
+}
+
+proof fn passes_over(survey: Survey, before: Image, pieces: [Piece], slot: Int) {
+  require 0 <= slot, survey.covers(before, pieces, slot), not before.is_address(slot)
+  claim survey.covers(before, pieces, slot + 1)
+}
+
+proof fn adds_lost(was: Survey, survey: Survey, before: Image, pieces: [Piece], slot: Int) {
+  require 0 <= slot, was.covers(before, pieces, slot), is_lost(before, pieces, slot)
+  require survey.repairs == was.repairs, survey.lost == was.lost + 1
+  claim survey.covers(before, pieces, slot + 1)
+}
+
+spec fn move_together(before: Image, pieces: [Piece], start: Int, end: Int, shift: Int) -> Bool {
+  every slot in start..end {
+    is_kept(before, pieces, slot) and shift_of(before, pieces, slot) == shift
+  }
+}
+
+proof fn adds_run(
+  was: Survey,
+  survey: Survey,
+  before: Image,
+  pieces: [Piece],
+  start: Size,
+  end: Size,
+  shift: Int,
+) {
+  require start <= end, was.covers(before, pieces, start), survey.has_added(was, start, end, shift)
+  require move_together(before, pieces, start, end, shift)
+  claim survey.covers(before, pieces, end)
+
+  prove every slot in start..end + 1 { lost_under(before, pieces, slot) == was.lost }
+  prove every slot in 0..before.system_end + 2 {
+    run_shift(survey.repairs, slot)
+      == run_shift(was.repairs, slot) + if start <= slot < end { shift } else { 0 }
+  }
+}
+
+proof fn strings_are_kept(before: Image, pieces: [Piece], index: Int, start: Int, end: Int) {
+  require can_search(pieces, before), 0 <= index < pieces.size
+  require every slot in start..end {
+    before.kind(slot) == :string
+      and pieces[index].start <= before.target(slot) < pieces[index].strings_end
+  }
+
+  claim move_together(before, pieces, start, end, pieces[index].shift)
+
+  unfold pieces[index].has_strings_end(before.memory)
+  prove every slot in start..end {
+    is_kept(before, pieces, slot) and shift_of(before, pieces, slot) == pieces[index].shift
+  } by {
+    prove index_near(pieces, before.target(slot)) == index
+    unfold is_kept(before, pieces, slot)
+    unfold shift_of(before, pieces, slot)
+  }
+}
+
+proof fn string_is_lost(before: Image, pieces: [Piece], slot: Int) {
+  require can_search(pieces, before), before.kind(slot) == :string
+  require pieces.get(index_near(pieces, before.target(slot))) is some(piece)
+    and not (piece.start <= before.target(slot) < piece.strings_end)
+  claim is_lost(before, pieces, slot)
+
+  unfold pieces[index_near(pieces, before.target(slot))].has_strings_end(before.memory)
+  unfold is_kept(before, pieces, slot)
+}
