@@ -142,6 +142,14 @@ pub proof fn overlap_is_shared(found: Image, slot: Int, other: Int) {
 // The size of the tables and the data, without the padding between them.
 pub spec fn Image.used_size(self) -> Int { @tables_end() - @start + @memory.size - @data_start() }
 
+pub spec fn Image.is_aligned(self) -> Bool { (@base + @start) % 16 == 0 }
+
+// With this many more bytes, the block could still start at an aligned address in the memory.
+pub spec fn Image.has_room_for(self, more: Int) -> Bool {
+  lowest = @base + @memory.size - @used_size() - more
+  lowest - lowest.floor_mod(16) >= @base
+}
+
 // The offset of the lowest byte that's pointed to, or else of the closing word if that's there.
 pub spec fn Image.data_start(self) -> Int {
   opaque

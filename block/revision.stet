@@ -1,5 +1,7 @@
 // What an edit is asked to do to a block, and what it means to have done that.
 
+import ./bytes { differs_only, is_moved }
+import ./cells { cell_at }
 import ./image { Image }
 import ./layout { are_strings }
 
@@ -14,6 +16,7 @@ pub spec fn Edit.suits(self, before: Image) -> Bool {
   before.is_sound()
     and (@insertion.slot == 1 or @insertion.slot == before.environment_end)
     and is_boundary(before, @insertion.at)
+    and (@insertion.at == before.data_start() or before.environment_end > 2)
     and are_strings(@insertion.strings)
     and are_replacements(before, @replacements)
 }
@@ -50,6 +53,11 @@ pub spec fn Edit.new_slot(self, slot: Int) -> Int {
 // How many bytes the data gains.
 pub spec fn Edit.growth(self, before: Image) -> Int {
   replaced_growth(before, @replacements) + @insertion.strings.sum(string => string.size + 1)
+}
+
+// How many bytes the data and the tables gain.
+pub spec fn Edit.added_size(self, before: Image) -> Int {
+  @growth(before) + before.word.times(@insertion.strings.size)
 }
 
 pub spec fn replaced_growth(before: Image, list: [Replacement]) -> Int {
