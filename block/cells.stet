@@ -67,3 +67,14 @@ pub proof fn reads_cell(found: Image, slot: Int, cell: Cell, at: Int) {
   unfold cell.is_at(found.memory, at)
   if cell.kind == :string { reads_string(found.memory, at, cell.bytes) }
 }
+
+pub proof fn finds_cell(found: Image, slot: Int) {
+  require found.is_sound(), found.is_address(slot)
+  claim cell_at(found, slot).is_at(found.memory, found.target(slot))
+  claim found.target(slot) + cell_at(found, slot).size() == found.value_end(slot)
+
+  prove found.points_inside(slot)
+
+  unfold bytes.zero_from(found.memory, found.target(slot))
+  unfold cell_at(found, slot).is_at(found.memory, found.target(slot))
+}

@@ -1,6 +1,6 @@
 // Edits a block in place.
 
-import ./moving { move_all, repair_all }
+import ./applying { carry_out }
 import ./planning { Plan, plan }
 import ./problem { Problem }
 import ./revision { Edit, Insertion, Replacement }
@@ -36,7 +36,6 @@ pub fn insert_launcher(
   insertion = Insertion { slot: 1, at: tables.strings_start(), strings }
   planned = plan(stack, tables, Edit { insertion, replacements })
   carry_out(edit memory, planned)
-  store_word(edit memory, stack.word, planned.start, u64(count + strings.size))
   planned.base + u64(planned.start)
 }
 
@@ -56,22 +55,4 @@ pub fn set_variables(edit memory: [u8], stack: Stack, pointer: u64, assignments:
   planned = plan(stack, tables, Edit { insertion, replacements: matches.replacements })
   carry_out(edit memory, planned)
   planned.base + u64(planned.start)
-}
-
-fn carry_out(edit memory: [u8], planned: Plan) {
-  repair_all(edit memory[planned.old_start..planned.old_end], planned.word, planned.repairs)
-  move_all(edit memory, planned.moves)
-
-  word = planned.word
-  for index, splice in planned.splices {
-    destination = planned.pieces[index].end + planned.pieces[index].shift
-    _ = store_string(edit memory, destination, splice.string)
-    address = planned.base + u64(destination)
-    store_word(edit memory, word, planned.start + splice.slot * word.size, address)
-  }
-
-  // A value that was replaced may be a secret, so none of it stays in the padding or under the
-  // block.
-  memory[planned.tables_end..planned.data_start].fill(0)
-  if planned.old_start < planned.start { memory[planned.old_start..planned.start].fill(0) }
 }

@@ -182,6 +182,33 @@ pub spec fn Image.lowest_address(self, slots: Int) -> Int {
   if @is_address(slots - 1) { min(others, @get(slots - 1)) } else { others }
 }
 
+// A slot that points to the start of the data, if there's any address.
+pub spec fn Image.lowest_slot(self) -> Int? {
+  opaque
+
+  claim if result is some(slot) { @is_address(slot) and @target(slot) == @data_start() }
+  claim if result is none and @is_sound() {
+    @data_start() == max(@tables_end(), @memory.size - @word.size)
+      and every slot in 0..@system_end { not @is_address(slot) }
+  } by {
+    unfold @data_start()
+  }
+
+  range_list(0, @system_end)
+    .first_where(slot => @is_address(slot) and @target(slot) == @data_start())
+}
+
+pub proof fn is_lowest(found: Image, lowest: Int) {
+  require found.is_sound(), found.is_address(lowest)
+  require every slot in 0..found.system_end {
+    if found.is_address(slot) { found.target(lowest) <= found.target(slot) }
+  }
+
+  claim found.data_start() == found.target(lowest)
+
+  prove found.lowest_slot() is not none
+}
+
 pub spec fn Image.string(self, slot: Int) -> [u8] { string_at(@memory, @target(slot)) }
 
 pub spec fn Image.strings(self, first: Int, end: Int) -> [[u8]] {

@@ -50,6 +50,10 @@ pub spec fn Edit.new_slot(self, slot: Int) -> Int {
   if slot < @insertion.slot { slot } else { slot + @insertion.strings.size }
 }
 
+pub spec fn Edit.old_slot(self, slot: Int) -> Int {
+  if slot < @insertion.slot { slot } else { slot - @insertion.strings.size }
+}
+
 // How many bytes the data gains.
 pub spec fn Edit.growth(self, before: Image) -> Int {
   replaced_growth(before, @replacements) + @insertion.strings.sum(string => string.size + 1)
@@ -62,4 +66,55 @@ pub spec fn Edit.added_size(self, before: Image) -> Int {
 
 pub spec fn replaced_growth(before: Image, list: [Replacement]) -> Int {
   list.sum(each => each.string.size - before.string(each.slot).size)
+}
+
+pub spec fn Edit.turns(self, before: Image, after: Image) -> Bool {
+  is_resized(before, after, @added_size(before))
+    and @has_cells(before, after)
+    and every line in 0..before.memory.size + 1 {
+      if @is_under(before, line) { keeps_from(before, after, @insertion.slot, line) }
+    }
+}
+
+// The block is still sound, and has gained `more` bytes. Values that had their own bytes still do,
+// it has no new gap over its tables, and the memory under it is untouched.
+pub spec fn is_resized(before: Image, after: Image, more: Int) -> Bool {
+  after.is_sound()
+    and after.used_size() == before.used_size() + more
+    and (before.shares_bytes() or not after.shares_bytes())
+    and (after.data_start() < after.tables_end() + 16
+      or (more == 0 and after.start == before.start))
+    and differs_only(before.memory, after.memory, min(before.start, after.start), after.memory.size)
+}
+
+// The edit's strings are in their slots, and each other slot stands for what it did before.
+pub spec fn Edit.has_cells(self, before: Image, after: Image) -> Bool {
+  after.arguments_end == @new_slot(before.arguments_end)
+    and after.environment_end == @new_slot(before.environment_end)
+    and after.system_end == @new_slot(before.system_end)
+    and (every index, string in @insertion.strings {
+      after.string(@insertion.slot + index) == string
+    })
+    and (every each in @replacements { after.string(@new_slot(each.slot)) == each.string })
+    and every slot in 1..before.system_end {
+      @replaces(slot) or cell_at(after, @new_slot(slot)) == cell_at(before, slot)
+    }
+}
+
+// All that the edit replaces or adds is under the offset `line`.
+pub spec fn Edit.is_under(self, before: Image, line: Int) -> Bool {
+  before.data_start() <= line
+    and (@insertion.strings.is_empty() or @insertion.at <= line)
+    and every each in @replacements { before.value_end(each.slot) <= line }
+}
+
+// No byte from the offset `line` up has changed, and nor has any address that leads there. The new
+// slots, if there are any, begin at `first_new`.
+pub spec fn keeps_from(before: Image, after: Image, first_new: Int, line: Int) -> Bool {
+  added = after.system_end - before.system_end
+  differs_only(before.memory, after.memory, 0, line) and every slot in 0..before.system_end {
+    if before.is_address(slot) and before.target(slot) >= line {
+      after.get(if slot < first_new { slot } else { slot + added }) == before.get(slot)
+    }
+  }
 }
