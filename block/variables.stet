@@ -1,10 +1,63 @@
 // Matches assignments such as "LANG=C" with the variables of a block.
 
+part proofs/variables
+
+import ./bytes { ends_by, string_at, zero_from }
+import ./image { Image }
+import ./layout { are_strings }
 import ./problem { Problem }
-import ./revision { Replacement }
+import ./revision { Replacement, are_replacements, replaced_growth }
 import ./tables { Tables }
 
-pub data Matches { replacements: List<Replacement> = [], additions: List<[u8]> = [] }
+// The part before the first `=`. It's empty if there's none.
+pub spec fn name_of(variable: [u8]) -> [u8] {
+  opaque
+
+  variable[..variable.find('=') else 0]
+}
+
+pub spec fn are_assignments(strings: [[u8]]) -> Bool {
+  every string in strings { name_of(string).size > 0 and not string.has(0) }
+}
+
+// The variables after the assignments have been made.
+pub spec fn with_variables(environment: [[u8]], assignments: [[u8]]) -> [[u8]] {
+  environment.map(variable => updated(variable, assignments)) + added(environment, assignments)
+}
+
+pub spec fn updated(variable: [u8], assignments: [[u8]]) -> [u8] {
+  latest(assignments, name_of(variable)) else variable
+}
+
+pub spec fn added(environment: [[u8]], assignments: [[u8]]) -> [[u8]] {
+  added_for(names_in(assignments), environment, assignments)
+}
+
+spec fn added_for(names: [[u8]], environment: [[u8]], assignments: [[u8]]) -> [[u8]] {
+  names
+    .filter(name => not has_name(environment, name))
+    .map(name => latest(assignments, name) else [])
+}
+
+spec fn has_name(environment: [[u8]], name: [u8]) -> Bool {
+  any variable in environment { name_of(variable) == name }
+}
+
+pub spec fn latest(assignments: [[u8]], name: [u8]) -> [u8]? {
+  claim if result is some(found) { assignments.has(found) and name_of(found) == name }
+
+  last = assignments.last() else return none
+  if name_of(last) == name { last } else { latest(assignments[..assignments.size - 1], name) }
+}
+
+// Each name once, in the order that they were first given.
+spec fn names_in(assignments: [[u8]]) -> [[u8]] {
+  last = assignments.last() else return []
+  earlier = assignments[..assignments.size - 1]
+  names_in(earlier) + if latest(earlier, name_of(last)) is none { [name_of(last)] } else { [] }
+}
+
+pub data Matches { replacements: List<Replacement>, additions: List<[u8]> }
 
 type Wanted { assignment: [u8], is_found: Bool = false }
 
@@ -13,28 +66,72 @@ type Wanted { assignment: [u8], is_found: Bool = false }
 pub fn find_matches(tables: Tables, assignments: [[u8]]) -> Matches fails Problem {
   from assignments
 
-  var by_name = Map<[u8], Wanted>(), longest = 0
+  spec before = tables.image()
+  claim succeeds == are_assignments(assignments)
+  claim if succeeds { result.are_right(before, assignments) }
+  claim if fails { fails :zero_byte_in_string | :not_an_assignment(_) }
+
+  var by_name = index_by_name(assignments), longest = 0
+  for name, _ in by_name { longest = max(longest, name.size) }
+  prove every name, _ in by_name { name.size <= longest }
+
+  var replacements = List<Replacement>()
+  first = tables.arguments_end + 1
+  for slot in first..tables.environment_end {
+    invariant is_index(by_name, assignments, before.environment()[..slot - first])
+    invariant every name, _ in by_name { name.size <= longest }
+    invariant are_matched(replacements, before, assignments, slot)
+
+    proof matches_one_more(replacements, before, assignments, slot)
+    spec was = by_name
+    prove before.kind(slot) == :string
+    if look_up(edit by_name, tables.memory, tables.target(slot), longest) is some(string) {
+      replacements.push(Replacement { slot, string })
+    }
+
+    proof marks_name(was, by_name, assignments, before.environment(), slot - first)
+  }
+
+  prove before.environment()[..tables.environment_end - first] == before.environment()
+  proof lists_added(by_name, assignments, before.environment())
+  additions =
+    by_name.values().filter(wanted => not wanted.is_found).map(wanted => wanted.assignment)
+  Matches { replacements, additions }
+}
+
+fn index_by_name(assignments: [[u8]]) -> Map<[u8], Wanted> fails Problem {
+  claim succeeds == are_assignments(assignments)
+  claim if succeeds { is_index(result, assignments, []) }
+  claim if fails { fails :zero_byte_in_string | :not_an_assignment(_) }
+
+  var by_name = Map<[u8], Wanted>()
   for index, assignment in assignments {
+    invariant are_assignments(assignments[..index]) and is_index(by_name, assignments[..index], [])
+
     if assignment.has(0) { fail :zero_byte_in_string }
-    (name, value) = assignment.cut('=')
-    if name.is_empty() or value is none { fail :not_an_assignment(index) }
+    name = assignment[..assignment.find('=') else 0]
+    prove name == name_of(assignment) and not name.has(0)
+    if name.is_empty() { fail :not_an_assignment(index) }
     by_name[name] = Wanted { assignment }
-    longest = max(longest, name.size)
   }
 
-  var matches = Matches {}
-  for slot in tables.arguments_end + 1..tables.environment_end {
-    // This may run on into the next string, but then the name has a zero in it and matches nothing.
-    front = tables.memory[tables.target(slot)..].first_items(longest + 1)
-    name_size = front.find('=') else continue
-    edit wanted = by_name.get(front[..name_size]) else continue
-    wanted.is_found = true
-    matches.replacements.push(Replacement { slot, string: wanted.assignment })
-  }
+  by_name
+}
 
-  for _, wanted in by_name {
-    if not wanted.is_found { matches.additions.push(wanted.assignment) }
-  }
+// Returns the assignment for the variable at an offset, if there is one, and marks it as found.
+inline fn look_up(edit by_name: Map<[u8], Wanted>, memory: [u8], at: Int, longest: Int) -> [u8]? {
+  from by_name
 
-  matches
+  spec name = name_of(string_at(memory, at))
+  proved require 0 <= at <= memory.size and 0 <= longest
+  proved require every key, _ in by_name { 0 < key.size <= longest and not key.has(0) }
+  claim result == assignment_in(old by_name, name) and is_marked(old by_name, by_name, name)
+
+  // This may run on into the next string, but then the name has a zero in it and matches nothing.
+  front = memory[at..].first_items(longest + 1)
+  proof front_has_name(memory, at, longest)
+  name_size = try front.find('=')
+  edit wanted = by_name.get(front[..name_size]) else return none
+  wanted.is_found = true
+  wanted.assignment
 }
