@@ -18,11 +18,12 @@
 pub module
 
 import ./block/batching { divide, joined }
-import ./block/editing
+import ./block/editing { has_launcher, has_variables, is_launcher, launcher_size, variables_size }
 import ./block/image { walk }
 import ./block/layout { are_strings, contents_size, is_storable, strings_size, unpadded_size }
 import ./block/problem
 import ./block/tables { scan }
+import ./block/variables { are_assignments }
 import ./block/words { fit, padded_size, room }
 import ./block/writing { write_block }
 
@@ -115,6 +116,20 @@ pub fn Block.contents(self, memory: [u8]) -> Contents fails Problem {
 // it replaces the old first argument, as a script's path does when its interpreter is started.
 pub fn Block.insert_launcher(edit self, edit memory: [u8], launcher: [[u8]], program: [u8]? = none)
     fails Problem {
+  spec before = (old self).image(old memory)
+  spec can_edit = before.is_sound() and is_launcher(launcher, program)
+  spec fits = before.has_room_for(launcher_size(before, launcher, program))
+
+  // Only the arguments change, every address points inside, and nothing above the new ones moves.
+  claim if succeeds {
+    @stack == old @stack and has_launcher(before, @image(memory), launcher, program)
+  }
+
+  claim if succeeds { can_edit and fits }
+  claim if fails and can_edit {
+    (fails :no_room(_) and not fits) or (fails :shared_bytes and before.shares_bytes())
+  }
+
   claim if fails { memory == old memory and identical(self, old self) }
 
   edit usable = memory.last_items(room(@stack, memory.size))
@@ -124,6 +139,20 @@ pub fn Block.insert_launcher(edit self, edit memory: [u8], launcher: [[u8]], pro
 // Applies assignments of the form NAME=value, all of them or none. Each replaces the variables of
 // its name, or is added at the end if there are none. A value of the same length moves nothing.
 pub fn Block.set_variables(edit self, edit memory: [u8], assignments: [[u8]]) fails Problem {
+  spec before = (old self).image(old memory)
+  spec can_edit = before.is_sound() and are_assignments(assignments)
+  spec fits = before.has_room_for(variables_size(before, assignments))
+
+  // Only those variables change, every address points inside, and nothing above them moves.
+  claim if succeeds {
+    @stack == old @stack and has_variables(before, @image(memory), assignments)
+  }
+
+  claim if succeeds { can_edit and fits }
+  claim if fails and can_edit {
+    (fails :no_room(_) and not fits) or (fails :shared_bytes and before.shares_bytes())
+  }
+
   claim if fails { memory == old memory and identical(self, old self) }
 
   edit usable = memory.last_items(room(@stack, memory.size))

@@ -253,12 +253,16 @@ pub inline fn Tables.target(self, index: Int) -> Int {
 
 // Returns the offset of the first argument or variable, or where one would go.
 pub fn Tables.strings_start(self) -> Int {
+  claim result == @image().strings_start()
+
   first = if @arguments_end > 1 { 1 } else { @arguments_end + 1 }
   if first == @environment_end { @data_start } else { @target(first) }
 }
 
 // Returns the offset after the last variable or argument, where another variable would go.
 pub fn Tables.strings_end(self) -> Int {
+  claim result == @image().strings_end()
+
   has_variables = @environment_end > @arguments_end + 1
   last = if has_variables { @environment_end - 1 } else { @arguments_end - 1 }
   if last == 0 { return @data_start }
