@@ -17,6 +17,9 @@
 
 pub module
 
+// A process can write to its own block, and a panic here would take the whole runtime down.
+must only panic explicitly
+
 import ./block/batching { divide, joined }
 import ./block/editing { has_launcher, has_variables, is_launcher, launcher_size, variables_size }
 import ./block/image { walk }
@@ -43,7 +46,7 @@ pub type Shortage = problem.Shortage
 // Where a block is. The process starts with `pointer` in its stack register. It can't be copied,
 // since an edit through one copy would leave the other pointing at the wrong bytes.
 pub unique type Block { pub readonly stack: Stack, pub readonly pointer: u64 }
-  claim @pointer % 16 == 0 and @pointer <= @stack.top
+  claim @pointer % 16 == 0 and 0 <= @stack.top - @pointer <= 1 << 56
 
 // Returns the number of bytes from the stack pointer to the top.
 pub fn Block.size(self) -> Size { Int(@stack.top - @pointer) }
@@ -52,6 +55,8 @@ pub fn Block.size(self) -> Size { Int(@stack.top - @pointer) }
 pub fn size_of(stack: Stack, contents: Contents) -> Int fails Problem {
   claim succeeds == is_valid(stack, contents)
   claim if succeeds { result == block_size(stack, contents, []) }
+  claim never panics except [layout.too_many_bytes]
+  claim terminates
 
   words.check_top(stack)
   padded_size(stack, unpadded_size(stack.word, contents))
@@ -80,6 +85,8 @@ pub fn build(edit memory: [u8], stack: Stack, contents: Contents) -> Block fails
   claim succeeds == (is_valid(stack, contents) and fits)
   claim (fails :no_room(_)) == (is_valid(stack, contents) and not fits)
   claim if fails { memory == old memory }
+  claim never panics except [layout.too_many_bytes]
+  claim terminates
 
   available = room(stack, memory.size)
   unpadded = unpadded_size(stack.word, contents)
@@ -96,6 +103,8 @@ pub fn build(edit memory: [u8], stack: Stack, contents: Contents) -> Block fails
 pub fn open(memory: [u8], stack: Stack, pointer: u64) -> Block fails Problem {
   claim succeeds == (pointer % 16 == 0 and image_at(memory, stack, pointer).is_sound())
   claim if succeeds { result.stack == stack and result.pointer == pointer }
+  claim never panics
+  claim terminates
 
   if pointer % words.alignment != 0 { fail :bad_stack_pointer }
   _ = scan(memory.last_items(room(stack, memory.size)), stack, pointer)
@@ -108,6 +117,8 @@ pub fn Block.contents(self, memory: [u8]) -> Contents fails Problem {
 
   claim succeeds == @image(memory).is_sound()
   claim if succeeds { @image(memory).holds(result) }
+  claim never panics
+  claim terminates
 
   scan(memory.last_items(room(@stack, memory.size)), @stack, @pointer).contents()
 }
@@ -131,6 +142,8 @@ pub fn Block.insert_launcher(edit self, edit memory: [u8], launcher: [[u8]], pro
   }
 
   claim if fails { memory == old memory and identical(self, old self) }
+  claim never panics
+  claim terminates
 
   edit usable = memory.last_items(room(@stack, memory.size))
   @pointer = editing.insert_launcher(edit usable, @stack, @pointer, launcher, program)
@@ -154,6 +167,8 @@ pub fn Block.set_variables(edit self, edit memory: [u8], assignments: [[u8]]) fa
   }
 
   claim if fails { memory == old memory and identical(self, old self) }
+  claim never panics
+  claim terminates
 
   edit usable = memory.last_items(room(@stack, memory.size))
   @pointer = editing.set_variables(edit usable, @stack, @pointer, assignments)
@@ -190,6 +205,9 @@ pub fn batches(stack: Stack, limit: Size, common: Contents, arguments: [[u8]]) -
       block_size(stack, common, result[i - 1] + [result[i][0]]) > most
     }
   }
+
+  claim never panics except [layout.too_many_bytes]
+  claim terminates
 
   available = room(stack, limit)
   unpadded = unpadded_size(stack.word, common)

@@ -140,6 +140,7 @@ inline fn repair(edit slots: [u8], word: Word, run: Span) {
 
 // A negative shift is added in two's complement, so these sums are meant to wrap.
 inline fn add_to_word(edit slots: [u8], word: Word, at: Int, shift: Int) {
+  proved require 0 <= at <= slots.size - word.size
   claim differs_only(old slots, slots, at, at + word.size)
   claim word_at(slots, word, at) == wrapped(word, word_at(old slots, word, at) + shift)
 

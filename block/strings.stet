@@ -5,6 +5,7 @@ import ./bytes { ends_in_order, string_at, zero_from, zero_within }
 
 // Returns the offset of the first zero from `at` on, or the memory's size if there's none.
 pub inline fn string_end(memory: [u8], at: Int) -> Int {
+  proved require 0 <= at <= memory.size
   claim result == zero_from(memory, at) by { zero_within(memory, at, memory.size) }
 
   at + memory[at..].find_or_end(0)

@@ -227,18 +227,21 @@ proof fn extremes_of_arguments(extremes: Extremes, found: Image, addresses: [u8]
 }
 
 inline fn load_slot(memory: [u8], word: Word, start: Int, slot: Int) -> u64 {
+  proved require 0 <= start and 0 <= slot and start + word.times(slot + 1) <= memory.size
   claim result == word_at(memory, word, start + word.times(slot))
 
   load_word(memory, word, start + slot * word.size)
 }
 
 pub inline fn Tables.offset(self, index: Int) -> Int {
+  proved require 0 <= index <= @system_end + 2
   claim result == @image().offset(index)
 
   @start + index * @word.size
 }
 
 pub inline fn Tables.get(self, index: Int) -> u64 {
+  proved require 0 <= index < @system_end
   claim result == @image().get(index)
 
   load_word(@memory, @word, @offset(index))
@@ -246,7 +249,8 @@ pub inline fn Tables.get(self, index: Int) -> u64 {
 
 // Returns the offset that a slot points to.
 pub inline fn Tables.target(self, index: Int) -> Int {
-  claim result == @image().target(index)
+  proved require @image().is_address(index)
+  claim result == @image().target(index) and @data_start <= result < @memory.size
 
   Int(@get(index) - @base)
 }

@@ -41,7 +41,7 @@ pub fn room(stack: Stack, limit: Size) -> Size fails Problem {
 
 // Returns the size of a block that holds `size` bytes, once it's padded down to an aligned address.
 pub fn padded_size(stack: Stack, size: Int) -> Int {
-  require size >= 0
+  require 0 <= size <= Int.max_value() - alignment
   claim size <= result < size + 16 and (stack.top - result) % 16 == 0
 
   size + (Int(stack.top % alignment) - size).floor_mod(alignment)
@@ -49,7 +49,7 @@ pub fn padded_size(stack: Stack, size: Int) -> Int {
 
 // Returns the padded size, if there's room for it.
 pub fn fit(stack: Stack, size: Int, available: Size) -> Size fails Problem {
-  require size >= 0
+  require 0 <= size <= Int.max_value() - alignment
 
   needed = padded_size(stack, size)
   if needed > available { fail :no_room(Shortage { needed, available }) }
@@ -57,6 +57,7 @@ pub fn fit(stack: Stack, size: Int, available: Size) -> Size fails Problem {
 }
 
 pub inline fn load_word(memory: [u8], word: Word, at: Int) -> u64 {
+  proved require 0 <= at <= memory.size - word.size
   claim result == word_at(memory, word, at) by {
     unfold word_at(memory, word, at)
     if word == :bits32 { loads_32(memory, at) } else { loads_64(memory, at) }
@@ -69,6 +70,7 @@ pub inline fn load_word(memory: [u8], word: Word, at: Int) -> u64 {
 }
 
 pub inline fn store_word(edit memory: [u8], word: Word, at: Int, value: u64) {
+  proved require 0 <= at <= memory.size - word.size and value <= word.max_value
   claim differs_only(old memory, memory, at, at + word.size)
   claim word_at(memory, word, at) == value by {
     unfold word_at(memory, word, at)
@@ -83,6 +85,7 @@ pub inline fn store_word(edit memory: [u8], word: Word, at: Int, value: u64) {
 
 // Writes a string and the zero that ends it, and returns the offset after them.
 pub inline fn store_string(edit memory: [u8], at: Int, string: [u8]) -> Int {
+  proved require 0 <= at < memory.size - string.size
   claim result == at + string.size + 1 and differs_only(old memory, memory, at, result)
   claim if not string.has(0) { has_string(memory, at, string) }
 
