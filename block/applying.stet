@@ -15,6 +15,8 @@ import ./words { store_string, store_word }
 pub fn carry_out(edit memory: [u8], planned: Plan) {
   proved require planned.is_right() and memory == planned.before.memory
   claim planned.change.turns(planned.before, planned.after(memory))
+
+  // `move_all` moves no byte twice, and so nor does an edit.
   claim move_all.calls.size <= 1
 
   repair_all(edit memory[planned.old_start..planned.old_end], planned.word, planned.repairs)

@@ -35,12 +35,21 @@ pub fn move_all(edit memory: [u8], moves: [Span]) {
 
   claim differs_only(old memory, memory, lowest, memory.size)
 
+  // No byte is moved twice, since the ranges share none.
+  claim before slide(_, moved) {
+    moves.has(moved)
+      and moved.shift != 0
+      and (moved.start == moved.end or not slide(move: moved) called)
+  }
+
   // In this order, nothing lands on bytes that have yet to move.
   for index, move in moves {
     invariant differs_only(old memory, memory, lowest, memory.size)
     invariant every i, other in moves {
       other.is_at(old memory, memory, if i < index { min(other.shift, 0) } else { 0 })
     }
+
+    invariant every slide(_, moved) returned _ { moved.shift < 0 and moves[..index].has(moved) }
 
     if move.shift < 0 { slide(edit memory, move) }
   }
@@ -50,6 +59,8 @@ pub fn move_all(edit memory: [u8], moves: [Span]) {
     invariant every i, other in moves {
       other.is_at(old memory, memory, if i < index { min(other.shift, 0) } else { other.shift })
     }
+
+    invariant every slide(_, moved) returned _ { moved.shift < 0 or moves[index..].has(moved) }
 
     if move.shift > 0 { slide(edit memory, move) }
   }

@@ -2,8 +2,10 @@ import ../startblock { Contents, Word, build }
 import ./revision { Insertion, Replacement }
 import ./tables { scan }
 
+type Added = launcher | variables
+
 // Returns the data that an edit would move, a piece at a time, with spaces for zeros.
-fn moved_data(launcher: [[u8]], replacements: [Replacement]) -> List<Text> {
+fn moved_data(added: Added, strings: [[u8]], replacements: [Replacement]) -> List<Text> {
   stack = Stack { word: each(Word.all), top: 0x1000 }
   contents = Contents {
     arguments: ["ls", "-l"],                    // These have slots 1 and 2.
@@ -14,12 +16,16 @@ fn moved_data(launcher: [[u8]], replacements: [Replacement]) -> List<Text> {
   var memory = List.filled(400, u8(0))
   block = build(edit memory, stack, contents)
   found = scan(memory, stack, block.pointer)
-  insertion = Insertion { slot: 1, at: found.strings_start(), strings: launcher }
+  insertion = match added {
+    :launcher => Insertion { slot: 1, at: found.strings_start(), strings }
+    :variables => Insertion { slot: found.environment_end, at: found.strings_end(), strings }
+  }
+
   planned = plan(stack, found, Edit { insertion, replacements })
   moves = planned.moves.filter(move => move.shift != 0 and move.start < move.end)
 
-  // The tables stay put unless the data grows or shrinks.
-  if planned.data_start == found.data_start {
+  // The tables stay put unless they or the data change size.
+  if strings.is_empty() and planned.data_start == found.data_start {
     expect moves.all(move => move.start >= found.data_start)
   }
 
@@ -31,17 +37,41 @@ fn moved_data(launcher: [[u8]], replacements: [Replacement]) -> List<Text> {
 fn put(slot: Size, string: [u8]) -> Replacement { Replacement { slot, string } }
 
 test "a launcher moves no string" {
-  expect moved_data(["nice", "-n", "19"], []) == []
-  expect moved_data(["sh"], [put(1, "/bin/ls")]) == []
+  expect moved_data(:launcher, ["nice", "-n", "19"], []) == []
+  expect moved_data(:launcher, ["sh"], [put(1, "/bin/ls")]) == []
 }
 
-test "a value of the same length moves nothing" { expect moved_data([], [put(5, "B=x")]) == [] }
+test "a value of the same length moves nothing" {
+  expect moved_data(:variables, [], [put(5, "B=x")]) == []
+}
 
 test "a value of another length moves only what's under it, once" {
-  expect moved_data([], [put(5, "B=")]) == ["ls -l A=1 "]
-  expect moved_data([], [put(4, "A=11"), put(6, "C=33")]) == ["ls -l ", "B=2 "]
+  expect moved_data(:variables, [], [put(5, "B=")]) == ["ls -l A=1 "]
+  expect moved_data(:variables, [], [put(4, "A=11"), put(6, "C=33")]) == ["ls -l ", "B=2 "]
 }
 
 test "changes that cancel out move only what's between them" {
-  expect moved_data([], [put(4, "A="), put(7, "D=44")]) == ["B=2 C=3 "]
+  expect moved_data(:variables, [], [put(4, "A="), put(7, "D=44")]) == ["B=2 C=3 "]
+}
+
+test "a new variable moves the strings under it in one piece, and no system value" {
+  expect moved_data(:variables, ["E=5", "F=6"], []) == ["ls -l A=1 B=2 C=3 D=4 "]
+}
+
+test "a string moves once if the changes above it don't cancel out, and else not at all" {
+  var replacements = List<Replacement>(), expected = ""
+  added: List<[u8]> = each([], ["E="], ["E=", "F=6"])
+  var growth = added.sum(string => string.size + 1)
+  for index, variable in reverse ["A=1", "B=2", "C=3", "D=4"] {
+    value = each("", "X=", "X=x", "X=xx")
+    if value != "" {
+      replacements.insert(0, put(4 + index, value))
+      growth += value.size - variable.size
+    } else if growth != 0 {
+      expected = "{variable} {expected}"
+    }
+  }
+
+  if growth != 0 { expected = "ls -l {expected}" }
+  expect moved_data(:variables, added, replacements).join("") == expected
 }
