@@ -3,7 +3,7 @@
 part proofs/applying, proofs/outcome
 
 import ./bytes { differs_only, has_string, is_moved, other_word, same_word, word_at }
-import ./cells { cell_at, cell_moves, reads_cell, string_cell }
+import ./cells { cell_at, reads_cell }
 import ./image { Image }
 import ./moving { move_all, repair_all }
 import ./placing { index_near }
@@ -30,6 +30,7 @@ pub fn carry_out(edit memory: [u8], planned: Plan) {
   clear_unused(edit memory, planned)
   store_count(edit memory, planned)
   for index in 0..planned.splices.size {
+    // Each splice is written in the room that the moves left, and spoils nothing that's in place.
     invariant has_spliced(planned, memory, index)
 
     store_splice(edit memory, planned, index)

@@ -28,30 +28,12 @@ pub spec fn bytes_at(memory: [u8], start: Int, end: Int) -> [u8] {
 
 pub spec fn string_at(memory: [u8], at: Int) -> [u8] { bytes_at(memory, at, zero_from(memory, at)) }
 
-pub proof fn ends_by(memory: [u8], at: Int, zero: Int) {
-  claim if 0 <= at <= zero < memory.size and memory[zero] == 0 { zero_from(memory, at) <= zero }
-
-  unfold zero_from(memory, at)
-}
-
 // A string that starts later ends no sooner, and one that starts inside another ends with it.
 pub proof fn ends_in_order(memory: [u8], lower: Int, higher: Int) {
   claim if 0 <= lower <= higher { zero_from(memory, lower) <= zero_from(memory, higher) }
   claim if 0 <= lower <= higher <= zero_from(memory, lower) {
     zero_from(memory, lower) == zero_from(memory, higher)
   }
-
-  ends_by(memory, lower, zero_from(memory, higher))
-  ends_by(memory, higher, zero_from(memory, lower))
-}
-
-// What a search of some of the memory finds.
-pub proof fn zero_within(memory: [u8], at: Int, end: Int) {
-  require 0 <= at <= end <= memory.size
-  claim at + memory[at..end].find_or_end(0) == min(zero_from(memory, at), end)
-
-  ends_by(memory, at, at + memory[at..end].find_or_end(0))
-  prove if zero_from(memory, at) < end { memory[at..end][zero_from(memory, at) - at] == 0 }
 }
 
 // The bytes of `before` from `start` to `end` are in `after` too, `shift` bytes higher.
@@ -66,11 +48,6 @@ pub spec fn is_moved(before: [u8], after: [u8], start: Int, end: Int, shift: Int
 pub proof fn same_word(word: Word, before: [u8], from: Int, after: [u8], to: Int) {
   require is_moved(before, after, from, from + word.size, to - from)
   claim word_at(after, word, to) == word_at(before, word, from)
-
-  prove after[to..to + word.size] == before[from..from + word.size]
-
-  unfold word_at(after, word, to)
-  unfold word_at(before, word, from)
 }
 
 pub spec fn differs_only(before: [u8], after: [u8], start: Int, end: Int) -> Bool {
@@ -81,18 +58,8 @@ pub spec fn differs_only(before: [u8], after: [u8], start: Int, end: Int) -> Boo
 pub proof fn other_word(word: Word, before: [u8], after: [u8], start: Int, end: Int, at: Int) {
   require differs_only(before, after, start, end), at + word.size <= start or end <= at
   claim word_at(after, word, at) == word_at(before, word, at)
-
-  if 0 <= at <= before.size - word.size { same_word(word, before, at, after, at) }
 }
 
 pub spec fn has_string(memory: [u8], at: Int, string: [u8]) -> Bool {
   appears_at(memory, string, at) and memory.get(at + string.size) == 0 and not string.has(0)
-}
-
-pub proof fn reads_string(memory: [u8], at: Int, string: [u8]) {
-  require has_string(memory, at, string)
-  claim zero_from(memory, at) == at + string.size and string_at(memory, at) == string
-
-  ends_by(memory, at, at + string.size)
-  prove string.get(zero_from(memory, at) - at) != 0
 }

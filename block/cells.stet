@@ -1,9 +1,9 @@
 // A cell is what one slot of the tables stands for. The proofs of building and editing both show
 // that each slot stores the right cell, and conclude from that what the process finds.
 
-import ./bytes { bytes_at, has_string, is_moved, reads_string, same_word, word_at }
+import ./bytes { bytes_at, has_string }
 import ./image { Image, Kind }
-import ./words { Word }
+import ./words
 
 pub spec data Cell { kind: Kind, number: Int = 0, bytes: [u8] = [] }
 
@@ -44,15 +44,6 @@ pub spec fn Cell.word(self, address: Int) -> Int {
   if @kind == :number { @number } else { address }
 }
 
-pub proof fn cell_moves(cell: Cell, before: [u8], after: [u8], at: Int, shift: Int) {
-  require cell.is_at(before, at)
-  require cell.kind == :number or is_moved(before, after, at, at + cell.size(), shift)
-  claim cell.is_at(after, at + shift)
-
-  unfold cell.is_at(before, at)
-  unfold cell.is_at(after, at + shift)
-}
-
 pub spec fn stores(found: Image, slot: Int, cell: Cell, at: Int) -> Bool {
   found.get(slot) == cell.word(found.base + at) and cell.is_at(found.memory, at)
 }
@@ -63,18 +54,10 @@ pub proof fn reads_cell(found: Image, slot: Int, cell: Cell, at: Int) {
   claim if found.is_address(slot) {
     found.target(slot) == at and found.value_end(slot) == at + cell.size() <= found.memory.size
   }
-
-  unfold cell.is_at(found.memory, at)
-  if cell.kind == :string { reads_string(found.memory, at, cell.bytes) }
 }
 
 pub proof fn finds_cell(found: Image, slot: Int) {
   require found.is_sound(), found.is_address(slot)
   claim cell_at(found, slot).is_at(found.memory, found.target(slot))
   claim found.target(slot) + cell_at(found, slot).size() == found.value_end(slot)
-
-  prove found.points_inside(slot)
-
-  unfold bytes.zero_from(found.memory, found.target(slot))
-  unfold cell_at(found, slot).is_at(found.memory, found.target(slot))
 }

@@ -67,11 +67,7 @@ fn measure_strings(word: Word, strings: [[u8]]) -> Int fails Problem {
   }
 
   var size = 0
-  for index, string in strings {
-    invariant 0 <= size == strings_size(word, strings[..index])
-
-    size = plus(size, string_size(string) + word.size)
-  }
+  for string in strings { size = plus(size, string_size(string) + word.size) }
 
   size
 }

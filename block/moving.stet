@@ -1,6 +1,6 @@
 // Moves ranges of bytes in place, and adjusts the addresses that lead to them.
 
-import ./bytes { differs_only, is_moved, same_word, word_at }
+import ./bytes { differs_only, is_moved, word_at }
 import ./words { Word, load_word, store_word }
 
 // A range of bytes that moves by `shift`, or of slots whose addresses do.
@@ -121,16 +121,6 @@ inline fn repair(edit slots: [u8], word: Word, run: Span) {
   }
 
   for index in run.start..run.end {
-    invariant every slot in 0..slots.size {
-      is_repaired(
-        old slots,
-        slots,
-        word,
-        slot,
-        if run.start <= slot < index { run.shift } else { 0 },
-      )
-    }
-
     spec before = slots
     add_to_word(edit slots, word, index * word.size, run.shift)
     prove every slot in 0..slots.size {

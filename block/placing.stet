@@ -1,7 +1,7 @@
 // The top of the block stays put. Each splice cuts the data in two, and each piece between splices
 // shifts by as much as the splices above it have grown or shrunk.
 
-import ./bytes { ends_by, zero_from }
+import ./bytes { zero_from }
 import ./image { Image }
 import ./problem { Problem, Shortage, largest_count }
 import ./splicing { Splice, are_in_order }
@@ -22,10 +22,6 @@ fn Piece.new(memory: [u8], start: Size, end: Size, shift: Int) -> Piece {
   claim start <= result.strings_end <= end and result.has_strings_end(memory)
 
   strings_end = if memory[start..end].find_last(0) is some(at) { start + at + 1 } else { start }
-  prove every at in start..end { (at < strings_end) == (zero_from(memory, at) < end) } by {
-    ends_by(memory, at, strings_end - 1)
-    prove if zero_from(memory, at) < end { memory[start..end][zero_from(memory, at) - start] == 0 }
-  }
 
   Piece { start, end, strings_end, shift }
 }
@@ -35,11 +31,6 @@ pub spec fn growth_from(splices: [Splice], first: Int) -> Int {
   opaque
 
   if 0 <= first <= splices.size { splices[first..].sum(splice => splice.growth()) } else { 0 }
-}
-
-proof fn grows_by_one(splices: [Splice], index: Int) {
-  require 0 <= index < splices.size
-  claim growth_from(splices, index) == splices[index].growth() + growth_from(splices, index + 1)
 }
 
 // This is the piece under the splice with this index, or the one above them all.
@@ -77,7 +68,6 @@ pub fn place(tables: Tables, splices: [Splice]) -> List<Piece> fails Problem {
     pieces.push(Piece(tables.memory, splice.end, end, shift))
     shift += splice.end - splice.start - (splice.string.size + 1)
     end = splice.start
-    proof grows_by_one(splices, index)
 
     // One long value may replace any number of variables, so the sum could go on to overflow.
     if shift < -largest_count {
@@ -96,10 +86,7 @@ proof fn shrinks_little(splices: [Splice], before: Image, index: Int) {
   require are_in_order(splices, before), 0 <= index < splices.size
   claim growth_from(splices, 0) >= growth_from(splices, index) - splices[index].start
 
-  if index > 0 {
-    shrinks_little(splices, before, index - 1)
-    grows_by_one(splices, index - 1)
-  }
+  if index > 0 { shrinks_little(splices, before, index - 1) }
 }
 
 // Before and after they move, the pieces are in order, with room between them for the splices.
@@ -132,7 +119,6 @@ proof fn two_are_spaced(pieces: [Piece], splices: [Splice], before: Image, i: In
   decreases j
   claim is_between(pieces[i], splices[i], pieces[j])
 
-  grows_by_one(splices, j - 1)
   if i < j - 1 { two_are_spaced(pieces, splices, before, i, j - 1) }
 }
 

@@ -46,7 +46,6 @@ pub fn plan(stack: Stack, tables: Tables, change: Edit) -> Plan fails Problem {
   }
 
   splices = locate(tables, change)
-  prove growth_from(splices, 0) == change.growth(before)
   pieces = place(tables, splices)
   proof placing.placed_are_spaced(pieces, splices, before)
   proof survey.cuts_what_is_asked(pieces, splices, before, change)
@@ -161,7 +160,5 @@ pub proof fn moves_are_apart(planned: Plan) {
     is_span(planned.moves[index], piece.start, piece.end, piece.shift)
       and planned.old_end <= piece.start
       and planned.data_start <= piece.start + piece.shift
-  } by {
-    prove planned.data_start == planned.pieces[0].start + planned.pieces[0].shift
   }
 }

@@ -1,6 +1,6 @@
 // What an edit is asked to do to a block, and what it means to have done that.
 
-import ./bytes { differs_only, is_moved }
+import ./bytes { differs_only }
 import ./cells { cell_at }
 import ./image { Image }
 import ./layout { are_strings }

@@ -2,7 +2,7 @@
 
 part proofs/splicing
 
-import ./bytes { string_at, zero_from, zero_within }
+import ./bytes { zero_from }
 import ./image { Image }
 import ./problem { Problem }
 import ./revision { Edit, Insertion, Replacement, replaced_growth }
@@ -138,13 +138,12 @@ fn find_ends(memory: [u8], edit splices: [Splice]) fails Problem {
 
   var limit = memory.size
   for index in reverse 0..splices.size {
+    // Each splice that's done ends where its string does, and under the next one.
     invariant have_ends(old splices, splices, memory, index)
     invariant limit == if index == splices.size { memory.size } else { (old splices)[index].start }
 
     start = splices[index].start
     if start < splices[index].end {
-      proof zero_within(memory, start, limit)
-      prove zero_from(memory, start) < limit or clashes(old splices, memory, index)
       splices[index].end += (memory[start..limit].find(0) else fail :shared_bytes)
     }
 

@@ -1,12 +1,12 @@
 // Finds where strings end. Any number of addresses may lead into one long string, and scanning it
 // for each of them would take quadratic time.
 
-import ./bytes { ends_in_order, string_at, zero_from, zero_within }
+import ./bytes { string_at, zero_from }
 
 // Returns the offset of the first zero from `at` on, or the memory's size if there's none.
 pub inline fn string_end(memory: [u8], at: Int) -> Int {
   proved require 0 <= at <= memory.size
-  claim result == zero_from(memory, at) by { zero_within(memory, at, memory.size) }
+  claim result == zero_from(memory, at)
 
   at + memory[at..].find_or_end(0)
 }
@@ -25,10 +25,8 @@ pub fn StringIndex.new(memory: [u8], start: Size) -> StringIndex {
   var ends = List<Size>(), end = string_end(memory, start)
   for index in 0..(memory.size - start) / stretch + 1 {
     invariant ends.size == index and end == zero_from(memory, start + max(index - 1, 0) * stretch)
-    invariant every other in 0..index { ends[other] == zero_from(memory, start + other * stretch) }
 
     at = start + index * stretch
-    proof ends_in_order(memory, start + max(index - 1, 0) * stretch, at)
     if end < at { end = string_end(memory, at) }
     ends.push(end)
   }
@@ -43,10 +41,8 @@ pub inline fn StringIndex.string(self, at: Int) -> [u8] {
 
   front = @memory[at..].first_items(stretch)
   size = front.find_or_end(0)
-  proof zero_within(@memory, at, at + front.size)
   if size < stretch { return front[..size] }
 
   next = (at - @start) / stretch + 1
-  proof ends_in_order(@memory, at, @start + next * stretch)
   @memory[at..@ends[next]]
 }

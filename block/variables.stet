@@ -2,7 +2,7 @@
 
 part proofs/variables
 
-import ./bytes { ends_by, string_at, zero_from }
+import ./bytes { string_at }
 import ./image { Image }
 import ./layout { are_strings }
 import ./problem { Problem }

@@ -58,10 +58,7 @@ pub fn fit(stack: Stack, size: Int, available: Size) -> Size fails Problem {
 
 pub inline fn load_word(memory: [u8], word: Word, at: Int) -> u64 {
   proved require 0 <= at <= memory.size - word.size
-  claim result == word_at(memory, word, at) by {
-    unfold word_at(memory, word, at)
-    if word == :bits32 { loads_32(memory, at) } else { loads_64(memory, at) }
-  }
+  claim result == word_at(memory, word, at)
 
   match word {
     :bits32 => u64(memory.load_le32(at))
@@ -72,10 +69,7 @@ pub inline fn load_word(memory: [u8], word: Word, at: Int) -> u64 {
 pub inline fn store_word(edit memory: [u8], word: Word, at: Int, value: u64) {
   proved require 0 <= at <= memory.size - word.size and value <= word.max_value
   claim differs_only(old memory, memory, at, at + word.size)
-  claim word_at(memory, word, at) == value by {
-    unfold word_at(memory, word, at)
-    if word == :bits32 { loads_32(memory, at) } else { loads_64(memory, at) }
-  }
+  claim word_at(memory, word, at) == value
 
   match word {
     :bits32 => memory.store_le32(at, u32(value))

@@ -2,8 +2,8 @@
 
 part proofs/writing
 
-import ./bytes { differs_only, is_moved, same_word, word_at }
-import ./cells { Cell, cell_at, cell_moves, number_cell, reads_cell, stores, string_cell }
+import ./bytes { differs_only, is_moved, word_at }
+import ./cells { Cell, cell_at, number_cell, reads_cell, stores, string_cell }
 import ./image { Image, entry_of }
 import ./layout {
   Contents, SystemValue, are_strings, contents_size, is_storable, is_storable_value,

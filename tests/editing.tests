@@ -1,8 +1,8 @@
 // Tests of series of edits to blocks that this package built.
 
-import startblock { Block, Contents, Stack, Word, build, open, size_of }
+import startblock { Block, Contents, Stack, build, size_of }
 import ./plain
-import ./samples { AnyContents, AnyStack, AnyString, borrowed, litter, littered, typical }
+import ./samples { AnyContents, AnyStack, AnyString, borrowed, littered }
 
 // With so few names, steps often assign the same one.
 pub type Name = a | ab | b | home | lang

@@ -37,8 +37,6 @@ proof fn kept_in_piece(planned: Plan, slot: Int) {
     and piece.end + piece.shift <= before.memory.size
 
   pieces_land_inside(planned)
-  unfold is_kept(before, planned.pieces, slot)
-  unfold shift_of(before, planned.pieces, slot)
 }
 
 proof fn repairs_tables(planned: Plan, memory: [u8]) {
@@ -63,7 +61,6 @@ proof fn repairs_tables(planned: Plan, memory: [u8]) {
     same_word(word, was, word.times(slot), before.memory, before.offset(slot))
     same_word(word, now, word.times(slot), memory, before.offset(slot))
     if is_kept(before, planned.pieces, slot) { kept_in_piece(planned, slot) }
-    prove 0 <= repaired_word(planned, slot) <= word.max_value
     prove moving.is_repaired(was, now, word, slot, shift_of(before, planned.pieces, slot))
   }
 }
@@ -100,12 +97,6 @@ proof fn moves_what_is_kept(planned: Plan, repaired: [u8], memory: [u8]) {
     prove is_moved(repaired, memory, move.start, move.end, move.shift)
       and planned.old_end <= piece.start
   }
-
-  prove every slot in 1..before.system_end + 2 { has_kept_slot(planned, memory, slot) } by {
-    move = planned.moves[if slot < planned.change.insertion.slot { 0 } else { 1 }]
-    prove is_moved(repaired, memory, move.start, move.end, move.shift)
-    same_word(planned.word, repaired, before.offset(slot), memory, before.offset(slot) + move.shift)
-  }
 }
 
 // Nothing that the edit keeps lands from `start` to `end`.
@@ -126,18 +117,6 @@ proof fn stays_kept(planned: Plan, was: [u8], memory: [u8], start: Int, end: Int
     differs_only(was, memory, start, end),
     is_free(planned, start, end)
   claim has_kept(planned, memory)
-
-  prove every slot in 1..planned.before.system_end + 2 { has_kept_slot(planned, memory, slot) } by {
-    prove has_kept_slot(planned, was, slot)
-    other_word(
-      planned.word,
-      was,
-      memory,
-      start,
-      end,
-      planned.after(memory).offset(planned.change.new_slot(slot)),
-    )
-  }
 }
 
 spec fn destination(planned: Plan, index: Int) -> Int {
@@ -191,8 +170,6 @@ proof fn splices_land_apart(planned: Plan, lower: Int, higher: Int) {
   claim destination(planned, lower) + planned.splices[lower].string.size
     < destination(planned, higher)
   claim planned.splices[lower].slot != planned.splices[higher].slot
-
-  unfold are_wanted(planned.splices, planned.before, planned.change)
 }
 
 proof fn adds_splice(planned: Plan, index: Int, was: [u8], with_string: [u8], memory: [u8]) {
@@ -212,12 +189,9 @@ proof fn adds_splice(planned: Plan, index: Int, was: [u8], with_string: [u8], me
 
   splice_has_room(planned, index)
   stays_kept(planned, was, with_string, at, end)
-  stays_kept(planned, with_string, memory, slot_at, slot_at + word.size)
   other_word(word, was, with_string, at, end, planned.start)
-  other_word(word, with_string, memory, slot_at, slot_at + word.size, planned.start)
   prove has_splice(planned, memory, index)
   prove every other in 0..index { has_splice(planned, memory, other) } by {
-    prove has_splice(planned, was, other)
     splice_has_room(planned, other)
     splices_land_apart(planned, other, index)
     other_at = planned.start + word.times(planned.splices[other].slot)

@@ -55,15 +55,12 @@ proof fn gets_launcher(
   first_kept = 1 + change.replacements.size
   keeps_strings(change, before, after, before.arguments_end + 1, before.environment_end)
   keeps_strings(change, before, after, first_kept, before.arguments_end)
-  prove after.strings(1, 1 + count) == change.insertion.strings
   prove after.strings(1, first_kept + count) == with_launcher([], launcher, program)
   prove after.arguments()
     == after.strings(1, first_kept + count) + after.strings(first_kept + count, after.arguments_end)
-  prove before.strings(first_kept, before.arguments_end) == before.arguments()[first_kept - 1..]
 
   line = if first_kept == 2 { before.value_end(1) } else { before.strings_start() }
   prove change.is_under(before, line) and 0 <= line <= before.memory.size
-  prove keeps_from(before, after, 1, line)
 }
 
 spec fn is_variables_edit(change: Edit, before: Image, assignments: [[u8]]) -> Bool {
@@ -108,41 +105,17 @@ proof fn gets_variables(change: Edit, before: Image, after: Image, assignments: 
     == before.environment().map(variable => updated(variable, assignments))
   prove after.strings(end, after.environment_end) == change.insertion.strings
   prove after.environment() == after.strings(first, end) + after.strings(end, after.environment_end)
-  prove every line in before.data_start()..before.memory.size + 1 {
-    if are_assigned_under(before, assignments, line) { keeps_from(before, after, end, line) }
-  } by {
-    prove change.is_under(before, line)
-  }
 }
 
 proof fn counts_addresses(word: words.Word, strings: [[u8]]) {
   claim strings_size(word, strings)
-      == strings.sum(string => string.size + 1) + word.times(strings.size) by {
-    cases word
-  }
+    == strings.sum(string => string.size + 1) + word.times(strings.size)
 }
 
 proof fn ends_are_boundaries(found: Image) {
   require found.is_sound()
   claim revision.is_boundary(found, found.strings_start())
     and revision.is_boundary(found, found.strings_end())
-
-  if found.environment_end > 2 {
-    value_has_boundaries(found, found.first_string())
-    value_has_boundaries(found, found.last_string())
-  }
-}
-
-proof fn value_has_boundaries(found: Image, slot: Int) {
-  require found.is_sound(), found.is_address(slot)
-  claim revision.is_boundary(found, found.target(slot))
-    and revision.is_boundary(found, found.value_end(slot))
-
-  prove every other in 0..found.system_end {
-    if found.overlaps(slot, other) { found.shares_bytes() }
-  } by {
-    image.overlap_is_shared(found, slot, other)
-  }
 }
 
 proof fn keeps_strings(change: Edit, before: Image, after: Image, first: Int, end: Int) {
@@ -154,9 +127,7 @@ proof fn keeps_strings(change: Edit, before: Image, after: Image, first: Int, en
   shift = change.new_slot(first) - first
   claim after.strings(first + shift, end + shift) == before.strings(first, end)
 
-  prove every slot in first..end { after.string(slot + shift) == before.string(slot) } by {
-    prove cell_at(after, change.new_slot(slot)) == cell_at(before, slot)
-  }
+  prove every slot in first..end { after.string(slot + shift) == before.string(slot) }
 }
 
 proof fn keeps_system(change: Edit, before: Image, after: Image) {

@@ -15,12 +15,6 @@ proof fn has_origin(planned: Plan, slot: Int) {
   change = planned.change
   claim change.new_slot(change.old_slot(slot)) == slot
     and not change.replaces(change.old_slot(slot))
-
-  unfold are_wanted(planned.splices, planned.before, change)
-  index = slot - change.insertion.slot
-  prove if 0 <= index < change.insertion.strings.size {
-    has_slot(planned.splices, change.insertion.slot + index)
-  }
 }
 
 proof fn reads_splice(planned: Plan, memory: [u8], index: Int) {
@@ -37,7 +31,6 @@ proof fn reads_splice(planned: Plan, memory: [u8], index: Int) {
   splice_has_slot(planned, index)
   splice_has_room(planned, index)
   prove has_splice(planned, memory, index)
-  bytes.reads_string(memory, destination(planned, index), splice.string)
 }
 
 proof fn reads_number(planned: Plan, memory: [u8], slot: Int) {
@@ -45,8 +38,6 @@ proof fn reads_number(planned: Plan, memory: [u8], slot: Int) {
     0 < slot < planned.before.system_end + 2,
     not planned.before.is_address(slot)
   claim planned.after(memory).get(planned.change.new_slot(slot)) == planned.before.get(slot)
-
-  prove has_kept_slot(planned, memory, slot) and not planned.change.replaces(slot)
 }
 
 proof fn keeps_kind(planned: Plan, memory: [u8], slot: Int) {
@@ -79,7 +70,6 @@ proof fn reads_kept(planned: Plan, memory: [u8], slot: Int) {
   cells.finds_cell(before, slot)
   piece = planned.pieces[index_near(planned.pieces, before.target(slot))]
   prove is_moved(before.memory, memory, piece.start, piece.end, piece.shift)
-  cell_moves(cell_at(before, slot), before.memory, memory, before.target(slot), shift)
   reads_cell(after, moved, cell_at(before, slot), before.target(slot) + shift)
 }
 
@@ -114,7 +104,6 @@ proof fn lands(planned: Plan, memory: [u8], slot: Int) {
   } else {
     origin = planned.change.old_slot(slot)
     has_origin(planned, slot)
-    keeps_kind(planned, memory, origin)
     reads_kept(planned, memory, origin)
     kept_in_piece(planned, origin)
   }
@@ -187,17 +176,13 @@ proof fn finds_data_start(planned: Plan, memory: [u8]) {
   pieces_land_inside(planned)
   if planned.splices.size > 0 and planned.pieces[0].end == before.data_start() {
     reads_splice(planned, memory, 0)
-    image.is_lowest(after, planned.splices[0].slot)
   } else {
     if before.lowest_slot() is some(slot) {
       prove index_near(planned.pieces, before.target(slot)) == 0
-      prove not planned.change.replaces(slot) by {
-        unfold are_wanted(planned.splices, before, planned.change)
-      }
+      prove not planned.change.replaces(slot)
 
       reads_kept(planned, memory, slot)
       kept_in_piece(planned, slot)
-      keeps_kind(planned, memory, slot)
       image.is_lowest(after, planned.change.new_slot(slot))
     } else {
       stays_empty(planned, memory)
@@ -231,11 +216,7 @@ proof fn has_strings(planned: Plan, memory: [u8]) {
     change.replaces(slot) or cell_at(after, change.new_slot(slot)) == cell_at(before, slot)
   } by {
     keeps_kind(planned, memory, slot)
-    if before.is_address(slot) {
-      reads_kept(planned, memory, slot)
-    } else {
-      reads_number(planned, memory, slot)
-    }
+    if before.is_address(slot) { reads_kept(planned, memory, slot) }
   }
 
   prove every index, splice in planned.splices { after.string(splice.slot) == splice.string } by {
@@ -256,16 +237,13 @@ proof fn spares_the_top(planned: Plan, memory: [u8], line: Int) {
   after = planned.after(memory)
   last = planned.pieces[planned.splices.size]
   prove last.shift == 0 and last.end == memory.size
-  prove last.start <= line by { unfold are_wanted(planned.splices, before, change) }
-  prove is_moved(before.memory, memory, last.start, last.end, last.shift)
+  prove last.start <= line
   prove every slot in 0..before.system_end {
     if before.is_address(slot) and before.target(slot) >= line {
       after.get(change.new_slot(slot)) == before.get(slot)
     }
   } by {
     reads_kept(planned, memory, slot)
-    kept_in_piece(planned, slot)
-    prove index_near(planned.pieces, before.target(slot)) == planned.splices.size
   }
 }
 

@@ -36,16 +36,11 @@ proof fn listed_are_wanted(splices: [Splice], before: Image, change: Edit) {
   require splices.size == change.replacements.size + change.insertion.strings.size
   claim are_wanted(splices, before, change)
 
-  prove every index, each in change.replacements { splices[index].is_for(before, change, each) }
   prove every index in 0..change.insertion.strings.size {
     has_slot(splices, change.insertion.slot + index)
   } by {
     prove splices[change.replacements.size + index].slot == change.insertion.slot + index
   }
-
-  prove have_own_slots(splices)
-
-  unfold are_wanted(splices, before, change)
 }
 
 spec fn are_sorted(splices: [Splice]) -> Bool {
@@ -62,8 +57,6 @@ proof fn sorting_keeps(listed: [Splice], sorted: [Splice], before: Image, change
   claim are_drafts(sorted, before, change)
 
   unfold are_wanted(listed, before, change)
-  prove have_own_slots(sorted)
-  unfold are_wanted(sorted, before, change)
 }
 
 // The string that this splice removes runs into the next splice.
@@ -76,7 +69,6 @@ proof fn clash_is_shared(splices: [Splice], before: Image, change: Edit) {
   claim every index in 0..splices.size {
     if clashes(splices, before.memory, index) { before.shares_bytes() }
   } by {
-    unfold are_wanted(splices, before, change)
     (lower, higher) = (splices[index], splices[index + 1])
     if change.replacements.first_where(each => lower.is_for(before, change, each)) is some(first) {
       prove before.is_address(first.slot) and before.value_end(first.slot) > higher.start
@@ -113,12 +105,4 @@ proof fn ending_keeps(drafts: [Splice], splices: [Splice], before: Image, change
       splice => splice.string.size + 1 - (splice.real_end(before.memory) - splice.start)
     )
   }
-
-  prove every index, draft in drafts {
-    (draft.start < draft.end) == (splices[index].start < splices[index].end)
-      and splices[index].slot == draft.slot
-  }
-
-  unfold are_wanted(drafts, before, change)
-  unfold are_wanted(splices, before, change)
 }

@@ -32,34 +32,10 @@ pub proof fn cuts_what_is_asked(pieces: [Piece], splices: [Splice], before: Imag
   require are_cuts(pieces, splices, before, change)
   claim are_cut_for(pieces, before, change)
 
-  prove can_search(pieces, before)
-  prove every index, each in change.replacements { is_lost(before, pieces, each.slot) } by {
-    replaced_is_lost(pieces, splices, before, change, index)
-  }
-
   prove every slot in 0..before.system_end {
     if is_lost(before, pieces, slot) { change.replaces(slot) or before.shares_bytes() }
   } by {
     lost_is_shared(pieces, splices, before, change, slot)
-  }
-}
-
-proof fn replaced_is_lost(
-  pieces: [Piece],
-  splices: [Splice],
-  before: Image,
-  change: Edit,
-  index: Int,
-) {
-  require are_cuts(pieces, splices, before, change), 0 <= index < change.replacements.size
-  claim is_lost(before, pieces, change.replacements[index].slot)
-
-  each = change.replacements[index]
-  unfold are_wanted(splices, before, change)
-  if splices.find_where(splice => splice.is_for(before, change, each)) is some(at) {
-    prove pieces[at].end == before.target(each.slot)
-    prove index_near(pieces, before.target(each.slot)) > at
-    unfold is_kept(before, pieces, each.slot)
   }
 }
 
@@ -75,17 +51,9 @@ proof fn lost_is_shared(
 
   // The value either starts in a splice or runs into one.
   near = index_near(pieces, before.target(slot))
-  prove before.data_start()
-    <= before.target(slot)
-    < before.value_end(slot)
-    <= pieces[splices.size].end
-  prove near < pieces.size
-  unfold is_kept(before, pieces, slot)
   at = if before.target(slot) < pieces[near].start { near - 1 } else { near }
-  prove 0 <= at < splices.size and pieces[at].end == splices[at].start
   splice = splices[at]
   prove before.target(slot) < splice.end and splice.start < before.value_end(slot)
-  unfold are_wanted(splices, before, change)
   if change.replacements.first_where(each => splice.is_for(before, change, each)) is some(other) {
     overlap_is_shared(before, slot, other.slot)
   }
@@ -114,10 +82,7 @@ proof fn counts_lost(before: Image, pieces: [Piece], change: Edit, end: Int, rep
 
   if end > 0 {
     is_replaced = replaced > 0 and change.replacements[replaced - 1].slot == end - 1
-    prove is_replaced == change.replaces(end - 1)
     counts_lost(before, pieces, change, end - 1, if is_replaced { replaced - 1 } else { replaced })
-  } else {
-    prove replaced == 0 or change.replacements[0].slot < 0
   }
 }
 
@@ -134,12 +99,6 @@ spec fn Survey.has_added(self, was: Survey, start: Size, end: Size, shift: Int) 
 
 proof fn passes_over(survey: Survey, before: Image, pieces: [Piece], slot: Int) {
   require 0 <= slot, survey.covers(before, pieces, slot), not before.is_address(slot)
-  claim survey.covers(before, pieces, slot + 1)
-}
-
-proof fn adds_lost(was: Survey, survey: Survey, before: Image, pieces: [Piece], slot: Int) {
-  require 0 <= slot, was.covers(before, pieces, slot), is_lost(before, pieces, slot)
-  require survey.repairs == was.repairs, survey.lost == was.lost + 1
   claim survey.covers(before, pieces, slot + 1)
 }
 
@@ -161,12 +120,6 @@ proof fn adds_run(
   require start <= end, was.covers(before, pieces, start), survey.has_added(was, start, end, shift)
   require move_together(before, pieces, start, end, shift)
   claim survey.covers(before, pieces, end)
-
-  prove every slot in start..end + 1 { lost_under(before, pieces, slot) == was.lost }
-  prove every slot in 0..before.system_end + 2 {
-    run_shift(survey.repairs, slot)
-      == run_shift(was.repairs, slot) + if start <= slot < end { shift } else { 0 }
-  }
 }
 
 proof fn strings_are_kept(before: Image, pieces: [Piece], index: Int, start: Int, end: Int) {
@@ -177,15 +130,6 @@ proof fn strings_are_kept(before: Image, pieces: [Piece], index: Int, start: Int
   }
 
   claim move_together(before, pieces, start, end, pieces[index].shift)
-
-  unfold pieces[index].has_strings_end(before.memory)
-  prove every slot in start..end {
-    is_kept(before, pieces, slot) and shift_of(before, pieces, slot) == pieces[index].shift
-  } by {
-    prove index_near(pieces, before.target(slot)) == index
-    unfold is_kept(before, pieces, slot)
-    unfold shift_of(before, pieces, slot)
-  }
 }
 
 proof fn string_is_lost(before: Image, pieces: [Piece], slot: Int) {
@@ -193,7 +137,4 @@ proof fn string_is_lost(before: Image, pieces: [Piece], slot: Int) {
   require pieces.get(index_near(pieces, before.target(slot))) is some(piece)
     and not (piece.start <= before.target(slot) < piece.strings_end)
   claim is_lost(before, pieces, slot)
-
-  unfold pieces[index_near(pieces, before.target(slot))].has_strings_end(before.memory)
-  unfold is_kept(before, pieces, slot)
 }

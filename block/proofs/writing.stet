@@ -72,12 +72,6 @@ spec fn place(list: [Cell], index: Int) -> Int {
 proof fn places_rise(list: [Cell], lower: Int, higher: Int) {
   require 0 <= lower < higher <= list.size
   claim place(list, lower) + list[lower].size() <= place(list, higher) <= total(list)
-
-  one_more(list[..higher], lower)
-  prove list[..higher][..lower] == list[..lower]
-  prove list == list[..higher] + list[higher..]
-  unfold place(list, lower)
-  unfold place(list, higher)
 }
 
 proof fn one_more(list: [Cell], done: Int) {
@@ -92,9 +86,6 @@ proof fn two_more(list: [Cell], done: Int) {
   claim total(list[..done + 2])
     == total(list[..done]) + list[done].size() + list[done + 1].size()
     <= total(list)
-
-  one_more(list, done)
-  one_more(list, done + 1)
 }
 
 proof fn sizes_agree(word: Word, contents: Contents) {
@@ -161,21 +152,6 @@ proof fn stays_written(writer: Writer, before: [u8], after: [u8]) {
     writer.has_written(before),
     writer.is_spared(before, after)
   claim writer.has_written(after)
-
-  unfold writer.has_written(before)
-  prove every index in 0..writer.cells.size { writer.has_cell(after, index) } by {
-    at = writer.start + writer.word.times(index)
-    prove writer.has_cell(before, index)
-    places_rise(writer.cells, index, writer.cells.size)
-    same_word(writer.word, before, at, after, at)
-    cell_moves(
-      writer.cells[index],
-      before,
-      after,
-      writer.data_start + place(writer.cells, index),
-      0,
-    )
-  }
 }
 
 proof fn adds_cell(was: Writer, writer: Writer, before: [u8], after: [u8], cell: Cell) {
@@ -184,14 +160,7 @@ proof fn adds_cell(was: Writer, writer: Writer, before: [u8], after: [u8], cell:
   require cell.is_at(after, was.next_data)
   claim writer.has_added(was, before, after, [cell])
 
-  stays_written(was, before, after)
-  unfold was.has_written(after)
-  prove every index in 0..writer.cells.size { writer.has_cell(after, index) } by {
-    prove writer.cells[..index] == was.cells[..index]
-    unfold place(writer.cells, index)
-    unfold place(was.cells, index)
-    prove if index < was.cells.size { was.has_cell(after, index) }
-  }
+  prove every index in 0..writer.cells.size { writer.has_cell(after, index) }
 }
 
 pub spec fn laid_out(memory: [u8], word: Word, base: Int, start: Int, contents: Contents) -> Image {
@@ -217,12 +186,6 @@ spec fn cell_for(built: Image, contents: Contents, slot: Int) -> Cell {
   number_cell(0)
 }
 
-proof fn lists_cell(built: Image, contents: Contents, slot: Int) {
-  require built == laid_out(built.memory, built.word, built.base, built.start, contents)
-  require 0 <= slot < built.system_end + 2
-  claim cells_of(contents)[slot] == cell_for(built, contents, slot)
-}
-
 spec fn stores_all(built: Image, list: [Cell], data_start: Int) -> Bool {
   list.size == built.system_end + 2
     and built.is_addressable()
@@ -239,18 +202,12 @@ proof fn reads_tables(built: Image, contents: Contents, list: [Cell], data_start
   require is_storable(built.word, contents), stores_all(built, list, data_start)
   require every slot, cell in list { cell == cell_for(built, contents, slot) }
   claim built.has_tables()
-  claim every slot in 0..list.size { built.kind(slot) == list[slot].kind } by {
-    prove if slot > 0 {
-      stores(built, slot - 1, list[slot - 1], data_start + place(list, slot - 1))
-    }
-  }
+  claim every slot in 0..list.size { built.kind(slot) == list[slot].kind }
 
   prove every slot in 0..list.size {
     if cell_for(built, contents, slot).kind == :number {
       built.get(slot) == cell_for(built, contents, slot).number
     }
-  } by {
-    prove list[slot] == cell_for(built, contents, slot)
   }
 }
 
@@ -277,8 +234,6 @@ proof fn reads_data(built: Image, list: [Cell], data_start: Int) {
   }
 
   lowest_is_first(built, list, data_start, list.size)
-  unfold built.data_start()
-  unfold built.lowest_address(list.size) 2
 }
 
 proof fn lowest_is_first(built: Image, list: [Cell], data_start: Int, slots: Int) {
@@ -291,11 +246,7 @@ proof fn lowest_is_first(built: Image, list: [Cell], data_start: Int, slots: Int
   claim built.lowest_address(slots)
     == if total(list[..slots]) == 0 { (1 << 64) - 1 } else { built.base + data_start }
 
-  if slots > 0 {
-    lowest_is_first(built, list, data_start, slots - 1)
-    one_more(list, slots - 1)
-    unfold place(list, slots - 1)
-  }
+  if slots > 0 { lowest_is_first(built, list, data_start, slots - 1) }
 }
 
 proof fn reads_contents(built: Image, contents: Contents, data_start: Int) {
@@ -304,9 +255,6 @@ proof fn reads_contents(built: Image, contents: Contents, data_start: Int) {
   claim built.holds(contents) and not built.shares_bytes() and built.data_start() == data_start
 
   list = cells_of(contents)
-  prove every slot, cell in list { cell == cell_for(built, contents, slot) } by {
-    lists_cell(built, contents, slot)
-  }
 
   reads_tables(built, contents, list, data_start)
   reads_data(built, list, data_start)
@@ -322,18 +270,7 @@ proof fn holds_cells(built: Image, contents: Contents) {
 
   claim built.holds(contents)
 
-  prove every index, string in contents.arguments { built.string(1 + index) == string } by {
-    prove cell_at(built, 1 + index) == string_cell(string)
-  }
-
-  prove every index, string in contents.environment {
-    built.string(built.arguments_end + 1 + index) == string
-  } by {
-    prove cell_at(built, built.arguments_end + 1 + index) == string_cell(string)
-  }
-
   prove every index, value in contents.system { built.entry(index) == entry_of(value) } by {
     prove cell_at(built, built.environment_end + 1 + 2 * index) == tag_cell(value)
-    prove cell_at(built, built.environment_end + 2 + 2 * index) == value_cell(value)
   }
 }
