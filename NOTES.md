@@ -13,6 +13,7 @@
 5. Every batch fits, and each is as full as the limit allows.
 6. An edit that cannot fit changes nothing, and one that can fit isn't refused for lack of room.
 7. An edit moves nothing that's above the strings it changes, and moves no byte twice.
+8. Nothing that a process writes to its block can make a call panic, or take time that's quadratic in the block's size.
 
 ## Other rules
 - A block never goes below address 0, however large the memory or the limit. With 32-bit words, the top is at most 2^32.

@@ -44,14 +44,25 @@ Edits work in place, and keep the strings back to back. A launcher moves only th
 
 For 50,000 arguments in 1.9 MB, bench/main.stet measured about 0.4 ms to build, 0.2 ms to batch, and 0.02 to 0.08 ms to set a variable.
 
+A process can point any number of addresses at one long string. `contents` reads at most 4 KB for each, so 262,136 arguments that share a string of 1 MB take about 20 ms. The strings that it returns then overlap, and add up to far more than the block, so check their sizes before you copy them or build from them. `set_variables` reads as much of each variable's name as the longest name that you assign.
+
 ## What's proved
-- A block's stack pointer is a multiple of 16, after every call.
-- A build or an edit that's refused, for any reason, leaves the memory and the stack pointer as they were.
-- The batches that are returned have every argument once, in order, and none is empty. Each makes a block that's within the limit, and that would be over it with the next argument.
-- `build`, `size_of` and `batches` agree on a block's size. `build` writes nothing under the block. It and `batches` report a lack of room only if the block would be too large.
+These hold for both word sizes, and for any bytes in the memory. The claims are in startblock.stet. They're written in terms of block/image.stet, which walks the tables as startup code does. A block is *sound* if its tables end inside the memory, and every stored address leads to a whole string or value between the tables and the top.
+
+- **Alignment.** A block's stack pointer is a multiple of 16, after every call.
+- **Building.** `build` makes a sound block that holds just what was given, and writes nothing under it. It succeeds just when the contents can be stored and fit. `build`, `size_of` and `batches` agree on a block's size.
+- **Reading.** `open` accepts just the blocks that are sound and aligned. `contents` reads any of those, and returns what the process would find.
+- **Editing.** After an edit, the block is sound. It has the launcher or the variables that were asked for, and every other argument, variable and system value is as it was. Apart from padding, its size changes by just that of the strings and their addresses.
+- **Refusing an edit.** An edit of a sound block, with valid strings, is only refused if it doesn't fit or if two of the block's addresses lead to the same bytes. `build` never makes such a pair, and an edit never makes one in a block that had none.
+- **A refusal changes nothing.** A build or an edit that's refused, for any reason, leaves the memory and the stack pointer as they were.
+- **Moving little.** An edit changes no byte above the highest string that it replaces or adds, and no address that leads there. It shifts separate ranges of bytes, each at most once.
+- **Batches.** They have every argument once, in order, and none is empty. Each makes a block that's within the limit, and that would be over it with the next argument. `batches` succeeds just when everything can be stored, the common contents fit, and each argument fits beside them.
+- **No panic.** Given enough heap, every call ends, and `open`, `contents` and the edits never panic. The other calls have one panic, for contents of more than 2^62 bytes.
 
 ## What's only tested
-- The bytes of a block: that it holds what was given, and that every stored address points inside it. Builds and series of edits are compared with a plain version. A C program is also started on an edited block, and a block from Linux is read and edited.
-- That an edit is refused just when it doesn't fit, and how little it moves.
-- The other reasons for a refusal, such as a zero byte in a string.
-- That a damaged block can't cause a panic. Each read and edit first checks the block's tables and addresses, and indexes and sums that aren't proved are checked at run time.
+- That block/image.stet is the layout that real systems use. A C program is started on an edited 64-bit block, and a 32-bit block from Linux is read and edited.
+- The order of the strings in memory, and the bytes that no address leads to: that the padding, the closing word and whatever an edit frees are zeros, and that another builder's gaps keep their bytes. Builds and series of edits are compared with plain versions, byte for byte.
+- That a string under a change stays put if the changes above it cancel out, as with a value of the same length.
+- Which edits are refused in a block whose values do share bytes.
+- Which `Problem` an invalid input or a damaged block gets, and the numbers in a `Problem`.
+- How long a call takes. test/large.stet and test/hostile.stet use sizes at which quadratic work would take minutes.

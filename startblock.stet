@@ -30,18 +30,17 @@ import ./block/variables { are_assignments }
 import ./block/words { fit, padded_size, room }
 import ./block/writing { write_block }
 
-pub type Entry = image.Entry
-
-pub type Kind = image.Kind
-
-pub type Image = image.Image
-
 pub type Word = words.Word
 pub type Stack = words.Stack
 pub type Contents = layout.Contents
 pub type SystemValue = layout.SystemValue
 pub type Problem = problem.Problem
 pub type Shortage = problem.Shortage
+
+// Only claims use these. They describe what a process finds in its memory.
+pub type Image = image.Image
+pub type Kind = image.Kind
+pub type Entry = image.Entry
 
 // Where a block is. The process starts with `pointer` in its stack register. It can't be copied,
 // since an edit through one copy would leave the other pointing at the wrong bytes.
@@ -64,6 +63,7 @@ pub fn size_of(stack: Stack, contents: Contents) -> Int fails Problem {
 
 // Writes a block at the end of `memory`, and leaves the bytes under it alone.
 pub fn build(edit memory: [u8], stack: Stack, contents: Contents) -> Block fails Problem {
+  // The process finds what was given, and every address points inside the block.
   claim if succeeds {
     result.stack == stack and result.image(memory).holds(contents)
   }
