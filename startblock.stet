@@ -55,6 +55,7 @@ pub fn size_of(stack: Stack, contents: Contents) -> Int fails Problem {
   claim succeeds == is_valid(stack, contents)
   claim if succeeds { result == block_size(stack, contents, []) }
   claim never panics except [layout.too_many_bytes]
+  claim before layout.too_many_bytes() { contents_size(stack.word, contents) > 1 << 62 }
   claim terminates
 
   words.check_top(stack)
@@ -86,6 +87,7 @@ pub fn build(edit memory: [u8], stack: Stack, contents: Contents) -> Block fails
   claim (fails :no_room(_)) == (is_valid(stack, contents) and not fits)
   claim if fails { memory == old memory }
   claim never panics except [layout.too_many_bytes]
+  claim before layout.too_many_bytes() { contents_size(stack.word, contents) > 1 << 62 }
   claim terminates
 
   available = room(stack, memory.size)
@@ -207,6 +209,7 @@ pub fn batches(stack: Stack, limit: Size, common: Contents, arguments: [[u8]]) -
   }
 
   claim never panics except [layout.too_many_bytes]
+  claim before layout.too_many_bytes() { contents_size(stack.word, common) > 1 << 62 }
   claim terminates
 
   available = room(stack, limit)
