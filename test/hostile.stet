@@ -2,6 +2,7 @@
 // of a second, and would take minutes if it scanned a long string once for each address.
 
 import startblock { Contents, Stack, build, open, size_of }
+import tasks
 
 const stack = Stack { word: :bits32, top: 0x1_0000_0000 }
 const count = 2_000_000
@@ -14,13 +15,12 @@ fn main() {
   }
 
   promptly("copies of a variable", () => set_many_copies())
+  promptly("a long name", () => set_long_name())
 }
 
-fn promptly<E>(title: Str, work: fn() fails E) {
-  started = Clock.monotonic()
-  work()
-  taken = Clock.monotonic() - started
-  if taken > time_limit { panic("{title} took {taken}") }
+fn promptly<E: Copy>(title: Str, work: concurrent fn() fails E) {
+  Log.line("trying {title}")
+  tasks.isolated(limits: tasks.Limits { cpu: :total(time_limit) }, work)
 }
 
 // Points each argument into the same string, `stride` bytes after the one before it.
@@ -48,6 +48,18 @@ fn set_many_copies() {
   var block = build(edit memory, stack, contents)
   block.set_variables(edit memory, ["A={"x".repeat(long_size)}"]) catch :no_room(_) { return }
   panic("the edit should have been refused")
+}
+
+// None of these strings has an `=`, so a search for one mustn't run on through the others.
+fn set_long_name() {
+  contents = Contents { environment: copies("abcdefgh") }
+  assignment = "{"x".repeat(long_size)}=1"
+  var memory = List.filled(size_of(stack, contents) + 2 * long_size, u8(0))
+  var block = build(edit memory, stack, contents)
+  block.set_variables(edit memory, [assignment])
+  if block.contents(memory).environment != contents.environment + [assignment.bytes] {
+    panic("the variable wasn't added")
+  }
 }
 
 fn copies(string: [u8]) -> List<[u8]> { List.filled_by(count, _ => string) }
