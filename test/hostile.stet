@@ -16,6 +16,13 @@ fn main() {
 
   promptly("copies of a variable", () => set_many_copies())
   promptly("a long name", () => set_long_name())
+  for filler in Filler.all {
+    for spread in Spread.all {
+      for name in Name.all {
+        promptly("{filler}, {spread}, {name}", () => set_in_one_long_string(filler, spread, name))
+      }
+    }
+  }
 }
 
 fn promptly<E: Copy>(title: Str, work: concurrent fn() fails E) {
@@ -60,6 +67,53 @@ fn set_long_name() {
   if block.contents(memory).environment != contents.environment + [assignment.bytes] {
     panic("the variable wasn't added")
   }
+}
+
+// What one long string holds, where the variables point in it, and how the name that's assigned
+// compares with the first variable's.
+type Filler = no_sign | sign_at_end | only_signs
+type Spread = same | alternating | rising | falling
+type Name = short | equal | same_size | longer
+
+fn set_in_one_long_string(filler: Filler, spread: Spread, name: Name) {
+  (variables, size) = (count / 10, 3 * long_size)  // Fewer addresses keep so many cases cheap.
+  half = size / 2
+  long = match filler {
+    :no_sign => "x".repeat(size)
+    :sign_at_end => "x".repeat(size) + "=0"
+    :only_signs => "=".repeat(size)
+  }
+
+  assignment = match name {
+    :short => "x".repeat(8) + "=1"
+    :equal => "x".repeat(half) + "=1"
+    :same_size => "x".repeat(half - 1) + "y=1"
+    :longer => "x".repeat(size + 1) + "=1"
+  }
+
+  contents = Contents { arguments: [long], environment: List.filled_by(variables, _ => "".bytes) }
+  var memory = List.filled(size_of(stack, contents) + 2 * size, u8(0))
+  var block = build(edit memory, stack, contents)
+  tables = memory.size - block.size()
+  middle = Int(memory.load_le32(tables + 4)) + half
+  for index in 0..variables {
+    address = match spread {
+      :same => middle
+      :alternating => middle + index % 2
+      :rising => middle + index
+      :falling => middle - index
+    }
+
+    memory.store_le32(tables + 4 * (3 + index), u32(address))
+  }
+
+  should_match = filler == :sign_at_end and name == :equal
+  block.set_variables(edit memory, [assignment]) catch :shared_bytes {
+    if should_match { return }
+    panic("no variable has that name")
+  }
+
+  if should_match { panic("the edit should have been refused") }
 }
 
 fn copies(string: [u8]) -> List<[u8]> { List.filled_by(count, _ => string) }
