@@ -44,7 +44,7 @@ Edits work in place, and keep the strings back to back. A launcher moves only th
 
 For 50,000 arguments in 1.9 MB, bench/main.stet measured about 0.4 ms to build, 0.2 ms to batch, and 0.02 to 0.08 ms to set a variable.
 
-A process can point any number of addresses at one long string. `contents` reads at most 4 KB for each, so 262,136 arguments that share a string of 1 MB take about 20 ms. The strings that it returns then overlap, and add up to far more than the block, so check their sizes before you copy them or build from them. `set_variables` reads as much of each variable's name as the longest name that you assign.
+A process can point any number of addresses at one long string. `contents` reads at most 4 KB for each, so 262,136 arguments that share a string of 1 MB take about 20 ms. The strings that it returns then overlap, and add up to far more than the block, so check their sizes before you copy them or build from them. `set_variables` also reads about 4 KB of each variable at most. It reads a longer name only if you assign one of just that length, and then once, however many addresses lead to it.
 
 ## What's proved
 These hold for both word sizes, and for any bytes in the memory. The claims are in startblock.stet. They're written in terms of block/image.stet, which walks the tables as startup code does. A block is *sound* if its tables end inside the memory, and every stored address leads to a whole string or value between the tables and the top.

@@ -6,11 +6,12 @@ import ./applying { carry_out }
 import ./cells { cell_at }
 import ./image { Image, is_walked, walk }
 import ./layout { are_strings, strings_size }
+import ./names { name_of }
 import ./planning { plan }
 import ./problem { Problem }
 import ./revision { Edit, Insertion, Replacement, is_resized, keeps_from }
 import ./tables { scan }
-import ./variables { are_assignments, find_matches, latest, name_of, updated, with_variables }
+import ./variables { are_assignments, find_matches, latest, updated, with_variables }
 import ./words { Stack }
 
 pub spec fn with_launcher(arguments: [[u8]], launcher: [[u8]], program: [u8]?) -> [[u8]] {

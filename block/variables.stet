@@ -5,16 +5,10 @@ part proofs/variables
 import ./bytes { string_at }
 import ./image { Image }
 import ./layout { are_strings }
+import ./names { NameFinder, is_position, name_of }
 import ./problem { Problem }
 import ./revision { Replacement, are_replacements, replaced_growth }
 import ./tables { Tables }
-
-// The part before the first `=`. It's empty if there's none.
-pub spec fn name_of(variable: [u8]) -> [u8] {
-  opaque
-
-  variable[..variable.find('=') else 0]
-}
 
 pub spec fn are_assignments(strings: [[u8]]) -> Bool {
   every string in strings { name_of(string).size > 0 and not string.has(0) }
@@ -71,22 +65,22 @@ pub fn find_matches(tables: Tables, assignments: [[u8]]) -> Matches fails Proble
   claim if succeeds { result.are_right(before, assignments) }
   claim if fails { fails :zero_byte_in_string | :not_an_assignment(_) }
 
-  var by_name = index_by_name(assignments), longest = 0
-  for name, _ in by_name { longest = max(longest, name.size) }
-  prove every name, _ in by_name { name.size <= longest }
-
+  var by_name = index_by_name(assignments)
+  var finder = NameFinder(by_name, tables.memory, tables.data_start)
   var replacements = List<Replacement>()
   first = tables.arguments_end + 1
   for slot in first..tables.environment_end {
     invariant is_index(by_name, assignments, before.environment()[..slot - first])
-    invariant every name, _ in by_name { name.size <= longest }
+    invariant finder.is_for(by_name.keys(), tables.memory, tables.data_start)
     invariant are_matched(replacements, before, assignments, slot)
 
     proof matches_one_more(replacements, before, assignments, slot)
     spec was = by_name
     prove before.kind(slot) == :string
-    if look_up(edit by_name, tables.memory, tables.target(slot), longest) is some(string) {
-      replacements.push(Replacement { slot, string })
+    if finder.find(by_name, tables.target(slot)) is some(position) {
+      edit wanted = by_name.value_at(position)
+      wanted.is_found = true
+      replacements.push(Replacement { slot, string: wanted.assignment })
     }
 
     proof marks_name(was, by_name, assignments, before.environment(), slot - first)
@@ -116,22 +110,4 @@ fn index_by_name(assignments: [[u8]]) -> Map<[u8], Wanted> fails Problem {
   }
 
   by_name
-}
-
-// Returns the assignment for the variable at an offset, if there is one, and marks it as found.
-inline fn look_up(edit by_name: Map<[u8], Wanted>, memory: [u8], at: Int, longest: Int) -> [u8]? {
-  from by_name
-
-  spec name = name_of(string_at(memory, at))
-  proved require 0 <= at <= memory.size and 0 <= longest
-  proved require every key, _ in by_name { 0 < key.size <= longest and not key.has(0) }
-  claim result == assignment_in(old by_name, name) and is_marked(old by_name, by_name, name)
-
-  // This may run on into the next string, but then the name has a zero in it and matches nothing.
-  front = memory[at..].first_items(longest + 1)
-  proof front_has_name(memory, at, longest)
-  name_size = try front.find('=')
-  edit wanted = by_name.get(front[..name_size]) else return none
-  wanted.is_found = true
-  wanted.assignment
 }

@@ -55,3 +55,15 @@ test "nothing is left of a value that was replaced" {
   block.set_variables(edit memory, ["TOKEN="])
   expect not memory.contains("hush")
 }
+
+test "a long name is matched as a short one is" {
+  name = "N".repeat(each(4095, 4096, 4097, 8192, 9000))
+  (other, longer) = ("{name[1..]}M=1", "{name}N=1")
+  (was, now, new) = ("{name}=1", "{name}=22", "{name[1..]}O=3")
+  contents = Contents { environment: [name, was, other, "A=1", longer, was, name] }
+  stack = Stack { word: each(Word.all), top: 0x10_0000 }
+  var memory = littered(80_000)
+  var block = build(edit memory, stack, contents)
+  block.set_variables(edit memory, [new, now, "A=4"])
+  expect block.contents(memory).environment == [name, now, other, "A=4", longer, now, name, new]
+}
