@@ -16,6 +16,7 @@ fn main() {
 
   promptly("copies of a variable", () => set_many_copies())
   promptly("a long name", () => set_long_name())
+  promptly("building it again", () => rebuild())
   for filler in Filler.all {
     for spread in Spread.all {
       for name in Name.all {
@@ -114,6 +115,17 @@ fn set_in_one_long_string(filler: Filler, spread: Spread, name: Name) {
   }
 
   if should_match { panic("the edit should have been refused") }
+}
+
+// A runtime starts a new process with what it found in an old one's block.
+fn rebuild() {
+  long = "x".repeat(long_size)
+  contents = Contents { arguments: [long], environment: copies("") }
+  var memory = List.filled(size_of(stack, contents), u8(0)), fresh = copy memory
+  block = build(edit memory, stack, contents)
+  for index in 0..count { memory.store_le32(4 * (3 + index), memory.load_le32(4)) }
+  _ = build(edit fresh, stack, block.contents(memory)) catch :no_room(_) { return }
+  panic("the build should have been refused")
 }
 
 fn copies(string: [u8]) -> List<[u8]> { List.filled_by(count, _ => string) }
