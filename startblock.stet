@@ -20,6 +20,7 @@ pub module
 // A process can write to its own block, and a panic here would take the whole runtime down.
 must only panic explicitly
 
+import cost
 import ./block/batching { divide, joined }
 import ./block/editing { has_launcher, has_variables, is_launcher, launcher_size, variables_size }
 import ./block/image { walk }
@@ -86,6 +87,9 @@ pub fn build(edit memory: [u8], stack: Stack, contents: Contents) -> Block fails
   claim succeeds == (is_valid(stack, contents) and fits)
   claim (fails :no_room(_)) == (is_valid(stack, contents) and not fits)
   claim if fails { memory == old memory }
+
+  // Strings that overlap can add up to any size, so those that can't fit mustn't be read.
+  claim if not fits { cost.steps() <= item_count(contents) }
   claim never panics except [layout.too_many_bytes]
   claim before layout.too_many_bytes() { contents_size(stack.word, contents) > 1 << 62 }
   claim terminates
@@ -208,6 +212,8 @@ pub fn batches(stack: Stack, limit: Size, common: Contents, arguments: [[u8]]) -
     }
   }
 
+  // As in `build`, common contents that can't fit aren't read.
+  claim if block_size(stack, common, []) > most { cost.steps() <= item_count(common) }
   claim never panics except [layout.too_many_bytes]
   claim before layout.too_many_bytes() { contents_size(stack.word, common) > 1 << 62 }
   claim terminates
@@ -241,4 +247,8 @@ pub spec fn is_valid(stack: Stack, contents: Contents) -> Bool {
 pub spec fn block_size(stack: Stack, contents: Contents, more: [[u8]]) -> Int {
   lowest = stack.top - contents_size(stack.word, contents) - strings_size(stack.word, more)
   stack.top - (lowest - lowest.floor_mod(16))
+}
+
+pub spec fn item_count(contents: Contents) -> Int {
+  contents.arguments.size + contents.environment.size + contents.system.size
 }

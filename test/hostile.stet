@@ -1,7 +1,7 @@
 // Reads and edits large blocks that a process has arranged to be slow. Each call takes a fraction
 // of a second, and would take minutes if it scanned a long string once for each address.
 
-import startblock { Contents, Stack, build, open, size_of }
+import startblock { Contents, Stack, SystemValue, batches, build, open, size_of }
 import tasks
 
 const stack = Stack { word: :bits32, top: 0x1_0000_0000 }
@@ -17,6 +17,7 @@ fn main() {
   promptly("copies of a variable", () => set_many_copies())
   promptly("a long name", () => set_long_name())
   promptly("building it again", () => rebuild())
+  for route in Route.all { promptly("too much for {route}", () => pass_too_much(route)) }
   for filler in Filler.all {
     for spread in Spread.all {
       for name in Name.all {
@@ -126,6 +127,34 @@ fn rebuild() {
   for index in 0..count { memory.store_le32(4 * (3 + index), memory.load_le32(4)) }
   _ = build(edit fresh, stack, block.contents(memory)) catch :no_room(_) { return }
   panic("the build should have been refused")
+}
+
+// Each place where a list of strings can be too large.
+type Route = arguments | environment | system | common | batched | launcher
+
+fn pass_too_much(route: Route) {
+  long = "x".repeat(long_size)
+  strings = copies(long)
+  var memory = List.filled(2 * long_size, u8(0))
+  var block = build(edit memory, stack, Contents {})
+  {
+    match route {
+      :arguments => _ = build(edit memory, stack, Contents { arguments: strings })
+      :environment => _ = build(edit memory, stack, Contents { environment: strings })
+      :system => {
+        system = strings.map(string => SystemValue.platform(string))
+        _ = build(edit memory, stack, Contents { system })
+      }
+      :common => _ = batches(stack, memory.size, Contents { environment: strings }, ["a"])
+      :batched => _ = batches(stack, long_size, Contents {}, strings)
+      :launcher => block.insert_launcher(edit memory, strings)
+    }
+  } catch problem {
+    if route == :batched and problem == :argument_too_long(0) { return }
+    if route != :batched and problem is :no_room(_) { return }
+  }
+
+  panic("the strings should have been refused for their size")
 }
 
 fn copies(string: [u8]) -> List<[u8]> { List.filled_by(count, _ => string) }
