@@ -44,7 +44,9 @@ Edits work in place, and keep the strings back to back. A launcher moves only th
 
 For 50,000 arguments in 1.9 MB, bench/main.stet measured about 0.4 ms to build, 0.2 ms to batch, and 0.02 to 0.08 ms to set a variable.
 
-A process can point any number of addresses at one long string. `contents` reads at most 4 KB for each, so 262,136 arguments that share a string of 1 MB take about 20 ms. The strings that it returns then overlap, and add up to far more than the block, so check their sizes before you copy them or build from them. `set_variables` also reads about 4 KB of each variable at most. It reads a longer name only if you assign one of just that length, and then once, however many addresses lead to it.
+A process can point any number of addresses at one long string. `contents` reads at most 4 KB for each, so 262,136 arguments that share a string of 1 MB take about 20 ms. `set_variables` also reads about 4 KB of each variable at most. It reads a longer name only if you assign one of just that length, and then once, however many addresses lead to it.
+
+The strings from such a block overlap, and add up to far more than the block. `build` and `insert_launcher` refuse a list that can't fit without reading it, and `batches` does so for its common contents. But `size_of`, the arguments to batch and the assignments to set have no limit on their total, so each is read in full. Add up a process's string sizes before you pass them there, or copy them.
 
 ## What's proved
 These hold for both word sizes, and for any bytes in the memory. The claims are in startblock.stet. They're written in terms of block/image.stet, which walks the tables as startup code does. A block is *sound* if its tables end inside the memory, and every stored address leads to a whole string or value between the tables and the top.
@@ -57,7 +59,8 @@ These hold for both word sizes, and for any bytes in the memory. The claims are 
 - **A refusal changes nothing.** A build or an edit that's refused, for any reason, leaves the memory and the stack pointer as they were.
 - **Moving little.** An edit changes no byte above the highest string that it replaces or adds, and no address that leads there. It shifts separate ranges of bytes, each at most once.
 - **Batches.** They have every argument once, in order, and none is empty. Each makes a block that's within the limit, and that would be over it with the next argument. `batches` succeeds just when everything can be stored, the common contents fit, and each argument fits beside them.
-- **No panic.** Given enough heap, every call ends, and `open`, `contents` and the edits never panic. The other calls have one panic, for contents of more than 2^62 bytes.
+- **A quick refusal.** If the contents don't fit, `build` takes at most one step for each argument, variable and system value, however long they are. So does `batches`, if its common contents don't fit.
+- **No panic.** Given enough heap, every call ends, and only `size_of` can panic, for contents of more than 2^62 bytes.
 
 ## What's only tested
 - That block/image.stet is the layout that real systems use. A C program is started on an edited 64-bit block, and a 32-bit block from Linux is read and edited.
@@ -65,4 +68,4 @@ These hold for both word sizes, and for any bytes in the memory. The claims are 
 - That a string under a change stays put if the changes above it cancel out, as with a value of the same length.
 - Which edits are refused in a block whose values do share bytes.
 - Which `Problem` an invalid input or a damaged block gets, and the numbers in a `Problem`.
-- How long a call takes. test/large.stet and test/hostile.stet use sizes at which quadratic work would take minutes.
+- How long any other call takes. test/large.stet and test/hostile.stet use sizes at which quadratic work would take minutes.

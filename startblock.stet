@@ -24,7 +24,9 @@ import cost
 import ./block/batching { divide, joined }
 import ./block/editing { has_launcher, has_variables, is_launcher, launcher_size, variables_size }
 import ./block/image { walk }
-import ./block/layout { are_strings, contents_size, is_storable, strings_size, unpadded_size }
+import ./block/layout {
+  are_strings, check_storable, contents_size, is_storable, strings_size, unpadded_size,
+}
 import ./block/problem
 import ./block/tables { scan }
 import ./block/variables { are_assignments }
@@ -60,7 +62,10 @@ pub fn size_of(stack: Stack, contents: Contents) -> Int fails Problem {
   claim terminates
 
   words.check_top(stack)
-  padded_size(stack, unpadded_size(stack.word, contents))
+  check_storable(stack.word, contents)
+  unpadded = unpadded_size(stack.word, contents)
+  if unpadded == layout.too_large { layout.too_many_bytes() }
+  padded_size(stack, unpadded)
 }
 
 // Writes a block at the end of `memory`, and leaves the bytes under it alone.
@@ -85,18 +90,18 @@ pub fn build(edit memory: [u8], stack: Stack, contents: Contents) -> Block fails
 
   spec fits = block_size(stack, contents, []) <= min(old memory.size, stack.top)
   claim succeeds == (is_valid(stack, contents) and fits)
-  claim (fails :no_room(_)) == (is_valid(stack, contents) and not fits)
+  claim (fails :no_room(_)) == (stack.is_addressable() and not fits)
   claim if fails { memory == old memory }
 
   // Strings that overlap can add up to any size, so those that can't fit mustn't be read.
   claim if not fits { cost.steps() <= item_count(contents) }
-  claim never panics except [layout.too_many_bytes]
-  claim before layout.too_many_bytes() { contents_size(stack.word, contents) > 1 << 62 }
+  claim never panics
   claim terminates
 
   available = room(stack, memory.size)
   unpadded = unpadded_size(stack.word, contents)
   size = fit(stack, unpadded, available)
+  check_storable(stack.word, contents)
   pointer = stack.top - u64(size)
   (base, start) = (stack.top - u64(available), available - size)
   edit usable = memory.last_items(available)
@@ -214,13 +219,13 @@ pub fn batches(stack: Stack, limit: Size, common: Contents, arguments: [[u8]]) -
 
   // As in `build`, common contents that can't fit aren't read.
   claim if block_size(stack, common, []) > most { cost.steps() <= item_count(common) }
-  claim never panics except [layout.too_many_bytes]
-  claim before layout.too_many_bytes() { contents_size(stack.word, common) > 1 << 62 }
+  claim never panics
   claim terminates
 
   available = room(stack, limit)
   unpadded = unpadded_size(stack.word, common)
   padded = fit(stack, unpadded, available)
+  check_storable(stack.word, common)
 
   // A block can grow into its padding, and after that only by whole steps of the alignment.
   divide(

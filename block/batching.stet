@@ -1,6 +1,6 @@
 // Divides a list of arguments into batches.
 
-import ./layout { string_size, strings_size }
+import ./layout { check_string, strings_size }
 import ./problem { Problem }
 import ./words { Word }
 
@@ -38,7 +38,8 @@ pub fn divide(arguments: [[u8]], word: Word, budget: Size) -> List<[[u8]]> fails
       strings_size(word, last + [arguments[start]]) > budget
     }
 
-    size = string_size(argument) + word.size
+    check_string(argument)
+    size = argument.size + 1 + word.size
     if used + size > budget {
       if size > budget { fail :argument_too_long(index) }
       batches.push(arguments[start..index])

@@ -5,7 +5,7 @@ part proofs/editing
 import ./applying { carry_out }
 import ./cells { cell_at }
 import ./image { Image, is_walked, walk }
-import ./layout { are_strings, strings_size }
+import ./layout { are_strings, check_string, strings_size }
 import ./names { name_of }
 import ./planning { plan }
 import ./problem { Problem }
@@ -70,12 +70,9 @@ pub fn insert_launcher(
   claim if fails { memory == old memory }
 
   tables = scan(memory, stack, pointer)
-  if launcher.any(string => string.has(0)) or (program is some(path) and path.has(0)) {
-    fail :zero_byte_in_string
-  }
-
   var strings = copy launcher, replacements = List<Replacement>()
   if program is some(string) {
+    check_string(string)
     if tables.arguments_end == 1 {
       strings.push(string)
     } else {

@@ -14,6 +14,8 @@ pub const random_size = 16
 // Every block has a count, four words that end its three tables, and a closing word.
 const fixed_words = 6
 
+pub const too_large = largest_count + 1
+
 // The strings are borrowed, and may hold any bytes but zero.
 pub data Contents {
   arguments: List<[u8]> = [],
@@ -34,13 +36,10 @@ pub fn holds_address(tag: u64) -> Bool {
   tag == platform_tag or tag == base_platform_tag or tag == random_tag or tag == executable_tag
 }
 
-// Checks that the contents can be stored, and returns the size of their tables and data together.
-pub fn unpadded_size(word: Word, contents: Contents) -> Int fails Problem {
-  claim if succeeds { result == contents_size(word, contents) <= largest_count }
-  claim succeeds == is_storable(word, contents)
-  claim if fails {
-    fails :zero_byte_in_string | :reserved_tag(_) | :wider_than_word(_)
-  }
+// Returns the size of the tables and the data together, without reading any string. The strings are
+// borrowed and may overlap, so their total has no limit, and this stops once it's too large.
+pub fn unpadded_size(word: Word, contents: Contents) -> Int {
+  claim result == min(contents_size(word, contents), too_large)
 
   var size = fixed_words * word.size
   size = plus(size, measure_strings(word, contents.arguments))
@@ -48,35 +47,34 @@ pub fn unpadded_size(word: Word, contents: Contents) -> Int fails Problem {
 
   spec others = size
   for index, value in contents.system {
-    invariant 0 <= size <= largest_count
-    invariant size
-      == others + contents.system[..index].sum(each => value_size(each) + 2 * word.size)
+    invariant 0
+      <= size
+      == min(
+        others + contents.system[..index].sum(each => value_size(each) + 2 * word.size),
+        too_large,
+      )
 
-    size = plus(size, data_size(word, value) + 2 * word.size)
+    size = plus(size, data_size(value) + 2 * word.size)
   }
 
   size
 }
 
-fn measure_strings(word: Word, strings: [[u8]]) -> Int fails Problem {
-  claim succeeds == are_strings(strings)
-  claim if succeeds {
-    0 <= result == strings_size(word, strings)
-  } else {
-    fails :zero_byte_in_string
-  }
+fn measure_strings(word: Word, strings: [[u8]]) -> Int {
+  claim 0 <= result == min(strings_size(word, strings), too_large)
 
   var size = 0
-  for string in strings { size = plus(size, string_size(string) + word.size) }
+  for index, string in strings {
+    invariant size == strings_size(word, strings[..index]) and 0 <= size < too_large
+
+    size += string.size + 1 + word.size
+    if size >= too_large { return too_large }
+  }
 
   size
 }
 
-// The strings are borrowed and may overlap, so their total has no other limit.
-inline fn plus(size: Int, more: Int) -> Int {
-  if size > largest_count - more { too_many_bytes() }
-  size + more
-}
+inline fn plus(size: Int, more: Int) -> Int { size + min(more, too_large - size) }
 
 pub fn too_many_bytes() -> never { panic("the contents have more than 2^62 bytes") }
 
@@ -86,14 +84,40 @@ pub fn tables_size(word: Word, contents: Contents) -> Int {
   word.size * (1 + addresses + 2 * (contents.system.size + 1))
 }
 
-// Checks that a string can be stored, and returns its size with the zero that ends it.
-pub fn string_size(string: [u8]) -> Int fails Problem {
-  if string.has(0) { fail :zero_byte_in_string }
-  string.size + 1
+fn data_size(value: SystemValue) -> Int {
+  claim result == value_size(value)
+
+  match value {
+    :number(_, _) => 0
+    :platform(string) | :base_platform(string) | :executable(string) => string.size + 1
+    :random(_) => random_size
+  }
 }
 
-fn data_size(word: Word, value: SystemValue) -> Int fails Problem {
-  claim if succeeds { result == value_size(value) }
+// This reads every string, so call it only once they're known to fit, if they have to.
+pub fn check_storable(word: Word, contents: Contents) fails Problem {
+  claim succeeds == is_storable(word, contents)
+  claim if fails {
+    fails :zero_byte_in_string | :reserved_tag(_) | :wider_than_word(_)
+  }
+
+  check_strings(contents.arguments)
+  check_strings(contents.environment)
+  for value in contents.system { check_value(word, value) }
+}
+
+pub fn check_strings(strings: [[u8]]) fails Problem {
+  claim succeeds == are_strings(strings)
+  claim if fails { fails :zero_byte_in_string }
+
+  for string in strings { check_string(string) }
+}
+
+pub inline fn check_string(string: [u8]) fails Problem {
+  if string.has(0) { fail :zero_byte_in_string }
+}
+
+fn check_value(word: Word, value: SystemValue) fails Problem {
   claim succeeds == is_storable_value(word, value)
   claim if fails {
     fails :zero_byte_in_string | :reserved_tag(_) | :wider_than_word(_)
@@ -104,10 +128,9 @@ fn data_size(word: Word, value: SystemValue) -> Int fails Problem {
       // The process would take such a number for the end of the table, or follow it as an address.
       if tag == end_tag or holds_address(tag) { fail :reserved_tag(tag) }
       if max(tag, number) > word.max_value { fail :wider_than_word(tag) }
-      0
     }
-    :platform(string) | :base_platform(string) | :executable(string) => string_size(string)
-    :random(_) => random_size
+    :platform(string) | :base_platform(string) | :executable(string) => check_string(string)
+    :random(_) => {}
   }
 }
 

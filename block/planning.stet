@@ -2,6 +2,7 @@
 // from here or earlier, which is why a refused edit changes nothing.
 
 import ./image { Image }
+import ./layout { are_strings, check_strings }
 import ./moving { Span, are_apart }
 import ./placing { Piece, growth_from, place }
 import ./problem { Problem }
@@ -42,7 +43,9 @@ pub fn plan(stack: Stack, tables: Tables, change: Edit) -> Plan fails Problem {
   }
 
   claim if fails {
-    (fails :shared_bytes and before.shares_bytes()) or (fails :no_room(_) and not fits)
+    (fails :shared_bytes and before.shares_bytes())
+      or (fails :no_room(_) and not fits)
+      or (fails :zero_byte_in_string and not are_strings(change.insertion.strings))
   }
 
   splices = locate(tables, change)
@@ -65,6 +68,9 @@ pub fn plan(stack: Stack, tables: Tables, change: Edit) -> Plan fails Problem {
     top = tables.memory.size
     top - fit(stack, tables_size + top - data_start, top)
   }
+
+  // The new strings may overlap and add up to any size, so they're only read now that they fit.
+  check_strings(change.insertion.strings)
 
   split = tables.offset(change.insertion.slot)
   var moves: List<Span> = [
@@ -108,6 +114,7 @@ pub spec fn Plan.after(self, memory: [u8]) -> Image {
 pub spec fn Plan.is_right(self) -> Bool {
   are_cuts(@pieces, @splices, @before, @change)
     and are_repairs(@repairs, @before, @pieces, @before.system_end)
+    and are_strings(@change.insertion.strings)
     and @has_offsets()
     and @has_moves()
     and every slot in 0..@before.system_end {

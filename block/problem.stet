@@ -12,8 +12,8 @@ pub type Problem =
   | not_an_assignment(Int)
   | argument_too_long(Int)
 
-// Both are in bytes, and `needed` is the size of the whole block. But an edit stops counting once
-// it has grown by `largest_count`.
+// Both are in bytes, and `needed` is the size of the whole block. But a call stops counting once
+// it's past `largest_count`.
 pub data Shortage { needed: Int, available: Int }
 
 pub const largest_count = 1 << 62

@@ -3,7 +3,6 @@
 import ./bytes { differs_only }
 import ./cells { cell_at }
 import ./image { Image }
-import ./layout { are_strings }
 
 // Slots are numbered as they are before the edit.
 pub data Edit { insertion: Insertion, replacements: [Replacement] }
@@ -17,7 +16,6 @@ pub spec fn Edit.suits(self, before: Image) -> Bool {
     and (@insertion.slot == 1 or @insertion.slot == before.environment_end)
     and is_boundary(before, @insertion.at)
     and (@insertion.at == before.data_start() or before.environment_end > 2)
-    and are_strings(@insertion.strings)
     and are_replacements(before, @replacements)
 }
 

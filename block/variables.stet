@@ -4,7 +4,7 @@ part proofs/variables
 
 import ./bytes { string_at }
 import ./image { Image }
-import ./layout { are_strings }
+import ./layout { are_strings, check_string }
 import ./names { NameFinder, is_position, name_of }
 import ./problem { Problem }
 import ./revision { Replacement, are_replacements, replaced_growth }
@@ -102,7 +102,7 @@ fn index_by_name(assignments: [[u8]]) -> Map<[u8], Wanted> fails Problem {
   for index, assignment in assignments {
     invariant are_assignments(assignments[..index]) and is_index(by_name, assignments[..index], [])
 
-    if assignment.has(0) { fail :zero_byte_in_string }
+    check_string(assignment)
     name = assignment[..assignment.find('=') else 0]
     prove name == name_of(assignment) and not name.has(0)
     if name.is_empty() { fail :not_an_assignment(index) }

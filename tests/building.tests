@@ -80,3 +80,9 @@ test "a number can't pose as an address, or as the end of the table" {
   var memory = littered(100)
   expect build(edit memory, Stack { word: :bits64, top: 0x1000 }, contents) fails :reserved_tag(_)
 }
+
+test "contents that are both too large and invalid are refused for their size" {
+  var memory = littered(48)
+  contents = Contents { arguments: ["a\0b"] }
+  expect build(edit memory, Stack { word: :bits64, top: 0x1000 }, contents) fails :no_room(_)
+}

@@ -2,7 +2,7 @@ part of editing
 
 spec fn is_launcher_edit(change: Edit, before: Image, launcher: [[u8]], program: [u8]?) -> Bool {
   before.is_sound()
-    and is_launcher(launcher, program)
+    and not (program is some(string) and string.has(0))
     and change.insertion.slot == 1
     and change.insertion.at == before.strings_start()
     and if program is some(path) and before.arguments_end > 1 {
