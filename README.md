@@ -55,7 +55,7 @@ These hold for both word sizes, and for any bytes in the memory. The claims are 
 - **Building.** `build` makes a sound block that holds just what was given, and writes nothing under it. It succeeds just when the contents can be stored and fit. `build`, `size_of` and `batches` agree on a block's size.
 - **Reading.** `open` accepts just the blocks that are sound and aligned. `contents` reads any of those, and returns what the process would find.
 - **Editing.** After an edit, the block is sound. It has the launcher or the variables that were asked for, and every other argument, variable and system value is as it was. Apart from padding, its size changes by just that of the strings and their addresses.
-- **Refusing an edit.** An edit of a sound block, with valid strings, is only refused if it doesn't fit or if two of the block's addresses lead to the same bytes. `build` never makes such a pair, and an edit never makes one in a block that had none.
+- **Refusing an edit.** An edit of a sound block, with valid strings, is only refused if it doesn't fit or if it would replace or split bytes that a second address leads to. Values that share bytes elsewhere in the block don't stop it. `build` never makes values share bytes, and nor does an edit in a block where none did.
 - **A refusal changes nothing.** A build or an edit that's refused, for any reason, leaves the memory and the stack pointer as they were.
 - **Moving little.** An edit changes no byte above the highest string that it replaces or adds, and no address that leads there. It shifts separate ranges of bytes, each at most once.
 - **Batches.** They have every argument once, in order, and none is empty. Each makes a block that's within the limit, and that would be over it with the next argument. `batches` succeeds just when everything can be stored, the common contents fit, and each argument fits beside them.
@@ -66,6 +66,6 @@ These hold for both word sizes, and for any bytes in the memory. The claims are 
 - That block/image.stet is the layout that real systems use. A C program is started on an edited 64-bit block, and a 32-bit block from Linux is read and edited.
 - The order of the strings in memory, and the bytes that no address leads to: that the padding, the closing word and whatever an edit frees are zeros, and that another builder's gaps keep their bytes. Builds and series of edits are compared with plain versions, byte for byte.
 - That a string under a change stays put if the changes above it cancel out, as with a value of the same length.
-- Which edits are refused in a block whose values do share bytes.
+- That every edit which would replace or split shared bytes is refused. The proofs allow one to succeed if all the other values stay as they were.
 - Which `Problem` an invalid input or a damaged block gets, and the numbers in a `Problem`.
 - How long any other call takes. test/large.stet and test/hostile.stet use sizes at which quadratic work would take minutes.

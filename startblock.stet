@@ -149,7 +149,10 @@ pub fn Block.insert_launcher(edit self, edit memory: [u8], launcher: [[u8]], pro
 
   claim if succeeds { can_edit and fits }
   claim if fails and can_edit {
-    (fails :no_room(_) and not fits) or (fails :shared_bytes and before.shares_bytes())
+    (fails :no_room(_) and not fits)
+      or (fails :shared_bytes
+        and before.shares_bytes()
+        and editing.tangles_launcher(before, launcher, program))
   }
 
   claim if fails { memory == old memory and identical(self, old self) }
@@ -174,7 +177,10 @@ pub fn Block.set_variables(edit self, edit memory: [u8], assignments: [[u8]]) fa
 
   claim if succeeds { can_edit and fits }
   claim if fails and can_edit {
-    (fails :no_room(_) and not fits) or (fails :shared_bytes and before.shares_bytes())
+    (fails :no_room(_) and not fits)
+      or (fails :shared_bytes
+        and before.shares_bytes()
+        and editing.tangles_variables(before, assignments))
   }
 
   claim if fails { memory == old memory and identical(self, old self) }

@@ -30,6 +30,14 @@ pub spec fn launcher_size(before: Image, launcher: [[u8]], program: [u8]?) -> In
     - strings_size(before.word, before.arguments())
 }
 
+// The argument that's replaced shares its bytes, or the new ones would split a value.
+pub spec fn tangles_launcher(before: Image, launcher: [[u8]], program: [u8]?) -> Bool {
+  arguments = before.arguments()
+  (program is not none and arguments.size > 0 and before.is_shared(1))
+    or (with_launcher(arguments, launcher, program).size > arguments.size
+      and before.is_inside_value(before.strings_start()))
+}
+
 pub spec fn has_launcher(before: Image, after: Image, launcher: [[u8]], program: [u8]?) -> Bool {
   replaces_first = program is not none and before.arguments().size > 0
   after.arguments() == with_launcher(before.arguments(), launcher, program)
@@ -64,7 +72,10 @@ pub fn insert_launcher(
 
   claim if succeeds { is_valid and fits and result % 16 == 0 }
   claim if fails and is_valid {
-    (fails :no_room(_) and not fits) or (fails :shared_bytes and before.shares_bytes())
+    (fails :no_room(_) and not fits)
+      or (fails :shared_bytes
+        and before.shares_bytes()
+        and tangles_launcher(before, launcher, program))
   }
 
   claim if fails { memory == old memory }
@@ -95,6 +106,15 @@ pub spec fn variables_size(before: Image, assignments: [[u8]]) -> Int {
 
   strings_size(before.word, with_variables(before.environment(), assignments))
     - strings_size(before.word, before.environment())
+}
+
+// A variable that's replaced shares its bytes, or the new ones would split a value.
+pub spec fn tangles_variables(before: Image, assignments: [[u8]]) -> Bool {
+  (any slot in before.arguments_end + 1..before.environment_end {
+    latest(assignments, name_of(before.string(slot))) is not none and before.is_shared(slot)
+  })
+    or (not variables.added(before.environment(), assignments).is_empty()
+      and before.is_inside_value(before.strings_end()))
 }
 
 pub spec fn has_variables(before: Image, after: Image, assignments: [[u8]]) -> Bool {
@@ -132,7 +152,8 @@ pub fn set_variables(edit memory: [u8], stack: Stack, pointer: u64, assignments:
 
   claim if succeeds { is_valid and fits and result % 16 == 0 }
   claim if fails and is_valid {
-    (fails :no_room(_) and not fits) or (fails :shared_bytes and before.shares_bytes())
+    (fails :no_room(_) and not fits)
+      or (fails :shared_bytes and before.shares_bytes() and tangles_variables(before, assignments))
   }
 
   claim if fails { memory == old memory }

@@ -129,8 +129,20 @@ pub spec fn Image.overlaps(self, slot: Int, other: Int) -> Bool {
     and @target(other) < @value_end(slot)
 }
 
+// Another slot leads to some of this one's bytes.
+pub spec fn Image.is_shared(self, slot: Int) -> Bool {
+  any other in 0..@system_end { @overlaps(slot, other) }
+}
+
+// A string that's put at this offset would cut a value in two.
+pub spec fn Image.is_inside_value(self, at: Int) -> Bool {
+  any slot in 0..@system_end { @is_address(slot) and @target(slot) < at < @value_end(slot) }
+}
+
 pub proof fn overlap_is_shared(found: Image, slot: Int, other: Int) {
-  claim if found.has_ends() and found.overlaps(slot, other) { found.shares_bytes() }
+  claim if found.has_ends() and found.overlaps(slot, other) {
+    found.shares_bytes() and found.is_shared(slot) and found.is_shared(other)
+  }
 }
 
 // The size of the tables and the data, without the padding between them.

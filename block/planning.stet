@@ -43,7 +43,7 @@ pub fn plan(stack: Stack, tables: Tables, change: Edit) -> Plan fails Problem {
   }
 
   claim if fails {
-    (fails :shared_bytes and before.shares_bytes())
+    (fails :shared_bytes and change.is_tangled(before))
       or (fails :no_room(_) and not fits)
       or (fails :zero_byte_in_string and not are_strings(change.insertion.strings))
   }

@@ -40,6 +40,13 @@ pub spec fn are_replacements(found: Image, list: [Replacement]) -> Bool {
     }
 }
 
+// The edit would replace or split bytes that another value needs.
+pub spec fn Edit.is_tangled(self, before: Image) -> Bool {
+  before.shares_bytes()
+    and ((any each in @replacements { before.is_shared(each.slot) })
+      or (not @insertion.strings.is_empty() and before.is_inside_value(@insertion.at)))
+}
+
 pub spec fn Edit.replaces(self, slot: Int) -> Bool {
   any each in @replacements { each.slot == slot }
 }

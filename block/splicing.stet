@@ -82,7 +82,7 @@ pub fn locate(tables: Tables, change: Edit) -> List<Splice> fails Problem {
     result.sum(splice => splice.growth()) == change.growth(before)
   }
 
-  claim if fails { fails :shared_bytes and before.shares_bytes() }
+  claim if fails { fails :shared_bytes and change.is_tangled(before) }
 
   var splices = list_splices(tables, change)
   spec listed = splices

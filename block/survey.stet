@@ -54,7 +54,7 @@ pub fn find_repairs(tables: Tables, pieces: [Piece], change: Edit) -> List<Span>
     every slot in 0..before.system_end { is_lost(before, pieces, slot) == change.replaces(slot) }
   }
 
-  claim if fails { fails :shared_bytes and before.shares_bytes() }
+  claim if fails { fails :shared_bytes and change.is_tangled(before) }
 
   var survey = Survey {}
   survey.add_arguments(tables, pieces)

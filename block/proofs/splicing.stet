@@ -67,7 +67,7 @@ spec fn clashes(splices: [Splice], memory: [u8], index: Int) -> Bool {
 proof fn clash_is_shared(splices: [Splice], before: Image, change: Edit) {
   require change.suits(before), are_drafts(splices, before, change), are_sorted(splices)
   claim every index in 0..splices.size {
-    if clashes(splices, before.memory, index) { before.shares_bytes() }
+    if clashes(splices, before.memory, index) { change.is_tangled(before) }
   } by {
     (lower, higher) = (splices[index], splices[index + 1])
     if change.replacements.first_where(each => lower.is_for(before, change, each)) is some(first) {

@@ -16,7 +16,7 @@ pub spec fn are_cut_for(pieces: [Piece], before: Image, change: Edit) -> Bool {
   can_search(pieces, before)
     and (every each in change.replacements { is_lost(before, pieces, each.slot) })
     and every slot in 0..before.system_end {
-      if is_lost(before, pieces, slot) { change.replaces(slot) or before.shares_bytes() }
+      if is_lost(before, pieces, slot) { change.replaces(slot) or change.is_tangled(before) }
     }
 }
 
@@ -33,7 +33,7 @@ pub proof fn cuts_what_is_asked(pieces: [Piece], splices: [Splice], before: Imag
   claim are_cut_for(pieces, before, change)
 
   prove every slot in 0..before.system_end {
-    if is_lost(before, pieces, slot) { change.replaces(slot) or before.shares_bytes() }
+    if is_lost(before, pieces, slot) { change.replaces(slot) or change.is_tangled(before) }
   } by {
     lost_is_shared(pieces, splices, before, change, slot)
   }
@@ -47,7 +47,7 @@ proof fn lost_is_shared(
   slot: Int,
 ) {
   require are_cuts(pieces, splices, before, change), is_lost(before, pieces, slot)
-  claim change.replaces(slot) or before.shares_bytes()
+  claim change.replaces(slot) or change.is_tangled(before)
 
   // The value either starts in a splice or runs into one.
   near = index_near(pieces, before.target(slot))
