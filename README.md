@@ -59,6 +59,7 @@ These hold for both word sizes, and for any bytes in the memory. The claims are 
 - **A refusal changes nothing.** A build or an edit that's refused, for any reason, leaves the memory and the stack pointer as they were.
 - **Moving little.** An edit changes no byte above the highest string that it replaces or adds, and no address that leads there. It shifts separate ranges of bytes, each at most once.
 - **Batches.** They have every argument once, in order, and none is empty. Each makes a block that's within the limit, and that would be over it with the next argument. `batches` succeeds just when everything can be stored, the common contents fit, and each argument fits beside them.
+- **What's blamed.** The index in `:argument_too_long` or `:not_an_assignment`, and the address in `open`'s `:bad_address`, is one that's really at fault.
 - **A quick refusal.** If the contents don't fit, `build` takes at most one step for each argument, variable and system value, however long they are. So does `batches`, if its common contents don't fit.
 - **No panic.** Given enough heap, every call ends, and only `size_of` can panic, for contents of more than 2^62 bytes.
 
@@ -67,5 +68,5 @@ These hold for both word sizes, and for any bytes in the memory. The claims are 
 - The order of the strings in memory, and the bytes that no address leads to: that the padding, the closing word and whatever an edit frees are zeros, and that another builder's gaps keep their bytes. Builds and series of edits are compared with plain versions, byte for byte.
 - That a string under a change stays put if the changes above it cancel out, as with a value of the same length.
 - That every edit which would replace or split shared bytes is refused. The proofs allow one to succeed if all the other values stay as they were.
-- Which `Problem` an invalid input or a damaged block gets, and the numbers in a `Problem`.
+- Which `Problem` an invalid input or a damaged block gets, and the other numbers in a `Problem`.
 - How long any other call takes. test/large.stet and test/hostile.stet use sizes at which quadratic work would take minutes.

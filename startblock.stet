@@ -114,6 +114,7 @@ pub fn build(edit memory: [u8], stack: Stack, contents: Contents) -> Block fails
 pub fn open(memory: [u8], stack: Stack, pointer: u64) -> Block fails Problem {
   claim succeeds == (pointer % 16 == 0 and image_at(memory, stack, pointer).is_sound())
   claim if succeeds { result.stack == stack and result.pointer == pointer }
+  claim if fails :bad_address(bad) { image_at(memory, stack, pointer).has_bad_address(bad) }
   claim never panics
   claim terminates
 
@@ -183,6 +184,7 @@ pub fn Block.set_variables(edit self, edit memory: [u8], assignments: [[u8]]) fa
         and editing.tangles_variables(before, assignments))
   }
 
+  claim if fails :not_an_assignment(at) { variables.lacks_name(assignments, at) }
   claim if fails { memory == old memory and identical(self, old self) }
   claim never panics
   claim terminates
@@ -207,8 +209,8 @@ pub fn batches(stack: Stack, limit: Size, common: Contents, arguments: [[u8]]) -
 
   // It only fails for want of room if some argument can't fit even by itself.
   claim if fails :no_room(_) { block_size(stack, common, []) > most }
-  claim if fails :argument_too_long(_) {
-    arguments.any(each => block_size(stack, common, [each]) > most)
+  claim if fails :argument_too_long(index) {
+    arguments.get(index) is some(argument) and block_size(stack, common, [argument]) > most
   }
 
   claim if succeeds { joined(result) == arguments }

@@ -13,6 +13,10 @@ pub spec fn joined(batches: [[[u8]]]) -> [[u8]] {
 // `budget` is how many bytes one batch's strings and addresses may take.
 pub fn divide(arguments: [[u8]], word: Word, budget: Size) -> List<[[u8]]> fails Problem {
   claim fails == arguments.any(each => each.has(0) or each.size + 1 + word.size > budget)
+  claim if fails :argument_too_long(at) {
+    arguments.get(at) is some(long) and long.size + 1 + word.size > budget
+  }
+
   claim if succeeds { joined(result) == arguments }
   claim if succeeds {
     every batch in result { batch.size > 0 and strings_size(word, batch) <= budget }

@@ -156,6 +156,7 @@ pub fn set_variables(edit memory: [u8], stack: Stack, pointer: u64, assignments:
       or (fails :shared_bytes and before.shares_bytes() and tangles_variables(before, assignments))
   }
 
+  claim if fails :not_an_assignment(at) { variables.lacks_name(assignments, at) }
   claim if fails { memory == old memory }
 
   tables = scan(memory, stack, pointer)

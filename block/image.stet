@@ -112,6 +112,12 @@ pub spec fn Image.is_sound(self) -> Bool {
   }
 }
 
+pub spec fn Image.has_bad_address(self, address: Int) -> Bool {
+  any slot in 0..@system_end {
+    @is_address(slot) and @get(slot) == address and not @points_inside(slot)
+  }
+}
+
 // Two slots lead to some of the same bytes.
 pub spec fn Image.shares_bytes(self) -> Bool {
   opaque

@@ -51,6 +51,7 @@ pub fn scan(memory: [u8], stack: Stack, pointer: u64) -> Tables fails Problem {
   claim succeeds == found.is_sound()
   claim if succeeds { result.image() == found }
   claim if fails { fails :bad_stack_pointer | :broken_tables | :bad_address(_) }
+  claim if fails :bad_address(bad) { found.has_bad_address(bad) }
 
   word = stack.word
   base = stack.top - u64(memory.size)

@@ -14,6 +14,10 @@ pub spec fn are_assignments(strings: [[u8]]) -> Bool {
   every string in strings { name_of(string).size > 0 and not string.has(0) }
 }
 
+pub spec fn lacks_name(strings: [[u8]], index: Int) -> Bool {
+  strings.get(index) is some(string) and name_of(string).is_empty()
+}
+
 // The variables after the assignments have been made.
 pub spec fn with_variables(environment: [[u8]], assignments: [[u8]]) -> [[u8]] {
   environment.map(variable => updated(variable, assignments)) + added(environment, assignments)
@@ -64,6 +68,7 @@ pub fn find_matches(tables: Tables, assignments: [[u8]]) -> Matches fails Proble
   claim succeeds == are_assignments(assignments)
   claim if succeeds { result.are_right(before, assignments) }
   claim if fails { fails :zero_byte_in_string | :not_an_assignment(_) }
+  claim if fails :not_an_assignment(at) { lacks_name(assignments, at) }
 
   var by_name = index_by_name(assignments)
   var finder = NameFinder(by_name, tables.memory, tables.data_start)
@@ -97,6 +102,7 @@ fn index_by_name(assignments: [[u8]]) -> Map<[u8], Wanted> fails Problem {
   claim succeeds == are_assignments(assignments)
   claim if succeeds { is_index(result, assignments, []) }
   claim if fails { fails :zero_byte_in_string | :not_an_assignment(_) }
+  claim if fails :not_an_assignment(at) { lacks_name(assignments, at) }
 
   var by_name = Map<[u8], Wanted>()
   for index, assignment in assignments {

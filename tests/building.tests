@@ -55,8 +55,11 @@ test "32-bit words refuse what only 64-bit words can hold" {
   expect build(edit memory, too_high, Contents {}) fails :top_too_high
   expect size_of(too_high, Contents {}) fails :top_too_high
 
-  wide = Contents { system: [each(:number(9, 1 << 32), :number(1 << 32, 9))] }
-  expect build(edit memory, Stack { word: :bits32, top: 0x1000 }, wide) fails :wider_than_word(_)
+  (tag, number) = each((9, 1 << 32), (1 << 32, 9))
+  wide = Contents { system: [:number(u64(tag), u64(number))] }
+  expect build(edit memory, Stack { word: :bits32, top: 0x1000 }, wide) fails :wider_than_word(
+    u64(tag)
+  )
 
   stack = Stack { word: :bits64, top: 0x1000 }
   _ = build(edit memory, stack, wide)
@@ -76,9 +79,10 @@ test "a string with a zero byte is refused wherever it is" {
 }
 
 test "a number can't pose as an address, or as the end of the table" {
-  contents = Contents { system: [:number(each(0, 15, 24, 25, 31), 1)] }
+  tag: u64 = each(0, 15, 24, 25, 31)
+  contents = Contents { system: [:number(tag, 1)] }
   var memory = littered(100)
-  expect build(edit memory, Stack { word: :bits64, top: 0x1000 }, contents) fails :reserved_tag(_)
+  expect build(edit memory, Stack { word: :bits64, top: 0x1000 }, contents) fails :reserved_tag(tag)
 }
 
 test "contents that are both too large and invalid are refused for their size" {
