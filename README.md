@@ -57,7 +57,7 @@ These hold for both word sizes, and for any bytes in the memory. The claims are 
 - **Editing.** After an edit, the block is sound. It has the launcher or the variables that were asked for, and every other argument, variable and system value is as it was. Apart from padding, its size changes by just that of the strings and their addresses.
 - **Refusing an edit.** An edit of a sound block, with valid strings, is only refused if it doesn't fit or if it would replace or split bytes that a second address leads to. Values that share bytes elsewhere in the block don't stop it. `build` never makes values share bytes, and nor does an edit in a block where none did.
 - **A refusal changes nothing.** A build or an edit that's refused, for any reason, leaves the memory and the stack pointer as they were.
-- **Moving little.** An edit changes no byte above the highest string that it replaces or adds, and no address that leads there. It shifts separate ranges of bytes, each at most once.
+- **Moving little.** An edit changes no byte above the highest string that it replaces or adds, and no address that leads there. The function that shifts bytes runs at most once in an edit, and shifts no byte twice. That no other code shifts any isn't proved.
 - **Batches.** They have every argument once, in order, and none is empty. Each makes a block that's within the limit, and that would be over it with the next argument. `batches` succeeds just when everything can be stored, the common contents fit, and each argument fits beside them.
 - **What's blamed.** The index in `:argument_too_long` or `:not_an_assignment`, and the address in `open`'s `:bad_address`, is one that's really at fault.
 - **A quick refusal.** If the contents don't fit, `build` takes at most one step for each argument, variable and system value, however long they are. So does `batches`, if its common contents don't fit.

@@ -27,6 +27,7 @@ import ./block/image { walk }
 import ./block/layout {
   are_strings, check_storable, contents_size, is_storable, strings_size, unpadded_size,
 }
+import ./block/moving { move_all }
 import ./block/problem
 import ./block/tables { scan }
 import ./block/variables { are_assignments }
@@ -157,6 +158,7 @@ pub fn Block.insert_launcher(edit self, edit memory: [u8], launcher: [[u8]], pro
   }
 
   claim if fails { memory == old memory and identical(self, old self) }
+  claim move_all.calls.size <= 1  // It moves no byte twice.
   claim never panics
   claim terminates
 
@@ -186,6 +188,7 @@ pub fn Block.set_variables(edit self, edit memory: [u8], assignments: [[u8]]) fa
 
   claim if fails :not_an_assignment(at) { variables.lacks_name(assignments, at) }
   claim if fails { memory == old memory and identical(self, old self) }
+  claim move_all.calls.size <= 1  // It moves no byte twice.
   claim never panics
   claim terminates
 
