@@ -40,7 +40,7 @@ demo/main.stet is a longer example. Build it with `stet build demo/main.stet -o 
 
 Strings are bytes, so they needn't be UTF-8. To pass a `List<Text>`, write `texts.map(text => text.bytes)`. A call that's refused fails with a `Problem` (block/problem.stet).
 
-Edits work in place, and keep the strings back to back. A launcher moves only the tables. A value of the same length moves nothing, and one of another length shifts what's under it, once, however many variables are set.
+Edits work in place, and keep the strings back to back. A launcher moves the tables, and any values under the first argument. `build` puts none there, but Linux puts the random bytes and the platform there. A value of the same length moves nothing, and one of another length shifts what's under it, once, however many variables are set.
 
 For 50,000 arguments in 1.9 MB, bench/main.stet measured about 0.4 ms to build, 0.2 ms to batch, and 0.02 to 0.08 ms to set a variable.
 

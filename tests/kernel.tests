@@ -54,3 +54,12 @@ test "a value of the same length changes no other byte" {
   block.set_variables(edit memory, ["A=2"])
   expect memory == kernel_memory(0).replace("A=1", "A=2")
 }
+
+test "a launcher shifts the system values that lie under the arguments" {
+  original = kernel_memory(100)
+  var memory = copy original
+  var block = open(memory, stack, pointer)
+  block.insert_launcher(edit memory, ["sh"])
+  expect memory.find_bytes("i686") is some(at) and original.find_bytes("i686") == at + 3
+  expect memory.find_bytes("./dump\0one") == original.find_bytes("./dump\0one")
+}
