@@ -5,6 +5,8 @@
 - **How little is "moving little"?** The strings stay back to back and in order, since process titles and /proc/PID/cmdline rely on that. So a variable that changes length shifts the strings below it. Leaving a hole would move fewer bytes, but lose that shape and waste room.
 - **Is the program's entry point a "stored address"?** No. A system value that refers to other memory, such as AT_ENTRY, is a number here, and is never checked against the block or repaired.
 - **Should every call limit overlapping strings?** A process can point all its addresses at one long string. If a runtime passes those strings to `size_of`, or as assignments or as arguments to batch, each is read in full to look for a zero byte: seconds for a block of 2 MB. Such calls are valid and may succeed, so stopping sooner would take a new limit, or a `size_of` that doesn't check its input.
+- **May `program:` replace a first argument that AT_EXECFN also points to?** The C library's loader leaves such a block when it's run by name. The edit is refused with `:shared_bytes`. It could instead keep the old string for AT_EXECFN, which takes more room, or point AT_EXECFN at the new one.
+- **Should an edit that changes no size leave the padding alone?** Every edit that succeeds, even an empty one, zeroes the bytes between the tables and the lowest stored address. That erases anything that another builder keeps there under a tag that's a number here.
 
 ## Rules that must always hold
 1. My process finds exactly the arguments, variables and system values that I gave, where its startup code looks for them.
