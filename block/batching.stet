@@ -28,10 +28,9 @@ pub fn divide(arguments: [[u8]], word: Word, budget: Size) -> List<[[u8]]> fails
 
   var batches = List<[[u8]]>(), start = 0, used = 0
   for index, argument in arguments {
-    invariant 0 <= start <= index and (start < index or batches.is_empty())
-    invariant joined(batches) == arguments[..start]
+    // The closed batches hold the arguments before `start`, and the open one has the rest so far.
+    invariant 0 <= start <= index and joined(batches) == arguments[..start]
     invariant used == strings_size(word, arguments[start..index]) and used <= budget
-    invariant every batch in batches { batch.size > 0 and strings_size(word, batch) <= budget }
 
     // A batch is only closed by an argument that didn't fit, which then begins the next one.
     invariant every i in 1..batches.size {

@@ -45,17 +45,7 @@ pub fn unpadded_size(word: Word, contents: Contents) -> Int {
   size = plus(size, measure_strings(word, contents.arguments))
   size = plus(size, measure_strings(word, contents.environment))
 
-  spec others = size
-  for index, value in contents.system {
-    invariant 0
-      <= size
-      == min(
-        others + contents.system[..index].sum(each => value_size(each) + 2 * word.size),
-        too_large,
-      )
-
-    size = plus(size, data_size(value) + 2 * word.size)
-  }
+  for value in contents.system { size = plus(size, data_size(value) + 2 * word.size) }
 
   size
 }

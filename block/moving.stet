@@ -126,15 +126,6 @@ inline fn repair(edit slots: [u8], word: Word, run: Span) {
     prove every slot in 0..slots.size {
       slot == index
         or word_at(slots, word, word.times(slot)) == word_at(before, word, word.times(slot))
-    } by {
-      bytes.other_word(
-        word,
-        before,
-        slots,
-        word.times(index),
-        word.times(index + 1),
-        word.times(slot),
-      )
     }
   }
 }

@@ -1,8 +1,8 @@
 // Looks up the names of a block's variables. Any number of them may point into one long string, so
 // a long name mustn't be read once for each.
 
-import ./bytes { bytes_at, string_at, zero_from }
-import ./strings { StringIndex, stop_from, stretch }
+import ./bytes { string_at, zero_from }
+import ./strings { StringIndex, stretch }
 
 // The part before the first `=`. It's empty if there's none.
 pub spec fn name_of(variable: [u8]) -> [u8] {
@@ -83,6 +83,7 @@ pub inline fn NameFinder.find<V>(edit self, by_name: Map<[u8], V>, at: Int) -> I
   @find_long(by_name, at)
 }
 
+// Hashing a name reads all of it, so that's only done if its size is right, and once for an offset.
 fn NameFinder.find_long<V>(edit self, by_name: Map<[u8], V>, at: Int) -> Int? {
   proved require @can_find(by_name.keys(), at)
   proved require not (0 < name_of(string_at(@memory, at)).size <= min(@longest, stretch))
@@ -90,7 +91,6 @@ fn NameFinder.find_long<V>(edit self, by_name: Map<[u8], V>, at: Int) -> Int? {
   claim identical(self, NameFinder { ..old self, positions: @positions })
 
   name = (try @up_to_sign).string(at)
-  proof sign_ends_name(@memory, at)
   if not @long_sizes.has(name.size) { return none }
   if @positions.get(at) is some(position) { return position }
   position = by_name.position(name)
@@ -108,12 +108,4 @@ proof fn front_has_name(memory: [u8], at: Int, longest: Int) {
   claim if front.find('=') is some(size) {
     front[..size] == name or (front[..size].has(0) and name.is_empty())
   }
-}
-
-proof fn sign_ends_name(memory: [u8], at: Int) {
-  require zero_from(memory, at) < memory.size
-
-  name = name_of(string_at(memory, at))
-  found = bytes_at(memory, at, stop_from(memory, at, '='))
-  claim found == name or (found.has(0) and name.is_empty())
 }

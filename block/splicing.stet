@@ -116,11 +116,6 @@ fn list_splices(tables: Tables, change: Edit) -> List<Splice> {
   }
 
   for index, string in strings {
-    invariant splices.size == change.replacements.size + index
-      and are_listed(splices, before, change)
-    invariant real_growth(splices, tables.memory)
-      == replaced_growth(before, change.replacements) + strings[..index].sum(each => each.size + 1)
-
     splices.push(Splice { start: at, end: at, string, slot: first_new + index })
   }
 

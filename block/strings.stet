@@ -25,7 +25,7 @@ pub type StringIndex {
   claim every index, end in @ends { end == stop_from(@memory, @start + index * stretch, @stop) }
 
 // The offset of the first `stop` from `at` on, or the memory's size if there's none.
-pub spec fn stop_from(memory: [u8], at: Int, stop: u8) -> Int {
+spec fn stop_from(memory: [u8], at: Int, stop: u8) -> Int {
   opaque
 
   if 0 <= at <= memory.size { at + memory[at..].find_or_end(stop) } else { memory.size }
@@ -37,7 +37,6 @@ pub fn StringIndex.new(memory: [u8], start: Size, stop: u8) -> StringIndex {
 
   var ends = List<Size>(), end = start + memory[start..].find_or_end(stop)
   for index in 0..(memory.size - start) / stretch + 1 {
-    invariant ends.size == index
     invariant end == stop_from(memory, start + max(index - 1, 0) * stretch, stop)
 
     at = start + index * stretch

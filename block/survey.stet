@@ -109,14 +109,9 @@ fn Survey.add_strings(edit self, tables: Tables, pieces: [Piece], first: Size, e
   while slot < end {
     invariant first <= slot <= end and @covers(before, pieces, slot)
 
-    prove before.kind(slot) == :string
     piece = piece_near(pieces, tables.target(slot))
     run_start = slot
-    while slot < end and piece.start <= tables.target(slot) < piece.strings_end {
-      invariant run_start <= slot <= end
-
-      slot += 1
-    }
+    while slot < end and piece.start <= tables.target(slot) < piece.strings_end { slot += 1 }
 
     spec was = self
     if slot > run_start {

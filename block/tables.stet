@@ -282,7 +282,6 @@ pub fn Tables.contents(self) -> Contents {
 
   for index in 0..(@system_end - @environment_end) / 2 {
     invariant found.system.size == index
-    invariant every other in 0..index { entry_of(found.system[other]) == @image().entry(other) }
 
     found.system.push(@system_value(strings, @environment_end + 1 + 2 * index))
   }

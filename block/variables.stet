@@ -5,7 +5,7 @@ part proofs/variables
 import ./bytes { string_at }
 import ./image { Image }
 import ./layout { are_strings, check_string }
-import ./names { NameFinder, is_position, name_of }
+import ./names { NameFinder, name_of }
 import ./problem { Problem }
 import ./revision { Replacement, are_replacements, replaced_growth }
 import ./tables { Tables }

@@ -68,8 +68,6 @@ proof fn reads_kept(planned: Plan, memory: [u8], slot: Int) {
   keeps_kind(planned, memory, slot)
   prove has_kept_slot(planned, memory, slot)
   cells.finds_cell(before, slot)
-  piece = planned.pieces[index_near(planned.pieces, before.target(slot))]
-  prove is_moved(before.memory, memory, piece.start, piece.end, piece.shift)
   reads_cell(after, moved, cell_at(before, slot), before.target(slot) + shift)
 }
 

@@ -55,8 +55,6 @@ spec fn are_sorted(splices: [Splice]) -> Bool {
 proof fn sorting_keeps(listed: [Splice], sorted: [Splice], before: Image, change: Edit) {
   require are_drafts(listed, before, change), is_permutation(sorted, listed)
   claim are_drafts(sorted, before, change)
-
-  unfold are_wanted(listed, before, change)
 }
 
 // The string that this splice removes runs into the next splice.

@@ -53,7 +53,6 @@ proof fn lost_is_shared(
   near = index_near(pieces, before.target(slot))
   at = if before.target(slot) < pieces[near].start { near - 1 } else { near }
   splice = splices[at]
-  prove before.target(slot) < splice.end and splice.start < before.value_end(slot)
   if change.replacements.first_where(each => splice.is_for(before, change, each)) is some(other) {
     overlap_is_shared(before, slot, other.slot)
   }
