@@ -60,7 +60,7 @@ These hold for both word sizes, and for any bytes in the memory. The claims are 
 - **Moving little.** An edit changes no byte above the highest string that it replaces or adds, and no address that leads there. The function that shifts bytes runs at most once in an edit, and shifts no byte twice. That no other code shifts any isn't proved.
 - **Batches.** They have every argument once, in order, and none is empty. Each makes a block that's within the limit, and that would be over it with the next argument. `batches` succeeds just when everything can be stored, the common contents fit, and each argument fits beside them.
 - **What's blamed.** The index in `:argument_too_long` or `:not_an_assignment`, and the address in `open`'s `:bad_address`, is one that's really at fault.
-- **A quick refusal.** If the contents don't fit, `build` takes at most one step for each argument, variable and system value, however long they are. So does `batches`, if its common contents don't fit.
+- **Size comes first.** If the contents don't fit, `build` checks no string for a zero byte. Nor does `batches`, if its common contents don't fit.
 - **No panic.** Given enough heap, every call ends, and only `size_of` can panic, for contents of more than 2^62 bytes.
 
 ## What's only tested
@@ -69,4 +69,4 @@ These hold for both word sizes, and for any bytes in the memory. The claims are 
 - That a string under a change stays put if the changes above it cancel out, as with a value of the same length.
 - That every edit which would replace or split shared bytes is refused. The proofs allow one to succeed if all the other values stay as they were.
 - Which `Problem` an invalid input or a damaged block gets, and the other numbers in a `Problem`.
-- How long any other call takes. test/large.stet and test/hostile.stet use sizes at which quadratic work would take minutes.
+- How long a call takes. test/large.stet and test/hostile.stet use sizes at which quadratic work would take minutes.

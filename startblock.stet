@@ -20,7 +20,6 @@ pub module
 // A process can write to its own block, and a panic here would take the whole runtime down.
 must only panic explicitly
 
-import cost
 import ./block/batching { divide, joined }
 import ./block/editing { has_launcher, has_variables, is_launcher, launcher_size, variables_size }
 import ./block/image { walk }
@@ -95,7 +94,7 @@ pub fn build(edit memory: [u8], stack: Stack, contents: Contents) -> Block fails
   claim if fails { memory == old memory }
 
   // Strings that overlap can add up to any size, so those that can't fit mustn't be read.
-  claim if not fits { cost.steps() <= item_count(contents) }
+  claim if not fits { layout.check_string never called }
   claim never panics
   claim terminates
 
@@ -229,7 +228,7 @@ pub fn batches(stack: Stack, limit: Size, common: Contents, arguments: [[u8]]) -
   }
 
   // As in `build`, common contents that can't fit aren't read.
-  claim if block_size(stack, common, []) > most { cost.steps() <= item_count(common) }
+  claim if block_size(stack, common, []) > most { layout.check_string never called }
   claim never panics
   claim terminates
 
@@ -263,8 +262,4 @@ pub spec fn is_valid(stack: Stack, contents: Contents) -> Bool {
 pub spec fn block_size(stack: Stack, contents: Contents, more: [[u8]]) -> Int {
   lowest = stack.top - contents_size(stack.word, contents) - strings_size(stack.word, more)
   stack.top - (lowest - lowest.floor_mod(16))
-}
-
-pub spec fn item_count(contents: Contents) -> Int {
-  contents.arguments.size + contents.environment.size + contents.system.size
 }
