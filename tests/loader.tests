@@ -1,0 +1,119 @@
+// Tests on the block that the C library's loader leaves when it's run as `ld.so job -v`. It drops
+// its own name from the arguments, and points AT_EXECFN at the new first one.
+
+import startblock { Block, Contents, Shortage, Stack, Word, open }
+import ./plain
+import ./samples { littered }
+
+// The 16 random bytes, and then the strings. A word of zeros follows, which ends at 4096.
+const data = "0123456789abcdefld.so\0job\0-v\0A=1\0"
+
+// With 64-bit words, the data starts at 4055, "job" is at 4077 and "A=1" is at 4084.
+fn loaded(
+  size: Int,
+  word: Word = :bits64,
+  random: u64? = none,
+  executable: u64? = none,
+) -> (Block, List<u8>) {
+  stack = Stack { word, top: 4096 }
+  start = u64(4096 - word.size - data.size)
+  job = start + 22
+  system: List<u64> = [25, random else start, 31, executable else job, 0, 0]
+  tables = plain.encode_words(stack, [2, job, job + 4, 0, job + 7, 0] + system)
+  pointer: u64 = if word == :bits64 { 3952 } else { 4000 }
+  padding = littered(Int(start - pointer) - tables.size)
+  bytes = concat([tables, padding, data, plain.encode_words(stack, [0])])
+  memory = littered(size - bytes.size) + bytes
+  (open(memory, stack, pointer), memory)
+}
+
+fn has_tables(block: Block, memory: [u8], words: [u64]) -> Bool {
+  memory.last_items(block.size()).starts_with(plain.encode_words(block.stack, words))
+}
+
+fn contents_with(arguments: [[u8]], executable: [u8]) -> Contents {
+  var random = [u8(0); 16]
+  random.copy_from(data.bytes[..16])
+  Contents { arguments, environment: ["A=1"], system: [:random(random), :executable(executable)] }
+}
+
+test "the old first argument is kept, under the new ones, for an address that leads into it" {
+  (address, moved, name) = each((u64(4077), u64(4065), "job"), (u64(4078), u64(4066), "ob"))
+  var (block, memory) = loaded(160, executable: address)
+  block.insert_launcher(edit memory, ["sh"], program: "/srv/job")
+  expect block.pointer == 3936
+  expect has_tables(block, memory, [3, 4069, 4072, 4081, 0, 4084, 0, 25, 4043, 31, moved, 0, 0])
+  expect block.contents(memory) == contents_with(["sh", "/srv/job", "-v"], name)
+  expect memory.ends_with("ld.so\0job\0sh\0/srv/job\0-v\0A=1\0\0\0\0\0\0\0\0\0")
+}
+
+test "the string that's kept counts toward the block's size" {
+  var (block, memory) = loaded(159)
+  before = copy memory
+  shortage = Shortage { needed: 160, available: 159 }
+  expect block.insert_launcher(edit memory, ["sh"], program: "/srv/job") fails :no_room(shortage)
+  expect memory == before and block.pointer == 3952
+}
+
+test "the next program frees the first argument, which no longer shares anything" {
+  var (block, memory) = loaded(256)
+  block.insert_launcher(edit memory, ["sh"], program: "/srv/job")
+  block.insert_launcher(edit memory, ["env"], program: "/bin/sh")
+  expect block.pointer == 3920
+  expect has_tables(block, memory, [4, 4060, 4064, 4072, 4081, 0, 4084, 0, 25, 4034, 31, 4056])
+  expect block.contents(memory) == contents_with(["env", "/bin/sh", "/srv/job", "-v"], "job")
+}
+
+test "a program of the same length still leaves the old string to AT_EXECFN" {
+  var (block, memory) = loaded(256)
+  block.insert_launcher(edit memory, [], program: "run")
+  expect block.pointer == 3952
+  expect has_tables(block, memory, [2, 4077, 4081, 0, 4084, 0, 25, 4051, 31, 4073, 0, 0])
+  expect block.contents(memory) == contents_with(["run", "-v"], "job")
+}
+
+test "the old first argument is kept with 32-bit words too" {
+  var (block, memory) = loaded(256, :bits32)
+  block.insert_launcher(edit memory, ["sh"], program: "/srv/job")
+  expect block.pointer == 3984
+  expect has_tables(block, memory, [3, 4073, 4076, 4085, 0, 4088, 0, 25, 4047, 31, 4069, 0, 0])
+  expect block.contents(memory) == contents_with(["sh", "/srv/job", "-v"], "job")
+}
+
+test "a program is refused if the random bytes run across the end of the first argument" {
+  var (block, memory) = loaded(256, random: 4070)
+  before = copy memory
+  expect block.insert_launcher(edit memory, ["sh"], program: "/srv/job") fails :shared_bytes
+  expect memory == before and block.pointer == 3952
+}
+
+test "a variable that AT_EXECFN points to can't be replaced" {
+  var (block, memory) = loaded(256, executable: 4084)
+  before = copy memory
+  expect block.set_variables(edit memory, ["A=22"]) fails :shared_bytes
+  expect memory == before and block.pointer == 3952
+}
+
+// What glibc 2.36 left for `./ld.so ./job -v`, on x86-64.
+const dump = """
+  2 7ffdbcb86fe3 7ffdbcb86fe9 0 7ffdbcb86fec 0
+  21 7f74cfc2c000 33 2eb0 10 1f8bfbff 6 1000 11 64 3 7f74cfc21040 4 38 5 d 7 0 8 0 9 7f74cfc220a0
+  b 0 c 0 d 0 e 0 17 0 19 7ffdbcb86fb9 1a 2 1f 7ffdbcb86fe3 f 7ffdbcb86fc9 1b 1c 1c 20 0 0
+  0 7b3de383580eca00 07b3c5a1e2e098b4 0034365f363878ab 0 2e646c2f2e000000 626f6a2f2e006f73
+  00313d4100762d00 006f732e646c2f2e 0
+  """
+
+test "a real loader's block takes an interpreter, and AT_EXECFN still names the old path" {
+  stack = Stack { word: :bits64, top: 0x7ffd_bcb8_7000 }
+  words = dump.words().map(word => word.bytes.parse_digits_u64(16) else panic("the dump is in hex"))
+  original = littered(4096) + plain.encode_words(stack, words)
+  var memory = copy original
+  var block = open(memory, stack, 0x7ffd_bcb8_6e10)
+  before = block.contents(original)
+  expect before.arguments == ["./job", "-v"] and before.system.has(:executable("./job"))
+
+  block.insert_launcher(edit memory, ["/bin/sh", "-e"], program: "/srv/job")
+  arguments: List<[u8]> = ["/bin/sh", "-e", "/srv/job", "-v"]
+  expect block.contents(memory) == Contents { ..before, arguments }
+  expect memory.contains("./ld.so\0./job\0/bin/sh\0-e\0/srv/job\0-v\0A=1\0./ld.so\0")
+}
