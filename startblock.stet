@@ -153,7 +153,7 @@ pub fn Block.insert_launcher(edit self, edit memory: [u8], launcher: [[u8]], pro
     (fails :no_room(_) and not fits)
       or (fails :shared_bytes
         and before.shares_bytes()
-        and editing.tangles_launcher(before, launcher, program))
+        and editing.splits_value(before, launcher, program))
   }
 
   claim if fails { memory == old memory and identical(self, old self) }

@@ -28,28 +28,41 @@ pub spec fn launcher_size(before: Image, launcher: [[u8]], program: [u8]?) -> In
 
   strings_size(before.word, with_launcher(before.arguments(), launcher, program))
     - strings_size(before.word, before.arguments())
+    + kept_size(before, program)
 }
 
-// The argument that's replaced shares its bytes, or the new ones would split a value.
-pub spec fn tangles_launcher(before: Image, launcher: [[u8]], program: [u8]?) -> Bool {
-  arguments = before.arguments()
-  (program is not none and arguments.size > 0 and before.is_shared(1))
-    or (with_launcher(arguments, launcher, program).size > arguments.size
-      and before.is_inside_value(before.strings_start()))
+spec fn replaces_first(before: Image, program: [u8]?) -> Bool {
+  program is not none and before.arguments().size > 0
+}
+
+// A first argument that's replaced stays in the block, if another address leads to its bytes.
+spec fn kept_size(before: Image, program: [u8]?) -> Int {
+  if replaces_first(before, program) and before.is_shared(1) {
+    before.string(1).size + 1
+  } else {
+    0
+  }
+}
+
+// The offset where the new strings end.
+spec fn launcher_end(before: Image, program: [u8]?) -> Int {
+  if replaces_first(before, program) { before.value_end(1) } else { before.strings_start() }
+}
+
+// There are new strings, and they would cut a value in two.
+pub spec fn splits_value(before: Image, launcher: [[u8]], program: [u8]?) -> Bool {
+  (launcher.size > 0 or program is not none)
+    and before.is_inside_value(launcher_end(before, program))
 }
 
 pub spec fn has_launcher(before: Image, after: Image, launcher: [[u8]], program: [u8]?) -> Bool {
-  replaces_first = program is not none and before.arguments().size > 0
+  // A string that's kept may be the lowest, and be shared only from its middle on.
+  loose = if before.target(1) == before.data_start() { kept_size(before, program) } else { 0 }
   after.arguments() == with_launcher(before.arguments(), launcher, program)
     and after.environment() == before.environment()
     and after.system() == before.system()
-    and is_resized(before, after, launcher_size(before, launcher, program))
-    and keeps_from(
-      before,
-      after,
-      1,
-      if replaces_first { before.value_end(1) } else { before.strings_start() },
-    )
+    and is_resized(before, after, launcher_size(before, launcher, program), loose)
+    and keeps_from(before, after, 1, launcher_end(before, program))
 }
 
 // Returns the new stack pointer.
@@ -73,9 +86,7 @@ pub fn insert_launcher(
   claim if succeeds { is_valid and fits and result % 16 == 0 }
   claim if fails and is_valid {
     (fails :no_room(_) and not fits)
-      or (fails :shared_bytes
-        and before.shares_bytes()
-        and tangles_launcher(before, launcher, program))
+      or (fails :shared_bytes and before.shares_bytes() and splits_value(before, launcher, program))
   }
 
   claim if fails { memory == old memory }
@@ -121,7 +132,7 @@ pub spec fn has_variables(before: Image, after: Image, assignments: [[u8]]) -> B
   after.arguments() == before.arguments()
     and after.environment() == with_variables(before.environment(), assignments)
     and after.system() == before.system()
-    and is_resized(before, after, variables_size(before, assignments))
+    and is_resized(before, after, variables_size(before, assignments), 0)
     and every line in before.data_start()..before.memory.size + 1 {
       if are_assigned_under(before, assignments, line) {
         keeps_from(before, after, before.environment_end, line)

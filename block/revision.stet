@@ -74,7 +74,7 @@ pub spec fn replaced_growth(before: Image, list: [Replacement]) -> Int {
 }
 
 pub spec fn Edit.turns(self, before: Image, after: Image) -> Bool {
-  is_resized(before, after, @added_size(before))
+  is_resized(before, after, @added_size(before), 0)
     and @has_cells(before, after)
     and every line in 0..before.memory.size + 1 {
       if @is_under(before, line) { keeps_from(before, after, @insertion.slot, line) }
@@ -82,13 +82,15 @@ pub spec fn Edit.turns(self, before: Image, after: Image) -> Bool {
 }
 
 // The block is still sound, and has gained `more` bytes. Values that had their own bytes still do,
-// it has no new gap over its tables, and the memory under it is untouched.
-pub spec fn is_resized(before: Image, after: Image, more: Int) -> Bool {
+// it has no new gap over its tables, and the memory under it is untouched. Up to `loose` of the
+// bytes that it keeps may now lie under the lowest address, where `used_size` leaves them out.
+pub spec fn is_resized(before: Image, after: Image, more: Int, loose: Int) -> Bool {
+  padding = after.memory.size - after.start - (before.used_size() + more)
   after.is_sound()
-    and after.used_size() == before.used_size() + more
+    and 0 <= before.used_size() + more - after.used_size() <= loose
     and (before.shares_bytes() or not after.shares_bytes())
-    and (after.data_start() < after.tables_end() + 16
-      or (more == 0 and after.start == before.start))
+    and 0 <= padding
+    and (padding < 16 or (more == 0 and after.start == before.start))
     and differs_only(before.memory, after.memory, min(before.start, after.start), after.memory.size)
 }
 

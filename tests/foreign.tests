@@ -128,7 +128,7 @@ test "however tangled a block is, an edit alters only what it names" (
   for step in steps { _ = check_step(edit block, edit memory, step) }
 }
 
-test "an edit is refused just when another value shares the bytes that it replaces" {
+test "an assignment is refused just when another value shares the bytes that it replaces" {
   stack = Stack { word: each(Word.all), top: 0x1000 }
   spot = each(0..24)
 
@@ -147,6 +147,28 @@ test "an edit is refused just when another value shares the bytes that it replac
   var block = open(memory, stack, pointer)
   step = Step.set([Assignment { name: :ab, value: copy "longer".bytes }])
   expect check_step(edit block, edit memory, step) == not is_shared
+}
+
+test "whatever shares the first argument, a program is refused just when it would split a value" {
+  stack = Stack { word: each(Word.all), top: 0x1000 }
+  spot = each(0..24)
+
+  // Both first arguments end at 16. One is a whole string, and the other is the end of that string.
+  // No address leads under them, unless the spot does.
+  first: Spot = each(4, 11)
+  apart = Tangle { arguments: [first], environment: [32], executable: 40, random: 40, gap: 0 }
+  (tangle, would_split) = each(
+    (Tangle { ..apart, arguments: [first, spot] }, false),
+    (Tangle { ..apart, environment: [spot] }, false),
+    (Tangle { ..apart, executable: spot }, false),
+    (Tangle { ..apart, random: spot }, 0 < spot < 16),
+  )
+
+  (bytes, pointer) = tangle.laid_out(stack)
+  var memory = bytes
+  var block = open(memory, stack, pointer)
+  step = Step.run_script(each([], [copy "sh".bytes]), copy "/srv/job".bytes)
+  expect check_step(edit block, edit memory, step) == not would_split
 }
 
 test "a process that scribbles on its block can't make an edit go wrong" {

@@ -56,7 +56,16 @@ pub fn Parsed.with_launcher(self, launcher: [[u8]], program: [u8]?) -> Outcome {
   at = @strings.first()?.start else @data_start
   path = program else return @edited([], 1, at, launcher)
   if @words[0] == 0 { return @edited([], 1, at, launcher + [path]) }
-  @edited([(@strings[0], path)], 1, at, launcher)
+  first = @strings[0]
+  if @is_shared(first) {
+    return @edited([], 1, first.end, launcher + [path], dropped: 1)
+  }
+
+  @edited([(first, path)], 1, at, launcher)
+}
+
+fn Parsed.is_shared(self, value: Value) -> Bool {
+  @values.any(other => other != value and other.start < value.end and value.start < other.end)
 }
 
 // `environment` is all the variables after the edit.
@@ -73,16 +82,18 @@ pub fn Parsed.with_environment(self, environment: [[u8]], assignments: [List<u8>
   @edited(replaced, @strings.size + 2, at, environment[variables.size..])
 }
 
-// Replaces some values, and adds strings at the offset `at`, with their addresses at `slot`.
-fn Parsed.edited(self, replaced: [(Value, [u8])], slot: Int, at: Int, added: [[u8]]) -> Outcome {
-  for value in @values {
-    if not added.is_empty() and value.start < at < value.end { return :shared_bytes }
-    for (other, _) in replaced {
-      if other != value and other.start < value.end and value.start < other.end {
-        return :shared_bytes
-      }
-    }
-  }
+// Replaces some values, and adds strings at the offset `at`. Their addresses go at `slot`, in place
+// of `dropped` old ones.
+fn Parsed.edited(
+  self,
+  replaced: [(Value, [u8])],
+  slot: Int,
+  at: Int,
+  added: [[u8]],
+  dropped: Int = 0,
+) -> Outcome {
+  splits = not added.is_empty() and @values.any(value => value.start < at < value.end)
+  if splits or replaced.any(each => @is_shared(each.0)) { return :shared_bytes }
 
   var data = List<u8>(), places = Map<Int, Int>(), added_places = List<Int>()
   for offset in @data_start..=@bytes.size {
@@ -104,8 +115,8 @@ fn Parsed.edited(self, replaced: [(Value, [u8])], slot: Int, at: Int, added: [[u
   base = @stack.top - u64(data.size)
   var words = copy @words
   for value in @values { words[value.slot] = base + u64(places[value.start]) }
-  words = words[..slot] + added_places.map(place => base + u64(place)) + words[slot..]
-  if slot == 1 { words[0] += u64(added.size) }
+  words = words[..slot] + added_places.map(place => base + u64(place)) + words[slot + dropped..]
+  if slot == 1 { words[0] += u64(added.size - dropped) }
   tables = encode_words(@stack, words)
 
   // A wide gap over the tables stays if no size changes.
