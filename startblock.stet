@@ -136,7 +136,8 @@ pub fn Block.contents(self, memory: [u8]) -> Contents fails Problem {
 }
 
 // Puts a launcher's arguments before the others, which stay where they are. If `program` is given,
-// it replaces the old first argument, as a script's path does when its interpreter is started.
+// it replaces the old first argument, as a script's path does when its interpreter is started. The
+// old string is freed, unless another address leads to it, and then it stays under the new ones.
 pub fn Block.insert_launcher(edit self, edit memory: [u8], launcher: [[u8]], program: [u8]? = none)
     fails Problem {
   spec before = (old self).image(old memory)
@@ -148,7 +149,10 @@ pub fn Block.insert_launcher(edit self, edit memory: [u8], launcher: [[u8]], pro
     @stack == old @stack and has_launcher(before, @image(memory), launcher, program)
   }
 
-  claim if succeeds { can_edit and fits }
+  claim if succeeds {
+    can_edit and fits and not editing.splits_value(before, launcher, program)
+  }
+
   claim if fails and can_edit {
     (fails :no_room(_) and not fits)
       or (fails :shared_bytes

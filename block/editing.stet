@@ -84,6 +84,7 @@ pub fn insert_launcher(
   }
 
   claim if succeeds { is_valid and fits and result % 16 == 0 }
+  claim if succeeds { not splits_value(before, launcher, program) }
   claim if fails and is_valid {
     (fails :no_room(_) and not fits)
       or (fails :shared_bytes and before.shares_bytes() and splits_value(before, launcher, program))
@@ -95,20 +96,27 @@ pub fn insert_launcher(
   var strings = copy launcher, replacements = List<Replacement>()
   if program is some(string) {
     check_string(string)
-    if tables.arguments_end == 1 {
-      strings.push(string)
-    } else {
-      replacements.push(Replacement { slot: 1, string })
-    }
+    strings.push(string)
+    if tables.arguments_end > 1 { replacements.push(Replacement { slot: 1, string }) }
   }
 
-  insertion = Insertion { slot: 1, at: tables.strings_start(), strings }
+  added = strings[..strings.size - replacements.size]
+  insertion = Insertion { slot: 1, at: tables.strings_start(), strings: added }
   change = Edit { insertion, replacements }
   proof asks_for_launcher(change, tables.image(), launcher, program)
-  planned = plan(stack, tables, change)
+  planned = plan(stack, tables, change) catch :shared_bytes {
+    if replacements.is_empty() { fail :shared_bytes }
+
+    // Another address needs the old first argument, so it stays, and the new strings go above it.
+    above = Insertion { slot: 1, at: tables.value_end(1), strings, reuses_slot: true }
+    keeping = Edit { insertion: above, replacements: [] }
+    proof asks_for_launcher(keeping, tables.image(), launcher, program)
+    plan(stack, tables, keeping)
+  }
+
   carry_out(edit memory, planned)
   proof is_walked(planned.after(memory), stack)
-  proof gets_launcher(change, planned.before, planned.after(memory), launcher, program)
+  proof gets_launcher(planned.change, planned.before, planned.after(memory), launcher, program)
   planned.base + u64(planned.start)
 }
 

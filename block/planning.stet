@@ -42,6 +42,7 @@ pub fn plan(stack: Stack, tables: Tables, change: Edit) -> Plan fails Problem {
     result.before == before and result.change == change and result.is_right() and fits
   }
 
+  claim if succeeds { not change.is_tangled(before) }
   claim if fails {
     (fails :shared_bytes and change.is_tangled(before))
       or (fails :no_room(_) and not fits)
@@ -53,8 +54,9 @@ pub fn plan(stack: Stack, tables: Tables, change: Edit) -> Plan fails Problem {
   proof placing.placed_are_spaced(pieces, splices, before)
   proof survey.cuts_what_is_asked(pieces, splices, before, change)
   repairs = find_repairs(tables, pieces, change)
+  proof survey.is_untangled(pieces, splices, before, change)
 
-  new_slots = change.insertion.strings.size
+  new_slots = change.insertion.new_slots()
   added = new_slots * stack.word.size
   old_end = tables.offset(tables.system_end + 2)
   tables_size = old_end - tables.start + added
@@ -135,7 +137,7 @@ pub spec fn Plan.has_offsets(self) -> Bool {
       == @before.data_start() - growth
       == @before.data_start() - growth_from(@splices, 0)
     and after.is_aligned()
-    and if growth == 0 and @change.insertion.strings.is_empty() {
+    and if growth == 0 and @change.insertion.new_slots() == 0 {
       @start == @old_start
     } else {
       @data_start < @tables_end + 16
@@ -144,7 +146,7 @@ pub spec fn Plan.has_offsets(self) -> Bool {
 
 pub spec fn Plan.has_moves(self) -> Bool {
   split = @before.offset(@change.insertion.slot)
-  added = @word.times(@change.insertion.strings.size)
+  added = @word.times(@change.insertion.new_slots())
   @moves.size == @pieces.size + 2
     and is_span(@moves[0], @old_start, split, @start - @old_start)
     and is_span(@moves[1], split, @old_end, @start - @old_start + added)

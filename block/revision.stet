@@ -8,8 +8,15 @@ import ./image { Image }
 pub data Edit { insertion: Insertion, replacements: [Replacement] }
 
 // New strings. Their slots go just under `slot`, and their bytes just under the offset `at`.
-pub data Insertion { slot: Size, at: Size, strings: [[u8]] }
+// With `reuses_slot`, the last one takes over `slot` itself, whose old string stays in the data.
+pub data Insertion { slot: Size, at: Size, strings: [[u8]], reuses_slot: Bool = false }
+
+// A string that takes the place of an old one, whose bytes are freed.
 pub data Replacement { slot: Size, string: [u8] }
+
+pub fn Insertion.new_slots(self) -> Int {
+  @strings.size - if @reuses_slot { 1 } else { 0 }
+}
 
 pub spec fn Edit.suits(self, before: Image) -> Bool {
   before.is_sound()
@@ -17,6 +24,13 @@ pub spec fn Edit.suits(self, before: Image) -> Bool {
     and is_boundary(before, @insertion.at)
     and (@insertion.at == before.data_start() or before.environment_end > 2)
     and are_replacements(before, @replacements)
+    and if @insertion.reuses_slot {
+      @insertion.slot == 1
+        and before.arguments_end > 1
+        and @insertion.at == before.value_end(1)
+        and not @insertion.strings.is_empty()
+        and @replacements.is_empty()
+    }
 }
 
 // The offset is in the data, and can only be in the middle of a value if two of them share bytes.
@@ -51,12 +65,17 @@ pub spec fn Edit.replaces(self, slot: Int) -> Bool {
   any each in @replacements { each.slot == slot }
 }
 
+// The slot gets a new string, whether or not its old one is freed.
+pub spec fn Edit.overwrites(self, slot: Int) -> Bool {
+  @replaces(slot) or (@insertion.reuses_slot and slot == @insertion.slot)
+}
+
 pub spec fn Edit.new_slot(self, slot: Int) -> Int {
-  if slot < @insertion.slot { slot } else { slot + @insertion.strings.size }
+  if slot < @insertion.slot { slot } else { slot + @insertion.new_slots() }
 }
 
 pub spec fn Edit.old_slot(self, slot: Int) -> Int {
-  if slot < @insertion.slot { slot } else { slot - @insertion.strings.size }
+  if slot < @insertion.slot { slot } else { slot - @insertion.new_slots() }
 }
 
 // How many bytes the data gains.
@@ -66,15 +85,21 @@ pub spec fn Edit.growth(self, before: Image) -> Int {
 
 // How many bytes the data and the tables gain.
 pub spec fn Edit.added_size(self, before: Image) -> Int {
-  @growth(before) + before.word.times(@insertion.strings.size)
+  @growth(before) + before.word.times(@insertion.new_slots())
 }
 
 pub spec fn replaced_growth(before: Image, list: [Replacement]) -> Int {
   list.sum(each => each.string.size - before.string(each.slot).size)
 }
 
+// The most bytes that can be left under the lowest address, when a slot lets go of its string.
+pub spec fn Edit.loose_size(self, before: Image) -> Int {
+  is_lowest = before.target(@insertion.slot) == before.data_start()
+  if @insertion.reuses_slot and is_lowest { @insertion.at - before.data_start() } else { 0 }
+}
+
 pub spec fn Edit.turns(self, before: Image, after: Image) -> Bool {
-  is_resized(before, after, @added_size(before), 0)
+  is_resized(before, after, @added_size(before), @loose_size(before))
     and @has_cells(before, after)
     and every line in 0..before.memory.size + 1 {
       if @is_under(before, line) { keeps_from(before, after, @insertion.slot, line) }
@@ -104,7 +129,7 @@ pub spec fn Edit.has_cells(self, before: Image, after: Image) -> Bool {
     })
     and (every each in @replacements { after.string(@new_slot(each.slot)) == each.string })
     and every slot in 1..before.system_end {
-      @replaces(slot) or cell_at(after, @new_slot(slot)) == cell_at(before, slot)
+      @overwrites(slot) or cell_at(after, @new_slot(slot)) == cell_at(before, slot)
     }
 }
 

@@ -103,7 +103,7 @@ fn list_splices(tables: Tables, change: Edit) -> List<Splice> {
   proved require change.suits(before)
   claim are_drafts(result, before, change)
 
-  Insertion { slot: first_new, at, strings } = change.insertion
+  Insertion { slot: first_new, at, strings, .. } = change.insertion
   var splices = List<Splice>()
   for index, Replacement { slot, string } in change.replacements {
     invariant splices.size == index and are_listed(splices, before, change)
@@ -111,7 +111,7 @@ fn list_splices(tables: Tables, change: Edit) -> List<Splice> {
       == replaced_growth(before, change.replacements[..index])
 
     start = tables.target(slot)
-    new_slot = if slot < first_new { slot } else { slot + strings.size }
+    new_slot = if slot < first_new { slot } else { slot + change.insertion.new_slots() }
     splices.push(Splice { start, end: start + 1, string, slot: new_slot })
   }
 

@@ -245,6 +245,14 @@ pub inline fn Tables.target(self, index: Int) -> Int {
   Int(@get(index) - @base)
 }
 
+// Returns the offset after the string that a slot points to.
+pub fn Tables.value_end(self, index: Int) -> Int {
+  proved require @image().kind(index) == :string
+  claim result == @image().value_end(index)
+
+  string_end(@memory, @target(index)) + 1
+}
+
 // Returns the offset of the first argument or variable, or where one would go.
 pub fn Tables.strings_start(self) -> Int {
   claim result == @image().strings_start()
@@ -259,8 +267,7 @@ pub fn Tables.strings_end(self) -> Int {
 
   has_variables = @environment_end > @arguments_end + 1
   last = if has_variables { @environment_end - 1 } else { @arguments_end - 1 }
-  if last == 0 { return @data_start }
-  string_end(@memory, @target(last)) + 1
+  if last == 0 { @data_start } else { @value_end(last) }
 }
 
 pub fn Tables.contents(self) -> Contents {

@@ -2,7 +2,7 @@
 
 part of applying
 
-// What an old slot should hold after the edit, unless it's replaced.
+// What an old slot should hold after the edit, unless it's overwritten.
 spec fn repaired_word(planned: Plan, slot: Int) -> Int {
   planned.before.get(slot) + shift_of(planned.before, planned.pieces, slot)
 }
@@ -76,7 +76,7 @@ spec fn has_kept(planned: Plan, memory: [u8]) -> Bool {
 }
 
 spec fn has_kept_slot(planned: Plan, memory: [u8], slot: Int) -> Bool {
-  planned.change.replaces(slot)
+  planned.change.overwrites(slot)
     or planned.after(memory).get(planned.change.new_slot(slot)) == repaired_word(planned, slot)
 }
 
@@ -107,7 +107,7 @@ spec fn is_free(planned: Plan, start: Int, end: Int) -> Bool {
     })
     and every slot in 1..planned.before.system_end + 2 {
       at = planned.start + planned.word.times(planned.change.new_slot(slot))
-      planned.change.replaces(slot) or at + planned.word.size <= start or end <= at
+      planned.change.overwrites(slot) or at + planned.word.size <= start or end <= at
     }
 }
 
@@ -144,7 +144,7 @@ proof fn splice_has_slot(planned: Plan, index: Int) {
     and splice.slot != after.arguments_end
     and not splice.string.has(0)
   claim every slot in 1..planned.before.system_end + 2 {
-    planned.change.replaces(slot) or planned.change.new_slot(slot) != splice.slot
+    planned.change.overwrites(slot) or planned.change.new_slot(slot) != splice.slot
   }
 
   unfold are_wanted(planned.splices, planned.before, planned.change)

@@ -1,32 +1,47 @@
 part of editing
 
 spec fn is_launcher_edit(change: Edit, before: Image, launcher: [[u8]], program: [u8]?) -> Bool {
+  insertion = change.insertion
   before.is_sound()
     and not (program is some(string) and string.has(0))
-    and change.insertion.slot == 1
-    and change.insertion.at == before.strings_start()
-    and if program is some(path) and before.arguments_end > 1 {
-      change.insertion.strings == launcher
+    and insertion.slot == 1
+    and if insertion.reuses_slot {
+      kept_size(before, program) > 0
+        and insertion.at == before.value_end(1)
+        and insertion.strings == with_launcher([], launcher, program)
+        and change.replacements.is_empty()
+    } else if program is some(path) and before.arguments_end > 1 {
+      insertion.at == before.strings_start()
+        and insertion.strings == launcher
         and change.replacements.size == 1
         and change.replacements[0].slot == 1
         and change.replacements[0].string == path
     } else {
-      change.insertion.strings == with_launcher([], launcher, program)
+      insertion.at == before.strings_start()
+        and insertion.strings == with_launcher([], launcher, program)
         and change.replacements.is_empty()
     }
 }
 
+// An edit that would free a shared first argument is tangled, and smaller than one that keeps it.
 proof fn asks_for_launcher(change: Edit, before: Image, launcher: [[u8]], program: [u8]?) {
   require is_launcher_edit(change, before, launcher, program)
+
+  wrongly_freed = if change.insertion.reuses_slot { 0 } else { kept_size(before, program) }
   claim change.suits(before)
-  claim change.added_size(before) == launcher_size(before, launcher, program) by {
+  claim change.is_tangled(before) == (wrongly_freed > 0 or splits_value(before, launcher, program))
+  claim change.added_size(before) + wrongly_freed == launcher_size(before, launcher, program) by {
     (word, arguments, strings) = (before.word, before.arguments(), change.insertion.strings)
     counts_addresses(word, strings)
     if program is some(path) and before.arguments_end > 1 {
       prove strings_size(word, arguments)
         == before.string(1).size + 1 + word.size + strings_size(word, arguments[1..])
-      prove revision.replaced_growth(before, change.replacements)
-        == path.size - before.string(1).size
+      if change.insertion.reuses_slot {
+        prove with_launcher(arguments, launcher, program) == strings + arguments[1..]
+      } else {
+        prove revision.replaced_growth(before, change.replacements)
+          == path.size - before.string(1).size
+      }
     } else {
       prove with_launcher(arguments, launcher, program) == strings + arguments
     }
@@ -46,26 +61,28 @@ proof fn gets_launcher(
 ) {
   require is_launcher_edit(change, before, launcher, program),
     change.suits(before),
+    not change.is_tangled(before),
     change.turns(before, after)
   claim has_launcher(before, after, launcher, program)
 
   asks_for_launcher(change, before, launcher, program)
   keeps_system(change, before, after)
-  count = change.insertion.strings.size
-  first_kept = 1 + change.replacements.size
+  count = change.insertion.new_slots()
+  first_kept = if replaces_first(before, program) { 2 } else { 1 }
   keeps_strings(change, before, after, before.arguments_end + 1, before.environment_end)
   keeps_strings(change, before, after, first_kept, before.arguments_end)
   prove after.strings(1, first_kept + count) == with_launcher([], launcher, program)
   prove after.arguments()
     == after.strings(1, first_kept + count) + after.strings(first_kept + count, after.arguments_end)
 
-  line = if first_kept == 2 { before.value_end(1) } else { before.strings_start() }
+  line = launcher_end(before, program)
   prove change.is_under(before, line) and 0 <= line <= before.memory.size
 }
 
 spec fn is_variables_edit(change: Edit, before: Image, assignments: [[u8]]) -> Bool {
   before.is_sound()
     and change.insertion.slot == before.environment_end
+    and not change.insertion.reuses_slot
     and change.insertion.at == before.strings_end()
     and change.insertion.strings == variables.added(before.environment(), assignments)
     and are_strings(change.insertion.strings)
@@ -122,7 +139,7 @@ proof fn keeps_strings(change: Edit, before: Image, after: Image, first: Int, en
   require before.has_ends(),
     change.has_cells(before, after),
     change.insertion.slot <= first or end <= change.insertion.slot
-  require every slot in first..end { before.kind(slot) == :string and not change.replaces(slot) }
+  require every slot in first..end { before.kind(slot) == :string and not change.overwrites(slot) }
 
   shift = change.new_slot(first) - first
   claim after.strings(first + shift, end + shift) == before.strings(first, end)

@@ -14,7 +14,7 @@ proof fn has_origin(planned: Plan, slot: Int) {
 
   change = planned.change
   claim change.new_slot(change.old_slot(slot)) == slot
-    and not change.replaces(change.old_slot(slot))
+    and not change.overwrites(change.old_slot(slot))
 }
 
 proof fn reads_splice(planned: Plan, memory: [u8], index: Int) {
@@ -54,7 +54,7 @@ proof fn keeps_kind(planned: Plan, memory: [u8], slot: Int) {
 proof fn reads_kept(planned: Plan, memory: [u8], slot: Int) {
   require is_finished(planned, memory),
     planned.before.is_address(slot),
-    not planned.change.replaces(slot)
+    not planned.change.overwrites(slot)
 
   before = planned.before
   after = planned.after(memory)
@@ -163,21 +163,31 @@ proof fn stays_unshared(planned: Plan, memory: [u8]) {
   }
 }
 
-// The lowest value is the first splice's, unless there was one under that.
+// The lowest value is the first splice's, unless there was one under that. If that one's slot is
+// reused, its string still lies at the bottom, directly under the first splice.
 proof fn finds_data_start(planned: Plan, memory: [u8]) {
   require is_finished(planned, memory)
-  claim planned.after(memory).data_start() == planned.data_start
 
   before = planned.before
   after = planned.after(memory)
+  loose = planned.change.loose_size(before)
+  claim planned.data_start <= after.data_start() <= planned.data_start + loose
+
   stays_sound(planned, memory)
   pieces_land_inside(planned)
-  if planned.splices.size > 0 and planned.pieces[0].end == before.data_start() {
+  if loose > 0 {
+    unfold are_wanted(planned.splices, before, planned.change)
+    prove has_slot(planned.splices, planned.change.insertion.slot + 0)
+    prove planned.pieces[0].end == before.data_start() + loose
+  }
+
+  if planned.splices.size > 0 and planned.pieces[0].end == before.data_start() + loose {
     reads_splice(planned, memory, 0)
+    if after.lowest_slot() is some(slot) { lands(planned, memory, slot) }
   } else {
     if before.lowest_slot() is some(slot) {
       prove index_near(planned.pieces, before.target(slot)) == 0
-      prove not planned.change.replaces(slot)
+      prove not planned.change.overwrites(slot)
 
       reads_kept(planned, memory, slot)
       kept_in_piece(planned, slot)
@@ -211,7 +221,7 @@ proof fn has_strings(planned: Plan, memory: [u8]) {
 
   (before, after, change) = (planned.before, planned.after(memory), planned.change)
   prove every slot in 1..before.system_end {
-    change.replaces(slot) or cell_at(after, change.new_slot(slot)) == cell_at(before, slot)
+    change.overwrites(slot) or cell_at(after, change.new_slot(slot)) == cell_at(before, slot)
   } by {
     keeps_kind(planned, memory, slot)
     if before.is_address(slot) { reads_kept(planned, memory, slot) }

@@ -58,6 +58,53 @@ proof fn lost_is_shared(
   }
 }
 
+// If only the replaced slots are lost, the splices cut no other value.
+pub proof fn is_untangled(pieces: [Piece], splices: [Splice], before: Image, change: Edit) {
+  require are_cuts(pieces, splices, before, change)
+  require every slot in 0..before.system_end {
+    is_lost(before, pieces, slot) == change.replaces(slot)
+  }
+
+  claim not change.is_tangled(before)
+
+  unfold are_wanted(splices, before, change)
+  prove every index in 0..splices.size {
+    every slot in 0..before.system_end { is_clear_of(before, change, slot, splices[index]) }
+  } by {
+    stays_clear(pieces, splices, before, change, slot, index)
+  }
+
+  prove every each in change.replacements { not before.is_shared(each.slot) }
+  if not change.insertion.strings.is_empty() {
+    prove splicing.has_slot(splices, change.insertion.slot + 0)
+    prove not before.is_inside_value(change.insertion.at)
+  }
+}
+
+// The slot's value lies on one side of the splice, unless the splice is what replaces it.
+spec fn is_clear_of(before: Image, change: Edit, slot: Int, splice: Splice) -> Bool {
+  not before.is_address(slot)
+    or before.value_end(slot) <= splice.start
+    or splice.end <= before.target(slot)
+    or (change.replaces(slot) and splice.slot == change.new_slot(slot))
+}
+
+proof fn stays_clear(
+  pieces: [Piece],
+  splices: [Splice],
+  before: Image,
+  change: Edit,
+  slot: Int,
+  index: Int,
+) {
+  require are_cuts(pieces, splices, before, change), 0 <= index < splices.size
+  require is_lost(before, pieces, slot) == change.replaces(slot)
+  claim is_clear_of(before, change, slot, splices[index])
+
+  unfold are_wanted(splices, before, change)
+  unfold is_kept(before, pieces, slot)
+}
+
 spec fn lost_under(before: Image, pieces: [Piece], end: Int) -> Int {
   claim 0 <= result <= max(end, 0)
 
