@@ -49,6 +49,14 @@ fn read_one_long_string(stride: Int) {
   if sizes != List.filled_by(count, index => long_size / 2 - stride * index) {
     panic("an argument has the wrong size")
   }
+
+  // Every other argument shares bytes with the one that this replaces.
+  block.insert_launcher(edit memory, ["sh"], program: "job")
+  arguments = block.contents(memory).arguments
+  if arguments[..2] != ["sh", "job"]
+      or arguments[2..].map(argument => argument.size) != sizes[1..] {
+    panic("the program changed another argument")
+  }
 }
 
 fn set_many_copies() {
@@ -130,7 +138,7 @@ fn rebuild() {
 }
 
 // Each place where a list of strings can be too large.
-type Route = arguments | environment | system | common | batched | launcher
+type Route = arguments | environment | system | common | batched | launcher | shared_first
 
 fn pass_too_much(route: Route) {
   long = "x".repeat(long_size)
@@ -148,6 +156,12 @@ fn pass_too_much(route: Route) {
       :common => _ = batches(stack, memory.size, Contents { environment: strings }, ["a"])
       :batched => _ = batches(stack, long_size, Contents {}, strings)
       :launcher => block.insert_launcher(edit memory, strings)
+      :shared_first => {
+        block.insert_launcher(edit memory, ["a", "b"])
+        tables = memory.size - block.size()
+        memory.store_le32(tables + 8, memory.load_le32(tables + 4))
+        block.insert_launcher(edit memory, strings, program: "job")
+      }
     }
   } catch problem {
     if route == :batched and problem == :argument_too_long(0) { return }
