@@ -1,11 +1,7 @@
 # Notes
 
 ## Open questions
-- **Whose startup code?** SPEC.md names no system. The block is the System V one as Linux has it: little-endian words of 4 or 8 bytes, a stack pointer that's a multiple of 16, and Linux's tags.
-- **How little is "moving little"?** The strings stay back to back and in order, since process titles and /proc/PID/cmdline rely on that. So a variable that changes length shifts the strings below it. Leaving a hole would move fewer bytes, but lose that shape and waste room.
-- **Is the program's entry point a "stored address"?** No. A system value that refers to other memory, such as AT_ENTRY, is a number here, and is never checked against the block or repaired.
-- **Should every call limit overlapping strings?** A process can point all its addresses at one long string. If a runtime passes those strings to `size_of`, or as assignments or as arguments to batch, each is read in full to look for a zero byte: seconds for a block of 2 MB. Such calls are valid and may succeed, so stopping sooner would take a new limit, or a `size_of` that doesn't check its input.
-- **Should an edit that changes no size leave the padding alone?** Every edit that succeeds, even an empty one, zeroes the bytes between the tables and the lowest stored address. That erases anything that another builder keeps there under a tag that's a number here.
+None.
 
 ## Rules that must always hold
 1. My process finds exactly the arguments, variables and system values that I gave, where its startup code looks for them.
@@ -15,20 +11,22 @@
 5. Every batch fits, and each is as full as the limit allows.
 6. An edit that cannot fit changes nothing, and one that can fit isn't refused for lack of room.
 7. An edit moves nothing that's above the strings it changes, and moves no byte twice.
-8. Nothing that a process writes to its block can make a call panic, or take time that's quadratic in the block's size. The one exception is in the open question on overlapping strings.
+8. Nothing that a process writes to its block can make a call panic, or take time that's quadratic in the block's size, beyond reading the strings that the caller passes in. Contents or a launcher that can't fit is refused unread.
 9. After `program:`, every other argument, variable and system value reads as it did, whatever bytes it shared with the first argument.
 10. `program:` is refused for shared bytes only if its strings would split a value.
 
 ## Other rules
+- The block is Linux's: little-endian words of 4 or 8 bytes, a stack pointer that's a multiple of 16, and Linux's tags.
+- An edit leaves no hole among the strings, so one that changes length shifts those below it.
 - A block never goes below address 0, however large the memory or the limit. With 32-bit words, the top is at most 2^32.
 - A block has just the system values that were given, in their order. It may have no arguments, and `build` accepts an environment string that has no `=`.
-- Tags 15, 24, 25 and 31 hold addresses in the block, and tag 0 ends the table, so `:number` refuses them. It also refuses a tag or a value that's wider than a word. Every other tag is a number.
+- Tags 15, 24, 25 and 31 hold addresses in the block, and tag 0 ends the table, so `:number` refuses them. It also refuses a tag or a value that's wider than a word. Every other tag is a number, even one such as AT_ENTRY that refers to other memory, and is never checked against the block or repaired.
 - A string can't have a zero byte. An assignment needs a name and an `=`.
 - Contents or a launcher that's both too large and invalid is refused with `:no_room`. But a zero byte in `program:` is reported before a lack of room.
 - Setting a variable replaces every copy of that name, in its place. New names go last, in the order that they were first given. If a call assigns a name twice, the last value counts.
 - Editing a block that this package built gives the same bytes as building the new contents. Bytes that an edit frees are set to zero.
 - If there are no arguments, `program:` is added after the launcher's.
 - A first argument that `program:` keeps is kept whole, even if only its end is shared. If that leaves its front under the lowest stored address, those bytes are padding to later edits.
-- In another builder's block, the strings may be in any order. Gaps among the data are kept, and count toward the block's size. The bytes between the tables and the lowest stored address are padding, which an edit may clear or use.
+- In another builder's block, the strings may be in any order. Gaps among the data are kept, and count toward the block's size. The bytes between the tables and the lowest stored address are padding, which any edit that succeeds may clear or use.
 - An edit is refused with `:shared_bytes` if its new strings would split a value, or if it would replace a variable whose bytes a second address also leads to.
 - An empty list makes no batches. If the common contents don't fit, or one argument doesn't fit beside them, the whole call is refused.

@@ -42,6 +42,8 @@ Strings are bytes, so they needn't be UTF-8. To pass a `List<Text>`, write `text
 
 Edits work in place, and keep the strings back to back. A launcher moves the tables, and any values under the first argument. `build` puts none there, but Linux puts the random bytes and the platform there. A value of the same length moves nothing, and one of another length shifts what's under it, once, however many variables are set.
 
+**An edit may erase what's just above the tables.** The bytes between them and the lowest stored address are padding, and any edit that succeeds may clear them, even an empty one. Only the arguments, the variables and tags 15, 24, 25 and 31 count as stored addresses, so don't keep data there under another tag.
+
 `program:` frees the old first argument, unless another address leads to any of its bytes or to its closing zero. The C library's loader leaves such a block when it's run by name, with AT_EXECFN at the first argument. The old string is then kept, and counts toward the block's size. The new strings end where it ended, and it lies directly under them, outside a process title.
 
 For 50,000 arguments in 1.9 MB, bench/main.stet measured about 0.4 ms to build, 0.2 ms to batch, and 0.02 to 0.08 ms to set a variable.

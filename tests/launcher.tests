@@ -1,4 +1,4 @@
-import startblock { Stack, Word, build, size_of }
+import startblock { Contents, Stack, Word, build, size_of }
 import ./plain
 import ./samples { AnyContents, AnyStack, AnyString, borrowed, littered, typical }
 
@@ -37,4 +37,14 @@ test "a launcher that's refused changes nothing" {
   expect block.insert_launcher(edit memory, ["\0"]) fails :zero_byte_in_string
   expect block.insert_launcher(edit memory, [], program: "\0") fails :zero_byte_in_string
   expect (memory, block.pointer) == before
+}
+
+test "a zero byte in the program is reported before a lack of room, and one in the launcher after" {
+  stack = Stack { word: each(Word.all), top: 0x1000 }
+  contents = each(typical(), Contents {})
+  var memory = littered(size_of(stack, contents))
+  var block = build(edit memory, stack, contents)
+  long = "x".repeat(40) + "\0"
+  expect block.insert_launcher(edit memory, [], program: long.bytes) fails :zero_byte_in_string
+  expect block.insert_launcher(edit memory, [long], program: "job") fails :no_room(_)
 }
