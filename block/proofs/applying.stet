@@ -88,15 +88,6 @@ proof fn moves_what_is_kept(planned: Plan, repaired: [u8], memory: [u8]) {
 
   require differs_only(repaired, memory, planned.start, memory.size)
   claim has_kept(planned, memory)
-
-  before = planned.before
-  prove every index, piece in planned.pieces {
-    is_moved(before.memory, memory, piece.start, piece.end, piece.shift)
-  } by {
-    move = planned.moves[index + 2]
-    prove is_moved(repaired, memory, move.start, move.end, move.shift)
-      and planned.old_end <= piece.start
-  }
 }
 
 // Nothing that the edit keeps lands from `start` to `end`.

@@ -177,7 +177,7 @@ proof fn finds_data_start(planned: Plan, memory: [u8]) {
   pieces_land_inside(planned)
   if loose > 0 {
     unfold are_wanted(planned.splices, before, planned.change)
-    prove has_slot(planned.splices, planned.change.insertion.slot + 0)
+    prove has_slot(planned.splices, planned.change.insertion.slot)
     prove planned.pieces[0].end == before.data_start() + loose
   }
 

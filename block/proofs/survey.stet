@@ -74,10 +74,8 @@ pub proof fn is_untangled(pieces: [Piece], splices: [Splice], before: Image, cha
     stays_clear(pieces, splices, before, change, slot, index)
   }
 
-  prove every each in change.replacements { not before.is_shared(each.slot) }
   if not change.insertion.strings.is_empty() {
-    prove splicing.has_slot(splices, change.insertion.slot + 0)
-    prove not before.is_inside_value(change.insertion.at)
+    prove splicing.has_slot(splices, change.insertion.slot)
   }
 }
 
@@ -100,9 +98,6 @@ proof fn stays_clear(
   require are_cuts(pieces, splices, before, change), 0 <= index < splices.size
   require is_lost(before, pieces, slot) == change.replaces(slot)
   claim is_clear_of(before, change, slot, splices[index])
-
-  unfold are_wanted(splices, before, change)
-  unfold is_kept(before, pieces, slot)
 }
 
 spec fn lost_under(before: Image, pieces: [Piece], end: Int) -> Int {
