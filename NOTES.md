@@ -14,6 +14,9 @@ None.
 8. Nothing that a process writes to its block can make a call panic, or take time that's quadratic in the block's size, beyond reading the strings that the caller passes in. Contents or a launcher that can't fit is refused unread.
 9. After `program:`, every other argument, variable and system value reads as it did, whatever bytes it shared with the first argument.
 10. `program:` is refused for shared bytes only if its strings would split a value.
+11. A revision leaves no trace of what it removed or replaced, in the block, its padding or the memory under it, apart from a shared system value's bytes.
+12. Everything that a revision doesn't name reads as it did.
+13. A revision happens whole or changes nothing, and one whose result fits isn't refused for lack of room.
 
 ## Other rules
 - The block is Linux's: little-endian words of 4 or 8 bytes, a stack pointer that's a multiple of 16, and Linux's tags.
@@ -28,5 +31,13 @@ None.
 - If there are no arguments, `program:` is added after the launcher's.
 - A first argument that `program:` keeps is kept whole, even if only its end is shared. If that leaves its front under the lowest stored address, those bytes are padding to later edits.
 - In another builder's block, the strings may be in any order. Gaps among the data are kept, and count toward the block's size. The bytes between the tables and the lowest stored address are padding, which any edit that succeeds may clear or use.
-- An edit is refused with `:shared_bytes` if its new strings would split a value, or if it would replace a variable whose bytes a second address also leads to.
+- An edit is refused with `:shared_bytes` if its new strings would split a value, or if it would replace or remove a variable whose bytes a second address also leads to. That's judged on the block as it was, so a value that's being removed still counts.
+- A revision reads as if its removals came first and its settings second, so a name or a tag that's both removed and set goes last. Only the final result has to fit.
+- A pattern is a whole name, or a prefix and then `*`. Any other `*` is an ordinary byte. A variable with no `=` is matched by its whole string, though no assignment replaces it.
+- A variable is removed if it matches a pattern to remove and no pattern to keep. A pattern may match nothing, and a tag to remove may be absent, or wider than a word.
+- Setting a system value replaces every entry with its tag, in its place, and each gets its own bytes, which end where the old ones did. New tags go last, in the order that they were first given. If a tag is set twice, the last value counts.
+- New variables go directly above the last variable or argument, and a new tag's bytes directly above the highest value and any new variables there. Both places are found in the block as it was, before anything is removed.
+- If a removed or replaced system value shares bytes with another address, even one that's also removed, all its old bytes stay and count toward the size. Its new bytes go where a new tag's would, in the table's order.
+- A gap that a revision leaves lowest keeps its bytes and counts toward that revision's size. It's padding to later edits. Setting numbers that are already present moves nothing.
+- A revision refuses a pattern that's empty or has `=`, a zero byte, a bad assignment, removing tag 0 and a bad system value, even one that's set again later. These all come before shared bytes, which come before a lack of room.
 - An empty list makes no batches. If the common contents don't fit, or one argument doesn't fit beside them, the whole call is refused.
