@@ -9,7 +9,7 @@ import ./layout { are_strings, check_string, strings_size }
 import ./names { name_of }
 import ./planning { plan }
 import ./problem { Problem }
-import ./revision { Edit, Insertion, Replacement, is_resized, keeps_from }
+import ./edits { Edit, Insertion, Replacement, is_resized, keeps_from }
 import ./tables { scan }
 import ./variables { are_assignments, find_matches, latest, updated, with_variables }
 import ./words { Stack }

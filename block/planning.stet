@@ -6,7 +6,7 @@ import ./layout { are_strings, check_strings }
 import ./moving { Span, are_apart }
 import ./placing { Piece, growth_from, place }
 import ./problem { Problem }
-import ./revision { Edit }
+import ./edits { Edit }
 import ./splicing { Splice, locate }
 import ./survey { are_cuts, are_repairs, find_repairs, is_lost }
 import ./tables { Tables }

@@ -1,5 +1,5 @@
 import ../startblock { Contents, Word, build }
-import ./revision { Insertion, Replacement }
+import ./edits { Insertion, Replacement }
 import ./tables { scan }
 
 type Added = launcher | variables

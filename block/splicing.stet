@@ -5,7 +5,7 @@ part proofs/splicing
 import ./bytes { zero_from }
 import ./image { Image }
 import ./problem { Problem }
-import ./revision { Edit, Insertion, Replacement, replaced_growth }
+import ./edits { Edit, Insertion, Replacement, replaced_growth }
 import ./tables { Tables }
 
 // Puts a string in place of the bytes from `start` to `end`. `slot` is its slot after the edit.

@@ -7,7 +7,7 @@ import ./layout { holds_address }
 import ./moving { Span, run_shift }
 import ./placing { Piece, are_placed, are_spaced, index_near, piece_near }
 import ./problem { Problem }
-import ./revision { Edit }
+import ./edits { Edit }
 import ./splicing { Splice, are_in_order, are_wanted }
 import ./tables { Tables }
 

@@ -7,7 +7,7 @@ import ./image { Image }
 import ./layout { are_strings, check_string }
 import ./names { NameFinder, name_of }
 import ./problem { Problem }
-import ./revision { Replacement, are_replacements, replaced_growth }
+import ./edits { Replacement, are_replacements, replaced_growth }
 import ./tables { Tables }
 
 pub spec fn are_assignments(strings: [[u8]]) -> Bool {

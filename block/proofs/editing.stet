@@ -39,7 +39,7 @@ proof fn asks_for_launcher(change: Edit, before: Image, launcher: [[u8]], progra
       if change.insertion.reuses_slot {
         prove with_launcher(arguments, launcher, program) == strings + arguments[1..]
       } else {
-        prove revision.replaced_growth(before, change.replacements)
+        prove edits.replaced_growth(before, change.replacements)
           == path.size - before.string(1).size
       }
     } else {
@@ -131,8 +131,8 @@ proof fn counts_addresses(word: words.Word, strings: [[u8]]) {
 
 proof fn ends_are_boundaries(found: Image) {
   require found.is_sound()
-  claim revision.is_boundary(found, found.strings_start())
-    and revision.is_boundary(found, found.strings_end())
+  claim edits.is_boundary(found, found.strings_start())
+    and edits.is_boundary(found, found.strings_end())
 }
 
 proof fn keeps_strings(change: Edit, before: Image, after: Image, first: Int, end: Int) {

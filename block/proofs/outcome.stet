@@ -2,7 +2,7 @@
 
 part of applying
 
-import ../revision
+import ../edits
 
 spec fn is_finished(planned: Plan, memory: [u8]) -> Bool {
   planned.is_right() and has_spliced(planned, memory, planned.splices.size)
@@ -240,7 +240,7 @@ proof fn spares_the_top(planned: Plan, memory: [u8], line: Int) {
 
   before = planned.before
   change = planned.change
-  claim revision.keeps_from(before, planned.after(memory), change.insertion.slot, line)
+  claim edits.keeps_from(before, planned.after(memory), change.insertion.slot, line)
 
   after = planned.after(memory)
   last = planned.pieces[planned.splices.size]
@@ -265,7 +265,7 @@ proof fn is_edited(planned: Plan, memory: [u8]) {
   (before, change) = (planned.before, planned.change)
   prove every line in 0..memory.size + 1 {
     if change.is_under(before, line) {
-      revision.keeps_from(before, planned.after(memory), change.insertion.slot, line)
+      edits.keeps_from(before, planned.after(memory), change.insertion.slot, line)
     }
   } by {
     spares_the_top(planned, memory, line)

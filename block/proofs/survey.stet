@@ -110,7 +110,7 @@ spec fn lost_under(before: Image, pieces: [Piece], end: Int) -> Int {
 // Each replaced slot is lost, so a count is enough to tell whether any other is.
 proof fn counts_lost(before: Image, pieces: [Piece], change: Edit, end: Int, replaced: Int) {
   require 0 <= end, 0 <= replaced <= change.replacements.size
-  require revision.are_replacements(before, change.replacements)
+  require edits.are_replacements(before, change.replacements)
   require every index, each in change.replacements {
     is_lost(before, pieces, each.slot) and (each.slot < end) == (index < replaced)
   }
