@@ -1,8 +1,8 @@
 import ../startblock { Contents, Word, build }
-import ./edits { Insertion, Replacement }
 import ./tables { scan }
 
 type Added = launcher | variables
+type Replacement { slot: Size, string: [u8] }
 
 // Returns the data that an edit would move, a piece at a time, with spaces for zeros.
 fn moved_data(added: Added, strings: [[u8]], replacements: [Replacement]) -> List<Text> {
@@ -16,12 +16,23 @@ fn moved_data(added: Added, strings: [[u8]], replacements: [Replacement]) -> Lis
   var memory = List.filled(400, u8(0))
   block = build(edit memory, stack, contents)
   found = scan(memory, stack, block.pointer)
-  insertion = match added {
-    :launcher => Insertion { slot: 1, at: found.strings_start(), strings }
-    :variables => Insertion { slot: found.environment_end, at: found.strings_end(), strings }
+  (first_new, at) = match added {
+    :launcher => (1, found.strings_start())
+    :variables => (found.environment_end, found.strings_end())
   }
 
-  planned = plan(stack, found, Edit { insertion, replacements })
+  var change = Edit(found)
+  for slot in 0..found.system_end + 2 {
+    if slot == first_new { change.add_strings(strings, at) }
+
+    if replacements.first_where(each => each.slot == slot) is some(replacement) {
+      change.replace(found, :string(replacement.string))
+    } else {
+      change.keep_until(slot + 1)
+    }
+  }
+
+  planned = plan(stack, found, change)
   moves = planned.moves.filter(move => move.shift != 0 and move.start < move.end)
 
   // The tables stay put unless they or the data change size.

@@ -8,6 +8,7 @@ import ./moving { Span, run_shift }
 import ./placing { Piece, are_placed, are_spaced, index_near, piece_near }
 import ./problem { Problem }
 import ./edits { Edit }
+import ./effect { Effect }
 import ./splicing { Splice, are_in_order, are_wanted }
 import ./tables { Tables }
 
@@ -44,17 +45,19 @@ pub spec fn are_repairs(runs: [Span], before: Image, pieces: [Piece], end: Int) 
   }
 }
 
-// Returns the runs of slots whose addresses change. Only the replaced slots may lose what they
+// Returns the runs of slots whose addresses change. Only the freed slots may lose what they
 // point to. Any other shares its bytes with a splice, and would end up with a different value.
 pub fn find_repairs(tables: Tables, pieces: [Piece], change: Edit) -> List<Span> fails Problem {
   spec before = tables.image()
-  proved require change.suits(before) and are_cut_for(pieces, before, change)
+  proved require change.suits(before) and are_cut_for(pieces, change.effect)
   claim if succeeds { are_repairs(result, before, pieces, before.system_end) }
   claim if succeeds {
-    every slot in 0..before.system_end { is_lost(before, pieces, slot) == change.replaces(slot) }
+    every slot in 0..before.system_end {
+      is_lost(before, pieces, slot) == change.effect.frees(slot)
+    }
   }
 
-  claim if fails { fails :shared_bytes and change.is_tangled(before) }
+  claim if fails { fails :shared_bytes and change.effect.is_tangled() }
 
   var survey = Survey {}
   survey.add_arguments(tables, pieces)
@@ -72,8 +75,8 @@ pub fn find_repairs(tables: Tables, pieces: [Piece], change: Edit) -> List<Span>
     }
   }
 
-  proof counts_lost(before, pieces, change, before.system_end, change.replacements.size)
-  if survey.lost > change.replacements.size { fail :shared_bytes }
+  proof counts_lost(pieces, change.effect, before.system_end + 2)
+  if survey.lost > change.freed { fail :shared_bytes }
   survey.repairs
 }
 
@@ -132,18 +135,21 @@ fn Survey.add_strings(edit self, tables: Tables, pieces: [Piece], first: Size, e
   }
 }
 
-fn Survey.add_random(edit self, tables: Tables, pieces: [Piece], slot: Size) fails Problem {
+fn Survey.add_random(edit self, tables: Tables, pieces: [Piece], slot: Size) {
   spec before = tables.image()
   proved require can_search(pieces, before) and @covers(before, pieces, slot)
   proved require before.kind(slot) == :random
-  claim if succeeds { @covers(before, pieces, slot + 1) }
-  claim if fails { fails :shared_bytes and is_lost(before, pieces, slot) }
+  claim @covers(before, pieces, slot + 1)
 
   at = tables.target(slot)
   piece = piece_near(pieces, at)
-  if at < piece.start or at + layout.random_size > piece.end { fail :shared_bytes }
-  @add_run(slot, slot + 1, piece)
-  prove shift_of(before, pieces, slot) == piece.shift
+  if piece.start <= at and at + layout.random_size <= piece.end {
+    @add_run(slot, slot + 1, piece)
+    prove shift_of(before, pieces, slot) == piece.shift
+  } else {
+    prove is_lost(before, pieces, slot)
+    @lost += 1
+  }
 }
 
 fn Survey.add_run(edit self, start: Size, end: Size, piece: Piece) {

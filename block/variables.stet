@@ -3,11 +3,12 @@
 part proofs/variables
 
 import ./bytes { string_at }
+import ./effect { Effect }
 import ./image { Image }
 import ./layout { are_strings, check_string }
 import ./names { NameFinder, name_of }
 import ./problem { Problem }
-import ./edits { Replacement, are_replacements, replaced_growth }
+import ./edits { Edit }
 import ./tables { Tables }
 
 pub spec fn are_assignments(strings: [[u8]]) -> Bool {
@@ -55,37 +56,33 @@ spec fn names_in(assignments: [[u8]]) -> [[u8]] {
   names_in(earlier) + if latest(earlier, name_of(last)) is none { [name_of(last)] } else { [] }
 }
 
-pub data Matches { replacements: List<Replacement>, additions: List<[u8]> }
-
 type Wanted { assignment: [u8], is_found: Bool = false }
 
 // A name that the block has twice is replaced in both places, since programs differ in which they
 // read. If a name is assigned twice, its last value counts.
-pub fn find_matches(tables: Tables, assignments: [[u8]]) -> Matches fails Problem {
+pub fn edit_variables(edit change: Edit, tables: Tables, assignments: [[u8]]) fails Problem {
   from assignments
 
   spec before = tables.image()
+  proved require change.effect == Effect { before }
   claim succeeds == are_assignments(assignments)
-  claim if succeeds { result.are_right(before, assignments) }
   claim if fails { fails :zero_byte_in_string | :not_an_assignment(_) }
   claim if fails :not_an_assignment(at) { lacks_name(assignments, at) }
 
   var by_name = index_by_name(assignments)
   var finder = NameFinder(by_name, tables.memory, tables.data_start)
-  var replacements = List<Replacement>()
   first = tables.arguments_end + 1
   for slot in first..tables.environment_end {
     invariant is_index(by_name, assignments, before.environment()[..slot - first])
     invariant finder.is_for(by_name.keys(), tables.memory, tables.data_start)
-    invariant are_matched(replacements, before, assignments, slot)
 
-    proof matches_one_more(replacements, before, assignments, slot)
     spec was = by_name
     prove before.kind(slot) == :string
     if finder.find(by_name, tables.target(slot)) is some(position) {
       edit wanted = by_name.value_at(position)
       wanted.is_found = true
-      replacements.push(Replacement { slot, string: wanted.assignment })
+      change.keep_until(slot)
+      change.replace(tables, :string(wanted.assignment))
     }
 
     proof marks_name(was, by_name, assignments, before.environment(), slot - first)
@@ -95,7 +92,8 @@ pub fn find_matches(tables: Tables, assignments: [[u8]]) -> Matches fails Proble
   proof lists_added(by_name, assignments, before.environment())
   additions =
     by_name.values().filter(wanted => not wanted.is_found).map(wanted => wanted.assignment)
-  Matches { replacements, additions }
+  change.keep_until(tables.environment_end)
+  change.add_strings(additions, tables.strings_end())
 }
 
 fn index_by_name(assignments: [[u8]]) -> Map<[u8], Wanted> fails Problem {

@@ -1,46 +1,25 @@
 part of splicing
 
-spec fn Splice.is_draft(self, memory: [u8]) -> Bool {
-  @start <= @end <= @start + 1 and @real_end(memory) <= memory.size
+spec fn Splice.is_draft(self, before: Image) -> Bool {
+  before.data_start() <= @start <= @end <= @start + 1
+    and @real_end(before) <= before.memory.size
+    and if @start < @end {
+      before.is_address(@old_slot) and @start == before.target(@old_slot)
+    }
 }
 
-spec fn real_growth(splices: [Splice], memory: [u8]) -> Int {
-  splices.sum(splice => splice.string.size + 1 - (splice.real_end(memory) - splice.start))
+spec fn real_growth(splices: [Splice], before: Image) -> Int {
+  splices.sum(splice => splice.value.size() - (splice.real_end(before) - splice.start))
 }
 
 spec fn are_in_data(splices: [Splice], before: Image) -> Bool {
-  every splice in splices {
-    before.data_start() <= splice.start and splice.is_draft(before.memory)
-  }
+  every splice in splices { splice.is_draft(before) }
 }
 
-spec fn are_drafts(splices: [Splice], before: Image, change: Edit) -> Bool {
-  are_wanted(splices, before, change)
-    and are_in_data(splices, before)
-    and real_growth(splices, before.memory) == change.growth(before)
-}
-
-spec fn are_listed(splices: [Splice], before: Image, change: Edit) -> Bool {
-  are_in_data(splices, before) and every index, splice in splices {
-    if index < change.replacements.size {
-      splice.is_for(before, change, change.replacements[index])
-    } else {
-      splice.is_added(change.insertion)
-        and splice.slot == change.insertion.slot + index - change.replacements.size
-    }
-  }
-}
-
-proof fn listed_are_wanted(splices: [Splice], before: Image, change: Edit) {
-  require change.suits(before), are_listed(splices, before, change)
-  require splices.size == change.replacements.size + change.insertion.strings.size
-  claim are_wanted(splices, before, change)
-
-  prove every index in 0..change.insertion.strings.size {
-    has_slot(splices, change.insertion.slot + index)
-  } by {
-    prove splices[change.replacements.size + index].slot == change.insertion.slot + index
-  }
+pub spec fn are_drafts(splices: [Splice], effect: Effect) -> Bool {
+  are_wanted(splices, effect)
+    and are_in_data(splices, effect.before)
+    and real_growth(splices, effect.before) == effect.growth
 }
 
 spec fn are_sorted(splices: [Splice]) -> Bool {
@@ -52,55 +31,48 @@ spec fn are_sorted(splices: [Splice]) -> Bool {
   }
 }
 
-proof fn sorting_keeps(listed: [Splice], sorted: [Splice], before: Image, change: Edit) {
-  require are_drafts(listed, before, change), is_permutation(sorted, listed)
-  claim are_drafts(sorted, before, change)
+proof fn sorting_keeps(listed: [Splice], sorted: [Splice], effect: Effect) {
+  require are_drafts(listed, effect), is_permutation(sorted, listed)
+  claim are_drafts(sorted, effect)
 }
 
-// The string that this splice removes runs into the next splice.
-spec fn clashes(splices: [Splice], memory: [u8], index: Int) -> Bool {
-  0 <= index < splices.size - 1 and splices[index].real_end(memory) > splices[index + 1].start
+// The value that this splice removes runs into the next splice.
+spec fn clashes(splices: [Splice], before: Image, index: Int) -> Bool {
+  0 <= index < splices.size - 1 and splices[index].real_end(before) > splices[index + 1].start
 }
 
-proof fn clash_is_shared(splices: [Splice], before: Image, change: Edit) {
-  require change.suits(before), are_drafts(splices, before, change), are_sorted(splices)
+proof fn clash_is_shared(splices: [Splice], effect: Effect) {
+  require effect.before.is_sound(), are_drafts(splices, effect), are_sorted(splices)
   claim every index in 0..splices.size {
-    if clashes(splices, before.memory, index) { change.is_tangled(before) }
+    if clashes(splices, effect.before, index) { effect.is_tangled() }
   } by {
     (lower, higher) = (splices[index], splices[index + 1])
-    if change.replacements.first_where(each => lower.is_for(before, change, each)) is some(first) {
-      prove before.is_address(first.slot) and before.value_end(first.slot) > higher.start
-      if change.replacements.first_where(each => higher.is_for(before, change, each))
-          is some(second) {
-        image.overlap_is_shared(before, first.slot, second.slot)
-      }
-    }
+    unfold are_wanted(splices, effect)
+    image.overlap_is_shared(effect.before, lower.old_slot, higher.old_slot)
   }
 }
 
 // The splices from `first` on have been given their real ends.
-spec fn have_ends(drafts: [Splice], splices: [Splice], memory: [u8], first: Int) -> Bool {
+spec fn have_ends(drafts: [Splice], splices: [Splice], before: Image, first: Int) -> Bool {
   splices.size == drafts.size and every index, splice in splices {
     draft = drafts[index]
-    splice.start == draft.start
-      and splice.string == draft.string
-      and splice.slot == draft.slot
+    splice == Splice { ..draft, end: splice.end }
       and if index < first {
         splice.end == draft.end
       } else {
-        splice.end == draft.real_end(memory) and not clashes(drafts, memory, index)
+        splice.end == draft.real_end(before) and not clashes(drafts, before, index)
       }
   }
 }
 
-proof fn ending_keeps(drafts: [Splice], splices: [Splice], before: Image, change: Edit) {
-  require are_drafts(drafts, before, change),
-    are_sorted(drafts),
-    have_ends(drafts, splices, before.memory, 0)
-  claim are_wanted(splices, before, change) and are_in_order(splices, before)
-  claim splices.sum(splice => splice.growth()) == change.growth(before) by {
-    prove splices.map(splice => splice.growth()) == drafts.map(
-      splice => splice.string.size + 1 - (splice.real_end(before.memory) - splice.start)
-    )
+proof fn ending_keeps(drafts: [Splice], splices: [Splice], effect: Effect) {
+  before = effect.before
+
+  require are_drafts(drafts, effect), are_sorted(drafts), have_ends(drafts, splices, before, 0)
+
+  claim are_wanted(splices, effect) and are_in_order(splices, before)
+  claim splices.sum(splice => splice.growth()) == effect.growth by {
+    prove splices.map(splice => splice.growth())
+      == drafts.map(splice => splice.value.size() - (splice.real_end(before) - splice.start))
   }
 }

@@ -11,93 +11,80 @@ spec fn can_search(pieces: [Piece], before: Image) -> Bool {
     }
 }
 
-// The pieces leave out each replaced string, and cut no other value unless it shares its bytes.
-pub spec fn are_cut_for(pieces: [Piece], before: Image, change: Edit) -> Bool {
-  can_search(pieces, before)
-    and (every each in change.replacements { is_lost(before, pieces, each.slot) })
-    and every slot in 0..before.system_end {
-      if is_lost(before, pieces, slot) { change.replaces(slot) or change.is_tangled(before) }
+// The pieces leave out each freed value, and cut no other unless it shares its bytes.
+pub spec fn are_cut_for(pieces: [Piece], effect: Effect) -> Bool {
+  before = effect.before
+  can_search(pieces, before) and every slot in 0..effect.fates.size {
+    if effect.frees(slot) {
+      is_lost(before, pieces, slot)
+    } else {
+      not is_lost(before, pieces, slot) or effect.is_tangled()
     }
-}
-
-pub spec fn are_cuts(pieces: [Piece], splices: [Splice], before: Image, change: Edit) -> Bool {
-  change.suits(before)
-    and are_wanted(splices, before, change)
-    and are_in_order(splices, before)
-    and are_placed(pieces, splices, before)
-    and are_spaced(pieces, splices)
-}
-
-pub proof fn cuts_what_is_asked(pieces: [Piece], splices: [Splice], before: Image, change: Edit) {
-  require are_cuts(pieces, splices, before, change)
-  claim are_cut_for(pieces, before, change)
-
-  prove every slot in 0..before.system_end {
-    if is_lost(before, pieces, slot) { change.replaces(slot) or change.is_tangled(before) }
-  } by {
-    lost_is_shared(pieces, splices, before, change, slot)
   }
 }
 
-proof fn lost_is_shared(
-  pieces: [Piece],
-  splices: [Splice],
-  before: Image,
-  change: Edit,
-  slot: Int,
-) {
-  require are_cuts(pieces, splices, before, change), is_lost(before, pieces, slot)
-  claim change.replaces(slot) or change.is_tangled(before)
+pub spec fn are_cuts(pieces: [Piece], splices: [Splice], effect: Effect) -> Bool {
+  effect.is_consistent()
+    and effect.is_complete()
+    and are_wanted(splices, effect)
+    and are_in_order(splices, effect.before)
+    and are_placed(pieces, splices, effect.before)
+    and are_spaced(pieces, splices)
+}
+
+pub proof fn cuts_what_is_asked(pieces: [Piece], splices: [Splice], effect: Effect) {
+  require are_cuts(pieces, splices, effect)
+  claim are_cut_for(pieces, effect)
+
+  prove every slot in 0..effect.fates.size {
+    if is_lost(effect.before, pieces, slot) { effect.frees(slot) or effect.is_tangled() }
+  } by {
+    lost_is_shared(pieces, splices, effect, slot)
+  }
+}
+
+proof fn lost_is_shared(pieces: [Piece], splices: [Splice], effect: Effect, slot: Int) {
+  before = effect.before
+
+  require are_cuts(pieces, splices, effect), is_lost(before, pieces, slot)
+
+  claim effect.frees(slot) or effect.is_tangled()
 
   // The value either starts in a splice or runs into one.
   near = index_near(pieces, before.target(slot))
   at = if before.target(slot) < pieces[near].start { near - 1 } else { near }
-  splice = splices[at]
-  if change.replacements.first_where(each => splice.is_for(before, change, each)) is some(other) {
-    overlap_is_shared(before, slot, other.slot)
-  }
+  overlap_is_shared(before, slot, splices[at].old_slot)
 }
 
-// If only the replaced slots are lost, the splices cut no other value.
-pub proof fn is_untangled(pieces: [Piece], splices: [Splice], before: Image, change: Edit) {
-  require are_cuts(pieces, splices, before, change)
-  require every slot in 0..before.system_end {
-    is_lost(before, pieces, slot) == change.replaces(slot)
-  }
+// If only the freed slots are lost, the splices cut no other value.
+pub proof fn is_untangled(pieces: [Piece], splices: [Splice], effect: Effect) {
+  before = effect.before
 
-  claim not change.is_tangled(before)
+  require are_cuts(pieces, splices, effect)
+  require every slot in 0..before.system_end { is_lost(before, pieces, slot) == effect.frees(slot) }
 
-  unfold are_wanted(splices, before, change)
+  claim not effect.is_tangled()
+
+  unfold are_wanted(splices, effect)
   prove every index in 0..splices.size {
-    every slot in 0..before.system_end { is_clear_of(before, change, slot, splices[index]) }
+    every slot in 0..before.system_end { is_clear_of(before, slot, splices[index]) }
   } by {
-    stays_clear(pieces, splices, before, change, slot, index)
-  }
-
-  if not change.insertion.strings.is_empty() {
-    prove splicing.has_slot(splices, change.insertion.slot)
+    stays_clear(pieces, splices, effect, slot, index)
   }
 }
 
-// The slot's value lies on one side of the splice, unless the splice is what replaces it.
-spec fn is_clear_of(before: Image, change: Edit, slot: Int, splice: Splice) -> Bool {
+// The slot's value lies on one side of the splice, unless the splice is what frees it.
+spec fn is_clear_of(before: Image, slot: Int, splice: Splice) -> Bool {
   not before.is_address(slot)
     or before.value_end(slot) <= splice.start
     or splice.end <= before.target(slot)
-    or (change.replaces(slot) and splice.slot == change.new_slot(slot))
+    or splice.frees(slot)
 }
 
-proof fn stays_clear(
-  pieces: [Piece],
-  splices: [Splice],
-  before: Image,
-  change: Edit,
-  slot: Int,
-  index: Int,
-) {
-  require are_cuts(pieces, splices, before, change), 0 <= index < splices.size
-  require is_lost(before, pieces, slot) == change.replaces(slot)
-  claim is_clear_of(before, change, slot, splices[index])
+proof fn stays_clear(pieces: [Piece], splices: [Splice], effect: Effect, slot: Int, index: Int) {
+  require are_cuts(pieces, splices, effect), 0 <= index < splices.size
+  require is_lost(effect.before, pieces, slot) == effect.frees(slot)
+  claim is_clear_of(effect.before, slot, splices[index])
 }
 
 spec fn lost_under(before: Image, pieces: [Piece], end: Int) -> Int {
@@ -107,24 +94,24 @@ spec fn lost_under(before: Image, pieces: [Piece], end: Int) -> Int {
   lost_under(before, pieces, end - 1) + if is_lost(before, pieces, end - 1) { 1 } else { 0 }
 }
 
-// Each replaced slot is lost, so a count is enough to tell whether any other is.
-proof fn counts_lost(before: Image, pieces: [Piece], change: Edit, end: Int, replaced: Int) {
-  require 0 <= end, 0 <= replaced <= change.replacements.size
-  require edits.are_replacements(before, change.replacements)
-  require every index, each in change.replacements {
-    is_lost(before, pieces, each.slot) and (each.slot < end) == (index < replaced)
+// Each freed slot is lost, so a count is enough to tell whether any other is.
+proof fn counts_lost(pieces: [Piece], effect: Effect, end: Int) {
+  before = effect.before
+
+  require 0 <= end <= effect.fates.size
+  require every slot in 0..end {
+    if effect.frees(slot) { is_lost(before, pieces, slot) }
   }
 
   decreases end
-  claim lost_under(before, pieces, end) >= replaced
-  claim (lost_under(before, pieces, end) == replaced) == every slot in 0..end {
-    if is_lost(before, pieces, slot) { change.replaces(slot) }
+
+  freed = effect.fates[..end].count(fate => fate is :replaced | :removed)
+  claim lost_under(before, pieces, end) >= freed
+  claim (lost_under(before, pieces, end) == freed) == every slot in 0..end {
+    if is_lost(before, pieces, slot) { effect.frees(slot) }
   }
 
-  if end > 0 {
-    is_replaced = replaced > 0 and change.replacements[replaced - 1].slot == end - 1
-    counts_lost(before, pieces, change, end - 1, if is_replaced { replaced - 1 } else { replaced })
-  }
+  if end > 0 { counts_lost(pieces, effect, end - 1) }
 }
 
 // The survey has dealt with the slots under `end`.

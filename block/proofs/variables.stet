@@ -1,41 +1,5 @@
 part of variables
 
-pub spec fn Matches.are_right(self, before: Image, assignments: [[u8]]) -> Bool {
-  are_matched(@replacements, before, assignments, before.environment_end)
-    and @additions == added(before.environment(), assignments)
-    and are_strings(@additions)
-}
-
-// The list has a replacement for each variable under the slot `end` whose name is assigned.
-pub spec fn are_matched(list: [Replacement], before: Image, assignments: [[u8]], end: Int) -> Bool {
-  first = before.arguments_end + 1
-  first <= end <= before.environment_end
-    and are_replacements(before, list)
-    and (every each in list {
-      first <= each.slot < end
-        and latest(assignments, name_of(before.string(each.slot))) == each.string
-    })
-    and (every slot in first..end {
-      latest(assignments, name_of(before.string(slot))) is none
-        or any each in list { each.slot == slot }
-    })
-    and replaced_growth(before, list) == before.environment()[..end - first]
-      .sum(variable => updated(variable, assignments).size - variable.size)
-}
-
-proof fn matches_one_more(list: [Replacement], before: Image, assignments: [[u8]], slot: Size) {
-  require are_assignments(assignments), are_matched(list, before, assignments, slot)
-  require 0 < before.arguments_end, slot < before.environment_end
-
-  found = latest(assignments, name_of(before.string(slot)))
-  claim if found is none { are_matched(list, before, assignments, slot + 1) }
-  claim every next: Replacement {
-    if next.slot == slot and found == next.string {
-      are_matched(list + [next], before, assignments, slot + 1)
-    }
-  }
-}
-
 // Each name has its last assignment, and is marked if one of the variables in `seen` has it.
 spec fn is_index(by_name: Map<[u8], Wanted>, assignments: [[u8]], seen: [[u8]]) -> Bool {
   by_name.keys() == names_in(assignments)
