@@ -28,6 +28,7 @@ import ./block/layout {
 }
 import ./block/moving { move_all }
 import ./block/problem
+import ./block/revising
 import ./block/tables { scan }
 import ./block/variables { are_assignments }
 import ./block/words { fit, padded_size, room }
@@ -37,7 +38,9 @@ pub type Word = words.Word
 pub type Stack = words.Stack
 pub type Contents = layout.Contents
 pub type SystemValue = layout.SystemValue
+pub type Revision = revising.Revision
 pub type Problem = problem.Problem
+pub type PatternIndex = problem.PatternIndex
 pub type Shortage = problem.Shortage
 
 // Only claims use these. They describe what a process finds in its memory.
@@ -197,6 +200,13 @@ pub fn Block.set_variables(edit self, edit memory: [u8], assignments: [[u8]]) fa
 
   edit usable = memory.last_items(room(@stack, memory.size))
   @pointer = editing.set_variables(edit usable, @stack, @pointer, assignments)
+}
+
+// Removes and sets variables and system values, all of them or none. The block then reads as if the
+// removals came first, and only that result has to fit. Nothing is left of the bytes that it frees.
+pub fn Block.revise(edit self, edit memory: [u8], revision: Revision) fails Problem {
+  edit usable = memory.last_items(room(@stack, memory.size))
+  @pointer = revising.revise(edit usable, @stack, @pointer, revision)
 }
 
 // Divides `arguments` into batches. A block of the `common` contents, with one batch added to its

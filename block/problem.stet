@@ -11,6 +11,10 @@ pub type Problem =
   | shared_bytes
   | not_an_assignment(Int)
   | argument_too_long(Int)
+  | not_a_pattern(PatternIndex)
+
+// Which of a revision's lists a pattern is in, and where.
+pub type PatternIndex = remove(Int) | keep(Int)
 
 // Both are in bytes, and `needed` is the size of the whole block. But a call stops counting once
 // it's past `largest_count`.
@@ -32,6 +36,8 @@ Problem is Shown {
       :shared_bytes => "the edit would change bytes that another of the block's values shares"
       :not_an_assignment(index) => "the assignment at index {index} isn't of the form NAME=value"
       :argument_too_long(index) => "the argument at index {index} doesn't fit in a batch by itself"
+      :not_a_pattern(:remove(index)) => "the pattern to remove at index {index} is empty or has ="
+      :not_a_pattern(:keep(index)) => "the pattern to keep at index {index} is empty or has ="
     }
   }
 }

@@ -7,6 +7,7 @@ import ./effect { Effect }
 import ./image { Image }
 import ./layout { are_strings, check_string }
 import ./names { NameFinder, name_of }
+import ./patterns { find_removed }
 import ./problem { Problem }
 import ./edits { Edit }
 import ./tables { Tables }
@@ -58,9 +59,16 @@ spec fn names_in(assignments: [[u8]]) -> [[u8]] {
 
 type Wanted { assignment: [u8], is_found: Bool = false }
 
-// A name that the block has twice is replaced in both places, since programs differ in which they
-// read. If a name is assigned twice, its last value counts.
-pub fn edit_variables(edit change: Edit, tables: Tables, assignments: [[u8]]) fails Problem {
+// Draws up an edit as far as the end of the variables. A name that the block has twice is replaced
+// in both places, since programs differ in which they read. If a name is assigned twice, its last
+// value counts.
+pub fn edit_variables(
+  edit change: Edit,
+  tables: Tables,
+  assignments: [[u8]],
+  remove: [[u8]] = [],
+  keep: [[u8]] = [],
+) fails Problem {
   from assignments
 
   spec before = tables.image()
@@ -70,6 +78,7 @@ pub fn edit_variables(edit change: Edit, tables: Tables, assignments: [[u8]]) fa
   claim if fails :not_an_assignment(at) { lacks_name(assignments, at) }
 
   var by_name = index_by_name(assignments)
+  removed = find_removed(tables, remove, keep)
   var finder = NameFinder(by_name, tables.memory, tables.data_start)
   first = tables.arguments_end + 1
   for slot in first..tables.environment_end {
@@ -78,7 +87,10 @@ pub fn edit_variables(edit change: Edit, tables: Tables, assignments: [[u8]]) fa
 
     spec was = by_name
     prove before.kind(slot) == :string
-    if finder.find(by_name, tables.target(slot)) is some(position) {
+    if removed.has(slot) {
+      change.keep_until(slot)
+      change.replace(tables, :nothing)
+    } else if finder.find(by_name, tables.target(slot)) is some(position) {
       edit wanted = by_name.value_at(position)
       wanted.is_found = true
       change.keep_until(slot)

@@ -1,0 +1,78 @@
+// Tests of the variables that a revision removes.
+
+import startblock { Contents, Problem, Revision, Stack, Word, build, size_of }
+import ./plain
+import ./samples { littered, typical }
+
+fn split(strings: Str) -> List<[u8]> { strings.bytes.words().list() }
+
+// Each argument, and the result, is a list of strings with spaces between them.
+fn after_revising(environment: Str, remove: Str, keep: Str, assignments: Str) -> Text {
+  stack = Stack { word: :bits64, top: 0x1000 }
+  var memory = List.filled(400, u8(0))
+  contents = Contents { arguments: ["A=argument"], environment: split(environment) }
+  var block = build(edit memory, stack, contents)
+  revision = Revision { remove: split(remove), keep: split(keep), assignments: split(assignments) }
+  block.revise(edit memory, revision)
+
+  found = block.contents(memory).environment
+  expected = plain.block(stack, Contents { ..contents, environment: found })
+  expect memory == List.filled(memory.size - expected.size, u8(0)) + expected
+  found.map(variable => variable.utf8_lossy()).join(" ")
+}
+
+test after_revising {
+  "A=1 AB=2 A =x A*B=3 A=4", "A", "", ""   => "AB=2 =x A*B=3"
+  "A=1 AB=2 A =x A*B=3 A=4", "A*B", "", "" => "A=1 AB=2 A =x A=4"
+  "A=1 AB=2 A =x A*B=3 A=4", "A*", "", ""  => "=x"
+  "A=1 AB=2 A =x A*B=3 A=4", "*", "", ""   => ""
+  "A=1 A*=2 A*B=3 *=4", "A** **", "", ""   => "A=1"
+  "BA=1 B=A AB", "A B*A ABC*", "", ""      => "BA=1 B=A AB"
+  "A=1 AB=2 ABC=3 B=4", "A* B", "AB C", "" => "AB=2"
+  "A=1 B=2", "A B", "*", ""                => "A=1 B=2"
+  "A=1 B=2", "", "A", ""                   => "A=1 B=2"
+  "A=1 B=2", "A", "", "A=3"                => "B=2 A=3"
+  "A=1 B=2", "*", "A", "C=3 B=4 A=5"       => "A=5 C=3 B=4"
+  "A B=2", "B", "", "A=1"                  => "A A=1"
+  "", "*", "", "A=1"                       => "A=1"
+}
+
+test "a long pattern is matched as a short one is" {
+  name = "N".repeat(each(4095, 4096, 4097, 9000))
+  (whole, other, longer) = ("{name}=1", "{name[1..]}M=1", "{name}N=1")
+  stack = Stack { word: each(Word.all), top: 0x10_0000 }
+  var memory = littered(80_000)
+  var block = build(edit memory, stack, Contents { environment: [name, whole, other, longer] })
+  (prefix, kept) = ("{name}*", "{name}N")
+  block.revise(edit memory, Revision { remove: [prefix], keep: [kept] })
+  expect block.contents(memory).environment == [other, longer]
+}
+
+test "a bad pattern or assignment is refused before a lack of room, and nothing is removed" {
+  stack = Stack { word: each(Word.all), top: 0x1000 }
+  var memory = littered(size_of(stack, typical()))
+  var block = build(edit memory, stack, typical())
+  before = (memory, block.pointer)
+  long = "B={"x".repeat(100)}"
+  large = Revision { remove: ["HOME"], assignments: [long] }
+  (revision, expected) = each<(Revision, Problem)>(
+    (Revision { ..large, remove: ["A", "B="] }, :not_a_pattern(:remove(1))),
+    (Revision { ..large, remove: [""] }, :not_a_pattern(:remove(0))),
+    (Revision { ..large, keep: ["A", "B", "=*"] }, :not_a_pattern(:keep(2))),
+    (Revision { ..large, remove: [], keep: [""] }, :not_a_pattern(:keep(0))),
+    (Revision { ..large, remove: ["A\0"] }, :zero_byte_in_string),
+    (Revision { ..large, keep: ["\0*"] }, :zero_byte_in_string),
+    (Revision { ..large, assignments: [long, "C"] }, :not_an_assignment(1)),
+    (Revision { ..large, assignments: [long, "C=\0"] }, :zero_byte_in_string),
+  )
+
+  expect block.revise(edit memory, revision) fails expected
+  expect block.revise(edit memory, large) fails :no_room(_)
+  expect (memory, block.pointer) == before
+}
+
+test "a bad pattern's message says which one it is" {
+  expect "{Problem.not_a_pattern(:remove(1))}"
+    == "the pattern to remove at index 1 is empty or has ="
+  expect "{Problem.not_a_pattern(:keep(0))}" == "the pattern to keep at index 0 is empty or has ="
+}
