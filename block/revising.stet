@@ -2,10 +2,12 @@
 
 import ./applying { carry_out }
 import ./edits { Edit }
+import ./layout { SystemValue }
 import ./patterns { check_patterns }
 import ./planning { plan }
 import ./problem { Problem }
 import ./tables { scan }
+import ./tags { edit_system }
 import ./variables { edit_variables }
 import ./words { Stack }
 
@@ -14,6 +16,8 @@ pub data Revision {
   remove: List<[u8]> = [],       // Patterns for the variables to remove.
   keep: List<[u8]> = [],         // Patterns for those that stay even so.
   assignments: List<[u8]> = [],  // Each is of the form NAME=value.
+  remove_tags: List<u64> = [],
+  system: List<SystemValue> = [],  // The system values to set.
 }
 
 // Returns the new stack pointer.
@@ -26,6 +30,7 @@ pub fn revise(edit memory: [u8], stack: Stack, pointer: u64, revision: Revision)
   check_patterns(revision.remove, revision.keep)
   var change = Edit(tables)
   edit_variables(edit change, tables, revision.assignments, revision.remove, revision.keep)
+  edit_system(edit change, tables, revision.remove_tags, revision.system)
   change.keep_until(tables.system_end + 2)
   carry_out(edit memory, plan(stack, tables, change))
 }

@@ -6,7 +6,7 @@ import ./bytes { differs_only, is_moved, word_at }
 import ./cells { Cell, cell_at, number_cell, reads_cell, stores, string_cell }
 import ./image { Image, entry_of }
 import ./layout {
-  Contents, SystemValue, are_strings, contents_size, is_storable, is_storable_value,
+  Contents, SystemValue, are_strings, contents_size, is_storable, is_storable_value, tag_of,
 }
 import ./words { Word, store_string, store_word }
 
@@ -137,15 +137,5 @@ fn Writer.add_system_value(edit self, edit memory: [u8], value: SystemValue) {
     :number(_, number) => @add_number(edit memory, number)
     :platform(name) | :base_platform(name) | :executable(name) => @add_string(edit memory, name)
     :random(random) => @add_random(edit memory, random)
-  }
-}
-
-fn tag_of(value: SystemValue) -> u64 {
-  match value {
-    :number(tag, _) => tag
-    :platform(_) => layout.platform_tag
-    :base_platform(_) => layout.base_platform_tag
-    :random(_) => layout.random_tag
-    :executable(_) => layout.executable_tag
   }
 }

@@ -9,7 +9,7 @@ import ./samples { littered }
 const data = "0123456789abcdefld.so\0job\0-v\0A=1\0"
 
 // With 64-bit words, the data starts at 4055, "job" is at 4077 and "A=1" is at 4084.
-fn loaded(
+pub fn loaded(
   size: Int,
   word: Word = :bits64,
   random: u64? = none,
@@ -27,7 +27,7 @@ fn loaded(
   (open(memory, stack, pointer), memory)
 }
 
-fn has_tables(block: Block, memory: [u8], words: [u64]) -> Bool {
+pub fn has_tables(block: Block, memory: [u8], words: [u64]) -> Bool {
   memory.last_items(block.size()).starts_with(plain.encode_words(block.stack, words))
 }
 
