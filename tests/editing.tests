@@ -1,8 +1,8 @@
 // Tests of series of edits to blocks that this package built.
 
-import startblock { Block, Contents, Stack, build, size_of }
+import startblock { Block, Contents, Revision, Stack, build, size_of }
 import ./plain
-import ./samples { AnyContents, AnyStack, AnyString, borrowed, littered }
+import ./samples { AnyContents, AnyStack, AnyString, AnyValue, borrowed, littered }
 
 // With so few names, steps often assign the same one.
 pub type Name = a | ab | b | home | lang
@@ -12,6 +12,43 @@ pub type Step =
   | launch(List<AnyString>)
   | run_script(List<AnyString>, AnyString)
   | set(List<Assignment>)
+  | revise(AnyRevision)
+
+pub type Pattern = whole(Name) | prefix(Name) | everything
+
+// Entries of a block often have these tags, and values that are set often have the first two.
+pub type Tag = u64 where it is 1 | 9 | 15 | 24 | 25 | 31
+pub type Few<T> = List<T> where it.size <= 4
+
+pub data AnyRevision {
+  remove: Few<Pattern>,
+  keep: Pattern?,
+  assignments: Few<Assignment>,
+  remove_tags: Few<Tag>,
+  system: Few<AnyValue>,
+}
+
+// A revision only borrows its strings, so it's lent to a function.
+pub fn AnyRevision.lend<T: Owned, E>(self, borrower: fn(Revision) -> T fails E) -> T fails E {
+  remove = @remove.map(pattern => pattern.spelled())
+  keep: List<Text> = if @keep is some(pattern) { [pattern.spelled()] } else { [] }
+  assignments = spelled(@assignments)
+  borrower(Revision {
+    remove: remove.map(text => text.bytes),
+    keep: keep.map(text => text.bytes),
+    assignments: assignments.map(string => string[..]),
+    remove_tags: @remove_tags.map(tag => u64(tag)),
+    system: @system.map(each => each.value()),
+  })
+}
+
+fn Pattern.spelled(self) -> Text {
+  match self {
+    :whole(name) => name.name
+    :prefix(name) => "{name.name}*"
+    :everything => "*"
+  }
+}
 
 pub fn spelled(assignments: [Assignment]) -> List<List<u8>> {
   assignments.map(each => concat([each.name.name, "=", each.value]))
@@ -25,6 +62,7 @@ pub fn take_step(edit block: Block, edit memory: [u8], step: Step) {
       strings = spelled(assignments)
       block.set_variables(edit memory, strings.map(string => string[..]))
     }
+    :revise(sample) => sample.lend(revision => block.revise(edit memory, revision))
   }
 }
 
@@ -39,6 +77,8 @@ pub fn plain_step(stack: Stack, contents: Contents, step: Step) -> List<u8> {
       strings = spelled(assignments)
       plain.block(stack, plain.with_variables(contents, strings.map(string => string[..])))
     }
+    :revise(sample) =>
+      sample.lend(revision => plain.block(stack, plain.revised(contents, revision)))
   }
 }
 

@@ -1,7 +1,7 @@
 // Tests of edits to blocks that this package didn't build.
 
 import startblock { Block, Shortage, Stack, Word, build, open }
-import ./editing { Assignment, Step, plain_step, points_inside, spelled, take_step }
+import ./editing { AnyRevision, Assignment, Step, plain_step, points_inside, spelled, take_step }
 import ./plain
 import ./plain_edit { Outcome }
 import ./samples { AnyStack, borrowed, littered, typical }
@@ -16,6 +16,7 @@ fn plain_outcome(block: Block, memory: [u8], step: Step) -> Outcome {
       after = plain.with_variables(block.contents(memory), strings.map(string => string[..]))
       parsed.with_environment(after.environment, strings)
     }
+    :revise(sample) => sample.lend(revision => parsed.revised(revision))
   }
 }
 
@@ -50,7 +51,7 @@ fn check_step(edit block: Block, edit memory: List<u8>, step: Step) -> Bool {
 }
 
 // A block whose values share no bytes, but lie in any order, with gaps among them.
-type Kind = argument | variable | executable | random
+type Kind = argument | variable | executable | random | number
 type Gap = List<u8> where it.size <= 3
 type Item { kind: Kind, text: Assignment, gap: Gap, rank: u8 }
 
@@ -69,6 +70,7 @@ fn scattered(stack: Stack, items: [Item], gap: u8) -> (List<u8>, u64) {
       :variable => variables.push(address)
       :executable => system.extend([31, address])
       :random => system.extend([25, address])
+      :number => system.extend([9, address])  // No address leads to its bytes, so they're a gap.
     }
   }
 
@@ -128,6 +130,19 @@ test "however tangled a block is, an edit alters only what it names" (
   for step in steps { _ = check_step(edit block, edit memory, step) }
 }
 
+test "a revision of a scattered or tangled block gives the plain version's bytes" (
+  place: AnyStack,
+  items: List<Item>,
+  tangle: Tangle,
+  revision: AnyRevision,
+) {
+  stack = place.stack()
+  (bytes, pointer) = each(scattered(stack, items, tangle.gap), tangle.laid_out(stack))
+  var memory = bytes
+  var block = open(memory, stack, pointer)
+  _ = check_step(edit block, edit memory, :revise(revision))
+}
+
 test "an assignment is refused just when another value shares the bytes that it replaces" {
   stack = Stack { word: each(Word.all), top: 0x1000 }
   spot = each(0..24)
@@ -179,6 +194,13 @@ test "a process that scribbles on its block can't make an edit go wrong" {
   step = each(
     Step.run_script([copy "sh".bytes], copy "x".bytes),
     Step.set([Assignment { name: :a, value: [] }]),
+    Step.revise(AnyRevision {
+      remove: [:everything],
+      keep: none,
+      assignments: [],
+      remove_tags: [25],
+      system: [:executable(copy "x".bytes)],
+    }),
   )
 
   before = copy memory

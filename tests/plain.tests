@@ -1,7 +1,7 @@
 // A slow, obvious version of the package, which uses only its types. It pushes each item on a
 // stack, from the top down, where the package measures first and then writes upward.
 
-import startblock { Contents, Stack }
+import startblock { Contents, Revision, Stack, SystemValue }
 
 type Pusher { stack: Stack, bytes: List<u8> = [] }
 
@@ -66,7 +66,7 @@ pub fn with_launcher(contents: Contents, launcher: [[u8]], program: [u8]?) -> Co
   Contents { ..contents, arguments: launcher + arguments }
 }
 
-pub fn with_variables(contents: Contents, assignments: [[u8]]) -> Contents {
+pub fn with_variables(take contents: Contents, assignments: [[u8]]) -> Contents {
   var environment = copy contents.environment
   for assignment in assignments {
     prefix = assignment[..assignment.find_or_end('=') + 1]
@@ -75,4 +75,40 @@ pub fn with_variables(contents: Contents, assignments: [[u8]]) -> Contents {
   }
 
   Contents { ..contents, environment }
+}
+
+pub fn is_removed(variable: [u8], revision: Revision) -> Bool {
+  name = variable.cut('=').0
+  revision.remove.any(pattern => matches(pattern, name))
+    and not revision.keep.any(pattern => matches(pattern, name))
+}
+
+fn matches(pattern: [u8], name: [u8]) -> Bool {
+  if pattern.strip_suffix("*") is some(prefix) { name.starts_with(prefix) } else { name == pattern }
+}
+
+pub fn tag_of(value: SystemValue) -> u64 {
+  match value {
+    :number(tag, _) => tag
+    :platform(_) => 15
+    :base_platform(_) => 24
+    :random(_) => 25
+    :executable(_) => 31
+  }
+}
+
+pub fn revised(contents: Contents, revision: Revision) -> Contents {
+  var after = copy contents
+  after.environment.retain(variable => not is_removed(variable, revision))
+  after = with_variables(after, revision.assignments)
+  after.system.retain(value => not revision.remove_tags.has(tag_of(value)))
+  for value in revision.system {
+    for edit entry in after.system {
+      if tag_of(entry) == tag_of(value) { entry = value }
+    }
+
+    if not after.system.has(value) { after.system.push(value) }
+  }
+
+  after
 }

@@ -1,8 +1,8 @@
 // A slow, obvious version of the edits for any builder's block, written from the rules in NOTES.md.
 // It copies the data a byte at a time into a new block, where the package moves it in place.
 
-import startblock { Stack }
-import ./plain { encode_words }
+import startblock { Revision, Stack, SystemValue }
+import ./plain { encode_words, tag_of }
 
 // An edited block is its bytes from the stack pointer to the top.
 pub type Outcome = shared_bytes | edited(List<u8>)
@@ -117,15 +117,130 @@ fn Parsed.edited(
   for value in @values { words[value.slot] = base + u64(places[value.start]) }
   words = words[..slot] + added_places.map(place => base + u64(place)) + words[slot + dropped..]
   if slot == 1 { words[0] += u64(added.size - dropped) }
+  :edited(@with_tables(words, data))
+}
+
+fn Parsed.with_tables(self, words: [u64], data: [u8]) -> List<u8> {
   tables = encode_words(@stack, words)
 
   // A wide gap over the tables stays if no size changes.
-  is_same_size = added.is_empty() and data.size == @bytes.size - @data_start
+  is_same_size = words.size == @words.size and data.size == @bytes.size - @data_start
   padding = if is_same_size {
     @data_start - tables.size
   } else {
-    Int((base - u64(tables.size)) % 16)
+    Int((@stack.top - u64(data.size + tables.size)) % 16)
   }
 
-  :edited(concat([tables, List.filled(padding, u8(0)), data]))
+  concat([tables, List.filled(padding, u8(0)), data])
+}
+
+// What a word of a revised block's tables stands for.
+type Item =
+  | word(u64)
+  | kept(Value)
+  | instead_of(Value, List<u8>)
+  | new(Int, List<u8>)  // Bytes that go just under an offset of the old block.
+
+pub fn Parsed.revised(self, revision: Revision) -> Outcome {
+  count = Int(@words[0])
+  var items: List<Item> = [:word(@words[0])], freed = List<Value>()
+  for value in @strings[..count] { items.push(:kept(value)) }
+  items.push(:word(0))
+
+  var staying = List<Value>()
+  for value in @strings[count..] {
+    if plain.is_removed(@string(value), revision) { freed.push(value) } else { staying.push(value) }
+  }
+
+  left = startblock.Contents { environment: staying.map(value => @string(value)) }
+  for index, string in plain.with_variables(left, revision.assignments).environment {
+    if index >= staying.size {
+      end = @strings.last()?.end else @data_start
+      if @values.any(value => value.start < end < value.end) { return :shared_bytes }
+      items.push(:new(end, string + [0]))
+    } else if revision.assignments.has(string) {
+      freed.push(staying[index])
+      items.push(:instead_of(staying[index], string + [0]))
+    } else {
+      items.push(:kept(staying[index]))
+    }
+  }
+
+  if freed.any(value => @is_shared(value)) { return :shared_bytes }
+  items.push(:word(0))
+
+  highest = @values.map(value => value.end).max() else @data_start
+  var tags = List<u64>()
+  for slot in @strings.size + 3..@words.size - 2 by 2 {
+    tag = @words[slot]
+    value = @values.first_where(each => each.slot == slot + 1)
+    setting = revision.system.last_where(each => tag_of(each) == tag)
+    is_named = revision.remove_tags.has(tag) or setting is not none
+    own = if is_named and value is some(stored) and not @is_shared(stored) { value } else { none }
+    if own is some(stored) { freed.push(stored) }
+    if revision.remove_tags.has(tag) { continue }
+    tags.push(tag)
+    items.push(:word(tag))
+    items.push(match (setting, value) {
+      (some(given), _) => item_for(given, own, highest)
+      (none, some(stored)) => :kept(stored)
+      (none, none) => :word(@words[slot + 1])
+    })
+  }
+
+  for tag in revision.system.map(each => tag_of(each)) {
+    if not tags.has(tag) and revision.system.last_where(each => tag_of(each) == tag) is some(last) {
+      tags.push(tag)
+      items += [:word(tag), item_for(last, none, highest)]
+    }
+  }
+
+  items += [:word(0), :word(@words[@words.size - 1])]
+  :edited(@laid_out(items, freed))
+}
+
+fn Parsed.string(self, value: Value) -> [u8] { @bytes[value.start..value.end - 1] }
+
+fn item_for(value: SystemValue, freed: Value?, highest: Int) -> Item {
+  bytes = match value {
+    :number(_, number) => return :word(number)
+    :platform(name) | :base_platform(name) | :executable(name) => name + [0]
+    :random(random) => copy random[..]
+  }
+
+  if freed is some(own) { :instead_of(own, bytes) } else { :new(highest, bytes) }
+}
+
+// No byte of a freed value is copied, so none can be in the result.
+fn Parsed.laid_out(self, items: [Item], freed: [Value]) -> List<u8> {
+  var data = List<u8>(), places = List.filled(items.size, 0)
+  for offset in @data_start..=@bytes.size {
+    for index, item in items {
+      if item is :new(at, bytes) and at == offset {
+        places[index] = data.size
+        data += bytes
+      }
+    }
+
+    for index, item in items {
+      if item is :kept(value) and value.start == offset { places[index] = data.size }
+      if item is :instead_of(value, bytes) and value.start == offset {
+        places[index] = data.size
+        data += bytes
+      }
+    }
+
+    if offset < @bytes.size and not freed.any(value => value.start <= offset < value.end) {
+      data.push(@bytes[offset])
+    }
+  }
+
+  base = @stack.top - u64(data.size)
+  words = List.filled_by(items.size, i => if items[i] is :word(word) {
+    word
+  } else {
+    base + u64(places[i])
+  })
+
+  @with_tables(words, data)
 }

@@ -41,14 +41,14 @@ pub type AnyString = List<u8> where it.size <= 40 and not it.has(0)
 
 type NumberTag = u32 where it != 0 and it != 15 and it != 24 and it != 25 and it != 31
 
-type AnyValue =
+pub type AnyValue =
   | number(NumberTag, u32)
   | platform(AnyString)
   | base_platform(AnyString)
   | random([u8; 16])
   | executable(AnyString)
 
-fn AnyValue.value(self) -> SystemValue {
+pub fn AnyValue.value(self) -> SystemValue {
   match self {
     :number(tag, number) => :number(tag, number)
     :platform(name) => :platform(name)
