@@ -1,6 +1,6 @@
 // Times each call on a large block. The optional argument is the number of file names in it.
 
-import startblock { Block, Contents, Stack, batches, build, size_of }
+import startblock { Block, Contents, Revision, Stack, batches, build, size_of }
 import extra/timing
 
 fn main() {
@@ -32,6 +32,7 @@ fn main() {
     bench.time("batches", once, _ => batches(stack, 128 * 1024, common, contents.arguments).size)
     bench.time("same length", timing.inputs([1, 2]), n => set(edit block, edit memory, n))
     bench.time("other length", timing.inputs([1, 1 << 60]), n => set(edit block, edit memory, n))
+    bench.time("revise", timing.inputs([1, 1 << 60]), n => revise(edit block, edit memory, n))
   })
 
   Console.print(report.text())
@@ -45,5 +46,17 @@ fn launch(edit memory: [u8], stack: Stack, contents: Contents) -> u64 {
 
 fn set(edit block: Block, edit memory: [u8], value: Int) -> u64 {
   block.set_variables(edit memory, ["VARIABLE_50={value}"])
+  block.pointer
+}
+
+fn revise(edit block: Block, edit memory: [u8], value: Int) -> u64 {
+  (assignment, path) = ("KEY={value}", "/bin/{value}")
+  revision = Revision {
+    remove: ["LD_*", "KEY"],
+    assignments: [assignment],
+    system: [:number(23, 1), :executable(path)],
+  }
+
+  block.revise(edit memory, revision)
   block.pointer
 }

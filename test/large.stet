@@ -1,6 +1,6 @@
 // Runs each call on a million arguments and 200,000 variables, where anything quadratic would hang.
 
-import startblock { Contents, Stack, Word, batches, build, size_of }
+import startblock { Contents, Revision, Stack, Word, batches, build, size_of }
 
 fn main() {
   files = List.filled_by(1_000_000, i => "file{i}")
@@ -21,6 +21,23 @@ fn main() {
 
     rejoined = batches(stack, 1 << 17, Contents {}, after.arguments).flat_map(batch => batch.list())
     if rejoined != after.arguments { panic("the batches don't add up to the arguments") }
+    remove_every_other(stack)
+  }
+}
+
+// Each variable is removed by its own name.
+fn remove_every_other(stack: Stack) {
+  variables = List.filled_by(200_000, i => "V{i}=x")
+  names = List.filled_by(100_000, i => "V{2 * i}")
+  rest = List.filled_by(100_000, i => "V{2 * i + 1}=x")
+  var memory = List.filled(8 << 20, u8(0)), expected = copy memory
+  var block = build(edit memory, stack, Contents { environment: borrowed(variables) })
+  started = Clock.monotonic()
+  block.revise(edit memory, Revision { remove: borrowed(names) })
+  Log.line("removing 100,000 variables took {Clock.monotonic() - started}")
+  pointer = build(edit expected, stack, Contents { environment: borrowed(rest) }).pointer
+  if memory != expected or block.pointer != pointer {
+    panic("the revised block differs from a new one")
   }
 }
 

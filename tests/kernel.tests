@@ -1,7 +1,7 @@
 // Tests on a block that Linux built for a 32-bit process. Unlike this package, it puts some system
 // values under the arguments, with a gap above them.
 
-import startblock { Stack, open }
+import startblock { Revision, Stack, open }
 import ./plain
 import ./samples { littered }
 
@@ -62,4 +62,20 @@ test "a launcher shifts the system values that lie under the arguments" {
   block.insert_launcher(edit memory, ["sh"])
   expect memory.find_bytes("i686") is some(at) and original.find_bytes("i686") == at + 3
   expect memory.find_bytes("./dump\0one") == original.find_bytes("./dump\0one")
+}
+
+test "the kernel's block can be prepared for a privileged process" {
+  original = kernel_memory(100)
+  before = open(original, stack, pointer).contents(original)
+  var memory = copy original
+  var block = open(memory, stack, pointer)
+  revision = Revision {
+    remove: ["LANG"],
+    system: [:number(23, 1), :number(9, 0x804_a000), :executable("/bin/su"), :random([1; 16])],
+  }
+
+  block.revise(edit memory, revision)
+  expect block.contents(memory) == plain.revised(before, revision)
+  expect memory.ends_with("./dump\0one\0two\0A=1\0/bin/su\0\0\0\0\0\0\0\0\0")
+  expect not memory.contains("LANG") and not memory.has(0xb4)
 }

@@ -1,7 +1,7 @@
 // Tests on the block that the C library's loader leaves when it's run as `ld.so job -v`. It drops
 // its own name from the arguments, and points AT_EXECFN at the new first one.
 
-import startblock { Block, Contents, Shortage, Stack, Word, open }
+import startblock { Block, Contents, Revision, Shortage, Stack, Word, open }
 import ./plain
 import ./samples { littered }
 
@@ -116,4 +116,18 @@ test "a real loader's block takes an interpreter, and AT_EXECFN still names the 
   arguments: List<[u8]> = ["/bin/sh", "-e", "/srv/job", "-v"]
   expect block.contents(memory) == Contents { ..before, arguments }
   expect memory.contains("./ld.so\0./job\0/bin/sh\0-e\0/srv/job\0-v\0A=1\0./ld.so\0")
+}
+
+test "a real loader's block takes a new AT_EXECFN, and its first argument stays" {
+  stack = Stack { word: :bits64, top: 0x7ffd_bcb8_7000 }
+  words = dump.words().map(word => word.bytes.parse_digits_u64(16) else panic("the dump is in hex"))
+  original = littered(4096) + plain.encode_words(stack, words)
+  var memory = copy original
+  var block = open(memory, stack, 0x7ffd_bcb8_6e10)
+  revision = Revision { remove: ["*"], system: [:number(23, 1), :executable("/srv/job")] }
+  expected = plain.revised(block.contents(original), revision)
+
+  block.revise(edit memory, revision)
+  expect block.contents(memory) == expected
+  expect memory.contains("./ld.so\0./job\0-v\0/srv/job\0./ld.so\0")
 }
