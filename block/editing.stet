@@ -92,13 +92,12 @@ pub fn insert_launcher(
 
   tables = scan(memory, stack, pointer)
   if program is some(path) { check_string(path) }
-  var change = launcher_edit(tables, launcher, program, keeps_first: false)
+  change = launcher_edit(tables, launcher, program, keeps_first: false)
   planned = plan(stack, tables, change) catch :shared_bytes {
     if program is none or tables.arguments_end == 1 { fail :shared_bytes }
 
     // Another address needs the old first argument, so it stays, and the new strings go above it.
-    change = launcher_edit(tables, launcher, program, keeps_first: true)
-    plan(stack, tables, change)
+    plan(stack, tables, launcher_edit(tables, launcher, program, keeps_first: true))
   }
 
   // The launcher's strings may overlap and add up to any size, so they're only read once they fit.

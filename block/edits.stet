@@ -8,14 +8,14 @@ import ./moving { Span }
 import ./splicing { Splice }
 import ./tables { Tables }
 
-pub type Edit {
-  pub readonly effect: ProofOnly<Effect>,
-  pub readonly runs: List<Span> = [],  // The old slots that stay, and how many slots they shift by.
-  pub readonly numbers: List<Number> = [],
-  pub readonly splices: List<Splice> = [],
-  pub readonly old_slots: Size = 0,  // How many have been dealt with so far.
-  pub readonly new_slots: Size = 0,
-  pub readonly freed: Size = 0,  // How many old values lose their bytes.
+pub data Edit {
+  effect: ProofOnly<Effect>,
+  runs: List<Span> = [],  // The old slots that stay, and how many slots they shift by.
+  numbers: List<Number> = [],
+  splices: List<Splice> = [],
+  old_slots: Size = 0,  // How many have been dealt with so far.
+  new_slots: Size = 0,
+  freed: Size = 0,  // How many old values lose their bytes.
 }
 
 // A word for a slot of the new tables.
@@ -54,7 +54,7 @@ pub spec fn Edit.suits(self, before: Image) -> Bool {
 }
 
 // The old slots under `end` stay.
-pub inline fn Edit.keep_until(edit self, end: Size) {
+pub fn Edit.keep_until(edit self, end: Size) {
   proved require @old_slots <= end <= @effect.before.system_end + 2
   claim @effect == (old @effect).keeping(end)
 

@@ -80,6 +80,8 @@ pub spec fn Effect.frees(self, slot: Int) -> Bool {
   0 <= slot < @fates.size and @fates[slot] is :replaced | :removed
 }
 
+pub spec fn Effect.freed(self) -> Int { @fates.count(fate => fate is :replaced | :removed) }
+
 // The edit would free or split bytes that another value needs.
 pub spec fn Effect.is_tangled(self) -> Bool {
   (any slot in 0..@fates.size { @frees(slot) and @before.is_shared(slot) })

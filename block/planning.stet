@@ -19,7 +19,7 @@ pub data Plan {
   old_end: Size,
   repairs: List<Span>,
   moves: List<Span>,  // The runs of slots that stay, and then the pieces.
-  numbers: [Number],
+  numbers: List<Number>,
   splices: List<Splice>,
   pieces: List<Piece>,  // Each splice goes just above the piece with its index.
   // These are as they'll be after the edit.
@@ -28,36 +28,36 @@ pub data Plan {
   data_start: Size,
 }
 
-pub fn plan(stack: Stack, tables: Tables, change: Edit) -> Plan fails Problem {
+pub fn plan(stack: Stack, tables: Tables, take change: Edit) -> Plan fails Problem {
   from change
 
   spec before = tables.image()
+  spec effect = (old change).effect
   proved require change.suits(before) and before.is_aligned()
   proved require stack.word == before.word and stack.top == before.base + before.memory.size
 
-  spec fits = before.has_room_for(change.effect.added_size())
-  claim if succeeds {
-    result.effect == change.effect and result.is_right() and fits
-  }
+  spec fits = before.has_room_for(effect.added_size())
+  claim if succeeds { result.effect == effect and result.is_right() and fits }
 
-  claim if succeeds { not change.effect.is_tangled() }
+  claim if succeeds { not effect.is_tangled() }
   claim if fails {
-    (fails :shared_bytes and change.effect.is_tangled()) or (fails :no_room(_) and not fits)
+    (fails :shared_bytes and effect.is_tangled()) or (fails :no_room(_) and not fits)
   }
 
-  splices = locate(tables, change)
+  Edit { runs, numbers, splices: drafts, old_slots, new_slots, freed, .. } = take change
+  splices = locate(tables, drafts, proof_only(effect))
   pieces = place(tables, splices)
   proof placing.placed_are_spaced(pieces, splices, before)
-  proof survey.cuts_what_is_asked(pieces, splices, change.effect)
-  repairs = find_repairs(tables, pieces, change)
-  proof survey.is_untangled(pieces, splices, change.effect)
+  proof survey.cuts_what_is_asked(pieces, splices, effect)
+  repairs = find_repairs(tables, pieces, freed, proof_only(effect))
+  proof survey.is_untangled(pieces, splices, effect)
 
-  tables_size = change.new_slots * stack.word.size
+  tables_size = new_slots * stack.word.size
   data_start = tables.data_start + pieces[0].shift
-  prove data_start == tables.data_start - change.effect.growth <= tables.memory.size
+  prove data_start == tables.data_start - effect.growth <= tables.memory.size
 
   // Another builder may have left a wide gap over the tables. It's closed only if a size changes.
-  start = if change.new_slots == change.old_slots and data_start == tables.data_start {
+  start = if new_slots == old_slots and data_start == tables.data_start {
     tables.start
   } else {
     top = tables.memory.size
@@ -65,8 +65,8 @@ pub fn plan(stack: Stack, tables: Tables, change: Edit) -> Plan fails Problem {
   }
 
   var moves = List<Span>()
-  moves.reserve(change.runs.size + pieces.size)
-  for run in change.runs {
+  moves.reserve(runs.size + pieces.size)
+  for run in runs {
     shift = start - tables.start + run.shift * stack.word.size
     moves.push(Span { start: tables.offset(run.start), end: tables.offset(run.end), shift })
   }
@@ -76,14 +76,14 @@ pub fn plan(stack: Stack, tables: Tables, change: Edit) -> Plan fails Problem {
   }
 
   Plan {
-    effect: change.effect,
+    effect: proof_only(effect),
     word: stack.word,
     base: tables.base,
     old_start: tables.start,
-    old_end: tables.offset(change.old_slots),
+    old_end: tables.offset(old_slots),
     repairs,
     moves,
-    numbers: change.numbers,
+    numbers,
     splices,
     pieces,
     start,

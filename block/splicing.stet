@@ -2,7 +2,7 @@
 
 part proofs/splicing
 
-import ./edits { Edit, Value }
+import ./edits { Value }
 import ./effect { Effect }
 import ./image { Image }
 import ./problem { Problem }
@@ -77,29 +77,26 @@ pub spec fn Splice.real_end(self, before: Image) -> Int {
 }
 
 // Returns the edit's splices, from the lowest to the highest.
-pub fn locate(tables: Tables, change: Edit) -> List<Splice> fails Problem {
-  from change
+pub fn locate(tables: Tables, take drafts: List<Splice>, effect: ProofOnly<Effect>) -> List<Splice>
+    fails Problem {
+  from drafts
 
   spec before = tables.image()
-  proved require change.suits(before)
-  claim if succeeds {
-    are_wanted(result, change.effect) and are_in_order(result, before)
-  }
+  proved require effect.before == before and are_drafts(drafts, effect)
+  claim if succeeds { are_wanted(result, effect) and are_in_order(result, before) }
 
-  claim if succeeds {
-    result.sum(splice => splice.growth()) == change.effect.growth
-  }
+  claim if succeeds { result.sum(splice => splice.growth()) == effect.growth }
 
-  claim if fails { fails :shared_bytes and change.effect.is_tangled() }
+  claim if fails { fails :shared_bytes and effect.is_tangled() }
 
   // The sort is stable, so values that are added at one offset lie in the order of their slots.
-  var splices = copy change.splices
+  var splices = drafts
   splices.sort_by(splice => (splice.start, splice.end))
   spec sorted = splices
-  proof sorting_keeps(change.splices, sorted, change.effect)
-  proof clash_is_shared(sorted, change.effect)
+  proof sorting_keeps(old drafts, sorted, effect)
+  proof clash_is_shared(sorted, effect)
   find_ends(tables, edit splices)
-  proof ending_keeps(sorted, splices, change.effect)
+  proof ending_keeps(sorted, splices, effect)
   splices
 }
 

@@ -7,7 +7,6 @@ import ./layout { holds_address }
 import ./moving { Span, run_shift }
 import ./placing { Piece, are_placed, are_spaced, index_near, piece_near }
 import ./problem { Problem }
-import ./edits { Edit }
 import ./effect { Effect }
 import ./splicing { Splice, are_in_order, are_wanted }
 import ./tables { Tables }
@@ -47,17 +46,21 @@ pub spec fn are_repairs(runs: [Span], before: Image, pieces: [Piece], end: Int) 
 
 // Returns the runs of slots whose addresses change. Only the freed slots may lose what they
 // point to. Any other shares its bytes with a splice, and would end up with a different value.
-pub fn find_repairs(tables: Tables, pieces: [Piece], change: Edit) -> List<Span> fails Problem {
+pub fn find_repairs(
+  tables: Tables,
+  pieces: [Piece],
+  freed: Size,
+  effect: ProofOnly<Effect>,
+) -> List<Span> fails Problem {
   spec before = tables.image()
-  proved require change.suits(before) and are_cut_for(pieces, change.effect)
+  proved require effect.before == before and effect.is_complete() and freed == effect.freed()
+  proved require are_cut_for(pieces, effect)
   claim if succeeds { are_repairs(result, before, pieces, before.system_end) }
   claim if succeeds {
-    every slot in 0..before.system_end {
-      is_lost(before, pieces, slot) == change.effect.frees(slot)
-    }
+    every slot in 0..before.system_end { is_lost(before, pieces, slot) == effect.frees(slot) }
   }
 
-  claim if fails { fails :shared_bytes and change.effect.is_tangled() }
+  claim if fails { fails :shared_bytes and effect.is_tangled() }
 
   var survey = Survey {}
   survey.add_arguments(tables, pieces)
@@ -75,8 +78,8 @@ pub fn find_repairs(tables: Tables, pieces: [Piece], change: Edit) -> List<Span>
     }
   }
 
-  proof counts_lost(pieces, change.effect, before.system_end + 2)
-  if survey.lost > change.freed { fail :shared_bytes }
+  proof counts_lost(pieces, effect, before.system_end + 2)
+  if survey.lost > freed { fail :shared_bytes }
   survey.repairs
 }
 

@@ -87,7 +87,7 @@ pub fn edit_variables(
 
     spec was = by_name
     prove before.kind(slot) == :string
-    if removed.has(slot) {
+    if not remove.is_empty() and removed.has(slot) {
       change.keep_until(slot)
       change.replace(tables, :nothing)
     } else if finder.find(by_name, tables.target(slot)) is some(position) {
