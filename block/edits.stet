@@ -1,11 +1,13 @@
 // An edit is drawn up a slot at a time, from the first, without touching the memory.
 
+part proofs/edits
+
 import ./cells { Cell, number_cell, string_cell }
 import ./effect { Effect }
 import ./image { Image }
 import ./layout
 import ./moving { Span }
-import ./splicing { Splice }
+import ./splicing { Splice, are_drafts }
 import ./tables { Tables }
 
 pub data Edit {
@@ -43,43 +45,69 @@ pub spec fn Value.cell(self) -> Cell {
 pub fn Edit.new(tables: Tables) -> Edit {
   from constants
 
-  claim result.effect == Effect { before: tables.image() }
+  claim result.is_valid() and result.effect == Effect { before: tables.image() }
 
   Edit { effect: proof_only(Effect { before: tables.image() }) }
 }
 
+// The lists say how to bring about the effect.
+pub spec fn Edit.is_valid(self) -> Bool {
+  @old_slots == @effect.fates.size
+    and @new_slots == @effect.cells.size <= @old_slots + @numbers.size + @splices.size
+    and @effect.before.memory.size <= 1 << 48
+    and @freed == @effect.freed()
+    and @effect.is_consistent()
+    and are_runs(@runs, @effect)
+    and are_numbers(@numbers, @effect)
+    and are_drafts(@splices, @effect)
+}
+
 // Every old slot has been dealt with.
 pub spec fn Edit.suits(self, before: Image) -> Bool {
-  @effect.before == before and @effect.is_complete()
+  @is_valid() and @effect.before == before and @effect.is_complete()
 }
 
 // The old slots under `end` stay.
 pub fn Edit.keep_until(edit self, end: Size) {
-  proved require @old_slots <= end <= @effect.before.system_end + 2
-  claim @effect == (old @effect).keeping(end)
+  proved require @is_valid() and @old_slots <= end <= @effect.before.system_end + 2
+  claim @is_valid() and @effect == (old @effect).keeping(end)
 
   shift = @new_slots - @old_slots
-  if @old_slots < end { @runs.push(Span { start: @old_slots, end, shift }) }
+  if @old_slots < end {
+    run = Span { start: @old_slots, end, shift }
+    proof adds_run(@runs, @effect, run)
+    @runs.push(run)
+  }
+
   @old_slots = end
   @new_slots = end + shift
   @effect = proof_only(@effect.keeping(end))
+  proof effect.keeping_is_consistent(old @effect, end)
+  proof stay_numbers(@numbers, old @effect, @effect)
+  proof splicing.stay_drafts(@splices, old @effect, @effect)
 }
 
 // The next old slot goes. Any bytes that it led to stay in the data.
 pub fn Edit.drop(edit self) {
-  proved require @old_slots < @effect.before.system_end
-  claim @effect == (old @effect).dropping()
+  proved require @is_valid() and @old_slots < @effect.before.system_end
+  claim @is_valid() and @effect == (old @effect).dropping()
 
   @old_slots += 1
   @effect = proof_only(@effect.dropping())
+  proof effect.dropping_is_consistent(old @effect)
+  proof stay_runs(@runs, old @effect, @effect)
+  proof stay_numbers(@numbers, old @effect, @effect)
+  proof splicing.stay_drafts(@splices, old @effect, @effect)
 }
 
 // The next old slot's bytes are freed, and `value` takes their place. If that's `:nothing`, the
 // slot goes too.
 pub fn Edit.replace(edit self, tables: Tables, take value: Value) {
-  proved require @effect.before == tables.image() and tables.image().is_address(@old_slots)
+  proved require @is_valid()
+    and @effect.before == tables.image()
+    and tables.image().is_address(@old_slots)
 
-  claim @effect == (old @effect).replacing((old value).cell())
+  claim @is_valid() and @effect == (old @effect).replacing((old value).cell())
 
   // An old value has at least one byte, and `locate` finds the rest.
   start = tables.target(@old_slots)
@@ -88,31 +116,49 @@ pub fn Edit.replace(edit self, tables: Tables, take value: Value) {
   @freed += 1
   if value is not :nothing { @new_slots += 1 }
   @effect = proof_only(@effect.replacing(value.cell()))
+  proof effect.replacing_is_consistent(old @effect, value.cell())
+  proof stay_runs(@runs, old @effect, @effect)
+  proof stay_numbers(@numbers, old @effect, @effect)
+  proof splicing.adds_draft(old @splices, @splices[@splices.size - 1], old @effect, @effect)
 }
 
 // Adds a slot, for bytes that go just under the offset `at`, and above any already added there.
 pub fn Edit.add(edit self, take value: Value, at: Size) {
-  proved require value is not :nothing
+  proved require @is_valid() and value is not :nothing
   proved require @effect.before.data_start() <= at <= @effect.before.memory.size
-  claim @effect == (old @effect).adding((old value).cell(), at)
+  claim @is_valid() and @effect == (old @effect).adding((old value).cell(), at)
 
   @splices.push(Splice { start: at, end: at, value, old_slot: @old_slots, slot: @new_slots })
   @new_slots += 1
   @effect = proof_only(@effect.adding(value.cell(), at))
+  proof effect.adding_is_consistent(old @effect, value.cell(), at)
+  proof stay_runs(@runs, old @effect, @effect)
+  proof stay_numbers(@numbers, old @effect, @effect)
+  proof splicing.adds_draft(old @splices, @splices[@splices.size - 1], old @effect, @effect)
 }
 
 pub fn Edit.add_strings(edit self, strings: [[u8]], at: Size) {
   from strings
 
-  proved require @effect.before.data_start() <= at <= @effect.before.memory.size
+  proved require @is_valid() and @effect.before.data_start() <= at <= @effect.before.memory.size
+  claim @is_valid() and @effect == (old @effect).adding_strings(strings, at)
 
-  for string in strings { @add(:string(string), at) }
+  for index, string in strings {
+    invariant @is_valid() and @effect == (old @effect).adding_strings(strings[..index], at)
+
+    @add(:string(string), at)
+  }
 }
 
 pub fn Edit.add_number(edit self, value: u64) {
-  claim @effect == (old @effect).writing(number_cell(value))
+  proved require @is_valid()
+  claim @is_valid() and @effect == (old @effect).writing(number_cell(value))
 
   @numbers.push(Number { slot: @new_slots, value })
   @new_slots += 1
   @effect = proof_only(@effect.writing(number_cell(value)))
+  proof effect.writing_is_consistent(old @effect, number_cell(value))
+  proof stay_runs(@runs, old @effect, @effect)
+  proof adds_number(old @numbers, old @effect, @numbers[@numbers.size - 1])
+  proof splicing.stay_drafts(@splices, old @effect, @effect)
 }

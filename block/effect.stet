@@ -1,8 +1,11 @@
 // What an edit is meant to do to a block, and what it means to have done that.
 
+part proofs/effect
+
 import ./bytes { differs_only }
-import ./cells { Cell, cell_at }
+import ./cells { Cell, cell_at, string_cell }
 import ./image { Image }
+import ./listing { cells_in, string_cells, total }
 
 // What becomes of an old slot. A dropped one leaves its bytes in the data, and the last two don't.
 pub spec type Fate = kept(Int) | dropped | replaced | removed
@@ -17,6 +20,7 @@ pub spec data Effect {
   sources: [Source] = [],  // One for each new slot.
   places: [Int] = [],      // The offsets where bytes are added, and none are freed.
   growth: Int = 0,         // How many bytes the data gains.
+  left: Int = 0,           // How many bytes the dropped slots led to.
 }
 
 // Each of these is the effect after one more step.
@@ -31,7 +35,9 @@ pub spec fn Effect.keeping(self, end: Int) -> Effect {
   }
 }
 
-pub spec fn Effect.dropping(self) -> Effect { Effect { ..self, fates: @fates + [:dropped] } }
+pub spec fn Effect.dropping(self) -> Effect {
+  Effect { ..self, fates: @fates + [:dropped], left: @left + cell_at(@before, @fates.size).size() }
+}
 
 spec fn Effect.freeing(self, fate: Fate) -> Effect {
   Effect { ..self, fates: @fates + [fate], growth: @growth - cell_at(@before, @fates.size).size() }
@@ -55,11 +61,27 @@ pub spec fn Effect.adding(self, cell: Cell, at: Int) -> Effect {
   Effect { ..@writing(cell), places: @places + [at] }
 }
 
+pub spec fn Effect.adding_strings(self, strings: [[u8]], at: Int) -> Effect {
+  claim result.before == @before and result.fates == @fates and result.left == @left
+  claim result.cells == @cells + string_cells(strings)
+  claim result.places == @places + strings.map(_ => at)
+
+  last = strings.last() else return self
+  @adding_strings(strings[..strings.size - 1], at).adding(string_cell(last), at)
+}
+
 // The old slots and the new ones agree on which are kept, and the rest refer to the block's data.
 pub spec fn Effect.is_consistent(self) -> Bool {
+  opaque
+
+  claim if result {
+    @before.is_sound() and @fates.size <= @before.system_end + 2 and @sources.size == @cells.size
+  }
+
   @before.is_sound()
     and @fates.size <= @before.system_end + 2
     and @sources.size == @cells.size
+    and @growth == total(@cells) - total(cells_in(@before)[..@fates.size]) + @left
     and (every slot, fate in @fates {
       if fate is :kept(to) { @sources.get(to) == :old_slot(slot) }
     })

@@ -1,8 +1,9 @@
 // Works out all that an edit will move and write, without touching the memory. Every refusal comes
 // from here or earlier, which is why a refused edit changes nothing.
 
-import ./edits { Edit, Number }
+import ./edits { Edit, Number, are_numbers, are_runs }
 import ./effect { Effect }
+import ./image { Image }
 import ./moving { Span, are_apart }
 import ./placing { Piece, growth_from, place }
 import ./problem { Problem }
@@ -13,6 +14,7 @@ import ./words { Stack, Word, fit }
 
 pub data Plan {
   effect: ProofOnly<Effect>,
+  runs: ProofOnly<List<Span>>,
   word: Word,
   base: u64,
   old_start: Size,
@@ -66,17 +68,33 @@ pub fn plan(stack: Stack, tables: Tables, take change: Edit) -> Plan fails Probl
 
   var moves = List<Span>()
   moves.reserve(runs.size + pieces.size)
-  for run in runs {
+  prove every run in runs {
+    run.start < run.end <= old_slots
+      and 0 <= run.start + run.shift
+      and run.end + run.shift <= new_slots
+  } by {
+    unfold are_runs(runs, effect)
+  }
+
+  for index, run in runs {
+    invariant moves.size == index
+      and every i in 0..index { moves_run(moves[i], runs[i], before, start) }
+
     shift = start - tables.start + run.shift * stack.word.size
     moves.push(Span { start: tables.offset(run.start), end: tables.offset(run.end), shift })
   }
 
-  for piece in pieces {
+  for index, piece in pieces {
+    invariant moves.size == runs.size + index
+    invariant every i in 0..runs.size { moves_run(moves[i], runs[i], before, start) }
+    invariant every i in 0..index { moves_piece(moves[runs.size + i], pieces[i]) }
+
     moves.push(Span { start: piece.start, end: piece.end, shift: piece.shift })
   }
 
   Plan {
     effect: proof_only(effect),
+    runs: proof_only(runs),
     word: stack.word,
     base: tables.base,
     old_start: tables.start,
@@ -96,7 +114,10 @@ pub spec fn Plan.is_right(self) -> Bool {
   before = @effect.before
   are_cuts(@pieces, @splices, @effect)
     and are_repairs(@repairs, before, @pieces, before.system_end)
+    and are_runs(@runs, @effect)
+    and are_numbers(@numbers, @effect)
     and @has_offsets()
+    and @has_moves()
     and every slot in 0..before.system_end { is_lost(before, @pieces, slot) == @effect.frees(slot) }
 }
 
@@ -116,4 +137,44 @@ pub spec fn Plan.has_offsets(self) -> Bool {
     } else {
       @data_start < @tables_end + 16
     }
+}
+
+pub spec fn Plan.has_moves(self) -> Bool {
+  @moves.size == @runs.size + @pieces.size
+    and (every index, run in @runs { moves_run(@moves[index], run, @effect.before, @start) })
+    and every index, piece in @pieces { moves_piece(@moves[@runs.size + index], piece) }
+}
+
+spec fn moves_run(move: Span, run: Span, before: Image, start: Int) -> Bool {
+  move.start == before.offset(run.start)
+    and move.end == before.offset(run.end)
+    and move.shift == start - before.start + before.word.times(run.shift)
+}
+
+spec fn moves_piece(move: Span, piece: Piece) -> Bool {
+  move.start == piece.start and move.end == piece.end and move.shift == piece.shift
+}
+
+// No byte is in two of the moves, and none lands under the block.
+pub proof fn moves_are_apart(planned: Plan) {
+  require planned.is_right()
+  claim are_apart(planned.moves, planned.effect.before.memory.size)
+  claim planned.start <= planned.moves[0].start + planned.moves[0].shift
+
+  (runs, moves) = (planned.runs, planned.moves)
+  unfold are_runs(runs, planned.effect)
+  prove every index in 0..runs.size {
+    move = moves[index]
+    moves_run(move, runs[index], planned.effect.before, planned.start)
+      and move.start <= move.end <= planned.old_end
+      and planned.start <= move.start + move.shift
+      and move.end + move.shift <= planned.tables_end
+  }
+
+  prove every index in runs.size..moves.size {
+    piece = planned.pieces[index - runs.size]
+    moves_piece(moves[index], piece)
+      and planned.old_end <= piece.start
+      and planned.data_start <= piece.start + piece.shift
+  }
 }

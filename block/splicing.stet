@@ -2,6 +2,7 @@
 
 part proofs/splicing
 
+import ./cells
 import ./edits { Value }
 import ./effect { Effect }
 import ./image { Image }

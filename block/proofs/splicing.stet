@@ -17,9 +17,54 @@ spec fn are_in_data(splices: [Splice], before: Image) -> Bool {
 }
 
 pub spec fn are_drafts(splices: [Splice], effect: Effect) -> Bool {
+  opaque
+
   are_wanted(splices, effect)
     and are_in_data(splices, effect.before)
     and real_growth(splices, effect.before) == effect.growth
+}
+
+pub proof fn stay_drafts(splices: [Splice], was: Effect, now: Effect) {
+  require are_drafts(splices, was), now.extends(was)
+  require now.places == was.places, now.growth == was.growth
+  require every slot in was.fates.size..now.fates.size { not now.frees(slot) }
+  require every slot in was.sources.size..now.sources.size { now.sources[slot] != :bytes }
+  claim are_drafts(splices, now)
+
+  unfold are_drafts(splices, was)
+  unfold are_wanted(splices, was)
+  prove every splice in splices { splice.is_for(now) }
+  prove are_wanted(splices, now)
+}
+
+pub proof fn adds_draft(splices: [Splice], splice: Splice, was: Effect, now: Effect) {
+  before = was.before
+
+  require are_drafts(splices, was), was.is_consistent(), now.extends(was)
+  require splice.old_slot == was.fates.size, splice.slot == was.cells.size
+  require if splice.start == splice.end {
+    now == was.adding(splice.value.cell(), splice.start)
+      and splice.value is not :nothing
+      and before.data_start() <= splice.start <= before.memory.size
+  } else {
+    now == was.replacing(splice.value.cell())
+      and before.is_address(splice.old_slot)
+      and splice.start == before.target(splice.old_slot)
+      and splice.end == splice.start + 1
+  }
+
+  claim are_drafts(splices + [splice], now)
+
+  all = splices + [splice]
+  unfold are_drafts(splices, was)
+  unfold are_wanted(splices, was)
+  if splice.start < splice.end { cells.finds_cell(before, splice.old_slot) }
+  prove splice.is_for(now) and splice.is_draft(before) and all[splices.size] == splice
+  prove every index, each in splices {
+    all[index] == each and each.is_for(now) and each.is_apart_from(splice)
+  }
+
+  prove are_wanted(all, now)
 }
 
 spec fn are_sorted(splices: [Splice]) -> Bool {
@@ -33,7 +78,9 @@ spec fn are_sorted(splices: [Splice]) -> Bool {
 
 proof fn sorting_keeps(listed: [Splice], sorted: [Splice], effect: Effect) {
   require are_drafts(listed, effect), is_permutation(sorted, listed)
-  claim are_drafts(sorted, effect)
+  claim are_drafts(sorted, effect) and are_in_data(sorted, effect.before)
+
+  unfold are_drafts(listed, effect)
 }
 
 // The value that this splice removes runs into the next splice.
@@ -47,6 +94,7 @@ proof fn clash_is_shared(splices: [Splice], effect: Effect) {
     if clashes(splices, effect.before, index) { effect.is_tangled() }
   } by {
     (lower, higher) = (splices[index], splices[index + 1])
+    unfold are_drafts(splices, effect)
     unfold are_wanted(splices, effect)
     image.overlap_is_shared(effect.before, lower.old_slot, higher.old_slot)
   }

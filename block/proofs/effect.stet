@@ -1,0 +1,57 @@
+part of effect
+
+// Later steps only add to the lists.
+pub spec fn Effect.extends(self, was: Effect) -> Bool {
+  @before == was.before
+    and was.fates.is_prefix_of(@fates)
+    and was.cells.is_prefix_of(@cells)
+    and was.sources.is_prefix_of(@sources)
+    and was.places.is_prefix_of(@places)
+}
+
+pub proof fn keeping_is_consistent(was: Effect, end: Int) {
+  require was.is_consistent(), was.fates.size <= end <= was.before.system_end + 2
+
+  now = was.keeping(end)
+  claim now.is_consistent() and now.extends(was) and now.freed() == was.freed()
+
+  list = cells_in(was.before)
+  prove now.cells == was.cells + list[was.fates.size..end]
+  prove list[..end] == list[..was.fates.size] + list[was.fates.size..end]
+  unfold was.is_consistent()
+  unfold now.is_consistent()
+}
+
+pub proof fn dropping_is_consistent(was: Effect) {
+  require was.is_consistent(), was.fates.size < was.before.system_end
+
+  now = was.dropping()
+  claim now.is_consistent() and now.extends(was) and now.freed() == was.freed()
+}
+
+pub proof fn writing_is_consistent(was: Effect, cell: Cell) {
+  require was.is_consistent()
+
+  now = was.writing(cell)
+  claim now.is_consistent() and now.extends(was)
+}
+
+pub proof fn replacing_is_consistent(was: Effect, cell: Cell) {
+  require was.is_consistent(), was.before.is_address(was.fates.size)
+
+  now = was.replacing(cell)
+  claim now.is_consistent() and now.extends(was) and now.freed() == was.freed() + 1
+
+  prove was.freeing(:removed).is_consistent()
+  prove was.freeing(:replaced).is_consistent()
+  writing_is_consistent(was.freeing(:replaced), cell)
+}
+
+pub proof fn adding_is_consistent(was: Effect, cell: Cell, at: Int) {
+  require was.is_consistent(), was.before.data_start() <= at <= was.before.memory.size
+
+  now = was.adding(cell, at)
+  claim now.is_consistent() and now.extends(was)
+
+  writing_is_consistent(was, cell)
+}
