@@ -5,6 +5,7 @@ import ./edits { Edit }
 import ./effect { is_resized, keeps_from }
 import ./image { Image, walk }
 import ./layout { are_strings, check_string, check_strings, strings_size }
+import ./listing { Listing, listing_of }
 import ./names { name_of }
 import ./planning { plan }
 import ./problem { Problem }
@@ -102,7 +103,12 @@ pub fn insert_launcher(
 
   // The launcher's strings may overlap and add up to any size, so they're only read once they fit.
   check_strings(launcher)
-  carry_out(edit memory, planned)
+  spec goal = Listing {
+    ..listing_of(before),
+    arguments: with_launcher(before.arguments(), launcher, program),
+  }
+
+  carry_out(edit memory, planned, proof_only(goal))
 }
 
 fn launcher_edit(tables: Tables, launcher: [[u8]], program: [u8]?, keeps_first: Bool) -> Edit {
@@ -190,5 +196,10 @@ pub fn set_variables(edit memory: [u8], stack: Stack, pointer: u64, assignments:
   var change = Edit(tables)
   edit_variables(edit change, tables, assignments)
   change.keep_until(tables.system_end + 2)
-  carry_out(edit memory, plan(stack, tables, change))
+  spec goal = Listing {
+    ..listing_of(before),
+    environment: with_variables(before.environment(), assignments),
+  }
+
+  carry_out(edit memory, plan(stack, tables, change), proof_only(goal))
 }

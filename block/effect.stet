@@ -5,7 +5,7 @@ part proofs/effect
 import ./bytes { differs_only }
 import ./cells { Cell, cell_at, string_cell }
 import ./image { Image }
-import ./listing { cells_in, string_cells, total }
+import ./listing { Listing, cells_in, last_word, string_cells, total }
 
 // What becomes of an old slot. A dropped one leaves its bytes in the data, and the last two don't.
 pub spec type Fate = kept(Int) | dropped | replaced | removed
@@ -115,17 +115,89 @@ pub spec fn Effect.added_size(self) -> Int {
   @growth + @before.word.times(@cells.size - @fates.size)
 }
 
+// The new tables are those of a block that holds `goal`.
+pub spec fn Effect.leads_to(self, goal: Listing) -> Bool {
+  @cells == goal.cells(last_word(@before)) and goal.is_storable(@before.word)
+}
+
+pub spec fn Effect.turns(self, after: Image) -> Bool {
+  size = @before.memory.size
+  is_refitted(@before, after, @added_size())
+    and (if @growth == 0 and @cells.size == @fates.size { after.start == @before.start })
+    and (every loose in 0..size + 1 {
+      if @is_tight(loose) { is_resized(@before, after, @added_size(), loose) }
+    })
+    and (every line in 0..size + 1 {
+      if @is_under(line) { @keeps_from(after, line) }
+    })
+    and last_word(after) == last_word(@before)
+    and every at in min(@before.start, after.start)..size { @accounts_for(after, at) }
+}
+
 // The block is still sound, and has gained `more` bytes. Values that had their own bytes still do,
-// it has no new gap over its tables, and the memory under it is untouched. Up to `loose` of the
-// bytes that it keeps may now lie under the lowest address, where `used_size` leaves them out.
-pub spec fn is_resized(before: Image, after: Image, more: Int, loose: Int) -> Bool {
+// it has no new gap over its tables, and the memory under it is untouched.
+pub spec fn is_refitted(before: Image, after: Image, more: Int) -> Bool {
   padding = after.memory.size - after.start - (before.used_size() + more)
   after.is_sound()
-    and 0 <= before.used_size() + more - after.used_size() <= loose
     and (before.shares_bytes() or not after.shares_bytes())
     and 0 <= padding
     and (padding < 16 or (more == 0 and after.start == before.start))
     and differs_only(before.memory, after.memory, min(before.start, after.start), after.memory.size)
+}
+
+// Besides that, at most `loose` of the bytes that it keeps now lie under the lowest address, where
+// `used_size` leaves them out.
+pub spec fn is_resized(before: Image, after: Image, more: Int, loose: Int) -> Bool {
+  is_refitted(before, after, more) and 0 <= before.used_size() + more - after.used_size() <= loose
+}
+
+// Nothing is removed, and some value will start within `loose` bytes of where the data does.
+pub spec fn Effect.is_tight(self, loose: Int) -> Bool {
+  0 <= loose
+    and not @fates.has(:removed)
+    and ((any at in @places { at <= @before.data_start() + loose })
+      or if @before.lowest_slot() is some(slot) {
+        @fates.get(slot) != :dropped
+      } else {
+        @places.is_empty() and @cells.size == @fates.size
+      })
+}
+
+// All that the edit frees or adds is under the offset `line`.
+pub spec fn Effect.is_under(self, line: Int) -> Bool {
+  @before.data_start() <= line
+    and (every at in @places { at <= line })
+    and every slot in 0..@fates.size {
+      if @frees(slot) { @before.value_end(slot) <= line }
+    }
+}
+
+// No byte from the offset `line` up has changed, and nor has any kept address that leads there.
+pub spec fn Effect.keeps_from(self, after: Image, line: Int) -> Bool {
+  differs_only(@before.memory, after.memory, 0, line) and every slot, fate in @fates {
+    if fate is :kept(to) and @before.is_address(slot) and @before.target(slot) >= line {
+      after.get(to) == @before.get(slot)
+    }
+  }
+}
+
+// A byte is a zero, or in the tables, or in a value, or else a copy of one that the edit spared.
+pub spec fn Effect.accounts_for(self, after: Image, at: Int) -> Bool {
+  opaque
+
+  after.memory.get(at) == 0
+    or after.start <= at < after.tables_end()
+    or (any slot in 0..after.system_end { after.covers(slot, at) })
+    or any from in @before.data_start()..@before.memory.size {
+      @is_spare(from) and @before.memory.get(from) == after.memory.get(at)
+    }
+}
+
+// This old byte is in a gap, or only in values whose slots were dropped.
+pub spec fn Effect.is_spare(self, at: Int) -> Bool {
+  every slot in 0..@before.system_end {
+    if @before.covers(slot, at) { @fates.get(slot) == :dropped }
+  }
 }
 
 // No byte from the offset `line` up has changed, and nor has any address that leads there. The new

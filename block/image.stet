@@ -140,6 +140,11 @@ pub spec fn Image.is_shared(self, slot: Int) -> Bool {
   any other in 0..@system_end { @overlaps(slot, other) }
 }
 
+// The byte at this offset is part of the slot's value.
+pub spec fn Image.covers(self, slot: Int, at: Int) -> Bool {
+  @is_address(slot) and @target(slot) <= at < @value_end(slot)
+}
+
 // A string that's put at this offset would cut a value in two.
 pub spec fn Image.is_inside_value(self, at: Int) -> Bool {
   any slot in 0..@system_end { @is_address(slot) and @target(slot) < at < @value_end(slot) }

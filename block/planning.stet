@@ -15,6 +15,7 @@ import ./words { Stack, Word, fit }
 pub data Plan {
   effect: ProofOnly<Effect>,
   runs: ProofOnly<List<Span>>,
+  stack: ProofOnly<Stack>,
   word: Word,
   base: u64,
   old_start: Size,
@@ -39,7 +40,9 @@ pub fn plan(stack: Stack, tables: Tables, take change: Edit) -> Plan fails Probl
   proved require stack.word == before.word and stack.top == before.base + before.memory.size
 
   spec fits = before.has_room_for(effect.added_size())
-  claim if succeeds { result.effect == effect and result.is_right() and fits }
+  claim if succeeds {
+    result.effect == effect and result.stack == stack and result.is_right() and fits
+  }
 
   claim if succeeds { not effect.is_tangled() }
   claim if fails {
@@ -95,6 +98,7 @@ pub fn plan(stack: Stack, tables: Tables, take change: Edit) -> Plan fails Probl
   Plan {
     effect: proof_only(effect),
     runs: proof_only(runs),
+    stack: proof_only(stack),
     word: stack.word,
     base: tables.base,
     old_start: tables.start,
@@ -124,6 +128,8 @@ pub spec fn Plan.is_right(self) -> Bool {
 pub spec fn Plan.has_offsets(self) -> Bool {
   before = @effect.before
   @word == before.word
+    and @stack.word == before.word
+    and @stack.top == before.base + before.memory.size
     and @base == before.base
     and @old_start == before.start
     and @old_end == before.tables_end()

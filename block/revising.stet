@@ -3,6 +3,7 @@
 import ./applying { carry_out }
 import ./edits { Edit }
 import ./layout { SystemValue }
+import ./listing
 import ./patterns { check_patterns }
 import ./planning { plan }
 import ./problem { Problem }
@@ -32,5 +33,9 @@ pub fn revise(edit memory: [u8], stack: Stack, pointer: u64, revision: Revision)
   edit_variables(edit change, tables, revision.assignments, revision.remove, revision.keep)
   edit_system(edit change, tables, revision.remove_tags, revision.system)
   change.keep_until(tables.system_end + 2)
-  carry_out(edit memory, plan(stack, tables, change))
+  carry_out(
+    edit memory,
+    plan(stack, tables, change),
+    proof_only(listing.listing_of(tables.image())),
+  )
 }

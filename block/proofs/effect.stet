@@ -9,6 +9,18 @@ pub spec fn Effect.extends(self, was: Effect) -> Bool {
     and was.places.is_prefix_of(@places)
 }
 
+pub proof fn kept_agrees(effect: Effect, slot: Int, to: Int) {
+  require effect.is_consistent()
+  require effect.fates.get(slot) == :kept(to) or effect.sources.get(to) == :old_slot(slot)
+  claim effect.fates.get(slot) == :kept(to) and effect.sources.get(to) == :old_slot(slot)
+  claim effect.cells.get(to) == cell_at(effect.before, slot)
+}
+
+pub proof fn freed_is_address(effect: Effect, slot: Int) {
+  require effect.is_consistent()
+  claim if effect.frees(slot) { effect.before.is_address(slot) }
+}
+
 pub proof fn keeping_is_consistent(was: Effect, end: Int) {
   require was.is_consistent(), was.fates.size <= end <= was.before.system_end + 2
 
