@@ -1,5 +1,7 @@
 // Edits a block in place.
 
+part proofs/editing
+
 import ./applying { carry_out }
 import ./edits { Edit }
 import ./effect { is_resized, keeps_from }
@@ -94,26 +96,33 @@ pub fn insert_launcher(
   tables = scan(memory, stack, pointer)
   if program is some(path) { check_string(path) }
   change = launcher_edit(tables, launcher, program, keeps_first: false)
+  proof asks_for_launcher(change.effect, launcher, program, false)
   planned = plan(stack, tables, change) catch :shared_bytes {
     if program is none or tables.arguments_end == 1 { fail :shared_bytes }
 
     // Another address needs the old first argument, so it stays, and the new strings go above it.
-    plan(stack, tables, launcher_edit(tables, launcher, program, keeps_first: true))
+    keeping = launcher_edit(tables, launcher, program, keeps_first: true)
+    proof image.shares_at_ends(before, 1)
+    proof asks_for_launcher(keeping.effect, launcher, program, true)
+    plan(stack, tables, keeping)
   }
 
   // The launcher's strings may overlap and add up to any size, so they're only read once they fit.
   check_strings(launcher)
-  spec goal = Listing {
-    ..listing_of(before),
-    arguments: with_launcher(before.arguments(), launcher, program),
-  }
-
-  carry_out(edit memory, planned, proof_only(goal))
+  moved = carry_out(edit memory, planned, proof_only(launcher_goal(before, launcher, program)))
+  spec was_kept = kept_size(before, program) > 0
+  proof gets_launcher(planned.effect, walk(memory, stack, moved), launcher, program, was_kept)
+  moved
 }
 
 fn launcher_edit(tables: Tables, launcher: [[u8]], program: [u8]?, keeps_first: Bool) -> Edit {
   from launcher, program
 
+  proved require if keeps_first { replaces_first(tables.image(), program) }
+  claim result.suits(tables.image())
+    and is_launcher_edit(result.effect, launcher, program, keeps_first)
+
+  proof image.ends_are_boundaries(tables.image())
   has_first = tables.arguments_end > 1
   added = launcher.size + if program is not none and not has_first { 1 } else { 0 }
   at = if keeps_first { tables.value_end(1) } else { tables.strings_start() }
@@ -131,6 +140,7 @@ fn launcher_edit(tables: Tables, launcher: [[u8]], program: [u8]?, keeps_first: 
   }
 
   change.keep_until(tables.system_end + 2)
+  proof draws_launcher(change.effect, launcher, program, keeps_first)
   change
 }
 
@@ -195,11 +205,12 @@ pub fn set_variables(edit memory: [u8], stack: Stack, pointer: u64, assignments:
   tables = scan(memory, stack, pointer)
   var change = Edit(tables)
   edit_variables(edit change, tables, assignments)
+  spec drawn = change.effect
   change.keep_until(tables.system_end + 2)
-  spec goal = Listing {
-    ..listing_of(before),
-    environment: with_variables(before.environment(), assignments),
-  }
-
-  carry_out(edit memory, plan(stack, tables, change), proof_only(goal))
+  proof draws_variables(drawn, change.effect, assignments)
+  proof asks_for_variables(change.effect, assignments)
+  planned = plan(stack, tables, change)
+  moved = carry_out(edit memory, planned, proof_only(variables_goal(before, assignments)))
+  proof gets_variables(planned.effect, walk(memory, stack, moved), assignments)
+  moved
 }

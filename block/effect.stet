@@ -26,6 +26,19 @@ pub spec data Effect {
 // Each of these is the effect after one more step.
 
 pub spec fn Effect.keeping(self, end: Int) -> Effect {
+  opaque
+
+  claim result.before == @before and result.fates.size == max(end, @fates.size)
+  claim result.places == @places and result.growth == @growth and result.left == @left
+  claim result.cells.size - @cells.size == result.fates.size - @fates.size
+  claim every slot, fate in result.fates {
+    fate == if slot < @fates.size { @fates[slot] } else { :kept(slot + @cells.size - @fates.size) }
+  }
+
+  claim if @fates.size <= end <= @before.system_end + 2 {
+    result.cells == @cells + cells_in(@before)[@fates.size..end]
+  }
+
   (slots, shift) = (range_list(@fates.size, end), @cells.size - @fates.size)
   Effect {
     ..self,

@@ -17,8 +17,16 @@ pub spec fn matches(pattern: [u8], variable: [u8]) -> Bool {
 }
 
 pub spec fn is_removed(variable: [u8], remove: [[u8]], keep: [[u8]]) -> Bool {
+  opaque
+
+  claim if remove.is_empty() { not result }
+
   (any pattern in remove { matches(pattern, variable) })
     and not any pattern in keep { matches(pattern, variable) }
+}
+
+pub spec fn are_patterns(patterns: [[u8]]) -> Bool {
+  every pattern in patterns { is_pattern(pattern) }
 }
 
 pub spec fn is_pattern(pattern: [u8]) -> Bool {
@@ -37,6 +45,12 @@ fn check_pattern(pattern: [u8], position: PatternIndex) fails Problem {
 
 // Returns the slots of the variables to remove.
 pub fn find_removed(tables: Tables, remove: [[u8]], keep: [[u8]]) -> Set<Int> {
+  spec before = tables.image()
+  proved require are_patterns(remove) and are_patterns(keep)
+  claim every slot in before.arguments_end + 1..before.environment_end {
+    result.has(slot) == is_removed(before.string(slot), remove, keep)
+  }
+
   if remove.is_empty() { return Set() }
   (first, end) = (tables.arguments_end + 1, tables.environment_end)
   var lowest = tables.memory.size

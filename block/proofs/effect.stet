@@ -67,3 +67,26 @@ pub proof fn adding_is_consistent(was: Effect, cell: Cell, at: Int) {
 
   writing_is_consistent(was, cell)
 }
+
+pub proof fn keeps_none(effect: Effect) { claim effect.keeping(effect.fates.size) == effect }
+
+pub proof fn keeps_on(effect: Effect, middle: Int, end: Int) {
+  require effect.fates.size <= middle <= end
+  claim effect.keeping(middle).keeping(end) == effect.keeping(end)
+}
+
+pub proof fn finds_size(effect: Effect, goal: Listing) {
+  (before, word) = (effect.before, effect.before.word)
+
+  require effect.is_consistent(),
+    effect.is_complete(),
+    effect.cells == goal.cells(last_word(before))
+
+  claim effect.added_size() == goal.size(word) - listing.listing_of(before).size(word) + effect.left
+
+  listing.lists_cells(before)
+  listing.weighs(goal, word, last_word(before))
+  listing.weighs(listing.listing_of(before), word, last_word(before))
+  prove cells_in(before)[..effect.fates.size] == cells_in(before)
+  unfold effect.is_consistent()
+}

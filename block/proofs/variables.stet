@@ -1,5 +1,138 @@
 part of variables
 
+import ../cells { number_cell, string_cell }
+import ../effect { Fate }
+
+// The edit has dealt with the slots up to the end of the variables, and has added the new ones.
+pub spec fn edits_variables(
+  effect: Effect,
+  assignments: [[u8]],
+  remove: [[u8]],
+  keep: [[u8]],
+) -> Bool {
+  opaque
+
+  before = effect.before
+  left = survivors(before.environment(), remove, keep)
+  before.is_sound()
+    and effect.fates.size == before.environment_end
+    and have_fates(effect, assignments, remove, keep)
+    and effect.places == added(left, assignments).map(_ => before.strings_end())
+    and effect.cells
+      == cells_in(before)[..before.arguments_end + 1]
+        + string_cells(with_variables(left, assignments))
+}
+
+pub spec fn have_fates(effect: Effect, assignments: [[u8]], remove: [[u8]], keep: [[u8]]) -> Bool {
+  before = effect.before
+  effect.left == 0 and every slot, fate in effect.fates {
+    if before.is_variable(slot) and is_removed(before.string(slot), remove, keep) {
+      fate == :removed
+    } else if is_assigned(before, assignments, slot) {
+      fate == :replaced
+    } else {
+      fate is :kept(to) and (to == slot or not remove.is_empty())
+    }
+  }
+}
+
+// The same, for the variables that it has come to so far.
+spec fn has_edited(effect: Effect, assignments: [[u8]], remove: [[u8]], keep: [[u8]]) -> Bool {
+  opaque
+
+  before = effect.before
+  first = before.arguments_end + 1
+  before.is_sound()
+    and first <= effect.fates.size <= before.environment_end
+    and have_fates(effect, assignments, remove, keep)
+    and effect.places.is_empty()
+    and (effect.cells.size == effect.fates.size or not remove.is_empty())
+    and effect.cells
+      == cells_in(before)[..first] + string_cells(
+        survivors(before.environment()[..effect.fates.size - first], remove, keep)
+          .map(variable => updated(variable, assignments))
+      )
+}
+
+proof fn keeps_arguments(effect: Effect, assignments: [[u8]], remove: [[u8]], keep: [[u8]]) {
+  require effect == Effect { before: effect.before }, effect.before.is_sound()
+  claim has_edited(effect.keeping(effect.before.arguments_end + 1), assignments, remove, keep)
+}
+
+// The effect once the next variable has been dealt with.
+spec fn next_effect(was: Effect, assignments: [[u8]], remove: [[u8]], keep: [[u8]]) -> Effect {
+  opaque
+
+  variable = was.before.string(was.fates.size)
+  if is_removed(variable, remove, keep) { return was.replacing(number_cell(0)) }
+  assignment = latest(assignments, name_of(variable)) else return was.keeping(was.fates.size + 1)
+  was.replacing(string_cell(assignment))
+}
+
+proof fn edits_one_more(was: Effect, assignments: [[u8]], remove: [[u8]], keep: [[u8]]) {
+  (before, slot) = (was.before, was.fates.size)
+
+  require has_edited(was, assignments, remove, keep), slot < before.environment_end
+
+  now = next_effect(was, assignments, remove, keep)
+  claim has_edited(now, assignments, remove, keep)
+
+  variable = before.string(slot)
+  unfold has_edited(was, assignments, remove, keep)
+  done = slot - before.arguments_end - 1
+  survives_one_more(before.environment(), done, remove, keep)
+  earlier =
+    survivors(before.environment()[..done], remove, keep).map(each => updated(each, assignments))
+  prove string_cells(earlier + [updated(variable, assignments)])
+    == string_cells(earlier) + [string_cell(updated(variable, assignments))]
+  prove have_fates(now, assignments, remove, keep)
+  unfold has_edited(now, assignments, remove, keep)
+}
+
+proof fn survives_one_more(environment: [[u8]], done: Int, remove: [[u8]], keep: [[u8]]) {
+  require 0 <= done < environment.size
+
+  earlier = survivors(environment[..done], remove, keep)
+  claim survivors(environment[..done + 1], remove, keep)
+    == if is_removed(environment[done], remove, keep) {
+      earlier
+    } else {
+      earlier + [environment[done]]
+    }
+
+  prove environment[..done + 1] == environment[..done] + [environment[done]]
+}
+
+proof fn adds_variables(was: Effect, assignments: [[u8]], remove: [[u8]], keep: [[u8]]) {
+  before = was.before
+
+  require has_edited(was, assignments, remove, keep), was.fates.size == before.environment_end
+
+  left = survivors(before.environment(), remove, keep)
+  now = was.adding_strings(added(left, assignments), before.strings_end())
+  claim edits_variables(now, assignments, remove, keep)
+
+  unfold has_edited(was, assignments, remove, keep)
+  prove before.environment()[..was.fates.size - before.arguments_end - 1] == before.environment()
+  prove string_cells(with_variables(left, assignments))
+    == string_cells(left.map(variable => updated(variable, assignments)))
+      + string_cells(added(left, assignments))
+  unfold edits_variables(now, assignments, remove, keep)
+}
+
+pub proof fn none_is_removed(environment: [[u8]], keep: [[u8]]) {
+  claim survivors(environment, [], keep) == environment
+}
+
+pub proof fn stay_strings(environment: [[u8]], assignments: [[u8]]) {
+  require are_strings(environment), are_assignments(assignments)
+  claim are_strings(with_variables(environment, assignments))
+
+  prove every name in names_in(assignments) { not (latest(assignments, name) else []).has(0) }
+  prove are_strings(added(environment, assignments))
+  prove are_strings(environment.map(variable => updated(variable, assignments)))
+}
+
 // Each name has its last assignment, and is marked if one of the variables in `seen` has it.
 spec fn is_index(by_name: Map<[u8], Wanted>, assignments: [[u8]], seen: [[u8]]) -> Bool {
   by_name.keys() == names_in(assignments)
@@ -26,10 +159,20 @@ proof fn marks_name(
   assignments: [[u8]],
   environment: [[u8]],
   done: Int,
+  remove: [[u8]],
+  keep: [[u8]],
 ) {
-  require 0 <= done < environment.size, is_index(was, assignments, environment[..done])
-  require is_marked(was, by_name, name_of(environment[done]))
-  claim is_index(by_name, assignments, environment[..done + 1])
+  require 0 <= done < environment.size
+  require is_index(was, assignments, survivors(environment[..done], remove, keep))
+  require if is_removed(environment[done], remove, keep) {
+    identical(by_name, was)
+  } else {
+    is_marked(was, by_name, name_of(environment[done]))
+  }
+
+  claim is_index(by_name, assignments, survivors(environment[..done + 1], remove, keep))
+
+  survives_one_more(environment, done, remove, keep)
 }
 
 proof fn lists_added(by_name: Map<[u8], Wanted>, assignments: [[u8]], environment: [[u8]]) {
