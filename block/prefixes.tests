@@ -5,9 +5,9 @@ type ShortKey = List<Letter> where it.size <= 5
 fn check_every_offset(keys: [List<u8>], text: [u8]) {
   matcher = Matcher(copy keys)
   var state = start
-  for at in reverse 0..=text.size {
-    if at < text.size { state = matcher.step(state, text[at]) }
-    expect matcher.has_key(state) == keys.any(key => text[at..].starts_with(key))
+  for at, byte in reverse text {
+    is_found = matcher.read_byte(edit state, byte, proof_only(text[at + 1..]))
+    expect is_found == keys.any(key => text[at..].starts_with(key))
   }
 }
 
