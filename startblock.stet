@@ -27,6 +27,7 @@ import ./block/layout {
   are_strings, check_storable, contents_size, is_storable, strings_size, unpadded_size,
 }
 import ./block/moving { move_all }
+import ./block/patterns
 import ./block/problem
 import ./block/revising
 import ./block/tables { scan }
@@ -205,6 +206,30 @@ pub fn Block.set_variables(edit self, edit memory: [u8], assignments: [[u8]]) fa
 // Removes and sets variables and system values, all of them or none. The block then reads as if the
 // removals came first, and only that result has to fit. Nothing is left of the bytes that it frees.
 pub fn Block.revise(edit self, edit memory: [u8], revision: Revision) fails Problem {
+  spec before = (old self).image(old memory)
+  spec can_edit = before.is_sound() and revision.is_valid(before.word)
+  spec fits = before.has_room_for(revision.added_size(before))
+
+  // Only what it names changes, every address points inside, and nothing above the changes moves.
+  claim if succeeds {
+    @stack == old @stack and revision.is_made(before, @image(memory))
+  }
+
+  claim if succeeds { revision.leaves_no_trace(before, @image(memory)) }
+  claim succeeds == (can_edit and fits and not revision.is_tangled(before))
+  claim if fails and can_edit {
+    (fails :no_room(_) and not fits)
+      or (fails :shared_bytes and before.shares_bytes() and revision.is_tangled(before))
+  }
+
+  claim if fails :no_room(_) | :shared_bytes { can_edit }
+  claim if fails :not_a_pattern(at) { patterns.is_bad_pattern(at, revision.remove, revision.keep) }
+  claim if fails :not_an_assignment(at) { variables.lacks_name(revision.assignments, at) }
+  claim if fails { memory == old memory and identical(self, old self) }
+  claim move_all.calls.size <= 1  // It moves no byte twice.
+  claim never panics
+  claim terminates
+
   edit usable = memory.last_items(room(@stack, memory.size))
   @pointer = revising.revise(edit usable, @stack, @pointer, revision)
 }

@@ -8,6 +8,7 @@ import ./effect { is_resized, keeps_from }
 import ./image { Image, walk }
 import ./layout { are_strings, check_string, check_strings, strings_size }
 import ./listing { Listing, listing_of }
+import ./moving { move_all }
 import ./names { name_of }
 import ./planning { plan }
 import ./problem { Problem }
@@ -92,6 +93,7 @@ pub fn insert_launcher(
   }
 
   claim if fails { memory == old memory }
+  claim move_all.calls.size <= 1
 
   tables = scan(memory, stack, pointer)
   if program is some(path) { check_string(path) }
@@ -201,6 +203,7 @@ pub fn set_variables(edit memory: [u8], stack: Stack, pointer: u64, assignments:
 
   claim if fails :not_an_assignment(at) { variables.lacks_name(assignments, at) }
   claim if fails { memory == old memory }
+  claim move_all.calls.size <= 1
 
   tables = scan(memory, stack, pointer)
   var change = Edit(tables)

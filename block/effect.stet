@@ -136,7 +136,6 @@ pub spec fn Effect.leads_to(self, goal: Listing) -> Bool {
 pub spec fn Effect.turns(self, after: Image) -> Bool {
   size = @before.memory.size
   is_refitted(@before, after, @added_size())
-    and (if @growth == 0 and @cells.size == @fates.size { after.start == @before.start })
     and (every loose in 0..size + 1 {
       if @is_tight(loose) { is_resized(@before, after, @added_size(), loose) }
     })

@@ -1,11 +1,102 @@
 // Matches tags and system values with the entries of a block.
 
+part proofs/tags
+
 import ./edits { Edit, Value }
+import ./effect { Effect }
 import ./extents { Extents }
-import ./layout { SystemValue, check_value, end_tag, holds_address, tag_of }
+import ./image { Entry, Image, entry_of }
+import ./layout { SystemValue, check_value, end_tag, holds_address, is_storable_value, tag_of }
 import ./problem { Problem }
 import ./tables { Tables }
 import ./words { Word }
+
+pub spec fn are_storable(word: Word, values: [SystemValue]) -> Bool {
+  every value in values { is_storable_value(word, value) }
+}
+
+pub spec fn has_tag(tags: [u64], tag: Int) -> Bool {
+  any each in tags { each == tag }
+}
+
+pub spec fn remaining(system: [Entry], remove: [u64]) -> [Entry] {
+  system.filter(entry => not has_tag(remove, entry.tag))
+}
+
+// The entries after the values have been set.
+pub spec fn with_values(system: [Entry], values: [SystemValue]) -> [Entry] {
+  system.map(entry => updated(entry, values))
+    + new_values(system, values).map(value => entry_of(value))
+}
+
+spec fn updated(entry: Entry, values: [SystemValue]) -> Entry {
+  if latest_value(values, entry.tag) is some(value) { entry_of(value) } else { entry }
+}
+
+spec fn new_values(system: [Entry], values: [SystemValue]) -> [SystemValue] {
+  new_values_for(tags_in(values), system, values)
+}
+
+spec fn new_values_for(tags: [u64], system: [Entry], values: [SystemValue]) -> [SystemValue] {
+  claim every value in result { values.has(value) }
+
+  tag = tags.last() else return []
+  earlier = new_values_for(tags[..tags.size - 1], system, values)
+  if not has_entry(system, tag) and latest_value(values, tag) is some(value) {
+    earlier + [value]
+  } else {
+    earlier
+  }
+}
+
+spec fn has_entry(system: [Entry], tag: Int) -> Bool {
+  any entry in system { entry.tag == tag }
+}
+
+spec fn latest_value(values: [SystemValue], tag: Int) -> SystemValue? {
+  claim if result is some(found) { values.has(found) and entry_of(found).tag == tag }
+
+  last = values.last() else return none
+  if entry_of(last).tag == tag { last } else { latest_value(values[..values.size - 1], tag) }
+}
+
+// Each tag once, in the order that they were first given.
+spec fn tags_in(values: [SystemValue]) -> [u64] {
+  last = values.last() else return []
+  (earlier, tag) = (values[..values.size - 1], tag_of(last))
+  tags_in(earlier) + if latest_value(earlier, tag) is none { [tag] } else { [] }
+}
+
+// The slot has the value of an entry that's removed or set.
+pub spec fn is_named(before: Image, remove: [u64], values: [SystemValue], slot: Int) -> Bool {
+  tag = before.get(slot - 1)
+  slot > before.environment_end and (has_tag(remove, tag) or latest_value(values, tag) is not none)
+}
+
+// The old bytes that stay because they're shared, for the first `count` entries.
+pub spec fn shared_size(before: Image, remove: [u64], values: [SystemValue], count: Int) -> Int {
+  opaque
+
+  if count <= 0 { return 0 }
+  slot = before.environment_end + 2 * count
+  stays = is_named(before, remove, values, slot) and before.is_shared(slot)
+  shared_size(before, remove, values, count - 1)
+    + if stays { cell_at(before, slot).size() } else { 0 }
+}
+
+// Some bytes go above the highest value, for a new tag or in place of a shared value.
+pub spec fn adds_bytes(before: Image, remove: [u64], values: [SystemValue]) -> Bool {
+  opaque
+
+  (any value in new_values(remaining(before.system(), remove), values) {
+    value is not :number(_, _)
+  })
+    or any slot in before.environment_end..before.system_end {
+      before.is_shared(slot)
+        and is_named(before, [], values, slot)
+        and not has_tag(remove, before.get(slot - 1))
+    }
+}
 
 type Wanted { value: SystemValue, is_found: Bool = false }
 
@@ -14,6 +105,21 @@ pub fn edit_system(edit change: Edit, tables: Tables, remove: [u64], values: [Sy
     fails Problem {
   from values
 
+  spec before = tables.image()
+  proved require change.is_valid() and change.effect.before == before
+  proved require change.old_slots == before.environment_end
+  claim succeeds == (not remove.has(0) and are_storable(before.word, values))
+  claim if succeeds {
+    change.is_valid()
+      and change.effect.before == before
+      and change.old_slots == before.system_end
+      and edits_system(change.effect, (old change).effect, remove, values)
+  }
+
+  claim if fails {
+    fails :zero_byte_in_string | :reserved_tag(_) | :wider_than_word(_)
+  }
+
   if remove.has(end_tag) { fail :reserved_tag(end_tag) }
   var by_tag = index_by_tag(tables.word, values)
   removed = Set.of(remove)
@@ -21,15 +127,38 @@ pub fn edit_system(edit change: Edit, tables: Tables, remove: [u64], values: [Sy
   // Finding the extents reads every string, which an edit of numbers has no need to do.
   has_bytes = remove.any(holds_address) or values.any(value => value is not :number(_, _))
   extents = if has_bytes { Extents(tables) } else { Extents {} }
+  spec first = change.effect
+  proof keeps_zero(first, remove, values)
   for index in 0..(tables.system_end - tables.environment_end) / 2 {
+    invariant is_index(by_tag, values, remaining(before.system()[..index], remove))
+    invariant change.is_valid() and change.effect.before == before
+    invariant change.old_slots <= before.environment_end + 1 + 2 * index
+    invariant has_edited(
+      change.effect.keeping(before.environment_end + 1 + 2 * index),
+      first,
+      remove,
+      values,
+      index,
+      [],
+    )
+
     slot = tables.environment_end + 1 + 2 * index
     tag = tables.get(slot)
+    spec (was, so_far) = (by_tag, change.effect.keeping(slot))
+    proof effect.keeps_on(change.effect, slot, slot + 1)
+    proof effect.keeps_on(change.effect, slot, slot + 2)
+    proof edits_one_more(so_far, first, remove, values, index)
+    prove before.system()[index].tag == tag and removed.has(tag) == has_tag(remove, tag)
+    prove holds_address(tag) == before.is_address(slot + 1)
     has_own_bytes = holds_address(tag) and not extents.shared.has(slot + 1)
     if removed.has(tag) {
       change.keep_until(slot)
       change.drop()
       if has_own_bytes { change.replace(tables, :nothing) } else { change.drop() }
+      proof effect.keeps_none(change.effect)
     } else if edit by_tag.get(tag) is some(wanted) {
+      prove latest_value(values, tag) == wanted.value
+        and is_storable_value(before.word, wanted.value)
       wanted.is_found = true
       change.keep_until(slot + 1)
       if has_own_bytes {
@@ -38,19 +167,50 @@ pub fn edit_system(edit change: Edit, tables: Tables, remove: [u64], values: [Sy
         change.drop()
         add_value(edit change, wanted.value, extents.highest_end)
       }
+
+      proof effect.keeps_none(change.effect)
+      prove is_marked(was, by_tag, tag)
+    } else {
+      prove latest_value(values, tag) is none
+      prove is_marked(was, by_tag, tag)
     }
+
+    prove change.effect.keeping(slot + 2) == next_effect(so_far, remove, values)
+    proof marks_tag(was, by_tag, values, before.system(), index, remove)
   }
 
   change.keep_until(tables.system_end)
-  for value in by_tag.values().filter(wanted => not wanted.is_found).map(wanted => wanted.value) {
+  prove before.system()[..before.system().size] == before.system()
+  proof lists_new(by_tag.keys(), by_tag.values(), values, remaining(before.system(), remove))
+  new = by_tag.values().filter(wanted => not wanted.is_found).map(wanted => wanted.value)
+  prove new == new_values(remaining(before.system(), remove), values)
+  for index, value in new {
+    invariant change.is_valid()
+      and change.effect.before == before
+      and change.old_slots == before.system_end
+    invariant has_edited(change.effect, first, remove, values, before.system().size, new[..index])
+
+    proof adds_one_more(change.effect, first, remove, values, new, index)
+    prove values.has(value)
     change.add_number(tag_of(value))
     add_value(edit change, value, extents.highest_end)
   }
+
+  prove new[..new.size] == new
+  proof has_edited_all(change.effect, first, remove, values)
 }
 
 fn index_by_tag(word: Word, values: [SystemValue]) -> Map<u64, Wanted> fails Problem {
+  claim succeeds == are_storable(word, values)
+  claim if succeeds { is_index(result, values, []) }
+  claim if fails {
+    fails :zero_byte_in_string | :reserved_tag(_) | :wider_than_word(_)
+  }
+
   var by_tag = Map<u64, Wanted>()
-  for value in values {
+  for index, value in values {
+    invariant are_storable(word, values[..index]) and is_index(by_tag, values[..index], [])
+
     check_value(word, value)
     by_tag[tag_of(value)] = Wanted { value }
   }
@@ -59,6 +219,11 @@ fn index_by_tag(word: Word, values: [SystemValue]) -> Map<u64, Wanted> fails Pro
 }
 
 fn add_value(edit change: Edit, take value: SystemValue, at: Size) {
+  spec before = (old change).effect.before
+  proved require change.is_valid()
+  proved require value is :number(_, _) or before.data_start() <= at <= before.memory.size
+  claim change.is_valid() and change.effect == putting((old change).effect, old value, at)
+
   if value is :number(_, number) {
     change.add_number(number)
   } else {
@@ -67,6 +232,9 @@ fn add_value(edit change: Edit, take value: SystemValue, at: Size) {
 }
 
 fn bytes_of(take value: SystemValue) -> Value {
+  claim (result is :nothing) == (old value is :number(_, _))
+  claim if result is not :nothing { result.cell() == entry_cell(entry_of(old value)) }
+
   match value {
     :number(_, _) => :nothing
     :platform(string) | :base_platform(string) | :executable(string) => :string(string)

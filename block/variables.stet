@@ -59,6 +59,8 @@ spec fn names_in(assignments: [[u8]]) -> [[u8]] {
 }
 
 pub spec fn survivors(environment: [[u8]], remove: [[u8]], keep: [[u8]]) -> [[u8]] {
+  opaque
+
   environment.filter(variable => not is_removed(variable, remove, keep))
 }
 
@@ -126,8 +128,11 @@ pub fn edit_variables(
       change.replace(tables, :string(wanted.assignment))
       proof effect.keeps_none(change.effect)
       prove latest(assignments, name_of(before.string(slot))) == wanted.assignment
+      prove is_marked(was, by_name, name_of(before.string(slot)))
     } else {
+      proof lacks_key(by_name, assignments, name_of(before.string(slot)))
       prove latest(assignments, name_of(before.string(slot))) is none
+      prove is_marked(was, by_name, name_of(before.string(slot)))
     }
 
     prove change.effect.keeping(slot + 1) == next_effect(so_far, assignments, remove, keep)
@@ -138,10 +143,14 @@ pub fn edit_variables(
   proof lists_added(by_name, assignments, survivors(before.environment(), remove, keep))
   additions =
     by_name.values().filter(wanted => not wanted.is_found).map(wanted => wanted.assignment)
+  prove additions == added(survivors(before.environment(), remove, keep), assignments)
   change.keep_until(tables.environment_end)
   proof image.ends_are_boundaries(before)
-  proof adds_variables(change.effect, assignments, remove, keep)
+  proof adds_variables(change.effect, assignments, remove, keep, additions)
+  spec so_far = change.effect
   change.add_strings(additions, tables.strings_end())
+  prove change.effect == so_far.adding_strings(additions, before.strings_end())
+  prove edits_variables(change.effect, assignments, remove, keep)
 }
 
 fn index_by_name(assignments: [[u8]]) -> Map<[u8], Wanted> fails Problem {

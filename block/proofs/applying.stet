@@ -84,12 +84,13 @@ spec fn has_kept_slot(planned: Plan, memory: [u8], slot: Int) -> Bool {
   }
 }
 
+spec fn have_moved(moves: [moving.Span], was: [u8], memory: [u8]) -> Bool {
+  every move in moves { is_moved(was, memory, move.start, move.end, move.shift) }
+}
+
 proof fn moves_what_is_kept(planned: Plan, repaired: [u8], memory: [u8]) {
   require planned.is_right(), has_repaired(planned, repaired)
-  require every move in planned.moves {
-    is_moved(repaired, memory, move.start, move.end, move.shift)
-  }
-
+  require have_moved(planned.moves, repaired, memory)
   require differs_only(repaired, memory, planned.start, memory.size)
   claim has_kept(planned, memory)
 

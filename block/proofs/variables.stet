@@ -103,13 +103,22 @@ proof fn survives_one_more(environment: [[u8]], done: Int, remove: [[u8]], keep:
   prove environment[..done + 1] == environment[..done] + [environment[done]]
 }
 
-proof fn adds_variables(was: Effect, assignments: [[u8]], remove: [[u8]], keep: [[u8]]) {
+proof fn adds_variables(
+  was: Effect,
+  assignments: [[u8]],
+  remove: [[u8]],
+  keep: [[u8]],
+  new: [[u8]],
+) {
   before = was.before
 
   require has_edited(was, assignments, remove, keep), was.fates.size == before.environment_end
 
   left = survivors(before.environment(), remove, keep)
-  now = was.adding_strings(added(left, assignments), before.strings_end())
+
+  require new == added(left, assignments)
+
+  now = was.adding_strings(new, before.strings_end())
   claim edits_variables(now, assignments, remove, keep)
 
   unfold has_edited(was, assignments, remove, keep)
@@ -143,6 +152,11 @@ spec fn is_index(by_name: Map<[u8], Wanted>, assignments: [[u8]], seen: [[u8]]) 
         and latest(assignments, name) == wanted.assignment
         and wanted.is_found == has_name(seen, name)
     }
+}
+
+proof fn lacks_key(by_name: Map<[u8], Wanted>, assignments: [[u8]], name: [u8]) {
+  require every assignment in assignments { by_name.has(name_of(assignment)) }
+  claim if not by_name.keys().has(name) { latest(assignments, name) is none }
 }
 
 spec fn is_marked(was: Map<[u8], Wanted>, by_name: Map<[u8], Wanted>, name: [u8]) -> Bool {
