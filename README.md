@@ -36,6 +36,7 @@ demo/main.stet is a longer example. Build it with `stet build demo/main.stet -o 
 | `block.contents(memory)` | Reads a block back, without copying its strings. |
 | `block.insert_launcher(edit memory, launcher)` | Puts arguments before the others. With `program:`, it also replaces the old first one, as `#!` does. |
 | `block.set_variables(edit memory, assignments)` | Replaces variables, and adds those that are missing. |
+| `block.revise(edit memory, revision)` | Removes and sets variables and system values, in one edit that leaves no trace of the old ones. |
 | `batches(stack, limit, common, arguments)` | Divides arguments so that each batch fits in `limit` bytes, along with the `common` contents. |
 
 Strings are bytes, so they needn't be UTF-8. To pass a `List<Text>`, write `texts.map(text => text.bytes)`. A call that's refused fails with a `Problem` (block/problem.stet).
@@ -46,11 +47,39 @@ Edits work in place, and keep the strings back to back. A launcher moves the tab
 
 `program:` frees the old first argument, unless another address leads to any of its bytes or to its closing zero. The C library's loader leaves such a block when it's run by name, with AT_EXECFN at the first argument. The old string is then kept, and counts toward the block's size. The new strings end where it ended, and it lies directly under them, outside a process title.
 
-For 50,000 arguments in 1.9 MB, bench/main.stet measured about 0.4 ms to build, 0.2 ms to batch, and 0.02 to 0.08 ms to set a variable.
+For 50,000 arguments in 1.9 MB, bench/main.stet measured about 0.4 ms to build, 0.2 ms to batch, 0.02 to 0.08 ms to set a variable, and 0.6 ms for a revision that sets AT_EXECFN.
 
 A process can point any number of addresses at one long string. `contents` reads at most 4 KB for each, so 262,136 arguments that share a string of 1 MB take about 20 ms. `set_variables` also reads about 4 KB of each variable at most. It reads a longer name only if you assign one of just that length, and then once, however many addresses lead to it.
 
 The strings from such a block overlap, and add up to far more than the block. `build` and `insert_launcher` refuse a list that can't fit without reading it, and `batches` does so for its common contents. But `size_of`, the arguments to batch and the assignments to set have no limit on their total, so each is read in full. Add up a process's string sizes before you pass them there, or copy them.
+
+## Revisions
+This prepares a privileged process:
+
+```stet
+import local/startblock { Block, Revision }
+
+fn prepare(edit block: Block, edit memory: [u8], entry: u64, path: [u8], random: [u8; 16]) {
+  block.revise(edit memory, Revision {
+    remove: ["LD_*", "GLIBC_TUNABLES", "RUNTIME_*"],
+    keep: ["RUNTIME_VERSION"],
+    assignments: ["PATH=/usr/bin"],
+    remove_tags: [2],  // AT_EXECFD
+    system: [
+      :number(23, 1),     // AT_SECURE
+      :number(9, entry),  // AT_ENTRY
+      :executable(path),
+      :random(random),
+    ],
+  })
+}
+```
+
+Each list is optional. A pattern is a whole name, or a prefix and then `*`, so `remove: ["*"]` leaves only what `keep` matches. The block then reads as if the removals came first and the settings second, and only that result has to fit. NOTES.md has the exact rules.
+
+**A revision erases the bytes that an address led to, and no other copy of them.** A copy in another builder's gap, or under the old stack pointer, stays. So do the old bytes of a system value that shares them with another address, as AT_EXECFN does after the C library's loader. A variable that shares its bytes can't be removed, and the revision is refused with `:shared_bytes`.
+
+Matching takes time in proportion to the patterns and to the bytes from the lowest variable up, however the variables overlap. Removing 100,000 of 200,000 variables by name takes about 0.1 s. A revision's strings are all read in full, and each byte of a pattern takes some tens of bytes of heap. Naming tag 15, 24, 25 or 31 also reads up to 4 KB for each address.
 
 ## What's proved
 These hold for both word sizes, and for any bytes in the memory. The claims are in startblock.stet. They're written in terms of block/image.stet, which walks the tables as startup code does. A block is *sound* if its tables end inside the memory, and every stored address leads to a whole string or value between the tables and the top.
@@ -58,19 +87,21 @@ These hold for both word sizes, and for any bytes in the memory. The claims are 
 - **Alignment.** A block's stack pointer is a multiple of 16, after every call.
 - **Building.** `build` makes a sound block that holds just what was given, and writes nothing under it. It succeeds just when the contents can be stored and fit. `build`, `size_of` and `batches` agree on a block's size.
 - **Reading.** `open` accepts just the blocks that are sound and aligned. `contents` reads any of those, and returns what the process would find.
-- **Editing.** After an edit, the block is sound. It has the launcher or the variables that were asked for, and every other argument, variable and system value is as it was, whatever bytes it shared with the first argument. Apart from padding, its size changes by just that of the strings and their addresses, and a first argument that's shared still counts.
-- **Refusing an edit.** An edit of a sound block, with valid strings, is only refused if it doesn't fit, if its new strings would split a value, or if it would replace a variable whose bytes a second address leads to. Values that share bytes elsewhere in the block don't stop it. A launcher or a program that would split a value is always refused. `build` never makes values share bytes, and nor does an edit in a block where none did.
+- **Editing.** After `insert_launcher` or `set_variables`, the block is sound. It has the launcher or the variables that were asked for, and every other argument, variable and system value is as it was, whatever bytes it shared with the first argument. Apart from padding, its size changes by just that of the strings and their addresses, and a first argument that's shared still counts.
+- **Revising.** After a revision, the block is sound, and reads as if the removals came first and the settings second. Everything else reads as it did, in the same order. Apart from padding, its size changes by just that of the values and their words, and a shared system value's old bytes still count.
+- **No trace.** After a revision, each byte from the lower of the two stack pointers up is a zero, a word of the tables, part of a value that the block now holds, or equal to some byte that had to stay: one in a gap, or in a shared system value that was removed or replaced. So if there are no such values and the gaps are zeros, there's nothing else. That those bytes land just where they should is only tested. No edit changes the memory under both stack pointers.
+- **Refusing an edit.** An edit of a sound block, with valid input, is only refused if it doesn't fit, if its new strings would split a value, or if it would replace or remove a variable whose bytes a second address leads to. Values that share bytes elsewhere in the block don't stop it. A launcher or a program that would split a value is always refused. A revision is refused in each of those cases, and for invalid input, which is never reported as a lack of room. `build` never makes values share bytes, and nor does an edit in a block where none did.
 - **A refusal changes nothing.** A build or an edit that's refused, for any reason, leaves the memory and the stack pointer as they were.
-- **Moving little.** An edit changes no byte above the highest string that it replaces or adds, and no address that leads there. The function that shifts bytes runs at most once in an edit, and shifts no byte twice. That no other code shifts any isn't proved.
+- **Moving little.** An edit changes no byte above the highest value that it removes, replaces or adds. `insert_launcher` and `set_variables` change no address that leads there, which is only tested for a revision. The function that shifts bytes runs at most once in an edit, and shifts no byte twice. That no other code shifts any isn't proved.
 - **Batches.** They have every argument once, in order, and none is empty. Each makes a block that's within the limit, and that would be over it with the next argument. `batches` succeeds just when everything can be stored, the common contents fit, and each argument fits beside them.
-- **What's blamed.** The index in `:argument_too_long` or `:not_an_assignment`, and the address in `open`'s `:bad_address`, is one that's really at fault.
+- **What's blamed.** The index in `:argument_too_long`, `:not_an_assignment` or `:not_a_pattern`, and the address in `open`'s `:bad_address`, is one that's really at fault.
 - **Size comes first.** If the contents don't fit, `build` checks no string for a zero byte. Nor does `batches`, if its common contents don't fit.
 - **No panic.** Given enough heap, every call ends, and only `size_of` can panic, for contents of more than 2^62 bytes.
 
 ## What's only tested
 - That block/image.stet is the layout that real systems use. A C program is started on an edited 64-bit block, and a 32-bit block from Linux and a 64-bit one from glibc's loader are read and edited.
-- The order of the strings in memory, including the place of a first argument that's kept, and the bytes that no address leads to: that the padding, the closing word and whatever an edit frees are zeros, and that another builder's gaps and the rest of a kept argument keep their bytes. Builds and series of edits are compared with plain versions, byte for byte.
-- That a string under a change stays put if the changes above it cancel out, as with a value of the same length.
+- The order of the values in memory, including the place of a first argument that's kept and of a system value's new bytes, and the bytes that no address leads to: that the padding, the closing word and whatever an edit frees are zeros (beyond what's said of a revision above), and that another builder's gaps and the rest of a kept argument keep their bytes. Builds and series of edits are compared with plain versions, byte for byte.
+- That a string under a change stays put if the changes above it cancel out, as with a value of the same length, and that setting numbers that are already present moves nothing.
 - That `set_variables` always refuses to replace or split shared bytes. Its claims allow it to succeed if all the other values stay as they were.
 - Which `Problem` an invalid input or a damaged block gets, and the other numbers in a `Problem`.
 - How long a call takes. test/large.stet and test/hostile.stet use sizes at which quadratic work would take minutes.
