@@ -34,11 +34,7 @@ pub fn carry_out(edit memory: [u8], planned: Plan, goal: ProofOnly<Listing>) -> 
   proof moves_what_is_kept(planned, repaired, memory)
 
   clear_unused(edit memory, planned)
-  for index in 0..planned.numbers.size {
-    invariant has_written(planned, memory, index, 0)
-
-    store_number(edit memory, planned, index)
-  }
+  for index in 0..planned.numbers.size { store_number(edit memory, planned, index) }
 
   for index in 0..planned.splices.size {
     // Each splice is written in the room that the moves left, and spoils nothing that's in place.
@@ -56,7 +52,6 @@ fn clear_unused(edit memory: [u8], planned: Plan) {
   proved require planned.is_right() and has_kept(planned, memory)
   claim has_written(planned, memory, 0, 0)
 
-  proof pieces_land_inside(planned)
   memory[planned.tables_end..planned.data_start].fill(0)
   proof stays_kept(planned, old memory, memory, planned.tables_end, planned.data_start)
   if planned.old_start < planned.start {
@@ -71,7 +66,6 @@ inline fn store_number(edit memory: [u8], planned: Plan, index: Int) {
   proved require has_written(planned, memory, index, 0)
   claim has_written(planned, memory, index + 1, 0)
 
-  proof number_has_room(planned, index)
   number = planned.numbers[index]
   store_word(
     edit memory,

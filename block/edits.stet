@@ -143,11 +143,7 @@ pub fn Edit.add_strings(edit self, strings: [[u8]], at: Size) {
   proved require @is_valid() and @effect.before.data_start() <= at <= @effect.before.memory.size
   claim @is_valid() and @effect == (old @effect).adding_strings(strings, at)
 
-  for index, string in strings {
-    invariant @is_valid() and @effect == (old @effect).adding_strings(strings[..index], at)
-
-    @add(:string(string), at)
-  }
+  for string in strings { @add(:string(string), at) }
 }
 
 pub fn Edit.add_number(edit self, value: u64) {
@@ -158,7 +154,6 @@ pub fn Edit.add_number(edit self, value: u64) {
   @new_slots += 1
   @effect = proof_only(@effect.writing(number_cell(value)))
   proof effect.writing_is_consistent(old @effect, number_cell(value))
-  proof stay_runs(@runs, old @effect, @effect)
   proof adds_number(old @numbers, old @effect, @numbers[@numbers.size - 1])
   proof splicing.stay_drafts(@splices, old @effect, @effect)
 }

@@ -62,12 +62,9 @@ fn list_values(tables: Tables) -> List<Extent> {
   strings = StringIndex(tables.memory, tables.data_start, 0)
   var values = List<Extent>()
   for slot in 0..tables.system_end {
-    invariant are_values(values, tables.image(), slot)
-
     if not tables.is_address(slot) { continue }
     start = tables.target(slot)
     size = if tables.is_random(slot) { layout.random_size } else { strings.string(start).size + 1 }
-    proof cells.finds_cell(tables.image(), slot)
     values.push(Extent { slot, start, end: start + size })
   }
 

@@ -73,7 +73,6 @@ pub fn find_removed(tables: Tables, remove: [[u8]], keep: [[u8]]) -> Set<Int> {
   (first, end) = (tables.arguments_end + 1, tables.environment_end)
   var lowest = tables.memory.size
   for slot in first..end {
-    invariant 0 <= lowest <= tables.memory.size
     invariant every other in first..slot { lowest <= before.target(other) }
 
     lowest = min(lowest, tables.target(slot))
@@ -88,8 +87,6 @@ pub fn find_removed(tables: Tables, remove: [[u8]], keep: [[u8]]) -> Set<Int> {
     }
 
     at = tables.target(slot) - lowest
-    prove before.kind(slot) == :string
-      and zero_from(tables.memory, lowest + at) < tables.memory.size
     prove (to_remove[at] and not to_keep[at]) == is_removed(before.string(slot), remove, keep)
     if to_remove[at] and not to_keep[at] { removed.add(slot) }
   }
@@ -108,15 +105,12 @@ fn find_matches(patterns: [[u8]], memory: [u8], start: Size) -> List<Bool> {
   matcher = Matcher(keys)
   var found = List.filled(memory.size - start, false), state = prefixes.start
   for at in reverse start..memory.size {
-    invariant found.size == memory.size - start and matcher.has_read(state, text_at(memory, at))
     invariant every index in at - start..found.size {
       is_answer(found[index], patterns, memory, start + index)
     }
 
     byte = if memory[at] == 0 { u8('=') } else { memory[at] }
     found[at - start] = matcher.read_byte(edit state, byte, proof_only(text_at(memory, at + 1)))
-    prove text_at(memory, at) == [byte] + text_at(memory, at + 1)
-    prove matcher.finds(text_at(memory, at)) == begins_with_any(text_at(memory, at), listed)
     proof keys_agree(patterns, listed, memory, at)
   }
 

@@ -75,8 +75,6 @@ pub fn plan(stack: Stack, tables: Tables, take change: Edit) -> Plan fails Probl
     run.start < run.end <= old_slots
       and 0 <= run.start + run.shift
       and run.end + run.shift <= new_slots
-  } by {
-    unfold are_runs(runs, effect)
   }
 
   for index, run in runs {
@@ -168,14 +166,6 @@ pub proof fn moves_are_apart(planned: Plan) {
   claim planned.start <= planned.moves[0].start + planned.moves[0].shift
 
   (runs, moves) = (planned.runs, planned.moves)
-  unfold are_runs(runs, planned.effect)
-  prove every index in 0..runs.size {
-    move = moves[index]
-    moves_run(move, runs[index], planned.effect.before, planned.start)
-      and move.start <= move.end <= planned.old_end
-      and planned.start <= move.start + move.shift
-      and move.end + move.shift <= planned.tables_end
-  }
 
   prove every index in runs.size..moves.size {
     piece = planned.pieces[index - runs.size]

@@ -36,6 +36,7 @@ pub fn Matcher.new(take keys: List<List<u8>>) -> Matcher {
   // A fallback is a shorter label's node, so all the keys grow together, a byte at a time.
   longest = keys.first()?.size else 0
   for done in 0..longest {
+    // Every key has nodes for its last `done` bytes.
     invariant matcher.trie.keys == keys and matcher.has_grown(tips, done, keys.size)
 
     matcher.grow_all(keys, edit tips, done + 1)
@@ -51,14 +52,10 @@ fn Matcher.grow_all(edit self, keys: [List<u8>], edit tips: [Size], size: Size) 
   proved require size > 0 and @has_grown(tips, size - 1, keys.size)
   claim @trie.keys == keys and @has_grown(tips, size, keys.size)
 
-  proof starts_round(self, tips, size)
   for index, key in keys {
     invariant @trie.keys == keys and @has_grown(tips, size, index)
 
-    if key.size < size {
-      proof ends_round(self, tips, size, index)
-      return
-    }
+    if key.size < size { return }
 
     spec (was, old_tips) = (self, tips)
     proof can_grow_tip(self, tips, size, index)
@@ -74,9 +71,7 @@ fn Matcher.grow(edit self, parent: Size, byte: u8) -> Size {
   proved require @can_grow(parent, byte)
   claim @is_trie() and @has_gained(old self, result, [byte] + (old self).label(parent))
 
-  proof finds_child(self, parent, byte)
   if @child(parent, byte) is some(child) { return child }
-  proof falls_back(self, parent)
   fallback = if parent == start { start } else { @step(@nodes[parent].fallback, byte) }
   added = @nodes.size
   @nodes.push(Node { fallback, has_key: @nodes[fallback].has_key })
@@ -109,6 +104,7 @@ inline fn Matcher.step(self, state: Size, byte: u8) -> Size {
 
   var node = state
   loop {
+    // No longer front of the state's label has a child for this byte.
     invariant node < @nodes.size and @could_precede(node, state, byte)
     decreases @label(node).size
 
@@ -124,7 +120,6 @@ pub inline fn Matcher.read_byte(self, edit state: Size, byte: u8, text: ProofOnl
   proved require @has_read(state, text)
   claim @has_read(state, [byte] + text) and result == @finds([byte] + text)
 
-  proof can_read(self, state, text)
   state = @step(state, byte)
   proof reads_on(self, old state, state, byte, text)
   @nodes[state].has_key

@@ -79,10 +79,7 @@ pub fn find_repairs(
   }
 
   proof counts_lost(pieces, effect, before.system_end + 2)
-  prove effect.fates[..before.system_end + 2] == effect.fates
-  prove lost_under(before, pieces, before.system_end + 2) == survey.lost by {
-    unfold lost_under(before, pieces, before.system_end + 2) 2
-  }
+  prove lost_under(before, pieces, before.system_end + 2) == survey.lost
 
   if survey.lost > freed { fail :shared_bytes }
   survey.repairs

@@ -36,8 +36,6 @@ proof fn kept_in_piece(planned: Plan, slot: Int) {
     and shift_of(before, planned.pieces, slot) == piece.shift
     and planned.data_start <= piece.start + piece.shift
     and piece.end + piece.shift <= before.memory.size
-
-  pieces_land_inside(planned)
 }
 
 proof fn repairs_tables(planned: Plan, memory: [u8]) {
@@ -93,25 +91,6 @@ proof fn moves_what_is_kept(planned: Plan, repaired: [u8], memory: [u8]) {
   require have_moved(planned.moves, repaired, memory)
   require differs_only(repaired, memory, planned.start, memory.size)
   claim has_kept(planned, memory)
-
-  before = planned.effect.before
-  prove every index, piece in planned.pieces {
-    is_moved(before.memory, memory, piece.start, piece.end, piece.shift)
-  } by {
-    move = planned.moves[planned.runs.size + index]
-    prove is_moved(repaired, memory, move.start, move.end, move.shift)
-  }
-
-  prove every slot in 0..before.system_end + 2 { has_kept_slot(planned, memory, slot) } by {
-    if planned.effect.fates[slot] is :kept(to) {
-      unfold are_runs(planned.runs, planned.effect)
-      index = planned.runs.find_where(run => run.start <= slot < run.end and slot + run.shift == to)
-        else -1
-      move = planned.moves[index]
-      prove is_moved(repaired, memory, move.start, move.end, move.shift)
-      same_word(planned.word, repaired, before.offset(slot), memory, slot_offset(planned, to))
-    }
-  }
 }
 
 // No piece lands from `start` to `end`, and nor does any slot that's kept.
@@ -131,15 +110,6 @@ proof fn stays_kept(planned: Plan, was: [u8], memory: [u8], start: Int, end: Int
   require planned.effect.is_consistent(), has_kept(planned, was)
   require differs_only(was, memory, start, end), is_free(planned, start, end)
   claim has_kept(planned, memory)
-
-  prove every slot in 0..planned.effect.before.system_end + 2 {
-    has_kept_slot(planned, memory, slot)
-  } by {
-    if planned.effect.fates.get(slot) is some(:kept(to)) {
-      effect.kept_agrees(planned.effect, slot, to)
-      other_word(planned.word, was, memory, start, end, slot_offset(planned, to))
-    }
-  }
 }
 
 // Each number fits in a word, and no string has a zero.
@@ -153,8 +123,6 @@ proof fn goal_fits(planned: Plan, goal: Listing) {
   require planned.is_right(), planned.effect.leads_to(goal)
   claim can_write(planned)
 
-  pieces_land_inside(planned)
-  prove goal.arguments.size <= planned.word.max_value
   listing.finds_cells(goal, last_word(planned.effect.before))
 }
 
@@ -191,18 +159,6 @@ spec fn has_written(planned: Plan, memory: [u8], numbers: Int, splices: Int) -> 
     and every index in 0..splices { has_splice(planned, memory, index) }
 }
 
-// A slot that isn't kept can be written without harm.
-proof fn slot_has_room(planned: Plan, slot: Int) {
-  require planned.is_right(), planned.effect.sources.get(slot) is some(:number | :bytes)
-
-  at = slot_offset(planned, slot)
-  claim planned.start <= at <= planned.tables_end - planned.word.size
-  claim is_free(planned, at, at + planned.word.size)
-  claim planned.data_start <= planned.effect.before.memory.size
-
-  pieces_land_inside(planned)
-}
-
 proof fn number_has_room(planned: Plan, index: Int) {
   require can_write(planned), 0 <= index < planned.numbers.size
 
@@ -213,9 +169,6 @@ proof fn number_has_room(planned: Plan, index: Int) {
   claim number.value <= planned.word.max_value and is_free(planned, at, at + planned.word.size)
   claim planned.start <= at <= planned.tables_end - planned.word.size
   claim planned.data_start <= planned.effect.before.memory.size
-
-  unfold are_numbers(planned.numbers, planned.effect)
-  slot_has_room(planned, number.slot)
 }
 
 proof fn adds_number(planned: Plan, index: Int, was: [u8], memory: [u8]) {
@@ -229,11 +182,6 @@ proof fn adds_number(planned: Plan, index: Int, was: [u8], memory: [u8]) {
 
   number_has_room(planned, index)
   stays_kept(planned, was, memory, at, at + word.size)
-  prove every other in 0..index { has_number(planned, memory, other) } by {
-    number_has_room(planned, other)
-    other_at = slot_offset(planned, planned.numbers[other].slot)
-    if other_at != at { other_word(word, was, memory, at, at + word.size, other_at) }
-  }
 }
 
 proof fn splice_has_room(planned: Plan, index: Int) {
@@ -256,8 +204,6 @@ proof fn splice_has_room(planned: Plan, index: Int) {
   claim if splice.value is :string(string) { not string.has(0) }
 
   pieces_land_inside(planned)
-  prove splice.is_for(planned.effect) by { unfold are_wanted(planned.splices, planned.effect) }
-  if splice.value is not :nothing { slot_has_room(planned, splice.slot) }
   prove end <= planned.pieces[index + 1].start + planned.pieces[index + 1].shift
 }
 
@@ -267,8 +213,6 @@ proof fn splices_land_apart(planned: Plan, lower: Int, higher: Int) {
   (one, other) = (planned.splices[lower], planned.splices[higher])
   claim destination(planned, lower) + one.value.size() <= destination(planned, higher)
   claim not (one.fills(other.slot) and other.fills(one.slot))
-
-  unfold are_wanted(planned.splices, planned.effect)
 }
 
 proof fn adds_splice(planned: Plan, index: Int, was: [u8], with_value: [u8], memory: [u8]) {
@@ -289,14 +233,10 @@ proof fn adds_splice(planned: Plan, index: Int, was: [u8], with_value: [u8], mem
 
   splice_has_room(planned, index)
   stays_kept(planned, was, with_value, at, end)
-  stays_kept(planned, with_value, memory, slot_at, slot_end)
-  prove has_cleared(planned, memory)
   prove has_splice(planned, memory, index)
   prove every other in 0..planned.numbers.size { has_number(planned, memory, other) } by {
-    number_has_room(planned, other)
     other_at = slot_offset(planned, planned.numbers[other].slot)
     other_word(word, was, with_value, at, end, other_at)
-    other_word(word, with_value, memory, slot_at, slot_end, other_at)
   }
 
   prove every other in 0..index { has_splice(planned, memory, other) } by {
@@ -306,7 +246,6 @@ proof fn adds_splice(planned: Plan, index: Int, was: [u8], with_value: [u8], mem
       other_at = slot_offset(planned, planned.splices[other].slot)
       other_word(word, was, with_value, at, end, other_at)
       other_word(word, with_value, memory, slot_at, slot_end, other_at)
-      prove has_splice(planned, was, other)
     }
   }
 }

@@ -93,14 +93,12 @@ proof fn asks_for_launcher(change: Effect, launcher: [[u8]], program: [u8]?, kee
   claim if change.is_tangled() { before.shares_bytes() }
   claim change.added_size() + wrongly_freed == launcher_size(before, launcher, program) by {
     effect.finds_size(change, launcher_goal(before, launcher, program))
-    unfold launcher_size(before, launcher, program)
   }
 
   claim if is_launcher(launcher, program) {
     change.leads_to(launcher_goal(before, launcher, program))
   }
 
-  unfold is_launcher_edit(change, launcher, program, keeps_first)
   listing.lists_cells(before)
   image.ends_are_boundaries(before)
   if replaces_first(before, program) {
@@ -134,11 +132,9 @@ proof fn gets_launcher(
   if not change.places.is_empty() { prove change.places.has(change.places[0]) }
   loose = if before.target(1) == before.data_start() { kept_size(before, program) } else { 0 }
   prove change.is_tight(loose) and 0 <= loose <= before.memory.size
-  prove is_resized(before, after, launcher_size(before, launcher, program), loose)
 
   line = launcher_end(before, program)
   prove change.is_under(line) and 0 <= line <= before.memory.size
-  prove change.keeps_from(after, line)
   prove keeps_from(before, after, 1, line)
 }
 
@@ -184,7 +180,6 @@ proof fn draws_variables(drawn: Effect, change: Effect, assignments: [[u8]]) {
   listing.with_rest(before, environment, before.system())
   variables.stay_strings(before.environment(), assignments)
   prove change.cells == variables_goal(before, assignments).cells(last_word(before))
-  unfold is_variables_edit(change, assignments)
 }
 
 proof fn asks_for_variables(change: Effect, assignments: [[u8]]) {
@@ -199,11 +194,9 @@ proof fn asks_for_variables(change: Effect, assignments: [[u8]]) {
 
   claim change.added_size() == variables_size(before, assignments) by {
     effect.finds_size(change, variables_goal(before, assignments))
-    unfold variables_size(before, assignments)
   }
 
   unfold is_variables_edit(change, assignments)
-  image.ends_are_boundaries(before)
 }
 
 proof fn gets_variables(change: Effect, after: Image, assignments: [[u8]]) {
@@ -220,7 +213,6 @@ proof fn gets_variables(change: Effect, after: Image, assignments: [[u8]]) {
   listing.lists_cells(after)
   if not change.places.is_empty() { prove change.places.has(change.places[0]) }
   prove change.is_tight(0)
-  prove is_resized(before, after, variables_size(before, assignments), 0)
   prove every line in before.data_start()..before.memory.size + 1 {
     if are_assigned_under(before, assignments, line) {
       keeps_from(before, after, before.environment_end, line)

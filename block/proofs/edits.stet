@@ -48,17 +48,6 @@ proof fn adds_run(runs: [Span], was: Effect, run: Span) {
   require are_runs(runs, was), was.fates.size == run.start < run.end
   require run.shift == was.cells.size - was.fates.size
   claim are_runs(runs + [run], was.keeping(run.end))
-
-  now = was.keeping(run.end)
-  unfold are_runs(runs, was)
-  prove every slot, fate in now.fates {
-    if fate is :kept(to) {
-      any each in runs + [run] { each.start <= slot < each.end and slot + each.shift == to }
-    }
-  } by {
-    prove (runs + [run])[runs.size] == run
-    prove every index, each in runs { (runs + [run])[index] == each }
-  }
 }
 
 proof fn stay_numbers(numbers: [Number], was: Effect, now: Effect) {

@@ -26,12 +26,6 @@ pub proof fn keeping_is_consistent(was: Effect, end: Int) {
 
   now = was.keeping(end)
   claim now.is_consistent() and now.extends(was) and now.freed() == was.freed()
-
-  list = cells_in(was.before)
-  prove now.cells == was.cells + list[was.fates.size..end]
-  prove list[..end] == list[..was.fates.size] + list[was.fates.size..end]
-  unfold was.is_consistent()
-  unfold now.is_consistent()
 }
 
 pub proof fn dropping_is_consistent(was: Effect) {
@@ -55,8 +49,6 @@ pub proof fn replacing_is_consistent(was: Effect, cell: Cell) {
   claim now.is_consistent() and now.extends(was) and now.freed() == was.freed() + 1
 
   prove was.freeing(:removed).is_consistent()
-  prove was.freeing(:replaced).is_consistent()
-  writing_is_consistent(was.freeing(:replaced), cell)
 }
 
 pub proof fn adding_is_consistent(was: Effect, cell: Cell, at: Int) {
@@ -64,8 +56,6 @@ pub proof fn adding_is_consistent(was: Effect, cell: Cell, at: Int) {
 
   now = was.adding(cell, at)
   claim now.is_consistent() and now.extends(was)
-
-  writing_is_consistent(was, cell)
 }
 
 pub proof fn keeps_none(effect: Effect) { claim effect.keeping(effect.fates.size) == effect }
@@ -88,5 +78,4 @@ pub proof fn finds_size(effect: Effect, goal: Listing) {
   listing.weighs(goal, word, last_word(before))
   listing.weighs(listing.listing_of(before), word, last_word(before))
   prove cells_in(before)[..effect.fates.size] == cells_in(before)
-  unfold effect.is_consistent()
 }

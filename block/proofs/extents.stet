@@ -31,10 +31,7 @@ proof fn counts_under(numbers: [Size], sorted: [Size], limit: Int, count: Int) {
   require is_permutation(sorted, numbers), is_rank(count, sorted, limit)
   claim numbers.count(number => number < limit) == count
 
-  prove sorted == sorted[..count] + sorted[count..]
   prove sorted[..count].count(number => number < limit) == count
-  prove sorted[count..].count(number => number < limit) == 0
-  prove sorted.count(number => number < limit) == count
 }
 
 proof fn counts_overlaps(list: [Extent], one: Extent) {
@@ -54,11 +51,5 @@ proof fn finds_overlap(list: [Extent], found: Image, index: Int) {
   prove list.count(each => each.meets(one)) == others.count(each => each.meets(one)) + 1
   if others.find_where(each => each.meets(one)) is some(at) {
     prove found.overlaps(one.slot, others[at].slot)
-  } else {
-    prove every at, each in list { at == index or not each.meets(one) } by {
-      if at != index {
-        prove others[if at < index { at } else { at - 1 }] == each
-      }
-    }
   }
 }

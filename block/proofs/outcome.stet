@@ -65,7 +65,6 @@ proof fn stores_kept(planned: Plan, after: Image, slot: Int, origin: Int) {
   prove has_kept_slot(planned, after.memory, origin)
   if before.is_address(origin) {
     kept_in_piece(planned, origin)
-    cells.finds_cell(before, origin)
     prove cell.is_at(after.memory, landing(planned, slot))
   }
 }
@@ -79,16 +78,8 @@ proof fn stores_slot(planned: Plan, after: Image, slot: Int) {
 
   match planned.effect.sources[slot] {
     :old_slot(origin) => stores_kept(planned, after, slot, origin)
-    :number => {
-      unfold are_numbers(planned.numbers, planned.effect)
-      prove cell.kind == :number and after.get(slot) == cell.number and cell.bytes == []
-    }
-    :bytes => {
-      unfold are_wanted(planned.splices, planned.effect)
-      prove any splice in planned.splices { splice.fills(slot) }
-      splice_has_room(planned, splice_for(planned, slot))
-      prove has_splice(planned, after.memory, splice_for(planned, slot))
-    }
+    :number => { unfold are_numbers(planned.numbers, planned.effect) }
+    :bytes => { splice_has_room(planned, splice_for(planned, slot)) }
   }
 }
 
@@ -133,18 +124,12 @@ proof fn reads_goal(planned: Plan, after: Image, goal: Listing) {
     reads_cell(after, slot, list[slot], landing(planned, slot))
   }
 
-  prove is_read(planned, after)
   prove every slot in 0..after.system_end {
     if after.is_address(slot) { after.points_inside(slot) }
   } by {
     reads_one(planned, after, slot)
   }
 
-  prove every slot in 0..list.size { cell_at(after, slot) == list[slot] } by {
-    reads_one(planned, after, slot)
-  }
-
-  prove cells_in(after) == list
   listing.reads_listing(after, goal, last)
 }
 
@@ -158,11 +143,6 @@ proof fn stays_apart(planned: Plan, after: Image, slot: Int, other: Int) {
   require reads_slot(planned, after, slot), reads_slot(planned, after, other)
   require after.overlaps(slot, other)
   claim planned.effect.before.shares_bytes()
-
-  sources = planned.effect.sources
-  if sources.get(slot) is some(:old_slot(one)) and sources.get(other) is some(:old_slot(two)) {
-    image.overlap_is_shared(planned.effect.before, one, two)
-  }
 }
 
 proof fn stays_unshared(planned: Plan, after: Image) {
@@ -172,8 +152,6 @@ proof fn stays_unshared(planned: Plan, after: Image) {
   prove every slot in 0..after.system_end {
     every other in 0..after.system_end { not after.overlaps(slot, other) }
   } by {
-    reads_one(planned, after, slot)
-    reads_one(planned, after, other)
     if after.overlaps(slot, other) { stays_apart(planned, after, slot, other) }
   }
 }
@@ -205,7 +183,6 @@ proof fn reads_splice(planned: Plan, after: Image, index: Int) {
 
   splice_has_room(planned, index)
   reads_one(planned, after, splice.slot)
-  prove has_splice(planned, after.memory, index)
 }
 
 // If nothing is removed, the lowest value is the first splice's, unless one under that is kept.
@@ -217,7 +194,7 @@ proof fn finds_data_start(planned: Plan, after: Image, loose: Int) {
   pieces_land_inside(planned)
   if after.lowest_slot() is some(slot) { reads_one(planned, after, slot) }
   if planned.splices.size > 0 and planned.splices[0].start <= before.data_start() + loose {
-    prove planned.splices[0].is_for(change) by { unfold are_wanted(planned.splices, change) }
+    prove planned.splices[0].is_for(change)
     reads_splice(planned, after, 0)
   } else {
     lowest_is_kept(planned, after, loose)
@@ -240,7 +217,7 @@ proof fn lowest_is_kept(planned: Plan, after: Image, loose: Int) {
 
   if after.lowest_slot() is some(slot) { reads_one(planned, after, slot) }
   if before.lowest_slot() is some(origin) {
-    prove not change.frees(origin) by { unfold are_wanted(planned.splices, change) }
+    prove not change.frees(origin)
     if change.fates[origin] is :kept(slot) {
       reads_kept(planned, after, origin, slot)
       prove index_near(planned.pieces, before.target(origin)) == 0
@@ -276,12 +253,7 @@ proof fn spares_the_top(planned: Plan, after: Image, line: Int) {
   (before, count) = (planned.effect.before, planned.splices.size)
   last = planned.pieces[count]
   prove last.is_under(planned.splices, count, before)
-  prove last.shift == 0 and last.end == after.memory.size
-  if count > 0 {
-    prove planned.splices[count - 1].is_for(planned.effect) by {
-      unfold are_wanted(planned.splices, planned.effect)
-    }
-  }
+  if count > 0 { prove planned.splices[count - 1].is_for(planned.effect) }
 
   prove last.start <= line
   prove every origin, fate in planned.effect.fates {
@@ -314,7 +286,6 @@ proof fn data_has_origin(planned: Plan, after: Image, at: Int, index: Int) {
     prove piece.start + piece.shift
       == destination(planned, index - 1) + planned.splices[index - 1].value.size()
     reads_splice(planned, after, index - 1)
-    prove after.covers(planned.splices[index - 1].slot, at)
   }
 }
 
@@ -337,10 +308,7 @@ proof fn piece_has_origin(planned: Plan, after: Image, from: Int, index: Int) {
       reads_kept(planned, after, origin, slot)
       kept_in_piece(planned, origin)
       prove index_near(planned.pieces, before.target(origin)) == index
-      prove after.covers(slot, from + piece.shift)
     }
-  } else {
-    prove change.is_spare(from)
   }
 }
 
@@ -351,8 +319,6 @@ proof fn freed_is_cut(planned: Plan, origin: Int, index: Int) {
   claim if planned.effect.frees(origin) {
     before.value_end(origin) <= piece.start or piece.end <= before.target(origin)
   }
-
-  unfold are_wanted(planned.splices, planned.effect)
 }
 
 proof fn is_edited(planned: Plan, memory: [u8], goal: Listing) {

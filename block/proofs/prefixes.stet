@@ -85,41 +85,12 @@ spec fn Matcher.has_tails(self, most: Int) -> Bool {
 proof fn tail_has_node(matcher: Matcher, most: Int, text: [u8]) {
   require matcher.is_trie(), matcher.has_tails(most), text.size <= most, matcher.trie.is_tail(text)
   claim matcher.trie.labels.has(text)
-
-  unfold matcher.trie.is_tail(text)
-  unfold matcher.has_tails(most)
-}
-
-proof fn has_fewer_tails(matcher: Matcher, most: Int, fewer: Int) {
-  require matcher.has_tails(most), fewer <= most
-  claim matcher.has_tails(fewer)
-}
-
-proof fn shortens_tail(trie: Trie, byte: u8, text: [u8]) {
-  claim if trie.is_tail([byte] + text) { trie.is_tail(text) }
-
-  prove every key in trie.keys {
-    if tail(key, text.size + 1) == [byte] + text { tail(key, text.size) == text }
-  }
 }
 
 // What follows a text's longest label makes no difference to the next one.
 proof fn extends_longest(trie: Trie, label: [u8], text: [u8], byte: u8, next: [u8]) {
   require trie.is_longest(label, text), trie.is_longest(next, [byte] + label)
   claim trie.is_longest(next, [byte] + text)
-
-  unfold trie.is_longest(label, text)
-  unfold trie.is_longest(next, [byte] + label)
-  prove every size in next.size + 1..text.size + 2 {
-    not trie.is_tail(([byte] + text)[..size])
-  } by {
-    if size <= label.size + 1 {
-      prove ([byte] + text)[..size] == ([byte] + label)[..size]
-    } else {
-      prove ([byte] + text)[..size] == [byte] + text[..size - 1]
-      shortens_tail(trie, byte, text[..size - 1])
-    }
-  }
 }
 
 // A key that a text begins with is no longer than its longest label.
@@ -127,19 +98,11 @@ proof fn key_is_in_longest(trie: Trie, label: [u8], text: [u8], index: Int) {
   require trie.is_longest(label, text), 0 <= index < trie.keys.size
   require trie.keys[index].is_prefix_of(text)
   claim trie.keys[index].is_prefix_of(label)
-
-  key = trie.keys[index]
-  prove tail(key, key.size) == key and text[..key.size] == key
-  prove trie.is_tail(text[..key.size])
-  unfold trie.is_longest(label, text)
 }
 
 proof fn finds_child(matcher: Matcher, parent: Size, byte: u8) {
   require matcher.is_trie(), parent < matcher.nodes.size
   claim matcher.has_edge(parent, byte)
-
-  unfold matcher.is_trie()
-  unfold matcher.has_edges()
 }
 
 proof fn finds_node(matcher: Matcher, node: Int) {
@@ -148,8 +111,6 @@ proof fn finds_node(matcher: Matcher, node: Int) {
   claim every other in 0..matcher.nodes.size {
     other == node or matcher.label(other) != matcher.label(node)
   }
-
-  unfold matcher.is_trie()
 }
 
 // No longer front of the state's label than this node's is a key's end, with the byte before it.
@@ -180,23 +141,16 @@ proof fn tries_node(matcher: Matcher, node: Size, state: Size, byte: u8) {
   finds_child(matcher, node, byte)
   finds_node(matcher, node)
   prove text[..label.size] == label
-  prove every size in label.size + 2..text.size + 2 {
-    not trie.is_tail(([byte] + text)[..size])
-  } by {
-    prove ([byte] + text)[..size] == [byte] + text[..size - 1]
-  }
+  prove every size in label.size + 2..text.size + 2 { not trie.is_tail(([byte] + text)[..size]) }
 
   if matcher.edge(node, byte) is none {
     if trie.is_tail([byte] + label) { tail_has_node(matcher, text.size + 1, [byte] + label) }
-    if node == 0 {
-      prove ([byte] + text)[..1] == [byte] + label
-    } else {
+    if node == 0 {} else {
       unfold trie.is_longest(matcher.label(fallback), label[..label.size - 1])
       prove every size in matcher.label(fallback).size + 1..label.size {
         not trie.is_tail([byte] + text[..size])
       } by {
         prove text[..size] == label[..label.size - 1][..size]
-        shortens_tail(trie, byte, text[..size])
       }
     }
   }
@@ -208,21 +162,6 @@ spec fn Matcher.can_grow(self, parent: Size, byte: u8) -> Bool {
     and @trie.is_tail([byte] + @label(parent))
     and @has_tails(@label(parent).size)
     and every label in @trie.labels { label.size <= @label(parent).size + 1 }
-}
-
-proof fn falls_back(matcher: Matcher, parent: Size) {
-  require matcher.is_trie(), parent < matcher.nodes.size
-  require matcher.has_tails(matcher.label(parent).size)
-
-  fallback = matcher.nodes[parent].fallback
-  claim if parent > 0 {
-    fallback < matcher.nodes.size and matcher.has_tails(matcher.label(fallback).size + 1)
-  }
-
-  finds_node(matcher, parent)
-  if parent > 0 {
-    has_fewer_tails(matcher, matcher.label(parent).size, matcher.label(fallback).size + 1)
-  }
 }
 
 // The node has that label. If it's new, it has a key just if its fallback does.
@@ -283,9 +222,7 @@ proof fn adds_node(was: Matcher, now: Matcher, parent: Size, byte: u8, fallback:
   finds_node(was, parent)
   finds_node(was, fallback)
   unfold was.is_trie()
-  unfold was.has_edges()
   prove every node in 0..added { now.label(node) == was.label(node) }
-  prove now.label(added) == label
   prove every node in 0..added + 1 {
     every each: u8 { now.has_edge(node, each) }
   } by {
@@ -293,9 +230,6 @@ proof fn adds_node(was: Matcher, now: Matcher, parent: Size, byte: u8, fallback:
       prove not now.trie.labels.has([each] + label)
     } else if node != parent or each != byte {
       finds_child(was, node, each)
-      prove now.edge(node, each) == was.edge(node, each)
-      prove ([each] + was.label(node))[1..] == was.label(node) and label[1..] == front
-      prove [each] + was.label(node) != label
     }
   }
 
@@ -303,7 +237,6 @@ proof fn adds_node(was: Matcher, now: Matcher, parent: Size, byte: u8, fallback:
   prove every node in 0..added { now.is_node(node) } by {
     finds_node(was, node)
     own = was.label(node)
-    same_keys(was.trie, now.trie, own, own)
     if node > 0 {
       same_keys(was.trie, now.trie, was.label(was.nodes[node].fallback), own[..own.size - 1])
     }
@@ -318,14 +251,11 @@ proof fn adds_node(was: Matcher, now: Matcher, parent: Size, byte: u8, fallback:
       byte,
       was.label(fallback),
     )
-    prove label[..label.size - 1] == [byte] + shorter
   }
 
   prove was.trie.is_longest(was.label(fallback), label[..label.size - 1])
-  same_keys(was.trie, now.trie, label, label)
   same_keys(was.trie, now.trie, was.label(fallback), label[..label.size - 1])
   prove now.is_node(added)
-  unfold now.is_trie()
 }
 
 spec fn are_longest_first(keys: [List<u8>]) -> Bool {
@@ -368,30 +298,6 @@ proof fn has_root(matcher: Matcher, tips: [Size]) {
   require tips.size == keys.size, every tip in tips { tip == 0 }
 
   claim matcher.has_grown(tips, 0, keys.size)
-
-  prove matcher.has_edges()
-  prove matcher.is_node(0)
-  prove matcher.is_trie()
-  prove every key in keys { matcher.has_key_to(key, 0, 0) }
-}
-
-proof fn starts_round(matcher: Matcher, tips: [Size], size: Int) {
-  require matcher.has_grown(tips, size - 1, matcher.trie.keys.size)
-  claim matcher.has_grown(tips, size, 0)
-}
-
-proof fn ends_round(matcher: Matcher, tips: [Size], size: Int, index: Int) {
-  keys = matcher.trie.keys
-
-  require matcher.has_grown(tips, size, index), are_longest_first(keys)
-  require 0 <= index < keys.size, keys[index].size < size
-
-  claim matcher.has_grown(tips, size, keys.size)
-
-  unfold matcher.has_grown(tips, size, index)
-  prove every k in index..keys.size { matcher.has_key_to(keys[k], tips[k], size) } by {
-    unfold matcher.has_key_to(keys[k], tips[k], size - 1)
-  }
 }
 
 proof fn can_grow_tip(matcher: Matcher, tips: [Size], size: Int, index: Int) {
@@ -402,17 +308,6 @@ proof fn can_grow_tip(matcher: Matcher, tips: [Size], size: Int, index: Int) {
   byte = keys[index][keys[index].size - size]
   claim matcher.can_grow(tips[index], byte)
   claim [byte] + matcher.label(tips[index]) == tail(keys[index], size)
-
-  unfold matcher.has_grown(tips, size, index)
-  unfold matcher.has_key_to(keys[index], tips[index], size - 1)
-  prove [byte] + matcher.label(tips[index]) == tail(keys[index], size)
-  prove every k, key in keys {
-    every shorter in 0..min(size - 1, key.size) + 1 { matcher.trie.labels.has(tail(key, shorter)) }
-  } by {
-    unfold matcher.has_key_to(key, tips[k], if k < index { size } else { size - 1 })
-  }
-
-  prove matcher.has_tails(size - 1)
 }
 
 // A new node's fallback has any key that was already whole, and that the node's label begins with.
@@ -420,19 +315,6 @@ proof fn keeps_key(was: Matcher, now: Matcher, node: Int, k: Int, tip: Size, siz
   require was.is_trie(), now.is_trie(), now.has_gained(was, node, now.label(node))
   require 0 <= k < was.trie.keys.size, was.has_key_to(was.trie.keys[k], tip, size)
   claim now.has_key_to(was.trie.keys[k], tip, size)
-
-  (key, label) = (was.trie.keys[k], now.label(node))
-  unfold was.has_key_to(key, tip, size)
-  prove every index in 0..was.nodes.size { now.label(index) == was.label(index) }
-  if node == was.nodes.size and key.size <= size and key.is_prefix_of(label) {
-    finds_node(now, node)
-    prove key == was.label(tip) and key != label
-    prove key.is_prefix_of(label[..label.size - 1])
-    key_is_in_longest(now.trie, now.label(now.nodes[node].fallback), label[..label.size - 1], k)
-    prove now.nodes[node].has_key
-  }
-
-  unfold now.has_key_to(key, tip, size)
 }
 
 spec fn Matcher.has_marked(self, was: Matcher, node: Int, is_whole: Bool) -> Bool {
@@ -448,18 +330,6 @@ proof fn marks_node(was: Matcher, now: Matcher, node: Int, is_whole: Bool) {
   require was.is_trie(), now.has_marked(was, node, is_whole)
   require if is_whole { begins_with_any(was.label(node), was.trie.keys) }
   claim now.is_trie()
-
-  unfold was.is_trie()
-  unfold was.has_edges()
-  prove every parent in 0..now.nodes.size {
-    every byte: u8 { now.has_edge(parent, byte) }
-  } by {
-    finds_child(was, parent, byte)
-  }
-
-  prove now.has_edges()
-  prove every index in 0..now.nodes.size { now.is_node(index) } by { finds_node(was, index) }
-  unfold now.is_trie()
 }
 
 proof fn grows_tip(
@@ -483,32 +353,13 @@ proof fn grows_tip(
 
   claim now.has_grown(tips, size, index + 1)
 
-  if key.size == size { prove key.is_prefix_of(grown.label(tip)) }
   marks_node(grown, now, tip, key.size == size)
-  unfold was.has_grown(old_tips, size, index)
-  prove every label in now.trie.labels { label.size <= size }
   prove every k, each in keys {
     now.has_key_to(each, old_tips[k], if k < index { size } else { size - 1 })
   } by {
     reached = if k < index { size } else { size - 1 }
     keeps_key(was, grown, tip, k, old_tips[k], reached)
-    unfold grown.has_key_to(each, old_tips[k], reached)
-    unfold now.has_key_to(each, old_tips[k], reached)
   }
-
-  prove now.has_key_to(key, tip, size) by {
-    unfold now.has_key_to(key, old_tips[index], size - 1)
-    finds_node(now, tip)
-    prove every node in 0..now.nodes.size {
-      if key.size == size and key.is_prefix_of(now.label(node)) {
-        now.label(node) == now.label(tip)
-      }
-    }
-
-    unfold now.has_key_to(key, tip, size)
-  }
-
-  unfold now.has_grown(tips, size, index + 1)
 }
 
 // All the keys have been added.
@@ -535,27 +386,6 @@ proof fn is_finished(matcher: Matcher, tips: [Size], longest: Int) {
   require matcher.has_grown(tips, longest, matcher.trie.keys.size)
   require every key in matcher.trie.keys { key.size <= longest }
   claim matcher.has_read(0, [])
-
-  unfold matcher.has_grown(tips, longest, matcher.trie.keys.size)
-  prove every k, key in matcher.trie.keys {
-    (every size in 0..key.size + 1 { matcher.trie.labels.has(tail(key, size)) })
-      and every node, found in matcher.nodes {
-        found.has_key or not key.is_prefix_of(matcher.label(node))
-      }
-  } by {
-    unfold matcher.has_key_to(key, tips[k], longest)
-  }
-
-  prove matcher.is_complete()
-}
-
-proof fn can_read(matcher: Matcher, state: Int, text: [u8]) {
-  require matcher.has_read(state, text)
-  claim matcher.is_trie() and state < matcher.nodes.size
-  claim matcher.has_tails(matcher.label(state).size + 1)
-
-  unfold matcher.has_read(state, text)
-  unfold matcher.is_complete()
 }
 
 proof fn reads_on(matcher: Matcher, state: Int, next: Size, byte: u8, text: [u8]) {
@@ -567,10 +397,7 @@ proof fn reads_on(matcher: Matcher, state: Int, next: Size, byte: u8, text: [u8]
   claim matcher.has_read(next, [byte] + text)
   claim matcher.nodes[next].has_key == matcher.finds([byte] + text)
 
-  unfold matcher.has_read(state, text)
-  unfold matcher.is_complete()
   extends_longest(trie, matcher.label(state), text, byte, label)
-  finds_node(matcher, next)
   if trie.keys.find_where(key => key.is_prefix_of([byte] + text)) is some(index) {
     key_is_in_longest(trie, label, [byte] + text, index)
   }

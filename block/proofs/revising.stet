@@ -37,38 +37,15 @@ proof fn draws_revision(first: Effect, second: Effect, change: Effect, revision:
 
   claim is_revising(change, revision) and change.before == before
 
-  unfold edits_variables(first, assignments, remove, keep)
-  unfold edits_system(second, first, remove_tags, system)
   (goal, left) = (revision.goal(before), survivors(before.environment(), remove, keep))
   listing.lists_cells(before)
   listing.with_rest(before, goal.environment, goal.system)
   prove layout.are_strings(left)
   variables.stay_strings(left, assignments)
   tags.stay_entries(before.word, before.system(), remove_tags, system)
-  prove change.cells == goal.cells(last_word(before))
   prove change.leads_to(goal)
-  prove every slot in 0..change.fates.size {
-    change.frees(slot) == revision.frees(before, slot)
-      and if before.is_address(slot) and change.fates[slot] == :dropped {
-        revision.spares(before, slot)
-      }
-  } by {
-    if slot < before.environment_end {
-      prove change.fates[slot] == first.fates[slot]
-    } else if slot < before.system_end {
-      prove change.fates[slot] == second.fates[slot]
-    }
-  }
 
   if revision.adds_variables(before) { prove change.places[0] == before.strings_end() }
-  prove every index, at in change.places {
-    (at == before.strings_end() and revision.adds_variables(before))
-      or (at == before.values_end() and revision.adds_bytes(before))
-  } by {
-    if index < first.places.size { prove at == first.places[index] }
-  }
-
-  unfold is_revising(change, revision)
 }
 
 proof fn asks_for_revision(change: Effect, revision: Revision) {
@@ -81,15 +58,11 @@ proof fn asks_for_revision(change: Effect, revision: Revision) {
   claim if change.is_tangled() { before.shares_bytes() }
   claim change.added_size() == revision.added_size(before) by {
     effect.finds_size(change, revision.goal(before))
-    unfold revision.added_size(before)
   }
 
   unfold is_revising(change, revision)
   image.ends_are_boundaries(before)
   prove not before.is_inside_value(before.values_end())
-  prove every slot in 0..before.system_end {
-    if before.is_shared(slot) { before.shares_bytes() }
-  }
 }
 
 proof fn gets_revision(change: Effect, after: Image, revision: Revision) {
@@ -101,12 +74,10 @@ proof fn gets_revision(change: Effect, after: Image, revision: Revision) {
   claim revision.is_made(before, after) and revision.leaves_no_trace(before, after)
 
   asks_for_revision(change, revision)
-  unfold is_revising(change, revision)
   prove every line in before.data_start()..before.memory.size + 1 {
     if revision.is_under(before, line) { differs_only(before.memory, after.memory, 0, line) }
   } by {
     prove change.is_under(line)
-    prove change.keeps_from(after, line)
   }
 
   prove every from in 0..before.memory.size {

@@ -30,11 +30,6 @@ pub proof fn stay_drafts(splices: [Splice], was: Effect, now: Effect) {
   require every slot in was.fates.size..now.fates.size { not now.frees(slot) }
   require every slot in was.sources.size..now.sources.size { now.sources[slot] != :bytes }
   claim are_drafts(splices, now)
-
-  unfold are_drafts(splices, was)
-  unfold are_wanted(splices, was)
-  prove every splice in splices { splice.is_for(now) }
-  prove are_wanted(splices, now)
 }
 
 pub proof fn adds_draft(splices: [Splice], splice: Splice, was: Effect, now: Effect) {
@@ -56,8 +51,6 @@ pub proof fn adds_draft(splices: [Splice], splice: Splice, was: Effect, now: Eff
   claim are_drafts(splices + [splice], now)
 
   all = splices + [splice]
-  unfold are_drafts(splices, was)
-  unfold are_wanted(splices, was)
   if splice.start < splice.end { cells.finds_cell(before, splice.old_slot) }
   prove splice.is_for(now) and splice.is_draft(before) and all[splices.size] == splice
   prove every index, each in splices {
@@ -79,8 +72,6 @@ spec fn are_sorted(splices: [Splice]) -> Bool {
 proof fn sorting_keeps(listed: [Splice], sorted: [Splice], effect: Effect) {
   require are_drafts(listed, effect), is_permutation(sorted, listed)
   claim are_drafts(sorted, effect) and are_in_data(sorted, effect.before)
-
-  unfold are_drafts(listed, effect)
 }
 
 // The value that this splice removes runs into the next splice.
@@ -94,7 +85,6 @@ proof fn clash_is_shared(splices: [Splice], effect: Effect) {
     if clashes(splices, effect.before, index) { effect.is_tangled() }
   } by {
     (lower, higher) = (splices[index], splices[index + 1])
-    unfold are_drafts(splices, effect)
     unfold are_wanted(splices, effect)
     image.overlap_is_shared(effect.before, lower.old_slot, higher.old_slot)
   }

@@ -67,8 +67,6 @@ spec fn has_edited(
 proof fn keeps_zero(first: Effect, remove: [u64], values: [SystemValue]) {
   require first.before.is_sound(), first.fates.size == first.before.environment_end
   claim has_edited(first.keeping(first.fates.size + 1), first, remove, values, 0, [])
-
-  prove listing.cells_in(first.before)[first.fates.size] == number_cell(0)
 }
 
 spec fn putting(was: Effect, value: SystemValue, at: Int) -> Effect {
@@ -101,8 +99,6 @@ spec fn next_effect(was: Effect, remove: [u64], values: [SystemValue]) -> Effect
 proof fn one_more_entry(system: [Entry], entry: Entry) {
   claim entry_cells(system + [entry])
     == entry_cells(system) + [number_cell(entry.tag), entry_cell(entry)]
-
-  unfold entry_cells(system + [entry])
 }
 
 proof fn remains_one_more(system: [Entry], done: Int, remove: [u64]) {
@@ -111,8 +107,6 @@ proof fn remains_one_more(system: [Entry], done: Int, remove: [u64]) {
   earlier = remaining(system[..done], remove)
   claim remaining(system[..done + 1], remove)
     == if has_tag(remove, system[done].tag) { earlier } else { earlier + [system[done]] }
-
-  prove system[..done + 1] == system[..done] + [system[done]]
 }
 
 proof fn edits_one_more(
@@ -178,13 +172,7 @@ proof fn adds_one_more(
   claim has_edited(now, first, remove, values, count, new[..index + 1])
 
   unfold has_edited(was, first, remove, values, count, new[..index])
-  if new[index] is not :number(_, _) { prove adds_bytes(before, remove, values) }
   prove follows(now, first, remove, values)
-  front = remaining(before.system()[..count], remove).map(each => updated(each, values))
-  earlier = front + new[..index].map(value => entry_of(value))
-  prove front + new[..index + 1].map(value => entry_of(value)) == earlier + [entry]
-  one_more_entry(earlier, entry)
-  unfold has_edited(now, first, remove, values, count, new[..index + 1])
 }
 
 proof fn has_edited_all(effect: Effect, first: Effect, remove: [u64], values: [SystemValue]) {
@@ -194,21 +182,13 @@ proof fn has_edited_all(effect: Effect, first: Effect, remove: [u64], values: [S
   require has_edited(effect, first, remove, values, system.size, new)
 
   claim edits_system(effect, first, remove, values)
-
-  unfold has_edited(effect, first, remove, values, system.size, new)
-  prove system[..system.size] == system
-  unfold edits_system(effect, first, remove, values)
 }
 
 pub proof fn stay_entries(word: Word, system: [Entry], remove: [u64], values: [SystemValue]) {
   require are_entries(word, system), are_storable(word, values)
   claim are_entries(word, with_values(remaining(system, remove), values))
 
-  left = remaining(system, remove)
   prove every value in values { is_entry(word, entry_of(value)) }
-  prove are_entries(word, left)
-  prove are_entries(word, left.map(entry => updated(entry, values)))
-  prove are_entries(word, new_values(left, values).map(value => entry_of(value)))
 }
 
 // Each tag has its last value, and is marked if one of the entries in `seen` has it.
