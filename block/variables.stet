@@ -10,7 +10,7 @@ import ./listing { cells_in, string_cells }
 import ./names { NameFinder, name_of }
 import ./patterns { are_patterns, find_removed, is_removed }
 import ./problem { Problem }
-import ./edits { Edit }
+import ./edits { Edit, Value }
 import ./tables { Tables }
 
 pub spec fn are_assignments(strings: [[u8]]) -> Bool {
@@ -117,22 +117,24 @@ pub fn edit_variables(
     proof edits_one_more(so_far, assignments, remove, keep)
     prove before.environment()[slot - first] == before.string(slot)
     prove before.kind(slot) == :string
+    var value: Value? = none
     if not remove.is_empty() and removed.has(slot) {
-      change.keep_until(slot)
-      change.replace(tables, :nothing)
-      proof effect.keeps_none(change.effect)
+      value = :nothing
     } else if finder.find(by_name, tables.target(slot)) is some(position) {
       edit wanted = by_name.value_at(position)
       wanted.is_found = true
-      change.keep_until(slot)
-      change.replace(tables, :string(wanted.assignment))
-      proof effect.keeps_none(change.effect)
+      value = :string(wanted.assignment)
       prove latest(assignments, name_of(before.string(slot))) == wanted.assignment
       prove is_marked(was, by_name, name_of(before.string(slot)))
     } else {
       proof lacks_key(by_name, assignments, name_of(before.string(slot)))
-      prove latest(assignments, name_of(before.string(slot))) is none
       prove is_marked(was, by_name, name_of(before.string(slot)))
+    }
+
+    if value is some(new) {
+      change.keep_until(slot)
+      change.replace(tables, new)
+      proof effect.keeps_none(change.effect)
     }
 
     prove change.effect.keeping(slot + 1) == next_effect(so_far, assignments, remove, keep)
