@@ -104,4 +104,4 @@ These hold for both word sizes, and for any bytes in the memory. The claims are 
 - That a string under a change stays put if the changes above it cancel out, as with a value of the same length, and that setting numbers that are already present moves nothing.
 - That `set_variables` always refuses to replace or split shared bytes. Its claims allow it to succeed if all the other values stay as they were.
 - Which `Problem` an invalid input or a damaged block gets, and the other numbers in a `Problem`.
-- How long a call takes. test/large.stet and test/hostile.stet use sizes at which quadratic work would take minutes.
+- How long a call takes. test/large.stet, test/hostile.stet and test/hostile_revisions.stet use sizes at which quadratic work would take minutes.
