@@ -1,7 +1,8 @@
 # Notes
 
 ## Open questions
-None.
+- Should numbered batches be refused if the common contents only fit once a long variable of that name is replaced? For now they're accepted, since no process gets the old value.
+- Should an empty list be refused if the common contents fit, but wouldn't with the variable set? For now it makes no batches, as it does without a name.
 
 ## Rules that must always hold
 1. My process finds exactly the arguments, variables and system values that I gave, where its startup code looks for them.
@@ -11,12 +12,14 @@ None.
 5. Every batch fits, and each is as full as the limit allows.
 6. An edit that cannot fit changes nothing, and one that can fit isn't refused for lack of room.
 7. An edit moves nothing that's above the strings it changes, and moves no byte twice.
-8. Nothing that a process writes to its block can make a call panic, or take time that's quadratic in the block's size, beyond reading the strings that the caller passes in. Contents or a launcher that can't fit is refused unread.
+8. Nothing that a process writes to its block can make a call panic, or take time that's quadratic in the block's size, beyond reading the strings that the caller passes in. Contents or a launcher that can't fit is refused unread, apart from finding the variables that a batch's number replaces, which decides whether it fits.
 9. After `program:`, every other argument, variable and system value reads as it did, whatever bytes it shared with the first argument.
 10. `program:` is refused for shared bytes only if its strings would split a value.
 11. A revision leaves no trace of what it removed or replaced, in the block, its padding or the memory under it, apart from a shared system value's bytes.
 12. Everything that a revision doesn't name reads as it did.
 13. A revision happens whole or changes nothing, and one whose result fits isn't refused for lack of room.
+14. Numbered batches are numbered from 1 in order, and every one gives the true number of batches.
+15. Apart from that variable, each process finds the common contents just as I gave them.
 
 ## Other rules
 - The block is Linux's: little-endian words of 4 or 8 bytes, a stack pointer that's a multiple of 16, and Linux's tags.
@@ -41,3 +44,8 @@ None.
 - A gap that a revision leaves lowest keeps its bytes and counts toward that revision's size. It's padding to later edits. Setting numbers that are already present moves nothing.
 - A revision refuses a pattern that's empty or has `=`, a zero byte, a bad assignment, removing tag 0 and a bad system value, even one that's set again later. These all come before shared bytes, which come before a lack of room.
 - An empty list makes no batches. If the common contents don't fit, or one argument doesn't fit beside them, the whole call is refused.
+- A batch's variable is `NAME=number/total`, in decimal with no leading zeros, and is set as any assignment is. Each batch is measured with its own value, so batch 10 may have less room than batch 9.
+- If a list could make either 9 full batches or 10, since a longer total takes more room, it makes 9. There are always as few numbered batches as possible.
+- The name is checked before anything else: first for a zero byte, and then for being empty or having `=`, which is `:not_a_name`.
+- Numbered batches are refused with `:no_room` if the common contents don't fit with the value `1/1`. An argument that doesn't fit beside the numbers that its batch would have is `:argument_too_long`.
+- A zero byte in a common variable that the number replaces is refused too, unless the common contents are too large as they were given. Then the old value isn't read.
