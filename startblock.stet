@@ -20,7 +20,7 @@ pub module
 // A process can write to its own block, and a panic here would take the whole runtime down.
 must only panic explicitly
 
-import ./block/batching { divide, joined }
+import ./block/batching { divide, joined, spare_room }
 import ./block/editing { has_launcher, has_variables, is_launcher, launcher_size, variables_size }
 import ./block/image { walk }
 import ./block/layout {
@@ -271,17 +271,9 @@ pub fn batches(stack: Stack, limit: Size, common: Contents, arguments: [[u8]]) -
   claim never panics
   claim terminates
 
-  available = room(stack, limit)
-  unpadded = unpadded_size(stack.word, common)
-  padded = fit(stack, unpadded, available)
+  budget = spare_room(stack, common, room(stack, limit))
   check_storable(stack.word, common)
-
-  // A block can grow into its padding, and after that only by whole steps of the alignment.
-  divide(
-    arguments,
-    stack.word,
-    padded - unpadded + (available - padded).round_down(words.alignment),
-  )
+  divide(arguments, stack.word, budget)
 }
 
 pub spec fn Block.image(self, memory: [u8]) -> Image { image_at(memory, @stack, @pointer) }

@@ -1,13 +1,22 @@
 // Divides a list of arguments into batches.
 
-import ./layout { check_string, strings_size }
+import ./layout { Contents, check_string, strings_size, unpadded_size }
 import ./problem { Problem }
-import ./words { Word }
+import ./words { Stack, Word, alignment, fit }
 
 // The batches' arguments, one batch after another.
 pub spec fn joined(batches: [[[u8]]]) -> [[u8]] {
   last = batches.last() else return []
   joined(batches[..batches.size - 1]) + last
+}
+
+// Returns how many bytes can be added to the contents, if they fit. It reads no string.
+pub fn spare_room(stack: Stack, contents: Contents, available: Size) -> Size fails Problem {
+  unpadded = unpadded_size(stack.word, contents)
+  padded = fit(stack, unpadded, available)
+
+  // A block can grow into its padding, and after that only by whole steps of the alignment.
+  padded - unpadded + (available - padded).round_down(alignment)
 }
 
 // `budget` is how many bytes one batch's strings and addresses may take.
