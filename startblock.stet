@@ -27,6 +27,7 @@ import ./block/layout {
   are_strings, check_storable, contents_size, is_storable, strings_size, unpadded_size,
 }
 import ./block/moving { move_all }
+import ./block/numbering { check_name, number_batches }
 import ./block/patterns
 import ./block/problem
 import ./block/revising
@@ -40,6 +41,7 @@ pub type Stack = words.Stack
 pub type Contents = layout.Contents
 pub type SystemValue = layout.SystemValue
 pub type Revision = revising.Revision
+pub type NumberedBatch = numbering.NumberedBatch
 pub type Problem = problem.Problem
 pub type PatternIndex = problem.PatternIndex
 pub type Shortage = problem.Shortage
@@ -274,6 +276,21 @@ pub fn batches(stack: Stack, limit: Size, common: Contents, arguments: [[u8]]) -
   budget = spare_room(stack, common, room(stack, limit))
   check_storable(stack.word, common)
   divide(arguments, stack.word, budget)
+}
+
+// Divides `arguments` as `batches` does, and sets the variable `name` in each batch to its number
+// and the total, as in BATCH=2/3. A block of a batch's `contents()` takes at most `limit` bytes.
+pub fn numbered_batches(
+  stack: Stack,
+  limit: Size,
+  common: Contents,
+  arguments: [[u8]],
+  name: [u8],
+) -> List<NumberedBatch> fails Problem {
+  from common, arguments
+
+  check_name(name)
+  number_batches(stack, room(stack, limit), common, arguments, name)
 }
 
 pub spec fn Block.image(self, memory: [u8]) -> Image { image_at(memory, @stack, @pointer) }

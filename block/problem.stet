@@ -12,6 +12,7 @@ pub type Problem =
   | not_an_assignment(Int)
   | argument_too_long(Int)
   | not_a_pattern(PatternIndex)
+  | not_a_name
 
 // Which of a revision's lists a pattern is in, and where.
 pub type PatternIndex = remove(Int) | keep(Int)
@@ -38,6 +39,7 @@ Problem is Shown {
       :argument_too_long(index) => "the argument at index {index} doesn't fit in a batch by itself"
       :not_a_pattern(:remove(index)) => "the pattern to remove at index {index} is empty or has ="
       :not_a_pattern(:keep(index)) => "the pattern to keep at index {index} is empty or has ="
+      :not_a_name => "the variable's name is empty or has ="
     }
   }
 }
