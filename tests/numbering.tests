@@ -1,5 +1,6 @@
-import startblock { Contents, NumberedBatch, Stack, build, numbered_batches }
-import ./samples { littered }
+import startblock { Contents, NumberedBatch, Stack, Word, build, numbered_batches }
+import ./plain
+import ./samples { AnyContents, AnyStack, littered }
 
 const stack = Stack { word: :bits64, top: 4096 }
 const long: List<Text> = ["a", "b", "c", "d", "e"].map(letter => letter.repeat(100))
@@ -95,4 +96,94 @@ test "a value that's replaced takes no room" {
   list = files()[..each(0, 5)]
   expect contents_of(numbered_batches(stack, 400, tar(["LANG=C", stale]), list, "BATCH"))
     == contents_of(numbered_batches(stack, 400, tar(), list, "BATCH"))
+}
+
+// With N=1/1 these leave 14 bytes, and an argument takes five more than its length.
+fn tight(arguments: [[u8]]) -> List<NumberedBatch> {
+  numbered_batches(Stack { ..stack, word: :bits32 }, 48, nothing, arguments, "N")
+}
+
+const nothing = Contents {}
+
+fn summary(batches: [NumberedBatch]) -> Text {
+  contents_of(batches)
+    .map(each => "{each.environment[0].utf8_lossy()}:{each.arguments.size}")
+    .join(" ")
+}
+
+fn repeated(argument: [u8], count: Int) -> List<[u8]> { List.filled_by(count, _ => argument) }
+
+test "a list that fills nine batches makes nine, though it would also fill more" {
+  expect summary(tight(repeated("ab", 18)))
+    == "N=1/9:2 N=2/9:2 N=3/9:2 N=4/9:2 N=5/9:2 N=6/9:2 N=7/9:2 N=8/9:2 N=9/9:2"
+}
+
+test "a longer total takes room from every batch" {
+  expect summary(tight(repeated("ab", 19))) == List.filled_by(19, i => "N={i + 1}/19:1").join(" ")
+}
+
+test "a longer number takes no room from the batches before it" {
+  pair: List<[u8]> = ["a", "ab"]
+  expect summary(tight(List.filled_by(20, i => pair[i % 2])))
+    == "N=1/11:2 N=2/11:2 N=3/11:2 N=4/11:2 N=5/11:2 N=6/11:2 N=7/11:2 N=8/11:2 N=9/11:2 "
+      + "N=10/11:1 N=11/11:1"
+}
+
+test "an argument is too long if it doesn't fit beside its own batch's numbers" {
+  expect tight(repeated("123456789", 9)).size == 9
+  expect tight(repeated("123456789", 10)) fails :argument_too_long(0)
+  expect tight(repeated("12345678", 10)) fails :argument_too_long(9)
+  expect tight(repeated("12345678", 9) + repeated("1234567", 90)).size == 99
+  expect tight(repeated("1234567", 100)) fails :argument_too_long(9)
+  expect tight(repeated("12345", 999)).size == 999
+  expect tight(repeated("12345", 1000)) fails :argument_too_long(99)
+}
+
+// Builds each batch, and compares what its process finds with the plain version.
+fn compare_with_plain(place: Stack, limit: Int, common: Contents, arguments: [[u8]]) {
+  expected = plain.numbered(place, limit, common, arguments, "N") catch problem {
+    expect numbered_batches(place, limit, common, arguments, "N") fails found and found == problem
+    return
+  }
+
+  batches = numbered_batches(place, limit, common, arguments, "N")
+  expect batches.size == expected.size
+  var memory = littered(limit)
+  for index, batch in batches {
+    assignment = "N={index + 1}/{expected.size}"
+    whole = Contents { ..common, arguments: common.arguments + expected[index] }
+    block = build(edit memory, place, batch.contents())
+    expect block.contents(memory) == plain.with_variables(whole, [assignment])
+  }
+}
+
+const variables: List<Text> = [
+  "N=", "N=1/1", "N=a long old value", "N==", "N", "NN=1", "=N", "M=N=", "",
+]
+
+type Variable = Int where 0 <= it < 9
+type Length = Int where 0 <= it < 8
+type Count = Int where 0 <= it <= 30
+type Spare = Int where 0 <= it < 64
+
+test "numbered batches are those of the plain version" (
+  place: AnyStack,
+  sample: AnyContents,
+  chosen: List<Variable>,
+  lengths: [Length; 30],
+  count: Count,
+  spare: Spare,
+) {
+  common = Contents { ..sample.contents(), environment: chosen.map(at => variables[at].bytes) }
+  limit = plain.block(place.stack(), plain.with_variables(common, ["N=1/1"])).size + spare
+  arguments = lengths[..count].map(length => "abcdefg".bytes[..length])
+  compare_with_plain(place.stack(), limit, common, arguments)
+}
+
+test "they agree around 10 and 100 batches, wherever the padding ends" {
+  place = Stack { word: each(Word.all), top: 0x1000 + u64(each(0..16)) }
+  common = Contents { environment: repeated("N=", each(0, 2)) }
+  limit = plain.block(place, plain.with_variables(common, ["N=1/1"])).size + 16
+  arguments = List.filled_by(each(11, 20, 110), i => "abcd".bytes[..i % 5])
+  compare_with_plain(place, limit, common, arguments)
 }

@@ -1,7 +1,7 @@
 // A slow, obvious version of the package, which uses only its types. It pushes each item on a
 // stack, from the top down, where the package measures first and then writes upward.
 
-import startblock { Contents, Revision, Stack, SystemValue }
+import startblock { Contents, Problem, Revision, Stack, SystemValue }
 
 type Pusher { stack: Stack, bytes: List<u8> = [] }
 
@@ -75,6 +75,39 @@ pub fn with_variables(take contents: Contents, assignments: [[u8]]) -> Contents 
   }
 
   Contents { ..contents, environment }
+}
+
+// Tries each total in turn, and fills that many batches one argument at a time. It returns each
+// batch's arguments, or fails with the first argument that's too long for its batch.
+pub fn numbered(
+  stack: Stack,
+  limit: Int,
+  common: Contents,
+  arguments: [[u8]],
+  name: Str,
+) -> List<List<[u8]>> {
+  from arguments
+
+  for total in 0..=arguments.size {
+    var batches = List<List<[u8]>>(), next = 0
+    for number in 1..=total {
+      assignment = "{name}={number}/{total}"
+      var contents = with_variables(common, [assignment]), batch = List<[u8]>()
+      while arguments.get(next) is some(argument) {
+        contents.arguments.push(argument)
+        if block(stack, contents).size > limit { break }
+        batch.push(argument)
+        next += 1
+      }
+
+      if batch.is_empty() { fail Problem.argument_too_long(next) }
+      batches.push(batch)
+    }
+
+    if next == arguments.size { return batches }
+  }
+
+  panic("each batch takes at least one argument")
 }
 
 pub fn is_removed(variable: [u8], revision: Revision) -> Bool {
