@@ -47,5 +47,5 @@
 - A batch's variable is `NAME=number/total`, in decimal with no leading zeros, and is set as any assignment is. Each batch is measured with its own value, so batch 10 may have less room than batch 9.
 - If a list could make either 9 full batches or 10, since a longer total takes more room, it makes 9. There are always as few numbered batches as possible.
 - The name is checked before anything else: first for a zero byte, and then for being empty or having `=`, which is `:not_a_name`.
-- Numbered batches are refused with `:no_room` if the common contents don't fit with the value `1/1`. An argument that doesn't fit beside the numbers that its batch would have is `:argument_too_long`.
+- Numbered batches are refused with `:no_room` if the common contents don't fit with the value `1/1`. For a name of over 4 KB, its `needed` may be just a lower bound. An argument that doesn't fit beside the numbers that its batch would have is `:argument_too_long`.
 - A zero byte in a common variable that the number replaces is refused too, unless the common contents are too large as they were given. Then the old value isn't read.

@@ -1,6 +1,6 @@
 // Times each call on a large block. The optional argument is the number of file names in it.
 
-import startblock { Block, Contents, Revision, Stack, batches, build, size_of }
+import startblock { Block, Contents, Revision, Stack, batches, build, numbered_batches, size_of }
 import extra/timing
 
 fn main() {
@@ -30,6 +30,7 @@ fn main() {
     bench.time("build and launch", once, _ => launch(edit scratch, stack, contents))
     bench.time("contents", once, _ => block.contents(memory).arguments.size)
     bench.time("batches", once, _ => batches(stack, 128 * 1024, common, contents.arguments).size)
+    bench.time("numbered", once, _ => number(stack, common, contents.arguments))
     bench.time("same length", timing.inputs([1, 2]), n => set(edit block, edit memory, n))
     bench.time("other length", timing.inputs([1, 1 << 60]), n => set(edit block, edit memory, n))
     bench.time("revise", timing.inputs([1, 1 << 60]), n => revise(edit block, edit memory, n))
@@ -42,6 +43,10 @@ fn launch(edit memory: [u8], stack: Stack, contents: Contents) -> u64 {
   var block = build(edit memory, stack, contents)
   block.insert_launcher(edit memory, ["nice", "-n", "19"])
   block.pointer
+}
+
+fn number(stack: Stack, common: Contents, arguments: [[u8]]) -> Int {
+  numbered_batches(stack, 128 * 1024, common, arguments, "BATCH").size
 }
 
 fn set(edit block: Block, edit memory: [u8], value: Int) -> u64 {

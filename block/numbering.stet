@@ -4,6 +4,7 @@
 import ./batching { spare_room }
 import ./layout { Contents, check_storable, check_string, unpadded_size }
 import ./problem { Problem }
+import ./strings { stretch }
 import ./words { Stack, Word, padded_size }
 
 // Contents only borrow their strings, so a batch owns its assignment and lends it to them.
@@ -39,6 +40,14 @@ pub fn number_batches(
   }
 
   shortest = assignment_for(name, 1, 1)
+
+  // Comparing a long name with any number of overlapping variables would take quadratic time. But
+  // each takes at least the room of the bytes that are compared, whether it's replaced or not.
+  if name.size > stretch {
+    fronts = common.environment.map(variable => variable.first_items(shortest.size))
+    _ = spare_room(stack, Contents { ..common, environment: fronts }, available)
+  }
+
   smallest = Contents { ..common, environment: assign(common.environment, shortest) }
   spare = spare_room(stack, smallest, available)
 
@@ -50,7 +59,7 @@ pub fn number_batches(
     check_storable(stack.word, smallest)
   }
 
-  copies = max(common.environment.count(variable => replaces(shortest, variable)), 1)
+  copies = max(common.environment.count(variable => is_named(variable, name)), 1)
   batches = divide(arguments, Budget { word: stack.word, spare, copies })
   List.filled_by(batches.size, index => NumberedBatch {
     common,
@@ -64,14 +73,15 @@ fn assignment_for(name: [u8], number: Size, total: Size) -> List<u8> {
 }
 
 fn assign(environment: [[u8]], assignment: [u8]) -> List<[u8]> {
-  var assigned = environment.map(each => if replaces(assignment, each) { assignment } else { each })
-  if not environment.any(each => replaces(assignment, each)) { assigned.push(assignment) }
+  name = assignment[..assignment.find_or_end('=')]
+  var assigned = environment.map(each => if is_named(each, name) { assignment } else { each })
+  if not environment.any(each => is_named(each, name)) { assigned.push(assignment) }
   assigned
 }
 
 // It reads no more of the variable than the name and its `=`.
-fn replaces(assignment: [u8], variable: [u8]) -> Bool {
-  variable.starts_with(assignment.first_items(assignment.find_or_end('=') + 1))
+fn is_named(variable: [u8], name: [u8]) -> Bool {
+  variable.get(name.size) == '=' and variable.starts_with(name)
 }
 
 // A batch numbered 1/1 has `spare` bytes for its arguments, and `copies` of the variable.

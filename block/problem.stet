@@ -18,7 +18,7 @@ pub type Problem =
 pub type PatternIndex = remove(Int) | keep(Int)
 
 // Both are in bytes, and `needed` is the size of the whole block. But a call stops counting once
-// it's past `largest_count`.
+// it's past `largest_count`, and `numbered_batches` may count too little for a name of over 4 KB.
 pub data Shortage { needed: Int, available: Int }
 
 pub const largest_count = 1 << 62

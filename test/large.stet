@@ -1,6 +1,6 @@
 // Runs each call on a million arguments and 200,000 variables, where anything quadratic would hang.
 
-import startblock { Contents, Revision, Stack, Word, batches, build, size_of }
+import startblock { Contents, Revision, Stack, Word, batches, build, numbered_batches, size_of }
 
 fn main() {
   files = List.filled_by(1_000_000, i => "file{i}")
@@ -21,8 +21,29 @@ fn main() {
 
     rejoined = batches(stack, 1 << 17, Contents {}, after.arguments).flat_map(batch => batch.list())
     if rejoined != after.arguments { panic("the batches don't add up to the arguments") }
+    for limit in [96, 1 << 17] { number(stack, limit, after.arguments) }
     remove_every_other(stack)
   }
+}
+
+// At the smaller limit, there are hundreds of thousands of batches.
+fn number(stack: Stack, limit: Size, arguments: [[u8]]) {
+  started = Clock.monotonic()
+  numbered = numbered_batches(stack, limit, Contents {}, arguments, "N")
+  Log.line("numbering {numbered.size} batches took {Clock.monotonic() - started}")
+  var memory = List.filled(limit, u8(0)), done = List<[u8]>()
+  for index, batch in numbered {
+    var contents = batch.contents()
+    _ = build(edit memory, stack, contents)
+    if contents.environment != ["N={index + 1}/{numbered.size}"] { panic("a number is wrong") }
+    done.extend(contents.arguments)
+    if arguments.get(done.size) is some(next) {
+      contents.arguments.push(next)
+      if size_of(stack, contents) <= limit { panic("a numbered batch isn't full") }
+    }
+  }
+
+  if done != arguments { panic("the numbered batches don't add up to the arguments") }
 }
 
 // Each variable is removed by its own name.

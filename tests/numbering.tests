@@ -1,4 +1,4 @@
-import startblock { Contents, NumberedBatch, Stack, Word, build, numbered_batches }
+import startblock { Contents, NumberedBatch, Stack, Word, build, numbered_batches, size_of }
 import ./plain
 import ./samples { AnyContents, AnyStack, littered }
 
@@ -96,6 +96,17 @@ test "a value that's replaced takes no room" {
   list = files()[..each(0, 5)]
   expect contents_of(numbered_batches(stack, 400, tar(["LANG=C", stale]), list, "BATCH"))
     == contents_of(numbered_batches(stack, 400, tar(), list, "BATCH"))
+}
+
+test "a long name is given just the room that a short one is" {
+  name = "N".repeat(each(4096, 4097, 9000))
+  (stale, other, numbered) = ("{name}={"9".repeat(500)}", "{name[1..]}M=1", "{name}=1/1")
+  place = Stack { ..stack, top: 0x10_0000 + u64(each(0..16)) }
+  common = tar([stale, name, other, stale])
+  expected = tar([numbered, name, other, numbered], [""])
+  limit = size_of(place, expected)
+  expect contents_of(numbered_batches(place, limit, common, [""], name)) == [expected]
+  expect numbered_batches(place, limit - 32, common, [""], name) fails :no_room(_)
 }
 
 // With N=1/1 these leave 14 bytes, and an argument takes five more than its length.
