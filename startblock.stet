@@ -27,7 +27,10 @@ import ./block/layout {
   are_strings, check_storable, contents_size, is_storable, strings_size, unpadded_size,
 }
 import ./block/moving { move_all }
-import ./block/numbering { check_name, number_batches }
+import ./block/numbering {
+  budget_for, check_name, fits_as_given, is_division, is_name, number_each, numbered_size,
+  numbered_variables,
+}
 import ./block/patterns
 import ./block/problem
 import ./block/revising
@@ -289,8 +292,75 @@ pub fn numbered_batches(
 ) -> List<NumberedBatch> fails Problem {
   from common, arguments
 
+  spec most = min(limit, stack.top)
+  spec can_store = is_name(name) and is_valid(stack, common) and are_strings(arguments)
+
+  // Each has its number and the true total, and the rest of the common contents as they were given.
+  claim if succeeds {
+    every index, batch in result {
+      batch.contents().arguments == common.arguments + batch.arguments
+        and batch.contents().environment == numbered_variables(common, name, index + 1, result.size)
+        and batch.contents().system == common.system
+    }
+  }
+
+  claim if succeeds { joined(result.map(batch => batch.arguments)) == arguments }
+
+  // `build` accepts each one, and none has room for the argument that follows it.
+  claim if succeeds {
+    every batch in result {
+      batch.arguments.size > 0
+        and is_valid(stack, batch.contents())
+        and block_size(stack, batch.contents(), []) <= most
+    }
+  }
+
+  claim if succeeds {
+    every i in 1..result.size {
+      block_size(stack, result[i - 1].contents(), [result[i].arguments[0]]) > most
+    }
+  }
+
+  // A list that can be divided in any way isn't refused, and no way makes fewer batches.
+  claim if can_store and not arguments.is_empty() {
+    every other: [[[u8]]] {
+      if is_division(stack, most, common, arguments, name, other) {
+        succeeds and result.size <= other.size
+      }
+    }
+  }
+
+  claim if can_store and arguments.is_empty() and block_size(stack, common, []) <= most { succeeds }
+  claim if not is_name(name) { fails :zero_byte_in_string | :not_a_name }
+  claim if fails :not_a_name { name.is_empty() or name.has('=') }
+  claim if fails :no_room(_) { numbered_size(stack, common, name, 1, 1, []) > most }
+  claim if fails :argument_too_long(index) {
+    arguments.get(index) is some(argument)
+      and numbered_size(stack, common, name, index + 1, arguments.size, [argument]) > most
+  }
+
+  // As in `build`, common contents that can't fit aren't checked.
+  claim if fails :no_room(_) { layout.check_storable never called }
+  claim never panics
+  claim terminates
+
   check_name(name)
-  number_batches(stack, room(stack, limit), common, arguments, name)
+  available = room(stack, limit)
+
+  // An empty list sets no variable, so it needs no room for one.
+  if arguments.is_empty() and fits_as_given(stack, available, common) {
+    check_storable(stack.word, common)
+    return []
+  }
+
+  proof numbering.smallest_fits(stack, most, common, arguments, name)
+  budget = budget_for(stack, available, common, name)
+  proof numbering.fits_alike(budget, stack, most, common, name)
+  proof numbering.same_divisions(budget, stack, most, common, arguments, name)
+  numbered = number_each(common, budget.divide(arguments), name)
+  proof numbering.have_contents(numbered, stack.word, common, name)
+  proof numbering.have_no_room(numbered, budget, stack, most, common, name)
+  numbered
 }
 
 pub spec fn Block.image(self, memory: [u8]) -> Image { image_at(memory, @stack, @pointer) }

@@ -1,17 +1,32 @@
-// Divides arguments into batches that each have a variable such as BATCH=2/3. The variable takes
-// room, and how much depends on the digits of both numbers.
+// Gives each batch a variable such as BATCH=2/3, and works out the room that it leaves.
 
-import ./batching { spare_room }
-import ./layout { Contents, check_storable, check_string, unpadded_size }
+part proofs/numbering
+
+import ./batching { joined, spare_room }
+import ./budget { Budget, digits }
+import ./layout {
+  Contents, are_strings, check_storable, check_string, contents_size, is_storable, strings_size,
+  unpadded_size,
+}
+import ./names { name_of }
 import ./problem { Problem }
 import ./strings { stretch }
+import ./variables { with_variables }
 import ./words { Stack, Word, padded_size }
 
 // Contents only borrow their strings, so a batch owns its assignment and lends it to them.
-pub type NumberedBatch { common: read Contents, arguments: [[u8]], assignment: List<u8> }
+pub type NumberedBatch {
+  common: read Contents,
+  pub readonly arguments: [[u8]],  // Just its own.
+  assignment: List<u8>,
+}
 
 // Returns the common contents with the batch's arguments added, and its variable set.
 pub fn NumberedBatch.contents(self) -> Contents {
+  claim @gives(result)
+  claim never panics
+  claim terminates
+
   Contents {
     arguments: @common.arguments + @arguments,
     environment: assign(@common.environment, @assignment),
@@ -24,43 +39,58 @@ pub fn check_name(name: [u8]) fails Problem {
   if name.is_empty() or name.has('=') { fail :not_a_name }
 }
 
-pub fn number_batches(
-  stack: Stack,
-  available: Size,
-  common: Contents,
-  arguments: [[u8]],
-  name: [u8],
-) -> List<NumberedBatch> fails Problem {
-  from common, arguments
+pub fn fits_as_given(stack: Stack, available: Size, common: Contents) -> Bool {
+  padded_size(stack, unpadded_size(stack.word, common)) <= available
+}
 
-  fits_as_given = padded_size(stack, unpadded_size(stack.word, common)) <= available
-  if fits_as_given and arguments.is_empty() {
-    check_storable(stack.word, common)
-    return []
+// Checks the common contents, and measures them with the variable set.
+pub fn budget_for(stack: Stack, available: Size, common: Contents, name: [u8]) -> Budget
+    fails Problem {
+  proved require is_name(name)
+  spec fits = numbered_size(stack, common, name, 1, 1, []) <= available
+  claim if succeeds { is_budget(result, stack, available, common, name) }
+  claim if succeeds { is_storable_numbered(stack.word, common, name) }
+  claim if fits and is_storable(stack.word, common) { succeeds }
+  claim (fails :no_room(_)) == not fits
+  claim if fails {
+    fails :no_room(_) | :zero_byte_in_string | :reserved_tag(_) | :wider_than_word(_)
   }
 
   shortest = assignment_for(name, 1, 1)
+  proof is_assignment(common, name, 1, 1)
 
   // Comparing a long name with any number of overlapping variables would take quadratic time. But
   // each takes at least the room of the bytes that are compared, whether it's replaced or not.
   if name.size > stretch {
     fronts = common.environment.map(variable => variable.first_items(shortest.size))
+    proof fronts_are_smaller(stack.word, common.environment, fronts, name, shortest)
     _ = spare_room(stack, Contents { ..common, environment: fronts }, available)
   }
 
   smallest = Contents { ..common, environment: assign(common.environment, shortest) }
   spare = spare_room(stack, smallest, available)
 
-  // The values that are replaced may overlap and add up to any size, so they're only read if they
-  // fit.
-  if fits_as_given {
+  // The values that are replaced can add up to any size, so they're only read if they fit.
+  if fits_as_given(stack, available, common) {
     check_storable(stack.word, common)
   } else {
     check_storable(stack.word, smallest)
   }
 
   copies = max(common.environment.count(variable => is_named(variable, name)), 1)
-  batches = divide(arguments, Budget { word: stack.word, spare, copies })
+  Budget { word: stack.word, spare, copies }
+}
+
+pub fn number_each(
+  common: Contents,
+  take batches: List<[[u8]]>,
+  name: [u8],
+) -> List<NumberedBatch> {
+  from common, batches
+
+  claim result.map(batch => batch.arguments) == old batches
+  claim every index, batch in result { batch.is_numbered(common, name, index + 1, result.size) }
+
   List.filled_by(batches.size, index => NumberedBatch {
     common,
     arguments: batches[index],
@@ -69,62 +99,69 @@ pub fn number_batches(
 }
 
 fn assignment_for(name: [u8], number: Size, total: Size) -> List<u8> {
+  claim result == numbering(name, number, total)
+
   concat([name, "={number}/{total}"])
 }
 
 fn assign(environment: [[u8]], assignment: [u8]) -> List<[u8]> {
+  claim result == assigned(environment, assignment[..assignment.find_or_end('=')], assignment)
+
   name = assignment[..assignment.find_or_end('=')]
-  var assigned = environment.map(each => if is_named(each, name) { assignment } else { each })
-  if not environment.any(each => is_named(each, name)) { assigned.push(assignment) }
-  assigned
+  var after = environment.map(each => if is_named(each, name) { assignment } else { each })
+  if not environment.any(each => is_named(each, name)) { after.push(assignment) }
+  after
 }
 
 // It reads no more of the variable than the name and its `=`.
 fn is_named(variable: [u8], name: [u8]) -> Bool {
+  claim result == has_name(variable, name)
+
   variable.get(name.size) == '=' and variable.starts_with(name)
 }
 
-// A batch numbered 1/1 has `spare` bytes for its arguments, and `copies` of the variable.
-data Budget { word: Word, spare: Size, copies: Size }
+// The claims are written in terms of these.
 
-fn Budget.for_batch(self, number: Size, total: Size) -> Int {
-  @spare - @copies * (digit_count(number) + digit_count(total) - 2)
+pub spec fn is_name(name: [u8]) -> Bool { name.size > 0 and not name.has('=') and not name.has(0) }
+
+spec fn numbering(name: [u8], number: Int, total: Int) -> [u8] {
+  name + ['='] + signed_decimal(number) + ['/'] + signed_decimal(total)
 }
 
-fn digit_count(number: Size) -> Int { "{number}".size }
+// The variables of batch `number` of `total`, which are what `set_variables` would leave.
+pub spec fn numbered_variables(common: Contents, name: [u8], number: Int, total: Int) -> [[u8]] {
+  opaque
 
-// The total isn't known until the list is divided, so this tries one digit for it, then two, and so
-// on. A longer total leaves less room, so it never makes fewer batches.
-fn divide(arguments: [[u8]], budget: Budget) -> List<[[u8]]> fails Problem {
-  var most = 9
-  loop {
-    if divide_into(arguments, budget, most) is some(batches) { return batches }
-    most = 10 * most + 9
-  }
+  with_variables(common.environment, [numbering(name, number, total)])
 }
 
-// Leaves room for a total of `most`, and returns none if that many batches aren't enough.
-fn divide_into(arguments: [[u8]], budget: Budget, most: Size) -> List<[[u8]]>? fails Problem {
-  var batches = List<[[u8]]>(), start = 0
-  while start < arguments.size {
-    if batches.size == most { return none }
-    end = batch_end(arguments, start, budget.word, budget.for_batch(batches.size + 1, most))
-    if end == start { fail :argument_too_long(start) }
-    batches.push(arguments[start..end])
-    start = end
-  }
+// The size of that batch's block, with its padding.
+pub spec fn numbered_size(
+  stack: Stack,
+  common: Contents,
+  name: [u8],
+  number: Int,
+  total: Int,
+  batch: [[u8]],
+) -> Int {
+  size = contents_size(stack.word, common)
+    - strings_size(stack.word, common.environment)
+    + strings_size(stack.word, numbered_variables(common, name, number, total))
+    + strings_size(stack.word, batch)
 
-  batches
+  size + (stack.top - size).floor_mod(16)
 }
 
-// Returns the index of the first argument from `start` on that there's no room left for.
-fn batch_end(arguments: [[u8]], start: Size, word: Word, room: Int) -> Size fails Problem {
-  var used = 0
-  for index in start..arguments.size {
-    check_string(arguments[index])
-    used += arguments[index].size + 1 + word.size
-    if used > room { return index }
+// Whether this is a way to make numbered batches of the list, full or not.
+pub spec fn is_division(
+  stack: Stack,
+  most: Int,
+  common: Contents,
+  arguments: [[u8]],
+  name: [u8],
+  batches: [[[u8]]],
+) -> Bool {
+  joined(batches) == arguments and every index, batch in batches {
+    batch.size > 0 and numbered_size(stack, common, name, index + 1, batches.size, batch) <= most
   }
-
-  arguments.size
 }
