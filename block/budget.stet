@@ -44,8 +44,8 @@ pub fn Budget.divide(self, arguments: [[u8]]) -> List<[[u8]]> fails Problem {
   }
 
   var most = 9
-  proof starts_with_one_digit(self, arguments)
   loop {
+    // `most` is all nines, and no way to divide the list has a total with fewer digits.
     invariant 9 <= most and digits(most + 1) == digits(most) + 1
     invariant @needs_digits(arguments, digits(most)) and digits(most) <= digits(arguments.size)
     decreases max(arguments.size - most, 0)
@@ -86,11 +86,8 @@ fn Budget.divide_into(self, arguments: [[u8]], most: Int) -> List<[[u8]]>? fails
   }
 
   var batches = List<[[u8]]>(), start = 0
-  proof starts_level(self, arguments)
   while start < arguments.size {
-    invariant batches.size <= start <= arguments.size and batches.size <= most
     invariant joined(batches) == arguments[..start] and are_strings(arguments[..start])
-    invariant @all_fit(batches, most) and @are_full(batches, most)
     invariant if batches.last() is some(last) and arguments.get(start) is some(next) {
       not @fits(last + [next], batches.size, most)
     }
@@ -99,7 +96,6 @@ fn Budget.divide_into(self, arguments: [[u8]], most: Int) -> List<[[u8]]>? fails
     invariant @is_ahead(arguments, batches.size, start) and @needs_at_least(arguments, batches.size)
     decreases arguments.size - start
 
-    proof needs_one_more(self, arguments, batches.size, start)
     if batches.size == most { return none }
     end = batch_end(arguments, start, @word, @for_batch(batches.size + 1, most))
     if end == start {
@@ -131,7 +127,6 @@ fn batch_end(arguments: [[u8]], start: Size, word: Word, room: Int) -> Size fail
   for index in start..arguments.size {
     invariant used == strings_size(word, arguments[start..index])
       and (index == start or used <= room)
-    invariant are_strings(arguments[start..index])
 
     check_string(arguments[index])
     used += arguments[index].size + 1 + word.size

@@ -31,21 +31,6 @@ proof fn digits_grow(low: Int, high: Int) {
 proof fn room_shrinks(budget: Budget, number: Int, total: Int, later: Int, longer: Int) {
   require number <= later, digits(total) <= digits(longer)
   claim budget.room(later, longer) <= budget.room(number, total)
-
-  digits_grow(number, later)
-}
-
-proof fn starts_with_one_digit(budget: Budget, arguments: [[u8]]) {
-  claim budget.needs_digits(arguments, 1)
-}
-
-proof fn starts_level(budget: Budget, arguments: [[u8]]) {
-  claim budget.is_ahead(arguments, 0, 0) and budget.needs_at_least(arguments, 0)
-}
-
-proof fn needs_one_more(budget: Budget, arguments: [[u8]], count: Int, end: Int) {
-  require budget.is_ahead(arguments, count, end), end < arguments.size
-  claim budget.needs_at_least(arguments, count + 1)
 }
 
 proof fn needs_another_digit(budget: Budget, arguments: [[u8]], most: Int) {
@@ -57,7 +42,6 @@ proof fn needs_another_digit(budget: Budget, arguments: [[u8]], most: Int) {
   claim budget.needs_digits(arguments, digits(next))
 
   digits_grow(most + 1, arguments.size)
-  prove digits(next) == digits(most + 1)
   prove every other: [[[u8]]] {
     if budget.can_divide(arguments, other) { digits(next) <= digits(other.size) }
   } by {
@@ -74,12 +58,8 @@ proof fn total_is_true(budget: Budget, arguments: [[u8]], batches: [[[u8]]], mos
   claim budget.can_divide(arguments, batches) and budget.are_full(batches, batches.size)
 
   digits_grow(batches.size, most)
-  prove every index, batch in batches { budget.fits(batch, index + 1, batches.size) } by {
-    room_shrinks(budget, index + 1, batches.size, index + 1, most)
-  }
 
   prove budget.can_divide(arguments, batches)
-  prove digits(batches.size) == digits(most)
 }
 
 proof fn finds_batch(batches: [[[u8]]], index: Int) {
@@ -96,8 +76,6 @@ proof fn finds_batch(batches: [[[u8]]], index: Int) {
 proof fn part_is_smaller(word: Word, strings: [[u8]], from: Int, start: Int, end: Int, to: Int) {
   require 0 <= from <= start <= end <= to <= strings.size
   claim strings_size(word, strings[start..end]) <= strings_size(word, strings[from..to])
-
-  prove strings[from..to] == strings[from..start] + strings[start..end] + strings[end..to]
 }
 
 // Another way's next batch starts no later and has no more room, so it ends no later.
@@ -117,10 +95,8 @@ proof fn stays_ahead(
   prove every other: [[[u8]]] {
     if budget.can_divide(arguments, other) { reach(other, count + 1) <= end }
   } by {
-    prove reach(other, count) <= start
     if count < other.size {
       finds_batch(other, count)
-      room_shrinks(budget, count + 1, most, count + 1, other.size)
       if end < reach(other, count + 1) {
         part_is_smaller(
           budget.word,
@@ -130,7 +106,6 @@ proof fn stays_ahead(
           end + 1,
           reach(other, count + 1),
         )
-        prove budget.fits(other[count], count + 1, other.size)
       }
     }
   }
@@ -144,7 +119,6 @@ proof fn is_stuck(budget: Budget, arguments: [[u8]], count: Int, at: Int, most: 
   claim budget.cannot_divide(arguments) and budget.is_too_long(arguments, at)
 
   room_shrinks(budget, count + 1, most, at + 1, arguments.size)
-  prove arguments[at..at + 1] == [arguments[at]]
   prove every other: [[[u8]]] { not budget.can_divide(arguments, other) } by {
     stays_stuck(budget, arguments, count, at, most, max(other.size, count))
   }

@@ -64,12 +64,6 @@ pub spec fn is_storable_numbered(word: Word, common: Contents, name: [u8]) -> Bo
     and every value in common.system { layout.is_storable_value(word, value) }
 }
 
-proof fn names_agree(variable: [u8], name: [u8]) {
-  require is_name(name)
-  claim has_name(variable, name) == (name_of(variable) == name)
-  claim if has_name(variable, name) { variable[..variable.find_or_end('=')] == name }
-}
-
 proof fn is_assignment(common: Contents, name: [u8], number: Int, total: Int) {
   require is_name(name), number >= 0, total >= 0
 
@@ -79,8 +73,6 @@ proof fn is_assignment(common: Contents, name: [u8], number: Int, total: Int) {
   claim numbered_variables(common, name, number, total)
     == assigned(common.environment, name, assignment)
 
-  prove has_name(assignment, name)
-  names_agree(assignment, name)
   sets_one(common.environment, name, assignment)
 }
 
@@ -92,14 +84,7 @@ proof fn sets_one(environment: [[u8]], name: [u8], assignment: [u8]) {
     has_name(variable, name) == (name_of(variable) == name)
       and variables.updated(variable, [assignment])
         == if has_name(variable, name) { assignment } else { variable }
-  } by {
-    names_agree(variable, name)
   }
-
-  prove environment.map(variable => variables.updated(variable, [assignment]))
-    == replaced(environment, name, assignment)
-  prove variables.added(environment, [assignment])
-    == if environment.any(each => has_name(each, name)) { [] } else { [assignment] }
 }
 
 proof fn replacing_grows(word: Word, environment: [[u8]], name: [u8], short: [u8], long: [u8]) {
@@ -111,10 +96,6 @@ proof fn replacing_grows(word: Word, environment: [[u8]], name: [u8], short: [u8
   if environment.last() is some(last) {
     earlier = environment[..environment.size - 1]
     replacing_grows(word, earlier, name, short, long)
-    prove replaced(environment, name, long)
-      == replaced(earlier, name, long) + [if has_name(last, name) { long } else { last }]
-    prove replaced(environment, name, short)
-      == replaced(earlier, name, short) + [if has_name(last, name) { short } else { last }]
   }
 }
 
@@ -154,9 +135,6 @@ proof fn fronts_are_smaller(
   if environment.last() is some(last) {
     earlier = environment[..environment.size - 1]
     fronts_are_smaller(word, earlier, fronts[..earlier.size], name, assignment)
-    prove replaced(environment, name, assignment)
-      == replaced(earlier, name, assignment)
-        + [if has_name(last, name) { assignment } else { last }]
   }
 }
 
@@ -222,7 +200,6 @@ pub proof fn smallest_fits(
     }
   } by {
     digits_take_room(stack.word, common, name, 1, other.size)
-    prove numbered_size(stack, common, name, 1, other.size, other[0]) <= most
   }
 }
 
@@ -274,7 +251,6 @@ pub proof fn have_contents(batches: [NumberedBatch], word: Word, common: Content
           + strings_size(word, batch.arguments)
   } by {
     strings_stay(lists)
-    prove lists[index] == batch.arguments
     has_contents(batch, word, common, name, index + 1, batches.size)
   }
 }
