@@ -38,6 +38,7 @@ demo/main.stet is a longer example. Build it with `stet build demo/main.stet -o 
 | `block.set_variables(edit memory, assignments)` | Replaces variables, and adds those that are missing. |
 | `block.revise(edit memory, revision)` | Removes and sets variables and system values, in one edit that leaves no trace of the old ones. |
 | `batches(stack, limit, common, arguments)` | Divides arguments so that each batch fits in `limit` bytes, along with the `common` contents. |
+| `numbered_batches(stack, limit, common, arguments, name)` | Divides them too, and sets a variable in each batch to its number, as in `BATCH=2/3`. |
 
 Strings are bytes, so they needn't be UTF-8. To pass a `List<Text>`, write `texts.map(text => text.bytes)`. A call that's refused fails with a `Problem` (block/problem.stet).
 
@@ -47,11 +48,40 @@ Edits work in place, and keep the strings back to back. A launcher moves the tab
 
 `program:` frees the old first argument, unless another address leads to any of its bytes or to its closing zero. The C library's loader leaves such a block when it's run by name, with AT_EXECFN at the first argument. The old string is then kept, and counts toward the block's size. The new strings end where it ended, and it lies directly under them, outside a process title.
 
-For 50,000 arguments in 1.9 MB, bench/main.stet measured about 0.4 ms to build, 0.2 ms to batch, 0.02 to 0.08 ms to set a variable, and 0.6 ms for a revision that sets AT_EXECFN.
+For 50,000 arguments in 1.9 MB, bench/main.stet measured about 0.4 ms to build, 0.2 ms to batch (0.3 ms with numbers), 0.02 to 0.08 ms to set a variable, and 0.6 ms for a revision that sets AT_EXECFN.
 
 A process can point any number of addresses at one long string. `contents` reads at most 4 KB for each, so 262,136 arguments that share a string of 1 MB take about 20 ms. `set_variables` also reads about 4 KB of each variable at most. It reads a longer name only if you assign one of just that length, and then once, however many addresses lead to it.
 
 The strings from such a block overlap, and add up to far more than the block. `build` and `insert_launcher` refuse a list that can't fit without reading it, and `batches` does so for its common contents. But `size_of`, the arguments to batch and the assignments to set have no limit on their total, so each is read in full. Add up a process's string sizes before you pass them there, or copy them.
+
+## Numbered batches
+This builds a block for each batch, and tells its process which one it is:
+
+```stet
+import local/startblock { Contents, Stack }
+
+fn main() {
+  stack = Stack { word: :bits64, top: 0x7fff_ffff_f000 }
+  common = Contents { arguments: ["tar", "-r"], environment: ["LANG=C"] }
+  files: List<[u8]> = ["a.log", "b.log", "c.log", "d.log", "e.log"]
+
+  var memory = List.filled(144, u8(0))
+  for batch in startblock.numbered_batches(stack, memory.size, common, files, "BATCH") {
+    block = startblock.build(edit memory, stack, batch.contents())
+    found = block.contents(memory)
+    Console.print((found.environment + found.arguments).map(each => each.utf8_lossy()).join(" "))
+  }
+}
+```
+```text
+LANG=C BATCH=1/3 tar -r a.log b.log
+LANG=C BATCH=2/3 tar -r c.log d.log
+LANG=C BATCH=3/3 tar -r e.log
+```
+
+`batch.contents()` is the whole contents, and `batch.arguments` is just the batch's own. Each batch holds its own `NAME=2/3`, and borrows the rest. The variable replaces every common one of its name, in its place, or else goes last. It counts toward the limit, so there may be more batches than `batches` would make. A name that's empty or has `=` is refused with `:not_a_name`.
+
+The arguments are read at most once for each digit of the total. Making a million batches takes about 0.1 s. If the common contents can't fit, only the start of each variable is read, to compare it with the name.
 
 ## Revisions
 This prepares a privileged process:
@@ -94,8 +124,9 @@ These hold for both word sizes, and for any bytes in the memory. The claims are 
 - **A refusal changes nothing.** A build or an edit that's refused, for any reason, leaves the memory and the stack pointer as they were.
 - **Moving little.** An edit changes no byte above the highest value that it removes, replaces or adds. `insert_launcher` and `set_variables` change no address that leads there, which is only tested for a revision. The function that shifts bytes runs at most once in an edit, and shifts no byte twice. That no other code shifts any isn't proved.
 - **Batches.** They have every argument once, in order, and none is empty. Each makes a block that's within the limit, and that would be over it with the next argument. `batches` succeeds just when everything can be stored, the common contents fit, and each argument fits beside them.
-- **What's blamed.** The index in `:argument_too_long`, `:not_an_assignment` or `:not_a_pattern`, and the address in `open`'s `:bad_address`, is one that's really at fault.
-- **Size comes first.** If the contents don't fit, `build` checks no string for a zero byte. Nor does `batches`, if its common contents don't fit.
+- **Numbered batches.** They too have every argument once, in order, and none is empty. Each has the common arguments and then its own, the common system values, and the variables that `set_variables` would leave after assigning its number, counted from 1, and the true total. `build` accepts each within the limit, and it would be over the limit with the next argument. A valid list isn't refused if there's any way to make numbered batches of it, and no way makes fewer. A bad name is always refused, and never reported as a lack of room.
+- **What's blamed.** The index in `:argument_too_long`, `:not_an_assignment` or `:not_a_pattern`, and the address in `open`'s `:bad_address`, is one that's really at fault. For numbered batches, it's only proved that the argument wouldn't fit by itself if every argument had a batch of its own.
+- **Size comes first.** If the contents don't fit, `build` checks no string for a zero byte. Nor does `batches`, if its common contents don't fit. When `numbered_batches` is refused with `:no_room`, it hasn't checked the common contents.
 - **No panic.** Given enough heap, every call ends, and only `size_of` can panic, for contents of more than 2^62 bytes.
 
 ## What's only tested
@@ -103,5 +134,6 @@ These hold for both word sizes, and for any bytes in the memory. The claims are 
 - The order of the values in memory, including the place of a first argument that's kept and of a system value's new bytes, and the bytes that no address leads to: that the padding, the closing word and whatever an edit frees are zeros (beyond what's said of a revision above), and that another builder's gaps and the rest of a kept argument keep their bytes. Builds and series of edits are compared with plain versions, byte for byte.
 - That a string under a change stays put if the changes above it cancel out, as with a value of the same length, and that setting numbers that are already present moves nothing.
 - That `set_variables` always refuses to replace or split shared bytes. Its claims allow it to succeed if all the other values stay as they were.
+- Which argument is blamed when a list can't be numbered, and that a zero byte is refused in a common variable that the number replaces.
 - Which `Problem` an invalid input or a damaged block gets, and the other numbers in a `Problem`.
-- How long a call takes. test/large.stet, test/hostile.stet and test/hostile_revisions.stet use sizes at which quadratic work would take minutes.
+- How long a call takes. test/large.stet and the three test/hostile scripts use sizes at which quadratic work would take minutes.
