@@ -51,7 +51,14 @@ pub fn Budget.divide(self, arguments: [[u8]]) -> List<[[u8]]> fails Problem {
     decreases max(arguments.size - most, 0)
 
     if @divide_into(arguments, most) is some(batches) {
-      proof total_is_true(self, arguments, batches, most)
+      // They're a way to divide the list, so their total has all the digits that were left room
+      // for.
+      proof fit_true_total(self, batches, most)
+      prove @can_divide(arguments, batches)
+      prove digits(batches.size) == digits(most) by {
+        unfold @needs_digits(arguments, digits(most))
+      }
+
       return batches
     }
 

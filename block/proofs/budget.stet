@@ -49,17 +49,12 @@ proof fn needs_another_digit(budget: Budget, arguments: [[u8]], most: Int) {
   }
 }
 
-// The batches also fit beside their true total, so that has all the digits that were left room for.
-proof fn total_is_true(budget: Budget, arguments: [[u8]], batches: [[[u8]]], most: Int) {
-  require budget.needs_digits(arguments, digits(most)), batches.size <= most
-  require joined(batches) == arguments,
-    budget.all_fit(batches, most),
-    budget.are_full(batches, most)
-  claim budget.can_divide(arguments, batches) and budget.are_full(batches, batches.size)
+// The true total is no longer than `most`, so it leaves at least as much room.
+proof fn fit_true_total(budget: Budget, batches: [[[u8]]], most: Int) {
+  require batches.size <= most, budget.all_fit(batches, most)
+  claim budget.all_fit(batches, batches.size) and digits(batches.size) <= digits(most)
 
   digits_grow(batches.size, most)
-
-  prove budget.can_divide(arguments, batches)
 }
 
 proof fn finds_batch(batches: [[[u8]]], index: Int) {
