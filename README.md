@@ -112,20 +112,22 @@ Each list is optional. A pattern is a whole name, or a prefix and then `*`, so `
 Matching takes time in proportion to the patterns and to the bytes from the lowest variable up, however the variables overlap. Removing 100,000 of 200,000 variables by name takes about 0.1 s. A revision's strings are all read in full, and each byte of a pattern takes some tens of bytes of heap. Naming tag 15, 24, 25 or 31 also reads up to 4 KB for each address.
 
 ## What's proved
-These hold for both word sizes, and for any bytes in the memory. The claims are in startblock.stet. They're written in terms of block/image.stet, which walks the tables as startup code does. A block is *sound* if its tables end inside the memory, and every stored address leads to a whole string or value between the tables and the top.
+These hold for both word sizes, and for any bytes in the memory. The claims are in startblock.stet. They're written in terms of block/image.stet, which walks the tables as startup code does.
+
+A block is *sound* if its tables end inside the memory, and every stored address leads to a whole string or value between the tables and the top. The stored addresses are the arguments, the variables and tags 15, 24, 25 and 31. An address under any other tag is just a number, which is never checked or repaired. A *gap* is bytes above the lowest stored address that no address leads to, as another builder may leave.
 
 - **Alignment.** A block's stack pointer is a multiple of 16, after every call.
 - **Building.** `build` makes a sound block that holds just what was given, and writes nothing under it. It succeeds just when the contents can be stored and fit. `build`, `size_of` and `batches` agree on a block's size.
 - **Reading.** `open` accepts just the blocks that are sound and aligned. `contents` reads any of those, and returns what the process would find.
 - **Editing.** After `insert_launcher` or `set_variables`, the block is sound. It has the launcher or the variables that were asked for, and every other argument, variable and system value is as it was, whatever bytes it shared with the first argument. Apart from padding, its size changes by just that of the strings and their addresses, and a first argument that's shared still counts.
 - **Revising.** After a revision, the block is sound, and reads as if the removals came first and the settings second. Everything else reads as it did, in the same order. Apart from padding, its size changes by just that of the values and their words, and a shared system value's old bytes still count.
-- **No trace.** After a revision, each byte from the lower of the two stack pointers up is a zero, a word of the tables, part of a value that the block now holds, or equal to some byte that had to stay: one in a gap, or in a shared system value that was removed or replaced. So if there are no such values and the gaps are zeros, there's nothing else. That those bytes land just where they should is only tested. No edit changes the memory under both stack pointers.
-- **Refusing an edit.** An edit of a sound block, with valid input, is only refused if it doesn't fit, if its new strings would split a value, or if it would replace or remove a variable whose bytes a second address leads to. Values that share bytes elsewhere in the block don't stop it. A launcher or a program that would split a value is always refused. A revision is refused in each of those cases, and for invalid input, which is never reported as a lack of room. `build` never makes values share bytes, and nor does an edit in a block where none did.
+- **No trace.** A revision leaves nothing of what it removed or replaced, anywhere from the lower of the two stack pointers up: each byte there is a zero, or part of the new tables or of a value that the block now holds. That's proved if the gaps are all zeros, and no system value that's removed or replaced shares its bytes. Otherwise those bytes stay, and that nothing else does is only tested. The proof then just says that each leftover byte equals one of theirs. No edit changes the memory under both stack pointers, so an older copy there stays too.
+- **Refusing an edit.** An edit of a sound block, with valid input, is only refused for one of three reasons: it doesn't fit, its new strings would split a value, or it would replace or remove a variable whose bytes a second address leads to. Gaps count toward what has to fit. Values that share bytes elsewhere in the block don't stop it. A revision is always refused for any of the three, and a launcher for either of the first two. A revision's invalid input is always refused, and never reported as a lack of room. `build` never makes values share bytes, and nor does an edit in a block where none did.
 - **A refusal changes nothing.** A build or an edit that's refused, for any reason, leaves the memory and the stack pointer as they were.
 - **Moving little.** An edit changes no byte above the highest value that it removes, replaces or adds. `insert_launcher` and `set_variables` change no address that leads there, which is only tested for a revision. The function that shifts bytes runs at most once in an edit, and shifts no byte twice. That no other code shifts any isn't proved.
 - **Batches.** They have every argument once, in order, and none is empty. Each makes a block that's within the limit, and that would be over it with the next argument. `batches` succeeds just when everything can be stored, the common contents fit, and each argument fits beside them.
 - **Numbered batches.** They too have every argument once, in order, and none is empty. Each has the common arguments and then its own, the common system values, and the variables that `set_variables` would leave after assigning its number, counted from 1, and the true total. `build` accepts each within the limit, and it would be over the limit with the next argument. A valid list isn't refused if there's any way to make numbered batches of it, and no way makes fewer. A bad name is always refused, and never reported as a lack of room.
-- **What's blamed.** The index in `:argument_too_long`, `:not_an_assignment` or `:not_a_pattern`, and the address in `open`'s `:bad_address`, is one that's really at fault. For numbered batches, it's only proved that the argument wouldn't fit by itself if every argument had a batch of its own.
+- **What's blamed.** The index in `:not_an_assignment`, `:not_a_pattern` or `batches`' `:argument_too_long`, and the address in `open`'s `:bad_address`, is one that's really at fault. `numbered_batches` may blame an argument that would fit in a shorter list, since longer numbers take more room. It's only proved that the argument wouldn't fit if every argument had a batch of its own.
 - **Size comes first.** If the contents don't fit, `build` checks no string for a zero byte. Nor does `batches`, if its common contents don't fit. When `numbered_batches` is refused with `:no_room`, it hasn't checked the common contents.
 - **No panic.** Given enough heap, every call ends, and only `size_of` can panic, for contents of more than 2^62 bytes.
 
