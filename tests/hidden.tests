@@ -1,0 +1,84 @@
+// Tests of blocks that read as having no system values, which may just be hidden.
+
+import startblock { Block, Contents, Problem, Revision, Word, open }
+import ./samples { built }
+
+// Removes a variable as the C library's unsetenv does, by moving each later address down a slot.
+fn unset(block: Block, edit memory: [u8], index: Int) {
+  size = block.stack.word.size
+  found = block.contents(memory)
+  (first, count) = (found.arguments.size + 2, found.environment.size)
+  edit tables = memory.last_items(block.size())
+  for at in (first + index) * size..(first + count) * size { tables[at] = tables[at + size] }
+}
+
+// Each edit is tried with good input, with none, with bad input and with too much.
+fn refuses_every_edit(edit block: Block, edit memory: List<u8>, problem: Problem) {
+  before = (memory, block.pointer)
+  long = "A={"x".repeat(memory.size)}"
+  lists: List<List<[u8]>> = [["nice"], ["A=1"], ["*"], [], ["X"], ["\0"], [long]]
+  for strings in lists {
+    expect block.insert_launcher(edit memory, strings) fails problem
+    expect block.insert_launcher(edit memory, [], program: strings.first()) fails problem
+    expect block.set_variables(edit memory, strings) fails problem
+    expect block.revise(edit memory, Revision { remove: strings }) fails problem
+    expect block.revise(edit memory, Revision { assignments: strings }) fails problem
+  }
+
+  expect block.revise(edit memory, Revision { remove_tags: [0] }) fails problem
+  expect (memory, block.pointer) == before
+}
+
+test "after unsetenv, a block can be read but not edited" {
+  (word, pointer) = each<(Word, u64)>((:bits64, 3936), (:bits32, 4000))
+  contents = Contents {
+    arguments: ["app"],
+    environment: ["HOME=/h", "TOKEN=hunter2", "LANG=C"],
+    system: [:number(6, 4096), :platform("x86_64")],
+  }
+
+  var (original, memory) = built(contents, word)
+  expect original.pointer == pointer
+  unset(original, edit memory, 1)
+  var environment: List<[u8]> = ["HOME=/h", "LANG=C"]
+  if each(false, true) {
+    unset(original, edit memory, 0)
+    environment = ["LANG=C"]
+  }
+
+  var block = open(memory, original.stack, pointer)
+  expect block.contents(memory) == Contents { arguments: ["app"], environment }
+  refuses_every_edit(edit block, edit memory, :broken_tables)
+}
+
+test "an edit through an old stack pointer doesn't wipe the block" {
+  token = "TOKEN={"x".repeat(56)}"
+  contents = Contents {
+    arguments: ["app", "-v"],
+    environment: ["A=1", token],
+    system: [:number(6, 4096)],
+  }
+
+  var (first, memory) = built(contents)
+  var second = open(memory, first.stack, first.pointer)
+  second.set_variables(edit memory, ["TOKEN="])
+  expect first.pointer == 3920 and second.pointer == 3968
+  refuses_every_edit(edit first, edit memory, :broken_tables)
+  expect second.contents(memory) == Contents { ..contents, environment: ["A=1", "TOKEN="] }
+}
+
+test "a block that was built with no system values can be edited" {
+  var (block, memory) = built(Contents { arguments: ["app"], environment: ["A=1"] })
+  expect block.pointer == 4016
+  block.set_variables(edit memory, ["B=2"])
+  expect block.pointer == 4000
+}
+
+test "a block that has a system value can be edited, whatever its padding holds" {
+  contents = Contents { arguments: ["app"], environment: ["A=1"], system: [:number(6, 4096)] }
+  var (block, memory) = built(contents)
+  expect block.pointer == 4000
+  memory.last_items(4096 - 4072)[..8].fill(255)
+  block.set_variables(edit memory, ["B=2"])
+  expect block.pointer == 3984
+}
