@@ -150,7 +150,7 @@ pub fn Block.contents(self, memory: [u8]) -> Contents fails Problem {
 pub fn Block.insert_launcher(edit self, edit memory: [u8], launcher: [[u8]], program: [u8]? = none)
     fails Problem {
   spec before = (old self).image(old memory)
-  spec can_edit = before.is_sound() and is_launcher(launcher, program)
+  spec can_edit = before.is_editable() and is_launcher(launcher, program)
   spec fits = before.has_room_for(launcher_size(before, launcher, program))
 
   // Only the arguments change, every address points inside, and nothing above the new ones moves.
@@ -169,6 +169,7 @@ pub fn Block.insert_launcher(edit self, edit memory: [u8], launcher: [[u8]], pro
         and editing.splits_value(before, launcher, program))
   }
 
+  claim if before.is_sound() and before.may_hide_values() { fails :broken_tables }
   claim if fails { memory == old memory and identical(self, old self) }
   claim move_all.calls.size <= 1  // It moves no byte twice.
   claim never panics
@@ -182,7 +183,7 @@ pub fn Block.insert_launcher(edit self, edit memory: [u8], launcher: [[u8]], pro
 // its name, or is added at the end if there are none. A value of the same length moves nothing.
 pub fn Block.set_variables(edit self, edit memory: [u8], assignments: [[u8]]) fails Problem {
   spec before = (old self).image(old memory)
-  spec can_edit = before.is_sound() and are_assignments(assignments)
+  spec can_edit = before.is_editable() and are_assignments(assignments)
   spec fits = before.has_room_for(variables_size(before, assignments))
 
   // Only those variables change, every address points inside, and nothing above them moves.
@@ -199,6 +200,7 @@ pub fn Block.set_variables(edit self, edit memory: [u8], assignments: [[u8]]) fa
   }
 
   claim if fails :not_an_assignment(at) { variables.lacks_name(assignments, at) }
+  claim if before.is_sound() and before.may_hide_values() { fails :broken_tables }
   claim if fails { memory == old memory and identical(self, old self) }
   claim move_all.calls.size <= 1  // It moves no byte twice.
   claim never panics
@@ -212,7 +214,7 @@ pub fn Block.set_variables(edit self, edit memory: [u8], assignments: [[u8]]) fa
 // removals came first, and only that result has to fit. Nothing is left of the bytes that it frees.
 pub fn Block.revise(edit self, edit memory: [u8], revision: Revision) fails Problem {
   spec before = (old self).image(old memory)
-  spec can_edit = before.is_sound() and revision.is_valid(before.word)
+  spec can_edit = before.is_editable() and revision.is_valid(before.word)
   spec fits = before.has_room_for(revision.added_size(before))
 
   // Only what it names changes, every address points inside, and nothing above the changes moves.
@@ -230,6 +232,7 @@ pub fn Block.revise(edit self, edit memory: [u8], revision: Revision) fails Prob
   claim if fails :no_room(_) | :shared_bytes { can_edit }
   claim if fails :not_a_pattern(at) { patterns.is_bad_pattern(at, revision.remove, revision.keep) }
   claim if fails :not_an_assignment(at) { variables.lacks_name(revision.assignments, at) }
+  claim if before.is_sound() and before.may_hide_values() { fails :broken_tables }
   claim if fails { memory == old memory and identical(self, old self) }
   claim move_all.calls.size <= 1  // It moves no byte twice.
   claim never panics

@@ -113,6 +113,24 @@ pub spec fn Image.is_sound(self) -> Bool {
   }
 }
 
+// The block reads as having no system values, but there's more than zeros between its variables'
+// table and the lowest stored address, or the top if there's none.
+pub spec fn Image.may_hide_values(self) -> Bool {
+  opaque
+
+  @system_end == @environment_end + 1 and any at in @offset(@system_end)..@memory.size {
+    @memory.get(at) != 0 and @is_under_values(at)
+  }
+}
+
+pub spec fn Image.is_under_values(self, at: Int) -> Bool {
+  every slot in 0..@system_end {
+    if @is_address(slot) { at < @target(slot) }
+  }
+}
+
+pub spec fn Image.is_editable(self) -> Bool { @is_sound() and not @may_hide_values() }
+
 pub spec fn Image.has_bad_address(self, address: Int) -> Bool {
   any slot in 0..@system_end {
     @is_address(slot) and @get(slot) == address and not @points_inside(slot)

@@ -1,13 +1,14 @@
 // Tests of edits to blocks that this package didn't build.
 
-import startblock { Block, Shortage, Stack, Word, build, open }
+import startblock { Block, Problem, Shortage, Stack, Word, build, open }
 import ./editing { AnyRevision, Assignment, Step, plain_step, points_inside, spelled, take_step }
 import ./plain
 import ./plain_edit { Outcome }
-import ./samples { AnyStack, borrowed, littered, typical }
+import ./samples { AnyStack, borrowed, litter, littered, typical }
 
 fn plain_outcome(block: Block, memory: [u8], step: Step) -> Outcome {
   parsed = plain_edit.parse(block.stack, memory.last_items(block.size()))
+  if parsed.may_hide_values() { return :refused(:broken_tables) }
   match step {
     :launch(launcher) => parsed.with_launcher(borrowed(launcher), none)
     :run_script(launcher, path) => parsed.with_launcher(borrowed(launcher), path)
@@ -20,14 +21,17 @@ fn plain_outcome(block: Block, memory: [u8], step: Step) -> Outcome {
   }
 }
 
-// Takes the step with a byte too little memory, and then with just enough. Returns false if it was
-// refused because of shared bytes.
-fn check_step(edit block: Block, edit memory: List<u8>, step: Step) -> Bool {
-  :edited(expected) = plain_outcome(block, memory, step) else {
-    before = (memory, block.pointer)
-    expect take_step(edit block, edit memory, step) fails :shared_bytes
-    expect (memory, block.pointer) == before
-    return false
+// Takes the step with a byte too little memory, and then with just enough. Returns the problem, if
+// it was refused for anything but room.
+fn check_step(edit block: Block, edit memory: List<u8>, step: Step) -> Problem? {
+  expected = match plain_outcome(block, memory, step) {
+    :edited(bytes) => bytes
+    :refused(problem) => {
+      before = (memory, block.pointer)
+      expect take_step(edit block, edit memory, step) fails problem
+      expect (memory, block.pointer) == before
+      return problem
+    }
   }
 
   rebuilt = plain_step(block.stack, block.contents(memory), step)
@@ -47,7 +51,7 @@ fn check_step(edit block: Block, edit memory: List<u8>, step: Step) -> Bool {
   expect block.size() == expected.size
   expect plain.block(block.stack, block.contents(memory)) == rebuilt
   expect points_inside(block, memory)
-  true
+  none
 }
 
 // A block whose values share no bytes, but lie in any order, with gaps among them.
@@ -55,7 +59,7 @@ type Kind = argument | variable | executable | random | number
 type Gap = List<u8> where it.size <= 3
 type Item { kind: Kind, text: Assignment, gap: Gap, rank: u8 }
 
-fn scattered(stack: Stack, items: [Item], gap: u8) -> (List<u8>, u64) {
+fn scattered(stack: Stack, items: [Item], gap: u8, filler: u8) -> (List<u8>, u64) {
   var data = List<u8>(), placed = List<(Item, u64)>()
   for item in items {
     bytes = if item.kind == :random { littered(16) } else { spelled([item.text])[0] + [0] }
@@ -76,27 +80,32 @@ fn scattered(stack: Stack, items: [Item], gap: u8) -> (List<u8>, u64) {
 
   var words: List<u64> = [u64(arguments.size)]
   words += arguments + [0] + variables + [0] + system + [0, 0]
-  with_tables(stack, words, gap, data)
+  with_tables(stack, words, gap, filler, data)
 }
 
 // Returns the memory and the stack pointer.
-fn with_tables(stack: Stack, words: [u64], gap: u8, data: [u8]) -> (List<u8>, u64) {
+fn with_tables(stack: Stack, words: [u64], gap: u8, filler: u8, data: [u8]) -> (List<u8>, u64) {
   tables = plain.encode_words(stack, words)
   pointer = (stack.top - u64(data.size + gap + tables.size)).round_down(16)
-  padding = littered(Int(stack.top - pointer) - data.size - tables.size)
+  padding = List.filled(Int(stack.top - pointer) - data.size - tables.size, filler)
   (concat([tables, padding, data]), pointer)
 }
 
-test "an edit of a scattered block is refused only if it's short of room" (
+test "an edit of a scattered block is refused only for room, or if it may hide system values" (
   place: AnyStack,
   items: List<Item>,
   gap: u8,
   steps: List<Step>,
 ) {
-  (bytes, pointer) = scattered(place.stack(), items, gap)
+  filler = each(litter, 0)
+  (bytes, pointer) = scattered(place.stack(), items, gap, filler)
   var memory = bytes
   var block = open(memory, place.stack(), pointer)
-  for step in steps { expect check_step(edit block, edit memory, step) }
+  for step in steps {
+    has_none = block.contents(memory).system.is_empty()
+    problem = check_step(edit block, edit memory, step)
+    expect problem is none or (problem == :broken_tables and has_none)
+  }
 }
 
 // A block whose addresses lead anywhere in this data, in any order, with a gap under it.
@@ -116,7 +125,7 @@ fn Tangle.laid_out(self, stack: Stack) -> (List<u8>, u64) {
   }
 
   words.extend([31, data + u64(@executable), 9, data, 25, data + u64(@random), 0, 0])
-  with_tables(stack, words, @gap, tangled_data)
+  with_tables(stack, words, @gap, litter, tangled_data)
 }
 
 test "however tangled a block is, an edit alters only what it names" (
@@ -137,10 +146,19 @@ test "a revision of a scattered or tangled block gives the plain version's bytes
   revision: AnyRevision,
 ) {
   stack = place.stack()
-  (bytes, pointer) = each(scattered(stack, items, tangle.gap), tangle.laid_out(stack))
+  (bytes, pointer) = each(
+    scattered(stack, items, tangle.gap, litter),
+    scattered(stack, items, tangle.gap, 0),
+    tangle.laid_out(stack),
+  )
+
   var memory = bytes
   var block = open(memory, stack, pointer)
   _ = check_step(edit block, edit memory, :revise(revision))
+}
+
+fn shared_if(is_shared: Bool) -> Problem? {
+  if is_shared { :shared_bytes } else { none }
 }
 
 test "an assignment is refused just when another value shares the bytes that it replaces" {
@@ -161,7 +179,7 @@ test "an assignment is refused just when another value shares the bytes that it 
   var memory = bytes
   var block = open(memory, stack, pointer)
   step = Step.set([Assignment { name: :ab, value: copy "longer".bytes }])
-  expect check_step(edit block, edit memory, step) == not is_shared
+  expect check_step(edit block, edit memory, step) == shared_if(is_shared)
 }
 
 test "whatever shares the first argument, a program is refused just when it would split a value" {
@@ -183,7 +201,7 @@ test "whatever shares the first argument, a program is refused just when it woul
   var memory = bytes
   var block = open(memory, stack, pointer)
   step = Step.run_script(each([], [copy "sh".bytes]), copy "/srv/job".bytes)
-  expect check_step(edit block, edit memory, step) == not would_split
+  expect check_step(edit block, edit memory, step) == shared_if(would_split)
 }
 
 test "a process that scribbles on its block can't make an edit go wrong" {

@@ -1,7 +1,8 @@
 // Tests of blocks that read as having no system values, which may just be hidden.
 
-import startblock { Block, Contents, Problem, Revision, Word, open }
-import ./samples { built }
+import startblock { Block, Contents, Problem, Revision, Word, build, open, size_of }
+import ./editing { Step, take_step }
+import ./samples { AnyContents, AnyStack, built, littered }
 
 // Removes a variable as the C library's unsetenv does, by moving each later address down a slot.
 fn unset(block: Block, edit memory: [u8], index: Int) {
@@ -81,4 +82,58 @@ test "a block that has a system value can be edited, whatever its padding holds"
   memory.last_items(4096 - 4072)[..8].fill(255)
   block.set_variables(edit memory, ["B=2"])
   expect block.pointer == 3984
+}
+
+test "no edit erases the system values that unsetting variables has hidden" (
+  place: AnyStack,
+  sample: AnyContents,
+  choices: List<Size>,
+  step: Step,
+) {
+  var contents = sample.contents()
+  contents.environment.push("A=1")
+  if contents.system.is_empty() { contents.system.push(:number(6, 4096)) }
+  var memory = littered(size_of(place.stack(), contents) + 4096)
+  var block = build(edit memory, place.stack(), contents)
+  for choice in choices + [0] {
+    count = block.contents(memory).environment.size
+    if count > 0 { unset(block, edit memory, choice % count) }
+  }
+
+  before = (memory, block.pointer)
+  expect take_step(edit block, edit memory, step) fails :broken_tables
+  expect (memory, block.pointer) == before
+}
+
+test "with no system values, any byte but zero under the lowest address stops an edit" {
+  word = each(Word.all)
+  (contents, slots, data_size) = each(
+    (Contents {}, 3, 0),
+    (Contents { arguments: ["app"] }, 4, 4 + word.size),
+    (Contents { environment: ["A=1"] }, 4, 4 + word.size),
+  )
+
+  var (block, memory) = built(contents, word)
+
+  // The first word after the variables' table is left out, as it would then be a system value's
+  // tag.
+  at = each((slots + 1) * word.size..block.size() - data_size)
+  memory.last_items(block.size())[at] = 1
+  expect block.contents(memory) == contents
+  refuses_every_edit(edit block, edit memory, :broken_tables)
+}
+
+test "with no system values, a gap over the lowest address doesn't stop an edit" {
+  var (block, memory) = built(Contents { arguments: ["app"] }, each(Word.all))
+  memory[memory.size - 1] = 1
+  block.set_variables(edit memory, ["A=1"])
+  expect memory.last() == 1
+}
+
+test "a bad address is reported before system values that may be hidden" {
+  contents = Contents { arguments: ["app"], environment: ["A=1"], system: [:number(6, 4096)] }
+  var (block, memory) = built(contents)
+  unset(block, edit memory, 0)
+  memory.last_items(block.size()).store_le64(8, 5000)
+  refuses_every_edit(edit block, edit memory, :bad_address(5000))
 }

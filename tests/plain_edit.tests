@@ -1,11 +1,11 @@
 // A slow, obvious version of the edits for any builder's block, written from the rules in NOTES.md.
 // It copies the data a byte at a time into a new block, where the package moves it in place.
 
-import startblock { Revision, Stack, SystemValue }
+import startblock { Problem, Revision, Stack, SystemValue }
 import ./plain { encode_words, tag_of }
 
 // An edited block is its bytes from the stack pointer to the top.
-pub type Outcome = shared_bytes | edited(List<u8>)
+pub type Outcome = refused(Problem) | edited(List<u8>)
 
 // The bytes that a word of the tables leads to, as offsets in the block.
 type Value { slot: Int, start: Int, end: Int }
@@ -52,6 +52,12 @@ fn string_at(stack: Stack, bytes: [u8], slot: Int, address: u64) -> Value {
   Value { slot, start, end: start + bytes[start..].find_or_end(0) + 1 }
 }
 
+pub fn Parsed.may_hide_values(self) -> Bool {
+  first_tag = @strings.size + 3
+  lowest = @values.map(value => value.start).min() else @bytes.size
+  @words[first_tag] == 0 and @bytes[first_tag * @stack.word.size..lowest].any(byte => byte != 0)
+}
+
 pub fn Parsed.with_launcher(self, launcher: [[u8]], program: [u8]?) -> Outcome {
   at = @strings.first()?.start else @data_start
   path = program else return @edited([], 1, at, launcher)
@@ -93,7 +99,7 @@ fn Parsed.edited(
   dropped: Int = 0,
 ) -> Outcome {
   splits = not added.is_empty() and @values.any(value => value.start < at < value.end)
-  if splits or replaced.any(each => @is_shared(each.0)) { return :shared_bytes }
+  if splits or replaced.any(each => @is_shared(each.0)) { return :refused(:shared_bytes) }
 
   var data = List<u8>(), places = Map<Int, Int>(), added_places = List<Int>()
   for offset in @data_start..=@bytes.size {
@@ -156,7 +162,7 @@ pub fn Parsed.revised(self, revision: Revision) -> Outcome {
   for index, string in plain.with_variables(left, revision.assignments).environment {
     if index >= staying.size {
       end = @strings.last()?.end else @data_start
-      if @values.any(value => value.start < end < value.end) { return :shared_bytes }
+      if @values.any(value => value.start < end < value.end) { return :refused(:shared_bytes) }
       items.push(:new(end, string + [0]))
     } else if revision.assignments.has(string) {
       freed.push(staying[index])
@@ -166,7 +172,7 @@ pub fn Parsed.revised(self, revision: Revision) -> Outcome {
     }
   }
 
-  if freed.any(value => @is_shared(value)) { return :shared_bytes }
+  if freed.any(value => @is_shared(value)) { return :refused(:shared_bytes) }
   items.push(:word(0))
 
   highest = @values.map(value => value.end).max() else @data_start
