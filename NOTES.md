@@ -20,6 +20,7 @@
 13. A revision happens whole or changes nothing, and one whose result fits isn't refused for lack of room.
 14. Numbered batches are numbered from 1 in order, and every one gives the true number of batches.
 15. Apart from that variable, each process finds the common contents just as I gave them.
+16. No edit erases the system values that unsetting a variable has hidden.
 
 ## Other rules
 - The block is Linux's: little-endian words of 4 or 8 bytes, a stack pointer that's a multiple of 16, and Linux's tags.
@@ -34,6 +35,8 @@
 - If there are no arguments, `program:` is added after the launcher's.
 - A first argument that `program:` keeps is kept whole, even if only its end is shared. If that leaves its front under the lowest stored address, those bytes are padding to later edits.
 - In another builder's block, the strings may be in any order. Gaps among the data are kept, and count toward the block's size. The bytes between the tables and the lowest stored address are padding, which any edit that succeeds may clear or use.
+- If a block reads as having no system values, every byte from the end of its variables' table up to its lowest stored address, or up to the top if there's none, must be zero. Otherwise every edit is refused with `:broken_tables`, after other damage and before any other refusal. `open` and `contents` still accept the block.
+- That holds whatever left the block so, even an earlier edit: `program:` may keep a first argument's front under the lowest address, and a revision that removes every tag keeps the tables' last word, which another builder may not have cleared.
 - An edit is refused with `:shared_bytes` if its new strings would split a value, or if it would replace or remove a variable whose bytes a second address also leads to. That's judged on the block as it was, so a value that's being removed still counts.
 - A revision reads as if its removals came first and its settings second, so a name or a tag that's both removed and set goes last. Only the final result has to fit.
 - A pattern is a whole name, or a prefix and then `*`. Any other `*` is an ordinary byte. A variable with no `=` is matched by its whole string, though no assignment replaces it.

@@ -46,6 +46,8 @@ Edits work in place, and keep the strings back to back. A launcher moves the tab
 
 **An edit may erase what's just above the tables.** The bytes between them and the lowest stored address are padding, and any edit that succeeds may clear them, even an empty one. Only the arguments, the variables and tags 15, 24, 25 and 31 count as stored addresses, so don't keep data there under another tag.
 
+**A block whose system values may be hidden can't be edited.** After `unsetenv`, or through an old stack pointer, a block can read as having none. If it does, every byte from the end of its variables' table up to its lowest stored address, or up to the top if there's none, must be zero. Otherwise each edit is refused with `:broken_tables`, though `open` and `contents` still work. Damage that still reads as system values, as `environ[0] = NULL` can leave, isn't noticed, and an edit may then erase the real ones.
+
 `program:` frees the old first argument, unless another address leads to any of its bytes or to its closing zero. The C library's loader leaves such a block when it's run by name, with AT_EXECFN at the first argument. The old string is then kept, and counts toward the block's size. The new strings end where it ended, and it lies directly under them, outside a process title.
 
 For 50,000 arguments in 1.9 MB, bench/main.stet measured about 0.4 ms to build, 0.2 ms to batch (0.3 ms with numbers), 0.02 to 0.08 ms to set a variable, and 0.6 ms for a revision that sets AT_EXECFN.
@@ -122,7 +124,8 @@ A block is *sound* if its tables end inside the memory, and every stored address
 - **Editing.** After `insert_launcher` or `set_variables`, the block is sound. It has the launcher or the variables that were asked for, and every other argument, variable and system value is as it was, whatever bytes it shared with the first argument. Apart from padding, its size changes by just that of the strings and their addresses, and a first argument that's shared still counts.
 - **Revising.** After a revision, the block is sound, and reads as if the removals came first and the settings second. Everything else reads as it did, in the same order. Apart from padding, its size changes by just that of the values and their words, and a shared system value's old bytes still count.
 - **No trace.** A revision leaves nothing of what it removed or replaced, anywhere from the lower of the two stack pointers up: each byte there is a zero, or part of the new tables or of a value that the block now holds. That's proved if the gaps are all zeros, and no system value that's removed or replaced shares its bytes. Otherwise those bytes stay, and that nothing else does is only tested. The proof then just says that each leftover byte equals one of theirs. No edit changes the memory under both stack pointers, so an older copy there stays too.
-- **Refusing an edit.** An edit of a sound block, with valid input, is only refused for one of three reasons: it doesn't fit, its new strings would split a value, or it would replace or remove a variable whose bytes a second address leads to. Gaps count toward what has to fit. Values that share bytes elsewhere in the block don't stop it. A revision is always refused for any of the three, and a launcher for either of the first two. A revision's invalid input is always refused, and never reported as a lack of room. `build` never makes values share bytes, and nor does an edit in a block where none did.
+- **Hidden system values.** If a sound block reads as having no system values, and has anything but zeros between its variables' table and its lowest stored address, or the top if there's none, every edit is refused with `:broken_tables`, whatever its input. That `unsetenv` leaves such a block is only tested.
+- **Refusing an edit.** An edit of a sound block, with valid input, is only refused if it may hide system values, or for one of three other reasons: it doesn't fit, its new strings would split a value, or it would replace or remove a variable whose bytes a second address leads to. Gaps count toward what has to fit. Values that share bytes elsewhere in the block don't stop it. A revision is always refused for any of the three, and a launcher for either of the first two. A revision's invalid input is always refused, and never reported as a lack of room. `build` never makes values share bytes, and nor does an edit in a block where none did.
 - **A refusal changes nothing.** A build or an edit that's refused, for any reason, leaves the memory and the stack pointer as they were.
 - **Moving little.** An edit changes no byte above the highest value that it removes, replaces or adds. `insert_launcher` and `set_variables` change no address that leads there, which is only tested for a revision. The function that shifts bytes runs at most once in an edit, and shifts no byte twice. That no other code shifts any isn't proved.
 - **Batches.** They have every argument once, in order, and none is empty. Each makes a block that's within the limit, and that would be over it with the next argument. `batches` succeeds just when everything can be stored, the common contents fit, and each argument fits beside them.

@@ -12,7 +12,7 @@ import ./moving { move_all }
 import ./names { name_of }
 import ./planning { plan }
 import ./problem { Problem }
-import ./tables { Tables, scan }
+import ./tables { Tables, scan_to_edit }
 import ./variables { are_assignments, edit_variables, latest, with_variables }
 import ./words { Stack }
 
@@ -79,7 +79,7 @@ pub fn insert_launcher(
   proved require stack.is_addressable() and pointer % 16 == 0
 
   spec before = walk(old memory, stack, pointer)
-  spec is_valid = before.is_sound() and is_launcher(launcher, program)
+  spec is_valid = before.is_editable() and is_launcher(launcher, program)
   spec fits = before.has_room_for(launcher_size(before, launcher, program))
   claim if succeeds {
     has_launcher(before, walk(memory, stack, result), launcher, program)
@@ -92,10 +92,11 @@ pub fn insert_launcher(
       or (fails :shared_bytes and before.shares_bytes() and splits_value(before, launcher, program))
   }
 
+  claim if before.is_sound() and before.may_hide_values() { fails :broken_tables }
   claim if fails { memory == old memory }
   claim move_all.calls.size <= 1
 
-  tables = scan(memory, stack, pointer)
+  tables = scan_to_edit(memory, stack, pointer)
   if program is some(path) { check_string(path) }
   change = launcher_edit(tables, launcher, program, keeps_first: false)
   proof asks_for_launcher(change.effect, launcher, program, false)
@@ -189,7 +190,7 @@ pub fn set_variables(edit memory: [u8], stack: Stack, pointer: u64, assignments:
   proved require stack.is_addressable() and pointer % 16 == 0
 
   spec before = walk(old memory, stack, pointer)
-  spec is_valid = before.is_sound() and are_assignments(assignments)
+  spec is_valid = before.is_editable() and are_assignments(assignments)
   spec fits = before.has_room_for(variables_size(before, assignments))
   claim if succeeds {
     has_variables(before, walk(memory, stack, result), assignments)
@@ -202,10 +203,11 @@ pub fn set_variables(edit memory: [u8], stack: Stack, pointer: u64, assignments:
   }
 
   claim if fails :not_an_assignment(at) { variables.lacks_name(assignments, at) }
+  claim if before.is_sound() and before.may_hide_values() { fails :broken_tables }
   claim if fails { memory == old memory }
   claim move_all.calls.size <= 1
 
-  tables = scan(memory, stack, pointer)
+  tables = scan_to_edit(memory, stack, pointer)
   var change = Edit(tables)
   edit_variables(edit change, tables, assignments)
   spec drawn = change.effect

@@ -13,7 +13,7 @@ import ./moving { move_all }
 import ./patterns { are_patterns, check_patterns, is_bad_pattern, is_removed }
 import ./planning { plan }
 import ./problem { Problem }
-import ./tables { scan }
+import ./tables { scan_to_edit }
 import ./tags { edit_system, remaining, with_values }
 import ./variables { are_assignments, edit_variables, is_assigned, survivors, with_variables }
 import ./words { Stack, Word }
@@ -137,7 +137,7 @@ pub fn revise(edit memory: [u8], stack: Stack, pointer: u64, revision: Revision)
   proved require stack.is_addressable() and pointer % 16 == 0
 
   spec before = walk(old memory, stack, pointer)
-  spec is_valid = before.is_sound() and revision.is_valid(stack.word)
+  spec is_valid = before.is_editable() and revision.is_valid(stack.word)
   spec fits = before.has_room_for(revision.added_size(before))
   claim if succeeds { revision.is_made(before, walk(memory, stack, result)) }
   claim if succeeds {
@@ -156,10 +156,11 @@ pub fn revise(edit memory: [u8], stack: Stack, pointer: u64, revision: Revision)
   claim if fails :no_room(_) | :shared_bytes { is_valid }
   claim if fails :not_a_pattern(at) { is_bad_pattern(at, revision.remove, revision.keep) }
   claim if fails :not_an_assignment(at) { variables.lacks_name(revision.assignments, at) }
+  claim if before.is_sound() and before.may_hide_values() { fails :broken_tables }
   claim if fails { memory == old memory }
   claim move_all.calls.size <= 1
 
-  tables = scan(memory, stack, pointer)
+  tables = scan_to_edit(memory, stack, pointer)
   check_patterns(revision.remove, revision.keep)
   var change = Edit(tables)
   edit_variables(edit change, tables, revision.assignments, revision.remove, revision.keep)
