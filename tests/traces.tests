@@ -1,0 +1,66 @@
+// Tests that a revision leaves nothing above the tables but zeros and what the block holds.
+
+import startblock { Block, Contents, Revision, Stack, open }
+import ./loader { has_tables }
+import ./plain
+import ./samples { built }
+
+// A program has cut the first variable at its colon, as strtok does. The pointer is 3968.
+fn cut_login() -> (Block, List<u8>) {
+  (block, memory) = built(Contents {
+    arguments: ["app"],
+    environment: ["LOGIN=bob:hunter2", "LANG=C"],
+    system: [:number(6, 4096)],
+  })
+
+  (block, memory.replace("bob:", "bob\0"))
+}
+
+test "removing every variable erases the part of one that a program cut off" {
+  var (block, memory) = cut_login()
+  block.revise(edit memory, Revision { remove: ["*"] })
+  expect block.pointer == 4000
+  expect memory.last_items(block.size() - 8 * 8).filter(byte => byte != 0) == "app".bytes
+}
+
+test "so does a revision that's empty, or sets the variable" {
+  var (block, memory) = cut_login()
+  (revision, login) =
+    each((Revision {}, "LOGIN=bob"), (Revision { assignments: ["LOGIN=eve"] }, "LOGIN=eve"))
+
+  block.revise(edit memory, revision)
+  expect block.pointer == 3968 and block.contents(memory).environment == [login, "LANG=C"]
+  expect not memory.contains("hunter2")
+}
+
+test "a plain list of assignments leaves the part that was cut off" {
+  var (block, memory) = cut_login()
+  expected = memory.replace("bob", "eve")
+  block.set_variables(edit memory, ["LOGIN=eve"])
+  expect memory == expected and memory.contains("hunter2")
+}
+
+// Tags 15 and 24 both lead to "secret", at 4081.
+fn shared_secret() -> (Block, List<u8>) {
+  stack = Stack { word: :bits64, top: 4096 }
+  var memory = List.filled(512, u8(0))
+  tables = plain.encode_words(stack, [1, 4077, 0, 0, 15, 4081, 24, 4081, 0, 0])
+  memory.last_items(4096 - 3984)[..tables.size].copy_from(tables)
+  memory.last_items(4096 - 4077)[..10].copy_from("job\0secret")
+  (open(memory, stack, 3984), memory)
+}
+
+test "a string that two tags shared is erased once both are removed, and still takes its room" {
+  var (block, memory) = shared_secret()
+  block.revise(edit memory, Revision { remove_tags: [15, 24] })
+  expect block.pointer == 4016 and has_tables(block, memory, [1, 4077, 0, 0, 0, 0])
+  expect memory.last_items(4096 - 4081).all(byte => byte == 0)
+  block.set_variables(edit memory, ["A=1"])
+  expect block.contents(memory) == Contents { arguments: ["job"], environment: ["A=1"] }
+}
+
+test "it stays while one of the tags does" {
+  var (block, memory) = shared_secret()
+  block.revise(edit memory, Revision { remove_tags: [15] })
+  expect block.pointer == 4000 and block.contents(memory).system == [:base_platform("secret")]
+}
