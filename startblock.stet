@@ -211,7 +211,8 @@ pub fn Block.set_variables(edit self, edit memory: [u8], assignments: [[u8]]) fa
 }
 
 // Removes and sets variables and system values, all of them or none. The block then reads as if the
-// removals came first, and only that result has to fit. Nothing is left of the bytes that it frees.
+// removals came first, and only that result has to fit. It leaves nothing above the tables but
+// zeros and the values that the block now holds.
 pub fn Block.revise(edit self, edit memory: [u8], revision: Revision) fails Problem {
   spec before = (old self).image(old memory)
   spec can_edit = before.is_editable() and revision.is_valid(before.word)
@@ -222,7 +223,7 @@ pub fn Block.revise(edit self, edit memory: [u8], revision: Revision) fails Prob
     @stack == old @stack and revision.is_made(before, @image(memory))
   }
 
-  claim if succeeds { revision.leaves_no_trace(before, @image(memory)) }
+  claim if succeeds { revising.leaves_no_trace(before, @image(memory)) }
   claim succeeds == (can_edit and fits and not revision.is_tangled(before))
   claim if fails and can_edit {
     (fails :no_room(_) and not fits)

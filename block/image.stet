@@ -164,6 +164,12 @@ pub spec fn Image.covers(self, slot: Int, at: Int) -> Bool {
   @is_address(slot) and @target(slot) <= at < @value_end(slot)
 }
 
+pub spec fn Image.holds_byte(self, at: Int) -> Bool {
+  opaque
+
+  any slot in 0..@system_end { @covers(slot, at) }
+}
+
 // A string that's put at this offset would cut a value in two.
 pub spec fn Image.is_inside_value(self, at: Int) -> Bool {
   any slot in 0..@system_end { @is_address(slot) and @target(slot) < at < @value_end(slot) }

@@ -3,7 +3,6 @@
 part proofs/revising
 
 import ./applying { carry_out }
-import ./bytes { differs_only }
 import ./edits { Edit }
 import ./effect { is_refitted }
 import ./image { Image, walk }
@@ -91,8 +90,16 @@ pub spec fn Revision.is_made(self, before: Image, after: Image) -> Bool {
   listing_of(after) == @goal(before)
     and is_refitted(before, after, @added_size(before))
     and every line in before.data_start()..before.memory.size + 1 {
-      if @is_under(before, line) { differs_only(before.memory, after.memory, 0, line) }
+      if @is_under(before, line) { keeps_values_from(before, after, line) }
     }
+}
+
+// From the offset `line` up, each byte is as it was, or else it's in no value and has been cleared.
+spec fn keeps_values_from(before: Image, after: Image, line: Int) -> Bool {
+  every at in line..before.memory.size {
+    after.memory.get(at) == before.memory.get(at)
+      or (after.memory.get(at) == 0 and not after.holds_byte(at))
+  }
 }
 
 // Each value that's freed is under the offset `line`, and so is the place for any new one.
@@ -106,28 +113,11 @@ spec fn Revision.is_under(self, before: Image, line: Int) -> Bool {
 
 // It covers all of the old block and all of the new one. The listing decides each word of the
 // tables that isn't an address, apart from the last.
-pub spec fn Revision.leaves_no_trace(self, before: Image, after: Image) -> Bool {
+pub spec fn leaves_no_trace(before: Image, after: Image) -> Bool {
   last_word(after) == last_word(before)
     and every at in min(before.start, after.start)..before.memory.size {
-      @accounts_for(before, after, at)
+      after.memory.get(at) == 0 or after.start <= at < after.tables_end() or after.holds_byte(at)
     }
-}
-
-// A byte is a zero, or in the tables, or in a value, or else a copy of one that had to be left.
-spec fn Revision.accounts_for(self, before: Image, after: Image, at: Int) -> Bool {
-  after.memory.get(at) == 0
-    or after.start <= at < after.tables_end()
-    or (any slot in 0..after.system_end { after.covers(slot, at) })
-    or any from in before.data_start()..before.memory.size {
-      @leaves_byte(before, from) and before.memory.get(from) == after.memory.get(at)
-    }
-}
-
-// This old byte is in a gap, or only in shared system values that are removed or replaced.
-spec fn Revision.leaves_byte(self, before: Image, at: Int) -> Bool {
-  every slot in 0..before.system_end {
-    if before.covers(slot, at) { @spares(before, slot) }
-  }
 }
 
 // Returns the new stack pointer.
@@ -140,9 +130,7 @@ pub fn revise(edit memory: [u8], stack: Stack, pointer: u64, revision: Revision)
   spec is_valid = before.is_editable() and revision.is_valid(stack.word)
   spec fits = before.has_room_for(revision.added_size(before))
   claim if succeeds { revision.is_made(before, walk(memory, stack, result)) }
-  claim if succeeds {
-    revision.leaves_no_trace(before, walk(memory, stack, result))
-  }
+  claim if succeeds { leaves_no_trace(before, walk(memory, stack, result)) }
 
   claim if succeeds {
     is_valid and fits and not revision.is_tangled(before) and result % 16 == 0

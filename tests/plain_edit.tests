@@ -217,7 +217,7 @@ fn item_for(value: SystemValue, freed: Value?, highest: Int) -> Item {
   if freed is some(own) { :instead_of(own, bytes) } else { :new(highest, bytes) }
 }
 
-// No byte of a freed value is copied, so none can be in the result.
+// Only the bytes of values that are kept are copied. Any others that aren't freed become zeros.
 fn Parsed.laid_out(self, items: [Item], freed: [Value]) -> List<u8> {
   var data = List<u8>(), places = List.filled(items.size, 0)
   for offset in @data_start..=@bytes.size {
@@ -237,7 +237,8 @@ fn Parsed.laid_out(self, items: [Item], freed: [Value]) -> List<u8> {
     }
 
     if offset < @bytes.size and not freed.any(value => value.start <= offset < value.end) {
-      data.push(@bytes[offset])
+      is_held = items.any(item => item is :kept(value) and value.start <= offset < value.end)
+      data.push(if is_held { @bytes[offset] } else { 0 })
     }
   }
 

@@ -1,9 +1,10 @@
 // Tests that a revision leaves nothing above the tables but zeros and what the block holds.
 
-import startblock { Block, Contents, Revision, Stack, open }
+import startblock { Block, Contents, Revision, Stack, build, open, size_of }
+import ./editing { AnyRevision }
 import ./loader { has_tables }
 import ./plain
-import ./samples { built }
+import ./samples { AnyContents, AnyStack, built, littered }
 
 // A program has cut the first variable at its colon, as strtok does. The pointer is 3968.
 fn cut_login() -> (Block, List<u8>) {
@@ -63,4 +64,35 @@ test "it stays while one of the tags does" {
   var (block, memory) = shared_secret()
   block.revise(edit memory, Revision { remove_tags: [15] })
   expect block.pointer == 4000 and block.contents(memory).system == [:base_platform("secret")]
+}
+
+test "however a process has cut its strings, a revision leaves only the bytes of what's read back" (
+  place: AnyStack,
+  sample: AnyContents,
+  cuts: List<Size>,
+  revision: AnyRevision,
+) {
+  stack = place.stack()
+  var contents = sample.contents()
+  contents.environment.push("LOGIN=bob:hunter2")
+  contents.system.push(:number(6, 4096))
+  var memory = littered(size_of(stack, contents) + 4096)
+  var block = build(edit memory, stack, contents)
+  data_size = block.size() - tables_size(stack, contents)
+  for cut in cuts { memory.last_items(data_size)[cut % data_size] = 0 }
+
+  revision.lend(lent => block.revise(edit memory, lent))
+  found = block.contents(memory)
+  fresh = plain.block(stack, found)
+  expect traces(stack, found, memory.last_items(block.size())) == traces(stack, found, fresh)
+}
+
+fn tables_size(stack: Stack, contents: Contents) -> Int {
+  stack.word.size
+    * (contents.arguments.size + contents.environment.size + 2 * contents.system.size + 5)
+}
+
+// Returns the bytes above a block's tables that aren't zero, in order of their value.
+fn traces(stack: Stack, contents: Contents, block: [u8]) -> List<u8> {
+  block[tables_size(stack, contents)..].filter(byte => byte != 0).sorted()
 }

@@ -71,22 +71,12 @@ proof fn gets_revision(change: Effect, after: Image, revision: Revision) {
   require is_revising(change, revision)
   require change.turns(after), listing_of(after) == revision.goal(before)
 
-  claim revision.is_made(before, after) and revision.leaves_no_trace(before, after)
+  claim revision.is_made(before, after) and leaves_no_trace(before, after)
 
   asks_for_revision(change, revision)
   prove every line in before.data_start()..before.memory.size + 1 {
-    if revision.is_under(before, line) { differs_only(before.memory, after.memory, 0, line) }
+    if revision.is_under(before, line) { keeps_values_from(before, after, line) }
   } by {
     prove change.is_under(line)
-  }
-
-  prove every from in 0..before.memory.size {
-    if change.is_spare(from) { revision.leaves_byte(before, from) }
-  }
-
-  prove every at in min(before.start, after.start)..before.memory.size {
-    revision.accounts_for(before, after, at)
-  } by {
-    unfold change.accounts_for(after, at)
   }
 }
