@@ -15,7 +15,7 @@
 8. Nothing that a process writes to its block can make a call panic, or take time that's quadratic in the block's size, beyond reading the strings that the caller passes in. Contents or a launcher that can't fit is refused unread, apart from finding the variables that a batch's number replaces, which decides whether it fits.
 9. After `program:`, every other argument, variable and system value reads as it did, whatever bytes it shared with the first argument.
 10. `program:` is refused for shared bytes only if its strings would split a value.
-11. A revision leaves no trace of what it removed or replaced, in the block, its padding or the memory under it, apart from a shared system value's bytes.
+11. After a revision, nothing is left above the tables but zeros and what the block holds, and no trace of what it removed or replaced is left in the memory that it frees.
 12. Everything that a revision doesn't name reads as it did.
 13. A revision happens whole or changes nothing, and one whose result fits isn't refused for lack of room.
 14. Numbered batches are numbered from 1 in order, and every one gives the true number of batches.
@@ -34,7 +34,7 @@
 - Editing a block that this package built gives the same bytes as building the new contents. Bytes that an edit frees are set to zero.
 - If there are no arguments, `program:` is added after the launcher's.
 - A first argument that `program:` keeps is kept whole, even if only its end is shared. If that leaves its front under the lowest stored address, those bytes are padding to later edits.
-- In another builder's block, the strings may be in any order. Gaps among the data are kept, and count toward the block's size. The bytes between the tables and the lowest stored address are padding, which any edit that succeeds may clear or use.
+- In another builder's block, the strings may be in any order. Gaps among the data count toward the block's size. Any revision sets their bytes to zero, and the other two edits keep them. The bytes between the tables and the lowest stored address are padding, which any edit that succeeds may clear or use.
 - If a block reads as having no system values, every byte from the end of its variables' table up to its lowest stored address, or up to the top if there's none, must be zero. Otherwise every edit is refused with `:broken_tables`, after other damage and before any other refusal. `open` and `contents` still accept the block.
 - That holds whatever left the block so, even an earlier edit: `program:` may keep a first argument's front under the lowest address, and a revision that removes every tag keeps the tables' last word, which another builder may not have cleared.
 - An edit is refused with `:shared_bytes` if its new strings would split a value, or if it would replace or remove a variable whose bytes a second address also leads to. That's judged on the block as it was, so a value that's being removed still counts.
@@ -43,8 +43,8 @@
 - A variable is removed if it matches a pattern to remove and no pattern to keep. A pattern may match nothing, and a tag to remove may be absent, or wider than a word.
 - Setting a system value replaces every entry with its tag, in its place, and each gets its own bytes, which end where the old ones did. New tags go last, in the order that they were first given. If a tag is set twice, the last value counts.
 - New variables go directly above the last variable or argument, and a new tag's bytes directly above the highest value and any new variables there. Both places are found in the block as it was, before anything is removed.
-- If a removed or replaced system value shares bytes with another address, even one that's also removed, all its old bytes stay and count toward the size. Its new bytes go where a new tag's would, in the table's order.
-- A gap that a revision leaves lowest keeps its bytes and counts toward that revision's size. It's padding to later edits. Setting numbers that are already present moves nothing.
+- If a removed or replaced system value shares bytes with another address, even one that's also removed, all its old bytes still count toward the size, and those that are in no other value become a gap of zeros. Its new bytes go where a new tag's would, in the table's order.
+- A gap that a revision leaves lowest counts toward that revision's size. It's padding to later edits. Setting numbers that are already present moves nothing.
 - A revision refuses a pattern that's empty or has `=`, a zero byte, a bad assignment, removing tag 0 and a bad system value, even one that's set again later. These all come before shared bytes, which come before a lack of room.
 - An empty list makes no batches. If the common contents don't fit, or one argument doesn't fit beside them, the whole call is refused.
 - A batch's variable is `NAME=number/total`, in decimal with no leading zeros, and is set as any assignment is. Each batch is measured with its own value, so batch 10 may have less room than batch 9.

@@ -44,13 +44,13 @@ Strings are bytes, so they needn't be UTF-8. To pass a `List<Text>`, write `text
 
 Edits work in place, and keep the strings back to back. A launcher moves the tables, and any values under the first argument. `build` puts none there, but Linux puts the random bytes and the platform there. A value of the same length moves nothing, and one of another length shifts what's under it, once, however many variables are set.
 
-**An edit may erase what's just above the tables.** The bytes between them and the lowest stored address are padding, and any edit that succeeds may clear them, even an empty one. Only the arguments, the variables and tags 15, 24, 25 and 31 count as stored addresses, so don't keep data there under another tag.
+**An edit may erase what's just above the tables.** The bytes between them and the lowest stored address are padding, and any edit that succeeds may clear them, even an empty one. Only the arguments, the variables and tags 15, 24, 25 and 31 count as stored addresses, so don't keep data there under another tag. A revision also clears every other byte above the tables that no stored address leads to.
 
 **A block whose system values may be hidden can't be edited.** After `unsetenv`, or through an old stack pointer, a block can read as having none. If it does, every byte from the end of its variables' table up to its lowest stored address, or up to the top if there's none, must be zero. Otherwise each edit is refused with `:broken_tables`, though `open` and `contents` still work. Damage that still reads as system values, as `environ[0] = NULL` can leave, isn't noticed, and an edit may then erase the real ones.
 
 `program:` frees the old first argument, unless another address leads to any of its bytes or to its closing zero. The C library's loader leaves such a block when it's run by name, with AT_EXECFN at the first argument. The old string is then kept, and counts toward the block's size. The new strings end where it ended, and it lies directly under them, outside a process title.
 
-For 50,000 arguments in 1.9 MB, bench/main.stet measured about 0.4 ms to build, 0.2 ms to batch (0.3 ms with numbers), 0.02 to 0.08 ms to set a variable, and 0.6 ms for a revision that sets AT_EXECFN.
+For 50,000 arguments in 1.9 MB, bench/main.stet measured about 0.4 ms to build, 0.2 ms to batch (0.3 ms with numbers), 0.02 to 0.08 ms to set a variable, and 1.7 ms for a revision that sets AT_EXECFN.
 
 A process can point any number of addresses at one long string. `contents` reads at most 4 KB for each, so 262,136 arguments that share a string of 1 MB take about 20 ms. `set_variables` also reads about 4 KB of each variable at most. It reads a longer name only if you assign one of just that length, and then once, however many addresses lead to it.
 
@@ -109,9 +109,9 @@ fn prepare(edit block: Block, edit memory: [u8], entry: u64, path: [u8], random:
 
 Each list is optional. A pattern is a whole name, or a prefix and then `*`, so `remove: ["*"]` leaves only what `keep` matches. The block then reads as if the removals came first and the settings second, and only that result has to fit. NOTES.md has the exact rules.
 
-**A revision erases the bytes that an address led to, and no other copy of them.** A copy in another builder's gap, or under the old stack pointer, stays. So do the old bytes of a system value that shares them with another address, as AT_EXECFN does after the C library's loader. A variable that shares its bytes can't be removed, and the revision is refused with `:shared_bytes`.
+**A revision leaves nothing above the tables but zeros and the values that the block now holds,** even if it's empty. So it erases another builder's gaps, the rest of a string that `strtok` has cut, and a shared system value's old bytes, unless a value that stays has them too. They all still count toward the block's size. A copy under the old stack pointer may stay. A variable that shares its bytes can't be removed, and the revision is refused with `:shared_bytes`.
 
-Matching takes time in proportion to the patterns and to the bytes from the lowest variable up, however the variables overlap. Removing 100,000 of 200,000 variables by name takes about 0.1 s. A revision's strings are all read in full, and each byte of a pattern takes some tens of bytes of heap. Naming tag 15, 24, 25 or 31 also reads up to 4 KB for each address.
+Every revision takes time in proportion to the block's size, and a byte of heap for each byte above the tables. Matching takes time in proportion to the patterns and to the bytes from the lowest variable up, however the variables overlap. Removing 100,000 of 200,000 variables by name takes about 0.1 s. A revision's strings are all read in full, and each byte of a pattern takes some tens of bytes of heap. Naming tag 15, 24, 25 or 31 also reads up to 4 KB for each address.
 
 ## What's proved
 These hold for both word sizes, and for any bytes in the memory. The claims are in startblock.stet. They're written in terms of block/image.stet, which walks the tables as startup code does.
@@ -123,11 +123,11 @@ A block is *sound* if its tables end inside the memory, and every stored address
 - **Reading.** `open` accepts just the blocks that are sound and aligned. `contents` reads any of those, and returns what the process would find.
 - **Editing.** After `insert_launcher` or `set_variables`, the block is sound. It has the launcher or the variables that were asked for, and every other argument, variable and system value is as it was, whatever bytes it shared with the first argument. Apart from padding, its size changes by just that of the strings and their addresses, and a first argument that's shared still counts.
 - **Revising.** After a revision, the block is sound, and reads as if the removals came first and the settings second. Everything else reads as it did, in the same order. Apart from padding, its size changes by just that of the values and their words, and a shared system value's old bytes still count.
-- **No trace.** A revision leaves nothing of what it removed or replaced, anywhere from the lower of the two stack pointers up: each byte there is a zero, or part of the new tables or of a value that the block now holds. That's proved if the gaps are all zeros, and no system value that's removed or replaced shares its bytes. Otherwise those bytes stay, and that nothing else does is only tested. The proof then just says that each leftover byte equals one of theirs. No edit changes the memory under both stack pointers, so an older copy there stays too.
+- **No trace.** After any revision, each byte from the lower of the two stack pointers up is a zero, or part of the new tables or of a value that the block now holds. No edit changes the memory under both stack pointers, so an older copy there stays too.
 - **Hidden system values.** If a sound block reads as having no system values, and has anything but zeros between its variables' table and its lowest stored address, or the top if there's none, every edit is refused with `:broken_tables`, whatever its input. That `unsetenv` leaves such a block is only tested.
 - **Refusing an edit.** An edit of a sound block, with valid input, is only refused if it may hide system values, or for one of three other reasons: it doesn't fit, its new strings would split a value, or it would replace or remove a variable whose bytes a second address leads to. Gaps count toward what has to fit. Values that share bytes elsewhere in the block don't stop it. A revision is always refused for any of the three, and a launcher for either of the first two. A revision's invalid input is always refused, and never reported as a lack of room. `build` never makes values share bytes, and nor does an edit in a block where none did.
 - **A refusal changes nothing.** A build or an edit that's refused, for any reason, leaves the memory and the stack pointer as they were.
-- **Moving little.** An edit changes no byte above the highest value that it removes, replaces or adds. `insert_launcher` and `set_variables` change no address that leads there, which is only tested for a revision. The function that shifts bytes runs at most once in an edit, and shifts no byte twice. That no other code shifts any isn't proved.
+- **Moving little.** An edit changes no byte above the highest value that it removes, replaces or adds, except that a revision clears those that are in no value. `insert_launcher` and `set_variables` change no address that leads there, which is only tested for a revision. The function that shifts bytes runs at most once in an edit, and shifts no byte twice. That no other code shifts any isn't proved.
 - **Batches.** They have every argument once, in order, and none is empty. Each makes a block that's within the limit, and that would be over it with the next argument. `batches` succeeds just when everything can be stored, the common contents fit, and each argument fits beside them.
 - **Numbered batches.** They too have every argument once, in order, and none is empty. Each has the common arguments and then its own, the common system values, and the variables that `set_variables` would leave after assigning its number, counted from 1, and the true total. `build` accepts each within the limit, and it would be over the limit with the next argument. A valid list isn't refused if there's any way to make numbered batches of it, and no way makes fewer. A bad name is always refused, and never reported as a lack of room.
 - **What's blamed.** The index in `:not_an_assignment`, `:not_a_pattern` or `batches`' `:argument_too_long`, and the address in `open`'s `:bad_address`, is one that's really at fault. `numbered_batches` may blame an argument that would fit in a shorter list, since longer numbers take more room. It's only proved that the argument wouldn't fit if every argument had a batch of its own.
@@ -136,7 +136,7 @@ A block is *sound* if its tables end inside the memory, and every stored address
 
 ## What's only tested
 - That block/image.stet is the layout that real systems use. A C program is started on an edited 64-bit block, and a 32-bit block from Linux and a 64-bit one from glibc's loader are read and edited.
-- The order of the values in memory, including the place of a first argument that's kept and of a system value's new bytes, and the bytes that no address leads to: that the padding, the closing word and whatever an edit frees are zeros (beyond what's said of a revision above), and that another builder's gaps and the rest of a kept argument keep their bytes. Builds and series of edits are compared with plain versions, byte for byte.
+- The order of the values in memory, including the place of a first argument that's kept and of a system value's new bytes, and the bytes that no address leads to: that the padding, the closing word and whatever an edit frees are zeros (beyond what's said of a revision above), and that the other two edits keep the bytes of a gap and of the rest of a kept argument. Builds and series of edits are compared with plain versions, byte for byte.
 - That a string under a change stays put if the changes above it cancel out, as with a value of the same length, and that setting numbers that are already present moves nothing.
 - That `set_variables` always refuses to replace or split shared bytes. Its claims allow it to succeed if all the other values stay as they were.
 - Which argument is blamed when a list can't be numbered, and that a zero byte is refused in a common variable that the number replaces.

@@ -218,7 +218,7 @@ pub fn Block.revise(edit self, edit memory: [u8], revision: Revision) fails Prob
   spec can_edit = before.is_editable() and revision.is_valid(before.word)
   spec fits = before.has_room_for(revision.added_size(before))
 
-  // Only what it names changes, every address points inside, and nothing above the changes moves.
+  // Only what it names changes, every address points inside, and no value above the changes moves.
   claim if succeeds {
     @stack == old @stack and revision.is_made(before, @image(memory))
   }

@@ -143,7 +143,7 @@ pub spec fn Effect.turns(self, after: Image) -> Bool {
       if @is_under(line) { @keeps_from(after, line) }
     })
     and last_word(after) == last_word(@before)
-    and every at in min(@before.start, after.start)..size { @accounts_for(after, at) }
+    and every at in @before.start..after.start { after.memory.get(at) == 0 }
 }
 
 // The block is still sound, and has gained `more` bytes. Values that had their own bytes still do,
@@ -190,25 +190,6 @@ pub spec fn Effect.keeps_from(self, after: Image, line: Int) -> Bool {
     if fate is :kept(to) and @before.is_address(slot) and @before.target(slot) >= line {
       after.get(to) == @before.get(slot)
     }
-  }
-}
-
-// A byte is a zero, or in the tables, or in a value, or else a copy of one that the edit spared.
-pub spec fn Effect.accounts_for(self, after: Image, at: Int) -> Bool {
-  opaque
-
-  after.memory.get(at) == 0
-    or after.start <= at < after.tables_end()
-    or (any slot in 0..after.system_end { after.covers(slot, at) })
-    or any from in @before.data_start()..@before.memory.size {
-      @is_spare(from) and @before.memory.get(from) == after.memory.get(at)
-    }
-}
-
-// This old byte is in a gap, or only in values whose slots were dropped.
-pub spec fn Effect.is_spare(self, at: Int) -> Bool {
-  every slot in 0..@before.system_end {
-    if @before.covers(slot, at) { @fates.get(slot) == :dropped }
   }
 }
 

@@ -5,6 +5,7 @@ part proofs/revising
 import ./applying { carry_out }
 import ./edits { Edit }
 import ./effect { is_refitted }
+import ./gaps { clear_gaps }
 import ./image { Image, walk }
 import ./layout { SystemValue }
 import ./listing { Listing, last_word, listing_of }
@@ -66,10 +67,6 @@ spec fn Revision.names_value(self, before: Image, slot: Int) -> Bool {
 
 spec fn Revision.frees(self, before: Image, slot: Int) -> Bool {
   @names_variable(before, slot) or (@names_value(before, slot) and not before.is_shared(slot))
-}
-
-spec fn Revision.spares(self, before: Image, slot: Int) -> Bool {
-  @names_value(before, slot) and before.is_shared(slot)
 }
 
 spec fn Revision.adds_variables(self, before: Image) -> Bool {
@@ -160,6 +157,8 @@ pub fn revise(edit memory: [u8], stack: Stack, pointer: u64, revision: Revision)
   proof asks_for_revision(change.effect, revision)
   planned = plan(stack, tables, change)
   moved = carry_out(edit memory, planned, proof_only(revision.goal(before)))
-  proof gets_revision(planned.effect, walk(memory, stack, moved), revision)
+  spec edited = walk(memory, stack, moved)
+  clear_gaps(edit memory, stack, moved)
+  proof gets_revision(planned.effect, edited, walk(memory, stack, moved), revision)
   moved
 }

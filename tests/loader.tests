@@ -129,5 +129,6 @@ test "a real loader's block takes a new AT_EXECFN, and its first argument stays"
 
   block.revise(edit memory, revision)
   expect block.contents(memory) == expected
-  expect memory.contains("./ld.so\0./job\0-v\0/srv/job\0./ld.so\0")
+  expect memory.ends_with(concat([[u8(0); 8], "./job\0-v\0/srv/job\0", [u8(0); 16]]))
+  expect not memory.contains("ld.so")
 }

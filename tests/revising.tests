@@ -100,22 +100,27 @@ test "setting a number changes that one word" {
   expect memory == expected and block.pointer == 3872
 }
 
-test "a shared system value's old bytes stay, and its new ones go above the highest value" {
+test "a system value's bytes stay if an argument shares them, and its new ones go above the highest value" {
   var (block, memory) = loaded(256)
   block.revise(edit memory, Revision { system: [:executable("/srv/job"), :random([255; 16])] })
   expect block.pointer == 3936
   expect has_tables(block, memory, [2, 4068, 4072, 0, 4075, 0, 25, 4046, 31, 4079, 0, 0])
-  expect memory.ends_with(concat([[u8(255); 16], "ld.so\0job\0-v\0A=1\0/srv/job\0", [u8(0); 8]]))
+  expect memory.ends_with(concat([
+    [u8(255); 16],
+    [u8(0); 6],
+    "job\0-v\0A=1\0/srv/job\0",
+    [u8(0); 8],
+  ]))
   expect not memory.contains("01") and not memory.contains("ef")
 }
 
-test "removing a shared system value changes none of the data" {
+test "removing a shared system value moves none of the data, and clears only the gap" {
   var (block, memory) = loaded(256)
-  before = copy memory
+  expected = memory.replace("ld.so", "\0\0\0\0\0")
   block.revise(edit memory, Revision { remove_tags: [31] })
   expect block.pointer == 3968
   expect has_tables(block, memory, [2, 4077, 4081, 0, 4084, 0, 25, 4055, 0, 0])
-  expect memory.last_items(4096 - 4055) == before.last_items(4096 - 4055)
+  expect memory.last_items(4096 - 4055) == expected.last_items(4096 - 4055)
 }
 
 test "a variable that AT_EXECFN points to can't be removed, even along with it" {
@@ -129,9 +134,11 @@ test "a variable that AT_EXECFN points to can't be removed, even along with it" 
 test "a gap that ends up lowest counts toward one revision's size, and is padding to the next" {
   var (block, memory) = loaded(256)
   block.revise(edit memory, Revision { remove_tags: [25], assignments: ["A=12345678901"] })
-  expect block.pointer == 3968 and memory.contains("ld.so")
-  block.revise(edit memory, Revision {})
   expect block.pointer == 3968 and not memory.contains("ld.so")
+  block.revise(edit memory, Revision {})
+  expect block.pointer == 3968
+  block.revise(edit memory, Revision { assignments: ["A=123456789012"] })
+  expect block.pointer == 3984
 }
 
 test "a bad tag or system value is refused before a lack of room, even if it's set again" {

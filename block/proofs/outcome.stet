@@ -268,59 +268,6 @@ proof fn spares_the_top(planned: Plan, after: Image, line: Int) {
   }
 }
 
-// A byte of the new data is in a piece that has moved, or in a splice, at this index or under it.
-proof fn data_has_origin(planned: Plan, after: Image, at: Int, index: Int) {
-  require is_done(planned, after), 0 <= index < planned.pieces.size
-  require planned.data_start <= at < planned.pieces[index].end + planned.pieces[index].shift
-  decreases index
-  claim planned.effect.accounts_for(after, at)
-
-  piece = planned.pieces[index]
-  prove piece.is_under(planned.splices, index, planned.effect.before)
-  if at >= piece.start + piece.shift {
-    piece_has_origin(planned, after, at - piece.shift, index)
-  } else if at < destination(planned, index - 1) {
-    data_has_origin(planned, after, at, index - 1)
-  } else {
-    prove planned.pieces[index - 1].is_under(planned.splices, index - 1, planned.effect.before)
-    prove piece.start + piece.shift
-      == destination(planned, index - 1) + planned.splices[index - 1].value.size()
-    reads_splice(planned, after, index - 1)
-  }
-}
-
-proof fn piece_has_origin(planned: Plan, after: Image, from: Int, index: Int) {
-  require is_done(planned, after), 0 <= index < planned.pieces.size
-
-  (change, before, piece) = (planned.effect, planned.effect.before, planned.pieces[index])
-
-  require piece.start <= from < piece.end
-
-  claim change.accounts_for(after, from + piece.shift)
-
-  prove is_moved(before.memory, after.memory, piece.start, piece.end, piece.shift)
-  prove before.data_start() <= from and after.memory[from + piece.shift] == before.memory[from]
-  needed = range_list(0, before.system_end)
-    .first_where(origin => before.covers(origin, from) and change.fates[origin] != :dropped)
-  if needed is some(origin) {
-    freed_is_cut(planned, origin, index)
-    if change.fates[origin] is :kept(slot) {
-      reads_kept(planned, after, origin, slot)
-      kept_in_piece(planned, origin)
-      prove index_near(planned.pieces, before.target(origin)) == index
-    }
-  }
-}
-
-proof fn freed_is_cut(planned: Plan, origin: Int, index: Int) {
-  require planned.is_right(), 0 <= index < planned.pieces.size
-
-  (before, piece) = (planned.effect.before, planned.pieces[index])
-  claim if planned.effect.frees(origin) {
-    before.value_end(origin) <= piece.start or piece.end <= before.target(origin)
-  }
-}
-
 proof fn is_edited(planned: Plan, memory: [u8], goal: Listing) {
   (change, before) = (planned.effect, planned.effect.before)
 
@@ -353,12 +300,5 @@ proof fn is_edited(planned: Plan, memory: [u8], goal: Listing) {
     if change.is_under(line) { change.keeps_from(after, line) }
   } by {
     spares_the_top(planned, after, line)
-  }
-
-  prove planned.pieces[planned.splices.size].is_under(planned.splices, planned.splices.size, before)
-  prove every at in min(before.start, after.start)..memory.size {
-    change.accounts_for(after, at)
-  } by {
-    if at >= planned.data_start { data_has_origin(planned, after, at, planned.splices.size) }
   }
 }

@@ -13,12 +13,7 @@ spec fn is_revising(change: Effect, revision: Revision) -> Bool {
     and change.is_complete()
     and change.leads_to(revision.goal(before))
     and change.left == revision.shared_size(before)
-    and (every slot in 0..change.fates.size {
-      change.frees(slot) == revision.frees(before, slot)
-        and if before.is_address(slot) and change.fates[slot] == :dropped {
-          revision.spares(before, slot)
-        }
-    })
+    and (every slot in 0..change.fates.size { change.frees(slot) == revision.frees(before, slot) })
     and (if revision.adds_variables(before) { change.places.has(before.strings_end()) })
     and every at in change.places {
       (at == before.strings_end() and revision.adds_variables(before))
@@ -65,11 +60,12 @@ proof fn asks_for_revision(change: Effect, revision: Revision) {
   prove not before.is_inside_value(before.values_end())
 }
 
-proof fn gets_revision(change: Effect, after: Image, revision: Revision) {
+proof fn gets_revision(change: Effect, edited: Image, after: Image, revision: Revision) {
   before = change.before
 
   require is_revising(change, revision)
-  require change.turns(after), listing_of(after) == revision.goal(before)
+  require change.turns(edited), listing_of(edited) == revision.goal(before)
+  require gaps.is_swept(edited, after)
 
   claim revision.is_made(before, after) and leaves_no_trace(before, after)
 
