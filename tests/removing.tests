@@ -2,7 +2,7 @@
 
 import startblock { Contents, Problem, Revision, Stack, Word, build, size_of }
 import ./plain
-import ./samples { littered, typical }
+import ./samples { built, littered, typical }
 
 fn split(strings: Str) -> List<[u8]> { strings.bytes.words().list() }
 
@@ -71,8 +71,26 @@ test "a bad pattern or assignment is refused before a lack of room, and nothing 
   expect (memory, block.pointer) == before
 }
 
+test "a pattern with a star that isn't last is refused" {
+  contents = Contents { arguments: ["job"], environment: ["AWS_A_TOKEN=hunter2", "A*B=1"] }
+  var (block, memory) = built(contents)
+  before = (memory, block.pointer)
+  (revision, expected) = each<(Revision, Problem)>(
+    (Revision { remove: ["LD_*", "*_TOKEN"] }, :not_a_pattern(:remove(1))),
+    (Revision { remove: ["*"], keep: ["A**"] }, :not_a_pattern(:keep(0))),
+    (Revision { remove: ["A*B"] }, :not_a_pattern(:remove(0))),
+  )
+
+  expect block.revise(edit memory, revision) fails expected
+  expect (memory, block.pointer) == before
+
+  block.revise(edit memory, Revision { remove: ["A*"] })
+  expect block.contents(memory).environment.is_empty()
+}
+
 test "a bad pattern's message says which one it is" {
   expect "{Problem.not_a_pattern(:remove(1))}"
-    == "the pattern to remove at index 1 is empty or has ="
-  expect "{Problem.not_a_pattern(:keep(0))}" == "the pattern to keep at index 0 is empty or has ="
+    == "the pattern to remove at index 1 is empty, has =, or has a * that isn't last"
+  expect "{Problem.not_a_pattern(:keep(0))}"
+    == "the pattern to keep at index 0 is empty, has =, or has a * that isn't last"
 }
