@@ -34,8 +34,11 @@ pub spec fn are_patterns(patterns: [[u8]]) -> Bool {
   every pattern in patterns { is_pattern(pattern) }
 }
 
-pub spec fn is_pattern(pattern: [u8]) -> Bool {
-  pattern.size > 0 and not pattern.has('=') and not pattern.has(0)
+pub spec fn is_pattern(pattern: [u8]) -> Bool { is_well_formed(pattern) and not pattern.has(0) }
+
+spec fn is_well_formed(pattern: [u8]) -> Bool {
+  pattern.size > 0
+    and every at, byte in pattern { byte != '=' and (byte != '*' or at == pattern.size - 1) }
 }
 
 pub spec fn is_bad_pattern(position: PatternIndex, remove: [[u8]], keep: [[u8]]) -> Bool {
@@ -44,7 +47,7 @@ pub spec fn is_bad_pattern(position: PatternIndex, remove: [[u8]], keep: [[u8]])
     :keep(index) => keep.get(index)
   }
 
-  found is some(pattern) and (pattern.is_empty() or pattern.has('='))
+  found is some(pattern) and not is_well_formed(pattern)
 }
 
 pub fn check_patterns(remove: [[u8]], keep: [[u8]]) fails Problem {

@@ -88,6 +88,36 @@ test "a pattern with a star that isn't last is refused" {
   expect block.contents(memory).environment.is_empty()
 }
 
+// Matches as a shell does, where any star stands for any bytes.
+fn shell_matches(pattern: [u8], name: [u8]) -> Bool {
+  first = pattern.first() else return name.is_empty()
+  if first != '*' {
+    return name.first() == first and shell_matches(pattern[1..], name[1..])
+  }
+
+  shell_matches(pattern[1..], name) or (not name.is_empty() and shell_matches(pattern, name[1..]))
+}
+
+test "a pattern that's accepted removes or keeps just what it would match in a shell" {
+  var pattern = ""
+  for _ in 0..each(1..=4) { pattern.add(each("A", "B", "*")) }
+  names = split("A B AA AB BA BB ABA BAB AABB * A* *B A*B")
+  variables = names.map(name => concat([name, "=1"]))
+  var (block, memory) = built(Contents { environment: variables.map(variable => variable[..]) })
+  (revision, keeps) = each(
+    (Revision { remove: [pattern] }, false),
+    (Revision { remove: ["*"], keep: [pattern] }, true),
+  )
+
+  block.revise(edit memory, revision) catch :not_a_pattern(_) {
+    expect pattern.trim_suffix("*").has('*')
+    return
+  }
+
+  expect block.contents(memory).environment.map(variable => variable.cut('=').0)
+    == names.filter(name => shell_matches(pattern, name) == keeps)
+}
+
 test "a bad pattern's message says which one it is" {
   expect "{Problem.not_a_pattern(:remove(1))}"
     == "the pattern to remove at index 1 is empty, has =, or has a * that isn't last"
