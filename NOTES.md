@@ -39,13 +39,13 @@
 - That holds whatever left the block so, even an earlier edit: `program:` may keep a first argument's front under the lowest address, and a revision that removes every tag keeps the tables' last word, which another builder may not have cleared.
 - An edit is refused with `:shared_bytes` if its new strings would split a value, or if it would replace or remove a variable whose bytes a second address also leads to. That's judged on the block as it was, so a value that's being removed still counts.
 - A revision reads as if its removals came first and its settings second, so a name or a tag that's both removed and set goes last. Only the final result has to fit.
-- A pattern is a whole name, or a prefix and then `*`. Any other `*` is an ordinary byte. A variable with no `=` is matched by its whole string, though no assignment replaces it.
+- A pattern is a whole name, or a prefix and then `*`. One with a `*` anywhere else is refused with `:not_a_pattern`, so a name that has a `*` can only be matched by what comes before it. A variable with no `=` is matched by its whole string, though no assignment replaces it.
 - A variable is removed if it matches a pattern to remove and no pattern to keep. A pattern may match nothing, and a tag to remove may be absent, or wider than a word.
 - Setting a system value replaces every entry with its tag, in its place, and each gets its own bytes, which end where the old ones did. New tags go last, in the order that they were first given. If a tag is set twice, the last value counts.
 - New variables go directly above the last variable or argument, and a new tag's bytes directly above the highest value and any new variables there. Both places are found in the block as it was, before anything is removed.
 - If a removed or replaced system value shares bytes with another address, even one that's also removed, all its old bytes still count toward the size, and those that are in no other value become a gap of zeros. Its new bytes go where a new tag's would, in the table's order.
 - A gap that a revision leaves lowest counts toward that revision's size. It's padding to later edits. Setting numbers that are already present moves nothing.
-- A revision refuses a pattern that's empty or has `=`, a zero byte, a bad assignment, removing tag 0 and a bad system value, even one that's set again later. These all come before shared bytes, which come before a lack of room.
+- A revision refuses a bad pattern (one that's empty, has `=`, or has a `*` that isn't last), a zero byte, a bad assignment, removing tag 0 and a bad system value, even one that's set again later. These all come before shared bytes, which come before a lack of room.
 - An empty list makes no batches. If the common contents don't fit, or one argument doesn't fit beside them, the whole call is refused.
 - A batch's variable is `NAME=number/total`, in decimal with no leading zeros, and is set as any assignment is. Each batch is measured with its own value, so batch 10 may have less room than batch 9.
 - If a list could make either 9 full batches or 10, since a longer total takes more room, it makes 9. There are always as few numbered batches as possible.

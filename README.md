@@ -107,7 +107,7 @@ fn prepare(edit block: Block, edit memory: [u8], entry: u64, path: [u8], random:
 }
 ```
 
-Each list is optional. A pattern is a whole name, or a prefix and then `*`, so `remove: ["*"]` leaves only what `keep` matches. The block then reads as if the removals came first and the settings second, and only that result has to fit. NOTES.md has the exact rules.
+Each list is optional. A pattern is a whole name, or a prefix and then `*`, so `remove: ["*"]` leaves only what `keep` matches. One with a `*` anywhere else, such as `*_TOKEN`, is refused with `:not_a_pattern`. The block then reads as if the removals came first and the settings second, and only that result has to fit. NOTES.md has the exact rules.
 
 **A revision leaves nothing above the tables but zeros and the values that the block now holds,** even if it's empty. So it erases another builder's gaps, the rest of a string that `strtok` has cut, and a shared system value's old bytes, unless a value that stays has them too. They all still count toward the block's size. A copy under the old stack pointer may stay. A variable that shares its bytes can't be removed, and the revision is refused with `:shared_bytes`.
 

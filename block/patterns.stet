@@ -61,7 +61,9 @@ pub fn check_patterns(remove: [[u8]], keep: [[u8]]) fails Problem {
 
 fn check_pattern(pattern: [u8], position: PatternIndex) fails Problem {
   check_string(pattern)
-  if pattern.is_empty() or pattern.has('=') { fail :not_a_pattern(position) }
+  if pattern.is_empty() or pattern.has('=') or pattern[..pattern.size - 1].has('*') {
+    fail :not_a_pattern(position)
+  }
 }
 
 // Returns the slots of the variables to remove.

@@ -37,8 +37,14 @@ Problem is Shown {
       :shared_bytes => "the edit would change bytes that another of the block's values shares"
       :not_an_assignment(index) => "the assignment at index {index} isn't of the form NAME=value"
       :argument_too_long(index) => "the argument at index {index} doesn't fit in a batch by itself"
-      :not_a_pattern(:remove(index)) => "the pattern to remove at index {index} is empty or has ="
-      :not_a_pattern(:keep(index)) => "the pattern to keep at index {index} is empty or has ="
+      :not_a_pattern(position) => {
+        (list, index) = match position {
+          :remove(at) => ("remove", at)
+          :keep(at) => ("keep", at)
+        }
+
+        "the pattern to {list} at index {index} is empty, has =, or has a * that isn't last"
+      }
       :not_a_name => "the variable's name is empty or has ="
     }
   }

@@ -23,11 +23,10 @@ fn after_revising(environment: Str, remove: Str, keep: Str, assignments: Str) ->
 
 test after_revising {
   "A=1 AB=2 A =x A*B=3 A=4", "A", "", ""   => "AB=2 =x A*B=3"
-  "A=1 AB=2 A =x A*B=3 A=4", "A*B", "", "" => "A=1 AB=2 A =x A=4"
   "A=1 AB=2 A =x A*B=3 A=4", "A*", "", ""  => "=x"
   "A=1 AB=2 A =x A*B=3 A=4", "*", "", ""   => ""
-  "A=1 A*=2 A*B=3 *=4", "A** **", "", ""   => "A=1"
-  "BA=1 B=A AB", "A B*A ABC*", "", ""      => "BA=1 B=A AB"
+  "A=1 A*=2 A*B=3 *=4", "A*", "", ""       => "*=4"
+  "BA=1 B=A AB", "A ABC*", "", ""          => "BA=1 B=A AB"
   "A=1 AB=2 ABC=3 B=4", "A* B", "AB C", "" => "AB=2"
   "A=1 B=2", "A B", "*", ""                => "A=1 B=2"
   "A=1 B=2", "", "A", ""                   => "A=1 B=2"
@@ -60,6 +59,8 @@ test "a bad pattern or assignment is refused before a lack of room, and nothing 
     (Revision { ..large, remove: [""] }, :not_a_pattern(:remove(0))),
     (Revision { ..large, keep: ["A", "B", "=*"] }, :not_a_pattern(:keep(2))),
     (Revision { ..large, remove: [], keep: [""] }, :not_a_pattern(:keep(0))),
+    (Revision { ..large, remove: ["A", "**"] }, :not_a_pattern(:remove(1))),
+    (Revision { ..large, keep: ["B*A"] }, :not_a_pattern(:keep(0))),
     (Revision { ..large, remove: ["A\0"] }, :zero_byte_in_string),
     (Revision { ..large, keep: ["\0*"] }, :zero_byte_in_string),
     (Revision { ..large, assignments: [long, "C"] }, :not_an_assignment(1)),
