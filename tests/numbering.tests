@@ -150,6 +150,14 @@ test "an argument is too long if it doesn't fit beside its own batch's numbers" 
   expect tight(repeated("12345", 1000)) fails :argument_too_long(99)
 }
 
+test "an argument that could never fit is blamed before one that only lacks room for its numbers" {
+  (long_x, long_y) = ("x".repeat(500), "y".repeat(600))
+  expect tight(repeated("123456789", 9) + [long_x.bytes]) fails :argument_too_long(9)
+  expect tight(repeated("123456789", 10) + [long_x.bytes, long_y.bytes]) fails :argument_too_long(
+    10
+  )
+}
+
 // Builds each batch, and compares what its process finds with the plain version.
 fn compare_with_plain(place: Stack, limit: Int, common: Contents, arguments: [[u8]]) {
   expected = plain.numbered(place, limit, common, arguments, "N") catch problem {
