@@ -343,6 +343,15 @@ pub fn numbered_batches(
       and numbered_size(stack, common, name, index + 1, arguments.size, [argument]) > most
   }
 
+  // If any argument is too long even for batch 1 of 1, the first of those is the one that's blamed.
+  claim if fails :argument_too_long(index) {
+    every at, argument in arguments {
+      if numbered_size(stack, common, name, 1, 1, [argument]) > most {
+        index <= at and numbered_size(stack, common, name, 1, 1, [arguments[index]]) > most
+      }
+    }
+  }
+
   // As in `build`, common contents that can't fit aren't checked.
   claim if fails :no_room(_) { layout.check_storable never called }
   claim never panics

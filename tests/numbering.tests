@@ -206,3 +206,11 @@ test "they agree around 10 and 100 batches, wherever the padding ends" {
   arguments = List.filled_by(each(11, 20, 110), i => "abcd".bytes[..i % 5])
   compare_with_plain(place, limit, common, arguments)
 }
+
+test "they blame the same argument, wherever a long one is among those that barely fit" {
+  (short, longer) = ("x".repeat(each(7..=9)), "y".repeat(each(9, 10, 500)))
+  var arguments = repeated(short, each(8..=12))
+  arguments.insert(each(0..=arguments.size), longer)
+  if each(false, true) { arguments.push(long[0]) }
+  compare_with_plain(Stack { ..stack, word: :bits32 }, 48, nothing, arguments)
+}

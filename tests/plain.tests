@@ -78,7 +78,8 @@ pub fn with_variables(take contents: Contents, assignments: [[u8]]) -> Contents 
 }
 
 // Tries each total in turn, and fills that many batches one argument at a time. It returns each
-// batch's arguments, or fails with the first argument that's too long for its batch.
+// batch's arguments, or fails with the first argument that's too long for a batch numbered 1/1, or
+// else with the first that's too long for its own batch.
 pub fn numbered(
   stack: Stack,
   limit: Int,
@@ -87,6 +88,13 @@ pub fn numbered(
   name: Str,
 ) -> List<List<[u8]>> {
   from arguments
+
+  only = "{name}=1/1"
+  hopeless = arguments.find_where(argument => {
+    var contents = with_variables(common, [only])
+    contents.arguments.push(argument)
+    block(stack, contents).size > limit
+  })
 
   for total in 0..=arguments.size {
     var batches = List<List<[u8]>>(), next = 0
@@ -100,7 +108,7 @@ pub fn numbered(
         next += 1
       }
 
-      if batch.is_empty() { fail Problem.argument_too_long(next) }
+      if batch.is_empty() { fail Problem.argument_too_long(hopeless else next) }
       batches.push(batch)
     }
 
