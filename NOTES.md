@@ -21,6 +21,7 @@
 14. Numbered batches are numbered from 1 in order, and every one gives the true number of batches.
 15. Apart from that variable, each process finds the common contents just as I gave them.
 16. No edit erases the system values that unsetting a variable has hidden.
+17. If any argument is too long even for a batch numbered `1/1`, no argument that's short enough is blamed.
 
 ## Other rules
 - The block is Linux's: little-endian words of 4 or 8 bytes, a stack pointer that's a multiple of 16, and Linux's tags.
@@ -50,5 +51,6 @@
 - A batch's variable is `NAME=number/total`, in decimal with no leading zeros, and is set as any assignment is. Each batch is measured with its own value, so batch 10 may have less room than batch 9.
 - If a list could make either 9 full batches or 10, since a longer total takes more room, it makes 9. There are always as few numbered batches as possible.
 - The name is checked before anything else: first for a zero byte, and then for being empty or having `=`, which is `:not_a_name`.
-- Numbered batches are refused with `:no_room` if the common contents don't fit with the value `1/1`. For a name of over 4 KB, its `needed` may be just a lower bound. An argument that doesn't fit beside the numbers that its batch would have is `:argument_too_long`.
+- Numbered batches are refused with `:no_room` if the common contents don't fit with the value `1/1`. For a name of over 4 KB, its `needed` may be just a lower bound. A list with an argument that doesn't fit beside the numbers that its batch would have is refused with `:argument_too_long`.
+- That refusal names the first argument that wouldn't fit by itself in a batch numbered `1/1`. If there's none, it names the first that doesn't fit beside its own batch's numbers.
 - A zero byte in a common variable that the number replaces is refused too, unless the common contents are too large as they were given. Then the old value isn't read.

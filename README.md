@@ -130,7 +130,7 @@ A block is *sound* if its tables end inside the memory, and every stored address
 - **Moving little.** An edit changes no byte above the highest value that it removes, replaces or adds, except that a revision clears those that are in no value. `insert_launcher` and `set_variables` change no address that leads there, which is only tested for a revision. The function that shifts bytes runs at most once in an edit, and shifts no byte twice. That no other code shifts any isn't proved.
 - **Batches.** They have every argument once, in order, and none is empty. Each makes a block that's within the limit, and that would be over it with the next argument. `batches` succeeds just when everything can be stored, the common contents fit, and each argument fits beside them.
 - **Numbered batches.** They too have every argument once, in order, and none is empty. Each has the common arguments and then its own, the common system values, and the variables that `set_variables` would leave after assigning its number, counted from 1, and the true total. `build` accepts each within the limit, and it would be over the limit with the next argument. A valid list isn't refused if there's any way to make numbered batches of it, and no way makes fewer. A bad name is always refused, and never reported as a lack of room.
-- **What's blamed.** The index in `:not_an_assignment`, `:not_a_pattern` or `batches`' `:argument_too_long`, and the address in `open`'s `:bad_address`, is one that's really at fault. `numbered_batches` may blame an argument that would fit in a shorter list, since longer numbers take more room. It's only proved that the argument wouldn't fit if every argument had a batch of its own.
+- **What's blamed.** The index in `:not_an_assignment`, `:not_a_pattern` or `batches`' `:argument_too_long`, and the address in `open`'s `:bad_address`, is one that's really at fault. `numbered_batches` blames the first argument that wouldn't fit by itself in a batch numbered `1/1`. If there's none, it blames one that would fit in a shorter list, since longer numbers take more room, and it's only proved that the argument wouldn't fit if every argument had a batch of its own.
 - **Size comes first.** If the contents don't fit, `build` checks no string for a zero byte. Nor does `batches`, if its common contents don't fit. When `numbered_batches` is refused with `:no_room`, it hasn't checked the common contents.
 - **No panic.** Given enough heap, every call ends, and only `size_of` can panic, for contents of more than 2^62 bytes.
 
@@ -139,6 +139,6 @@ A block is *sound* if its tables end inside the memory, and every stored address
 - The order of the values in memory, including the place of a first argument that's kept and of a system value's new bytes, and the bytes that no address leads to: that the padding, the closing word and whatever an edit frees are zeros (beyond what's said of a revision above), and that the other two edits keep the bytes of a gap and of the rest of a kept argument. Builds and series of edits are compared with plain versions, byte for byte.
 - That a string under a change stays put if the changes above it cancel out, as with a value of the same length, and that setting numbers that are already present moves nothing.
 - That `set_variables` always refuses to replace or split shared bytes. Its claims allow it to succeed if all the other values stay as they were.
-- Which argument is blamed when a list can't be numbered, and that a zero byte is refused in a common variable that the number replaces.
+- Which argument is blamed when a list can't be numbered though each would fit in a batch numbered `1/1`, and that a zero byte is refused in a common variable that the number replaces.
 - Which `Problem` an invalid input or a damaged block gets, and the other numbers in a `Problem`.
 - How long a call takes. test/large.stet and the three test/hostile scripts use sizes at which quadratic work would take minutes.

@@ -40,7 +40,7 @@ pub fn Budget.divide(self, arguments: [[u8]]) -> List<[[u8]]> fails Problem {
   claim if fails { fails :zero_byte_in_string | :argument_too_long(_) }
   claim if fails :zero_byte_in_string { not are_strings(arguments) }
   claim if fails :argument_too_long(at) {
-    @cannot_divide(arguments) and @is_too_long(arguments, at)
+    @cannot_divide(arguments) and @is_too_long(arguments, at) and @blames_first(arguments, at)
   }
 
   var most = 9
@@ -89,7 +89,7 @@ fn Budget.divide_into(self, arguments: [[u8]], most: Int) -> List<[[u8]]>? fails
   claim if fails { fails :zero_byte_in_string | :argument_too_long(_) }
   claim if fails :zero_byte_in_string { not are_strings(arguments) }
   claim if fails :argument_too_long(at) {
-    @cannot_divide(arguments) and @is_too_long(arguments, at)
+    @cannot_divide(arguments) and @is_too_long(arguments, at) and @blames_first(arguments, at)
   }
 
   var batches = List<[[u8]]>(), start = 0
@@ -107,7 +107,7 @@ fn Budget.divide_into(self, arguments: [[u8]], most: Int) -> List<[[u8]]>? fails
     end = batch_end(arguments, start, @word, @for_batch(batches.size + 1, most))
     if end == start {
       proof is_stuck(self, arguments, batches.size, start, most)
-      fail :argument_too_long(start)
+      fail :argument_too_long(@blame(arguments, start))
     }
 
     proof stays_ahead(self, arguments, batches.size, start, end, most)
@@ -116,6 +116,15 @@ fn Budget.divide_into(self, arguments: [[u8]], most: Int) -> List<[[u8]]>? fails
   }
 
   batches
+}
+
+// The argument at `stuck` may only lack room because later ones make the numbers longer. So one
+// that fits in no batch at all is blamed first.
+fn Budget.blame(self, arguments: [[u8]], stuck: Size) -> Int {
+  proved require @is_too_long(arguments, stuck)
+  claim @is_too_long(arguments, result) and @blames_first(arguments, result)
+
+  arguments.find_where(argument => argument.size + 1 + @word.size > @spare) else stuck
 }
 
 // Returns the index of the first argument from `start` on that there's no room left for.
@@ -192,4 +201,11 @@ pub spec fn Budget.needs_at_least(self, arguments: [[u8]], count: Int) -> Bool {
 // The argument doesn't fit by itself beside the largest numbers that its batch could have.
 pub spec fn Budget.is_too_long(self, arguments: [[u8]], at: Int) -> Bool {
   arguments.get(at) is some(argument) and not @fits([argument], at + 1, arguments.size)
+}
+
+// If any argument doesn't fit by itself in a batch numbered 1/1, `at` is the first that doesn't.
+pub spec fn Budget.blames_first(self, arguments: [[u8]], at: Int) -> Bool {
+  arguments.get(at) is some(blamed) and every index, argument in arguments {
+    if not @fits([argument], 1, 1) { at <= index and not @fits([blamed], 1, 1) }
+  }
 }
