@@ -15,3 +15,16 @@ test "tag 0 can't be set or removed, and an address's tag can't be a number's" {
     and refusal == :reserved_tag(tag)
     and "{refusal}" == message
 }
+
+test "whichever tag is refused, the message names it and what the caller did with it" {
+  var (block, memory) = built(Contents {})
+  tag = u64(each(0..64))
+  (revision, deeds) = each(
+    (Revision { remove_tags: [tag] }, ["remove", "removal"]),
+    (Revision { system: [:number(tag, 1)] }, ["set", "number"]),
+  )
+
+  block.revise(edit memory, revision) catch problem {
+    expect "{problem}".contains("tag {tag} ") and deeds.any(deed => "{problem}".contains(deed))
+  }
+}
