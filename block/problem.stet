@@ -29,6 +29,7 @@ Problem is Shown {
       :no_room(room) => "the block needs {room.needed} bytes, and there's room for {room.available}"
       :top_too_high => "the top of the stack is beyond what a word can address"
       :zero_byte_in_string => "a string has a zero byte, which would cut it short"
+      :reserved_tag(0) => "tag 0 ends the table, so it can't be set or removed"
       :reserved_tag(tag) => "tag {tag} can't be used for a number"
       :wider_than_word(tag) => "the system value with tag {tag} doesn't fit in its words"
       :bad_stack_pointer => "the stack pointer isn't aligned, or isn't inside the memory"
