@@ -1,8 +1,7 @@
 # Notes
 
 ## Open questions
-- Should numbered batches be refused if the common contents only fit once a long variable of that name is replaced? For now they're accepted, since no process gets the old value.
-- Should an empty list be refused if the common contents fit, but wouldn't with the variable set? For now it makes no batches, as it does without a name.
+None.
 
 ## Rules that must always hold
 1. My process finds exactly the arguments, variables and system values that I gave, where its startup code looks for them.
@@ -47,10 +46,10 @@
 - If a removed or replaced system value shares bytes with another address, even one that's also removed, all its old bytes still count toward the size, and those that are in no other value become a gap of zeros. Its new bytes go where a new tag's would, in the table's order.
 - A gap that a revision leaves lowest counts toward that revision's size. It's padding to later edits. Setting numbers that are already present moves nothing.
 - A revision refuses a bad pattern (one that's empty, has `=`, or has a `*` that isn't last), a zero byte, a bad assignment, removing tag 0 and a bad system value, even one that's set again later. These all come before shared bytes, which come before a lack of room.
-- An empty list makes no batches. If the common contents don't fit, or one argument doesn't fit beside them, the whole call is refused.
+- An empty list makes no batches, even if the common contents would have no room for a batch's number. If the common contents don't fit, or one argument doesn't fit beside them, the whole call is refused.
 - A batch's variable is `NAME=number/total`, in decimal with no leading zeros, and is set as any assignment is. Each batch is measured with its own value, so batch 10 may have less room than batch 9.
 - If a list could make either 9 full batches or 10, since a longer total takes more room, it makes 9. There are always as few numbered batches as possible.
 - The name is checked before anything else: first for a zero byte, and then for being empty or having `=`, which is `:not_a_name`.
-- Numbered batches are refused with `:no_room` if the common contents don't fit with the value `1/1`. For a name of over 4 KB, its `needed` may be just a lower bound. A list with an argument that doesn't fit beside the numbers that its batch would have is refused with `:argument_too_long`.
+- Numbered batches are refused with `:no_room` if the common contents don't fit with the value `1/1`. A long variable that the number replaces doesn't count, since no process gets it. For a name of over 4 KB, its `needed` may be just a lower bound. A list with an argument that doesn't fit beside the numbers that its batch would have is refused with `:argument_too_long`.
 - That refusal names the first argument that wouldn't fit by itself in a batch numbered `1/1`. If there's none, it names the first that doesn't fit beside its own batch's numbers.
 - A zero byte in a common variable that the number replaces is refused too, unless the common contents are too large as they were given. Then the old value isn't read.
