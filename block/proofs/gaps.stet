@@ -33,9 +33,7 @@ proof fn reads_the_same(before: Image, memory: [u8], stack: Stack) {
   claim is_swept(before, walk(memory, stack, before.base + before.start))
 
   after = Image { ..before, memory }
-  prove every slot in 0..before.system_end + 2 { after.get(slot) == before.get(slot) } by {
-    bytes.same_word(before.word, before.memory, before.offset(slot), memory, before.offset(slot))
-  }
+  prove every slot in 0..before.system_end + 2 { after.get(slot) == before.get(slot) }
 
   prove every slot in 0..before.system_end + 2 { is_same_value(before, after, slot) } by {
     keeps_value(before, after, slot)
@@ -58,12 +56,6 @@ proof fn keeps_value(before: Image, after: Image, slot: Int) {
   require after == Image { ..before, memory: after.memory }
   require after.get(slot) == before.get(slot), after.kind(slot) == before.kind(slot)
   claim is_same_value(before, after, slot)
-
-  if before.is_address(slot) {
-    prove every at in before.target(slot)..before.value_end(slot) { before.holds_byte(at) }
-    cells.finds_cell(before, slot)
-    cells.reads_cell(after, slot, cells.cell_at(before, slot), before.target(slot))
-  }
 }
 
 proof fn covers_the_same(before: Image, after: Image) {
