@@ -107,7 +107,7 @@ fn prepare(edit block: Block, edit memory: [u8], entry: u64, path: [u8], random:
 }
 ```
 
-Each list is optional. A pattern is a whole name, or a prefix and then `*`, so `remove: ["*"]` leaves only what `keep` matches. One with a `*` anywhere else, such as `*_TOKEN`, is refused with `:not_a_pattern`. The block then reads as if the removals came first and the settings second, and only that result has to fit. NOTES.md has the exact rules.
+Each list is optional. A pattern is a whole name, or a prefix and then `*`, so `remove: ["*"]` leaves only what `keep` matches. One with a `*` anywhere else, such as `*_TOKEN`, is refused with `:not_a_pattern`. A revised block reads as if the removals came first and the settings second, and only that result has to fit. NOTES.md has the exact rules.
 
 **A revision leaves nothing above the tables but zeros and the values that the block now holds,** even if it's empty. So it erases another builder's gaps, the rest of a string that `strtok` has cut, and a shared system value's old bytes, unless a value that stays has them too. They all still count toward the block's size. A copy under the old stack pointer may stay. A variable that shares its bytes can't be removed, and the revision is refused with `:shared_bytes`.
 
@@ -123,14 +123,14 @@ A block is *sound* if its tables end inside the memory, and every stored address
 - **Reading.** `open` accepts just the blocks that are sound and aligned. `contents` reads any of those, and returns what the process would find.
 - **Editing.** After `insert_launcher` or `set_variables`, the block is sound. It has the launcher or the variables that were asked for, and every other argument, variable and system value is as it was, whatever bytes it shared with the first argument. Apart from padding, its size changes by just that of the strings and their addresses, and a first argument that's shared still counts.
 - **Revising.** After a revision, the block is sound, and reads as if the removals came first and the settings second. Everything else reads as it did, in the same order. Apart from padding, its size changes by just that of the values and their words, and a shared system value's old bytes still count.
-- **No trace.** After any revision, each byte from the lower of the two stack pointers up is a zero, or part of the new tables or of a value that the block now holds. No edit changes the memory under both stack pointers, so an older copy there stays too.
+- **No trace.** After any revision, each byte from the lower of the two stack pointers up is a zero, or part of the new tables or of a value that the block now holds. No edit changes the memory under both stack pointers, so a copy of a secret there stays.
 - **Hidden system values.** If a sound block reads as having no system values, and has anything but zeros between its variables' table and its lowest stored address, or the top if there's none, every edit is refused with `:broken_tables`, whatever its input. That `unsetenv` leaves such a block is only tested.
 - **Refusing an edit.** An edit of a sound block, with valid input, is only refused if it may hide system values, or for one of three other reasons: it doesn't fit, its new strings would split a value, or it would replace or remove a variable whose bytes a second address leads to. Gaps count toward what has to fit. Values that share bytes elsewhere in the block don't stop it. A revision is always refused for any of the three, and a launcher for either of the first two. A revision's invalid input is always refused, and never reported as a lack of room. `build` never makes values share bytes, and nor does an edit in a block where none did.
 - **A refusal changes nothing.** A build or an edit that's refused, for any reason, leaves the memory and the stack pointer as they were.
 - **Moving little.** An edit changes no byte above the highest value that it removes, replaces or adds, except that a revision clears those that are in no value. `insert_launcher` and `set_variables` change no address that leads there, which is only tested for a revision. The function that shifts bytes runs at most once in an edit, and shifts no byte twice. That no other code shifts any isn't proved.
 - **Batches.** They have every argument once, in order, and none is empty. Each makes a block that's within the limit, and that would be over it with the next argument. `batches` succeeds just when everything can be stored, the common contents fit, and each argument fits beside them.
 - **Numbered batches.** They too have every argument once, in order, and none is empty. Each has the common arguments and then its own, the common system values, and the variables that `set_variables` would leave after assigning its number, counted from 1, and the true total. `build` accepts each within the limit, and it would be over the limit with the next argument. A valid list isn't refused if there's any way to make numbered batches of it, and no way makes fewer. A bad name is always refused, and never reported as a lack of room.
-- **What's blamed.** The index in `:not_an_assignment`, `:not_a_pattern` or `batches`' `:argument_too_long`, and the address in `open`'s `:bad_address`, is one that's really at fault. `numbered_batches` blames the first argument that wouldn't fit by itself in a batch numbered `1/1`. If there's none, it blames one that would fit in a shorter list, since longer numbers take more room, and it's only proved that the argument wouldn't fit if every argument had a batch of its own.
+- **What's blamed.** The index in `:not_an_assignment`, `:not_a_pattern` or `batches`' `:argument_too_long`, and the address in `open`'s `:bad_address`, is one that's really at fault. `numbered_batches` blames the first argument that wouldn't fit by itself in a batch numbered `1/1`. If there's none, it blames one that only lacks room for longer numbers. It's then only proved that the argument wouldn't fit if every argument had a batch of its own.
 - **Size comes first.** If the contents don't fit, `build` checks no string for a zero byte. Nor does `batches`, if its common contents don't fit. When `numbered_batches` is refused with `:no_room`, it hasn't checked the common contents.
 - **No panic.** Given enough heap, every call ends, and only `size_of` can panic, for contents of more than 2^62 bytes.
 
