@@ -76,7 +76,10 @@ test "however a process has cut its strings, a revision leaves only the bytes of
   var contents = sample.contents()
   contents.environment.push("LOGIN=bob:hunter2")
   contents.system.push(:number(6, 4096))
-  var memory = littered(size_of(stack, contents) + 4096)
+
+  // A revision may lengthen every value and add eight more, each by less than 64 bytes.
+  spare = 64 * (contents.environment.size + contents.system.size + 8)
+  var memory = littered(size_of(stack, contents) + spare)
   var block = build(edit memory, stack, contents)
   data_size = block.size() - tables_size(stack, contents)
   for cut in cuts { memory.last_items(data_size)[cut % data_size] = 0 }
