@@ -5,22 +5,17 @@ None.
 
 ## Rules that must always hold
 1. My process finds exactly the arguments, variables and system values that I gave, where its startup code looks for them.
-2. Every stored address points inside the block.
-3. The final stack position is always aligned.
-4. Batches contain every argument once, in order.
-5. Every batch fits, and each is as full as the limit allows.
-6. An edit that cannot fit changes nothing, and one that can fit isn't refused for lack of room.
-7. An edit moves nothing that's above the strings it changes, and moves no byte twice.
-8. Nothing that a process writes to its block can make a call panic, or take time that's quadratic in the block's size, beyond reading the strings that the caller passes in. Contents or a launcher that can't fit is refused unread, apart from finding the variables that a batch's number replaces, which decides whether it fits.
-9. After `program:`, every other argument, variable and system value reads as it did, whatever bytes it shared with the first argument.
-10. `program:` is refused for shared bytes only if its strings would split a value.
-11. After a revision, nothing is left above the tables but zeros and what the block holds, and no trace of what it removed or replaced is left in the memory that it frees.
-12. Everything that a revision doesn't name reads as it did.
-13. A revision happens whole or changes nothing, and one whose result fits isn't refused for lack of room.
-14. Numbered batches are numbered from 1 in order, and every one gives the true number of batches.
-15. Apart from that variable, each process finds the common contents just as I gave them.
-16. No edit erases the system values that unsetting a variable has hidden.
-17. If any argument is too long even for a batch numbered `1/1`, no argument that's short enough is blamed.
+2. Every stored address points inside the block, and the final stack position is always aligned.
+3. An edit happens whole or changes nothing, and one whose result fits isn't refused for lack of room.
+4. Everything that an edit doesn't name reads as it did, whatever bytes it shared with what the edit replaced.
+5. An edit moves nothing that's above the strings it changes, and moves no byte twice.
+6. `program:` is refused for shared bytes only if its strings would split a value.
+7. After a revision, nothing is left above the tables but zeros and what the block holds, and no trace of what it removed or replaced is left in the memory that it frees.
+8. No edit erases the system values that unsetting a variable has hidden.
+9. Batches contain every argument once, in order. Every batch fits, and each is as full as the limit allows.
+10. Numbered batches are numbered from 1 in order, and every one gives the true number of batches. Apart from that variable, each process finds the common contents just as I gave them.
+11. If any argument is too long even for a batch numbered `1/1`, no argument that's short enough is blamed.
+12. Nothing that a process writes to its block can make a call panic, or take time that's quadratic in the block's size, beyond reading the strings that the caller passes in. Contents or a launcher that can't fit is refused unread, apart from finding the variables that a batch's number replaces, which decides whether it fits.
 
 ## Other rules
 - The block is Linux's: little-endian words of 4 or 8 bytes, a stack pointer that's a multiple of 16, and Linux's tags.
