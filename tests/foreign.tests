@@ -1,10 +1,11 @@
 // Tests of edits to blocks that this package didn't build.
 
-import startblock { Block, Problem, Shortage, Stack, Word, build, open }
-import ./editing { AnyRevision, Assignment, Step, plain_step, points_inside, spelled, take_step }
+import startblock { Block, Problem, Shortage, Stack, Word, build }
+import ./blocks { ByHand, points_inside }
 import ./plain
 import ./plain_edit { Outcome }
 import ./samples { AnyStack, borrowed, litter, littered, typical }
+import ./steps { AnyRevision, Assignment, Step, plain_step, spelled, take_step }
 
 fn plain_outcome(block: Block, memory: [u8], step: Step) -> Outcome {
   parsed = plain_edit.parse(block.stack, memory.last_items(block.size()))
@@ -59,7 +60,7 @@ type Kind = argument | variable | executable | random | number
 type Gap = List<u8> where it.size <= 3
 type Item { kind: Kind, text: Assignment, gap: Gap, rank: u8 }
 
-fn scattered(stack: Stack, items: [Item], gap: u8, filler: u8) -> (List<u8>, u64) {
+fn scattered(stack: Stack, items: [Item], gap: u8, filler: u8) -> ByHand {
   var data = List<u8>(), placed = List<(Item, u64)>()
   for item in items {
     bytes = if item.kind == :random { littered(16) } else { spelled([item.text])[0] + [0] }
@@ -83,12 +84,10 @@ fn scattered(stack: Stack, items: [Item], gap: u8, filler: u8) -> (List<u8>, u64
   with_tables(stack, words, gap, filler, data)
 }
 
-// Returns the memory and the stack pointer.
-fn with_tables(stack: Stack, words: [u64], gap: u8, filler: u8, data: [u8]) -> (List<u8>, u64) {
-  tables = plain.encode_words(stack, words)
-  pointer = (stack.top - u64(data.size + gap + tables.size)).round_down(16)
-  padding = List.filled(Int(stack.top - pointer) - data.size - tables.size, filler)
-  (concat([tables, padding, data]), pointer)
+// Puts the tables at least `gap` bytes under the data.
+fn with_tables(stack: Stack, tables: [u64], gap: u8, filler: u8, data: [u8]) -> ByHand {
+  pointer = (stack.top - u64(data.size + gap + tables.size * stack.word.size)).round_down(16)
+  ByHand { stack, pointer, tables, data, filler }
 }
 
 test "an edit of a scattered block is refused only for room, or if it may hide system values" (
@@ -98,9 +97,7 @@ test "an edit of a scattered block is refused only for room, or if it may hide s
   steps: List<Step>,
 ) {
   filler = each(litter, 0)
-  (bytes, pointer) = scattered(place.stack(), items, gap, filler)
-  var memory = bytes
-  var block = open(memory, place.stack(), pointer)
+  var (block, memory) = scattered(place.stack(), items, gap, filler).opened()
   for step in steps {
     has_none = block.contents(memory).system.is_empty()
     problem = check_step(edit block, edit memory, step)
@@ -116,7 +113,7 @@ type RandomSpot = Int where 0 <= it <= tangled_data.size - 16
 type Spots = List<Spot> where it.size <= 6
 type Tangle { arguments: Spots, environment: Spots, executable: Spot, random: RandomSpot, gap: u8 }
 
-fn Tangle.laid_out(self, stack: Stack) -> (List<u8>, u64) {
+fn Tangle.laid_out(self, stack: Stack) -> ByHand {
   data = stack.top - u64(tangled_data.size)
   var words: List<u64> = [u64(@arguments.size)]
   for spots in [@arguments, @environment] {
@@ -133,9 +130,7 @@ test "however tangled a block is, an edit alters only what it names" (
   tangle: Tangle,
   steps: List<Step>,
 ) {
-  (bytes, pointer) = tangle.laid_out(place.stack())
-  var memory = bytes
-  var block = open(memory, place.stack(), pointer)
+  var (block, memory) = tangle.laid_out(place.stack()).opened()
   for step in steps { _ = check_step(edit block, edit memory, step) }
 }
 
@@ -146,14 +141,13 @@ test "a revision of a scattered or tangled block gives the plain version's bytes
   revision: AnyRevision,
 ) {
   stack = place.stack()
-  (bytes, pointer) = each(
+  layout = each(
     scattered(stack, items, tangle.gap, litter),
     scattered(stack, items, tangle.gap, 0),
     tangle.laid_out(stack),
   )
 
-  var memory = bytes
-  var block = open(memory, stack, pointer)
+  var (block, memory) = layout.opened()
   _ = check_step(edit block, edit memory, :revise(revision))
 }
 
@@ -175,9 +169,7 @@ test "an assignment is refused just when another value shares the bytes that it 
     (Tangle { ..apart, environment: [32], random: spot }, spot > 16),
   )
 
-  (bytes, pointer) = tangle.laid_out(stack)
-  var memory = bytes
-  var block = open(memory, stack, pointer)
+  var (block, memory) = tangle.laid_out(stack).opened()
   step = Step.set([Assignment { name: :ab, value: copy "longer".bytes }])
   expect check_step(edit block, edit memory, step) == shared_if(is_shared)
 }
@@ -197,9 +189,7 @@ test "whatever shares the first argument, a program is refused just when it woul
     (Tangle { ..apart, random: spot }, 0 < spot < 16),
   )
 
-  (bytes, pointer) = tangle.laid_out(stack)
-  var memory = bytes
-  var block = open(memory, stack, pointer)
+  var (block, memory) = tangle.laid_out(stack).opened()
   step = Step.run_script(each([], [copy "sh".bytes]), copy "/srv/job".bytes)
   expect check_step(edit block, edit memory, step) == shared_if(would_split)
 }

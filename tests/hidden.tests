@@ -1,8 +1,9 @@
 // Tests of blocks that read as having no system values, which may just be hidden.
 
 import startblock { Block, Contents, Problem, Revision, Word, build, open, size_of }
-import ./editing { Step, take_step }
-import ./samples { AnyContents, AnyStack, built, littered }
+import ./blocks { built }
+import ./samples { AnyContents, AnyStack, littered }
+import ./steps { Step, take_step }
 
 // Removes a variable as the C library's unsetenv does, by moving each later address down a slot.
 fn unset(block: Block, edit memory: [u8], index: Int) {

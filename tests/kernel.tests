@@ -1,12 +1,9 @@
 // Tests on a block that Linux built for a 32-bit process. Unlike this package, it puts some system
 // values under the arguments, with a gap above them.
 
-import startblock { Revision, Stack, open }
+import startblock { Block, Revision, Stack }
+import ./blocks { dumped }
 import ./plain
-import ./samples { littered }
-
-const stack = Stack { word: :bits32, top: 0xffff_e000 }
-const pointer: u64 = 0xffff_ded0
 
 const dump = """
   00000003 ffffdfd7 ffffdfde ffffdfe2 00000000 ffffdfe6 ffffdfea 00000000
@@ -21,14 +18,13 @@ const dump = """
   642f2e00 00706d75 00000000 00000000
   """
 
-fn kernel_memory(spare: Int) -> List<u8> {
-  words = dump.words().map(word => word.bytes.parse_digits_u64(16) else panic("the dump is in hex"))
-  littered(spare) + plain.encode_words(stack, words)
+fn kernel_block(spare: Int) -> (Block, List<u8>) {
+  dumped(Stack { word: :bits32, top: 0xffff_e000 }, 0xffff_ded0, dump, spare)
 }
 
 test "the kernel's block can be read" {
-  memory = kernel_memory(0)
-  found = open(memory, stack, pointer).contents(memory)
+  (block, memory) = kernel_block(0)
+  found = block.contents(memory)
   expect found.arguments == ["./dump", "one", "two"] and found.environment == ["A=1", "LANG=C"]
   expect found.system.size == 23 and found.system[4] == :number(6, 4096)
   expect found.system[17] is :random(bytes) and bytes[0] == 0xb4 and bytes[15] == 0x70
@@ -36,10 +32,9 @@ test "the kernel's block can be read" {
 }
 
 test "the kernel's block can be edited, and its strings stay back to back" {
-  original = kernel_memory(100)
-  before = open(original, stack, pointer).contents(original)
-  var memory = copy original
-  var block = open(memory, stack, pointer)
+  var (block, memory) = kernel_block(100)
+  original = copy memory
+  before = block.contents(original)
   block.insert_launcher(edit memory, ["sh"], program: "script")
   block.set_variables(edit memory, ["A=123", "NEW=yes"])
   expect block.contents(memory)
@@ -49,26 +44,24 @@ test "the kernel's block can be edited, and its strings stay back to back" {
 }
 
 test "a value of the same length changes no other byte" {
-  var memory = kernel_memory(0)
-  var block = open(memory, stack, pointer)
+  var (block, memory) = kernel_block(0)
+  expected = memory.replace("A=1", "A=2")
   block.set_variables(edit memory, ["A=2"])
-  expect memory == kernel_memory(0).replace("A=1", "A=2")
+  expect memory == expected
 }
 
 test "a launcher shifts the system values that lie under the arguments" {
-  original = kernel_memory(100)
-  var memory = copy original
-  var block = open(memory, stack, pointer)
+  var (block, memory) = kernel_block(100)
+  original = copy memory
   block.insert_launcher(edit memory, ["sh"])
   expect memory.find_bytes("i686") is some(at) and original.find_bytes("i686") == at + 3
   expect memory.find_bytes("./dump\0one") == original.find_bytes("./dump\0one")
 }
 
 test "the kernel's block can be prepared for a privileged process" {
-  original = kernel_memory(100)
-  before = open(original, stack, pointer).contents(original)
-  var memory = copy original
-  var block = open(memory, stack, pointer)
+  var (block, memory) = kernel_block(100)
+  original = copy memory
+  before = block.contents(original)
   revision = Revision {
     remove: ["LANG"],
     system: [:number(23, 1), :number(9, 0x804_a000), :executable("/bin/su"), :random([1; 16])],

@@ -1,39 +1,12 @@
-// Tests on the block that the C library's loader leaves when it's run as `ld.so job -v`. It drops
-// its own name from the arguments, and points AT_EXECFN at the new first one.
+// Tests on the block that the C library's loader leaves, where AT_EXECFN is the first argument.
 
-import startblock { Block, Contents, Revision, Shortage, Stack, Word, open }
+import startblock { Block, Contents, Revision, Shortage, Stack }
+import ./blocks { dumped, has_tables, loaded, loaded_random }
 import ./plain
-import ./samples { littered }
-
-// The 16 random bytes, and then the strings. A word of zeros follows, which ends at 4096.
-const data = "0123456789abcdefld.so\0job\0-v\0A=1\0"
-
-// With 64-bit words, the data starts at 4055, "job" is at 4077 and "A=1" is at 4084.
-pub fn loaded(
-  size: Int,
-  word: Word = :bits64,
-  random: u64? = none,
-  executable: u64? = none,
-) -> (Block, List<u8>) {
-  stack = Stack { word, top: 4096 }
-  start = u64(4096 - word.size - data.size)
-  job = start + 22
-  system: List<u64> = [25, random else start, 31, executable else job, 0, 0]
-  tables = plain.encode_words(stack, [2, job, job + 4, 0, job + 7, 0] + system)
-  pointer: u64 = if word == :bits64 { 3952 } else { 4000 }
-  padding = littered(Int(start - pointer) - tables.size)
-  bytes = concat([tables, padding, data, plain.encode_words(stack, [0])])
-  memory = littered(size - bytes.size) + bytes
-  (open(memory, stack, pointer), memory)
-}
-
-pub fn has_tables(block: Block, memory: [u8], words: [u64]) -> Bool {
-  memory.last_items(block.size()).starts_with(plain.encode_words(block.stack, words))
-}
 
 fn contents_with(arguments: [[u8]], executable: [u8]) -> Contents {
   var random = [u8(0); 16]
-  random.copy_from(data.bytes[..16])
+  random.copy_from(loaded_random)
   Contents { arguments, environment: ["A=1"], system: [:random(random), :executable(executable)] }
 }
 
@@ -103,12 +76,13 @@ const dump = """
   00313d4100762d00 006f732e646c2f2e 0
   """
 
+fn real_block() -> (Block, List<u8>) {
+  dumped(Stack { word: :bits64, top: 0x7ffd_bcb8_7000 }, 0x7ffd_bcb8_6e10, dump, 4096)
+}
+
 test "a real loader's block takes an interpreter, and AT_EXECFN still names the old path" {
-  stack = Stack { word: :bits64, top: 0x7ffd_bcb8_7000 }
-  words = dump.words().map(word => word.bytes.parse_digits_u64(16) else panic("the dump is in hex"))
-  original = littered(4096) + plain.encode_words(stack, words)
-  var memory = copy original
-  var block = open(memory, stack, 0x7ffd_bcb8_6e10)
+  var (block, memory) = real_block()
+  original = copy memory
   before = block.contents(original)
   expect before.arguments == ["./job", "-v"] and before.system.has(:executable("./job"))
 
@@ -119,11 +93,8 @@ test "a real loader's block takes an interpreter, and AT_EXECFN still names the 
 }
 
 test "a real loader's block takes a new AT_EXECFN, and its first argument stays" {
-  stack = Stack { word: :bits64, top: 0x7ffd_bcb8_7000 }
-  words = dump.words().map(word => word.bytes.parse_digits_u64(16) else panic("the dump is in hex"))
-  original = littered(4096) + plain.encode_words(stack, words)
-  var memory = copy original
-  var block = open(memory, stack, 0x7ffd_bcb8_6e10)
+  var (block, memory) = real_block()
+  original = copy memory
   revision = Revision { remove: ["*"], system: [:number(23, 1), :executable("/srv/job")] }
   expected = plain.revised(block.contents(original), revision)
 

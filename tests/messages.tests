@@ -1,7 +1,7 @@
 // Tests of what a refusal says about a tag.
 
 import startblock { Contents, Revision }
-import ./samples { built }
+import ./blocks { built }
 
 test "tag 0 can't be set or removed, and an address's tag can't be a number's" {
   var (block, memory) = built(Contents {})

@@ -1,5 +1,5 @@
 import startblock { Contents, Stack, Word, build, open, size_of }
-import ./plain
+import ./blocks { ByHand }
 import ./samples { AnyContents, AnyStack, littered, typical }
 
 test "a block reads back as it was built" (place: AnyStack, sample: AnyContents, spare: u8) {
@@ -12,12 +12,12 @@ test "a block reads back as it was built" (place: AnyStack, sample: AnyContents,
 const small = Stack { word: :bits32, top: 0x140 }
 
 // Returns the 64 bytes from address 0x100, with the tables at the bottom and the data at the top.
-fn by_hand(tables: [u64], data: [u8]) -> List<u8> {
-  concat([plain.encode_words(small, tables), littered(64 - 4 * tables.size - data.size), data])
+fn small_memory(tables: [u64], data: [u8]) -> List<u8> {
+  ByHand { stack: small, pointer: 0x100, tables, data }.memory()
 }
 
 test "strings can be in any order, and can share their bytes" {
-  memory = by_hand([2, 0x13d, 0x134, 0, 0, 31, 0x138, 0, 0], "-la\0/bin/ls\0")
+  memory = small_memory([2, 0x13d, 0x134, 0, 0, 31, 0x138, 0, 0], "-la\0/bin/ls\0")
   expect open(memory, small, 0x100).contents(memory)
     == Contents { arguments: ["ls", "-la"], system: [:executable("/bin/ls")] }
 }
@@ -30,7 +30,7 @@ test "a stack pointer that's misaligned or outside the memory is refused" {
 test "tables that don't end are refused" {
   unended: List<List<u64>> = [[0xffff_ffff], [15], [1, 0x13f], [0, 0], [0, 0, 0], [0, 0, 0, 6, 0]]
   for tables in unended {
-    expect open(by_hand(tables, ""), small, 0x100) fails :broken_tables
+    expect open(small_memory(tables, ""), small, 0x100) fails :broken_tables
   }
 
   expect open(littered(64), small, 0x140) fails :broken_tables
@@ -45,12 +45,12 @@ test "an address that isn't inside the data is refused" {
   ]
 
   for tables in places {
-    expect open(by_hand(tables, "\0"), small, 0x100) fails :bad_address(_)
+    expect open(small_memory(tables, "\0"), small, 0x100) fails :bad_address(_)
   }
 }
 
 test "a value that runs past the top is refused" {
-  expect open(by_hand([1, 0x13e, 0, 0, 0, 0], "ab"), small, 0x100) fails :bad_address(0x13e)
-  expect open(by_hand([0, 0, 0, 25, 0x131, 0, 0], ""), small, 0x100) fails :bad_address(0x131)
-  expect open(by_hand([0, 0, 0, 25, 0x130, 0, 0], ""), small, 0x100) succeeds
+  expect open(small_memory([1, 0x13e, 0, 0, 0, 0], "ab"), small, 0x100) fails :bad_address(0x13e)
+  expect open(small_memory([0, 0, 0, 25, 0x131, 0, 0], ""), small, 0x100) fails :bad_address(0x131)
+  expect open(small_memory([0, 0, 0, 25, 0x130, 0, 0], ""), small, 0x100) succeeds
 }

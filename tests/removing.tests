@@ -1,8 +1,9 @@
 // Tests of the variables that a revision removes.
 
 import startblock { Contents, Problem, Revision, Stack, Word, build, size_of }
+import ./blocks { built }
 import ./plain
-import ./samples { built, littered, typical }
+import ./samples { littered, typical }
 
 fn split(strings: Str) -> List<[u8]> { strings.bytes.words().list() }
 

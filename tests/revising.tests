@@ -1,7 +1,7 @@
 // Worked examples of revisions, with the addresses that they lead to.
 
-import startblock { Block, Contents, Problem, Revision, Shortage, Stack, Word, build }
-import ./loader { has_tables, loaded }
+import startblock { Block, Contents, Problem, Revision, Shortage, Word }
+import ./blocks { built, has_tables, loaded }
 import ./plain
 
 // With 64-bit words, its pointer is 3872.
@@ -12,9 +12,7 @@ fn job(size: Int = 256, word: Word = :bits64) -> (Block, List<u8>) {
     system: [:number(23, 0), :number(9, 4198400), :executable("/srv/job")],
   }
 
-  var memory = List.filled(size, u8(0))
-  block = build(edit memory, Stack { word, top: 4096 }, contents)
-  (block, memory)
+  built(contents, word, size)
 }
 
 test "a privileged process loses the loader's variables and a secret" {

@@ -1,6 +1,6 @@
 // Inputs that the tests share.
 
-import startblock { Block, Contents, Stack, SystemValue, Word, build }
+import startblock { Contents, Stack, SystemValue, Word }
 
 // Memory starts out full of this, so that a byte which is missed or overwritten shows.
 pub const litter: u8 = 0xee
@@ -73,10 +73,3 @@ pub fn AnyContents.contents(self) -> Contents {
 }
 
 pub fn borrowed(strings: [AnyString]) -> List<[u8]> { strings.map(string => string[..]) }
-
-// Builds a block under the top 4096, in 512 bytes of zeros.
-pub fn built(contents: Contents, word: Word = :bits64) -> (Block, List<u8>) {
-  var memory = List.filled(512, u8(0))
-  block = build(edit memory, Stack { word, top: 4096 }, contents)
-  (block, memory)
-}

@@ -1,10 +1,10 @@
 // Tests that a revision leaves nothing above the tables but zeros and what the block holds.
 
-import startblock { Block, Contents, Revision, Stack, build, open, size_of }
-import ./editing { AnyRevision }
-import ./loader { has_tables }
+import startblock { Block, Contents, Revision, Stack, build, size_of }
+import ./blocks { ByHand, built, has_tables }
 import ./plain
-import ./samples { AnyContents, AnyStack, built, littered }
+import ./samples { AnyContents, AnyStack, littered }
+import ./steps { AnyRevision }
 
 // A program has cut the first variable at its colon, as strtok does. The pointer is 3968.
 fn cut_login() -> (Block, List<u8>) {
@@ -43,12 +43,12 @@ test "a plain list of assignments leaves the part that was cut off" {
 
 // Tags 15 and 24 both lead to "secret", at 4081.
 fn shared_secret() -> (Block, List<u8>) {
-  stack = Stack { word: :bits64, top: 4096 }
-  var memory = List.filled(512, u8(0))
-  tables = plain.encode_words(stack, [1, 4077, 0, 0, 15, 4081, 24, 4081, 0, 0])
-  memory.last_items(4096 - 3984)[..tables.size].copy_from(tables)
-  memory.last_items(4096 - 4077)[..10].copy_from("job\0secret")
-  (open(memory, stack, 3984), memory)
+  ByHand {
+    pointer: 3984,
+    tables: [1, 4077, 0, 0, 15, 4081, 24, 4081, 0, 0],
+    data: concat(["job\0secret\0", [u8(0); 8]]),
+    filler: 0,
+  }.opened(512)
 }
 
 test "a string that two tags shared is erased once both are removed, and still takes its room" {
