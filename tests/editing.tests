@@ -2,8 +2,10 @@
 
 import startblock { build, size_of }
 import ./blocks { points_inside }
+import ./calls { make, plain_contents, refusal }
+import ./plain
 import ./samples { AnyContents, AnyStack, littered }
-import ./steps { Assignment, Step, plain_step, spelled, take_step }
+import ./steps { Assignment, Step, spelled }
 
 test "each edit gives the plain version's block if that fits, and else changes nothing" (
   place: AnyStack,
@@ -20,13 +22,11 @@ test "each edit gives the plain version's block if that fits, and else changes n
   var block = build(edit memory, stack, contents), deepest = block.size()
   expect points_inside(block, memory)
   for step in steps {
-    before = (memory, block.pointer)
-    expected = plain_step(stack, block.contents(memory), step)
+    expected = step.lend(call => plain.block(stack, plain_contents(block.contents(memory), call)))
     if expected.size > memory.size {
-      expect take_step(edit block, edit memory, step) fails :no_room(_)
-      expect (memory, block.pointer) == before
+      expect step.lend(call => refusal(edit block, edit memory, call)) is :no_room(_)
     } else {
-      take_step(edit block, edit memory, step)
+      step.lend(call => make(edit block, edit memory, call))
       deepest = max(deepest, expected.size)
       freed = List.filled(deepest - expected.size, u8(0))
       expect memory == littered(memory.size - deepest) + freed + expected

@@ -1,53 +1,49 @@
 // Tests of edits to blocks that this package didn't build.
 
-import startblock { Block, Problem, Shortage, Stack, Word, build }
+import startblock { Block, Problem, Revision, Shortage, Stack, Word, build }
 import ./blocks { ByHand, points_inside }
+import ./calls { Call, make, plain_contents, refusal }
 import ./plain
 import ./plain_edit { Outcome }
-import ./samples { AnyStack, borrowed, litter, littered, typical }
-import ./steps { AnyRevision, Assignment, Step, plain_step, spelled, take_step }
+import ./samples { AnyStack, litter, littered, typical }
+import ./steps { AnyRevision, Assignment, Step, spelled }
 
-fn plain_outcome(block: Block, memory: [u8], step: Step) -> Outcome {
+fn plain_outcome(block: Block, memory: [u8], call: Call) -> Outcome {
   parsed = plain_edit.parse(block.stack, memory.last_items(block.size()))
   if parsed.may_hide_values() { return :refused(:broken_tables) }
-  match step {
-    :launch(launcher) => parsed.with_launcher(borrowed(launcher), none)
-    :run_script(launcher, path) => parsed.with_launcher(borrowed(launcher), path)
+  match call {
+    :launch(launcher) => parsed.with_launcher(launcher, none)
+    :run_script(launcher, path) => parsed.with_launcher(launcher, path)
     :set(assignments) => {
-      strings = spelled(assignments)
-      after = plain.with_variables(block.contents(memory), strings.map(string => string[..]))
-      parsed.with_environment(after.environment, strings)
+      after = plain.with_variables(block.contents(memory), assignments)
+      parsed.with_environment(after.environment, assignments)
     }
-    :revise(sample) => sample.lend(revision => parsed.revised(revision))
+    :revise(revision) => parsed.revised(revision)
   }
 }
 
-// Takes the step with a byte too little memory, and then with just enough. Returns the problem, if
+// Makes the call with a byte too little memory, and then with just enough. Returns the problem, if
 // it was refused for anything but room.
-fn check_step(edit block: Block, edit memory: List<u8>, step: Step) -> Problem? {
-  expected = match plain_outcome(block, memory, step) {
+fn check_call(edit block: Block, edit memory: List<u8>, call: Call) -> Problem? {
+  expected = match plain_outcome(block, memory, call) {
     :edited(bytes) => bytes
     :refused(problem) => {
-      before = (memory, block.pointer)
-      expect take_step(edit block, edit memory, step) fails problem
-      expect (memory, block.pointer) == before
+      expect refusal(edit block, edit memory, call) == problem
       return problem
     }
   }
 
-  rebuilt = plain_step(block.stack, block.contents(memory), step)
+  rebuilt = plain.block(block.stack, plain_contents(block.contents(memory), call))
   growth = expected.size - block.size()
   memory = copy memory.last_items(block.size())
   if growth > 0 {
     memory = littered(growth - 1) + memory
-    before = (memory, block.pointer)
     shortage = Shortage { needed: expected.size, available: memory.size }
-    expect take_step(edit block, edit memory, step) fails :no_room(shortage)
-    expect (memory, block.pointer) == before
+    expect refusal(edit block, edit memory, call) == :no_room(shortage)
     memory = littered(1) + memory
   }
 
-  take_step(edit block, edit memory, step)
+  make(edit block, edit memory, call)
   expect memory == List.filled(max(-growth, 0), u8(0)) + expected
   expect block.size() == expected.size
   expect plain.block(block.stack, block.contents(memory)) == rebuilt
@@ -100,7 +96,7 @@ test "an edit of a scattered block is refused only for room, or if it may hide s
   var (block, memory) = scattered(place.stack(), items, gap, filler).opened()
   for step in steps {
     has_none = block.contents(memory).system.is_empty()
-    problem = check_step(edit block, edit memory, step)
+    problem = step.lend(call => check_call(edit block, edit memory, call))
     expect problem is none or (problem == :broken_tables and has_none)
   }
 }
@@ -131,7 +127,9 @@ test "however tangled a block is, an edit alters only what it names" (
   steps: List<Step>,
 ) {
   var (block, memory) = tangle.laid_out(place.stack()).opened()
-  for step in steps { _ = check_step(edit block, edit memory, step) }
+  for step in steps {
+    _ = step.lend(call => check_call(edit block, edit memory, call))
+  }
 }
 
 test "a revision of a scattered or tangled block gives the plain version's bytes" (
@@ -148,7 +146,7 @@ test "a revision of a scattered or tangled block gives the plain version's bytes
   )
 
   var (block, memory) = layout.opened()
-  _ = check_step(edit block, edit memory, :revise(revision))
+  _ = Step.revise(revision).lend(call => check_call(edit block, edit memory, call))
 }
 
 fn shared_if(is_shared: Bool) -> Problem? {
@@ -170,8 +168,7 @@ test "an assignment is refused just when another value shares the bytes that it 
   )
 
   var (block, memory) = tangle.laid_out(stack).opened()
-  step = Step.set([Assignment { name: :ab, value: copy "longer".bytes }])
-  expect check_step(edit block, edit memory, step) == shared_if(is_shared)
+  expect check_call(edit block, edit memory, :set(["ab=longer"])) == shared_if(is_shared)
 }
 
 test "whatever shares the first argument, a program is refused just when it would split a value" {
@@ -190,8 +187,8 @@ test "whatever shares the first argument, a program is refused just when it woul
   )
 
   var (block, memory) = tangle.laid_out(stack).opened()
-  step = Step.run_script(each([], [copy "sh".bytes]), copy "/srv/job".bytes)
-  expect check_step(edit block, edit memory, step) == shared_if(would_split)
+  call = Call.run_script(each([], ["sh"]), "/srv/job")
+  expect check_call(edit block, edit memory, call) == shared_if(would_split)
 }
 
 test "a process that scribbles on its block can't make an edit go wrong" {
@@ -199,24 +196,16 @@ test "a process that scribbles on its block can't make an edit go wrong" {
   var memory = littered(400)
   var block = build(edit memory, stack, typical())
   memory[memory.size - 1 - each(0..block.size())] = each(0, 0xf0)
-  step = each(
-    Step.run_script([copy "sh".bytes], copy "x".bytes),
-    Step.set([Assignment { name: :a, value: [] }]),
-    Step.revise(AnyRevision {
-      remove: [:everything],
-      keep: none,
-      assignments: [],
-      remove_tags: [25],
-      system: [:executable(copy "x".bytes)],
-    }),
+  call = each<Call>(
+    :run_script(["sh"], "x"),
+    :set(["a="]),
+    :revise(Revision { remove: ["*"], remove_tags: [25], system: [:executable("x")] }),
   )
 
-  before = copy memory
   _ = block.contents(memory) catch _ {
-    expect take_step(edit block, edit memory, step) fails :broken_tables | :bad_address(_)
-    expect memory == before
+    expect refusal(edit block, edit memory, call) is :broken_tables | :bad_address(_)
     return
   }
 
-  _ = check_step(edit block, edit memory, step)
+  _ = check_call(edit block, edit memory, call)
 }

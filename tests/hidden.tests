@@ -2,8 +2,9 @@
 
 import startblock { Block, Contents, Problem, Revision, Word, build, open, size_of }
 import ./blocks { built }
+import ./calls { Call, refusal }
 import ./samples { AnyContents, AnyStack, littered }
-import ./steps { Step, take_step }
+import ./steps { Step }
 
 // Removes a variable as the C library's unsetenv does, by moving each later address down a slot.
 fn unset(block: Block, edit memory: [u8], index: Int) {
@@ -16,19 +17,21 @@ fn unset(block: Block, edit memory: [u8], index: Int) {
 
 // Each edit is tried with good input, with none, with bad input and with too much.
 fn refuses_every_edit(edit block: Block, edit memory: List<u8>, problem: Problem) {
-  before = (memory, block.pointer)
   long = "A={"x".repeat(memory.size)}"
   lists: List<List<[u8]>> = [["nice"], ["A=1"], ["*"], [], ["X"], ["\0"], [long]]
   for strings in lists {
-    expect block.insert_launcher(edit memory, strings) fails problem
-    expect block.insert_launcher(edit memory, [], program: strings.first()) fails problem
-    expect block.set_variables(edit memory, strings) fails problem
-    expect block.revise(edit memory, Revision { remove: strings }) fails problem
-    expect block.revise(edit memory, Revision { assignments: strings }) fails problem
+    calls: List<Call> = [
+      :launch(strings),
+      if strings.first() is some(path) { :run_script([], path) } else { :launch([]) },
+      :set(strings),
+      :revise(Revision { remove: strings }),
+      :revise(Revision { assignments: strings }),
+    ]
+
+    for call in calls { expect refusal(edit block, edit memory, call) == problem }
   }
 
-  expect block.revise(edit memory, Revision { remove_tags: [0] }) fails problem
-  expect (memory, block.pointer) == before
+  expect refusal(edit block, edit memory, :revise(Revision { remove_tags: [0] })) == problem
 }
 
 test "after unsetenv, a block can be read but not edited" {
@@ -101,9 +104,7 @@ test "no edit erases the system values that unsetting variables has hidden" (
     if count > 0 { unset(block, edit memory, choice % count) }
   }
 
-  before = (memory, block.pointer)
-  expect take_step(edit block, edit memory, step) fails :broken_tables
-  expect (memory, block.pointer) == before
+  expect step.lend(call => refusal(edit block, edit memory, call)) == :broken_tables
 }
 
 test "with no system values, any byte but zero under the lowest address stops an edit" {

@@ -1,4 +1,5 @@
 import startblock { Contents, Stack, Word, build, size_of }
+import ./calls { refusal }
 import ./plain
 import ./samples { AnyContents, AnyStack, AnyString, borrowed, littered, typical }
 
@@ -32,11 +33,9 @@ test "a launcher that's refused changes nothing" {
   launcher: List<[u8]> = ["/usr/bin/nice", "-n", "19"]
   var memory = littered(plain.block(stack, plain.with_launcher(typical(), launcher, none)).size - 1)
   var block = build(edit memory, stack, typical())
-  before = (memory, block.pointer)
-  expect block.insert_launcher(edit memory, launcher) fails :no_room(_)
-  expect block.insert_launcher(edit memory, ["\0"]) fails :zero_byte_in_string
-  expect block.insert_launcher(edit memory, [], program: "\0") fails :zero_byte_in_string
-  expect (memory, block.pointer) == before
+  expect refusal(edit block, edit memory, :launch(launcher)) is :no_room(_)
+  expect refusal(edit block, edit memory, :launch(["\0"])) == :zero_byte_in_string
+  expect refusal(edit block, edit memory, :run_script([], "\0")) == :zero_byte_in_string
 }
 
 test "a zero byte in the program is reported before a lack of room, and one in the launcher after" {
@@ -45,6 +44,6 @@ test "a zero byte in the program is reported before a lack of room, and one in t
   var memory = littered(size_of(stack, contents))
   var block = build(edit memory, stack, contents)
   long = "x".repeat(40) + "\0"
-  expect block.insert_launcher(edit memory, [], program: long.bytes) fails :zero_byte_in_string
-  expect block.insert_launcher(edit memory, [long], program: "job") fails :no_room(_)
+  expect refusal(edit block, edit memory, :run_script([], long.bytes)) == :zero_byte_in_string
+  expect refusal(edit block, edit memory, :run_script([long], "job")) is :no_room(_)
 }

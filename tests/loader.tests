@@ -2,6 +2,7 @@
 
 import startblock { Block, Contents, Revision, Shortage, Stack }
 import ./blocks { dumped, has_tables, loaded, loaded_random }
+import ./calls { refusal }
 import ./plain
 
 fn contents_with(arguments: [[u8]], executable: [u8]) -> Contents {
@@ -22,10 +23,9 @@ test "the old first argument is kept, under the new ones, for an address that le
 
 test "the string that's kept counts toward the block's size" {
   var (block, memory) = loaded(159)
-  before = copy memory
   shortage = Shortage { needed: 160, available: 159 }
-  expect block.insert_launcher(edit memory, ["sh"], program: "/srv/job") fails :no_room(shortage)
-  expect memory == before and block.pointer == 3952
+  expect refusal(edit block, edit memory, :run_script(["sh"], "/srv/job")) == :no_room(shortage)
+  expect block.pointer == 3952
 }
 
 test "the next program frees the first argument, which no longer shares anything" {
@@ -55,16 +55,14 @@ test "the old first argument is kept with 32-bit words too" {
 
 test "a program is refused if the random bytes run across the end of the first argument" {
   var (block, memory) = loaded(256, random: 4070)
-  before = copy memory
-  expect block.insert_launcher(edit memory, ["sh"], program: "/srv/job") fails :shared_bytes
-  expect memory == before and block.pointer == 3952
+  expect refusal(edit block, edit memory, :run_script(["sh"], "/srv/job")) == :shared_bytes
+  expect block.pointer == 3952
 }
 
 test "a variable that AT_EXECFN points to can't be replaced" {
   var (block, memory) = loaded(256, executable: 4084)
-  before = copy memory
-  expect block.set_variables(edit memory, ["A=22"]) fails :shared_bytes
-  expect memory == before and block.pointer == 3952
+  expect refusal(edit block, edit memory, :set(["A=22"])) == :shared_bytes
+  expect block.pointer == 3952
 }
 
 // What glibc 2.36 left for `./ld.so ./job -v`, on x86-64.

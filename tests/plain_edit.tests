@@ -75,7 +75,7 @@ fn Parsed.is_shared(self, value: Value) -> Bool {
 }
 
 // `environment` is all the variables after the edit.
-pub fn Parsed.with_environment(self, environment: [[u8]], assignments: [List<u8>]) -> Outcome {
+pub fn Parsed.with_environment(self, environment: [[u8]], assignments: [[u8]]) -> Outcome {
   variables = @strings[Int(@words[0])..]
   var replaced = List<(Value, [u8])>()
   for index, value in variables {

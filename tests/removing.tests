@@ -2,6 +2,7 @@
 
 import startblock { Contents, Problem, Revision, Stack, Word, build, size_of }
 import ./blocks { built }
+import ./calls { refusal }
 import ./plain
 import ./samples { littered, typical }
 
@@ -52,7 +53,6 @@ test "a bad pattern or assignment is refused before a lack of room, and nothing 
   stack = Stack { word: each(Word.all), top: 0x1000 }
   var memory = littered(size_of(stack, typical()))
   var block = build(edit memory, stack, typical())
-  before = (memory, block.pointer)
   long = "B={"x".repeat(100)}"
   large = Revision { remove: ["HOME"], assignments: [long] }
   (revision, expected) = each<(Revision, Problem)>(
@@ -68,23 +68,20 @@ test "a bad pattern or assignment is refused before a lack of room, and nothing 
     (Revision { ..large, assignments: [long, "C=\0"] }, :zero_byte_in_string),
   )
 
-  expect block.revise(edit memory, revision) fails expected
-  expect block.revise(edit memory, large) fails :no_room(_)
-  expect (memory, block.pointer) == before
+  expect refusal(edit block, edit memory, :revise(revision)) == expected
+  expect refusal(edit block, edit memory, :revise(large)) is :no_room(_)
 }
 
 test "a pattern with a star that isn't last is refused" {
   contents = Contents { arguments: ["job"], environment: ["AWS_A_TOKEN=hunter2", "A*B=1"] }
   var (block, memory) = built(contents)
-  before = (memory, block.pointer)
   (revision, expected) = each<(Revision, Problem)>(
     (Revision { remove: ["LD_*", "*_TOKEN"] }, :not_a_pattern(:remove(1))),
     (Revision { remove: ["*"], keep: ["A**"] }, :not_a_pattern(:keep(0))),
     (Revision { remove: ["A*B"] }, :not_a_pattern(:remove(0))),
   )
 
-  expect block.revise(edit memory, revision) fails expected
-  expect (memory, block.pointer) == before
+  expect refusal(edit block, edit memory, :revise(revision)) == expected
 
   block.revise(edit memory, Revision { remove: ["A*"] })
   expect block.contents(memory).environment.is_empty()

@@ -2,6 +2,7 @@
 
 import startblock { Block, Contents, Problem, Revision, Shortage, Word }
 import ./blocks { built, has_tables, loaded }
+import ./calls { refusal }
 import ./plain
 
 // With 64-bit words, its pointer is 3872.
@@ -61,14 +62,11 @@ test "all but some variables are removed, and one that's removed and assigned go
 
 test "the room that a removal frees can be used in the same revision" {
   var (block, memory) = job(224)
-  before = copy memory
   (fitting, too_long) = ("TOKEN={"x".repeat(18)}", "TOKEN={"x".repeat(19)}")
-  expect block.revise(edit memory, Revision {
-    remove: ["KEY"],
-    assignments: [too_long],
-  }) fails :no_room(Shortage { needed: 240, available: 224 })
-
-  expect memory == before and block.pointer == 3872
+  revision = Revision { remove: ["KEY"], assignments: [too_long] }
+  shortage = Shortage { needed: 240, available: 224 }
+  expect refusal(edit block, edit memory, :revise(revision)) == :no_room(shortage)
+  expect block.pointer == 3872
 
   block.revise(edit memory, Revision { remove: ["KEY"], assignments: [fitting] })
   expect block.pointer == 3872 and has_tables(block, memory, [2, 4008])
@@ -123,10 +121,9 @@ test "removing a shared system value moves none of the data, and clears only the
 
 test "a variable that AT_EXECFN points to can't be removed, even along with it" {
   var (block, memory) = loaded(256, executable: 4084)
-  before = copy memory
   revision = Revision { remove: ["A"], remove_tags: each([], [31]) }
-  expect block.revise(edit memory, revision) fails :shared_bytes
-  expect memory == before and block.pointer == 3952
+  expect refusal(edit block, edit memory, :revise(revision)) == :shared_bytes
+  expect block.pointer == 3952
 }
 
 test "a gap that ends up lowest counts toward one revision's size, and is padding to the next" {
@@ -141,7 +138,6 @@ test "a gap that ends up lowest counts toward one revision's size, and is paddin
 
 test "a bad tag or system value is refused before a lack of room, even if it's set again" {
   var (block, memory) = job(160, :bits32)
-  before = (memory, block.pointer)
   long = "x".repeat(100)
   large = Revision { remove: ["KEY"], system: [:platform(long)] }
   with_zero = long + "\0"
@@ -155,9 +151,8 @@ test "a bad tag or system value is refused before a lack of room, even if it's s
     (Revision { ..large, system: [:platform("\0"), :platform(long)] }, :zero_byte_in_string),
   )
 
-  expect block.revise(edit memory, revision) fails expected
-  expect block.revise(edit memory, large) fails :no_room(_)
-  expect (memory, block.pointer) == before
+  expect refusal(edit block, edit memory, :revise(revision)) == expected
+  expect refusal(edit block, edit memory, :revise(large)) is :no_room(_)
 }
 
 test "a tag that's wider than a word is absent" {

@@ -1,7 +1,7 @@
-// The edits that tests generate, and how to make one.
+// The edits that tests generate.
 
-import startblock { Block, Contents, Revision, Stack }
-import ./plain
+import startblock { Revision }
+import ./calls { Call }
 import ./samples { AnyString, AnyValue, borrowed }
 
 // With so few names, steps often assign the same one.
@@ -28,18 +28,28 @@ pub data AnyRevision {
   system: Few<AnyValue>,
 }
 
-// A revision only borrows its strings, so it's lent to a function.
-pub fn AnyRevision.lend<T: Owned, E>(self, borrower: fn(Revision) -> T fails E) -> T fails E {
-  remove = @remove.map(pattern => pattern.spelled())
-  keep: List<Text> = if @keep is some(pattern) { [pattern.spelled()] } else { [] }
-  assignments = spelled(@assignments)
-  borrower(Revision {
-    remove: remove.map(text => text.bytes),
-    keep: keep.map(text => text.bytes),
-    assignments: assignments.map(string => string[..]),
-    remove_tags: @remove_tags.map(tag => u64(tag)),
-    system: @system.map(each => each.value()),
-  })
+// A call only borrows its strings, so a step owns them, and lends its call to a function.
+pub fn Step.lend<T: Owned, E>(self, borrower: fn(Call) -> T fails E) -> T fails E {
+  match self {
+    :launch(launcher) => borrower(:launch(borrowed(launcher)))
+    :run_script(launcher, path) => borrower(:run_script(borrowed(launcher), path))
+    :set(assignments) => {
+      strings = spelled(assignments)
+      borrower(:set(strings.map(string => string[..])))
+    }
+    :revise(sample) => {
+      remove = sample.remove.map(pattern => pattern.spelled())
+      keep: List<Text> = if sample.keep is some(pattern) { [pattern.spelled()] } else { [] }
+      strings = spelled(sample.assignments)
+      borrower(:revise(Revision {
+        remove: remove.map(text => text.bytes),
+        keep: keep.map(text => text.bytes),
+        assignments: strings.map(string => string[..]),
+        remove_tags: sample.remove_tags.map(tag => u64(tag)),
+        system: sample.system.map(each => each.value()),
+      }))
+    }
+  }
 }
 
 fn Pattern.spelled(self) -> Text {
@@ -52,32 +62,4 @@ fn Pattern.spelled(self) -> Text {
 
 pub fn spelled(assignments: [Assignment]) -> List<List<u8>> {
   assignments.map(each => concat([each.name.name, "=", each.value]))
-}
-
-pub fn take_step(edit block: Block, edit memory: [u8], step: Step) {
-  match step {
-    :launch(launcher) => block.insert_launcher(edit memory, borrowed(launcher))
-    :run_script(launcher, path) => block.insert_launcher(edit memory, borrowed(launcher), path)
-    :set(assignments) => {
-      strings = spelled(assignments)
-      block.set_variables(edit memory, strings.map(string => string[..]))
-    }
-    :revise(sample) => sample.lend(revision => block.revise(edit memory, revision))
-  }
-}
-
-// Returns the plain version's block for the contents after a step.
-pub fn plain_step(stack: Stack, contents: Contents, step: Step) -> List<u8> {
-  match step {
-    :launch(launcher) => plain.block(stack, plain.with_launcher(contents, borrowed(launcher), none))
-    :run_script(launcher, path) => {
-      plain.block(stack, plain.with_launcher(contents, borrowed(launcher), path))
-    }
-    :set(assignments) => {
-      strings = spelled(assignments)
-      plain.block(stack, plain.with_variables(contents, strings.map(string => string[..])))
-    }
-    :revise(sample) =>
-      sample.lend(revision => plain.block(stack, plain.revised(contents, revision)))
-  }
 }

@@ -2,9 +2,10 @@
 
 import startblock { Block, Contents, Revision, Stack, build, size_of }
 import ./blocks { ByHand, built, has_tables }
+import ./calls { make }
 import ./plain
 import ./samples { AnyContents, AnyStack, littered }
-import ./steps { AnyRevision }
+import ./steps { AnyRevision, Step }
 
 // A program has cut the first variable at its colon, as strtok does. The pointer is 3968.
 fn cut_login() -> (Block, List<u8>) {
@@ -84,7 +85,7 @@ test "however a process has cut its strings, a revision leaves only the bytes of
   data_size = block.size() - tables_size(stack, contents)
   for cut in cuts { memory.last_items(data_size)[cut % data_size] = 0 }
 
-  revision.lend(lent => block.revise(edit memory, lent))
+  Step.revise(revision).lend(call => make(edit block, edit memory, call))
   found = block.contents(memory)
   fresh = plain.block(stack, found)
   expect traces(stack, found, memory.last_items(block.size())) == traces(stack, found, fresh)

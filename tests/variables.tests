@@ -1,4 +1,5 @@
 import startblock { Contents, Stack, Word, build, size_of }
+import ./calls { refusal }
 import ./plain
 import ./samples { littered, typical }
 
@@ -28,12 +29,10 @@ test "if one assignment is refused, none is made" {
   stack = Stack { word: each(Word.all), top: 0x1000 }
   var memory = littered(size_of(stack, typical()))
   var block = build(edit memory, stack, typical())
-  before = (memory, block.pointer)
-  expect block.set_variables(edit memory, ["HOME=/", "LANG={"x".repeat(21)}"]) fails :no_room(_)
-  expect block.set_variables(edit memory, ["HOME=/", "LANG"]) fails :not_an_assignment(1)
-  expect block.set_variables(edit memory, ["HOME=/", "=C"]) fails :not_an_assignment(1)
-  expect block.set_variables(edit memory, ["HOME=\0", "HOME=/"]) fails :zero_byte_in_string
-  expect (memory, block.pointer) == before
+  expect refusal(edit block, edit memory, :set(["HOME=/", "LANG={"x".repeat(21)}"])) is :no_room(_)
+  expect refusal(edit block, edit memory, :set(["HOME=/", "LANG"])) == :not_an_assignment(1)
+  expect refusal(edit block, edit memory, :set(["HOME=/", "=C"])) == :not_an_assignment(1)
+  expect refusal(edit block, edit memory, :set(["HOME=\0", "HOME=/"])) == :zero_byte_in_string
 }
 
 test "in a full stack, one variable can grow by what a later one gives up" {
