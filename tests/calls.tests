@@ -1,7 +1,8 @@
 // Holds a call to any of the three edits as a value, so that one helper can serve them all.
 
-import startblock { Block, Contents, Problem, Revision }
+import startblock { Block, Contents, Problem, Revision, Stack, build }
 import ./plain
+import ./samples { littered }
 
 pub type Call =
   | launch(List<[u8]>)
@@ -38,3 +39,22 @@ pub fn plain_contents(contents: Contents, call: Call) -> Contents {
     :revise(revision) => plain.revised(contents, revision)
   }
 }
+
+// Makes the call on a block with these variables, and returns those that it then has. Both lists
+// have spaces between their strings. It expects the bytes that a new block would have.
+pub fn environment_after(environment: Str, call: Call) -> Text {
+  stack = Stack { word: :bits64, top: 0x1000 }
+  contents = Contents { arguments: ["A=argument"], environment: split(environment) }
+  var memory = littered(400)
+  var block = build(edit memory, stack, contents)
+  old_size = block.size()
+  make(edit block, edit memory, call)
+
+  found = block.contents(memory).environment
+  expected = plain.block(stack, Contents { ..contents, environment: found })
+  freed = List.filled(max(old_size - expected.size, 0), u8(0))
+  expect memory == littered(memory.size - freed.size - expected.size) + freed + expected
+  found.map(variable => variable.utf8_lossy()).join(" ")
+}
+
+pub fn split(strings: Str) -> List<[u8]> { strings.bytes.words().list() }

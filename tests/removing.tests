@@ -2,25 +2,12 @@
 
 import startblock { Contents, Problem, Revision, Stack, Word, build, size_of }
 import ./blocks { built }
-import ./calls { refusal }
-import ./plain
+import ./calls { environment_after, refusal, split }
 import ./samples { littered, typical }
 
-fn split(strings: Str) -> List<[u8]> { strings.bytes.words().list() }
-
-// Each argument, and the result, is a list of strings with spaces between them.
 fn after_revising(environment: Str, remove: Str, keep: Str, assignments: Str) -> Text {
-  stack = Stack { word: :bits64, top: 0x1000 }
-  var memory = List.filled(400, u8(0))
-  contents = Contents { arguments: ["A=argument"], environment: split(environment) }
-  var block = build(edit memory, stack, contents)
   revision = Revision { remove: split(remove), keep: split(keep), assignments: split(assignments) }
-  block.revise(edit memory, revision)
-
-  found = block.contents(memory).environment
-  expected = plain.block(stack, Contents { ..contents, environment: found })
-  expect memory == List.filled(memory.size - expected.size, u8(0)) + expected
-  found.map(variable => variable.utf8_lossy()).join(" ")
+  environment_after(environment, :revise(revision))
 }
 
 test after_revising {

@@ -1,17 +1,10 @@
 import startblock { Contents, Stack, Word, build, size_of }
-import ./calls { refusal }
+import ./calls { environment_after, refusal, split }
 import ./plain
 import ./samples { littered, typical }
 
-// Each argument, and the result, is a list of strings with spaces between them.
 fn after_setting(environment: Str, assignments: Str) -> Text {
-  var memory = littered(400)
-  contents = Contents { arguments: ["A=argument"], environment: environment.bytes.words().list() }
-  var block = build(edit memory, Stack { word: :bits64, top: 0x1000 }, contents)
-  block.set_variables(edit memory, assignments.bytes.words().list())
-  found = block.contents(memory)
-  expect found.arguments == contents.arguments
-  found.environment.map(variable => variable.utf8_lossy()).join(" ")
+  environment_after(environment, :set(split(assignments)))
 }
 
 test after_setting {
