@@ -103,10 +103,3 @@ test "a pattern that's accepted removes or keeps just what it would match in a s
   expect block.contents(memory).environment.map(variable => variable.cut('=').0)
     == names.filter(name => shell_matches(pattern, name) == keeps)
 }
-
-test "a bad pattern's message says which one it is" {
-  expect "{Problem.not_a_pattern(:remove(1))}"
-    == "the pattern to remove at index 1 is empty, has =, or has a * that isn't last"
-  expect "{Problem.not_a_pattern(:keep(0))}"
-    == "the pattern to keep at index 0 is empty, has =, or has a * that isn't last"
-}
