@@ -1,7 +1,7 @@
 // Tests of blocks that read as having no system values, which may just be hidden.
 
-import startblock { Block, Contents, Problem, Revision, Word, build, open, size_of }
-import ./blocks { built }
+import startblock { Block, Contents, Problem, Revision, SystemValue, Word, build, open, size_of }
+import ./blocks { ByHand, built }
 import ./calls { Call, refusal }
 import ./samples { AnyContents, AnyStack, littered }
 import ./steps { Step }
@@ -138,4 +138,41 @@ test "a bad address is reported before system values that may be hidden" {
   unset(block, edit memory, 0)
   memory.last_items(block.size()).store_le64(8, 5000)
   refuses_every_edit(edit block, edit memory, :bad_address(5000))
+}
+
+test "a first variable's address that's cleared leaves what reads as a system value, so edits go on" {
+  system: List<SystemValue> = [:number(6, 4096)]
+  contents = Contents { arguments: ["app"], environment: ["A=1", "B=2"], system }
+  var (block, memory) = built(contents)
+  expect block.pointer == 3984
+  memory.last_items(block.size()).store_le64(3 * 8, 0)  // environ[0] = NULL
+  expect block.contents(memory)
+    == Contents { arguments: ["app"], system: [:number(4084, 0), :number(6, 4096)] }
+
+  block.set_variables(edit memory, ["C=3"])
+  expect block.pointer == 3984 and memory.contains("A=1") and memory.contains("B=2")
+  block.revise(edit memory, Revision {})
+  expect not memory.contains("A=1") and not memory.contains("B=2")
+}
+
+test "removing every tag keeps the tables' last word, which stops later edits if it isn't zero" {
+  var (block, memory) = built(Contents { arguments: ["app"], system: [:number(6, 4096)] })
+  expect block.pointer == 4016
+  memory.last_items(4096 - 4072).store_le64(0, 1)
+  block.revise(edit memory, Revision { remove_tags: [6] })
+  expect block.pointer == 4032
+  expect refusal(edit block, edit memory, :set(["A=1"])) == :broken_tables
+}
+
+test "a first argument's front that's kept under the lowest address stops later edits" {
+  var (block, memory) = ByHand {
+    pointer: 4016,
+    tables: [2, 4084, 4085, 0, 0, 0, 0],
+    data: concat(["job\0", [u8(0); 8]]),
+    filler: 0,
+  }.opened(512)
+
+  block.insert_launcher(edit memory, [], program: "run")
+  expect block.pointer == 4016 and block.contents(memory) == Contents { arguments: ["run", "ob"] }
+  expect refusal(edit block, edit memory, :set(["A=1"])) == :broken_tables
 }

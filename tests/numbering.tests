@@ -98,6 +98,15 @@ test "a value that's replaced takes no room" {
     == contents_of(numbered_batches(stack, 400, tar(), list, "BATCH"))
 }
 
+test "a zero byte in a value that's replaced is only found if the contents fit as they were given" {
+  stale = "BATCH={"v".repeat(300)}\0"
+  common = Contents { environment: [stale] }
+  batches = numbered_batches(stack, 200, common, ["a"], "BATCH")
+  expect contents_of(batches) == [Contents { arguments: ["a"], environment: ["BATCH=1/1"] }]
+  expect pointers(stack, 200, batches) == [4016]
+  expect numbered_batches(stack, 1000, common, ["a"], "BATCH") fails :zero_byte_in_string
+}
+
 test "a long name is given just the room that a short one is" {
   name = "N".repeat(each(4096, 4097, 9000))
   (stale, other, numbered) = ("{name}={"9".repeat(500)}", "{name[1..]}M=1", "{name}=1/1")

@@ -1,7 +1,7 @@
 // Worked examples of revisions, with the addresses that they lead to.
 
 import startblock { Block, Contents, Problem, Revision, Shortage, Word }
-import ./blocks { built, has_tables, loaded }
+import ./blocks { ByHand, built, has_tables, loaded }
 import ./calls { refusal }
 import ./plain
 
@@ -160,4 +160,26 @@ test "a tag that's wider than a word is absent" {
   before = (memory, block.pointer)
   block.revise(edit memory, Revision { remove_tags: [(1 << 32) + 9, 1 << 32] })
   expect (memory, block.pointer) == before
+}
+
+test "bad input is reported before shared bytes, and those before a lack of room" {
+  var (block, memory) = ByHand {
+    pointer: 4000,
+    tables: [1, 4080, 0, 4084, 0, 31, 4084, 0, 0],
+    data: concat(["job\0A=1\0", [u8(0); 8]]),
+    filler: 0,
+  }.opened()
+
+  long = "B={"x".repeat(100)}"
+  large = Revision { assignments: [long] }
+  tangled = Revision { ..large, remove: ["A"] }
+  (revision, expected) = each<(Revision, Problem)>(
+    (large, :no_room(Shortage { needed: 208, available: 96 })),
+    (tangled, :shared_bytes),
+    (Revision { ..tangled, assignments: [long, "X"] }, :not_an_assignment(1)),
+    (Revision { ..tangled, remove_tags: [0] }, :reserved_tag(0)),
+    (Revision { ..tangled, keep: [""] }, :not_a_pattern(:keep(0))),
+  )
+
+  expect refusal(edit block, edit memory, :revise(revision)) == expected
 }

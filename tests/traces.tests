@@ -67,6 +67,17 @@ test "it stays while one of the tags does" {
   expect block.pointer == 4000 and block.contents(memory).system == [:base_platform("secret")]
 }
 
+test "memory that's used again keeps an older block's strings, even after a revision" {
+  path = "PATH={"p".repeat(60)}"
+  login = Contents { arguments: ["login", "--password=hunter2"], environment: [path] }
+  var (older, memory) = built(login)
+  var block = build(edit memory, older.stack, Contents { arguments: ["ls"] })
+  expect older.pointer == 3920 and block.pointer == 4032
+  expect memory.last_items(4096 - 4014).starts_with("hunter2")
+  block.revise(edit memory, Revision {})
+  expect memory.last_items(4096 - 4014).starts_with("hunter2")
+}
+
 test "however a process has cut its strings, a revision leaves only the bytes of what's read back" (
   place: AnyStack,
   sample: AnyContents,
