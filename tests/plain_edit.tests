@@ -1,4 +1,4 @@
-// A slow, obvious version of the edits for any builder's block, written from the rules in NOTES.md.
+// A slow, obvious version of the edits for any builder's block, written from the documented rules.
 // It copies the data a byte at a time into a new block, where the package moves it in place.
 
 import startblock { Problem, Revision, Stack, SystemValue }
@@ -58,16 +58,43 @@ pub fn Parsed.may_hide_values(self) -> Bool {
   @words[first_tag] == 0 and @bytes[first_tag * @stack.word.size..lowest].any(byte => byte != 0)
 }
 
+// What a word of the edited tables stands for.
+type Item =
+  | word(u64)
+  | kept(Value)
+  | instead_of(Value, List<u8>)
+  | new(Int, List<u8>)  // Bytes that go just under an offset of the old block.
+
+// The tables as they are, with an item for each slot.
+fn Parsed.items(self) -> List<Item> {
+  var items = @words.map(word => Item.word(word))
+  for value in @values { items[value.slot] = :kept(value) }
+  items
+}
+
+fn new_strings(at: Int, strings: [[u8]]) -> List<Item> {
+  strings.map(string => Item.new(at, string + [0]))
+}
+
 pub fn Parsed.with_launcher(self, launcher: [[u8]], program: [u8]?) -> Outcome {
+  count = Int(@words[0])
   at = @strings.first()?.start else @data_start
-  path = program else return @edited([], 1, at, launcher)
-  if @words[0] == 0 { return @edited([], 1, at, launcher + [path]) }
-  first = @strings[0]
-  if @is_shared(first) {
-    return @edited([], 1, first.end, launcher + [path], dropped: 1)
+  var front = new_strings(at, launcher), freed = List<Value>()
+  if program is some(path) {
+    if count == 0 {
+      front = new_strings(at, launcher + [path])
+    } else if @is_shared(@strings[0]) {
+      front = new_strings(@strings[0].end, launcher + [path])
+    } else {
+      front.push(:instead_of(@strings[0], path + [0]))
+      freed.push(@strings[0])
+    }
   }
 
-  @edited([(first, path)], 1, at, launcher)
+  replaced = if program is none { 0 } else { min(count, 1) }
+  var items: List<Item> = [:word(u64(count - replaced + front.size))]
+  items += front + @items()[1 + replaced..]
+  @edited(items, freed, keeps_gaps: true)
 }
 
 fn Parsed.is_shared(self, value: Value) -> Bool {
@@ -77,75 +104,18 @@ fn Parsed.is_shared(self, value: Value) -> Bool {
 // `environment` is all the variables after the edit.
 pub fn Parsed.with_environment(self, environment: [[u8]], assignments: [[u8]]) -> Outcome {
   variables = @strings[Int(@words[0])..]
-  var replaced = List<(Value, [u8])>()
+  var items = @items(), freed = List<Value>()
   for index, value in variables {
-    if assignments.any(each => each == environment[index]) {
-      replaced.push((value, environment[index]))
+    if assignments.has(environment[index]) {
+      items[value.slot] = :instead_of(value, environment[index] + [0])
+      freed.push(value)
     }
   }
 
-  at = @strings.last()?.end else @data_start
-  @edited(replaced, @strings.size + 2, at, environment[variables.size..])
+  added = new_strings(@strings.last()?.end else @data_start, environment[variables.size..])
+  slot = @strings.size + 2
+  @edited(items[..slot] + added + items[slot..], freed, keeps_gaps: true)
 }
-
-// Replaces some values, and adds strings at the offset `at`. Their addresses go at `slot`, in place
-// of `dropped` old ones.
-fn Parsed.edited(
-  self,
-  replaced: [(Value, [u8])],
-  slot: Int,
-  at: Int,
-  added: [[u8]],
-  dropped: Int = 0,
-) -> Outcome {
-  splits = not added.is_empty() and @values.any(value => value.start < at < value.end)
-  if splits or replaced.any(each => @is_shared(each.0)) { return :refused(:shared_bytes) }
-
-  var data = List<u8>(), places = Map<Int, Int>(), added_places = List<Int>()
-  for offset in @data_start..=@bytes.size {
-    if offset == at {
-      for string in added {
-        added_places.push(data.size)
-        data += string + [0]
-      }
-    }
-
-    places[offset] = data.size
-    if replaced.first_where(each => each.0.start <= offset < each.0.end) is some((value, string)) {
-      if offset == value.start { data += string + [0] }
-    } else if offset < @bytes.size {
-      data.push(@bytes[offset])
-    }
-  }
-
-  base = @stack.top - u64(data.size)
-  var words = copy @words
-  for value in @values { words[value.slot] = base + u64(places[value.start]) }
-  words = words[..slot] + added_places.map(place => base + u64(place)) + words[slot + dropped..]
-  if slot == 1 { words[0] += u64(added.size - dropped) }
-  :edited(@with_tables(words, data))
-}
-
-fn Parsed.with_tables(self, words: [u64], data: [u8]) -> List<u8> {
-  tables = encode_words(@stack, words)
-
-  // A wide gap over the tables stays if no size changes.
-  is_same_size = words.size == @words.size and data.size == @bytes.size - @data_start
-  padding = if is_same_size {
-    @data_start - tables.size
-  } else {
-    Int((@stack.top - u64(data.size + tables.size)) % 16)
-  }
-
-  concat([tables, List.filled(padding, u8(0)), data])
-}
-
-// What a word of a revised block's tables stands for.
-type Item =
-  | word(u64)
-  | kept(Value)
-  | instead_of(Value, List<u8>)
-  | new(Int, List<u8>)  // Bytes that go just under an offset of the old block.
 
 pub fn Parsed.revised(self, revision: Revision) -> Outcome {
   count = Int(@words[0])
@@ -161,9 +131,7 @@ pub fn Parsed.revised(self, revision: Revision) -> Outcome {
   left = startblock.Contents { environment: staying.map(value => @string(value)) }
   for index, string in plain.with_variables(left, revision.assignments).environment {
     if index >= staying.size {
-      end = @strings.last()?.end else @data_start
-      if @values.any(value => value.start < end < value.end) { return :refused(:shared_bytes) }
-      items.push(:new(end, string + [0]))
+      items.push(:new(@strings.last()?.end else @data_start, string + [0]))
     } else if revision.assignments.has(string) {
       freed.push(staying[index])
       items.push(:instead_of(staying[index], string + [0]))
@@ -172,7 +140,6 @@ pub fn Parsed.revised(self, revision: Revision) -> Outcome {
     }
   }
 
-  if freed.any(value => @is_shared(value)) { return :refused(:shared_bytes) }
   items.push(:word(0))
 
   highest = @values.map(value => value.end).max() else @data_start
@@ -202,7 +169,7 @@ pub fn Parsed.revised(self, revision: Revision) -> Outcome {
   }
 
   items += [:word(0), :word(@words[@words.size - 1])]
-  :edited(@laid_out(items, freed))
+  @edited(items, freed, keeps_gaps: false)
 }
 
 fn Parsed.string(self, value: Value) -> [u8] { @bytes[value.start..value.end - 1] }
@@ -217,8 +184,13 @@ fn item_for(value: SystemValue, freed: Value?, highest: Int) -> Item {
   if freed is some(own) { :instead_of(own, bytes) } else { :new(highest, bytes) }
 }
 
-// Only the bytes of values that are kept are copied. Any others that aren't freed become zeros.
-fn Parsed.laid_out(self, items: [Item], freed: [Value]) -> List<u8> {
+// Lays out the block that has these items. A byte that isn't freed, and is in no value that's kept,
+// is part of a gap, and becomes a zero unless `keeps_gaps`.
+fn Parsed.edited(self, items: [Item], freed: [Value], keeps_gaps: Bool) -> Outcome {
+  splits =
+    items.any(item => item is :new(at, _) and @values.any(each => each.start < at < each.end))
+  if splits or freed.any(value => @is_shared(value)) { return :refused(:shared_bytes) }
+
   var data = List<u8>(), places = List.filled(items.size, 0)
   for offset in @data_start..=@bytes.size {
     for index, item in items {
@@ -238,7 +210,7 @@ fn Parsed.laid_out(self, items: [Item], freed: [Value]) -> List<u8> {
 
     if offset < @bytes.size and not freed.any(value => value.start <= offset < value.end) {
       is_held = items.any(item => item is :kept(value) and value.start <= offset < value.end)
-      data.push(if is_held { @bytes[offset] } else { 0 })
+      data.push(if is_held or keeps_gaps { @bytes[offset] } else { 0 })
     }
   }
 
@@ -249,5 +221,19 @@ fn Parsed.laid_out(self, items: [Item], freed: [Value]) -> List<u8> {
     base + u64(places[i])
   })
 
-  @with_tables(words, data)
+  :edited(@with_tables(words, data))
+}
+
+fn Parsed.with_tables(self, words: [u64], data: [u8]) -> List<u8> {
+  tables = encode_words(@stack, words)
+
+  // A wide gap over the tables stays if no size changes.
+  is_same_size = words.size == @words.size and data.size == @bytes.size - @data_start
+  padding = if is_same_size {
+    @data_start - tables.size
+  } else {
+    Int((@stack.top - u64(data.size + tables.size)) % 16)
+  }
+
+  concat([tables, List.filled(padding, u8(0)), data])
 }
