@@ -1,13 +1,10 @@
 // Reads and edits large blocks that a process has arranged to be slow. Each call takes a fraction
 // of a second, and would take minutes if it scanned a long string once for each address.
 
-import startblock { Contents, Stack, SystemValue, batches, build, open, size_of }
-import tasks
+import startblock { Contents, SystemValue, batches, build, open, size_of }
+import ./common { copies, long_size, promptly, stack }
 
-const stack = Stack { word: :bits32, top: 0x1_0000_0000 }
 const count = 2_000_000
-const long_size = 8_000_000
-const time_limit = 20s
 
 fn main() {
   for stride in [0, 1, -1] {
@@ -27,15 +24,10 @@ fn main() {
   }
 }
 
-fn promptly<E: Copy>(title: Str, work: concurrent fn() fails E) {
-  Log.line("trying {title}")
-  tasks.isolated(limits: tasks.Limits { cpu: :total(time_limit) }, work)
-}
-
 // Points each argument into the same string, `stride` bytes after the one before it.
 fn read_one_long_string(stride: Int) {
   long = "x".repeat(long_size)
-  contents = Contents { arguments: copies(""), environment: ["A=1", long] }
+  contents = Contents { arguments: copies("", count), environment: ["A=1", long] }
   var memory = List.filled(size_of(stack, contents) + 64, u8(0))
   pointer = build(edit memory, stack, contents).pointer
   long_end = Int(stack.top) - 5
@@ -60,7 +52,7 @@ fn read_one_long_string(stride: Int) {
 }
 
 fn set_many_copies() {
-  contents = Contents { environment: copies("A=") }
+  contents = Contents { environment: copies("A=", count) }
   var memory = List.filled(size_of(stack, contents), u8(0))
   var block = build(edit memory, stack, contents)
   block.set_variables(edit memory, ["A={"x".repeat(long_size)}"]) catch :no_room(_) { return }
@@ -69,7 +61,7 @@ fn set_many_copies() {
 
 // None of these strings has an `=`, so a search for one mustn't run on through the others.
 fn set_long_name() {
-  contents = Contents { environment: copies("abcdefgh") }
+  contents = Contents { environment: copies("abcdefgh", count) }
   assignment = "{"x".repeat(long_size)}=1"
   var memory = List.filled(size_of(stack, contents) + 2 * long_size, u8(0))
   var block = build(edit memory, stack, contents)
@@ -101,7 +93,7 @@ fn set_in_one_long_string(filler: Filler, spread: Spread, name: Name) {
     :longer => "x".repeat(size + 1) + "=1"
   }
 
-  contents = Contents { arguments: [long], environment: List.filled_by(variables, _ => "".bytes) }
+  contents = Contents { arguments: [long], environment: copies("", variables) }
   var memory = List.filled(size_of(stack, contents) + 2 * size, u8(0))
   var block = build(edit memory, stack, contents)
   tables = memory.size - block.size()
@@ -129,7 +121,7 @@ fn set_in_one_long_string(filler: Filler, spread: Spread, name: Name) {
 // A runtime starts a new process with what it found in an old one's block.
 fn rebuild() {
   long = "x".repeat(long_size)
-  contents = Contents { arguments: [long], environment: copies("") }
+  contents = Contents { arguments: [long], environment: copies("", count) }
   var memory = List.filled(size_of(stack, contents), u8(0)), fresh = copy memory
   block = build(edit memory, stack, contents)
   for index in 0..count { memory.store_le32(4 * (3 + index), memory.load_le32(4)) }
@@ -142,7 +134,7 @@ type Route = arguments | environment | system | common | batched | launcher | sh
 
 fn pass_too_much(route: Route) {
   long = "x".repeat(long_size)
-  strings = copies(long)
+  strings = copies(long, count)
   var memory = List.filled(2 * long_size, u8(0))
   var block = build(edit memory, stack, Contents {})
   {
@@ -170,5 +162,3 @@ fn pass_too_much(route: Route) {
 
   panic("the strings should have been refused for their size")
 }
-
-fn copies(string: [u8]) -> List<[u8]> { List.filled_by(count, _ => string) }

@@ -1,24 +1,18 @@
 // Numbers batches whose common variables came from a hostile process, and so all overlap. Each call
 // takes a fraction of a second, and would take minutes if it read much of each variable.
 
-import startblock { Contents, Stack, numbered_batches }
-import tasks
+import startblock { Contents, numbered_batches }
+import ./common { copies, long_size, promptly, stack }
 
-const stack = Stack { word: :bits32, top: 0x1_0000_0000 }
 const count = 2_000_000
-const long_size = 8_000_000
 const limit = 64_000_000
-const time_limit = 20s
 
 type Variable = empty | long_value | long_name | nearly_the_name
 type Name = short | long
 
 fn main() {
   for variable in Variable.all {
-    for name in Name.all {
-      Log.line("trying {variable}, {name}")
-      tasks.isolated(limits: tasks.Limits { cpu: :total(time_limit) }, () => number(variable, name))
-    }
+    for name in Name.all { promptly("{variable}, {name}", () => number(variable, name)) }
   }
 }
 
@@ -32,7 +26,7 @@ fn number(kind: Variable, length: Name) {
     :nearly_the_name => "{long[1..]}y=1"
   }
 
-  common = Contents { environment: List.filled_by(count, _ => variable.bytes) }
+  common = Contents { environment: copies(variable, count) }
   fits = kind == :empty or (kind == :long_value and length == :short)
   batches = numbered_batches(stack, limit, common, ["a"], name) catch :no_room(_) {
     if fits { panic("the batch should have fitted") }

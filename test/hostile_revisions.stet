@@ -1,13 +1,10 @@
 // Revises large blocks that a process has arranged to be slow. Each call takes a fraction of a
 // second, and would take minutes if it read a long string or pattern once for each address.
 
-import startblock { Contents, Revision, Stack, SystemValue, build, open, size_of }
-import tasks
+import startblock { Contents, Revision, SystemValue, build, open, size_of }
+import ./common { copies, long_size, promptly, stack }
 
-const stack = Stack { word: :bits32, top: 0x1_0000_0000 }
 const count = 1_000_000
-const long_size = 8_000_000
-const time_limit = 20s
 
 fn main() {
   for stride in [0, 1, -1] {
@@ -18,15 +15,10 @@ fn main() {
   promptly("copies of a tag", () => set_many_entries())
 }
 
-fn promptly<E: Copy>(title: Str, work: concurrent fn() fails E) {
-  Log.line("trying {title}")
-  tasks.isolated(limits: tasks.Limits { cpu: :total(time_limit) }, work)
-}
-
 // Each variable nearly matches long patterns, or matches them and is kept by another.
 fn match_in_one_long_string(stride: Int) {
   long = "x".repeat(long_size)
-  contents = Contents { arguments: [long], environment: copies("") }
+  contents = Contents { arguments: [long], environment: copies("", count) }
   var memory = List.filled(size_of(stack, contents), u8(0))
   var block = build(edit memory, stack, contents)
   middle = Int(memory.load_le32(4)) + long_size / 2
@@ -55,7 +47,7 @@ fn revise_in_one_long_string(stride: Int) {
   long = "x".repeat(long_size)
   contents = Contents {
     arguments: [long],
-    system: copies("").map(name => SystemValue.platform(name)),
+    system: copies("", count).map(name => SystemValue.platform(name)),
   }
 
   var memory = List.filled(size_of(stack, contents) + 2 * count, u8(0))
@@ -80,12 +72,10 @@ fn revise_in_one_long_string(stride: Int) {
 }
 
 fn set_many_entries() {
-  contents = Contents { system: copies("").map(name => SystemValue.platform(name)) }
+  contents = Contents { system: copies("", count).map(name => SystemValue.platform(name)) }
   var memory = List.filled(size_of(stack, contents), u8(0))
   var block = build(edit memory, stack, contents)
   long = "x".repeat(long_size)
   block.revise(edit memory, Revision { system: [:platform(long)] }) catch :no_room(_) { return }
   panic("the revision should have been refused")
 }
-
-fn copies(string: [u8]) -> List<[u8]> { List.filled_by(count, _ => string) }
