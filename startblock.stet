@@ -280,9 +280,9 @@ pub fn batches(stack: Stack, limit: Size, common: Contents, arguments: [[u8]]) -
   claim never panics
   claim terminates
 
-  budget = spare_room(stack, common, room(stack, limit))
+  spare = spare_room(stack, common, room(stack, limit))
   check_storable(stack.word, common)
-  divide(arguments, stack.word, budget)
+  divide(arguments, stack.word, spare)
 }
 
 // Divides `arguments` as `batches` does, and sets the variable `name` in each batch to its number
@@ -370,7 +370,7 @@ pub fn numbered_batches(
   budget = budget_for(stack, available, common, name)
   proof numbering.fits_alike(budget, stack, most, common, name)
   proof numbering.same_divisions(budget, stack, most, common, arguments, name)
-  numbered = number_each(common, budget.divide(arguments), name)
+  numbered = number_each(common, budget.divide_numbered(arguments), name)
   proof numbering.have_contents(numbered, stack.word, common, name)
   proof numbering.have_no_room(numbered, budget, stack, most, common, name)
   numbered

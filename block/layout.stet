@@ -67,12 +67,15 @@ fn measure_strings(word: Word, strings: [[u8]]) -> Int {
   for index, string in strings {
     invariant size == strings_size(word, strings[..index]) and 0 <= size < too_large
 
-    size += string.size + 1 + word.size
+    size += string_cost(word, string)
     if size >= too_large { return too_large }
   }
 
   size
 }
+
+// A string takes its bytes, a zero and an address.
+pub inline fn string_cost(word: Word, string: [u8]) -> Int { string.size + 1 + word.size }
 
 inline fn plus(size: Int, more: Int) -> Int { size + min(more, too_large - size) }
 
@@ -143,7 +146,6 @@ pub spec fn contents_size(word: Word, contents: Contents) -> Int {
     + contents.system.sum(value => value_size(value) + 2 * word.size)
 }
 
-// Each string takes its bytes, a zero and an address.
 pub spec fn strings_size(word: Word, strings: [[u8]]) -> Int {
   strings.sum(string => string.size + 1 + word.size)
 }

@@ -2,8 +2,7 @@
 
 part proofs/numbering
 
-import ./batching { joined, spare_room }
-import ./budget { Budget, digits }
+import ./batching { Budget, digits, joined, spare_room }
 import ./layout {
   Contents, are_strings, check_storable, check_string, contents_size, is_storable, strings_size,
   unpadded_size,

@@ -1,4 +1,47 @@
-part of budget
+part of batching
+
+// The batches hold the arguments before `end`, and none has room for the one that follows it.
+spec fn Budget.are_closed(self, arguments: [[u8]], batches: [[[u8]]], end: Int, most: Int) -> Bool {
+  0 <= end <= arguments.size
+    and joined(batches) == arguments[..end]
+    and @all_fit(batches, most)
+    and @are_full(batches, most)
+    and if batches.last() is some(last) and arguments.get(end) is some(next) {
+      not @fits(last + [next], batches.size, most)
+    }
+}
+
+// Each can be stored, and would fit by itself in the roomiest batch.
+spec fn Budget.are_usable(self, arguments: [[u8]]) -> Bool {
+  every argument in arguments {
+    not argument.has(0) and argument.size + 1 + @word.size <= @spare
+  }
+}
+
+// Besides that, there's a reason why no more batches follow.
+spec fn Budget.is_filled(self, arguments: [[u8]], batches: [[[u8]]], end: Int, most: Int) -> Bool {
+  @are_closed(arguments, batches, end, most)
+    and @are_usable(arguments[..end])
+    and batches.size <= min(most, end)
+    and (end == arguments.size
+      or batches.size == most
+      or not @fits(arguments[end..end + 1], batches.size + 1, most))
+}
+
+proof fn closes_batch(
+  budget: Budget,
+  arguments: [[u8]],
+  batches: [[[u8]]],
+  start: Int,
+  end: Int,
+  most: Int,
+) {
+  require budget.are_closed(arguments, batches, start, most), start < end <= arguments.size
+  require budget.fits(arguments[start..end], batches.size + 1, most)
+  require end == arguments.size
+    or not budget.fits(arguments[start..end + 1], batches.size + 1, most)
+  claim budget.are_closed(arguments, batches + [arguments[start..end]], end, most)
+}
 
 spec fn Budget.needs_digits(self, arguments: [[u8]], count: Int) -> Bool {
   opaque
@@ -33,14 +76,15 @@ proof fn room_shrinks(budget: Budget, number: Int, total: Int, later: Int, longe
   claim budget.room(later, longer) <= budget.room(number, total)
 }
 
-proof fn needs_another_digit(budget: Budget, arguments: [[u8]], most: Int) {
-  require 9 <= most < arguments.size, digits(most + 1) == digits(most) + 1
-  require budget.needs_at_least(arguments, most + 1)
+proof fn needs_another_digit(budget: Budget, arguments: [[u8]], end: Int, most: Int) {
+  require 9 <= most <= end < arguments.size, digits(most + 1) == digits(most) + 1
+  require budget.is_ahead(arguments, most, end)
 
   next = 10 * most + 9
   claim digits(next + 1) == digits(next) + 1 and digits(next) <= digits(arguments.size)
   claim budget.needs_digits(arguments, digits(next))
 
+  needs_more(budget, arguments, most, end)
   digits_grow(most + 1, arguments.size)
   prove every other: [[[u8]]] {
     if budget.can_divide(arguments, other) { digits(next) <= digits(other.size) }
@@ -49,12 +93,55 @@ proof fn needs_another_digit(budget: Budget, arguments: [[u8]], most: Int) {
   }
 }
 
-// The true total is no longer than `most`, so it leaves at least as much room.
-proof fn fit_true_total(budget: Budget, batches: [[[u8]]], most: Int) {
-  require batches.size <= most, budget.all_fit(batches, most)
-  claim budget.all_fit(batches, batches.size) and digits(batches.size) <= digits(most)
+// If no way gets to the end with this many batches, every way has more.
+proof fn needs_more(budget: Budget, arguments: [[u8]], count: Int, end: Int) {
+  require budget.is_ahead(arguments, count, end), end < arguments.size
+  claim budget.needs_at_least(arguments, count + 1)
+}
+
+// The true total is no longer than `most`, so it leaves at least as much room. The batches are then
+// a way to divide the list, so their total has all the digits that were left room for.
+proof fn is_fewest(budget: Budget, arguments: [[u8]], batches: [[[u8]]], most: Int) {
+  require budget.are_closed(arguments, batches, arguments.size, most), batches.size <= most
+  require budget.needs_digits(arguments, digits(most))
+  claim budget.can_divide(arguments, batches) and budget.are_full(batches, batches.size)
+  claim budget.needs_at_least(arguments, batches.size)
 
   digits_grow(batches.size, most)
+  prove budget.can_divide(arguments, batches)
+  prove digits(batches.size) == digits(most) by {
+    unfold budget.needs_digits(arguments, digits(most))
+  }
+
+  if batches.last() is some(last) {
+    (earlier, start) = (batches[..batches.size - 1], arguments.size - last.size)
+    opens_batch(budget, arguments, batches, arguments.size, most)
+    gets_furthest(budget, arguments, earlier, start, most)
+    needs_more(budget, arguments, earlier.size, start)
+  }
+}
+
+// No other way to divide the list gets further with this many batches.
+proof fn gets_furthest(budget: Budget, arguments: [[u8]], batches: [[[u8]]], end: Int, most: Int) {
+  require budget.are_closed(arguments, batches, end, most)
+  require budget.needs_digits(arguments, digits(most))
+  claim budget.is_ahead(arguments, batches.size, end)
+  decreases batches.size
+
+  if batches.last() is some(last) {
+    (earlier, start) = (batches[..batches.size - 1], end - last.size)
+    opens_batch(budget, arguments, batches, end, most)
+    gets_furthest(budget, arguments, earlier, start, most)
+    stays_ahead(budget, arguments, earlier.size, start, end, most)
+  }
+}
+
+proof fn opens_batch(budget: Budget, arguments: [[u8]], batches: [[[u8]]], end: Int, most: Int) {
+  require budget.are_closed(arguments, batches, end, most), batches.size > 0
+
+  (earlier, last) = (batches[..batches.size - 1], batches[batches.size - 1])
+  claim budget.are_closed(arguments, earlier, end - last.size, most)
+  claim last == arguments[end - last.size..end]
 }
 
 proof fn finds_batch(batches: [[[u8]]], index: Int) {
