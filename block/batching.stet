@@ -98,7 +98,7 @@ fn Budget.blame(self, arguments: [[u8]], stuck: Size) -> Int {
 // Fills one batch after another, each with room for a total of `most`, and reads each argument
 // once. It stops early if that many aren't enough, or at an argument that doesn't fit by itself.
 // Returns the batches, and the index of the first argument that's in none.
-fn Budget.fill(self, arguments: [[u8]], most: Size) -> (List<[[u8]]>, Size) fails Problem {
+inline fn Budget.fill(self, arguments: [[u8]], most: Size) -> (List<[[u8]]>, Size) fails Problem {
   from arguments
 
   proved require most > 0 or arguments.is_empty()
@@ -115,14 +115,15 @@ fn Budget.fill(self, arguments: [[u8]], most: Size) -> (List<[[u8]]>, Size) fail
 
     check_string(argument)
     cost = string_cost(@word, argument)
-    if cost > left and start < index {
+    if cost > left {
+      if start == index { return (batches, index) }
       proof closes_batch(self, arguments, batches, start, index, most)
       batches.push(arguments[start..index])
       start = index
       left = @for_batch(batches.size + 1, most)
+      if cost > left or batches.size == most { return (batches, index) }
     }
 
-    if cost > left or batches.size == most { return (batches, index) }
     left -= cost
   }
 
