@@ -8,6 +8,10 @@ import ./image { Image, entry_of }
 import ./layout {
   Contents, SystemValue, are_strings, contents_size, is_storable, is_storable_value, tag_of,
 }
+import ./listing {
+  cells_in, entry_cell, entry_cells, has_kinds, listing_for, reads_listing, stays_storable,
+  string_cells, total, weighs, weighs_contents,
+}
 import ./words { Word, store_string, store_word }
 
 // Fills every byte of `memory` from `start` on. The memory's first byte has the address `base`.
@@ -33,9 +37,13 @@ pub fn write_block(
   var writer = Writer { base, word, start, data_start, next_word: start, next_data: data_start }
   writer.add_number(edit memory, u64(contents.arguments.size))
   writer.add_strings(edit memory, contents.arguments)
+  writer.add_number(edit memory, 0)
   writer.add_strings(edit memory, contents.environment)
+  writer.add_number(edit memory, 0)
   writer.add_system_values(edit memory, contents.system)
-  prove writer.cells == cells_of(contents)
+  writer.add_number(edit memory, layout.end_tag)
+  writer.add_number(edit memory, 0)
+  prove writer.cells == new_cells(contents)
 
   spec before = memory
   store_word(edit memory, word, writer.next_data, 0)
@@ -96,39 +104,33 @@ fn Writer.add_random(edit self, edit memory: [u8], random: [u8; layout.random_si
 }
 
 inline fn Writer.add_strings(edit self, edit memory: [u8], strings: [[u8]]) {
-  proved require @can_add(memory, string_table(strings)) and are_strings(strings)
-  claim @has_added(old self, old memory, memory, string_table(strings))
+  proved require @can_add(memory, string_cells(strings)) and are_strings(strings)
+  claim @has_added(old self, old memory, memory, string_cells(strings))
 
   for index, string in strings {
-    invariant @has_added(old self, old memory, memory, string_table(strings)[..index])
+    invariant @has_added(old self, old memory, memory, string_cells(strings)[..index])
 
-    proof one_more(string_table(strings), index)
+    proof one_more(string_cells(strings), index)
     @add_string(edit memory, string)
   }
-
-  proof one_more(string_table(strings), strings.size)
-  @add_number(edit memory, 0)
 }
 
 fn Writer.add_system_values(edit self, edit memory: [u8], values: [SystemValue]) {
-  proved require @can_add(memory, system_table(values))
+  spec list = entry_cells(values.map(value => entry_of(value)))
+  proved require @can_add(memory, list)
   proved require every value in values { is_storable_value(@word, value) }
-  claim @has_added(old self, old memory, memory, system_table(values))
+  claim @has_added(old self, old memory, memory, list)
 
   for index, value in values {
-    invariant @has_added(old self, old memory, memory, system_table(values)[..2 * index])
+    invariant @has_added(old self, old memory, memory, list[..2 * index])
 
-    proof two_more(system_table(values), 2 * index)
+    proof two_more(list, 2 * index)
     @add_system_value(edit memory, value)
   }
-
-  proof two_more(system_table(values), 2 * values.size)
-  @add_number(edit memory, layout.end_tag)
-  @add_number(edit memory, 0)
 }
 
 fn Writer.add_system_value(edit self, edit memory: [u8], value: SystemValue) {
-  spec pair = [tag_cell(value), value_cell(value)]
+  spec pair = [number_cell(entry_of(value).tag), entry_cell(entry_of(value))]
   proved require @can_add(memory, pair) and is_storable_value(@word, value)
   claim @has_added(old self, old memory, memory, pair)
 
