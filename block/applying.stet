@@ -4,14 +4,14 @@ part proofs/applying, proofs/outcome
 
 import ./bytes { differs_only, is_moved, other_word, same_word, word_at }
 import ./cells { Cell, cell_at, reads_cell, stores }
-import ./edits { are_numbers, are_runs }
+import ./draft { are_numbers, are_runs }
 import ./image { Image, walk }
 import ./listing { Listing, cells_in, last_word, listing_of }
 import ./moving { move_all, repair_all }
-import ./placing { index_near }
+import ./pieces { index_near }
 import ./planning { Plan }
-import ./splicing { are_wanted }
-import ./survey { is_kept, shift_of }
+import ./repairs { is_kept, shift_of }
+import ./splices { are_wanted }
 import ./words { store_string, store_word }
 
 // Returns the new stack pointer. `goal` is what the edit was drawn up to leave in the block.

@@ -1,14 +1,14 @@
 // Works out all that an edit will move and write, without touching the memory. Every refusal comes
 // from here or earlier, which is why a refused edit changes nothing.
 
-import ./edits { Edit, Number, are_numbers, are_runs }
+import ./draft { Draft, Number, are_numbers, are_runs }
 import ./effect { Effect }
 import ./image { Image }
 import ./moving { Span, are_apart }
-import ./placing { Piece, growth_from, place }
+import ./pieces { Piece, growth_from, place, placed_are_spaced }
 import ./problem { Problem }
-import ./splicing { Splice, locate }
-import ./survey { are_cuts, are_repairs, find_repairs, is_lost }
+import ./repairs { are_cuts, are_repairs, cuts_what_is_asked, find_repairs, is_lost, is_untangled }
+import ./splices { Splice, locate }
 import ./tables { Tables }
 import ./words { Stack, Word, fit }
 
@@ -31,12 +31,12 @@ pub data Plan {
   data_start: Size,
 }
 
-pub fn plan(stack: Stack, tables: Tables, take change: Edit) -> Plan fails Problem {
-  from change
+pub fn plan(stack: Stack, tables: Tables, take draft: Draft) -> Plan fails Problem {
+  from draft
 
   spec before = tables.image()
-  spec effect = (old change).effect
-  proved require change.suits(before) and before.is_aligned()
+  spec effect = (old draft).effect
+  proved require draft.suits(before) and before.is_aligned()
   proved require stack.word == before.word and stack.top == before.base + before.memory.size
 
   spec fits = before.has_room_for(effect.added_size())
@@ -49,13 +49,13 @@ pub fn plan(stack: Stack, tables: Tables, take change: Edit) -> Plan fails Probl
     (fails :shared_bytes and effect.is_tangled()) or (fails :no_room(_) and not fits)
   }
 
-  Edit { runs, numbers, splices: drafts, old_slots, new_slots, freed, .. } = take change
+  Draft { runs, numbers, splices: drafts, old_slots, new_slots, freed, .. } = take draft
   splices = locate(tables, drafts, proof_only(effect))
   pieces = place(tables, splices)
-  proof placing.placed_are_spaced(pieces, splices, before)
-  proof survey.cuts_what_is_asked(pieces, splices, effect)
+  proof placed_are_spaced(pieces, splices, before)
+  proof cuts_what_is_asked(pieces, splices, effect)
   repairs = find_repairs(tables, pieces, freed, proof_only(effect))
-  proof survey.is_untangled(pieces, splices, effect)
+  proof is_untangled(pieces, splices, effect)
 
   tables_size = new_slots * stack.word.size
   data_start = tables.data_start + pieces[0].shift

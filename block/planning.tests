@@ -21,18 +21,18 @@ fn moved_data(added: Added, strings: [[u8]], replacements: [Replacement]) -> Lis
     :variables => (found.environment_end, found.strings_end())
   }
 
-  var change = Edit(found)
+  var draft = Draft(found)
   for slot in 0..found.system_end + 2 {
-    if slot == first_new { change.add_strings(strings, at) }
+    if slot == first_new { draft.add_strings(strings, at) }
 
     if replacements.first_where(each => each.slot == slot) is some(replacement) {
-      change.replace(found, :string(replacement.string))
+      draft.replace(found, :string(replacement.string))
     } else {
-      change.keep_until(slot + 1)
+      draft.keep_until(slot + 1)
     }
   }
 
-  planned = plan(stack, found, change)
+  planned = plan(stack, found, draft)
   moves = planned.moves.filter(move => move.shift != 0 and move.start < move.end)
 
   // The tables stay put unless they or the data change size.

@@ -3,7 +3,7 @@
 part proofs/revising
 
 import ./applying { carry_out }
-import ./edits { Edit }
+import ./draft { Draft }
 import ./effect { is_refitted }
 import ./gaps { clear_gaps }
 import ./image { Image, walk }
@@ -147,15 +147,15 @@ pub fn revise(edit memory: [u8], stack: Stack, pointer: u64, revision: Revision)
 
   tables = scan_to_edit(memory, stack, pointer)
   check_patterns(revision.remove, revision.keep)
-  var change = Edit(tables)
-  edit_variables(edit change, tables, revision.assignments, revision.remove, revision.keep)
-  spec first = change.effect
-  edit_system(edit change, tables, revision.remove_tags, revision.system)
-  spec second = change.effect
-  change.keep_until(tables.system_end + 2)
-  proof draws_revision(first, second, change.effect, revision)
-  proof asks_for_revision(change.effect, revision)
-  planned = plan(stack, tables, change)
+  var draft = Draft(tables)
+  edit_variables(edit draft, tables, revision.assignments, revision.remove, revision.keep)
+  spec first = draft.effect
+  edit_system(edit draft, tables, revision.remove_tags, revision.system)
+  spec second = draft.effect
+  draft.keep_until(tables.system_end + 2)
+  proof draws_revision(first, second, draft.effect, revision)
+  proof asks_for_revision(draft.effect, revision)
+  planned = plan(stack, tables, draft)
   moved = carry_out(edit memory, planned, proof_only(revision.goal(before)))
   spec edited = walk(memory, stack, moved)
   clear_gaps(edit memory, stack, moved)

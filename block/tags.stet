@@ -2,7 +2,7 @@
 
 part proofs/tags
 
-import ./edits { Edit, Value }
+import ./draft { Draft, Value }
 import ./effect { Effect }
 import ./extents { Extents }
 import ./image { Entry, Image, entry_of }
@@ -101,19 +101,19 @@ pub spec fn adds_bytes(before: Image, remove: [u64], values: [SystemValue]) -> B
 type Wanted { value: SystemValue, is_found: Bool = false }
 
 // Draws up an edit as far as the end of the system values.
-pub fn edit_system(edit change: Edit, tables: Tables, remove: [u64], values: [SystemValue])
+pub fn edit_system(edit draft: Draft, tables: Tables, remove: [u64], values: [SystemValue])
     fails Problem {
   from values
 
   spec before = tables.image()
-  proved require change.is_valid() and change.effect.before == before
-  proved require change.old_slots == before.environment_end
+  proved require draft.is_valid() and draft.effect.before == before
+  proved require draft.old_slots == before.environment_end
   claim succeeds == (not remove.has(0) and are_storable(before.word, values))
   claim if succeeds {
-    change.is_valid()
-      and change.effect.before == before
-      and change.old_slots == before.system_end
-      and edits_system(change.effect, (old change).effect, remove, values)
+    draft.is_valid()
+      and draft.effect.before == before
+      and draft.old_slots == before.system_end
+      and edits_system(draft.effect, (old draft).effect, remove, values)
   }
 
   claim if fails {
@@ -127,14 +127,14 @@ pub fn edit_system(edit change: Edit, tables: Tables, remove: [u64], values: [Sy
   // Finding the extents reads every string, which an edit of numbers has no need to do.
   has_bytes = remove.any(holds_address) or values.any(value => value is not :number(_, _))
   extents = if has_bytes { Extents(tables) } else { Extents {} }
-  spec first = change.effect
+  spec first = draft.effect
   proof keeps_zero(first, remove, values)
   for index in 0..(tables.system_end - tables.environment_end) / 2 {
     invariant is_index(by_tag, values, remaining(before.system()[..index], remove))
-    invariant change.is_valid() and change.effect.before == before
-    invariant change.old_slots <= before.environment_end + 1 + 2 * index
+    invariant draft.is_valid() and draft.effect.before == before
+    invariant draft.old_slots <= before.environment_end + 1 + 2 * index
     invariant has_edited(
-      change.effect.keeping(before.environment_end + 1 + 2 * index),
+      draft.effect.keeping(before.environment_end + 1 + 2 * index),
       first,
       remove,
       values,
@@ -144,60 +144,60 @@ pub fn edit_system(edit change: Edit, tables: Tables, remove: [u64], values: [Sy
 
     slot = tables.environment_end + 1 + 2 * index
     tag = tables.get(slot)
-    spec (was, so_far) = (by_tag, change.effect.keeping(slot))
-    proof effect.keeps_on(change.effect, slot, slot + 1)
-    proof effect.keeps_on(change.effect, slot, slot + 2)
+    spec (was, so_far) = (by_tag, draft.effect.keeping(slot))
+    proof effect.keeps_on(draft.effect, slot, slot + 1)
+    proof effect.keeps_on(draft.effect, slot, slot + 2)
     proof edits_one_more(so_far, first, remove, values, index)
     prove before.system()[index].tag == tag and removed.has(tag) == has_tag(remove, tag)
     prove holds_address(tag) == before.is_address(slot + 1)
     has_own_bytes = holds_address(tag) and not extents.shared.has(slot + 1)
     if removed.has(tag) {
-      change.keep_until(slot)
-      change.drop()
-      if has_own_bytes { change.replace(tables, :nothing) } else { change.drop() }
-      proof effect.keeps_none(change.effect)
+      draft.keep_until(slot)
+      draft.drop()
+      if has_own_bytes { draft.replace(tables, :nothing) } else { draft.drop() }
+      proof effect.keeps_none(draft.effect)
     } else if edit by_tag.get(tag) is some(wanted) {
       prove latest_value(values, tag) == wanted.value
         and is_storable_value(before.word, wanted.value)
       wanted.is_found = true
-      change.keep_until(slot + 1)
+      draft.keep_until(slot + 1)
       if has_own_bytes {
-        change.replace(tables, bytes_of(wanted.value))
+        draft.replace(tables, bytes_of(wanted.value))
       } else {
-        change.drop()
-        add_value(edit change, wanted.value, extents.highest_end)
+        draft.drop()
+        add_value(edit draft, wanted.value, extents.highest_end)
       }
 
-      proof effect.keeps_none(change.effect)
+      proof effect.keeps_none(draft.effect)
       prove is_marked(was, by_tag, tag)
     } else {
       prove latest_value(values, tag) is none
       prove is_marked(was, by_tag, tag)
     }
 
-    prove change.effect.keeping(slot + 2) == next_effect(so_far, remove, values)
+    prove draft.effect.keeping(slot + 2) == next_effect(so_far, remove, values)
     proof marks_tag(was, by_tag, values, before.system(), index, remove)
   }
 
-  change.keep_until(tables.system_end)
+  draft.keep_until(tables.system_end)
   prove before.system()[..before.system().size] == before.system()
   proof lists_new(by_tag.keys(), by_tag.values(), values, remaining(before.system(), remove))
   new = by_tag.values().filter(wanted => not wanted.is_found).map(wanted => wanted.value)
   prove new == new_values(remaining(before.system(), remove), values)
   for index, value in new {
-    invariant change.is_valid()
-      and change.effect.before == before
-      and change.old_slots == before.system_end
-    invariant has_edited(change.effect, first, remove, values, before.system().size, new[..index])
+    invariant draft.is_valid()
+      and draft.effect.before == before
+      and draft.old_slots == before.system_end
+    invariant has_edited(draft.effect, first, remove, values, before.system().size, new[..index])
 
-    proof adds_one_more(change.effect, first, remove, values, new, index)
+    proof adds_one_more(draft.effect, first, remove, values, new, index)
     prove values.has(value)
-    change.add_number(tag_of(value))
-    add_value(edit change, value, extents.highest_end)
+    draft.add_number(tag_of(value))
+    add_value(edit draft, value, extents.highest_end)
   }
 
   prove new[..new.size] == new
-  proof has_edited_all(change.effect, first, remove, values)
+  proof has_edited_all(draft.effect, first, remove, values)
 }
 
 fn index_by_tag(word: Word, values: [SystemValue]) -> Map<u64, Wanted> fails Problem {
@@ -218,16 +218,16 @@ fn index_by_tag(word: Word, values: [SystemValue]) -> Map<u64, Wanted> fails Pro
   by_tag
 }
 
-fn add_value(edit change: Edit, take value: SystemValue, at: Size) {
-  spec before = (old change).effect.before
-  proved require change.is_valid()
+fn add_value(edit draft: Draft, take value: SystemValue, at: Size) {
+  spec before = (old draft).effect.before
+  proved require draft.is_valid()
   proved require value is :number(_, _) or before.data_start() <= at <= before.memory.size
-  claim change.is_valid() and change.effect == putting((old change).effect, old value, at)
+  claim draft.is_valid() and draft.effect == putting((old draft).effect, old value, at)
 
   if value is :number(_, number) {
-    change.add_number(number)
+    draft.add_number(number)
   } else {
-    change.add(bytes_of(value), at)
+    draft.add(bytes_of(value), at)
   }
 }
 

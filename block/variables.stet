@@ -3,6 +3,7 @@
 part proofs/variables
 
 import ./bytes { string_at }
+import ./draft { Draft, Value }
 import ./effect { Effect }
 import ./image { Image }
 import ./layout { are_strings, check_string }
@@ -10,7 +11,6 @@ import ./listing { cells_in, string_cells }
 import ./names { NameFinder, name_of }
 import ./patterns { are_patterns, find_removed, is_removed }
 import ./problem { Problem }
-import ./edits { Edit, Value }
 import ./tables { Tables }
 
 pub spec fn are_assignments(strings: [[u8]]) -> Bool {
@@ -74,7 +74,7 @@ type Wanted { assignment: [u8], is_found: Bool = false }
 // in both places, since programs differ in which they read. If a name is assigned twice, its last
 // value counts.
 pub fn edit_variables(
-  edit change: Edit,
+  edit draft: Draft,
   tables: Tables,
   assignments: [[u8]],
   remove: [[u8]] = [],
@@ -83,13 +83,13 @@ pub fn edit_variables(
   from assignments
 
   spec before = tables.image()
-  proved require change.is_valid() and change.effect == Effect { before }
+  proved require draft.is_valid() and draft.effect == Effect { before }
   proved require are_patterns(remove) and are_patterns(keep)
   claim if succeeds {
-    change.is_valid()
-      and change.effect.before == before
-      and change.old_slots == before.environment_end
-      and edits_variables(change.effect, assignments, remove, keep)
+    draft.is_valid()
+      and draft.effect.before == before
+      and draft.old_slots == before.environment_end
+      and edits_variables(draft.effect, assignments, remove, keep)
   }
 
   claim succeeds == are_assignments(assignments)
@@ -100,20 +100,20 @@ pub fn edit_variables(
   removed = find_removed(tables, remove, keep)
   var finder = NameFinder(by_name, tables.memory, tables.data_start)
   first = tables.arguments_end + 1
-  proof keeps_arguments(change.effect, assignments, remove, keep)
+  proof keeps_arguments(draft.effect, assignments, remove, keep)
   for slot in first..tables.environment_end {
     invariant is_index(
       by_name,
       assignments,
       survivors(before.environment()[..slot - first], remove, keep),
     )
-    invariant change.is_valid() and change.effect.before == before and change.old_slots <= slot
-    invariant has_edited(change.effect.keeping(slot), assignments, remove, keep)
+    invariant draft.is_valid() and draft.effect.before == before and draft.old_slots <= slot
+    invariant has_edited(draft.effect.keeping(slot), assignments, remove, keep)
     invariant finder.is_for(by_name.keys(), tables.memory, tables.data_start)
 
     spec was = by_name
-    spec so_far = change.effect.keeping(slot)
-    proof effect.keeps_on(change.effect, slot, slot + 1)
+    spec so_far = draft.effect.keeping(slot)
+    proof effect.keeps_on(draft.effect, slot, slot + 1)
     proof edits_one_more(so_far, assignments, remove, keep)
     prove before.environment()[slot - first] == before.string(slot)
     prove before.kind(slot) == :string
@@ -132,12 +132,12 @@ pub fn edit_variables(
     }
 
     if value is some(new) {
-      change.keep_until(slot)
-      change.replace(tables, new)
-      proof effect.keeps_none(change.effect)
+      draft.keep_until(slot)
+      draft.replace(tables, new)
+      proof effect.keeps_none(draft.effect)
     }
 
-    prove change.effect.keeping(slot + 1) == next_effect(so_far, assignments, remove, keep)
+    prove draft.effect.keeping(slot + 1) == next_effect(so_far, assignments, remove, keep)
     proof marks_name(was, by_name, assignments, before.environment(), slot - first, remove, keep)
   }
 
@@ -146,13 +146,13 @@ pub fn edit_variables(
   additions =
     by_name.values().filter(wanted => not wanted.is_found).map(wanted => wanted.assignment)
   prove additions == added(survivors(before.environment(), remove, keep), assignments)
-  change.keep_until(tables.environment_end)
+  draft.keep_until(tables.environment_end)
   proof image.ends_are_boundaries(before)
-  proof adds_variables(change.effect, assignments, remove, keep, additions)
-  spec so_far = change.effect
-  change.add_strings(additions, tables.strings_end())
-  prove change.effect == so_far.adding_strings(additions, before.strings_end())
-  prove edits_variables(change.effect, assignments, remove, keep)
+  proof adds_variables(draft.effect, assignments, remove, keep, additions)
+  spec so_far = draft.effect
+  draft.add_strings(additions, tables.strings_end())
+  prove draft.effect == so_far.adding_strings(additions, before.strings_end())
+  prove edits_variables(draft.effect, assignments, remove, keep)
 }
 
 fn index_by_name(assignments: [[u8]]) -> Map<[u8], Wanted> fails Problem {

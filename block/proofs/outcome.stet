@@ -138,7 +138,7 @@ spec fn is_done(planned: Plan, after: Image) -> Bool {
 }
 
 proof fn stays_apart(planned: Plan, after: Image, slot: Int, other: Int) {
-  require placing.are_spaced(planned.pieces, planned.splices), planned.effect.before.has_ends()
+  require pieces.are_spaced(planned.pieces, planned.splices), planned.effect.before.has_ends()
   require every piece in planned.pieces { piece.start <= piece.end }
   require reads_slot(planned, after, slot), reads_slot(planned, after, other)
   require after.overlaps(slot, other)
@@ -241,7 +241,7 @@ proof fn stays_empty(planned: Plan, after: Image) {
   }
 
   if planned.splices.size > 0 { effect.freed_is_address(change, planned.splices[0].old_slot) }
-  prove planned.splices.size == 0 and placing.growth_from(planned.splices, 0) == 0
+  prove planned.splices.size == 0 and pieces.growth_from(planned.splices, 0) == 0
   if after.lowest_slot() is some(slot) { reads_one(planned, after, slot) }
 }
 

@@ -1,4 +1,4 @@
-part of splicing
+part of splices
 
 spec fn Splice.is_draft(self, before: Image) -> Bool {
   before.data_start() <= @start <= @end <= @start + 1

@@ -4,7 +4,7 @@
 import ./bytes { zero_from }
 import ./image { Image }
 import ./problem { Problem, Shortage, largest_count }
-import ./splicing { Splice, are_in_order }
+import ./splices { Splice, are_in_order }
 import ./tables { Tables }
 
 // Data that the edit keeps. A string that begins under `strings_end` also ends in the piece.

@@ -1,9 +1,9 @@
 // Finds where an edit cuts the data.
 
-part proofs/splicing
+part proofs/splices
 
 import ./cells
-import ./edits { Value }
+import ./draft { Value }
 import ./effect { Effect }
 import ./image { Image }
 import ./problem { Problem }

@@ -1,4 +1,4 @@
-part of survey
+part of repairs
 
 spec fn can_search(pieces: [Piece], before: Image) -> Bool {
   pieces.size > 0

@@ -1,6 +1,6 @@
 // Each step of drawing up an edit keeps its lists in line with its effect.
 
-part of edits
+part of draft
 
 // The runs have just the slots that are kept, in order.
 pub spec fn are_runs(runs: [Span], effect: Effect) -> Bool {

@@ -1,16 +1,16 @@
 // An edit is drawn up a slot at a time, from the first, without touching the memory.
 
-part proofs/edits
+part proofs/draft
 
 import ./cells { Cell, number_cell, string_cell }
 import ./effect { Effect }
 import ./image { Image }
 import ./layout
 import ./moving { Span }
-import ./splicing { Splice, are_drafts }
+import ./splices { Splice, are_drafts }
 import ./tables { Tables }
 
-pub data Edit {
+pub data Draft {
   effect: ProofOnly<Effect>,
   runs: List<Span> = [],  // The old slots that stay, and how many slots they shift by.
   numbers: List<Number> = [],
@@ -42,16 +42,16 @@ pub spec fn Value.cell(self) -> Cell {
   }
 }
 
-pub fn Edit.new(tables: Tables) -> Edit {
+pub fn Draft.new(tables: Tables) -> Draft {
   from constants
 
   claim result.is_valid() and result.effect == Effect { before: tables.image() }
 
-  Edit { effect: proof_only(Effect { before: tables.image() }) }
+  Draft { effect: proof_only(Effect { before: tables.image() }) }
 }
 
 // The lists say how to bring about the effect.
-pub spec fn Edit.is_valid(self) -> Bool {
+pub spec fn Draft.is_valid(self) -> Bool {
   @old_slots == @effect.fates.size
     and @new_slots == @effect.cells.size <= @old_slots + @numbers.size + @splices.size
     and @effect.before.memory.size <= 1 << 48
@@ -63,12 +63,12 @@ pub spec fn Edit.is_valid(self) -> Bool {
 }
 
 // Every old slot has been dealt with.
-pub spec fn Edit.suits(self, before: Image) -> Bool {
+pub spec fn Draft.suits(self, before: Image) -> Bool {
   @is_valid() and @effect.before == before and @effect.is_complete()
 }
 
 // The old slots under `end` stay.
-pub fn Edit.keep_until(edit self, end: Size) {
+pub fn Draft.keep_until(edit self, end: Size) {
   proved require @is_valid() and @old_slots <= end <= @effect.before.system_end + 2
   claim @is_valid() and @effect == (old @effect).keeping(end)
 
@@ -84,11 +84,11 @@ pub fn Edit.keep_until(edit self, end: Size) {
   @effect = proof_only(@effect.keeping(end))
   proof effect.keeping_is_consistent(old @effect, end)
   proof stay_numbers(@numbers, old @effect, @effect)
-  proof splicing.stay_drafts(@splices, old @effect, @effect)
+  proof splices.stay_drafts(@splices, old @effect, @effect)
 }
 
 // The next old slot goes. Any bytes that it led to stay in the data.
-pub fn Edit.drop(edit self) {
+pub fn Draft.drop(edit self) {
   proved require @is_valid() and @old_slots < @effect.before.system_end
   claim @is_valid() and @effect == (old @effect).dropping()
 
@@ -97,12 +97,12 @@ pub fn Edit.drop(edit self) {
   proof effect.dropping_is_consistent(old @effect)
   proof stay_runs(@runs, old @effect, @effect)
   proof stay_numbers(@numbers, old @effect, @effect)
-  proof splicing.stay_drafts(@splices, old @effect, @effect)
+  proof splices.stay_drafts(@splices, old @effect, @effect)
 }
 
 // The next old slot's bytes are freed, and `value` takes their place. If that's `:nothing`, the
 // slot goes too.
-pub fn Edit.replace(edit self, tables: Tables, take value: Value) {
+pub fn Draft.replace(edit self, tables: Tables, take value: Value) {
   proved require @is_valid()
     and @effect.before == tables.image()
     and tables.image().is_address(@old_slots)
@@ -119,11 +119,11 @@ pub fn Edit.replace(edit self, tables: Tables, take value: Value) {
   proof effect.replacing_is_consistent(old @effect, value.cell())
   proof stay_runs(@runs, old @effect, @effect)
   proof stay_numbers(@numbers, old @effect, @effect)
-  proof splicing.adds_draft(old @splices, @splices[@splices.size - 1], old @effect, @effect)
+  proof splices.adds_draft(old @splices, @splices[@splices.size - 1], old @effect, @effect)
 }
 
 // Adds a slot, for bytes that go just under the offset `at`, and above any already added there.
-pub fn Edit.add(edit self, take value: Value, at: Size) {
+pub fn Draft.add(edit self, take value: Value, at: Size) {
   proved require @is_valid() and value is not :nothing
   proved require @effect.before.data_start() <= at <= @effect.before.memory.size
   claim @is_valid() and @effect == (old @effect).adding((old value).cell(), at)
@@ -134,10 +134,10 @@ pub fn Edit.add(edit self, take value: Value, at: Size) {
   proof effect.adding_is_consistent(old @effect, value.cell(), at)
   proof stay_runs(@runs, old @effect, @effect)
   proof stay_numbers(@numbers, old @effect, @effect)
-  proof splicing.adds_draft(old @splices, @splices[@splices.size - 1], old @effect, @effect)
+  proof splices.adds_draft(old @splices, @splices[@splices.size - 1], old @effect, @effect)
 }
 
-pub fn Edit.add_strings(edit self, strings: [[u8]], at: Size) {
+pub fn Draft.add_strings(edit self, strings: [[u8]], at: Size) {
   from strings
 
   proved require @is_valid() and @effect.before.data_start() <= at <= @effect.before.memory.size
@@ -146,7 +146,7 @@ pub fn Edit.add_strings(edit self, strings: [[u8]], at: Size) {
   for string in strings { @add(:string(string), at) }
 }
 
-pub fn Edit.add_number(edit self, value: u64) {
+pub fn Draft.add_number(edit self, value: u64) {
   proved require @is_valid()
   claim @is_valid() and @effect == (old @effect).writing(number_cell(value))
 
@@ -155,5 +155,5 @@ pub fn Edit.add_number(edit self, value: u64) {
   @effect = proof_only(@effect.writing(number_cell(value)))
   proof effect.writing_is_consistent(old @effect, number_cell(value))
   proof adds_number(old @numbers, old @effect, @numbers[@numbers.size - 1])
-  proof splicing.stay_drafts(@splices, old @effect, @effect)
+  proof splices.stay_drafts(@splices, old @effect, @effect)
 }

@@ -1,14 +1,14 @@
 // Finds which piece each address leads to, and so how it has to change.
 
-part proofs/survey
+part proofs/repairs
 
+import ./effect { Effect }
 import ./image { Image, overlap_is_shared }
 import ./layout { holds_address }
 import ./moving { Span, run_shift }
-import ./placing { Piece, are_placed, are_spaced, index_near, piece_near }
+import ./pieces { Piece, are_placed, are_spaced, index_near, piece_near }
 import ./problem { Problem }
-import ./effect { Effect }
-import ./splicing { Splice, are_in_order, are_wanted }
+import ./splices { Splice, are_in_order, are_wanted }
 import ./tables { Tables }
 
 // The slot holds an address, and all of its value is in one piece.
