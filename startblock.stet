@@ -20,9 +20,10 @@ pub module
 // A process can write to its own block, and a panic here would take the whole runtime down.
 must only panic explicitly
 
+import ./block/assigning { has_variables, variables_size }
 import ./block/batching { divide, joined, spare_room }
-import ./block/editing { has_launcher, has_variables, is_launcher, launcher_size, variables_size }
 import ./block/image { walk }
+import ./block/launching { has_launcher, is_launcher, launcher_size }
 import ./block/layout {
   are_strings, check_storable, contents_size, is_storable, strings_size, unpadded_size,
 }
@@ -159,14 +160,14 @@ pub fn Block.insert_launcher(edit self, edit memory: [u8], launcher: [[u8]], pro
   }
 
   claim if succeeds {
-    can_edit and fits and not editing.splits_value(before, launcher, program)
+    can_edit and fits and not launching.splits_value(before, launcher, program)
   }
 
   claim if fails and can_edit {
     (fails :no_room(_) and not fits)
       or (fails :shared_bytes
         and before.shares_bytes()
-        and editing.splits_value(before, launcher, program))
+        and launching.splits_value(before, launcher, program))
   }
 
   claim if before.is_sound() and before.may_hide_values() { fails :broken_tables }
@@ -176,7 +177,7 @@ pub fn Block.insert_launcher(edit self, edit memory: [u8], launcher: [[u8]], pro
   claim terminates
 
   edit usable = memory.last_items(room(@stack, memory.size))
-  @pointer = editing.insert_launcher(edit usable, @stack, @pointer, launcher, program)
+  @pointer = launching.insert_launcher(edit usable, @stack, @pointer, launcher, program)
 }
 
 // Applies assignments of the form NAME=value, all of them or none. Each replaces the variables of
@@ -196,7 +197,7 @@ pub fn Block.set_variables(edit self, edit memory: [u8], assignments: [[u8]]) fa
     (fails :no_room(_) and not fits)
       or (fails :shared_bytes
         and before.shares_bytes()
-        and editing.tangles_variables(before, assignments))
+        and assigning.tangles_variables(before, assignments))
   }
 
   claim if fails :not_an_assignment(at) { variables.lacks_name(assignments, at) }
@@ -207,7 +208,7 @@ pub fn Block.set_variables(edit self, edit memory: [u8], assignments: [[u8]]) fa
   claim terminates
 
   edit usable = memory.last_items(room(@stack, memory.size))
-  @pointer = editing.set_variables(edit usable, @stack, @pointer, assignments)
+  @pointer = assigning.set_variables(edit usable, @stack, @pointer, assignments)
 }
 
 // Removes and sets variables and system values, all of them or none. The block then reads as if the
