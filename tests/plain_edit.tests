@@ -191,26 +191,29 @@ fn Parsed.edited(self, items: [Item], freed: [Value], keeps_gaps: Bool) -> Outco
     items.any(item => item is :new(at, _) and @values.any(each => each.start < at < each.end))
   if splits or freed.any(value => @is_shared(value)) { return :refused(:shared_bytes) }
 
+  // The items that go just under each offset, and then those that start there.
+  var items_at = List.filled(@bytes.size + 1, List<Int>())
+  var old_bytes = if keeps_gaps { copy @bytes } else { List.filled(@bytes.size, u8(0)) }
+  for index, item in items {
+    if item is :new(at, _) { items_at[at].push(index) }
+  }
+
+  for index, item in items {
+    if item is :kept(value) | :instead_of(value, _) { items_at[value.start].push(index) }
+    if item is :kept(value) {
+      old_bytes[value.start..value.end].copy_from(@bytes[value.start..value.end])
+    }
+  }
+
   var data = List<u8>(), places = List.filled(items.size, 0)
   for offset in @data_start..=@bytes.size {
-    for index, item in items {
-      if item is :new(at, bytes) and at == offset {
-        places[index] = data.size
-        data += bytes
-      }
-    }
-
-    for index, item in items {
-      if item is :kept(value) and value.start == offset { places[index] = data.size }
-      if item is :instead_of(value, bytes) and value.start == offset {
-        places[index] = data.size
-        data += bytes
-      }
+    for index in items_at[offset] {
+      places[index] = data.size
+      if items[index] is :new(_, bytes) | :instead_of(_, bytes) { data += bytes }
     }
 
     if offset < @bytes.size and not freed.any(value => value.start <= offset < value.end) {
-      is_held = items.any(item => item is :kept(value) and value.start <= offset < value.end)
-      data.push(if is_held or keeps_gaps { @bytes[offset] } else { 0 })
+      data.push(old_bytes[offset])
     }
   }
 
