@@ -83,9 +83,9 @@ inline fn store_splice(edit memory: [u8], planned: Plan, index: Int) {
 
   proof splice_has_room(planned, index)
   splice = planned.splices[index]
+  value = splice.value else return
   at = planned.pieces[index].end + planned.pieces[index].shift
-  match splice.value {
-    :nothing => return
+  match value {
     :string(string) => _ = store_string(edit memory, at, string)
     :random(random) => memory[at..at + random.size].copy_from(random)
   }

@@ -24,11 +24,10 @@ pub data Draft {
 pub data Number { slot: Size, value: u64 }
 
 // New bytes for the data.
-pub type Value = nothing | string([u8]) | random([u8; layout.random_size])
+pub type Value = string([u8]) | random([u8; layout.random_size])
 
 pub inline fn Value.size(self) -> Int {
   match self {
-    :nothing => 0
     :string(string) => string.size + 1
     :random(_) => layout.random_size
   }
@@ -36,7 +35,6 @@ pub inline fn Value.size(self) -> Int {
 
 pub spec fn Value.cell(self) -> Cell {
   match self {
-    :nothing => number_cell(0)
     :string(string) => string_cell(string)
     :random(random) => Cell { kind: :random, bytes: random }
   }
@@ -100,31 +98,48 @@ pub fn Draft.drop(edit self) {
   proof splices.stay_drafts(@splices, old @effect, @effect)
 }
 
-// The next old slot's bytes are freed, and `value` takes their place. If that's `:nothing`, the
-// slot goes too.
-pub fn Draft.replace(edit self, tables: Tables, take value: Value) {
-  proved require @is_valid()
-    and @effect.before == tables.image()
-    and tables.image().is_address(@old_slots)
+// The next old slot goes, and its bytes are freed.
+pub fn Draft.remove(edit self, tables: Tables) {
+  proved require @can_free(tables.image())
+  claim @is_valid() and @effect == (old @effect).removing()
 
+  @free(tables, none)
+}
+
+// The next old slot's bytes are freed, and `value` takes their place.
+pub fn Draft.replace(edit self, tables: Tables, take value: Value) {
+  proved require @can_free(tables.image())
   claim @is_valid() and @effect == (old @effect).replacing((old value).cell())
+
+  @free(tables, value)
+}
+
+pub spec fn Draft.can_free(self, before: Image) -> Bool {
+  @is_valid() and @effect.before == before and before.is_address(@old_slots)
+}
+
+inline fn Draft.free(edit self, tables: Tables, take value: Value?) {
+  spec was = old @effect
+  spec now = if old value is some(new) { was.replacing(new.cell()) } else { was.removing() }
+  proved require @can_free(tables.image())
+  claim @is_valid() and @effect == now
 
   // An old value has at least one byte, and `locate` finds the rest.
   start = tables.target(@old_slots)
   @splices.push(Splice { start, end: start + 1, value, old_slot: @old_slots, slot: @new_slots })
   @old_slots += 1
   @freed += 1
-  if value is not :nothing { @new_slots += 1 }
-  @effect = proof_only(@effect.replacing(value.cell()))
-  proof effect.replacing_is_consistent(old @effect, value.cell())
-  proof stay_runs(@runs, old @effect, @effect)
-  proof stay_numbers(@numbers, old @effect, @effect)
-  proof splices.adds_draft(old @splices, @splices[@splices.size - 1], old @effect, @effect)
+  if value is not none { @new_slots += 1 }
+  @effect = proof_only(now)
+  proof effect.freeing_is_consistent(was, @splices[@splices.size - 1].cell())
+  proof stay_runs(@runs, was, now)
+  proof stay_numbers(@numbers, was, now)
+  proof splices.adds_draft(old @splices, @splices[@splices.size - 1], was, now)
 }
 
 // Adds a slot, for bytes that go just under the offset `at`, and above any already added there.
 pub fn Draft.add(edit self, take value: Value, at: Size) {
-  proved require @is_valid() and value is not :nothing
+  proved require @is_valid()
   proved require @effect.before.data_start() <= at <= @effect.before.memory.size
   claim @is_valid() and @effect == (old @effect).adding((old value).cell(), at)
 

@@ -65,10 +65,8 @@ pub spec fn Effect.writing(self, cell: Cell) -> Effect {
   }
 }
 
-// A cell that has no bytes stands for no value at all.
-pub spec fn Effect.replacing(self, cell: Cell) -> Effect {
-  if cell.kind == :number { @freeing(:removed) } else { @freeing(:replaced).writing(cell) }
-}
+pub spec fn Effect.removing(self) -> Effect { @freeing(:removed) }
+pub spec fn Effect.replacing(self, cell: Cell) -> Effect { @freeing(:replaced).writing(cell) }
 
 pub spec fn Effect.adding(self, cell: Cell, at: Int) -> Effect {
   Effect { ..@writing(cell), places: @places + [at] }

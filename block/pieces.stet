@@ -66,7 +66,7 @@ pub fn place(tables: Tables, splices: [Splice]) -> List<Piece> fails Problem {
     invariant shift == -growth_from(splices, index) and -largest_count <= shift <= top - end
 
     pieces.push(Piece(tables.memory, splice.end, end, shift))
-    shift += splice.end - splice.start - splice.value.size()
+    shift += splice.end - splice.start - splice.new_size()
     end = splice.start
 
     // One long value may replace any number of variables, so the sum could go on to overflow.
@@ -98,7 +98,7 @@ pub spec fn are_spaced(pieces: [Piece], splices: [Splice]) -> Bool {
 
 spec fn is_between(lower: Piece, splice: Splice, higher: Piece) -> Bool {
   lower.end <= splice.end <= higher.start
-    and lower.end + lower.shift + splice.value.size() <= higher.start + higher.shift
+    and lower.end + lower.shift + splice.new_size() <= higher.start + higher.shift
 }
 
 pub proof fn placed_are_spaced(pieces: [Piece], splices: [Splice], before: Image) {

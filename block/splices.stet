@@ -2,7 +2,7 @@
 
 part proofs/splices
 
-import ./cells
+import ./cells { Cell }
 import ./draft { Value }
 import ./effect { Effect }
 import ./image { Image }
@@ -11,22 +11,30 @@ import ./tables { Tables }
 
 // Puts a value in place of the bytes from `start` to `end`. If there are any, `old_slot` leads to
 // them. If there's a value, `slot` leads to it after the edit.
-pub data Splice { start: Size, end: Size, value: Value, old_slot: Size, slot: Size }
+pub data Splice { start: Size, end: Size, value: Value?, old_slot: Size, slot: Size }
 
-pub spec fn Splice.growth(self) -> Int { @value.size() - (@end - @start) }
+pub inline fn Splice.new_size(self) -> Int {
+  if @value is some(value) { value.size() } else { 0 }
+}
+
+pub spec fn Splice.cell(self) -> Cell? {
+  if @value is some(value) { value.cell() } else { none }
+}
+
+pub spec fn Splice.growth(self) -> Int { @new_size() - (@end - @start) }
 pub spec fn Splice.frees(self, slot: Int) -> Bool { @start < @end and @old_slot == slot }
-pub spec fn Splice.fills(self, slot: Int) -> Bool { @value is not :nothing and @slot == slot }
+pub spec fn Splice.fills(self, slot: Int) -> Bool { @value is not none and @slot == slot }
 
 pub spec fn Splice.is_for(self, effect: Effect) -> Bool {
   (if @start < @end {
     effect.frees(@old_slot)
       and @start == effect.before.target(@old_slot)
-      and (@value is :nothing) == (effect.fates[@old_slot] == :removed)
+      and (@value is none) == (effect.fates[@old_slot] == :removed)
   } else {
-    @value is not :nothing and effect.places.has(@start)
+    @value is not none and effect.places.has(@start)
   })
-    and if @value is not :nothing {
-      effect.sources.get(@slot) == :bytes and effect.cells.get(@slot) == @value.cell()
+    and if @value is not none {
+      effect.sources.get(@slot) == :bytes and effect.cells.get(@slot) == @cell()
     }
 }
 

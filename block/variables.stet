@@ -3,7 +3,7 @@
 part proofs/variables
 
 import ./bytes { string_at }
-import ./draft { Draft, Value }
+import ./draft { Draft }
 import ./effect { Effect }
 import ./image { Image }
 import ./layout { are_strings, check_string }
@@ -117,24 +117,21 @@ pub fn edit_variables(
     proof edits_one_more(so_far, assignments, remove, keep)
     prove before.environment()[slot - first] == before.string(slot)
     prove before.kind(slot) == :string
-    var value: Value? = none
     if not remove.is_empty() and removed.has(slot) {
-      value = :nothing
+      draft.keep_until(slot)
+      draft.remove(tables)
+      proof effect.keeps_none(draft.effect)
     } else if finder.find(by_name, tables.target(slot)) is some(position) {
       edit wanted = by_name.value_at(position)
       wanted.is_found = true
-      value = :string(wanted.assignment)
+      draft.keep_until(slot)
+      draft.replace(tables, :string(wanted.assignment))
+      proof effect.keeps_none(draft.effect)
       prove latest(assignments, name_of(before.string(slot))) == wanted.assignment
       prove is_marked(was, by_name, name_of(before.string(slot)))
     } else {
       proof lacks_key(by_name, assignments, name_of(before.string(slot)))
       prove is_marked(was, by_name, name_of(before.string(slot)))
-    }
-
-    if value is some(new) {
-      draft.keep_until(slot)
-      draft.replace(tables, new)
-      proof effect.keeps_none(draft.effect)
     }
 
     prove draft.effect.keeping(slot + 1) == next_effect(so_far, assignments, remove, keep)

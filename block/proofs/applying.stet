@@ -138,8 +138,8 @@ spec fn has_number(planned: Plan, memory: [u8], index: Int) -> Bool {
 spec fn has_splice(planned: Plan, memory: [u8], index: Int) -> Bool {
   at = destination(planned, index)
   planned.splices.get(index) is some(splice)
-    and if splice.value is not :nothing {
-      splice.value.cell().is_at(memory, at)
+    and if splice.cell() is some(cell) {
+      cell.is_at(memory, at)
         and word_at(memory, planned.word, slot_offset(planned, splice.slot)) == planned.base + at
     }
 }
@@ -189,19 +189,19 @@ proof fn splice_has_room(planned: Plan, index: Int) {
 
   splice = planned.splices[index]
   at = destination(planned, index)
-  end = at + splice.value.size()
+  end = at + splice.new_size()
   slot_at = slot_offset(planned, splice.slot)
   claim planned.data_start <= at
     and end <= planned.effect.before.memory.size
     and is_free(planned, at, end)
-  claim if splice.value is not :nothing {
+  claim if splice.value is not none {
     planned.effect.sources.get(splice.slot) == :bytes
-      and planned.effect.cells.get(splice.slot) == splice.value.cell()
+      and planned.effect.cells.get(splice.slot) == splice.cell()
       and planned.start <= slot_at <= planned.tables_end - planned.word.size
       and is_free(planned, slot_at, slot_at + planned.word.size)
   }
 
-  claim if splice.value is :string(string) { not string.has(0) }
+  claim if splice.value is some(:string(string)) { not string.has(0) }
 
   pieces_land_inside(planned)
   prove end <= planned.pieces[index + 1].start + planned.pieces[index + 1].shift
@@ -211,7 +211,7 @@ proof fn splices_land_apart(planned: Plan, lower: Int, higher: Int) {
   require planned.is_right(), 0 <= lower < higher < planned.splices.size
 
   (one, other) = (planned.splices[lower], planned.splices[higher])
-  claim destination(planned, lower) + one.value.size() <= destination(planned, higher)
+  claim destination(planned, lower) + one.new_size() <= destination(planned, higher)
   claim not (one.fills(other.slot) and other.fills(one.slot))
 }
 
@@ -219,14 +219,15 @@ proof fn adds_splice(planned: Plan, index: Int, was: [u8], with_value: [u8], mem
   require can_write(planned), 0 <= index < planned.splices.size
   require has_written(planned, was, planned.numbers.size, index)
 
-  (word, value) = (planned.word, planned.splices[index].value)
+  (word, splice) = (planned.word, planned.splices[index])
   at = destination(planned, index)
-  end = at + value.size()
-  slot_at = slot_offset(planned, planned.splices[index].slot)
+  end = at + splice.new_size()
+  slot_at = slot_offset(planned, splice.slot)
   slot_end = slot_at + word.size
 
-  require value is not :nothing, differs_only(was, with_value, at, end)
-  require value.cell().is_at(with_value, at), differs_only(with_value, memory, slot_at, slot_end)
+  require splice.cell() is some(cell) and cell.is_at(with_value, at)
+  require differs_only(was, with_value, at, end),
+    differs_only(with_value, memory, slot_at, slot_end)
   require word_at(memory, word, slot_at) == planned.base + at
 
   claim has_written(planned, memory, planned.numbers.size, index + 1)
@@ -240,7 +241,7 @@ proof fn adds_splice(planned: Plan, index: Int, was: [u8], with_value: [u8], mem
   }
 
   prove every other in 0..index { has_splice(planned, memory, other) } by {
-    if planned.splices[other].value is not :nothing {
+    if planned.splices[other].value is not none {
       splice_has_room(planned, other)
       splices_land_apart(planned, other, index)
       other_at = slot_offset(planned, planned.splices[other].slot)

@@ -42,13 +42,13 @@ pub proof fn writing_is_consistent(was: Effect, cell: Cell) {
   claim now.is_consistent() and now.extends(was)
 }
 
-pub proof fn replacing_is_consistent(was: Effect, cell: Cell) {
+pub proof fn freeing_is_consistent(was: Effect, cell: Cell?) {
   require was.is_consistent(), was.before.is_address(was.fates.size)
 
-  now = was.replacing(cell)
+  now = if cell is some(new) { was.replacing(new) } else { was.removing() }
   claim now.is_consistent() and now.extends(was) and now.freed() == was.freed() + 1
 
-  prove was.freeing(:removed).is_consistent()
+  prove was.removing().is_consistent()
 }
 
 pub proof fn adding_is_consistent(was: Effect, cell: Cell, at: Int) {

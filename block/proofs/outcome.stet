@@ -49,7 +49,7 @@ spec fn has_landed(planned: Plan, slot: Int) -> Bool {
     } else {
       planned.splices.get(splice_for(planned, slot)) is some(splice)
         and splice.fills(slot)
-        and splice.value.size() == cell.size()
+        and splice.new_size() == cell.size()
     }
 }
 
@@ -176,10 +176,10 @@ proof fn reads_splice(planned: Plan, after: Image, index: Int) {
 
   splice = planned.splices[index]
 
-  require splice.value is not :nothing
+  require splice.value is not none
 
   claim after.is_address(splice.slot) and after.target(splice.slot) == destination(planned, index)
-  claim after.value_end(splice.slot) == after.target(splice.slot) + splice.value.size()
+  claim after.value_end(splice.slot) == after.target(splice.slot) + splice.new_size()
 
   splice_has_room(planned, index)
   reads_one(planned, after, splice.slot)

@@ -9,7 +9,7 @@ spec fn Splice.is_draft(self, before: Image) -> Bool {
 }
 
 spec fn real_growth(splices: [Splice], before: Image) -> Int {
-  splices.sum(splice => splice.value.size() - (splice.real_end(before) - splice.start))
+  splices.sum(splice => splice.new_size() - (splice.real_end(before) - splice.start))
 }
 
 spec fn are_in_data(splices: [Splice], before: Image) -> Bool {
@@ -38,11 +38,11 @@ pub proof fn adds_draft(splices: [Splice], splice: Splice, was: Effect, now: Eff
   require are_drafts(splices, was), was.is_consistent(), now.extends(was)
   require splice.old_slot == was.fates.size, splice.slot == was.cells.size
   require if splice.start == splice.end {
-    now == was.adding(splice.value.cell(), splice.start)
-      and splice.value is not :nothing
+    splice.cell() is some(cell)
+      and now == was.adding(cell, splice.start)
       and before.data_start() <= splice.start <= before.memory.size
   } else {
-    now == was.replacing(splice.value.cell())
+    now == (if splice.cell() is some(cell) { was.replacing(cell) } else { was.removing() })
       and before.is_address(splice.old_slot)
       and splice.start == before.target(splice.old_slot)
       and splice.end == splice.start + 1
@@ -111,6 +111,6 @@ proof fn ending_keeps(drafts: [Splice], splices: [Splice], effect: Effect) {
   claim are_wanted(splices, effect) and are_in_order(splices, before)
   claim splices.sum(splice => splice.growth()) == effect.growth by {
     prove splices.map(splice => splice.growth())
-      == drafts.map(splice => splice.value.size() - (splice.real_end(before) - splice.start))
+      == drafts.map(splice => splice.new_size() - (splice.real_end(before) - splice.start))
   }
 }

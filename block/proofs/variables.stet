@@ -64,7 +64,7 @@ spec fn next_effect(was: Effect, assignments: [[u8]], remove: [[u8]], keep: [[u8
   opaque
 
   variable = was.before.string(was.fates.size)
-  if is_removed(variable, remove, keep) { return was.replacing(number_cell(0)) }
+  if is_removed(variable, remove, keep) { return was.removing() }
   assignment = latest(assignments, name_of(variable)) else return was.keeping(was.fates.size + 1)
   was.replacing(string_cell(assignment))
 }
