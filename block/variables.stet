@@ -1,4 +1,5 @@
-// Matches assignments such as "LANG=C" with the variables of a block.
+// Drafts the part of an edit that removes, replaces and adds variables. A list of assignments and a
+// revision both use it.
 
 part proofs/variables
 
@@ -68,11 +69,10 @@ pub spec fn is_assigned(before: Image, assignments: [[u8]], slot: Int) -> Bool {
   before.is_variable(slot) and latest(assignments, name_of(before.string(slot))) is not none
 }
 
+// The last assignment to a name, and whether a variable that stays has that name.
 type Wanted { assignment: [u8], is_found: Bool = false }
 
-// Draws up an edit as far as the end of the variables. A name that the block has twice is replaced
-// in both places, since programs differ in which they read. If a name is assigned twice, its last
-// value counts.
+// Draws up an edit as far as the end of the variables. `remove` and `keep` are patterns.
 pub fn edit_variables(
   edit draft: Draft,
   tables: Tables,
@@ -97,61 +97,60 @@ pub fn edit_variables(
   claim if fails :not_an_assignment(at) { lacks_name(assignments, at) }
 
   var by_name = index_by_name(assignments)
+  edit_existing(edit draft, tables, edit by_name, remove, keep, proof_only(assignments))
+  missing = by_name.values().filter(wanted => not wanted.is_found).map(wanted => wanted.assignment)
+  proof adds_variables(draft.effect, by_name, assignments, remove, keep, missing)
+  draft.add_strings(missing, tables.strings_end())
+}
+
+// Removes and replaces the variables that the block has. A name that it has twice is replaced in
+// both places, since programs differ in which they read.
+fn edit_existing(
+  edit draft: Draft,
+  tables: Tables,
+  edit by_name: Map<[u8], Wanted>,
+  remove: [[u8]],
+  keep: [[u8]],
+  assignments: ProofOnly<[[u8]]>,
+) {
+  from by_name
+
+  spec before = tables.image()
+  proved require draft.is_valid() and draft.effect == Effect { before }
+  proved require are_patterns(remove) and are_patterns(keep) and is_index(by_name, assignments, [])
+  claim draft.is_valid() and draft.effect.before == before
+  claim draft.old_slots == before.environment_end
+  claim has_reached(draft.effect, by_name, assignments, remove, keep)
+
   removed = find_removed(tables, remove, keep)
   var finder = NameFinder(by_name, tables.memory, tables.data_start)
-  first = tables.arguments_end + 1
-  proof keeps_arguments(draft.effect, assignments, remove, keep)
-  for slot in first..tables.environment_end {
-    invariant is_index(
-      by_name,
-      assignments,
-      survivors(before.environment()[..slot - first], remove, keep),
-    )
+  proof keeps_arguments(draft.effect, by_name, assignments, remove, keep)
+  for slot in tables.arguments_end + 1..tables.environment_end {
+    // The variables that stay as they are join the draft later, a whole run at a time.
     invariant draft.is_valid() and draft.effect.before == before and draft.old_slots <= slot
-    invariant has_edited(draft.effect.keeping(slot), assignments, remove, keep)
+    invariant has_reached(draft.effect.keeping(slot), by_name, assignments, remove, keep)
     invariant finder.is_for(by_name.keys(), tables.memory, tables.data_start)
 
-    spec was = by_name
-    spec so_far = draft.effect.keeping(slot)
-    proof effect.keeps_on(draft.effect, slot, slot + 1)
-    proof edits_one_more(so_far, assignments, remove, keep)
-    prove before.environment()[slot - first] == before.string(slot)
-    prove before.kind(slot) == :string
+    spec (was, old_index) = (draft.effect, by_name)
+
+    // Most edits remove nothing, and the first test saves them a lookup for each variable.
     if not remove.is_empty() and removed.has(slot) {
       draft.keep_until(slot)
       draft.remove(tables)
-      proof effect.keeps_none(draft.effect)
     } else if finder.find(by_name, tables.target(slot)) is some(position) {
       edit wanted = by_name.value_at(position)
       wanted.is_found = true
       draft.keep_until(slot)
       draft.replace(tables, :string(wanted.assignment))
-      proof effect.keeps_none(draft.effect)
-      prove latest(assignments, name_of(before.string(slot))) == wanted.assignment
-      prove is_marked(was, by_name, name_of(before.string(slot)))
-    } else {
-      proof lacks_key(by_name, assignments, name_of(before.string(slot)))
-      prove is_marked(was, by_name, name_of(before.string(slot)))
     }
 
-    prove draft.effect.keeping(slot + 1) == next_effect(so_far, assignments, remove, keep)
-    proof marks_name(was, by_name, assignments, before.environment(), slot - first, remove, keep)
+    proof passes_variable(was, draft.effect, slot, old_index, by_name, assignments, remove, keep)
   }
 
-  prove before.environment()[..tables.environment_end - first] == before.environment()
-  proof lists_added(by_name, assignments, survivors(before.environment(), remove, keep))
-  additions =
-    by_name.values().filter(wanted => not wanted.is_found).map(wanted => wanted.assignment)
-  prove additions == added(survivors(before.environment(), remove, keep), assignments)
   draft.keep_until(tables.environment_end)
-  proof image.ends_are_boundaries(before)
-  proof adds_variables(draft.effect, assignments, remove, keep, additions)
-  spec so_far = draft.effect
-  draft.add_strings(additions, tables.strings_end())
-  prove draft.effect == so_far.adding_strings(additions, before.strings_end())
-  prove edits_variables(draft.effect, assignments, remove, keep)
 }
 
+// If a name is assigned twice, its last value counts.
 fn index_by_name(assignments: [[u8]]) -> Map<[u8], Wanted> fails Problem {
   claim succeeds == are_assignments(assignments)
   claim if succeeds { is_index(result, assignments, []) }

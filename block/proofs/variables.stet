@@ -54,9 +54,72 @@ spec fn has_edited(effect: Effect, assignments: [[u8]], remove: [[u8]], keep: [[
       )
 }
 
-proof fn keeps_arguments(effect: Effect, assignments: [[u8]], remove: [[u8]], keep: [[u8]]) {
+// Besides that, the names of those that stay have been marked.
+spec fn has_reached(
+  effect: Effect,
+  by_name: Map<[u8], Wanted>,
+  assignments: [[u8]],
+  remove: [[u8]],
+  keep: [[u8]],
+) -> Bool {
+  environment = effect.before.environment()
+  done = effect.fates.size - effect.before.arguments_end - 1
+  has_edited(effect, assignments, remove, keep)
+    and 0 <= done <= environment.size
+    and is_index(by_name, assignments, survivors(environment[..done], remove, keep))
+}
+
+proof fn keeps_arguments(
+  effect: Effect,
+  by_name: Map<[u8], Wanted>,
+  assignments: [[u8]],
+  remove: [[u8]],
+  keep: [[u8]],
+) {
   require effect == Effect { before: effect.before }, effect.before.is_sound()
-  claim has_edited(effect.keeping(effect.before.arguments_end + 1), assignments, remove, keep)
+  require is_index(by_name, assignments, [])
+
+  now = effect.keeping(effect.before.arguments_end + 1)
+  claim has_reached(now, by_name, assignments, remove, keep)
+}
+
+// One pass of `edit_existing` has taken the effect from `was` to `now`.
+proof fn passes_variable(
+  was: Effect,
+  now: Effect,
+  slot: Int,
+  old_index: Map<[u8], Wanted>,
+  by_name: Map<[u8], Wanted>,
+  assignments: [[u8]],
+  remove: [[u8]],
+  keep: [[u8]],
+) {
+  (before, so_far) = (was.before, was.keeping(slot))
+  variable = before.string(slot)
+
+  require was.fates.size <= slot, before.is_variable(slot)
+  require has_reached(so_far, old_index, assignments, remove, keep)
+  require if is_removed(variable, remove, keep) {
+    now == so_far.removing() and identical(by_name, old_index)
+  } else {
+    is_marked(old_index, by_name, name_of(variable))
+      and if old_index.get(name_of(variable)) is some(wanted) {
+        now == so_far.replacing(string_cell(wanted.assignment))
+      } else {
+        now == was
+      }
+  }
+
+  claim has_reached(now.keeping(slot + 1), by_name, assignments, remove, keep)
+
+  done = slot - before.arguments_end - 1
+  effect.keeps_on(was, slot, slot + 1)
+  effect.keeps_none(now)
+  lacks_key(old_index, assignments, name_of(variable))
+  prove now.keeping(slot + 1) == next_effect(so_far, assignments, remove, keep)
+  edits_one_more(so_far, assignments, remove, keep)
+  prove before.environment()[done] == variable
+  marks_name(old_index, by_name, assignments, before.environment(), done, remove, keep)
 }
 
 // The effect once the next variable has been dealt with.
@@ -101,6 +164,7 @@ proof fn survives_one_more(environment: [[u8]], done: Int, remove: [[u8]], keep:
 
 proof fn adds_variables(
   was: Effect,
+  by_name: Map<[u8], Wanted>,
   assignments: [[u8]],
   remove: [[u8]],
   keep: [[u8]],
@@ -108,15 +172,19 @@ proof fn adds_variables(
 ) {
   before = was.before
 
-  require has_edited(was, assignments, remove, keep), was.fates.size == before.environment_end
-
-  left = survivors(before.environment(), remove, keep)
-
-  require new == added(left, assignments)
+  require has_reached(was, by_name, assignments, remove, keep)
+  require was.fates.size == before.environment_end
+  require new
+    == by_name.values().filter(wanted => not wanted.is_found).map(wanted => wanted.assignment)
 
   now = was.adding_strings(new, before.strings_end())
   claim edits_variables(now, assignments, remove, keep)
+  claim before.data_start() <= before.strings_end() <= before.memory.size
 
+  left = survivors(before.environment(), remove, keep)
+  image.ends_are_boundaries(before)
+  prove before.environment()[..before.environment().size] == before.environment()
+  lists_added(by_name, assignments, left)
   prove string_cells(with_variables(left, assignments))
     == string_cells(left.map(variable => updated(variable, assignments)))
       + string_cells(added(left, assignments))
