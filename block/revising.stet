@@ -62,7 +62,7 @@ spec fn Revision.names_variable(self, before: Image, slot: Int) -> Bool {
 
 // The slot has the address of a system value that's removed or replaced.
 spec fn Revision.names_value(self, before: Image, slot: Int) -> Bool {
-  before.is_address(slot) and tags.is_named(before, @remove_tags, @system, slot)
+  before.is_address(slot) and tags.is_removed_or_set(before, @remove_tags, @system, slot)
 }
 
 spec fn Revision.frees(self, before: Image, slot: Int) -> Bool {

@@ -1,4 +1,4 @@
-// Matches tags and system values with the entries of a block.
+// Drafts the part of a revision that removes, replaces and adds system values.
 
 part proofs/tags
 
@@ -19,8 +19,8 @@ pub spec fn has_tag(tags: [u64], tag: Int) -> Bool {
   any each in tags { each == tag }
 }
 
-pub spec fn remaining(system: [Entry], remove: [u64]) -> [Entry] {
-  system.filter(entry => not has_tag(remove, entry.tag))
+pub spec fn remaining(system: [Entry], remove_tags: [u64]) -> [Entry] {
+  system.filter(entry => not has_tag(remove_tags, entry.tag))
 }
 
 // The entries after the values have been set.
@@ -68,138 +68,92 @@ spec fn tags_in(values: [SystemValue]) -> [u64] {
 }
 
 // The slot has the value of an entry that's removed or set.
-pub spec fn is_named(before: Image, remove: [u64], values: [SystemValue], slot: Int) -> Bool {
+pub spec fn is_removed_or_set(
+  before: Image,
+  remove_tags: [u64],
+  values: [SystemValue],
+  slot: Int,
+) -> Bool {
   tag = before.get(slot - 1)
-  slot > before.environment_end and (has_tag(remove, tag) or latest_value(values, tag) is not none)
+  slot > before.environment_end
+    and (has_tag(remove_tags, tag) or latest_value(values, tag) is not none)
 }
 
 // The old bytes that stay because they're shared, for the first `count` entries.
-pub spec fn shared_size(before: Image, remove: [u64], values: [SystemValue], count: Int) -> Int {
+pub spec fn shared_size(
+  before: Image,
+  remove_tags: [u64],
+  values: [SystemValue],
+  count: Int,
+) -> Int {
   opaque
 
   if count <= 0 { return 0 }
   slot = before.environment_end + 2 * count
-  stays = is_named(before, remove, values, slot) and before.is_shared(slot)
-  shared_size(before, remove, values, count - 1)
+  stays = is_removed_or_set(before, remove_tags, values, slot) and before.is_shared(slot)
+  shared_size(before, remove_tags, values, count - 1)
     + if stays { cell_at(before, slot).size() } else { 0 }
 }
 
 // Some bytes go above the highest value, for a new tag or in place of a shared value.
-pub spec fn adds_bytes(before: Image, remove: [u64], values: [SystemValue]) -> Bool {
+pub spec fn adds_bytes(before: Image, remove_tags: [u64], values: [SystemValue]) -> Bool {
   opaque
 
-  (any value in new_values(remaining(before.system(), remove), values) {
+  (any value in new_values(remaining(before.system(), remove_tags), values) {
     value is not :number(_, _)
   })
     or any slot in before.environment_end..before.system_end {
       before.is_shared(slot)
-        and is_named(before, [], values, slot)
-        and not has_tag(remove, before.get(slot - 1))
+        and is_removed_or_set(before, [], values, slot)
+        and not has_tag(remove_tags, before.get(slot - 1))
     }
 }
 
+// The last value that's given for a tag, and whether an entry that stays has that tag.
 type Wanted { value: SystemValue, is_found: Bool = false }
 
 // Draws up an edit as far as the end of the system values.
-pub fn edit_system(edit draft: Draft, tables: Tables, remove: [u64], values: [SystemValue])
+pub fn edit_system(edit draft: Draft, tables: Tables, remove_tags: [u64], values: [SystemValue])
     fails Problem {
   from values
 
   spec before = tables.image()
   proved require draft.is_valid() and draft.effect.before == before
   proved require draft.old_slots == before.environment_end
-  claim succeeds == (not remove.has(0) and are_storable(before.word, values))
+  claim succeeds == (not remove_tags.has(0) and are_storable(before.word, values))
   claim if succeeds {
     draft.is_valid()
       and draft.effect.before == before
       and draft.old_slots == before.system_end
-      and edits_system(draft.effect, (old draft).effect, remove, values)
+      and edits_system(draft.effect, (old draft).effect, remove_tags, values)
   }
 
   claim if fails {
     fails :zero_byte_in_string | :reserved_tag(_) | :wider_than_word(_)
   }
 
-  if remove.has(end_tag) { fail :reserved_tag(end_tag) }
+  if remove_tags.has(end_tag) { fail :reserved_tag(end_tag) }
   var by_tag = index_by_tag(tables.word, values)
-  removed = Set.of(remove)
 
   // Finding the extents reads every string, which an edit of numbers has no need to do.
-  has_bytes = remove.any(holds_address) or values.any(value => value is not :number(_, _))
+  has_bytes = remove_tags.any(holds_address) or values.any(value => value is not :number(_, _))
   extents = if has_bytes { Extents(tables) } else { Extents {} }
-  spec first = draft.effect
-  proof keeps_zero(first, remove, values)
-  for index in 0..(tables.system_end - tables.environment_end) / 2 {
-    invariant is_index(by_tag, values, remaining(before.system()[..index], remove))
-    invariant draft.is_valid() and draft.effect.before == before
-    invariant draft.old_slots <= before.environment_end + 1 + 2 * index
-    invariant has_edited(
-      draft.effect.keeping(before.environment_end + 1 + 2 * index),
-      first,
-      remove,
-      values,
-      index,
-      [],
-    )
 
-    slot = tables.environment_end + 1 + 2 * index
-    tag = tables.get(slot)
-    spec (was, so_far) = (by_tag, draft.effect.keeping(slot))
-    proof effect.keeps_on(draft.effect, slot, slot + 1)
-    proof effect.keeps_on(draft.effect, slot, slot + 2)
-    proof edits_one_more(so_far, first, remove, values, index)
-    prove before.system()[index].tag == tag and removed.has(tag) == has_tag(remove, tag)
-    prove holds_address(tag) == before.is_address(slot + 1)
-    has_own_bytes = holds_address(tag) and not extents.shared.has(slot + 1)
-    if removed.has(tag) {
-      draft.keep_until(slot)
-      draft.drop()
-      if has_own_bytes { draft.remove(tables) } else { draft.drop() }
-      proof effect.keeps_none(draft.effect)
-    } else if edit by_tag.get(tag) is some(wanted) {
-      prove latest_value(values, tag) == wanted.value
-        and is_storable_value(before.word, wanted.value)
-      wanted.is_found = true
-      draft.keep_until(slot + 1)
-      if has_own_bytes and bytes_of(wanted.value) is some(bytes) {
-        draft.replace(tables, bytes)
-      } else {
-        draft.drop()
-        add_value(edit draft, wanted.value, extents.highest_end)
-      }
-
-      proof effect.keeps_none(draft.effect)
-      prove is_marked(was, by_tag, tag)
-    } else {
-      prove latest_value(values, tag) is none
-      prove is_marked(was, by_tag, tag)
-    }
-
-    prove draft.effect.keeping(slot + 2) == next_effect(so_far, remove, values)
-    proof marks_tag(was, by_tag, values, before.system(), index, remove)
-  }
-
-  draft.keep_until(tables.system_end)
-  prove before.system()[..before.system().size] == before.system()
-  proof lists_new(by_tag.keys(), by_tag.values(), values, remaining(before.system(), remove))
-  new = by_tag.values().filter(wanted => not wanted.is_found).map(wanted => wanted.value)
-  prove new == new_values(remaining(before.system(), remove), values)
-  for index, value in new {
-    invariant draft.is_valid()
-      and draft.effect.before == before
-      and draft.old_slots == before.system_end
-    invariant has_edited(draft.effect, first, remove, values, before.system().size, new[..index])
-
-    proof adds_one_more(draft.effect, first, remove, values, new, index)
-    prove values.has(value)
-    draft.add_number(tag_of(value))
-    add_value(edit draft, value, extents.highest_end)
-  }
-
-  prove new[..new.size] == new
-  proof has_edited_all(draft.effect, first, remove, values)
+  edit_existing(edit draft, tables, extents, edit by_tag, remove_tags, proof_only(values))
+  missing = by_tag.values().filter(wanted => not wanted.is_found).map(wanted => wanted.value)
+  proof adds_missing(
+    draft.effect,
+    (old draft).effect,
+    by_tag,
+    remove_tags,
+    values,
+    missing,
+    extents,
+  )
+  add_entries(edit draft, missing, extents.highest_end)
 }
 
+// If a tag is set twice, its last value counts.
 fn index_by_tag(word: Word, values: [SystemValue]) -> Map<u64, Wanted> fails Problem {
   claim succeeds == are_storable(word, values)
   claim if succeeds { is_index(result, values, []) }
@@ -218,10 +172,118 @@ fn index_by_tag(word: Word, values: [SystemValue]) -> Map<u64, Wanted> fails Pro
   by_tag
 }
 
-fn add_value(edit draft: Draft, take value: SystemValue, at: Size) {
+// Removes and replaces the entries that the block has.
+fn edit_existing(
+  edit draft: Draft,
+  tables: Tables,
+  extents: Extents,
+  edit by_tag: Map<u64, Wanted>,
+  remove_tags: [u64],
+  values: ProofOnly<[SystemValue]>,
+) {
+  from by_tag
+
+  spec before = tables.image()
+  spec first = (old draft).effect
+  proved require draft.is_valid() and draft.effect.before == before
+  proved require draft.old_slots == before.environment_end and is_index(by_tag, values, [])
+  proved require are_storable(before.word, values)
+    and has_extents(extents, before, remove_tags, values)
+  claim draft.is_valid() and draft.effect.before == before and draft.old_slots == before.system_end
+  claim has_reached(draft.effect, first, by_tag, remove_tags, values, before.system().size)
+
+  removed = Set.of(remove_tags)
+  proof keeps_zero(first, by_tag, remove_tags, values)
+  for index in 0..(tables.system_end - tables.environment_end) / 2 {
+    // The entries that stay as they are join the draft later, a whole run at a time.
+    invariant draft.is_valid() and draft.effect.before == before
+    invariant draft.old_slots <= tag_slot(before, index)
+    invariant has_reached(
+      draft.effect.keeping(tag_slot(before, index)),
+      first,
+      by_tag,
+      remove_tags,
+      values,
+      index,
+    )
+
+    spec (was, old_index) = (draft.effect, by_tag)
+    slot = tables.environment_end + 1 + 2 * index
+    tag = tables.get(slot)
+
+    // An entry has bytes just if the value that replaces it does, since the tag decides both.
+    prove before.is_address(slot + 1) == holds_address(tag)
+    if removed.has(tag) {
+      remove_entry(edit draft, tables, extents, slot)
+    } else if edit by_tag.get(tag) is some(wanted) {
+      wanted.is_found = true
+      replace_entry(edit draft, tables, extents, slot, wanted.value)
+    }
+
+    proof passes_entry(was, draft.effect, first, index, old_index, by_tag, remove_tags, values)
+  }
+
+  draft.keep_until(tables.system_end)
+}
+
+// The entry's tag is in `slot`. Its bytes are freed, unless another address leads to them.
+inline fn remove_entry(edit draft: Draft, tables: Tables, extents: Extents, slot: Size) {
+  proved require can_edit_entry(draft, tables.image(), extents, slot)
+  claim draft.is_valid() and draft.effect == removing_entry((old draft).effect.keeping(slot))
+
+  draft.keep_until(slot)
+  draft.drop()
+  if has_own_bytes(tables, extents, slot) { draft.remove(tables) } else { draft.drop() }
+}
+
+// New bytes take the place of the old ones, or go above the highest value if those have to stay.
+inline fn replace_entry(
+  edit draft: Draft,
+  tables: Tables,
+  extents: Extents,
+  slot: Size,
+  take value: SystemValue,
+) {
+  spec before = tables.image()
+  proved require can_edit_entry(draft, before, extents, slot)
+  proved require before.is_address(slot + 1) == (value is not :number(_, _))
+  claim draft.is_valid()
+  claim draft.effect == replacing_value((old draft).effect.keeping(slot + 1), old value)
+
+  draft.keep_until(slot + 1)
+  if has_own_bytes(tables, extents, slot) and bytes_of(value) is some(bytes) {
+    draft.replace(tables, bytes)
+  } else {
+    draft.drop()
+    add_value(edit draft, value, extents.highest_end)
+  }
+}
+
+inline fn has_own_bytes(tables: Tables, extents: Extents, slot: Size) -> Bool {
+  proved require slot < tables.system_end
+
+  holds_address(tables.get(slot)) and not extents.shared.has(slot + 1)
+}
+
+// Any bytes that they have go just under the offset `at`.
+fn add_entries(edit draft: Draft, take values: List<SystemValue>, at: Size) {
   spec before = (old draft).effect.before
   proved require draft.is_valid()
-  proved require value is :number(_, _) or before.data_start() <= at <= before.memory.size
+  proved require every value in values { can_put(before, value, at) }
+  claim draft.is_valid() and draft.effect == adding_entries((old draft).effect, old values, at)
+
+  for index, value in values {
+    invariant draft.is_valid()
+    invariant draft.effect == adding_entries((old draft).effect, values[..index], at)
+
+    draft.add_number(tag_of(value))
+    add_value(edit draft, value, at)
+  }
+}
+
+fn add_value(edit draft: Draft, take value: SystemValue, at: Size) {
+  spec before = (old draft).effect.before
+  proved require draft.is_valid() and can_put(before, value, at)
   claim draft.is_valid() and draft.effect == putting((old draft).effect, old value, at)
 
   if value is :number(_, number) {
