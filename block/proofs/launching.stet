@@ -4,54 +4,52 @@ import ../cells { number_cell, string_cell }
 import ../effect { Effect }
 import ../listing { cells_in, last_word, string_cells }
 
-// What `launcher_edit` draws up.
-spec fn launcher_effect(
-  before: Image,
-  launcher: [[u8]],
-  program: [u8]?,
-  keeps_first: Bool,
-) -> Effect {
-  at = if keeps_first { before.value_end(1) } else { before.strings_start() }
+// What both drafts begin with: the new count, and the launcher's strings at the offset `at`.
+spec fn launched(before: Image, launcher: [[u8]], program: [u8]?, at: Int) -> Effect {
   count = number_cell(with_launcher(before.arguments(), launcher, program).size)
-  launched = Effect { before }.dropping().writing(count).adding_strings(launcher, at)
-  path = program else return launched.keeping(before.system_end + 2)
-  named = if keeps_first {
-    launched.dropping().adding(string_cell(path), at)
-  } else if before.arguments_end > 1 {
-    launched.replacing(string_cell(path))
-  } else {
-    launched.adding(string_cell(path), at)
-  }
+  Effect { before }.dropping().writing(count).adding_strings(launcher, at)
+}
 
-  named.keeping(before.system_end + 2)
+// What `draft_launcher` draws up.
+spec fn usual_effect(before: Image, launcher: [[u8]], program: [u8]?) -> Effect {
+  (at, end) = (before.strings_start(), before.system_end + 2)
+  front = launched(before, launcher, program, at)
+  path = program else return front.keeping(end)
+  if before.arguments_end > 1 {
+    front.replacing(string_cell(path)).keeping(end)
+  } else {
+    front.adding(string_cell(path), at).keeping(end)
+  }
+}
+
+// What `draft_above_first` draws up.
+spec fn above_effect(before: Image, launcher: [[u8]], path: [u8]) -> Effect {
+  (at, end) = (before.value_end(1), before.system_end + 2)
+  launched(before, launcher, path, at).dropping().adding(string_cell(path), at).keeping(end)
 }
 
 spec fn launcher_goal(before: Image, launcher: [[u8]], program: [u8]?) -> Listing {
   Listing { ..listing_of(before), arguments: with_launcher(before.arguments(), launcher, program) }
 }
 
-spec fn is_launcher_edit(
-  change: Effect,
-  launcher: [[u8]],
-  program: [u8]?,
-  keeps_first: Bool,
-) -> Bool {
+// The edit is either of the two. Only the second leaves any bytes behind.
+spec fn is_launcher_edit(change: Effect, launcher: [[u8]], program: [u8]?) -> Bool {
   opaque
 
   before = change.before
-  is_replaced = replaces_first(before, program)
+  (is_replaced, is_above) = (replaces_first(before, program), change.left > 0)
   added = before.arguments_end - 1 - with_launcher(before.arguments(), launcher, program).size
-  at = if keeps_first { before.value_end(1) } else { before.strings_start() }
+  at = if is_above { before.value_end(1) } else { before.strings_start() }
   change.is_consistent()
     and change.is_complete()
     and change.cells == launcher_goal(before, launcher, program).cells(last_word(before))
-    and change.left == (if keeps_first { before.string(1).size + 1 } else { 0 })
+    and (change.left == 0 or (is_replaced and change.left == before.string(1).size + 1))
     and (every place in change.places { place == at })
     and change.places.is_empty()
-      == (launcher.is_empty() and (program is none or (is_replaced and not keeps_first)))
+      == (launcher.is_empty() and (program is none or (is_replaced and not is_above)))
     and every slot, fate in change.fates {
       fate
-        == if slot == 0 or (slot == 1 and keeps_first) {
+        == if slot == 0 or (slot == 1 and is_above) {
           :dropped
         } else if slot == 1 and is_replaced {
           :replaced
@@ -61,13 +59,16 @@ spec fn is_launcher_edit(
     }
 }
 
-proof fn draws_launcher(change: Effect, launcher: [[u8]], program: [u8]?, keeps_first: Bool) {
+proof fn draws_launcher(change: Effect, launcher: [[u8]], program: [u8]?) {
   before = change.before
 
-  require change.is_consistent(), change == launcher_effect(before, launcher, program, keeps_first)
-  require if keeps_first { replaces_first(before, program) }
+  require change.is_consistent()
+  require change == usual_effect(before, launcher, program)
+    or (before.arguments_end > 1
+      and program is some(path)
+      and change == above_effect(before, launcher, path))
 
-  claim is_launcher_edit(change, launcher, program, keeps_first)
+  claim is_launcher_edit(change, launcher, program)
 
   arguments = with_launcher(before.arguments(), launcher, program)
   front = with_launcher([], launcher, program)
@@ -78,17 +79,17 @@ proof fn draws_launcher(change: Effect, launcher: [[u8]], program: [u8]?, keeps_
   prove arguments == front + before.arguments()[first_kept - 1..]
   prove string_cells(arguments) == string_cells(front) + list[first_kept..before.arguments_end]
   prove change.cells == launcher_goal(before, launcher, program).cells(last_word(before))
-  unfold is_launcher_edit(change, launcher, program, keeps_first)
+  unfold is_launcher_edit(change, launcher, program)
 }
 
 // An edit that would free a shared first argument is tangled, and smaller than one that keeps it.
-proof fn asks_for_launcher(change: Effect, launcher: [[u8]], program: [u8]?, keeps_first: Bool) {
+proof fn asks_for_launcher(change: Effect, launcher: [[u8]], program: [u8]?) {
   before = change.before
 
-  require is_launcher_edit(change, launcher, program, keeps_first)
-  require if keeps_first { kept_size(before, program) > 0 }
+  require is_launcher_edit(change, launcher, program)
+  require change.left == 0 or change.left == kept_size(before, program)
 
-  wrongly_freed = if keeps_first { 0 } else { kept_size(before, program) }
+  wrongly_freed = kept_size(before, program) - change.left
   claim change.is_tangled() == (wrongly_freed > 0 or splits_value(before, launcher, program))
   claim if change.is_tangled() { before.shares_bytes() }
   claim change.added_size() + wrongly_freed == launcher_size(before, launcher, program) by {
@@ -103,32 +104,26 @@ proof fn asks_for_launcher(change: Effect, launcher: [[u8]], program: [u8]?, kee
   image.ends_are_boundaries(before)
   if replaces_first(before, program) {
     image.shares_at_ends(before, 1)
-    prove change.frees(1) == not keeps_first
+    prove change.frees(1) == (change.left == 0)
   }
 
   if not change.places.is_empty() { prove change.places.has(change.places[0]) }
 }
 
-proof fn gets_launcher(
-  change: Effect,
-  after: Image,
-  launcher: [[u8]],
-  program: [u8]?,
-  keeps_first: Bool,
-) {
+proof fn gets_launcher(change: Effect, after: Image, launcher: [[u8]], program: [u8]?) {
   before = change.before
 
-  require is_launcher_edit(change, launcher, program, keeps_first)
-  require keeps_first == (kept_size(before, program) > 0)
+  require is_launcher_edit(change, launcher, program)
+  require change.left == kept_size(before, program)
   require change.turns(after), listing_of(after) == launcher_goal(before, launcher, program)
 
   claim has_launcher(before, after, launcher, program)
 
-  asks_for_launcher(change, launcher, program, keeps_first)
-  unfold is_launcher_edit(change, launcher, program, keeps_first)
+  asks_for_launcher(change, launcher, program)
+  unfold is_launcher_edit(change, launcher, program)
   listing.lists_cells(before)
   listing.lists_cells(after)
-  if keeps_first { cells.finds_cell(before, 1) }
+  if change.left > 0 { cells.finds_cell(before, 1) }
   if not change.places.is_empty() { prove change.places.has(change.places[0]) }
   loose = if before.target(1) == before.data_start() { kept_size(before, program) } else { 0 }
   prove change.is_tight(loose) and 0 <= loose <= before.memory.size
