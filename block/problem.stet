@@ -1,17 +1,33 @@
 // Why a call was refused. A call that's refused has changed nothing.
 pub type Problem =
+  // The block would be larger than the memory or the limit, or would go below address 0.
   | no_room(Shortage)
+  // The words have 32 bits, and the top is above 2^32.
   | top_too_high
+  // A string, a pattern or a name has a zero byte.
   | zero_byte_in_string
+  // Tag 0 was set or removed, or a `:number` has one of the tags that hold addresses.
   | reserved_tag(u64)
+  // The `:number` with this tag has a tag or a value that's too large for a 32-bit word.
   | wider_than_word(u64)
+  // The stack pointer isn't a multiple of 16, or is outside the memory.
   | bad_stack_pointer
+  // This has two causes. Either the tables don't end inside the memory, where their count and zeros
+  // say they should, and then every call refuses the block. Or it reads as having no system values,
+  // but has more than zeros where they could be hidden, as after `unsetenv`. Only edits refuse
+  // that.
   | broken_tables
+  // This stored address doesn't lead to a whole value between the tables and the top.
   | bad_address(u64)
+  // The edit would split a value, or replace or remove a variable that a second address leads into.
   | shared_bytes
+  // The assignment at this index has no `=`, or no name before it.
   | not_an_assignment(Int)
+  // The argument at this index doesn't fit by itself beside the common contents and any numbers.
   | argument_too_long(Int)
+  // This pattern is empty, has `=`, or has a `*` that isn't last.
   | not_a_pattern(PatternIndex)
+  // The name for the batches' numbers is empty, or has `=`.
   | not_a_name
 
 // Which of a revision's lists a pattern is in, and where.

@@ -37,11 +37,11 @@ pub spec fn added(environment: [[u8]], assignments: [[u8]]) -> [[u8]] {
 
 spec fn added_for(names: [[u8]], environment: [[u8]], assignments: [[u8]]) -> [[u8]] {
   names
-    .filter(name => not has_name(environment, name))
+    .filter(name => not has_variable(environment, name))
     .map(name => latest(assignments, name) else [])
 }
 
-spec fn has_name(environment: [[u8]], name: [u8]) -> Bool {
+spec fn has_variable(environment: [[u8]], name: [u8]) -> Bool {
   any variable in environment { name_of(variable) == name }
 }
 

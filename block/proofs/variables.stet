@@ -207,7 +207,7 @@ spec fn is_index(by_name: Map<[u8], Wanted>, assignments: [[u8]], seen: [[u8]]) 
       name.size > 0
         and not name.has(0)
         and latest(assignments, name) == wanted.assignment
-        and wanted.is_found == has_name(seen, name)
+        and wanted.is_found == has_variable(seen, name)
     }
 }
 
@@ -257,7 +257,7 @@ proof fn lists_added(by_name: Map<[u8], Wanted>, assignments: [[u8]], environmen
 proof fn lists_added_for(names: [[u8]], list: [Wanted], assignments: [[u8]], environment: [[u8]]) {
   require names.size == list.size and every index, wanted in list {
     latest(assignments, names[index]) == wanted.assignment
-      and wanted.is_found == has_name(environment, names[index])
+      and wanted.is_found == has_variable(environment, names[index])
   }
 
   claim list.filter(wanted => not wanted.is_found).map(wanted => wanted.assignment)
