@@ -13,7 +13,7 @@
 //   pointer  -> the number of arguments                 |
 //
 // Calls work in place on the caller's `memory`, which is the bytes that lie just under the top. Its
-// size is the most that the block may take.
+// size is the most that the block may take. The top of block/planning.stet says how an edit works.
 
 pub module
 

@@ -1,4 +1,4 @@
-// Carries out a plan, which can no longer be refused.
+// Carries out a plan, which can no longer be refused. No earlier step of an edit writes anything.
 
 part proofs/applying, proofs/outcome
 

@@ -1,4 +1,6 @@
-// An edit is drawn up a slot at a time, from the first, without touching the memory.
+// A draft says what becomes of each slot of the tables, and which values are freed or added. It's
+// drawn up a slot at a time, from the first, without touching the memory. planning.stet says how an
+// edit goes on from there.
 
 part proofs/draft
 

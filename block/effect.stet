@@ -1,4 +1,5 @@
-// What an edit is meant to do to a block, and what it means to have done that.
+// What a draft is meant to do to a block, and what it means to have done that. Only claims and
+// proofs use this, and none of it runs.
 
 part proofs/effect
 

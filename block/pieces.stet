@@ -1,5 +1,5 @@
-// The top of the block stays put. Each splice cuts the data in two, and each piece between splices
-// shifts by as much as the splices above it have grown or shrunk.
+// A piece is the data between two splices, and this works out how far each one shifts. The top of
+// the block stays put, so a piece shifts by as much as the splices above it have grown or shrunk.
 
 import ./bytes { zero_from }
 import ./image { Image }

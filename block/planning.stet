@@ -1,5 +1,19 @@
-// Works out all that an edit will move and write, without touching the memory. Every refusal comes
-// from here or earlier, which is why a refused edit changes nothing.
+// Works out all that an edit will move and write, without touching the memory.
+//
+// An edit begins in launching.stet, assigning.stet or revising.stet, and goes through these steps:
+//
+//   1. tables.stet    checks the block, and finds its tables.
+//   2. draft.stet     records which slots stay, and which values are freed or added. variables.stet
+//                     and tags.stet fill in their parts, and effect.stet says what a draft means.
+//   3. planning.stet  turns the draft into a plan, and refuses shared bytes or a lack of room. It
+//                     asks splices.stet where the data is cut, pieces.stet how far the data between
+//                     the cuts shifts, and repairs.stet which stored addresses change.
+//   4. applying.stet  carries out the plan, with the loops in moving.stet.
+//   5. gaps.stet      clears the bytes that are in no value, if the edit is a revision.
+//
+// Nothing is written before step 4, and nothing is refused from there on, which is why a refused
+// edit changes nothing. Bad input is refused before step 3, apart from a zero byte in a launcher,
+// which is only looked for once the plan shows that the launcher fits.
 
 import ./draft { Draft, Number, are_numbers, are_runs }
 import ./effect { Effect }

@@ -1,4 +1,5 @@
-// Finds which piece each address leads to, and so how it has to change.
+// A repair shifts a run of stored addresses along with their values. This finds the repairs, from
+// the piece that each address leads to.
 
 part proofs/repairs
 

@@ -1,4 +1,5 @@
-// Finds where an edit cuts the data.
+// A splice is one cut in a block's data, where a value is freed, added or replaced. This puts a
+// draft's splices in order, and finds where each freed value ends.
 
 part proofs/splices
 
