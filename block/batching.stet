@@ -105,7 +105,7 @@ inline fn Budget.fill(self, arguments: [[u8]], most: Size) -> (List<[[u8]]>, Siz
   claim if succeeds { @is_filled(arguments, result.0, result.1, most) }
   claim if fails { fails :zero_byte_in_string and not are_strings(arguments) }
 
-  var batches = List<[[u8]]>(), start = 0, left = @for_batch(1, most)
+  var batches = List<[[u8]]>(), start = 0, end = arguments.size, left = @for_batch(1, most)
   for index, argument in arguments {
     // The closed batches hold the arguments before `start`, and the open one has the rest so far.
     invariant batches.size <= start <= index and @are_closed(arguments, batches, start, most)
@@ -115,24 +115,28 @@ inline fn Budget.fill(self, arguments: [[u8]], most: Size) -> (List<[[u8]]>, Siz
 
     check_string(argument)
     cost = string_cost(@word, argument)
-    if cost > left {
-      if start == index { return (batches, index) }
+    left -= cost
+    if left < 0 {
+      // The argument has to begin the next batch, which has no more room than this one.
+      proof room_shrinks(self, batches.size + 1, most, batches.size + 2, most)
+      left = @for_batch(batches.size + 2, most) - cost
+      if left < 0 or batches.size + 1 == most {
+        end = index
+        break
+      }
+
       proof closes_batch(self, arguments, batches, start, index, most)
       batches.push(arguments[start..index])
       start = index
-      left = @for_batch(batches.size + 1, most)
-      if cost > left or batches.size == most { return (batches, index) }
     }
-
-    left -= cost
   }
 
-  if start < arguments.size {
-    proof closes_batch(self, arguments, batches, start, arguments.size, most)
-    batches.push(arguments[start..])
+  if start < end {
+    proof closes_batch(self, arguments, batches, start, end, most)
+    batches.push(arguments[start..end])
   }
 
-  (batches, arguments.size)
+  (batches, end)
 }
 
 inline fn Budget.for_batch(self, number: Int, total: Int) -> Int {

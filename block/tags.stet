@@ -173,7 +173,7 @@ fn index_by_tag(word: Word, values: [SystemValue]) -> Map<u64, Wanted> fails Pro
 }
 
 // Removes and replaces the entries that the block has.
-fn edit_existing(
+inline fn edit_existing(
   edit draft: Draft,
   tables: Tables,
   extents: Extents,

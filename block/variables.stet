@@ -105,7 +105,7 @@ pub fn edit_variables(
 
 // Removes and replaces the variables that the block has. A name that it has twice is replaced in
 // both places, since programs differ in which they read.
-fn edit_existing(
+inline fn edit_existing(
   edit draft: Draft,
   tables: Tables,
   edit by_name: Map<[u8], Wanted>,
@@ -122,6 +122,8 @@ fn edit_existing(
   claim draft.old_slots == before.environment_end
   claim has_reached(draft.effect, by_name, assignments, remove, keep)
 
+  // Most edits remove nothing, and knowing that saves them a lookup in the set for each variable.
+  has_removals = not remove.is_empty()
   removed = find_removed(tables, remove, keep)
   var finder = NameFinder(by_name, tables.memory, tables.data_start)
   proof keeps_arguments(draft.effect, by_name, assignments, remove, keep)
@@ -132,9 +134,7 @@ fn edit_existing(
     invariant finder.is_for(by_name.keys(), tables.memory, tables.data_start)
 
     spec (was, old_index) = (draft.effect, by_name)
-
-    // Most edits remove nothing, and the first test saves them a lookup for each variable.
-    if not remove.is_empty() and removed.has(slot) {
+    if has_removals and removed.has(slot) {
       draft.keep_until(slot)
       draft.remove(tables)
     } else if finder.find(by_name, tables.target(slot)) is some(position) {
