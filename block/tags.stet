@@ -210,9 +210,10 @@ inline fn edit_existing(
     spec (was, old_index) = (draft.effect, by_tag)
     slot = tables.environment_end + 1 + 2 * index
     tag = tables.get(slot)
+    proof finds_entry(old_index, extents, before, index, remove_tags, values)
 
-    // An entry has bytes just if the value that replaces it does, since the tag decides both.
-    prove before.is_address(slot + 1) == holds_address(tag)
+    // This keeps the proof quick.
+    prove removed.has(tag) == has_tag(remove_tags, tag)
     if removed.has(tag) {
       remove_entry(edit draft, tables, extents, slot)
     } else if edit by_tag.get(tag) is some(wanted) {

@@ -127,6 +127,32 @@ spec fn is_unshared(before: Image, slot: Int) -> Bool {
   before.is_address(slot) and not before.is_shared(slot)
 }
 
+// The tag decides whether a value has bytes, so an entry has some just if its replacement does.
+proof fn finds_entry(
+  by_tag: Map<u64, Wanted>,
+  extents: Extents,
+  before: Image,
+  index: Int,
+  remove_tags: [u64],
+  values: [SystemValue],
+) {
+  require before.is_sound(), 0 <= index < before.system().size
+  require are_storable(before.word, values), has_extents(extents, before, remove_tags, values)
+  require is_index(by_tag, values, remaining(before.system()[..index], remove_tags))
+
+  slot = tag_slot(before, index)
+  (tag, has_bytes) = (before.get(slot), before.is_address(slot + 1))
+  claim if has_bytes and (has_tag(remove_tags, tag) or by_tag.has(u64(tag))) {
+    extents.are_of(before)
+  }
+
+  claim if by_tag.get(u64(tag)) is some(wanted) { has_bytes == (wanted.value is not :number(_, _)) }
+
+  if by_tag.get(u64(tag)) is some(wanted) {
+    prove latest_value(values, tag) == wanted.value and is_storable_value(before.word, wanted.value)
+  }
+}
+
 // Each of these is the effect after one more step.
 
 spec fn putting(was: Effect, value: SystemValue, at: Int) -> Effect {
@@ -188,8 +214,8 @@ proof fn passes_entry(
     now == removing_entry(so_far) and identical(by_tag, old_index)
   } else {
     is_marked(old_index, by_tag, tag)
-      and if latest_value(values, tag) is some(value) {
-        now == replacing_value(was.keeping(slot + 1), value)
+      and if old_index.get(u64(tag)) is some(wanted) {
+        now == replacing_value(was.keeping(slot + 1), wanted.value)
       } else {
         now == was
       }
