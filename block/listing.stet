@@ -193,11 +193,6 @@ pub proof fn weighs_contents(word: Word, contents: Contents) {
   claim listing_for(contents).size(word) + word.times(6) == contents_size(word, contents)
 }
 
-pub proof fn stays_storable(word: Word, contents: Contents) {
-  require layout.is_storable(word, contents)
-  claim listing_for(contents).is_storable(word)
-}
-
 proof fn weighs_strings(strings: [[u8]], word: Word) {
   claim total(string_cells(strings)) + word.times(strings.size) == strings_size(word, strings)
 

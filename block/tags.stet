@@ -274,7 +274,6 @@ fn add_entries(edit draft: Draft, take values: List<SystemValue>, at: Size) {
   claim draft.is_valid() and draft.effect == adding_entries((old draft).effect, old values, at)
 
   for index, value in values {
-    invariant draft.is_valid()
     invariant draft.effect == adding_entries((old draft).effect, values[..index], at)
 
     draft.add_number(tag_of(value))

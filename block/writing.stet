@@ -9,8 +9,8 @@ import ./layout {
   Contents, SystemValue, are_strings, contents_size, is_storable, is_storable_value, tag_of,
 }
 import ./listing {
-  cells_in, entry_cell, entry_cells, has_kinds, listing_for, reads_listing, stays_storable,
-  string_cells, total, weighs, weighs_contents,
+  cells_in, entry_cell, entry_cells, has_kinds, listing_for, reads_listing, string_cells, total,
+  weighs, weighs_contents,
 }
 import ./words { Word, store_string, store_word }
 

@@ -84,19 +84,12 @@ proof fn needs_another_digit(budget: Budget, arguments: [[u8]], end: Int, most: 
   claim digits(next + 1) == digits(next) + 1 and digits(next) <= digits(arguments.size)
   claim budget.needs_digits(arguments, digits(next))
 
-  needs_more(budget, arguments, most, end)
   digits_grow(most + 1, arguments.size)
   prove every other: [[[u8]]] {
     if budget.can_divide(arguments, other) { digits(next) <= digits(other.size) }
   } by {
     digits_grow(most + 1, other.size)
   }
-}
-
-// If no way gets to the end with this many batches, every way has more.
-proof fn needs_more(budget: Budget, arguments: [[u8]], count: Int, end: Int) {
-  require budget.is_ahead(arguments, count, end), end < arguments.size
-  claim budget.needs_at_least(arguments, count + 1)
 }
 
 // The true total is no longer than `most`, so it leaves at least as much room. The batches are then
@@ -109,15 +102,11 @@ proof fn is_fewest(budget: Budget, arguments: [[u8]], batches: [[[u8]]], most: I
 
   digits_grow(batches.size, most)
   prove budget.can_divide(arguments, batches)
-  prove digits(batches.size) == digits(most) by {
-    unfold budget.needs_digits(arguments, digits(most))
-  }
+  prove digits(batches.size) == digits(most)
 
   if batches.last() is some(last) {
     (earlier, start) = (batches[..batches.size - 1], arguments.size - last.size)
-    opens_batch(budget, arguments, batches, arguments.size, most)
     gets_furthest(budget, arguments, earlier, start, most)
-    needs_more(budget, arguments, earlier.size, start)
   }
 }
 
@@ -130,18 +119,9 @@ proof fn gets_furthest(budget: Budget, arguments: [[u8]], batches: [[[u8]]], end
 
   if batches.last() is some(last) {
     (earlier, start) = (batches[..batches.size - 1], end - last.size)
-    opens_batch(budget, arguments, batches, end, most)
     gets_furthest(budget, arguments, earlier, start, most)
     stays_ahead(budget, arguments, earlier.size, start, end, most)
   }
-}
-
-proof fn opens_batch(budget: Budget, arguments: [[u8]], batches: [[[u8]]], end: Int, most: Int) {
-  require budget.are_closed(arguments, batches, end, most), batches.size > 0
-
-  (earlier, last) = (batches[..batches.size - 1], batches[batches.size - 1])
-  claim budget.are_closed(arguments, earlier, end - last.size, most)
-  claim last == arguments[end - last.size..end]
 }
 
 proof fn finds_batch(batches: [[[u8]]], index: Int) {

@@ -79,7 +79,6 @@ proof fn draws_launcher(change: Effect, launcher: [[u8]], program: [u8]?) {
   prove arguments == front + before.arguments()[first_kept - 1..]
   prove string_cells(arguments) == string_cells(front) + list[first_kept..before.arguments_end]
   prove change.cells == launcher_goal(before, launcher, program).cells(last_word(before))
-  unfold is_launcher_edit(change, launcher, program)
 }
 
 // An edit that would free a shared first argument is tangled, and smaller than one that keeps it.

@@ -228,7 +228,6 @@ proof fn passes_entry(
   effect.keeps_none(now)
   prove now.keeping(slot + 2) == next_effect(so_far, remove_tags, values)
   edits_one_more(so_far, first, remove_tags, values, index)
-  prove before.system()[index].tag == tag
   marks_tag(old_index, by_tag, values, before.system(), index, remove_tags)
 }
 
@@ -361,9 +360,7 @@ proof fn adds_missing(
   claim edits_system(adding_entries(was, new, at), first, remove_tags, values)
   claim every value in new { can_put(before, value, at) }
 
-  prove system[..system.size] == system and new[..new.size] == new
   lists_new(by_tag.keys(), by_tag.values(), values, remaining(system, remove_tags))
-  prove new == new_values(remaining(system, remove_tags), values)
   adds_first_few(was, first, remove_tags, values, new, at, new.size)
 }
 

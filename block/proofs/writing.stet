@@ -174,7 +174,6 @@ proof fn reads_contents(built: Image, contents: Contents, data_start: Int) {
   claim built.holds(contents) and not built.shares_bytes() and built.data_start() == data_start
 
   (listing, list) = (listing_for(contents), new_cells(contents))
-  stays_storable(built.word, contents)
   has_kinds(built, listing, 0)
   reads_data(built, list, data_start)
   reads_listing(built, listing, 0)
