@@ -88,11 +88,13 @@ These hold for both word sizes, and for any bytes in the memory. The exact claim
 - After a revision, each byte from the lower of the old and new pointers up is a zero, or part of the new tables or of a value that the block holds.
 - Batches have every argument once, in order. Each fits the limit, and has no room for the next argument.
 - Numbered batches also have the right numbers and the common contents. They're as few as possible, and a valid list isn't refused if there's any way to divide it.
+- An assignment or a pattern that an edit blames is really at fault, and so is an address that `open` blames, or an argument that `batches` does. `numbered_batches` blames the first that wouldn't fit in a batch numbered `1/1`, if there is one.
+- `build` and `batches` refuse contents that don't fit before they check any string for a zero byte.
 - Given enough heap, every call ends, and only `size_of` can panic, for contents of more than 2^62 bytes.
 
 ## What's only tested
 - Tests show that the layout in the claims is the one that real systems use. They start a C program on an edited block, and edit blocks from Linux and from glibc's loader. They also show that `unsetenv` leaves a block that's refused.
 - The order of the values in memory, and the bytes that are in no value, are compared with slow, plain versions, apart from what's proved of a revision.
 - Tests check that a string stays put if the changes above it cancel out, and that `set_variables` always refuses to replace or split shared bytes.
-- Which `Problem` an invalid input or a damaged block gets, and the sizes in it, are mostly just tested.
+- Tests check which `Problem` an invalid input or a damaged block gets, the sizes in it, and which argument is blamed when only the longer numbers leave too little room.
 - The scripts in test/ check speed, with sizes at which quadratic work would take minutes. Heap use was only measured by hand.
