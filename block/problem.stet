@@ -14,8 +14,8 @@ pub type Problem =
   | bad_stack_pointer
   // This has two causes. Either the tables don't end inside the memory, where their count and zeros
   // say they should, and then every call refuses the block. Or it reads as having no system values,
-  // but has more than zeros where they could be hidden, as after `unsetenv`. Only edits refuse
-  // that.
+  // but has more than zeros where they could be hidden, as after `unsetenv`, and then only an
+  // edit refuses it.
   | broken_tables
   // This stored address doesn't lead to a whole value between the tables and the top.
   | bad_address(u64)

@@ -140,7 +140,7 @@ test "a bad address is reported before system values that may be hidden" {
   refuses_every_edit(edit block, edit memory, :bad_address(5000))
 }
 
-test "a first variable's address that's cleared leaves what reads as a system value, so edits go on" {
+test "clearing the first variable's address leaves what reads as a system value, so edits go on" {
   system: List<SystemValue> = [:number(6, 4096)]
   contents = Contents { arguments: ["app"], environment: ["A=1", "B=2"], system }
   var (block, memory) = built(contents)
